@@ -1,0 +1,89 @@
+// Reads pasted text into the lines that every other rule works on.
+import unicode
+import ./ink { ink, is_ink }
+
+const form_feed = "\u{c}"
+const tab_width = 4
+
+// A line that has something on it. A blank line only leaves its mark on the line that follows it.
+pub data Line {
+  // Its place in the pasted text, counting from 1 and including blank lines.
+  number: Int,
+  text: Text,
+  indent: Int,
+  // How many columns it took up, from its first character to its last.
+  width: Int,
+  follows_blank: Bool,
+  follows_form_feed: Bool,
+}
+
+// Typesetters' characters that would hide a word's spelling, each with its plain form.
+const plain_forms: List<(Text, Text)> = [
+  ("\r\n", "\n"), ("\r", "\n"), ("\u{2028}", "\n"), ("\u{2029}", "\n\n"),
+  ("\u{a0}", " "), ("\u{200b}", ""), ("\u{feff}", ""), ("\u{2010}", "-"), ("\u{2011}", "-"),
+  ("ﬀ", "ff"), ("ﬁ", "fi"), ("ﬂ", "fl"), ("ﬃ", "ffi"), ("ﬄ", "ffl"),
+  // A form feed ends a line as well as a page.
+  ("\u{c}", "\n\u{c}"), ("\n\n\u{c}", "\n\u{c}"),
+  // A soft hyphen shows only at the end of a line.
+  ("\u{ad} \n", "-\n"), ("\u{ad}\n", "-\n"), ("\u{ad}", ""),
+]
+
+pub fn tidy(pasted: Str) -> Text {
+  var text: Text = pasted
+  for (fancy, plain) in plain_forms { text = text.replace(fancy, plain) }
+  text
+}
+
+pub fn read_lines(text: Str) -> List<Line> {
+  claim result.flat_map(line => ink(line.text)) == ink(text)
+
+  raw_lines = text.lines()
+  var lines = List<Line>(), follows_blank = false, follows_form_feed = false
+  for index, raw in raw_lines {
+    invariant lines.flat_map(line => ink(line.text))
+      == raw_lines[..index].flat_map(line => ink(line))
+
+    if raw.contains(form_feed) { follows_form_feed = true }
+    squeezed = single_spaced(raw)
+    if squeezed.is_empty() {
+      follows_blank = true
+      continue
+    }
+
+    lines.push(Line {
+      number: index + 1,
+      text: squeezed,
+      indent: indent_of(raw),
+      width: unicode.display_width(raw.trim()),
+      follows_blank,
+      follows_form_feed,
+    })
+
+    (follows_blank, follows_form_feed) = (false, false)
+  }
+
+  proof utf8_chars_lines(text, is_ink)
+  lines
+}
+
+// Justified text is padded with runs of spaces, which mean nothing once it flows.
+fn single_spaced(raw: Str) -> Text {
+  claim ink(result) == ink(raw)
+
+  proof utf8_chars_trimmed(raw, is_ink)
+  proof utf8_chars_replaced(raw.trim(), "\t", " ", is_ink)
+  var text = raw.trim().replace("\t", " ")
+  while text.contains("  ") {
+    invariant ink(text) == ink(raw)
+
+    proof utf8_chars_replaced(text, "  ", " ", is_ink)
+    text = text.replace("  ", " ")
+  }
+
+  text
+}
+
+fn indent_of(raw: Str) -> Int {
+  margin = raw.first_bytes(raw.size - raw.trim_start().size)
+  margin.count(" ") + tab_width * margin.count("\t")
+}
