@@ -1,0 +1,56 @@
+// Recognizes the bullets and numbers that open list items.
+import ./decisions { Guess, sure, unsure }
+import ./prose
+
+const digits = ascii_set("0123456789")
+const roman_letters = ascii_set("ivxIVX")
+
+// Word's bullets are copied as characters of the private use area.
+fn is_bullet(c: Char) -> Bool {
+  c is '•' | '◦' | '▪' | '▫' | '‣' | '⁃' | '●' | '○' | '■' | '□' | '·' | '∙' | '►' | '➢' | '✓' | '❖'
+    or c is '\u{f000}'..='\u{f0ff}'
+}
+
+// The bullet or number at the start of a line, such as "•", "3." or "(iv)".
+pub fn marker_of(text: Str) -> Str? {
+  if is_bullet(try prose.first_char(text)) { return text.first_chars(1) }
+  (word, rest) = text.cut(' ')
+  is_marker = word is "-" | "–" | "—" | "*"
+    or is_counter(word)
+    or (is_section_number(word) and prose.starts_upper(rest else ""))
+  if is_marker { word } else { none }
+}
+
+pub fn has_marker(text: Str) -> Bool { marker_of(text) is not none }
+
+fn is_counter(word: Str) -> Bool {
+  if word.strip_prefix("[")?.strip_suffix("]") is some(label) { return is_small_number(label) }
+  if word.strip_suffix(")") is some(label) { return is_label(label.trim_prefix("(")) }
+  word.strip_suffix(".") is some(label) and is_label(label)
+}
+
+fn is_label(label: Str) -> Bool {
+  is_letter = label.size == 1 and label[0] is 'a'..='z' | 'A'..='Z'
+  is_roman = 1 <= label.size <= 6 and label.trim_chars(roman_letters).is_empty()
+  is_letter or is_roman or is_small_number(label)
+}
+
+// Four digits would take in the year that ends a sentence.
+fn is_small_number(word: Str) -> Bool { 1 <= word.size <= 3 and word.trim_chars(digits).is_empty() }
+
+fn is_section_number(word: Str) -> Bool {
+  parts = word.trim_suffix(".").split('.').list()
+  parts.size >= 2 and parts.all(is_small_number)
+}
+
+// Whether a line that has a marker opens an item. Two items must never merge, so the answer is yes
+// even when the marker may be a stray number in a sentence. Such a line is pointed out instead.
+pub fn judge_item(previous: Str, is_previous_full: Bool, is_in_list: Bool) -> Guess {
+  claim result.is_yes
+
+  if is_previous_full and not is_in_list and not prose.ends_sentence(previous) {
+    unsure(true, "It starts like a list item, but the line before seems to run into it.")
+  } else {
+    sure(true, "It starts with a bullet or a number.")
+  }
+}

@@ -1,0 +1,21 @@
+test "bullets, numbers and letters are markers" {
+  marker = each("•", "-", "–", "*", "3.", "12)", "(4)", "b.", "(c)", "iv.", "(XII)", "[7]", "2.1")
+  expect marker_of("{marker} Dredge the channel") == marker
+}
+
+expect marker_of("•tight against its words") == "•"
+expect marker_of("\u{f0b7} from Word") == "\u{f0b7}"
+expect marker_of("3.") == "3."
+
+test "ordinary prose has no marker" {
+  expect not has_marker(
+    each("", "2019. The next", "2.5 metres", "e.g. mud", "-5 degrees", "12 boats")
+  )
+}
+
+test "a marker in the middle of a sentence is pointed out" {
+  expect not judge_item("as is shown in Figure", true, false).is_sure
+  expect judge_item("the trust will:", true, false).is_sure
+  expect judge_item("the first item, and", true, true).is_sure
+  expect judge_item("A heading", false, false).is_sure
+}

@@ -1,0 +1,45 @@
+// Small questions about how a line of prose starts and ends.
+import unicode
+
+pub fn first_char(text: Str) -> Char? {
+  var rest = text
+  rest.next_char()
+}
+
+pub fn last_char(text: Str) -> Char? {
+  var rest = text
+  rest.next_back()
+}
+
+pub fn first_word(text: Str) -> Str { text.cut(' ').0 }
+pub fn last_word(text: Str) -> Str { text.cut_last(' ').1 else text }
+
+pub fn is_raised_digit(c: Char) -> Bool { c is '¹' | '²' | '³' | '⁰' | '⁴'..='⁹' }
+pub fn is_note_symbol(c: Char) -> Bool { c is '*' | '∗' | '†' | '‡' }
+pub fn is_closer(c: Char) -> Bool { c is ')' | ']' | '"' | '\'' | '”' | '’' | '»' | '」' }
+
+fn is_opener(c: Char) -> Bool { c is '(' | '[' | '"' | '\'' | '“' | '‘' | '«' | '„' }
+
+pub fn starts_lower(text: Str) -> Bool {
+  first_char(unicode.split_prefix_where(text, is_opener).1) is some(c) and unicode.is_lower(c)
+}
+
+pub fn starts_upper(text: Str) -> Bool {
+  first_char(unicode.split_prefix_where(text, is_opener).1) is some(c) and unicode.is_upper(c)
+}
+
+// A sentence's last mark may be followed by a closing quote, or by the call of a footnote.
+pub fn ends_sentence(text: Str) -> Bool {
+  (stem, tail) = unicode.split_suffix_where(text, c => {
+    is_closer(c) or c.is_digit() or c == '[' or is_raised_digit(c) or is_note_symbol(c)
+  })
+
+  is_decimal =
+    first_char(tail)?.is_digit() == true and last_char(stem.trim_suffix("."))?.is_digit() == true
+  last_char(stem) is some('.' | '!' | '?' | ':' | '…' | '。' | '！' | '？') and not is_decimal
+}
+
+// Whether one sentence seems to run from the first line into the second.
+pub fn runs_on(text: Str, next: Str) -> Bool { not ends_sentence(text) and starts_lower(next) }
+
+pub fn is_address(word: Str) -> Bool { word.contains("://") or word.starts_with("www.") }
