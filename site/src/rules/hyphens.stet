@@ -1,0 +1,62 @@
+// Judges whether the hyphen at the end of a line belongs to its word or only to the line break.
+import unicode
+import ./decisions { Guess, sure, unsure }
+import ./prose
+import ./spelling { BrokenWord, Dictionary }
+
+// Yes means that the hyphen stays.
+pub fn judge_hyphen(word: BrokenWord, text: Str, next: Str, dictionary: Dictionary) -> Guess {
+  spec is_seen_hyphenated = dictionary.count(word.hyphenated()) > 0
+  spec is_seen_solid = dictionary.count(word.solid()) > 0
+  claim if is_seen_hyphenated and not is_seen_solid { result.is_yes }
+  claim if is_seen_solid and not is_seen_hyphenated { not result.is_yes }
+
+  (hyphenated, solid) = (dictionary.count(word.hyphenated()), dictionary.count(word.solid()))
+  with_hyphen = "“{word.hyphenated()}” {times(hyphenated)}"
+  without = "“{word.solid()}” {times(solid)}"
+  match (hyphenated > 0, solid > 0) {
+    (true, false) => sure(true, "The text has {with_hyphen}, and never “{word.solid()}”.")
+    (false, true) => sure(false, "The text has {without}, and never “{word.hyphenated()}”.")
+    (true, true) => unsure(hyphenated >= solid, "The text has {with_hyphen} and {without}.")
+    (false, false) => judge_unseen(word, text, next, dictionary)
+  }
+}
+
+// Without another sighting of the word, its shape and its halves are all there is to go by.
+fn judge_unseen(word: BrokenWord, text: Str, next: Str, dictionary: Dictionary) -> Guess {
+  (head, tail) = (unicode.lower(word.head), unicode.lower(word.tail))
+  is_tail_a_word = tail.size >= 4 and dictionary.count(tail) > 0
+
+  if is_suspended(next) {
+    sure(true, "It shares its ending with the compound that follows.")
+  } else if prose.is_address(prose.last_word(text)) {
+    unsure(true, "It's part of a web address.")
+  } else if prose.last_char(head)?.is_digit() == true
+      or prose.first_char(tail)?.is_digit() == true {
+    sure(true, "A hyphen beside a digit isn't a break between syllables.")
+  } else if prose.starts_upper(word.tail) and not is_all_capitals("{word.head}{word.tail}") {
+    sure(true, "The second half starts with a capital.")
+  } else if head is "self" | "well" {
+    unsure(true, "Words that start with “{head}-” usually keep the hyphen.")
+  } else if is_tail_a_word and dictionary.count("{head}-") > 0 {
+    unsure(true, "“{head}-” starts other compounds here, and “{tail}” is a word.")
+  } else if is_tail_a_word and head.size >= 3 and dictionary.count(head) > 0 {
+    unsure(false, "“{head}” and “{tail}” are both words, so it may be a compound.")
+  } else {
+    sure(false, "It appears nowhere else, and looks like one word split at a syllable.")
+  }
+}
+
+// Whether the next line goes on as "pre-" does in "pre- and post-war".
+pub fn is_suspended(next: Str) -> Bool {
+  ["and" | "or" | "to", compound, ..] = next.words_n(3) else return false
+  compound.trim_suffix("-").has('-')
+}
+
+fn is_all_capitals(word: Str) -> Bool { unicode.upper(word) == word }
+
+table times(count: Int) -> Text {
+  1    => "once"
+  2    => "twice"
+  else => "{count} times"
+}

@@ -1,0 +1,44 @@
+import ./spelling { broken_word, middle_of }
+
+fn judge(text: Str, next: Str, elsewhere: Text = "") -> Guess {
+  word = broken_word(text, next) else panic("the lines don't break a word")
+  judge_hyphen(word, text, next, Dictionary([elsewhere]))
+}
+
+test "a compound that's only hyphenated elsewhere keeps its hyphen" {
+  elsewhere = each("a long-term plan", "(Long-Term),", "its long-term-care", "the long-term’s end")
+  expect judge("the long-", "term view", elsewhere)
+    == sure(true, "The text has “long-term” once, and never “longterm”.")
+}
+
+expect judge("state-of-the-", "art", "a state-of-the-art pump").is_yes
+expect judge("c'est peut-", "être vrai", "Peut-Être que").is_yes
+
+test "a word that's only solid elsewhere loses its hyphen" {
+  expect judge("the Mc-", "Kay farm", "McKay and McKay")
+    == sure(false, "The text has “mckay” twice, and never “mc-kay”.")
+}
+
+test "a word that's spelled both ways goes with the majority, and is pointed out" {
+  expect judge("co-", "operate", "cooperate cooperate cooperate co-operate")
+    == unsure(false, "The text has “co-operate” once and “cooperate” 3 times.")
+  expect judge("co-", "operate", "cooperate co-operate").is_yes
+}
+
+test "a word that appears nowhere else is judged by its shape" {
+  expect not judge("sedi-", "ment").is_yes
+  expect not judge("SEDI-", "MENT").is_yes
+  expect not judge("a thous-", "and boats").is_yes
+  expect judge("non-", "European").is_yes
+  expect judge("in 1990-", "95").is_yes
+  expect judge("pre-", "and post-war").is_yes
+  expect judge("self-", "seeded").is_yes
+  expect judge("see https://example.org/salt-", "marsh").is_yes
+  expect judge("low-", "cost", "the cost of low-lying land").is_yes
+  expect judge("how-", "ever", "how did it ever") is Guess { is_yes: false, is_sure: false, .. }
+}
+
+expect broken_word(each("a dash -", "a dash--", "no hyphen", "-"), "then") is none
+expect broken_word("pre-", "(and post)") is none
+expect middle_of("cover the re-", "un-", "mains") == " the "
+expect middle_of("cover the rest", "they", "of it") == "cover the rest"
