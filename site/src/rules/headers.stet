@@ -1,0 +1,120 @@
+// Finds the running headers and footers: lines that come back whenever a page turns.
+import ./decisions { Guess, sure, unsure }
+import ./lines { Line }
+import ./lists
+import ./page_numbers { fewest_lines_a_page, interrupts_sentence, numbers_in, shape_of }
+import ./prose
+
+// A longer run of repeated lines is a repeated passage, and not a footer followed by a header.
+const most_lines_in_margins = 6
+const fewest_lines_between_even_repeats = 15
+
+// Lines that are judged together, since they're the same apart from their numbers.
+pub data Header { is_page_number: Bool, guesses: Map<Size, Guess> }
+
+pub fn find_headers(lines: [Line]) -> List<Header> {
+  numbers = page_numbers.find_page_numbers(lines)
+  repeats = find_repeats(lines, numbers)
+  margins = find_margins(lines, numbers, Set.of(repeats.flat_map(places => places)))
+  has_page_marks = numbers.size >= 2 or lines.any(line => line.follows_form_feed)
+
+  var headers: List<Header> = [Header { is_page_number: true, guesses: numbers }]
+  for places in repeats {
+    guesses = judge_repeat(lines, places, margins, has_page_marks)
+    headers.push(Header { is_page_number: false, guesses })
+  }
+
+  headers.filter(header => header.guesses.size > 0)
+}
+
+// Gives the places of each line that comes back, at least a page apart.
+fn find_repeats(lines: [Line], numbers: Map<Size, Guess>) -> List<List<Size>> {
+  var by_shape = Map<Text, List<Size>>()
+  for at, line in lines {
+    if numbers.has(at) or not could_be_header(line.text) { continue }
+    edit places = by_shape.get_or_insert(shape_of(line.text), [])
+    if places.last() is some(last) and at - last < fewest_lines_a_page { continue }
+    places.push(at)
+  }
+
+  by_shape.values().filter(places => places.size >= 2)
+}
+
+fn could_be_header(text: Str) -> Bool {
+  is_mid_sentence = prose.starts_lower(text) and not prose.is_address(prose.first_word(text))
+  is_like_note =
+    prose.ends_sentence(text) and not prose.starts_upper(text) and not text.contains("©")
+  is_figure = page_numbers.lone_value(text) is not none
+  not (is_mid_sentence or is_like_note or is_figure or lists.has_marker(text))
+}
+
+// Gives the repeated lines that stand where a page turns. A run of them does so if it has a page
+// number or a form feed, or if it lands in the middle of a sentence without being part of it.
+fn find_margins(lines: [Line], numbers: Map<Size, Guess>, repeated: Set<Size>) -> Set<Size> {
+  var margins = Set<Size>(), run = List<Size>()
+  for end in 0..=lines.size {
+    if numbers.has(end) or repeated.has(end) {
+      run.push(end)
+      continue
+    }
+
+    start = run.first() else continue
+    has_form_feed = lines[start..min(end + 1, lines.size)].any(line => line.follows_form_feed)
+    is_turn = has_form_feed or run.any(at => numbers.has(at)) or intrudes(lines, start, end)
+    if is_turn and run.size <= most_lines_in_margins {
+      for at in run { margins.add(at) }
+    }
+
+    run.clear()
+  }
+
+  margins
+}
+
+// A line as wide as the one before it may simply be the sentence's next.
+fn intrudes(lines: [Line], start: Size, end: Size) -> Bool {
+  interrupts_sentence(lines, start, end) and lines[start].width * 10 < lines[start - 1].width * 9
+}
+
+fn judge_repeat(
+  lines: [Line],
+  places: [Size],
+  margins: Set<Size>,
+  has_page_marks: Bool,
+) -> Map<Size, Guess> {
+  in_margins = places.filter(at => margins.has(at))
+  at_ends = places.filter(at => not margins.has(at) and (at <= 1 or at + 2 >= lines.size))
+  sightings = in_margins.size + at_ends.size
+
+  if not in_margins.is_empty() and sightings >= 2 and sightings * 3 >= places.size {
+    guess = sure(true, "It comes back where the page turns.")
+    var guesses = Map.of(in_margins, at => (at, guess))
+
+    // Where pages are marked, the same words in mid-page are a heading. Elsewhere nobody can tell.
+    for at in places {
+      if not margins.has(at) and (at_ends.has(at) or not has_page_marks) {
+        guesses[at] = unsure(true, "It matches a running header, but here it may be a title.")
+      }
+    }
+
+    return guesses
+  }
+
+  if has_page_marks or places.size < 3 or is_numbered_heading(lines[places[0]].text) {
+    return Map()
+  }
+
+  if not is_evenly_spaced(places) { return Map() }
+  Map.of(places, at => (at, unsure(true, "It comes back at even intervals.")))
+}
+
+fn is_numbered_heading(text: Str) -> Bool {
+  prose.first_word(text).lower_ascii() is "chapter" | "section" | "part" | "article" | "step"
+    | "question" | "figure" | "table"
+}
+
+fn is_evenly_spaced(places: [Size]) -> Bool {
+  gaps = List.filled_by(places.size - 1, i => places[i + 1] - places[i])
+  (some(least), some(most)) = (gaps.min(), gaps.max()) else return false
+  least >= fewest_lines_between_even_repeats and most * 2 <= least * 3
+}

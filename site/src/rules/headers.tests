@@ -1,0 +1,51 @@
+import ./lines { read_lines }
+
+// The lines are written with bars between them. A doubtful line is given with a question mark.
+fn removed(text: Str) -> List<Text> {
+  lines = read_lines(text.replace("|", "\n"))
+  found =
+    find_headers(lines).flat_map(header => header.guesses.map((at, guess) => (at, guess.is_sure)))
+  found.sorted().map(((at, is_sure)) => "{at}: {lines[at].text}{if is_sure { "" } else { "?" }}")
+}
+
+test "a line that repeats beside the page numbers is a header" {
+  expect removed("A.|B.|C.|1|Survey|D.|E.|2|Survey|F.|G.|H.")
+    == ["3: 1", "4: Survey", "7: 2", "8: Survey"]
+}
+
+test "form feeds show where pages turn" {
+  expect removed("A.|B.|Draft|\u{c}C.|D.|Draft|\u{c}E.|F.") == ["2: Draft", "5: Draft"]
+}
+
+test "a header that carries the page number is found by the sentences it interrupts" {
+  expect removed("A.|The tide came|Survey 9|in and then it|went out to the|Survey 10|open sea.|B.")
+    == ["2: Survey 9", "5: Survey 10"]
+}
+
+test "a heading with the header's words stays, and the title on the first line is pointed out" {
+  expect removed("Birds|A.|B.|1|Birds|C.|D.|Birds|E.|F.|2|Birds|G.|H.")
+    == ["0: Birds?", "3: 1", "4: Birds", "10: 2", "11: Birds"]
+}
+
+test "a heading that every chapter has stays" {
+  expect removed("A.|B.|Findings|C.|1|D.|Findings|E.|2|Findings|F.|G.") == ["4: 1", "8: 2"]
+}
+
+test "repeated footnotes and list items stay" {
+  expect removed("A.|B.|3 Ibid.|1|• None|C.|4 Ibid.|2|• None|D.") == ["3: 1", "7: 2"]
+}
+
+test "a repeated line of a sentence stays" {
+  sentence = "It was agreed with the|Harbour Commissioners|that the work should stop."
+  expect removed("{sentence}|A.|{sentence}").is_empty()
+}
+
+test "with no other sign of pages, a line at even intervals is a doubtful header" {
+  page = "it goes on.|".repeat(19)
+  expect removed("Draft|{page}Draft|{page}Draft|{page}")
+    == ["0: Draft?", "20: Draft?", "40: Draft?"]
+  expect removed("Step 1|{page}Step 2|{page}Step 3|{page}").is_empty()
+  expect removed("Draft|{page}Draft|{page}{page}Draft|{page}").is_empty()
+}
+
+expect removed("").is_empty()
