@@ -1,0 +1,119 @@
+// Finds the footnotes on each page.
+import ./decisions { Guess, sure, unsure }
+import ./lines { Line }
+import ./lists
+import ./note_marks { call_in, opening_of }
+import ./page_numbers { most_lines_a_page }
+import ./prose
+
+// A new sentence this near the foot of the page, or the next note, still belongs to a note.
+const most_lines_to_foot = 5
+
+pub data Note { label: Text, lines: List<Size>, guess: Guess }
+
+// Each page is the positions of its lines, without its headers. `measure` is a full line's width.
+pub fn find_notes(lines: [Line], pages: [List<Size>], measure: Int) -> List<Note> {
+  var notes = List<Note>()
+  for places in pages {
+    page = Page { lines: places.map(at => lines[at]), places, measure }
+    page.add_notes(edit notes)
+  }
+
+  notes
+}
+
+type Page { lines: List<Line>, places: List<Size>, measure: Int }
+
+// For each label that's waiting for its note, the row of the page that last called it.
+type Calls = Map<Text, Size>
+
+fn Page.add_notes(self, edit notes: List<Note>) {
+  var calls = Calls(), row: Size = 0
+  while row < @lines.size {
+    if @note_at(row, calls, notes) is some(note) {
+      _ = calls.swap_remove(note.label)
+      row += note.lines.size
+      notes.push(note)
+      continue
+    }
+
+    for word in @lines[row].text.words() {
+      if call_in(word) is some(call) { calls[call.label] = row }
+    }
+
+    row += 1
+  }
+}
+
+fn Page.note_at(self, row: Size, calls: Calls, earlier: [Note]) -> Note? {
+  text = @lines[row].text
+  label = (try opening_of(text)).label
+  end = @end_of_note(row, label, calls)
+  is_finished = is_finished(@lines[end - 1].text)
+  is_at_foot = @is_foot(end, label, calls)
+
+  // A numbered heading or a list item may happen to have the number of a call.
+  if (lists.has_marker(text) or not is_finished) and not is_at_foot { return none }
+  if @has_later_rival(row, label) { return none }
+
+  var guess = if calls.get(label) is some(call) and row - call <= most_lines_a_page {
+    sure(true, "Line {@lines[call].number} calls it.")
+  } else if lists.has_marker(text) {
+    return none
+  } else if prose.first_char(text) is some(c) and note_marks.is_raised_mark(c) and c != '*' {
+    sure(true, "It opens with a footnote’s mark.")
+  } else if is_at_foot and is_finished and is_next_label(earlier.last()?.label else "0", label) {
+    unsure(true, "It’s numbered in turn at the foot of a page, but no call to it was found.")
+  } else {
+    return none
+  }
+
+  if not is_finished and end == @lines.size and @is_full(end - 1) {
+    guess = unsure(true, "It stops in mid-sentence. If it goes on overleaf, lift those lines too.")
+  }
+
+  Note { label, lines: @places[row..end], guess }
+}
+
+fn Page.end_of_note(self, row: Size, label: Str, calls: Calls) -> Size {
+  for end in row + 1..@lines.size {
+    (last, next) = (@lines[end - 1], @lines[end])
+    if next.follows_blank or @is_foot(end, label, calls) { return end }
+    if not is_finished(last.text) and (@is_full(end - 1) or prose.starts_lower(next.text)) {
+      continue
+    }
+
+    is_near_foot = any ahead in end..=end + most_lines_to_foot { @is_foot(ahead, label, calls) }
+    if not (@is_full(end - 1) and is_near_foot) { return end }
+  }
+
+  @lines.size
+}
+
+// Whether the page ends at this row, or the note after `label` starts there.
+fn Page.is_foot(self, row: Int, label: Str, calls: Calls) -> Bool {
+  line = @lines.get(row) else return true
+  opening_of(line.text) is some(next)
+    and (calls.has(next.label) or is_next_label(label, next.label))
+}
+
+// Of two lines that answer one call, the note is the one that's lower on the page.
+fn Page.has_later_rival(self, row: Size, label: Str) -> Bool {
+  is_item = lists.has_marker(@lines[row].text)
+  for line in @lines[row + 1..min(@lines.size, row + most_lines_a_page)] {
+    if opening_of(line.text)?.label == label { return is_item or not lists.has_marker(line.text) }
+    if line.text.words().any(word => call_in(word)?.label == label) { return false }
+  }
+
+  false
+}
+
+fn Page.is_full(self, row: Int) -> Bool { @lines[row].width * 10 >= @measure * 8 }
+
+fn is_finished(text: Str) -> Bool {
+  prose.ends_sentence(text) or prose.is_address(prose.last_word(text))
+}
+
+fn is_next_label(label: Str, next: Str) -> Bool {
+  label.to_int() is some(number) and next.to_int() == number + 1
+}

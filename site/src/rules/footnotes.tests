@@ -1,0 +1,46 @@
+import ./lines { read_lines }
+
+// The lines of one page are written with bars between them, and a full one has 30 columns.
+fn notes_on(text: Str) -> List<Text> {
+  lines = read_lines(text.replace("|", "\n"))
+  page = List<Size>.filled_by(lines.size, at => at)
+  find_notes(lines, [page], 30).map(note => {
+    words = note.lines.map(at => lines[at].text).join("|")
+    if note.guess.is_sure { words } else { "{words} (doubtful)" }
+  })
+}
+
+test "a called note is lifted, with the lines that carry it on" {
+  expect notes_on(
+    "The wall fell.1 It was|rebuilt2 and|1 See the harbour book of the|year 1953.|2 Ibid."
+  ) == ["1 See the harbour book of the|year 1953.", "2 Ibid."]
+}
+
+test "a note's second sentence may start a line" {
+  expect notes_on("It fell.1|1 See the old harbour book too.|It is lost.")
+    == ["1 See the old harbour book too.|It is lost."]
+}
+
+test "the body resumes after a note, even if nothing marks the new page" {
+  expect notes_on("It fell.1 The|1 See Hale.|tide came in.") == ["1 See Hale."]
+}
+
+test "a heading or a list item with a call's number stays in the body" {
+  expect notes_on("It fell.2|2 Methods|We dug.|2 See Hale.") == ["2 See Hale."]
+  expect notes_on("It fell.1|1. Dig it.|2. Fill it.|So we did.|1 See Hale.") == ["1 See Hale."]
+  expect notes_on("We will:|1. Dig it.|2. Fill it.").is_empty()
+}
+
+test "a sentence that wraps at a number stays in the body" {
+  expect notes_on("The wall fell on the night of|12 March and was rebuilt.").is_empty()
+}
+
+test "a note without a call, or without an end, is doubtful" {
+  expect notes_on("It fell.|1 See Hale.") == ["1 See Hale. (doubtful)"]
+  expect notes_on("It fell.4|4 See the harbour book of the")
+    == ["4 See the harbour book of the (doubtful)"]
+}
+
+expect notes_on("It fell.|³ See Hale.") == ["³ See Hale."]
+expect notes_on("It fell.*|* See Hale.") == ["* See Hale."]
+expect notes_on("").is_empty()
