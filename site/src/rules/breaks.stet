@@ -1,0 +1,124 @@
+// Judges whether a line break was the author's or only the edge of the page.
+import unicode
+import ./decisions { Guess, sure, unsure }
+import ./lines { Line }
+import ./lists
+import ./prose
+
+// No printed line is this wide, so a wider one is already a whole paragraph.
+const widest_printed_line = 180
+
+// What surrounds a break.
+pub data Setting {
+  // The width of a full line hereabouts.
+  measure: Int,
+  has_blank: Bool = false,
+  // Indents can only be compared on the same page.
+  is_one_page: Bool = true,
+  // Whether the upper line hangs under a list item, or is inside an indented passage.
+  is_hanging: Bool = false,
+  are_paragraphs_spaced: Bool = false,
+}
+
+// A line is full if the next word wouldn't have fitted on it. Letters differ in width, so a tenth
+// of the measure is allowed for that.
+pub fn is_full(last: Line, next: Line, measure: Int) -> Bool {
+  next_word = if is_unspaced(prose.first_char(next.text)) {
+    ""
+  } else {
+    prose.first_word(next.text)
+  }
+
+  (last.width + 1 + unicode.display_width(next_word)) * 10 > measure * 9
+}
+
+// Yes means that the two lines are joined.
+pub fn judge_break(last: Line, next: Line, setting: Setting) -> Guess {
+  if lists.marker_of(last.text) == last.text and not prose.starts_lower(last.text) {
+    sure(true, "The marker was copied on a line of its own.")
+  } else if last.text.contains("....") or last.text.contains(". . . .") {
+    sure(false, "The row of dots belongs to a table of contents.")
+  } else if setting.has_blank {
+    judge_blank(last, next, setting)
+  } else if last.width > widest_printed_line and not prose.runs_on(last.text, next.text) {
+    sure(false, "The line is already a whole paragraph.")
+  } else if is_full(last, next, setting.measure) {
+    judge_full_line(last, next, setting)
+  } else {
+    judge_short_line(last.text, next.text)
+  }
+}
+
+fn judge_blank(last: Line, next: Line, setting: Setting) -> Guess {
+  if prose.runs_on(last.text, next.text) and is_full(last, next, setting.measure) {
+    unsure(true, "A blank line follows, but the sentence carries on after it.")
+  } else {
+    sure(false, "A blank line follows.")
+  }
+}
+
+fn judge_full_line(last: Line, next: Line, setting: Setting) -> Guess {
+  shift = if setting.is_one_page { next.indent - last.indent } else { 0 }
+
+  if not prose.ends_sentence(last.text) {
+    sure(true, "The line is full, and stops in mid-sentence.")
+  } else if prose.starts_lower(next.text) {
+    sure(true, "The line is full, and the next starts in lower case.")
+  } else if shift > 0 and lists.has_marker(last.text) {
+    sure(true, "The next line hangs under this list item.")
+  } else if shift > 0 {
+    sure(false, "A sentence ends, and the next line is indented.")
+  } else if shift < 0 and setting.is_hanging {
+    sure(false, "A sentence ends, and so does the indent.")
+  } else if next.width * 3 < setting.measure * 2 and is_like_title(next.text) {
+    sure(false, "A sentence ends, and the next line looks like a heading.")
+  } else if setting.are_paragraphs_spaced and setting.is_one_page {
+    sure(true, "The line is full, and paragraphs in this text end with a blank line.")
+  } else {
+    unsure(true, "A sentence ends, but the line is full, so the paragraph may go on.")
+  }
+}
+
+fn judge_short_line(last: Str, next: Str) -> Guess {
+  if prose.ends_sentence(last) {
+    sure(false, "The line stops short, at the end of a sentence.")
+  } else if prose.starts_lower(next) {
+    unsure(true, "The line stops short, but the next starts in lower case.")
+  } else if is_left_hanging(last) {
+    unsure(true, "The line stops short, but on a word that needs another.")
+  } else {
+    sure(false, "The line stops short, and the next starts afresh.")
+  }
+}
+
+pub fn is_like_title(text: Str) -> Bool {
+  has_stop = prose.ends_sentence(text) or prose.last_char(text) is some(',' | ';' | '-')
+  text.chars.any(unicode.is_letter)
+    and not (prose.starts_lower(text) or has_stop or is_left_hanging(text))
+}
+
+fn is_left_hanging(text: Str) -> Bool {
+  prose.last_word(text) is "a" | "an" | "the" | "of" | "and" | "or" | "to" | "in" | "for" | "with"
+    | "by"
+}
+
+// Whether two joined lines meet with no space: after a dash or a slash that's part of a word, or in
+// a script that's written without spaces.
+pub fn closes_up(text: Str, next: Str) -> Bool {
+  word = prose.last_word(text)
+  match prose.last_char(word) {
+    some('—' | '–') => word.char_count() > 1
+    some('/') =>
+      word.size > 1 and (not prose.is_address(word) or is_like_path(prose.first_word(next)))
+    last => is_unspaced(last) and is_unspaced(prose.first_char(next))
+  }
+}
+
+fn is_like_path(word: Str) -> Bool {
+  word.trim_suffix(".").bytes.any(c => c is '/' | '.' | '-' | '_')
+}
+
+// Chinese and Japanese, with their punctuation.
+fn is_unspaced(c: Char?) -> Bool {
+  c is some('\u{3000}'..='\u{30ff}' | '\u{3400}'..='\u{9fff}' | '\u{ff00}'..='\u{ff9f}')
+}
