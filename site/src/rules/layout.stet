@@ -1,0 +1,86 @@
+// The page's guess at how the document was laid out: its headers, its notes and its measures.
+import ./decisions { Guess, sure }
+import ./footnotes { Note, find_notes }
+import ./headers { Header, find_headers }
+import ./lines { Line }
+import ./measures { local_measures, overall_measure }
+import ./prose
+
+// What a blank line means in this text.
+pub type Spacing = tight | between_paragraphs | between_lines
+
+pub type Layout {
+  pub readonly headers: List<Header>,
+  pub readonly notes: List<Note>,
+  // The positions of the body's lines, and of the footnotes'.
+  pub readonly streams: List<List<Size>>,
+  pub readonly spacing: Spacing,
+  removals: Map<Size, Guess>,
+  lifts: Map<Size, Guess>,
+  note_starts: Set<Size>,
+  measures: List<Int>,
+}
+
+pub fn Layout.new(lines: [Line]) -> Layout {
+  headers = find_headers(lines)
+  removals =
+    Map.of(headers.flat_map(header => header.guesses.map((at, guess) => (at, guess))), pair => pair)
+  pages = pages_of(lines, removals)
+  kept = pages.flat_map(page => page)
+  measure = overall_measure(kept.map(at => lines[at].width))
+
+  notes = find_notes(lines, pages, measure)
+  lifts = Map.of(notes.flat_map(note => note.lines.map(at => (at, note.guess))), pair => pair)
+  note_starts = Set.of(notes.map(note => note.lines[0]))
+  body = kept.filter(at => not lifts.has(at))
+  spacing = spacing_of(lines, body)
+  streams: List<List<Size>> = [body, lifts.keys()]
+
+  var measures = List.filled(lines.size, measure)
+  for stream in streams {
+    for i, local in local_measures(stream.map(at => lines[at].width)) {
+      measures[stream[i]] = local
+    }
+  }
+
+  Layout { headers, notes, streams, spacing, removals, lifts, note_starts, measures }
+}
+
+pub fn Layout.removal_of(self, at: Size) -> Guess {
+  @removals.get(at) else sure(false, "It isn’t a page number or a running header.")
+}
+
+pub fn Layout.lift_of(self, at: Size) -> Guess {
+  @lifts.get(at) else sure(false, "It doesn’t look like part of a footnote.")
+}
+
+pub fn Layout.is_inside_note(self, at: Size) -> Bool { @lifts.has(at) and not @note_starts.has(at) }
+pub fn Layout.measure_at(self, at: Size) -> Int { @measures[at] }
+
+fn pages_of(lines: [Line], removals: Map<Size, Guess>) -> List<List<Size>> {
+  var pages = List<List<Size>>(), page = List<Size>()
+  for at, line in lines {
+    is_turn = removals.has(at) or line.follows_form_feed
+    if is_turn and not page.is_empty() { pages.push(replace(edit page, [])) }
+    if not removals.has(at) { page.push(at) }
+  }
+
+  pages.push(page)
+  pages
+}
+
+// Some readers copy a blank line after every line, even in the middle of a sentence.
+fn spacing_of(lines: [Line], body: [Size]) -> Spacing {
+  var blanks = 0, run_ons = 0, blank_run_ons = 0
+  for i in 1..body.size {
+    if body[i] != body[i - 1] + 1 { continue }
+    (last, next) = (lines[body[i - 1]], lines[body[i]])
+    is_run_on = prose.runs_on(last.text, next.text)
+    if next.follows_blank { blanks += 1 }
+    if is_run_on { run_ons += 1 }
+    if is_run_on and next.follows_blank { blank_run_ons += 1 }
+  }
+
+  if blank_run_ons >= 2 and blank_run_ons * 2 > run_ons { return :between_lines }
+  if blanks >= 2 and blanks * 20 >= body.size { :between_paragraphs } else { :tight }
+}
