@@ -1,0 +1,77 @@
+// Flowing text is a row of pieces: each is one line's words, and what follows them.
+import ./decisions { Decision }
+import ./ink { ink, is_ink }
+
+// `fuse` takes the hyphen off the end of the line as it closes up.
+pub table Ending | glue: Str | is_break: Bool {
+  fuse           | ""        | false
+  close_up       | ""        | false
+  space          | " "       | false
+  new_line       | "\n"      | true
+  new_paragraph  | "\n\n"    | true
+}
+
+// A decision is none where there was nothing to decide.
+pub data Piece {
+  line: Size,
+  text: Text,
+  ending: Ending,
+  item: Decision? = none,
+  join: Decision? = none,
+  hyphen: Decision? = none,
+}
+
+pub fn Piece.opens_item(self) -> Bool { @item?.is_yes == true }
+
+pub fn Piece.words(self) -> Str {
+  claim result == @text or (@ending == :fuse and "{result}-" == @text)
+
+  if @ending == :fuse { @text.strip_suffix("-") else @text } else { @text }
+}
+
+pub fn Piece.written(self) -> Text {
+  claim ink(result) == ink(@text)
+
+  "{@words()}{@ending.glue}"
+}
+
+pub fn write(pieces: [Piece]) -> Text {
+  claim result.bytes == pieces.flat_map(piece => piece.written().bytes).trim()
+  claim ink(result) == pieces.flat_map(piece => ink(piece.text))
+
+  var text = ""
+  for at, piece in pieces {
+    invariant text.bytes == pieces[..at].flat_map(done => done.written().bytes)
+    invariant ink(text) == pieces[..at].flat_map(done => ink(done.text))
+
+    proof utf8_chars_join(text, piece.written())
+    text.add(piece.written())
+  }
+
+  proof utf8_chars_trimmed(text, is_ink)
+  text.trim()
+}
+
+// Gathers the pieces into paragraphs, list items and notes.
+pub fn blocks_of(pieces: [Piece]) -> List<List<Piece>> {
+  claim result.flat_map(block => block) == pieces
+
+  var blocks = List<List<Piece>>(), block = List<Piece>()
+  for piece in pieces {
+    block.push(piece)
+    if piece.ending.is_break { blocks.push(replace(edit block, [])) }
+  }
+
+  if not block.is_empty() { blocks.push(block) }
+  blocks
+}
+
+test "each ending is written in its own way" {
+  parts: List<(Text, Ending)> = [
+    ("A sedi-", :fuse), ("ment-", :close_up), ("laden", :space), ("tide:", :new_paragraph),
+    ("• in", :new_line), ("• out", :new_paragraph),
+  ]
+  pieces = parts.map(((text, ending)) => Piece { line: 0, text, ending })
+  expect write(pieces) == "A sediment-laden tide:\n\n• in\n• out"
+  expect blocks_of(pieces).map(block => block.size) == [4, 1, 1]
+}
