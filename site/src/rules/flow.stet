@@ -1,0 +1,163 @@
+// Turns a stream of lines, either the body or the footnotes, into flowing pieces.
+import ./breaks { Setting, closes_up, judge_break }
+import ./decisions { Answers, Decision, Guess, sure }
+import ./hyphens { is_suspended, judge_hyphen }
+import ./lists { has_marker, judge_item }
+import ./note_marks { opening_of }
+import ./pieces { Ending, Piece }
+import ./promises { is_sound_break, keeps_promises }
+import ./prose
+import ./spelling { broken_word }
+import ./survey { Survey }
+
+// Markers this close together are taken to be one list.
+const most_lines_an_item = 5
+
+// `stream` is the positions of its lines.
+pub fn flow(survey: Survey, answers: Answers, stream: [Size], is_notes: Bool) -> List<Piece> {
+  claim result.size == stream.size
+  claim every i, piece in result {
+    piece.line == stream[i] and piece.text == survey.lines[stream[i]].text
+  }
+
+  claim keeps_promises(result, survey, answers)
+  claim if result.size > 0 { result[result.size - 1].ending == :new_paragraph }
+
+  var pieces = List<Piece>(), is_in_item = false
+  for i, at in stream {
+    invariant pieces.size == i
+    invariant every k, done in pieces {
+      done.line == stream[k] and done.text == survey.lines[stream[k]].text
+    }
+
+    invariant every k, done in pieces {
+      if k + 1 < stream.size {
+        is_sound_break(done, stream[k + 1], survey, answers)
+      } else {
+        done.ending == :new_paragraph
+      }
+    }
+
+    item = decide_item(survey, answers, at, is_notes)
+    if item?.is_yes == true { is_in_item = true }
+
+    var piece = if i + 1 < stream.size {
+      piece_before(survey, answers, at, stream[i + 1], is_notes, is_in_item)
+    } else {
+      Piece { line: at, text: survey.lines[at].text, ending: :new_paragraph }
+    }
+
+    piece.item = item
+    if piece.ending.is_break { is_in_item = false }
+    pieces.push(piece)
+  }
+
+  pieces
+}
+
+// The piece for the line `at`, when the line `next` follows it.
+fn piece_before(
+  survey: Survey,
+  answers: Answers,
+  at: Size,
+  next: Size,
+  is_notes: Bool,
+  is_in_item: Bool,
+) -> Piece {
+  claim result.line == at and result.text == survey.lines[at].text
+  claim is_sound_break(result, next, survey, answers)
+
+  (text, next_text) = (survey.lines[at].text, survey.lines[next].text)
+  if decide_item(survey, answers, next, is_notes)?.is_yes == true {
+    return Piece { line: at, text, ending: if is_in_item { :new_line } else { :new_paragraph } }
+  }
+
+  join = answers.decide(:join(at, next), guess_join(survey, at, next))
+  if not join.is_yes {
+    return Piece { line: at, text, ending: :new_paragraph, join }
+  }
+
+  word = broken_word(text, next_text) else return Piece {
+    line: at,
+    text,
+    ending: if closes_up(text, next_text) { :close_up } else { :space },
+    join,
+  }
+
+  hyphen =
+    answers.decide(:keep_hyphen(at, next), judge_hyphen(word, text, next_text, survey.dictionary))
+  Piece {
+    line: at,
+    text,
+    ending: hyphen_ending(hyphen.is_yes, is_suspended(next_text)),
+    join,
+    hyphen,
+  }
+}
+
+table hyphen_ending(is_kept: Bool, is_suspended: Bool) -> Ending {
+  false | _     => :fuse
+  true  | false => :close_up
+  true  | true  => :space
+}
+
+fn decide_item(survey: Survey, answers: Answers, at: Size, is_notes: Bool) -> Decision? {
+  claim if has_marker(survey.lines[at].text) and answers.given.get(:open_item(at)) != false {
+    result?.is_yes == true
+  }
+
+  text = survey.lines[at].text
+  if has_marker(text) {
+    return answers.decide(:open_item(at), guess_item(survey, at))
+  }
+
+  if not is_notes or opening_of(text) is none or survey.layout.is_inside_note(at) { return none }
+  answers.decide(:open_item(at), sure(true, "It starts with a footnote’s label."))
+}
+
+fn guess_item(survey: Survey, at: Size) -> Guess {
+  claim result.is_yes
+
+  lines = survey.lines
+  if at == 0 or lines[at].follows_blank { return judge_item("", false, false) }
+  is_in_list = any near in max(0, at - most_lines_an_item)..min(
+    lines.size,
+    at + most_lines_an_item + 1,
+  ) {
+    near != at and has_marker(lines[near].text)
+  }
+
+  is_previous_full = breaks.is_full(lines[at - 1], lines[at], survey.layout.measure_at(at - 1))
+  judge_item(lines[at - 1].text, is_previous_full, is_in_list)
+}
+
+fn guess_join(survey: Survey, at: Size, next: Size) -> Guess {
+  (upper, lower) = (survey.lines[at], survey.lines[next])
+  setting = setting_of(survey, at, next)
+  is_broken = broken_word(upper.text, lower.text) is not none
+
+  if survey.layout.removal_of(at).is_yes or survey.layout.removal_of(next).is_yes {
+    sure(false, "A restored line stands by itself.")
+  } else if is_broken and (prose.starts_lower(lower.text) or not setting.has_blank) {
+    sure(true, "A word is split across the break.")
+  } else if survey.layout.lift_of(at).is_yes and survey.layout.is_inside_note(next) {
+    sure(true, "Both lines belong to one footnote.")
+  } else {
+    judge_break(upper, lower, setting)
+  }
+}
+
+fn setting_of(survey: Survey, at: Size, next: Size) -> Setting {
+  lines = survey.lines
+  is_one_page = next == at + 1 and not lines[next].follows_form_feed
+  Setting {
+    measure: survey.layout.measure_at(at),
+    has_blank: is_one_page
+      and lines[next].follows_blank
+      and survey.layout.spacing != :between_lines,
+    is_one_page,
+    is_hanging: has_marker(lines[at].text)
+      or (at > 0 and (has_marker(lines[at - 1].text) or lines[at - 1].indent == lines[at].indent)),
+    are_paragraphs_spaced: survey.layout.spacing == :between_paragraphs,
+  }
+}

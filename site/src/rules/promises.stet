@@ -1,0 +1,55 @@
+// What the page promises of any run of flowing text, whatever was pasted and whatever was flipped.
+import ./breaks { closes_up }
+import ./decisions { Answers }
+import ./lists { has_marker }
+import ./pieces { Piece }
+import ./spelling { broken_word, is_spelled_in }
+import ./survey { Survey }
+
+pub spec fn keeps_promises(pieces: [Piece], survey: Survey, answers: Answers) -> Bool {
+  every i in 1..pieces.size {
+    is_sound_break(pieces[i - 1], pieces[i].line, survey, answers)
+  }
+}
+
+// `next` is the position of the line that follows the piece.
+pub spec fn is_sound_break(piece: Piece, next: Size, survey: Survey, answers: Answers) -> Bool {
+  line = survey.lines.get(next) else return false
+  keeps_item_apart(piece, next, line.text, answers)
+    and keeps_compound(piece, next, line.text, survey, answers)
+    and keeps_words_apart(piece, line.text)
+}
+
+// A line that has a bullet or a number starts a new line, unless the user says that it's no item.
+spec fn keeps_item_apart(piece: Piece, next: Size, next_text: Str, answers: Answers) -> Bool {
+  if has_marker(next_text) and answers.given.get(:open_item(next)) != false {
+    piece.ending is :new_line | :new_paragraph
+  } else {
+    true
+  }
+}
+
+// A compound that's only hyphenated in mid-line keeps its hyphen, unless the user takes it out.
+spec fn keeps_compound(
+  piece: Piece,
+  next: Size,
+  next_text: Str,
+  survey: Survey,
+  answers: Answers,
+) -> Bool {
+  word = broken_word(piece.text, next_text) else return true
+  is_only_hyphenated = is_spelled_in(survey.middles, word.hyphenated())
+    and not is_spelled_in(survey.middles, word.solid())
+  is_taken_out = answers.given.get(:keep_hyphen(piece.line, next)) == false
+  not is_only_hyphenated or is_taken_out or piece.ending != :fuse
+}
+
+// A hyphen is dropped only from a broken word, and two whole words are never run together.
+spec fn keeps_words_apart(piece: Piece, next_text: Str) -> Bool {
+  is_broken = broken_word(piece.text, next_text) is not none
+  match piece.ending {
+    :fuse => is_broken
+    :close_up => is_broken or closes_up(piece.text, next_text)
+    :space | :new_line | :new_paragraph => true
+  }
+}

@@ -1,0 +1,70 @@
+// The whole repair: every line is sent to the body, to the footnotes or to the list of removals.
+import ./decisions { Answers, Decision }
+import ./flow { flow }
+import ./ink { ink }
+import ./pieces { Piece, write }
+import ./promises { keeps_promises }
+import ./survey { Survey }
+
+pub type Place = body | notes | removed
+
+pub fn removal_of(survey: Survey, answers: Answers, at: Size) -> Decision {
+  answers.decide(:remove(at), survey.layout.removal_of(at))
+}
+
+pub fn lift_of(survey: Survey, answers: Answers, at: Size) -> Decision {
+  answers.decide(:lift(at), survey.layout.lift_of(at))
+}
+
+fn place_of(survey: Survey, answers: Answers, at: Size) -> Place {
+  claim if answers.given.get(:remove(at)) is some(is_removed) { (result == :removed) == is_removed }
+
+  if removal_of(survey, answers, at).is_yes { return :removed }
+  if lift_of(survey, answers, at).is_yes { :notes } else { :body }
+}
+
+// `places` has an entry for each line of the survey.
+pub data Repair { places: List<Place>, body: List<Piece>, notes: List<Piece>, removed: List<Size> }
+
+pub fn repair(survey: Survey, answers: Answers) -> Repair {
+  claim result.places.size == survey.lines.size
+  claim holds_lines(result.body, survey, positions_of(result.places, :body))
+  claim holds_lines(result.notes, survey, positions_of(result.places, :notes))
+  claim result.removed == positions_of(result.places, :removed)
+  claim every at in result.removed { answers.given.get(:remove(at)) != false }
+  claim keeps_promises(result.body, survey, answers)
+  claim keeps_promises(result.notes, survey, answers)
+
+  places = List.filled_by(survey.lines.size, at => place_of(survey, answers, at))
+  body = flow(survey, answers, positions_of(places, :body), false)
+  notes = flow(survey, answers, positions_of(places, :notes), true)
+  removed = positions_of(places, :removed)
+  Repair { places, body, notes, removed }
+}
+
+spec fn holds_lines(pieces: [Piece], survey: Survey, positions: [Size]) -> Bool {
+  pieces.size == positions.size and every i, piece in pieces {
+    piece.line == positions[i] and survey.lines.get(piece.line)?.text == piece.text
+  }
+}
+
+// Every line that's in a place, once each and in the order that they were pasted.
+fn positions_of(places: [Place], place: Place) -> List<Size> {
+  claim every at in result { at < places.size and places[at] == place }
+  claim every at, other in places { other != place or result.has(at) }
+  claim every i in 1..result.size { result[i - 1] < result[i] }
+
+  var positions = List<Size>()
+  for at, other in places {
+    if other == place { positions.push(at) }
+  }
+
+  positions
+}
+
+pub fn Repair.plain_text(self) -> Text {
+  claim ink(result)
+    == @body.flat_map(piece => ink(piece.text)) + @notes.flat_map(piece => ink(piece.text))
+
+  write(@body + @notes)
+}

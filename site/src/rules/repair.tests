@@ -1,0 +1,58 @@
+import ./decisions { Question }
+
+// The lines are written with bars between them.
+fn mended(text: Str, flips: List<(Question, Bool)> = []) -> Text {
+  answers = Answers { given: Map.of(flips, flip => flip) }
+  repair(Survey(text.replace("|", "\n")), answers).plain_text()
+}
+
+const over_a_page = "The wall fell.1 Since then the sedi-|1 See Hale.|Page 4|ment has built up."
+
+test "a word is mended across a footnote and a page number" {
+  expect mended(over_a_page)
+    == "The wall fell.1 Since then the sediment has built up.\n\n1 See Hale."
+  expect repair(Survey(over_a_page.replace("|", "\n")), Answers {}).removed == [2]
+}
+
+test "a restored line goes back where it was" {
+  expect mended(over_a_page, [(:remove(2), false)])
+    == "The wall fell.1 Since then the sedi-\n\nPage 4\n\nment has built up.\n\n1 See Hale."
+}
+
+test "a compound keeps its hyphen until the user takes it out" {
+  text = "A long-term plan needs a long-|term budget."
+  expect mended(text) == "A long-term plan needs a long-term budget."
+  expect mended(text, [(:keep_hyphen(0, 1), false)]) == "A long-term plan needs a longterm budget."
+}
+
+test "half of a broken word isn't evidence against a compound" {
+  expect mended(
+    "We re-cover chairs, and in recover-|ing costs, and in recover-|ing time, we re-|cover sofas."
+  ).ends_with("we re-cover sofas.")
+}
+
+expect mended("It is true of both the pre-|and post-war walls.")
+  == "It is true of both the pre- and post-war walls."
+
+test "list items stay apart, even if the break between them is flipped" {
+  text = "We will do two things here, to|• dredge the main channel and|its two side creeks, and also|• raise the wall"
+  expect mended(text, each([], [(:join(0, 1), true), (:join(2, 3), true)]))
+    == "We will do two things here, to\n\n• dredge the main channel and its two side creeks, and also\n• raise the wall"
+}
+
+test "a number that's no item joins its sentence once the user says so" {
+  text = "The breach is drawn in Figure|3. It has not changed since."
+  expect mended(text) == "The breach is drawn in Figure\n\n3. It has not changed since."
+  expect mended(text, [(:open_item(1), false)])
+    == "The breach is drawn in Figure 3. It has not changed since."
+}
+
+test "each footnote has a line to itself" {
+  expect mended("It fell,1 and it was rebuilt.2|1 See the book for the night of|12 March.|2 Ibid.")
+    == "It fell,1 and it was rebuilt.2\n\n1 See the book for the night of 12 March.\n2 Ibid."
+}
+
+expect mended("The tide came over the old||wall and it ran across the||fields.")
+  == "The tide came over the old wall and it ran across the fields."
+
+expect mended("") == ""
