@@ -13,8 +13,9 @@ pub data Setting {
   // The width of a full line hereabouts.
   measure: Int,
   has_blank: Bool = false,
-  // Indents can only be compared on the same page.
   is_one_page: Bool = true,
+  // How far the left margin moves between the two lines, if a page turns there.
+  margin_shift: Int = 0,
   // Whether the upper line hangs under a list item, or is inside an indented passage.
   is_hanging: Bool = false,
   are_paragraphs_spaced: Bool = false,
@@ -58,7 +59,7 @@ fn judge_blank(last: Line, next: Line, setting: Setting) -> Guess {
 }
 
 fn judge_full_line(last: Line, next: Line, setting: Setting) -> Guess {
-  shift = if setting.is_one_page { next.indent - last.indent } else { 0 }
+  shift = next.indent - last.indent - setting.margin_shift
 
   if not prose.ends_sentence(last.text) {
     sure(true, "The line is full, and stops in mid-sentence.")

@@ -16,7 +16,7 @@ test "a full line is joined, unless a sentence ends and the layout changes" {
   expect verdict("{full}.", "It stayed.", Setting { ..plain, are_paragraphs_spaced: true })
     == "join"
   expect verdict("{full}.", "   It stayed.") == "break"
-  expect verdict("{full}.", "   It stayed.", Setting { ..plain, is_one_page: false }) == "join?"
+  expect verdict("{full}.", "   It stayed.", Setting { ..plain, margin_shift: 3 }) == "join?"
   expect verdict("{full}.", "The repairs") == "break"
 }
 

@@ -156,6 +156,7 @@ fn setting_of(survey: Survey, at: Size, next: Size) -> Setting {
       and lines[next].follows_blank
       and survey.layout.spacing != :between_lines,
     is_one_page,
+    margin_shift: survey.layout.margin_at(next) - survey.layout.margin_at(at),
     is_hanging: has_marker(lines[at].text)
       or (at > 0 and (has_marker(lines[at - 1].text) or lines[at - 1].indent == lines[at].indent)),
     are_paragraphs_spaced: survey.layout.spacing == :between_paragraphs,

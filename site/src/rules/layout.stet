@@ -19,6 +19,7 @@ pub type Layout {
   lifts: Map<Size, Guess>,
   note_starts: Set<Size>,
   measures: List<Int>,
+  margins: List<Int>,
 }
 
 pub fn Layout.new(lines: [Line]) -> Layout {
@@ -43,7 +44,8 @@ pub fn Layout.new(lines: [Line]) -> Layout {
     }
   }
 
-  Layout { headers, notes, streams, spacing, removals, lifts, note_starts, measures }
+  margins = margins_of(lines, pages)
+  Layout { headers, notes, streams, spacing, removals, lifts, note_starts, measures, margins }
 }
 
 pub fn Layout.removal_of(self, at: Size) -> Guess {
@@ -56,6 +58,7 @@ pub fn Layout.lift_of(self, at: Size) -> Guess {
 
 pub fn Layout.is_inside_note(self, at: Size) -> Bool { @lifts.has(at) and not @note_starts.has(at) }
 pub fn Layout.measure_at(self, at: Size) -> Int { @measures[at] }
+pub fn Layout.margin_at(self, at: Size) -> Int { @margins[at] }
 
 fn pages_of(lines: [Line], removals: Map<Size, Guess>) -> List<List<Size>> {
   var pages = List<List<Size>>(), page = List<Size>()
@@ -67,6 +70,17 @@ fn pages_of(lines: [Line], removals: Map<Size, Guess>) -> List<List<Size>> {
 
   pages.push(page)
   pages
+}
+
+// The left margin of each line's page. Facing pages often have different ones.
+fn margins_of(lines: [Line], pages: [List<Size>]) -> List<Int> {
+  var margins = List.filled(lines.size, 0)
+  for page in pages {
+    margin = page.map(at => lines[at].indent).min() else continue
+    for at in page { margins[at] = margin }
+  }
+
+  margins
 }
 
 // Some readers copy a blank line after every line, even in the middle of a sentence.

@@ -56,3 +56,9 @@ expect mended("The tide came over the old||wall and it ran across the||fields.")
   == "The tide came over the old wall and it ran across the fields."
 
 expect mended("") == ""
+
+test "an indent at the top of a page starts a paragraph, unless the whole page is indented" {
+  last = "The tide came over the old wall.|Page 4"
+  expect mended("{last}|   It stayed there for nearly|three days.").lines().size == 3
+  expect mended("{last}|   It stayed there for nearly|   three days.").lines().size == 1
+}
