@@ -24,13 +24,17 @@ pub data Setting {
 // A line is full if the next word wouldn't have fitted on it. Letters differ in width, so a tenth
 // of the measure is allowed for that.
 pub fn is_full(last: Line, next: Line, measure: Int) -> Bool {
+  width_with_next_word(last, next) * 10 > measure * 9
+}
+
+fn width_with_next_word(last: Line, next: Line) -> Int {
   next_word = if is_unspaced(prose.first_char(next.text)) {
     ""
   } else {
     prose.first_word(next.text)
   }
 
-  (last.width + 1 + unicode.display_width(next_word)) * 10 > measure * 9
+  last.width + 1 + unicode.display_width(next_word)
 }
 
 // Yes means that the two lines are joined.
@@ -75,6 +79,8 @@ fn judge_full_line(last: Line, next: Line, setting: Setting) -> Guess {
     sure(false, "A sentence ends, and the next line looks like a heading.")
   } else if setting.are_paragraphs_spaced and setting.is_one_page {
     sure(true, "The line is full, and paragraphs in this text end with a blank line.")
+  } else if width_with_next_word(last, next) < setting.measure {
+    unsure(false, "A sentence ends, and the next word might just have fitted.")
   } else {
     unsure(true, "A sentence ends, but the line is full, so the paragraph may go on.")
   }

@@ -17,6 +17,7 @@ test "a full line is joined, unless a sentence ends and the layout changes" {
     == "join"
   expect verdict("{full}.", "   It stayed.") == "break"
   expect verdict("{full}.", "   It stayed.", Setting { ..plain, margin_shift: 3 }) == "join?"
+  expect verdict("The tide came over the wall.", "It stayed.") == "break?"
   expect verdict("{full}.", "The repairs") == "break"
 }
 

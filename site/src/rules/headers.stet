@@ -13,17 +13,29 @@ const fewest_lines_between_even_repeats = 15
 pub data Header { is_page_number: Bool, guesses: Map<Size, Guess> }
 
 pub fn find_headers(lines: [Line]) -> List<Header> {
-  numbers = page_numbers.find_page_numbers(lines)
+  var numbers = page_numbers.find_page_numbers(lines)
+  strays =
+    page_numbers.lone_numbers(lines).map(number => number.line).filter(at => not numbers.has(at))
   repeats = find_repeats(lines, numbers)
-  margins = find_margins(lines, numbers, Set.of(repeats.flat_map(places => places)))
-  has_page_marks = numbers.size >= 2 or lines.any(line => line.follows_form_feed)
+  numbered = repeats.filter(places => counts_pages(lines, places)).flat_map(places => places)
+  page_marks = Set.of(numbers.keys() + numbered)
+  has_page_marks = page_marks.size >= 2 or lines.any(line => line.follows_form_feed)
+  margins = find_margins(lines, page_marks, Set.of(repeats.flat_map(places => places) + strays))
 
-  var headers: List<Header> = [Header { is_page_number: true, guesses: numbers }]
-  for places in repeats {
-    guesses = judge_repeat(lines, places, margins, has_page_marks)
-    headers.push(Header { is_page_number: false, guesses })
+  var headers = repeats.map(places => {
+    Header { is_page_number: false, guesses: judge_repeat(lines, places, margins, has_page_marks) }
+  })
+
+  beside_headers =
+    Set.of(headers.flat_map(header => header.guesses.keys()).flat_map(at => [at - 1, at + 1]))
+  for at in strays {
+    is_page_numbered = any near in max(0, at - 2)..=at + 2 { page_marks.has(near) }
+    if beside_headers.has(at) and not is_page_numbered {
+      numbers[at] = unsure(true, "It stands alone beside a running header.")
+    }
   }
 
+  headers.insert(0, Header { is_page_number: true, guesses: numbers })
   headers.filter(header => header.guesses.size > 0)
 }
 
@@ -37,7 +49,35 @@ fn find_repeats(lines: [Line], numbers: Map<Size, Guess>) -> List<List<Size>> {
     places.push(at)
   }
 
-  by_shape.values().filter(places => places.size >= 2)
+  by_shape.values().filter(places => {
+    steady = rises(lines, places).count(rise => rise is some(0..=4))
+    places.size >= 2 and steady * 2 >= places.size - 1
+  })
+}
+
+// For each sighting after the first, how far its number has gone up since the one before. That's
+// none if several numbers changed, as they do between the rows of a table.
+fn rises(lines: [Line], places: [Size]) -> List<Int?> {
+  numbers = places.map(at => numbers_in(lines[at].text))
+  List.filled_by(places.size - 1, i => rise(numbers[i], numbers[i + 1]))
+}
+
+fn rise(before: [Int], after: [Int]) -> Int? {
+  if before.size != after.size { return none }
+  match List.filled_by(before.size, i => after[i] - before[i]).filter(change => change != 0) {
+    [] => 0
+    [change] => change
+    else => none
+  }
+}
+
+// Whether a repeated line has the page's number in it. A word and a number, such as "Example 3",
+// is more likely a heading.
+fn counts_pages(lines: [Line], places: [Size]) -> Bool {
+  text = lines[places[0]].text
+  if places.size < 3 or text.count(" ") < 2 or is_numbered_heading(text) { return false }
+  not prose.ends_sentence(text)
+    and rises(lines, places).count(rise => rise is some(1 | 2)) * 3 >= places.size * 2
 }
 
 fn could_be_header(text: Str) -> Bool {
@@ -50,17 +90,17 @@ fn could_be_header(text: Str) -> Bool {
 
 // Gives the repeated lines that stand where a page turns. A run of them does so if it has a page
 // number or a form feed, or if it lands in the middle of a sentence without being part of it.
-fn find_margins(lines: [Line], numbers: Map<Size, Guess>, repeated: Set<Size>) -> Set<Size> {
+fn find_margins(lines: [Line], page_marks: Set<Size>, repeated: Set<Size>) -> Set<Size> {
   var margins = Set<Size>(), run = List<Size>()
   for end in 0..=lines.size {
-    if numbers.has(end) or repeated.has(end) {
+    if page_marks.has(end) or repeated.has(end) {
       run.push(end)
       continue
     }
 
     start = run.first() else continue
     has_form_feed = lines[start..min(end + 1, lines.size)].any(line => line.follows_form_feed)
-    is_turn = has_form_feed or run.any(at => numbers.has(at)) or intrudes(lines, start, end)
+    is_turn = has_form_feed or run.any(at => page_marks.has(at)) or intrudes(lines, start, end)
     if is_turn and run.size <= most_lines_in_margins {
       for at in run { margins.add(at) }
     }
@@ -73,7 +113,8 @@ fn find_margins(lines: [Line], numbers: Map<Size, Guess>, repeated: Set<Size>) -
 
 // A line as wide as the one before it may simply be the sentence's next.
 fn intrudes(lines: [Line], start: Size, end: Size) -> Bool {
-  interrupts_sentence(lines, start, end) and lines[start].width * 10 < lines[start - 1].width * 9
+  interrupts_sentence(lines, start, end)
+    and lines[start].text.size * 10 < lines[start - 1].text.size * 9
 }
 
 fn judge_repeat(

@@ -48,4 +48,21 @@ test "with no other sign of pages, a line at even intervals is a doubtful header
   expect removed("Draft|{page}Draft|{page}{page}Draft|{page}").is_empty()
 }
 
+test "a footer that counts the pages shows where they turn" {
+  expect removed("A.|B.|Annual Survey 2|C.|D.|Annual Survey 3|E.|F.|Annual Survey 4|G.|H.")
+    == ["2: Annual Survey 2", "5: Annual Survey 3", "8: Annual Survey 4"]
+  expect removed("A.|B.|Example 2|C.|D.|Example 3|E.|F.|Example 4|G.|H.").is_empty()
+}
+
+test "a number beside a header goes with it, unless the page already has one" {
+  expect removed("A.|The tide came|7|Survey|in and then it|went out to the|Survey|open sea.|B.")
+    == ["2: 7?", "3: Survey", "6: Survey"]
+  expect removed("A.|B.|Page 8|Survey|3|Birds|C.|Page 9|Survey|D.|E.")
+    == ["2: Page 8", "3: Survey", "7: Page 9", "8: Survey"]
+}
+
+test "the rows of a table that runs over the pages stay" {
+  expect removed("A.|Pin 4 12 mm|Page 1|B.|C.|Pin 9 30 mm|Page 2|D.") == ["2: Page 1", "6: Page 2"]
+}
+
 expect removed("").is_empty()

@@ -30,16 +30,18 @@ fn judge_unseen(word: BrokenWord, text: Str, next: Str, dictionary: Dictionary) 
   if is_suspended(next) {
     sure(true, "It shares its ending with the compound that follows.")
   } else if prose.is_address(prose.last_word(text)) {
-    unsure(true, "It's part of a web address.")
+    unsure(true, "It’s part of a web address.")
   } else if prose.last_char(head)?.is_digit() == true
       or prose.first_char(tail)?.is_digit() == true {
-    sure(true, "A hyphen beside a digit isn't a break between syllables.")
+    sure(true, "A hyphen beside a digit isn’t a break between syllables.")
   } else if prose.starts_upper(word.tail) and not is_all_capitals("{word.head}{word.tail}") {
     sure(true, "The second half starts with a capital.")
   } else if head is "self" | "well" {
     unsure(true, "Words that start with “{head}-” usually keep the hyphen.")
   } else if is_tail_a_word and dictionary.count("{head}-") > 0 {
     unsure(true, "“{head}-” starts other compounds here, and “{tail}” is a word.")
+  } else if head.size >= 3 and dictionary.count("{head}-") > 0 {
+    unsure(false, "It appears nowhere else, but “{head}-” starts other compounds here.")
   } else if is_tail_a_word and head.size >= 3 and dictionary.count(head) > 0 {
     unsure(false, "“{head}” and “{tail}” are both words, so it may be a compound.")
   } else {

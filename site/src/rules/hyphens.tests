@@ -35,6 +35,7 @@ test "a word that appears nowhere else is judged by its shape" {
   expect judge("self-", "seeded").is_yes
   expect judge("see https://example.org/salt-", "marsh").is_yes
   expect judge("low-", "cost", "the cost of low-lying land").is_yes
+  expect judge("low-", "est", "low-lying") is Guess { is_yes: false, is_sure: false, .. }
   expect judge("how-", "ever", "how did it ever") is Guess { is_yes: false, is_sure: false, .. }
 }
 

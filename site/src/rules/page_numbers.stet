@@ -30,18 +30,26 @@ pub fn numbers_in(text: Str) -> List<Int> {
   unicode.split_where(text, c => not c.is_digit()).filter_map(digits => digits.to_int())
 }
 
-data LoneNumber { line: Size, value: Int }
+pub data LoneNumber { line: Size, value: Int }
 
-pub fn find_page_numbers(lines: [Line]) -> Map<Size, Guess> {
-  var found = Map<Size, Guess>(), lone = List<LoneNumber>()
+pub fn lone_numbers(lines: [Line]) -> List<LoneNumber> {
+  var lone = List<LoneNumber>()
   for at, line in lines {
-    if is_labeled(line.text) {
-      found[at] = sure(true, "It's written as a page number.")
-    } else if lone_value(line.text) is some(value) and not is_among_figures(lines, at) {
+    if lone_value(line.text) is some(value) and not is_among_figures(lines, at) {
       lone.push(LoneNumber { line: at, value })
     }
   }
 
+  lone
+}
+
+pub fn find_page_numbers(lines: [Line]) -> Map<Size, Guess> {
+  var found = Map<Size, Guess>()
+  for at, line in lines {
+    if is_labeled(line.text) { found[at] = sure(true, "It’s written as a page number.") }
+  }
+
+  lone = lone_numbers(lines)
   for i, number in lone {
     before = lone[max(0, i - most_lines_a_page)..i]
     after = lone[i + 1..min(lone.size, i + most_lines_a_page)]
