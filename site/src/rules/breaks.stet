@@ -43,6 +43,8 @@ pub fn judge_break(last: Line, next: Line, setting: Setting) -> Guess {
     sure(true, "The marker was copied on a line of its own.")
   } else if last.text.contains("....") or last.text.contains(". . . .") {
     sure(false, "The row of dots belongs to a table of contents.")
+  } else if prose.is_ornament(last.text) or prose.is_ornament(next.text) {
+    sure(false, "A row of dashes or stars stands by itself.")
   } else if setting.has_blank {
     judge_blank(last, next, setting)
   } else if last.width > widest_printed_line and not prose.runs_on(last.text, next.text) {

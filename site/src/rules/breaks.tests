@@ -45,6 +45,7 @@ test "a blank line ends a paragraph, unless it's in mid-sentence" {
 
 expect verdict("Methods .................... 12", "Results .................... 19") == "break"
 expect verdict("{full}. ".repeat(6), "It stayed.", Setting { measure: 198 }) == "break"
+expect verdict(full, "-".repeat(31)) == "break"
 expect closes_up(each("the wall—", "1990–", "and/"), "or")
 expect not closes_up(each("the wall —", "the wall", "https://example.org/"), "or")
 expect closes_up("https://example.org/", "tides.html") and closes_up("潮が", "満ちる")

@@ -85,7 +85,11 @@ fn could_be_header(text: Str) -> Bool {
   is_like_note =
     prose.ends_sentence(text) and not prose.starts_upper(text) and not text.contains("©")
   is_figure = page_numbers.lone_value(text) is not none
-  not (is_mid_sentence or is_like_note or is_figure or lists.has_marker(text))
+  not (is_mid_sentence
+    or is_like_note
+    or is_figure
+    or prose.is_ornament(text)
+    or lists.has_marker(text))
 }
 
 // Gives the repeated lines that stand where a page turns. A run of them does so if it has a page
@@ -128,7 +132,12 @@ fn judge_repeat(
   sightings = in_margins.size + at_ends.size
 
   if not in_margins.is_empty() and sightings >= 2 and sightings * 3 >= places.size {
-    guess = sure(true, "It comes back where the page turns.")
+    guess = Guess {
+      is_yes: true,
+      is_sure: in_margins.size >= 2,
+      why: "It comes back where the page turns.",
+    }
+
     var guesses = Map.of(in_margins, at => (at, guess))
 
     // Where pages are marked, the same words in mid-page are a heading. Elsewhere nobody can tell.

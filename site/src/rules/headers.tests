@@ -65,4 +65,6 @@ test "the rows of a table that runs over the pages stay" {
   expect removed("A.|Pin 4 12 mm|Page 1|B.|C.|Pin 9 30 mm|Page 2|D.") == ["2: Page 1", "6: Page 2"]
 }
 
+expect removed("A.|B.|=====|Page 1|C.|D.|=====|Page 2|E.") == ["3: Page 1", "7: Page 2"]
+expect removed("Survey|A.|B.|\u{c}Survey|C.|D.") == ["0: Survey?", "3: Survey?"]
 expect removed("").is_empty()

@@ -42,4 +42,9 @@ pub fn ends_sentence(text: Str) -> Bool {
 // Whether one sentence seems to run from the first line into the second.
 pub fn runs_on(text: Str, next: Str) -> Bool { not ends_sentence(text) and starts_lower(next) }
 
+// A row of dashes or stars, such as underlines a heading or divides two scenes.
+pub fn is_ornament(text: Str) -> Bool {
+  text.size >= 3 and text.bytes.all(c => c is '-' | '=' | '*' | '_' | '~' | ' ')
+}
+
 pub fn is_address(word: Str) -> Bool { word.contains("://") or word.starts_with("www.") }
