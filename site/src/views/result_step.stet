@@ -1,0 +1,36 @@
+// The last step, where the flowing text is checked and copied.
+import browser
+import icons { Icon }
+import widgets/toasts
+import ../bench
+import ./flowing_text { FlowingText }
+
+pub action copy_output() {
+  restart if running
+
+  if await Clipboard.write(bench.output) {
+    toasts.show("Copied the flowing text.", kind: :success)
+  } else {
+    toasts.show(
+      "This browser wouldn’t copy it. Download it from the last step instead.",
+      kind: :error,
+    )
+  }
+}
+
+pub view ResultStep() {
+  <div class="result">
+    <FlowingText text={bench.output}/>
+    <aside class="stack">
+      <h2>"Ready to copy"</h2>
+      <div class="row">
+        <button class="primary" on.click={copy_output()}>
+          <Icon name={icons.clipboard_copy}/>"Copy the flowing text"
+        </button>
+        <button class="ghost" on.click={Files.download(File([bench.output], "reflowed.txt"))}>
+          <Icon name={icons.download}/>"Download"
+        </button>
+      </div>
+    </aside>
+  </div>
+}
