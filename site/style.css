@@ -23,6 +23,12 @@
   background: var(--desk);
 }
 
+.step-footnotes { --pencil: var(--blue-pencil) }
+.step-hyphens { --pencil: var(--green-pencil) }
+.step-lines { --pencil: var(--violet-pencil) }
+
+h2 { font-family: var(--font-heading); font-size: 1.4rem }
+
 .panel { height: 100%; margin: 0; padding: 0; overflow: auto }
 
 .top {
@@ -35,7 +41,7 @@
   background: var(--paper);
 }
 
-.top h1 { font-size: 1.2rem; white-space: nowrap }
+.top h1 { margin: 0; font-size: 1.2rem; white-space: nowrap }
 .top h1 span { margin-right: 0.4rem; color: var(--red-pencil) }
 .tools { --gap: 0.25rem; flex-wrap: nowrap; justify-content: end }
 .tools button { white-space: nowrap }
@@ -55,7 +61,6 @@
   font-size: 0.72rem;
 }
 
-.steps [aria-selected="true"] { --primary: var(--pencil); border-color: var(--pencil) }
 .steps [aria-selected="true"]::before { background: var(--pencil); color: var(--paper) }
 
 .sheet {

@@ -2,8 +2,10 @@
 import icons { Icon }
 import widgets/tabs
 import widgets/toasts
+import widgets/tooltips
 import ./bench { Step }
 import ./views/paste_step { PasteStep }
+import ./views/repair_step { RepairStep }
 import ./views/result_step { ResultStep }
 
 view Page() {
@@ -21,11 +23,13 @@ view Page() {
       <tabs.Panel id="steps" class="panel">
         match bench.step {
           :paste => <PasteStep/>
+          :headers | :footnotes | :hyphens | :lines => <RepairStep/>
           :result => <ResultStep/>
         }
       </tabs.Panel>
     </main>
     <toasts.ToastList/>
+    <tooltips.Tooltips/>
   </div>
 }
 

@@ -1,10 +1,15 @@
 // The text on the bench, the user's flips, and all that follows from the two.
-import ./rules/decisions { Answers }
+import ./rules/decisions { Answers, Decision }
 import ./rules/repair
+import ./rules/rows { rows_of }
 import ./rules/survey { Survey }
 
 pub table Step | label: Str {
   paste        | "Paste"
+  headers      | "Headers"
+  footnotes    | "Footnotes"
+  hyphens      | "Hyphens"
+  lines        | "Lines"
   result       | "Copy"
 }
 
@@ -14,9 +19,18 @@ pub var answers = Answers {}
 
 pub live surveyed = Survey(@text)
 pub live repaired = repair.repair(@surveyed, @answers)
+pub live rows = rows_of(@surveyed, @answers, @repaired)
 pub live output = @repaired.plain_text()
 pub live is_empty = @surveyed.lines.is_empty()
 
 pub fn go_to(next: Step) { @step = next }
 
 pub fn set_text(changed: Str) { @text = changed }
+
+pub fn flip(chosen: [Decision]) {
+  for decision in chosen { @answers.flip(decision) }
+}
+
+pub fn is_last_of_stream(at: Size) -> Bool {
+  @repaired.body.last()?.line == at or @repaired.notes.last()?.line == at
+}

@@ -1,0 +1,76 @@
+// The copied lines with their proofreader's marks, each paragraph beside its flowing form.
+import ../bench
+import ../rules/rows { Block, MarkedLine, Row }
+import ./marks { BreakMarks, HyphenMarks, WholeLineMark }
+
+const line_height = 24
+
+// The line that was last pointed at or jumped to, which is lit on both sides.
+var lit_line: Size? = none
+
+pub fn show_line(at: Size) {
+  row = bench.rows.last_where(row => row.start <= at) else return
+  lines_of_context = 6
+  @lit_line = at
+  Window.scroll_to_row(
+    "galley",
+    "{row.start}",
+    F64((at - row.start - lines_of_context) * line_height),
+  )
+}
+
+pub view Galley() {
+  <section class="galley" aria-label="The text, line by line">
+    <div class="pair titles"><h3>"As it was copied"</h3><h3 class="flowed">"As it flows"</h3></div>
+    <div id="galley" tabindex="0" on.pointerleave={@lit_line = none}>
+      for row in bench.rows row_height 150 { <RowPair row={row}/> }
+    </div>
+  </section>
+}
+
+view RowPair(row: Row) {
+  <div class="pair">
+    <div class="copied">
+      for marked in row.lines row_height 24 { <CopiedLine marked={marked}/> }
+    </div>
+    <div class="flowed">
+      for block in row.blocks { <FlowedBlock block={block}/> }
+    </div>
+  </div>
+}
+
+view CopiedLine(marked: MarkedLine) {
+  line = marked.line
+
+  <div
+    class="line is-{marked.place.name}"
+    class.lit={@lit_line == marked.at}
+    on.pointerenter={@lit_line = marked.at}
+  >
+    <span class="line-number">"{line.number}"</span>
+    <span class="words" dir="auto" style.padding-inline-start="{min(line.indent, 12) * 3}px">
+      match (bench.step, marked.piece) {
+        (:headers, _) | (_, none) => <WholeLineMark line={line} decision={marked.removal}/>
+        (:footnotes, _) => <WholeLineMark line={line} decision={marked.lift}/>
+        (:hyphens, some(piece)) => <HyphenMarks number={line.number} piece={piece}/>
+        (_, some(piece)) => <BreakMarks number={line.number} piece={piece}/>
+      }
+    </span>
+  </div>
+}
+
+view FlowedBlock(block: Block) {
+  <p class="block is-{block.place.name}" class.item={block.pieces[0].opens_item()} dir="auto">
+    for index, piece in block.pieces key piece.line {
+      <span class.lit={@lit_line == piece.line} on.pointerenter={@lit_line = piece.line}>
+        if bench.step == :hyphens {
+          parts = block.parts_of(index)
+          <mark>{parts.tail}</mark>{parts.middle}<mark>{parts.head}</mark>
+        } else {
+          {piece.words()}
+        }
+      </span>
+      if piece.ending == :space { " " }
+    }
+  </p>
+}

@@ -1,0 +1,55 @@
+import test_tabs { css }
+import ../page_helpers { copied, items, mended, note, open_step, paragraph }
+
+with test_tabs
+
+test "each line is shown by its number, beside the text that it becomes" {
+  tab = open_step("Headers")
+  expect tab.texts(css(".line-number")) == List.filled_by(13, i => "{i + 2}")
+  expect tab.texts(css(".is-removed .words")) == ["Page 1", "Survey", "Page 2", "Survey"]
+  expect tab.texts(css(".is-notes .line-number")) == ["4", "5"]
+  expect tab.texts(css(".block")).join("\n") == "{paragraph}\n{note}\n{items}\nThat is all."
+  expect copied(tab) == mended
+}
+
+test "a click on a line removes it or restores it" {
+  tab = open_step("Headers")
+  tab.click("Remove line 14: That is all.")
+  tab.click("Restore line 13: Survey")
+  expect copied(tab) == mended.replace("That is all.", "Survey")
+}
+
+test "a click on a line lifts it out or puts it back" {
+  tab = open_step("Footnotes")
+  tab.click("Lift out line 14: That is all.")
+  expect copied(tab) == "{paragraph}\n\n{items}\n\n{note}\n\nThat is all."
+  tab.click("Put back line 14: That is all.")
+  expect copied(tab) == mended
+}
+
+test "a click on a hyphen keeps it or drops it" {
+  tab = open_step("Hyphens")
+  expect tab.texts(css(".hyphen")) == ["- dropped", "- kept"]
+  tab.click("Keep hyphen on line 2")
+  tab.click("Drop hyphen on line 3")
+  expect tab.texts(css(".hyphen")) == ["- kept", "- dropped"]
+  expect copied(tab)
+    == mended.replace("sediment", "sedi-ment").replace("The long-term", "The longterm")
+}
+
+test "a click on a break splits the paragraph or joins it again" {
+  tab = open_step("Lines")
+  tab.click("Break after line 8")
+  expect copied(tab) == mended.replace("expected. ", "expected.\n\n")
+  tab.click("Join after line 8")
+  expect copied(tab) == mended
+}
+
+test "the break before an item can't be flipped while it's an item" {
+  tab = open_step("Lines")
+  expect tab.count(css(".locked")) == 2
+  expect not tab.is_visible("Join after line 10") and not tab.is_visible("Break after line 10")
+  tab.click("Not an item: line 11")
+  expect tab.is_visible("Break after line 10")
+  expect copied(tab) == mended.replace("year\n•", "year •")
+}

@@ -1,0 +1,66 @@
+// The marks on a copied line. Each is a button that flips one decision.
+import icons { Icon }
+import ../bench
+import ../rules/decisions { Decision }
+import ../rules/lines { Line }
+import ../rules/pieces { Piece }
+import ./wording { flip_label, outcome }
+
+pub view WholeLineMark(line: Line, decision: Decision) {
+  <Mark
+    class="whole-line"
+    label="{flip_label(decision, line.number)}: {line.text}"
+    decision={decision}
+  >
+    {line.text}
+  </Mark>
+}
+
+pub view HyphenMarks(number: Int, piece: Piece) {
+  if piece.hyphen is some(hyphen) {
+    {piece.text.trim_suffix("-")}
+    <Mark class="tag hyphen" label={flip_label(hyphen, number)} decision={hyphen}>
+      if hyphen.is_yes { "- kept" } else { "- dropped" }
+    </Mark>
+  } else {
+    {piece.text}
+  }
+}
+
+pub view BreakMarks(number: Int, piece: Piece) {
+  if piece.item is some(item) {
+    <Mark class="tag item" label={flip_label(item, number)} decision={item}>"item"</Mark>
+  }
+  {piece.text}
+  if piece.join is some(join) {
+    <Mark class="tag join" label={flip_label(join, number)} decision={join}>
+      if join.is_yes { <Icon name={icons.link_2}/> } else { "¶" }
+    </Mark>
+  } else if not bench.is_last_of_stream(piece.line) {
+    reason = "List items never merge. If the next line isn’t one, click its “item” tag."
+    <span class="tag locked" role="img" aria-label={reason} data-tip={reason}>
+      <Icon name={icons.lock}/>
+    </span>
+  }
+}
+
+view Mark(label: Str, decision: Decision, children: view(), ...button) {
+  is_remarkable = decision.guess.is_yes or decision.question is not :remove(_) | :lift(_)
+  <button
+    ...
+    class="plain mark"
+    class.yes={decision.is_yes}
+    class.doubtful={decision.is_doubtful()}
+    class.flipped={decision.is_flipped()}
+    aria-label={label}
+    data-tip={if is_remarkable { tip_for(decision) } else { none }}
+    on.click={bench.flip([decision])}
+  >
+    children()
+  </button>
+}
+
+fn tip_for(decision: Decision) -> Text {
+  done = outcome(decision.question, decision.is_yes)
+  if decision.is_flipped() { "{done}, as you chose." } else { "{done}. {decision.guess.why}" }
+}
