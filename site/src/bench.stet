@@ -3,14 +3,15 @@ import ./rules/decisions { Answers, Decision }
 import ./rules/repair
 import ./rules/rows { rows_of }
 import ./rules/survey { Survey }
+import ./rules/tally { tally_of }
 
-pub table Step | label: Str {
-  paste        | "Paste"
-  headers      | "Headers"
-  footnotes    | "Footnotes"
-  hyphens      | "Hyphens"
-  lines        | "Lines"
-  result       | "Copy"
+pub table Step | label: Str  | title: Str {
+  paste        | "Paste"     | "Give copied text its paragraphs back."
+  headers      | "Headers"   | "Take out the headers"
+  footnotes    | "Footnotes" | "Lift out the footnotes"
+  hyphens      | "Hyphens"   | "Mend the broken words"
+  lines        | "Lines"     | "Join the lines"
+  result       | "Copy"      | "Ready to copy"
 }
 
 pub var step = Step.paste
@@ -20,6 +21,7 @@ pub var answers = Answers {}
 pub live surveyed = Survey(@text)
 pub live repaired = repair.repair(@surveyed, @answers)
 pub live rows = rows_of(@surveyed, @answers, @repaired)
+pub live counts = tally_of(@repaired)
 pub live output = @repaired.plain_text()
 pub live is_empty = @surveyed.lines.is_empty()
 

@@ -26,7 +26,7 @@ pub const mended = "{paragraph}\n\n{items}\n\nThat is all.\n\n{note}"
 
 pub fn open_step(step: Str, text: Str = two_pages) -> BrowserTab {
   tab = open_tab("/")
-  tab.type("Copied text", text)
+  tab.paste("Copied text", text)
   go_to(tab, step)
   tab
 }

@@ -22,6 +22,7 @@ pub data Decision { question: Question, guess: Guess, is_yes: Bool }
 
 pub fn Decision.is_flipped(self) -> Bool { @is_yes != @guess.is_yes }
 pub fn Decision.is_doubtful(self) -> Bool { not @guess.is_sure and not @is_flipped() }
+pub fn Decision.is_notable(self) -> Bool { not @guess.is_sure or @is_flipped() }
 
 // The user's own answers, which overrule the page's guesses.
 pub data Answers { given: Map<Question, Bool> = Map() }

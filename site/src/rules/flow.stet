@@ -124,7 +124,7 @@ fn guess_item(survey: Survey, at: Size) -> Guess {
     lines.size,
     at + most_lines_an_item + 1,
   ) {
-    near != at and has_marker(lines[near].text)
+    near != at and lists.are_marked_alike(lines[at].text, lines[near].text)
   }
 
   is_previous_full = breaks.is_full(lines[at - 1], lines[at], survey.layout.measure_at(at - 1))

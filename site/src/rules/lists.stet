@@ -23,6 +23,13 @@ pub fn marker_of(text: Str) -> Str? {
 
 pub fn has_marker(text: Str) -> Bool { marker_of(text) is not none }
 
+// Whether two lines have markers that could belong to one list, as "3)" and "4)" could.
+pub fn are_marked_alike(text: Str, other: Str) -> Bool {
+  (some(marker), some(other_marker)) = (marker_of(text), marker_of(other)) else return false
+  prose.last_char(marker.trim_end_chars(digits))
+    == prose.last_char(other_marker.trim_end_chars(digits))
+}
+
 fn is_counter(word: Str) -> Bool {
   if word.strip_prefix("[")?.strip_suffix("]") is some(label) { return is_small_number(label) }
   if word.strip_suffix(")") is some(label) { return is_label(label.trim_prefix("(")) }

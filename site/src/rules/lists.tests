@@ -6,6 +6,7 @@ test "bullets, numbers and letters are markers" {
 expect marker_of("•tight against its words") == "•"
 expect marker_of("\u{f0b7} from Word") == "\u{f0b7}"
 expect marker_of("3.") == "3."
+expect are_marked_alike("3) Dig", "4) Fill") and not are_marked_alike("3. Dig", "• Fill")
 
 test "ordinary prose has no marker" {
   expect not has_marker(

@@ -27,7 +27,7 @@ fn open_first(files: [File]) {
 pub view PasteStep() {
   <div class="paste">
     <hgroup>
-      <h2>"Give copied text its paragraphs back."</h2>
+      <h2>{Step.paste.title}</h2>
       <p>
         "Paste from a PDF or any paged document. Headers come out, footnotes move to the end, and "
         "broken words and lines are joined. You can flip every decision, and nothing leaves your browser."
@@ -49,7 +49,7 @@ pub view PasteStep() {
             "Try a sample report"
           </button>
         } else {
-          <button class="primary" on.click={bench.go_to(Step.all[1])}>
+          <button class="primary" on.click={bench.go_to(:headers)}>
             "Start the repair"<Icon name={icons.arrow_right}/>
           </button>
         }

@@ -2,7 +2,7 @@
 import browser
 import icons { Icon }
 import widgets/toasts
-import ../bench
+import ../bench { Step }
 import ./flowing_text { FlowingText }
 
 pub action copy_output() {
@@ -22,7 +22,7 @@ pub view ResultStep() {
   <div class="result">
     <FlowingText text={bench.output}/>
     <aside class="stack">
-      <h2>"Ready to copy"</h2>
+      <h2>{Step.result.title}</h2>
       <div class="row">
         <button class="primary" on.click={copy_output()}>
           <Icon name={icons.clipboard_copy}/>"Copy the flowing text"

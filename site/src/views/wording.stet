@@ -1,5 +1,36 @@
-// What the page calls each decision, and the button that flips it.
+// What the page calls each step and each decision.
+import ../bench { Step }
 import ../rules/decisions { Decision, Question }
+import ../rules/tally { Tally }
+
+pub fn summary(step: Step, counts: Tally) -> Text {
+  match step {
+    :headers => "{counts.removed.with_noun("line", "lines")} removed"
+    :footnotes => "{counts.notes.with_noun("footnote", "footnotes")} lifted out"
+    :hyphens => "{counts.dropped_hyphens.with_noun("hyphen", "hyphens")} dropped, {counts.kept_hyphens.with_commas()} kept"
+    :lines => "{counts.joins.with_noun("break", "breaks")} joined"
+    :paste | :result => {
+      paragraphs = counts.paragraphs.with_noun("paragraph", "paragraphs")
+      "{paragraphs} and {counts.items.with_noun("list item", "list items")}"
+    }
+  }
+}
+
+pub table advice(step: Step) -> Str {
+  :headers          => "Click any line of the text to remove it or restore it."
+  :footnotes        => "Notes move to the end. Click any line to lift it out or put it back."
+  :hyphens          => "The text is its own dictionary. Click a hyphen to keep it or drop it."
+  :lines            => "Click the mark at the end of any line to flip it. These are the close calls."
+  :paste or :result => ""
+}
+
+pub table nothing_found(step: Step) -> Str {
+  :headers          => "No page numbers or running headers were found."
+  :footnotes        => "No footnotes were found."
+  :hyphens          => "There are no broken words to mend."
+  :lines            => "Every break was an easy call."
+  :paste or :result => ""
+}
 
 pub table outcome(question: Question, is_yes: Bool) -> Str {
   :remove(_)         | true  => "Removed"
@@ -14,19 +45,25 @@ pub table outcome(question: Question, is_yes: Bool) -> Str {
   :join(_, _)        | false => "New paragraph"
 }
 
-pub fn flip_label(decision: Decision, number: Int) -> Text {
-  label_for(decision.question, decision.is_yes, "line {number}")
+pub fn flip_verb(decision: Decision) -> Str {
+  (to_no, to_yes) = match decision.question {
+    :remove(_) => ("Restore", "Remove")
+    :lift(_) => ("Put back", "Lift out")
+    :open_item(_) => ("Not an item", "Make an item")
+    :keep_hyphen(_, _) => ("Drop", "Keep")
+    :join(_, _) => ("Break", "Join")
+  }
+
+  if decision.is_yes { to_no } else { to_yes }
 }
 
-table label_for(question: Question, is_yes: Bool, line: Str) -> Text {
-  :remove(_)         | true  | _ => "Restore {line}"
-  :remove(_)         | false | _ => "Remove {line}"
-  :lift(_)           | true  | _ => "Put back {line}"
-  :lift(_)           | false | _ => "Lift out {line}"
-  :open_item(_)      | true  | _ => "Not an item: {line}"
-  :open_item(_)      | false | _ => "Make an item of {line}"
-  :keep_hyphen(_, _) | true  | _ => "Drop hyphen on {line}"
-  :keep_hyphen(_, _) | false | _ => "Keep hyphen on {line}"
-  :join(_, _)        | true  | _ => "Break after {line}"
-  :join(_, _)        | false | _ => "Join after {line}"
+pub fn flip_label(decision: Decision, number: Int) -> Text {
+  link = match decision.question {
+    :remove(_) | :lift(_) => ""
+    :open_item(_) => ":"
+    :keep_hyphen(_, _) => " hyphen on"
+    :join(_, _) => " after"
+  }
+
+  "{flip_verb(decision)}{link} line {number}"
 }

@@ -1,0 +1,30 @@
+// Counts what a repair did.
+import ./pieces { Piece }
+import ./repair { Repair }
+
+pub data Tally {
+  removed: Int,
+  notes: Int,
+  dropped_hyphens: Int,
+  kept_hyphens: Int,
+  joins: Int,
+  paragraphs: Int,
+  items: Int,
+}
+
+pub fn tally_of(repair: Repair) -> Tally {
+  items = repair.body.count(piece => piece.opens_item())
+  Tally {
+    removed: repair.removed.size,
+    notes: repair.notes.count(piece => piece.ending.is_break),
+    dropped_hyphens: count(repair, piece => piece.hyphen?.is_yes == false),
+    kept_hyphens: count(repair, piece => piece.hyphen?.is_yes == true),
+    joins: count(repair, piece => not piece.ending.is_break),
+    paragraphs: repair.body.count(piece => piece.ending.is_break) - items,
+    items,
+  }
+}
+
+fn count(repair: Repair, is_counted: fn(Piece) -> Bool) -> Int {
+  repair.body.count(is_counted) + repair.notes.count(is_counted)
+}

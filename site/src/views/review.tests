@@ -1,0 +1,86 @@
+import test_tabs { css }
+import ../page_helpers { copied, go_to, mended, open_step }
+
+with test_tabs
+
+test "Next walks through the steps, and each says what it did" {
+  tab = open_step("Paste")
+  tab.click("Start the repair")
+  expect tab.texts(css(".summary")) == ["4 lines removed"]
+  tab.click("Next: Footnotes")
+  expect tab.texts(css(".summary")) == ["1 footnote lifted out"]
+  tab.click("Next: Hyphens")
+  expect tab.texts(css(".summary")) == ["1 hyphen dropped, 1 kept"]
+  tab.click("Next: Lines")
+  expect tab.texts(css(".summary")) == ["4 breaks joined"]
+  tab.click("Back")
+  expect tab.is_visible("Mend the broken words")
+}
+
+test "every removed line is listed, including one that the user removed" {
+  tab = open_step("Headers")
+  tab.click("Remove line 14: That is all.")
+  expect tab.texts(css(".finding .title"))
+    == ["Page 1", "Survey", "Page 2", "Survey", "That is all."]
+  tab.click("Restore (line 14)")
+  expect tab.count(css(".finding")) == 4 and copied(tab) == mended
+}
+
+test "a header is restored on every page at once, even if some were restored already" {
+  tab = open_step("Headers")
+  tab.click("Restore (line 7)")
+  tab.click("Restore all 2: Survey")
+  expect tab.texts(css(".outcome"))
+    == ["Line 6 · Removed", "Line 7 · Restored", "Line 12 · Removed", "Line 13 · Restored"]
+  expect copied(tab).count("Survey") == 2
+  tab.click("Remove all 2: Survey")
+  expect copied(tab) == mended
+}
+
+test "a footnote is put back whole" {
+  tab = open_step("Footnotes")
+  expect tab.texts(css(".why")) == ["Line 3 calls it."]
+  tab.click("Put back (line 4)")
+  expect tab.count(css(".is-notes")) == 0 and tab.is_visible("0 footnotes lifted out")
+  tab.click("Lift out (line 4)")
+  expect copied(tab) == mended
+}
+
+test "each mended word is listed as it will be written, with its evidence" {
+  tab = open_step("Hyphens")
+  expect tab.texts(css(".finding .title")) == ["sediment", "long-term"]
+  expect tab.texts(css(".why"))[1] == "The text has “long-term” once, and never “longterm”."
+  tab.click("Keep (line 2)")
+  expect tab.is_visible("0 hyphens dropped, 2 kept")
+  tab.click("Only close calls and flips")
+  expect tab.texts(css(".finding .title")) == ["sedi-ment"]
+  tab.click("Drop (line 2)")
+  expect tab.texts(css(".finding .title")) == ["sediment", "long-term"]
+}
+
+test "only the doubtful breaks are listed" {
+  tab = open_step("Lines")
+  expect tab.texts(css(".finding .title")) == ["… small, as we expected. Nobody has objected to …"]
+  expect tab.texts(css(".badge")) == ["close call"]
+  tab.click("Break (line 8)")
+  expect tab.texts(css(".badge")) == ["your flip"] and tab.is_visible("3 breaks joined")
+}
+
+test "a click on a finding scrolls to its line" {
+  filler = each(
+    "The tide came in, and went out.\nIt did.\n",
+    "and the tide came in, and it\nwent out again to the sea\n",
+  )
+  tab = open_step("Hyphens", "{filler.repeat(150)}It left a layer of fine sedi-\nment.")
+  tab.click("Show line 301: sediment.")
+  expect tab.texts(css(".line.lit .line-number")) == ["301"]
+  expect 0.0 < tab.bounding_box(css(".line.lit")).y < tab.bounding_box(css("html")).height
+}
+
+test "a step with nothing to do says so" {
+  tab = open_step("Headers", "Mud.")
+  for step in ["Headers", "Footnotes", "Hyphens", "Lines"] {
+    go_to(tab, step)
+    expect tab.count(css(".review .empty")) == 1 and tab.count(css(".finding")) == 0
+  }
+}
