@@ -1,5 +1,6 @@
 // A repair bench for text that was copied from a paged document.
 import icons { Icon }
+import widgets/shortcuts { Command }
 import widgets/tabs
 import widgets/toasts
 import widgets/tooltips
@@ -8,16 +9,28 @@ import ./views/paste_step { PasteStep }
 import ./views/repair_step { RepairStep }
 import ./views/result_step { ResultStep }
 
+type Shortcut = undo | redo
+
+const commands = [
+  Command { id: Shortcut.undo, label: "Undo", keys: "mod+z" },
+  Command { id: Shortcut.redo, label: "Redo", keys: "mod+shift+z" },
+]
+
 view Page() {
-  <div class="app step-{bench.step.name}">
+  var listener = shortcuts.Listener()
+
+  <div
+    class="app step-{bench.step.name}"
+    on.keydown={match @listener.press(event, commands) {
+      some(:undo) => bench.take_back()
+      some(:redo) => bench.do_again()
+      none => return
+    }}
+  >
     <header class="top">
       <h1><span aria-hidden="true">"¶"</span>"Copied Text Reflow"</h1>
       <Steps/>
-      <div class="row tools">
-        <button disabled={bench.is_empty} on.click={result_step.copy_output()}>
-          <Icon name={icons.clipboard_copy}/>"Copy text"
-        </button>
-      </div>
+      <Tools/>
     </header>
     <main>
       <tabs.Panel id="steps" class="panel">
@@ -47,4 +60,30 @@ view Steps() {
   >
     view label(step) { {step.label} }
   </tabs.Tabs>
+}
+
+view Tools() {
+  <div class="row tools">
+    <button
+      class="ghost icon"
+      aria-label="Undo"
+      data-tip="Undo"
+      disabled={not bench.can_undo}
+      on.click={bench.take_back()}
+    >
+      <Icon name={icons.undo_2}/>
+    </button>
+    <button
+      class="ghost icon"
+      aria-label="Redo"
+      data-tip="Redo"
+      disabled={not bench.can_redo}
+      on.click={bench.do_again()}
+    >
+      <Icon name={icons.redo_2}/>
+    </button>
+    <button aria-label="Copy text" disabled={bench.is_empty} on.click={result_step.copy_output()}>
+      <Icon name={icons.clipboard_copy}/><span class="wide-only">"Copy text"</span>
+    </button>
+  </div>
 }

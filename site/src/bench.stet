@@ -1,5 +1,7 @@
 // The text on the bench, the user's flips, and all that follows from the two.
+import extra/undo
 import ./rules/decisions { Answers, Decision }
+import ./rules/edits { carry_over }
 import ./rules/repair
 import ./rules/rows { rows_of }
 import ./rules/survey { Survey }
@@ -14,9 +16,14 @@ pub table Step | label: Str  | title: Str {
   result       | "Copy"      | "Ready to copy"
 }
 
+// The step is part of the work, so that Undo goes back to where a change can be seen.
+data Work { step: Step, text: Text, answers: Answers }
+
 pub var step = Step.paste
 pub var text = ""
 pub var answers = Answers {}
+var history = undo.History<Work>.new(max_steps: 200)
+var is_typing = false
 
 pub live surveyed = Survey(@text)
 pub live repaired = repair.repair(@surveyed, @answers)
@@ -24,15 +31,55 @@ pub live rows = rows_of(@surveyed, @answers, @repaired)
 pub live counts = tally_of(@repaired)
 pub live output = @repaired.plain_text()
 pub live is_empty = @surveyed.lines.is_empty()
+pub live can_undo = @history.can_undo()
+pub live can_redo = @history.can_redo()
 
 pub fn go_to(next: Step) { @step = next }
 
-pub fn set_text(changed: Str) { @text = changed }
-
 pub fn flip(chosen: [Decision]) {
+  remember()
   for decision in chosen { @answers.flip(decision) }
+}
+
+pub fn replace_text(changed: Str) {
+  remember()
+  set_text(changed)
+}
+
+// A run of typing is undone as one change.
+pub fn type_text(changed: Str) {
+  if not @is_typing { remember() }
+  @is_typing = true
+  set_text(changed)
+}
+
+pub fn take_back() {
+  var work = current_work()
+  if @history.undo(edit work) { return_to(work) }
+}
+
+pub fn do_again() {
+  var work = current_work()
+  if @history.redo(edit work) { return_to(work) }
 }
 
 pub fn is_last_of_stream(at: Size) -> Bool {
   @repaired.body.last()?.line == at or @repaired.notes.last()?.line == at
+}
+
+fn set_text(changed: Str) {
+  before = @surveyed.lines
+  @text = changed
+  @answers = carry_over(@answers, before, @surveyed.lines)
+}
+
+fn current_work() -> Work { Work { step: @step, text: @text, answers: @answers } }
+
+fn remember() {
+  @history.record(current_work())
+  @is_typing = false
+}
+
+fn return_to(work: Work) {
+  (@step, @text, @answers, @is_typing) = (work.step, work.text, work.answers, false)
 }

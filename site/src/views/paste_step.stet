@@ -11,7 +11,7 @@ action open_file(file: File) {
 
   text = await Files.read_text(file)
   if text is some(words) and not words.starts_with("%PDF-") {
-    bench.set_text(words)
+    bench.replace_text(words)
   } else {
     toasts.show(
       "That isn’t a UTF-8 text file. Open it in its own reader, and copy the text from there.",
@@ -41,11 +41,17 @@ pub view PasteStep() {
         wrap="off"
         autofocus={bench.is_empty}
         value={bench.text}
-        on.input={bench.set_text(value)}
+        on.input={
+          if event.input_type == "insertFromPaste" {
+            bench.replace_text(value)
+          } else {
+            bench.type_text(value)
+          }
+        }
       ></textarea>
       <div class="row">
         if bench.is_empty {
-          <button class="primary" on.click={bench.set_text(sample.report)}>
+          <button class="primary" on.click={bench.replace_text(sample.report)}>
             "Try a sample report"
           </button>
         } else {
@@ -62,7 +68,7 @@ pub view PasteStep() {
           <Icon name={icons.file_text}/>"Open a file"
         </uploads.FileButton>
         if not bench.text.is_empty() {
-          <button class="ghost end" on.click={bench.set_text("")}>"Clear"</button>
+          <button class="ghost end" on.click={bench.replace_text("")}>"Clear"</button>
         }
       </div>
     </uploads.DropZone>

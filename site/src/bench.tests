@@ -1,0 +1,38 @@
+import test_tabs { css }
+import ./page_helpers { copied, mended, open_step, two_pages }
+
+with test_tabs
+
+test "Undo takes back a flip, and shows the step where it was made" {
+  tab = open_step("Hyphens")
+  tab.click("Keep (line 2)")
+  tab.click("Next: Lines")
+  tab.click("Undo")
+  expect tab.is_visible("1 hyphen dropped, 1 kept") and copied(tab) == mended
+  tab.press("control+shift+z")
+  expect copied(tab) == mended.replace("sediment", "sedi-ment") and tab.is_disabled("Redo")
+  tab.press("control+z")
+  tab.press("control+z")
+  expect tab.value("Copied text") == "" and tab.is_disabled("Undo")
+}
+
+test "a text that was cleared by mistake comes back with its flips" {
+  tab = open_step("Hyphens")
+  tab.click("Keep (line 2)")
+  page_helpers.go_to(tab, "Paste")
+  tab.click("Clear")
+  tab.type("Copied text", "The sedi-\nment")
+  expect copied(tab) == "The sediment"
+  tab.click("Undo")
+  tab.click("Undo")
+  expect copied(tab) == mended.replace("sediment", "sedi-ment")
+}
+
+test "a flip stays with its word when a line is added above it" {
+  tab = open_step("Hyphens")
+  tab.click("Keep (line 2)")
+  page_helpers.go_to(tab, "Paste")
+  tab.add_file("longer.txt", "text/plain", "A title\n{two_pages}".bytes)
+  tab.drop_files("Copied text", ["longer.txt"])
+  expect copied(tab) == "A title\n\n{mended.replace("sediment", "sedi-ment")}"
+}

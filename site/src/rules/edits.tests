@@ -1,0 +1,14 @@
+import ./lines { read_lines }
+
+// The text was "a|b|c|d", with "a" removed and the break after "c" flipped.
+fn questions_after(edited: Str) -> List<Question> {
+  flips: List<Question> = [:remove(0), :join(2, 3)]
+  answers = Answers { given: Map.of(flips, question => (question, true)) }
+  carry_over(answers, read_lines("a\nb\nc\nd"), read_lines(edited.replace("|", "\n"))).given.keys()
+}
+
+expect questions_after(each("a|b|c|d", "a|b|C|d", "a||b|c|d|e")) == [:remove(0), :join(2, 3)]
+expect questions_after("new|a|b|c|d") == [:remove(1), :join(3, 4)]
+expect questions_after("a|c|d") == [:remove(0), :join(1, 2)]
+expect questions_after("b|c|d") == [:join(1, 2)]
+expect questions_after(each("", "w|x|y|z")).is_empty()
