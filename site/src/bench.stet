@@ -1,6 +1,8 @@
 // The text on the bench, the user's flips, and all that follows from the two.
+import json { Json }
+import storage
 import extra/undo
-import ./rules/decisions { Answers, Decision }
+import ./rules/decisions { Answers, Decision, Question }
 import ./rules/edits { carry_over }
 import ./rules/repair
 import ./rules/rows { rows_of }
@@ -19,9 +21,15 @@ pub table Step | label: Str  | title: Str {
 // The step is part of the work, so that Undo goes back to where a change can be seen.
 data Work { step: Step, text: Text, answers: Answers }
 
-pub var step = Step.paste
-pub var text = ""
-pub var answers = Answers {}
+data Saved { step: Step = :paste, text: Text = "", flips: List<(Question, Bool)> = [] }
+Saved is Json
+
+// The work outlasts a reload. It goes when the tab closes, since a pasted text may be private.
+live saved = storage.slot("bench", Saved {}, area: :session)
+
+pub var step = @saved.value.step
+pub var text = @saved.value.text
+pub var answers = Answers { given: Map.of(@saved.value.flips, pair => pair) }
 var history = undo.History<Work>.new(max_steps: 200)
 var is_typing = false
 
@@ -33,6 +41,16 @@ pub live output = @repaired.plain_text()
 pub live is_empty = @surveyed.lines.is_empty()
 pub live can_undo = @history.can_undo()
 pub live can_redo = @history.can_redo()
+
+task save {
+  restart on @step, @text, @answers
+
+  @saved.set(Saved {
+    step: @step,
+    text: @text,
+    flips: @answers.given.map((question, is_yes) => (question, is_yes)),
+  })
+}
 
 pub fn go_to(next: Step) { @step = next }
 

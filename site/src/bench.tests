@@ -36,3 +36,12 @@ test "a flip stays with its word when a line is added above it" {
   tab.drop_files("Copied text", ["longer.txt"])
   expect copied(tab) == "A title\n\n{mended.replace("sediment", "sedi-ment")}"
 }
+
+test "the text, the flips and the step outlast a reload, and another tab starts empty" {
+  tab = open_step("Hyphens")
+  tab.click("Keep (line 2)")
+  tab.reload()
+  expect tab.is_visible("0 hyphens dropped, 2 kept")
+  expect copied(tab) == mended.replace("sediment", "sedi-ment")
+  expect test_tabs.open_tab("/").value("Copied text") == ""
+}
