@@ -4,6 +4,7 @@ import storage
 import extra/undo
 import ./rules/decisions { Answers, Decision, Question }
 import ./rules/edits { carry_over }
+import ./rules/markdown { markdown_of }
 import ./rules/repair
 import ./rules/rows { rows_of }
 import ./rules/survey { Survey }
@@ -18,10 +19,21 @@ pub table Step | label: Str  | title: Str {
   result       | "Copy"      | "Ready to copy"
 }
 
+pub table Format | label: Str   | file_name: Str {
+  plain          | "Plain text" | "reflowed.txt"
+  markdown       | "Markdown"   | "reflowed.md"
+}
+
 // The step is part of the work, so that Undo goes back to where a change can be seen.
 data Work { step: Step, text: Text, answers: Answers }
 
-data Saved { step: Step = :paste, text: Text = "", flips: List<(Question, Bool)> = [] }
+data Saved {
+  step: Step = :paste,
+  format: Format = :plain,
+  text: Text = "",
+  flips: List<(Question, Bool)> = [],
+}
+
 Saved is Json
 
 // The work outlasts a reload. It goes when the tab closes, since a pasted text may be private.
@@ -30,6 +42,7 @@ live saved = storage.slot("bench", Saved {}, area: :session)
 pub var step = @saved.value.step
 pub var text = @saved.value.text
 pub var answers = Answers { given: Map.of(@saved.value.flips, pair => pair) }
+pub var format = @saved.value.format
 var history = undo.History<Work>.new(max_steps: 200)
 var is_typing = false
 
@@ -37,22 +50,30 @@ pub live surveyed = Survey(@text)
 pub live repaired = repair.repair(@surveyed, @answers)
 pub live rows = rows_of(@surveyed, @answers, @repaired)
 pub live counts = tally_of(@repaired)
-pub live output = @repaired.plain_text()
+
+pub live output = match @format {
+  :plain => @repaired.plain_text()
+  :markdown => markdown_of(@repaired)
+}
+
 pub live is_empty = @surveyed.lines.is_empty()
 pub live can_undo = @history.can_undo()
 pub live can_redo = @history.can_redo()
 
 task save {
-  restart on @step, @text, @answers
+  restart on @step, @format, @text, @answers
 
   @saved.set(Saved {
     step: @step,
+    format: @format,
     text: @text,
     flips: @answers.given.map((question, is_yes) => (question, is_yes)),
   })
 }
 
 pub fn go_to(next: Step) { @step = next }
+
+pub fn set_format(chosen: Format) { @format = chosen }
 
 pub fn flip(chosen: [Decision]) {
   remember()

@@ -2,7 +2,7 @@
 import browser
 import icons { Icon }
 import widgets/toasts
-import ../bench { Step }
+import ../bench { Format, Step }
 import ./flowing_text { FlowingText }
 
 pub action copy_output() {
@@ -23,11 +23,21 @@ pub view ResultStep() {
     <FlowingText text={bench.output}/>
     <aside class="stack">
       <h2>{Step.result.title}</h2>
+      <div class="segmented" role="group" aria-label="Format">
+        for format in Format.all {
+          <button aria-pressed={bench.format == format} on.click={bench.set_format(format)}>
+            {format.label}
+          </button>
+        }
+      </div>
       <div class="row">
         <button class="primary" on.click={copy_output()}>
           <Icon name={icons.clipboard_copy}/>"Copy the flowing text"
         </button>
-        <button class="ghost" on.click={Files.download(File([bench.output], "reflowed.txt"))}>
+        <button
+          class="ghost"
+          on.click={Files.download(File([bench.output], bench.format.file_name))}
+        >
           <Icon name={icons.download}/>"Download"
         </button>
       </div>
