@@ -4,6 +4,9 @@ import icons { Icon }
 import widgets/toasts
 import ../bench { Format, Step }
 import ./flowing_text { FlowingText }
+import ./removed_lines { RemovedLines }
+import ./review { CloseCalls }
+import ./wording
 
 pub action copy_output() {
   restart if running
@@ -23,6 +26,7 @@ pub view ResultStep() {
     <FlowingText text={bench.output}/>
     <aside class="stack">
       <h2>{Step.result.title}</h2>
+      <p class="muted summary">{wording.summary(:result, bench.counts)}</p>
       <div class="segmented" role="group" aria-label="Format">
         for format in Format.all {
           <button aria-pressed={bench.format == format} on.click={bench.set_format(format)}>
@@ -41,6 +45,21 @@ pub view ResultStep() {
           <Icon name={icons.download}/>"Download"
         </button>
       </div>
+      <Recap/>
+      <RemovedLines/>
     </aside>
   </div>
+}
+
+view Recap() {
+  <ul class="recap">
+    for step in [Step.headers, :footnotes, :hyphens, :lines] {
+      <li class="step-{step.name}">
+        <button class="link" on.click={bench.go_to(step)}>
+          {wording.summary(step, bench.counts)}
+        </button>
+        <CloseCalls step={step}/>
+      </li>
+    }
+  </ul>
 }

@@ -1,5 +1,5 @@
 import test_tabs { css }
-import ../page_helpers { mended, open_step }
+import ../page_helpers { copied, mended, open_step }
 
 with test_tabs
 
@@ -15,4 +15,29 @@ test "what's shown is what's copied and downloaded, in either format" {
   expect tab.copied() == text
   tab.click("Download")
   expect tab.downloads().map(file => (file.name, file.text())) == [(name, text)]
+}
+
+test "the recap counts what each step did, and leads back to it" {
+  tab = open_step("Copy", "{page_helpers.two_pages}\nThe End")
+  expect tab.texts(css(".summary")) == ["3 paragraphs and 2 list items"]
+  expect tab.texts(css(".recap button"))
+    == ["4 lines removed", "1 footnote lifted out", "1 hyphen dropped, 1 kept", "4 breaks joined"]
+  expect tab.texts(css(".recap .badge")) == ["1 close call"]
+  tab.click("4 breaks joined")
+  expect tab.is_visible("Join the lines")
+}
+
+test "the removed lines are listed once more, and can still be restored" {
+  tab = open_step("Copy")
+  expect tab.texts(css("td.wrap")) == ["Page 1", "Survey", "Page 2", "Survey"]
+  tab.click("Restore line 12")
+  expect tab.texts(css("td.wrap")) == ["Page 1", "Survey", "Survey"]
+  expect copied(tab) == mended.replace("That is all.", "Page 2\n\nThat is all.")
+}
+
+test "a text that's all page number says why it's empty" {
+  tab = open_step("Copy", "Page 3")
+  expect tab.is_visible("Every line has been removed.")
+  tab.click("Restore line 1")
+  expect tab.is_visible("No lines were removed.") and copied(tab) == "Page 3"
 }

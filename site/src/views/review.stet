@@ -13,7 +13,7 @@ pub view Review(step: Step) {
   live shown = if @can_filter and @shows_only_notable { @notable } else { @found }
 
   <section class="review" aria-label="Decisions">
-    <div class="scrolling" tabindex="-1">
+    <div class="scrolling" key={step} tabindex="-1">
       <h2>{step.title}</h2>
       <p class="summary" role="status">{wording.summary(step, bench.counts)}</p>
       <p class="muted advice">{wording.advice(step)}</p>
@@ -33,6 +33,14 @@ pub view Review(step: Step) {
     </div>
     <BackAndNext step={step}/>
   </section>
+}
+
+pub view CloseCalls(step: Step) {
+  live count = findings_for(step).count(finding => finding.lead().is_doubtful())
+
+  if @count > 0 {
+    <span class="badge close-call">{@count.with_noun("close call", "close calls")}</span>
+  }
 }
 
 fn findings_for(step: Step) -> List<Finding> {
