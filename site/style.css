@@ -77,8 +77,12 @@ h2 { font-family: var(--font-heading); font-size: 1.4rem }
   padding-bottom: 0.9em;
   font: 1.08rem / 1.55 var(--font-heading);
   white-space: pre-wrap;
+  text-wrap: wrap;
   overflow-wrap: anywhere;
 }
+
+/* A tip covers the marks on the next lines, which have to stay in reach. */
+.tip { pointer-events: none }
 
 @media (max-width: 1120px) {
   .top { grid-template-columns: 1fr auto; padding: 0.5rem 0.75rem 0 }

@@ -42,7 +42,7 @@ view Page() {
       </tabs.Panel>
     </main>
     <toasts.ToastList/>
-    <tooltips.Tooltips/>
+    <tooltips.Tooltips popup_class="tip"/>
   </div>
 }
 
@@ -82,7 +82,11 @@ view Tools() {
     >
       <Icon name={icons.redo_2}/>
     </button>
-    <button aria-label="Copy text" disabled={bench.is_empty} on.click={result_step.copy_output()}>
+    <button
+      aria-label="Copy text"
+      disabled={not bench.has_output}
+      on.click={result_step.copy_output()}
+    >
       <Icon name={icons.clipboard_copy}/><span class="wide-only">"Copy text"</span>
     </button>
   </div>

@@ -34,3 +34,22 @@ test "a dropped text file is read, and a PDF is refused" {
   expect tab.has_text(css(".toast"), "That isn’t a UTF-8 text file.")
   expect tab.value("Copied text") == "The sedi-\nment rose."
 }
+
+test "every step fits a phone" {
+  tab = open_tab("/")
+  tab.resize(360, 740)
+  tab.click("Try a sample report")
+  for step in Step.all {
+    tab.click(role(:tab, step.label))
+    expect not tab.overflows_horizontally(css("html"))
+    expect not tab.overflows_horizontally(css(".panel"))
+  }
+}
+
+test "clicking at random never breaks the page" {
+  set_time_limit(120s)
+  tab = open_tab("/")
+  tab.click("Try a sample report")
+  tab.click(role(:tab, each("Headers", "Lines")))
+  tab.run_random_steps(40)
+}

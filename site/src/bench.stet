@@ -57,6 +57,7 @@ pub live output = match @format {
 }
 
 pub live is_empty = @surveyed.lines.is_empty()
+pub live has_output = @repaired.removed.size < @surveyed.lines.size
 pub live can_undo = @history.can_undo()
 pub live can_redo = @history.can_redo()
 

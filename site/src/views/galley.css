@@ -11,7 +11,7 @@
 
 .pair {
   display: grid;
-  grid-template-columns: minmax(0, 1.25fr) minmax(0, 1fr);
+  grid-template-columns: minmax(0, 1.35fr) minmax(0, 1fr);
   border-bottom: 1px solid color-mix(in srgb, var(--border) 55%, transparent);
 }
 
@@ -32,9 +32,10 @@ h3 {
 .line {
   display: grid;
   grid-template-columns: 3.25rem minmax(0, 1fr);
+  padding-block: 2px;
   padding-inline-end: 0.5rem;
   font-size: 0.85rem;
-  line-height: 24px;
+  line-height: 20px;
 }
 
 .line-number {
@@ -45,7 +46,8 @@ h3 {
   user-select: none;
 }
 
-.words, .block { overflow-wrap: anywhere }
+.words { display: flex }
+.words, .block { overflow-wrap: anywhere; text-wrap: wrap }
 .is-removed { color: var(--red-pencil); --strike: line-through }
 .is-notes { color: var(--blue-pencil) }
 .line.is-removed, .line.is-notes { background: color-mix(in srgb, currentColor 7%, transparent) }
@@ -73,6 +75,7 @@ mark {
 @container (max-width: 700px) {
   .pair { grid-template-columns: minmax(0, 1fr) }
   .titles h3 { display: none }
+  #galley { scrollbar-gutter: auto }
   .flowed { border: 0; background: var(--desk) }
   .line { grid-template-columns: 2.25rem minmax(0, 1fr); font-size: 0.75rem }
 }

@@ -3,20 +3,20 @@ import ../bench
 import ../rules/rows { Block, MarkedLine, Row }
 import ./marks { BreakMarks, HyphenMarks, WholeLineMark }
 
-const line_height = 24
+const pixels_above_shown_line = 100.0
 
 // The line that was last pointed at or jumped to, which is lit on both sides.
 var lit_line: Size? = none
 
-pub fn show_line(at: Size) {
-  row = bench.rows.last_where(row => row.start <= at) else return
-  lines_of_context = 6
+// Only what's in sight is drawn, so the line's paragraph has to be brought into view first.
+pub action show_line(at: Size) {
+  restart if running
+
+  start = bench.rows.last_where(row => row.start <= at)?.start else return
   @lit_line = at
-  Window.scroll_to_row(
-    "galley",
-    "{row.start}",
-    F64((at - row.start - lines_of_context) * line_height),
-  )
+  Window.scroll_to_row("galley", "{start}", 0.0)
+  await next_draw()
+  Window.scroll_to_row("lines-{start}", "{at}", -pixels_above_shown_line)
 }
 
 pub view Galley() {
@@ -30,7 +30,7 @@ pub view Galley() {
 
 view RowPair(row: Row) {
   <div class="pair">
-    <div class="copied">
+    <div class="copied" id="lines-{row.start}">
       for marked in row.lines row_height 24 { <CopiedLine marked={marked}/> }
     </div>
     <div class="flowed">

@@ -29,10 +29,10 @@ test "a click on a line lifts it out or puts it back" {
 
 test "a click on a hyphen keeps it or drops it" {
   tab = open_step("Hyphens")
-  expect tab.texts(css(".hyphen")) == ["- dropped", "- kept"]
+  expect tab.texts(css(".hyphen")) == ["", "-"]
   tab.click("Keep hyphen on line 2")
   tab.click("Drop hyphen on line 3")
-  expect tab.texts(css(".hyphen")) == ["- kept", "- dropped"]
+  expect tab.texts(css(".hyphen")) == ["-", ""]
   expect copied(tab)
     == mended.replace("sediment", "sedi-ment").replace("The long-term", "The longterm")
 }

@@ -12,7 +12,9 @@
 }
 
 .tag {
-  display: inline-flex;
+  display: flex;
+  flex: none;
+  align-self: end;
   align-items: center;
   justify-content: center;
   min-width: 26px;
@@ -27,13 +29,14 @@
   font-size: 0.72rem;
   font-weight: 600;
   line-height: 1;
-  vertical-align: middle;
   white-space: nowrap;
 }
 
 .tag.mark:hover { border-color: var(--pencil) }
-.hyphen { margin-inline-start: 0.1rem }
-.item { margin-inline: 0 0.35rem }
+.hyphen { margin-inline-start: 0.15rem }
+.hyphen.yes { font-size: 1.1rem }
+.tag :global(svg) { margin: 0 }
+.item { align-self: start; margin-inline: 0 0.35rem }
 .item:not(.yes) { text-decoration: line-through }
 .hyphen.yes, .item.yes, .join:not(.yes) { background: var(--pencil); color: var(--paper) }
 .locked { border-color: transparent; color: var(--muted-foreground) }

@@ -18,9 +18,9 @@ pub view WholeLineMark(line: Line, decision: Decision) {
 
 pub view HyphenMarks(number: Int, piece: Piece) {
   if piece.hyphen is some(hyphen) {
-    {piece.text.trim_suffix("-")}
+    <span>{piece.text.trim_suffix("-")}</span>
     <Mark class="tag hyphen" label={flip_label(hyphen, number)} decision={hyphen}>
-      if hyphen.is_yes { "- kept" } else { "- dropped" }
+      if hyphen.is_yes { "-" } else { <Icon name={icons.scissors}/> }
     </Mark>
   } else {
     {piece.text}
@@ -31,7 +31,7 @@ pub view BreakMarks(number: Int, piece: Piece) {
   if piece.item is some(item) {
     <Mark class="tag item" label={flip_label(item, number)} decision={item}>"item"</Mark>
   }
-  {piece.text}
+  <span>{piece.text}</span>
   if piece.join is some(join) {
     <Mark class="tag join" label={flip_label(join, number)} decision={join}>
       if join.is_yes { <Icon name={icons.link_2}/> } else { "¶" }

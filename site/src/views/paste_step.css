@@ -20,6 +20,7 @@ textarea {
   max-height: none;
   padding: 1rem;
   resize: none;
+  text-overflow: clip;
   background: var(--paper);
   font: 0.8rem / 1.6 var(--font-typed);
 }

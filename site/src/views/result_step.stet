@@ -35,11 +35,12 @@ pub view ResultStep() {
         }
       </div>
       <div class="row">
-        <button class="primary" on.click={copy_output()}>
+        <button class="primary" disabled={not bench.has_output} on.click={copy_output()}>
           <Icon name={icons.clipboard_copy}/>"Copy the flowing text"
         </button>
         <button
           class="ghost"
+          disabled={not bench.has_output}
           on.click={Files.download(File([bench.output], bench.format.file_name))}
         >
           <Icon name={icons.download}/>"Download"

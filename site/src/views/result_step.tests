@@ -38,6 +38,7 @@ test "the removed lines are listed once more, and can still be restored" {
 test "a text that's all page number says why it's empty" {
   tab = open_step("Copy", "Page 3")
   expect tab.is_visible("Every line has been removed.")
+  expect tab.is_disabled("Copy text") and tab.is_disabled("Copy the flowing text")
   tab.click("Restore line 1")
   expect tab.is_visible("No lines were removed.") and copied(tab) == "Page 3"
 }

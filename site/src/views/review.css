@@ -23,6 +23,8 @@ label { margin-bottom: 0.75rem; font-size: 0.85rem }
   overflow-wrap: anywhere;
 }
 
+.groups button { background: var(--paper); box-shadow: inset 0 0 0 1px var(--border) }
+
 .finding {
   display: grid;
   grid-template-columns: minmax(0, 1fr) auto;
@@ -48,5 +50,5 @@ label { margin-bottom: 0.75rem; font-size: 0.85rem }
 .verdict, .why { grid-column: 1 / -1; color: var(--muted-foreground); font-size: 0.78rem }
 .why { line-height: 1.35; overflow-wrap: anywhere }
 .verdict b { color: var(--pencil) }
-.badge { margin-inline-start: 0.4rem }
+.badge { margin-inline-start: 0.4rem; font-size: 0.72rem }
 .close-call { background: var(--highlighter); color: var(--foreground) }

@@ -71,10 +71,16 @@ test "a click on a finding scrolls to its line" {
     "The tide came in, and went out.\nIt did.\n",
     "and the tide came in, and it\nwent out again to the sea\n",
   )
-  tab = open_step("Hyphens", "{filler.repeat(150)}It left a layer of fine sedi-\nment.")
+  tab = open_step(
+    "Hyphens",
+    "{filler.repeat(150)}It left a layer of fine sedi-\nment.\n{filler.repeat(30)}",
+  )
+
+  // In a narrow window the galley has only the top half, and its lines wrap.
+  tab.resize(each(1280, 170), 800)
   tab.click("Show line 301: sediment.")
   expect tab.texts(css(".line.lit .line-number")) == ["301"]
-  expect 0.0 < tab.bounding_box(css(".line.lit")).y < tab.bounding_box(css("html")).height
+  expect 0.0 < tab.bounding_box(css(".line.lit")).y < 500.0
 }
 
 test "a step with nothing to do says so" {
