@@ -5,10 +5,15 @@ import ./prose
 const digits = ascii_set("0123456789")
 const roman_letters = ascii_set("ivxIVX")
 
-// Word's bullets are copied as characters of the private use area.
 fn is_bullet(c: Char) -> Bool {
-  c is '•' | '◦' | '▪' | '▫' | '‣' | '⁃' | '●' | '○' | '■' | '□' | '·' | '∙' | '►' | '➢' | '✓' | '❖'
-    or c is '\u{f000}'..='\u{f0ff}'
+  match c {
+    '•' | '‣' | '⁃' | '·' | '∙' | '・' | '→' | '⇒' | '★' | '♦' | '☐'..='☒' | '①'..='⑳' => true
+    // These are the geometric shapes and the dingbats.
+    '■'..='◿' | '✓'..='❖' | '❶'..='➾' => true
+    // Word's bullets are copied as characters of the private use area.
+    '\u{f000}'..='\u{f0ff}' => true
+    else => false
+  }
 }
 
 // The bullet or number at the start of a line, such as "•", "3." or "(iv)".
