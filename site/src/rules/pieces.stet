@@ -31,6 +31,13 @@ pub fn Piece.words(self) -> Str {
 
 pub fn Piece.written(self) -> Text {
   claim ink(result) == ink(@text)
+  claim match @ending {
+    :fuse => result == @text or "{result}-" == @text
+    :close_up => result == @text
+    :space => result == "{@text} "
+    :new_line => result == "{@text}\n"
+    :new_paragraph => result == "{@text}\n\n"
+  }
 
   "{@words()}{@ending.glue}"
 }

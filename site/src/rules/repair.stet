@@ -31,6 +31,7 @@ pub fn repair(survey: Survey, answers: Answers) -> Repair {
   claim holds_lines(result.body, survey, positions_of(result.places, :body))
   claim holds_lines(result.notes, survey, positions_of(result.places, :notes))
   claim result.removed == positions_of(result.places, :removed)
+  claim every at in result.removed { removal_of(survey, answers, at).is_yes }
   claim every at in result.removed { answers.given.get(:remove(at)) != false }
   claim keeps_promises(result.body, survey, answers)
   claim keeps_promises(result.notes, survey, answers)

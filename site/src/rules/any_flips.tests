@@ -1,0 +1,69 @@
+// Whatever is pasted and whatever is flipped, all that the page shows still adds up.
+import unicode
+import ./decisions { Answers, Decision }
+import ./findings
+import ./markdown { markdown_of }
+import ./repair { repair }
+import ./rows { Row, rows_of }
+import ./survey { Survey }
+import ./tally { tally_of }
+
+const scraps: List<Text> = [
+  "",
+  "Survey",
+  "Page 2",
+  "7",
+  "8",
+  "\u{c}The wall fell.1 Then the sedi-",
+  "ment rose, and the long-",
+  "term plan, a long-term plan, failed.",
+  "• Item one of the list is a long-",
+  "2. Item two",
+  "1 See the harbour book for the",
+  "year of the flood.",
+  "-",
+  "   été—",
+  "潮が満ちる",
+  "†",
+]
+
+fn decisions_in(rows: [Row]) -> List<Decision> {
+  rows.flat_map(row => row.lines).flat_map(marked => {
+    piece = marked.piece
+    [some(marked.removal), some(marked.lift), piece?.item, piece?.join, piece?.hyphen].filter_map(
+      it => it
+    )
+  })
+}
+
+fn letters(text: Str) -> List<Char> { text.char_list().filter(unicode.is_letter) }
+
+test "no flip loses a word, merges two items or hides a removed line" (
+  picks: List<u8>,
+  clicks: List<u16>,
+) {
+  survey = Survey(picks.map(pick => scraps[pick % scraps.size]).join("\n"))
+  var answers = Answers {}
+  for click in clicks {
+    offered = decisions_in(rows_of(survey, answers, repair(survey, answers)))
+    choices = offered.filter(decision => decision.question is not :open_item(_))
+    if not choices.is_empty() { answers.flip(choices[click % choices.size]) }
+  }
+
+  mended = repair(survey, answers)
+  marked = rows_of(survey, answers, mended).flat_map(row => row.lines)
+  kept = marked.filter(it => it.place == :body) + marked.filter(it => it.place == :notes)
+  for text in [mended.plain_text(), markdown_of(mended)] {
+    expect letters(text) == kept.flat_map(it => letters(it.line.text))
+    expect text.lines().all(line => line.count("Item") <= 1)
+  }
+
+  listed = findings.removals(survey, answers).filter(finding => finding.lead().is_yes)
+  expect listed.map(finding => finding.line) == mended.removed
+  expect marked.map(it => it.line) == survey.lines
+
+  counts = tally_of(mended)
+  expect findings.hyphens(mended).size == counts.dropped_hyphens + counts.kept_hyphens
+  expect mended.plain_text().lines().count(line => not line.is_empty())
+    == counts.paragraphs + counts.items + counts.notes
+}
