@@ -39,7 +39,7 @@ fn width_with_next_word(last: Line, next: Line) -> Int {
 
 // Yes means that the two lines are joined.
 pub fn judge_break(last: Line, next: Line, setting: Setting) -> Guess {
-  if lists.marker_of(last.text) == last.text and not prose.starts_lower(last.text) {
+  if lists.marker_of(last.text) == last.text {
     sure(true, "The marker was copied on a line of its own.")
   } else if last.text.contains("....") or last.text.contains(". . . .") {
     sure(false, "The row of dots belongs to a table of contents.")

@@ -24,7 +24,7 @@ test "a full line is joined, unless a sentence ends and the layout changes" {
 test "a list item keeps the lines that hang under it" {
   expect verdict("• {full}.", "  It stayed.") == "join"
   expect verdict("  {full}.", "It stayed.", Setting { ..plain, is_hanging: true }) == "break"
-  expect verdict("•", "Dredge it.") == "join"
+  expect verdict(each("•", "a)"), "Dredge it.") == "join"
 }
 
 test "a short line ends its paragraph, unless its sentence goes on" {

@@ -68,6 +68,10 @@ fn Page.note_at(self, row: Size, calls: Calls, earlier: [Note]) -> Note? {
     return none
   }
 
+  if lists.has_marker(text) {
+    guess = unsure(true, "{guess.why} But it may be a list item.")
+  }
+
   if not is_finished and end == @lines.size and @is_full(end - 1) {
     guess = unsure(true, "It stops in mid-sentence. If it goes on overleaf, lift those lines too.")
   }

@@ -42,5 +42,5 @@ test "a note without a call, or without an end, is doubtful" {
 }
 
 expect notes_on("It fell.|³ See Hale.") == ["³ See Hale."]
-expect notes_on("It fell.*|* See Hale.") == ["* See Hale."]
+expect notes_on("It fell.*|* See Hale.") == ["* See Hale. (doubtful)"]
 expect notes_on("").is_empty()

@@ -20,10 +20,22 @@ fn is_bullet(c: Char) -> Bool {
 pub fn marker_of(text: Str) -> Str? {
   if is_bullet(try prose.first_char(text)) { return text.first_chars(1) }
   (word, rest) = text.cut(' ')
-  is_marker = word is "-" | "–" | "—" | "*"
+  is_marker = word is "-" | "–" | "—" | "*" | "+"
     or is_counter(word)
-    or (is_section_number(word) and prose.starts_upper(rest else ""))
-  if is_marker { word } else { none }
+    or ((word == "o" or is_section_number(word)) and prose.starts_upper(rest else ""))
+  if is_marker { word } else { tight_marker_of(word) }
+}
+
+// The space after a marker is sometimes lost, as in "3.Dredge".
+fn tight_marker_of(word: Str) -> Str? {
+  size = (try word.bytes.find_where(c => c is '.' | ')' | '-')) + 1
+  (marker, rest) = (word.first_bytes(size), word.last_bytes(word.size - size))
+  is_initial = marker.ends_with(".") and not marker[0].is_digit()
+  if (marker == "-" or is_counter(marker)) and not is_initial and prose.starts_upper(rest) {
+    marker
+  } else {
+    none
+  }
 }
 
 pub fn has_marker(text: Str) -> Bool { marker_of(text) is not none }

@@ -6,6 +6,14 @@ test "bullets, numbers and letters are markers" {
 expect marker_of("•tight against its words") == "•"
 expect marker_of("\u{f0b7} from Word") == "\u{f0b7}"
 expect marker_of("3.") == "3."
+expect marker_of("o Dredge it") == "o"
+expect not has_marker(each("U.S. ports", "J.Hale wrote", "o mar"))
+
+test "a marker is found without its space, and in rarer forms" {
+  marker = each("3.", "(b)", "-", "◦", "▪", "➤", "✔", "☐", "①")
+  expect marker_of("{marker}Dredge it") == marker
+}
+
 expect are_marked_alike("3) Dig", "4) Fill") and not are_marked_alike("3. Dig", "• Fill")
 
 test "ordinary prose has no marker" {
