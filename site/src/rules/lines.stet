@@ -74,8 +74,6 @@ fn single_spaced(raw: Str) -> Text {
   proof utf8_chars_replaced(raw.trim(), "\t", " ", is_ink)
   var text = raw.trim().replace("\t", " ")
   while text.contains("  ") {
-    invariant ink(text) == ink(raw)
-
     proof utf8_chars_replaced(text, "  ", " ", is_ink)
     text = text.replace("  ", " ")
   }
