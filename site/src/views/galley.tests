@@ -53,3 +53,18 @@ test "the break before an item can't be flipped while it's an item" {
   expect tab.is_visible("Break after line 10")
   expect copied(tab) == mended.replace("year\n•", "year •")
 }
+
+test "the halves of mended words are highlighted, in a paragraph that's still whole" {
+  tab = open_step("Hyphens")
+  expect tab.texts(css(".block"))[0] == paragraph
+  expect tab.texts(css("mark")).filter(half => not half.is_empty())
+    == ["sedi", "ment", "long-", "term"]
+}
+
+test "the marks show which breaks are kept, doubtful and flipped" {
+  tab = open_step("Lines")
+  expect tab.texts(css(".join")) == ["", "", "", "", "¶"]
+  expect tab.attribute(css(".doubtful"), "aria-label") == "Break after line 8"
+  tab.click("Break after line 8")
+  expect tab.texts(css(".flipped")) == ["¶"] and tab.count(css(".doubtful")) == 0
+}

@@ -90,3 +90,11 @@ test "a step with nothing to do says so" {
     expect tab.count(css(".review .empty")) == 1 and tab.count(css(".finding")) == 0
   }
 }
+
+test "a line that's lifted by hand joins the list of footnotes" {
+  tab = open_step("Footnotes")
+  tab.click("Lift out line 14: That is all.")
+  expect tab.texts(css(".finding .title"))
+    == ["1 See the harbour book for the year …", "That is all."]
+  expect tab.is_visible("2 footnotes lifted out")
+}
