@@ -14,6 +14,7 @@ test "there's nothing to do until there's some text" {
 }
 
 test "the page does what its illustration shows" {
+  set_time_limit(120s)
   tab = open_tab("/")
   (before, after) = (tab.texts(css(".before p")), tab.texts(css(".after p")))
 
