@@ -1,0 +1,92 @@
+// Draws paged documents whose bodies are full of lines that look like headers, and checks that just
+// the lines that were printed in the margins are removed.
+import random
+import ./decisions { Answers }
+import ./repair { repair }
+import ./survey { Survey }
+
+type Marking = number_at_foot | number_at_top | labeled | form_feed
+
+const titles: List<Text> = ["Harbour Guide", "Orwick Trust · Survey 2024"]
+
+const refrains: List<Text> = [
+  "Refused",
+  "Possible return values:",
+  "BZ_OK",
+  "*key)",
+  "Hash more data.",
+]
+
+data Printed { text: Text, is_margin: Bool }
+
+fn body(text: Str) -> Printed { Printed { text, is_margin: false } }
+fn margin(text: Str) -> Printed { Printed { text, is_margin: true } }
+
+// Each id gives different words, which may open or close a sentence.
+fn prose_line(id: Int, edit rng: random.Rng) -> Printed {
+  word = "{id}".bytes.map(digit => "{Char(digit - '0' + 'a')}").join("")
+  opening = if rng.below(3) == 0 { "Then" } else { "and" }
+  body("{opening} the tide came over the {word} wall{if rng.below(3) == 0 { "." } else { "" }}")
+}
+
+// A page's body opens and closes with prose. Between come refrains, the header's own words, and
+// lines that count up as page numbers do.
+fn bodies(title: Str, edit rng: random.Rng) -> List<List<Printed>> {
+  var pages = List<List<Printed>>(), berth = rng.below(12)
+  for page in 0..3 + rng.below(6) {
+    var lines: List<Printed> = [prose_line(page * 100, edit rng)]
+    for row in 1..4 + rng.below(8) {
+      match rng.below(8) {
+        0 => lines.push(body(title))
+        1 | 2 => {
+          berth += 1
+          lines.push(body("Fees for berth {berth}"))
+          lines.push(prose_line(page * 100 + 50 + row, edit rng))
+        }
+        3..=5 => lines.push(body(refrains[rng.below(refrains.size)]))
+        else => {}
+      }
+
+      lines.push(prose_line(page * 100 + row, edit rng))
+    }
+
+    pages.push(lines)
+  }
+
+  // A refrain may fall on either side of one turn, or on both.
+  turn = 1 + rng.below(pages.size - 1)
+  if rng.below(2) == 0 { pages[turn - 1].push(body(refrains[0])) }
+  if rng.below(2) == 0 { pages[turn].insert(0, body(refrains[0])) }
+  pages
+}
+
+fn printed(lines: List<Printed>, title: Str, number: Int, marking: Marking) -> List<Printed> {
+  match marking {
+    :number_at_foot => [margin(title)] + lines + [margin("{number}")]
+    :number_at_top => [margin("{number}"), margin(title)] + lines
+    :labeled => lines + [margin(title), margin("Page {number}")]
+    :form_feed => [margin("\u{c}{title}")] + lines
+  }
+}
+
+fn survey_of(lines: [Printed]) -> Survey { Survey(lines.map(line => line.text).join("\n")) }
+
+test "where pages are marked, just the margins are removed" (seed: u16, marking: Marking) {
+  var rng = random.new(seed), lines = List<Printed>()
+  (title, first) = (titles[rng.below(titles.size)], 1 + rng.below(12))
+  for i, page in bodies(title, edit rng) { lines.append(printed(page, title, first + i, marking)) }
+
+  places = repair(survey_of(lines), Answers {}).places
+  for at, line in lines {
+    expect (at, line.text, places[at] == :removed) == (at, line.text, line.is_margin)
+  }
+}
+
+test "where pages aren't marked, every removal is a close call" (seed: u16) {
+  var rng = random.new(seed)
+  lines = bodies(titles[0], edit rng).flat_map(page => [margin(titles[0])] + page)
+
+  // With nothing else to number the pages, a line that counts up would do so.
+  survey = survey_of(lines.filter(line => not line.text.starts_with("Fees")))
+  expect repair(survey, Answers {}).removed.all(at => not survey.layout.removal_of(at).is_sure)
+}
