@@ -20,6 +20,12 @@ Undo and Redo cover flips and changes to the text. After an edit, flips stay wit
 3. **A hyphen stays when the same compound appears only hyphenated in the middle of other lines.** Any decision can be flipped, so your click on that very hyphen can still drop it.
 4. **Separate list items never merge.** The break before an item is locked. What you can flip is whether the line is an item at all. So a sentence that happens to wrap before "4." is left broken, and usually marked as a close call, until you say that it's no item.
 
+### Running headers
+
+- Page numbers and form feeds say where pages turn, and the text's start and end count as turns too. A repeated line is a header only if it stands at two or more turns, with no body line between it and the turn, and it's removed only there. If over a third of its sightings are in mid-page, it's a close call. If most are, it stays unless most turns have it.
+- Numbers that count up in mid-page don't mark turns, where a longer count, or one with longer pages, shows them up.
+- Where a text has neither, a line is guessed to be a header if it keeps interrupting sentences or comes at even intervals. Every such removal is a close call.
+
 ### Proved, for every text and every set of flips
 
 "Ink" here is every character but ASCII white space, the hyphen and the byte order mark.

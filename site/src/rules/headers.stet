@@ -1,36 +1,43 @@
 // Finds the running headers and footers: lines that come back whenever a page turns.
 import ./decisions { Guess, sure, unsure }
-import ./lines { Line }
+import ./lines { Line, is_at_edge }
 import ./lists
-import ./page_numbers { fewest_lines_a_page, interrupts_sentence, numbers_in, shape_of }
+import ./page_counts
+import ./page_numbers { Number, fewest_lines_a_page, interrupts_sentence, numbers_in, shape_of }
 import ./prose
 
 // A longer run of repeated lines is a repeated passage, and not a footer followed by a header.
 const most_lines_in_margins = 6
-const fewest_lines_between_even_repeats = 15
 
 // Lines that are judged together, since they're the same apart from their numbers.
 pub data Header { is_page_number: Bool, guesses: Map<Size, Guess> }
 
 pub fn find_headers(lines: [Line]) -> List<Header> {
   var numbers = page_numbers.find_page_numbers(lines)
-  strays =
-    page_numbers.lone_numbers(lines).map(number => number.line).filter(at => not numbers.has(at))
   repeats = find_repeats(lines, numbers)
-  numbered = repeats.filter(places => counts_pages(lines, places)).flat_map(places => places)
-  page_marks = Set.of(numbers.keys() + numbered)
-  has_page_marks = page_marks.size >= 2 or lines.any(line => line.follows_form_feed)
-  margins = find_margins(lines, page_marks, Set.of(repeats.flat_map(places => places) + strays))
+  marks =
+    page_counts.page_marks(lines, numbers, repeats.map(places => rising_numbers(lines, places)))
+  page_marks = Set.of(marks.map(mark => mark.line))
+  has_page_marks = page_marks.size >= 2
+    or numbers.any((_, guess) => guess.is_sure)
+    or lines.any(line => line.is_beside_form_feed())
 
-  var headers = repeats.map(places => {
-    Header { is_page_number: false, guesses: judge_repeat(lines, places, margins, has_page_marks) }
+  // A number that doesn't count up may still be a page's, unless that page already has one.
+  strays = page_numbers.lone_numbers(lines).map(number => number.line).filter(at => {
+    not any near in max(0, at - 2)..=at + 2 { page_marks.has(near) }
   })
 
+  judged = if has_page_marks {
+    judge_by_turns(lines, repeats, page_marks, strays)
+  } else {
+    guess_without_turns(lines, repeats, page_marks, strays)
+  }
+
+  var headers = judged.map(guesses => Header { is_page_number: false, guesses })
   beside_headers =
     Set.of(headers.flat_map(header => header.guesses.keys()).flat_map(at => [at - 1, at + 1]))
   for at in strays {
-    is_page_numbered = any near in max(0, at - 2)..=at + 2 { page_marks.has(near) }
-    if beside_headers.has(at) and not is_page_numbered {
+    if beside_headers.has(at) {
       numbers[at] = unsure(true, "It stands alone beside a running header.")
     }
   }
@@ -39,13 +46,19 @@ pub fn find_headers(lines: [Line]) -> List<Header> {
   headers.filter(header => header.guesses.size > 0)
 }
 
-// Gives the places of each line that comes back, at least a page apart.
+// Gives the places of each line that comes back, at least a page apart. Of two that are closer, the
+// one at the page's edge is taken, or else the first.
 fn find_repeats(lines: [Line], numbers: Map<Size, Guess>) -> List<List<Size>> {
   var by_shape = Map<Text, List<Size>>()
   for at, line in lines {
     if numbers.has(at) or not could_be_header(line.text) { continue }
     edit places = by_shape.get_or_insert(shape_of(line.text), [])
-    if places.last() is some(last) and at - last < fewest_lines_a_page { continue }
+    if places.last() is some(last) and at - last < fewest_lines_a_page {
+      if not (numbers.has(at - 1) or numbers.has(at + 1) or is_at_edge(lines, at)) { continue }
+
+      _ = places.pop()
+    }
+
     places.push(at)
   }
 
@@ -71,13 +84,18 @@ fn rise(before: [Int], after: [Int]) -> Int? {
   }
 }
 
-// Whether a repeated line has the page's number in it. A word and a number, such as "Example 3",
-// is more likely a heading.
-fn counts_pages(lines: [Line], places: [Size]) -> Bool {
+// The numbers in a repeated line that go up as the pages' do, if any. A word and a number, such as
+// "Example 3", is more likely a heading.
+fn rising_numbers(lines: [Line], places: [Size]) -> List<Number> {
   text = lines[places[0]].text
-  if places.size < 3 or text.count(" ") < 2 or is_numbered_heading(text) { return false }
-  not prose.ends_sentence(text)
-    and rises(lines, places).count(rise => rise is some(1 | 2)) * 3 >= places.size * 2
+  if places.size < 3 or text.count(" ") < 2 or is_numbered_heading(text) { return [] }
+  steps = rises(lines, places).map(rise => rise is some(1 | 2))
+  if prose.ends_sentence(text) or steps.count(it => it) * 3 < places.size * 2 { return [] }
+
+  step = steps.find(true) else return []
+  (before, after) = (numbers_in(lines[places[step]].text), numbers_in(lines[places[step + 1]].text))
+  which = before.common_prefix(after).size
+  places.filter_map(at => Number { line: at, value: try numbers_in(lines[at].text).get(which) })
 }
 
 fn could_be_header(text: Str) -> Bool {
@@ -92,68 +110,111 @@ fn could_be_header(text: Str) -> Bool {
     or lists.has_marker(text))
 }
 
-// Gives the repeated lines that stand where a page turns. A run of them does so if it has a page
-// number or a form feed, or if it lands in the middle of a sentence without being part of it.
-fn find_margins(lines: [Line], page_marks: Set<Size>, repeated: Set<Size>) -> Set<Size> {
-  var margins = Set<Size>(), run = List<Size>()
-  for end in 0..=lines.size {
-    if page_marks.has(end) or repeated.has(end) {
-      run.push(end)
-      continue
-    }
+// The lines in `start..end`.
+data Run { start: Size, end: Size }
 
-    start = run.first() else continue
-    has_form_feed = lines[start..min(end + 1, lines.size)].any(line => line.follows_form_feed)
-    is_turn = has_form_feed or run.any(at => page_marks.has(at)) or intrudes(lines, start, end)
-    if is_turn and run.size <= most_lines_in_margins {
-      for at in run { margins.add(at) }
-    }
+fn Run.lines(self) -> List<Size> { List<Size>.filled_by(@end - @start, i => @start + i) }
 
-    run.clear()
+// The unbroken runs of these lines that are short enough to be a footer and a header.
+fn runs_of(places: [Size]) -> List<Run> {
+  var runs = List<Run>()
+  for at in places.sorted() {
+    if edit runs.last() is some(run) and at <= run.end {
+      run.end = at + 1
+    } else {
+      runs.push(Run { start: at, end: at + 1 })
+    }
   }
 
-  margins
+  runs.filter(run => run.end - run.start <= most_lines_in_margins)
 }
 
-// A line as wide as the one before it may simply be the sentence's next.
-fn intrudes(lines: [Line], start: Size, end: Size) -> Bool {
-  interrupts_sentence(lines, start, end)
-    and lines[start].text.size * 10 < lines[start - 1].text.size * 9
-}
+// A turn that has no page number or form feed to mark it is the text's start or its end.
+data Turn { start: Size, is_marked: Bool }
 
-fn judge_repeat(
+// A line stands at a turn only if all between it and the turn goes too. So once a repeated line
+// is found to stay, the others are judged again without it.
+fn judge_by_turns(
   lines: [Line],
-  places: [Size],
-  margins: Set<Size>,
-  has_page_marks: Bool,
-) -> Map<Size, Guess> {
-  in_margins = places.filter(at => margins.has(at))
-  at_ends = places.filter(at => not margins.has(at) and (at <= 1 or at + 2 >= lines.size))
-  sightings = in_margins.size + at_ends.size
-
-  if not in_margins.is_empty() and sightings >= 2 and sightings * 3 >= places.size {
-    guess = Guess {
-      is_yes: true,
-      is_sure: in_margins.size >= 2,
-      why: "It comes back where the page turns.",
-    }
-
-    var guesses = Map.of(in_margins, at => (at, guess))
-
-    // Where pages are marked, the same words in mid-page are a heading. Elsewhere nobody can tell.
-    for at in places {
-      if not margins.has(at) and (at_ends.has(at) or not has_page_marks) {
-        guesses[at] = unsure(true, "It matches a running header, but here it may be a title.")
+  take repeats: List<List<Size>>,
+  page_marks: Set<Size>,
+  strays: [Size],
+) -> List<Map<Size, Guess>> {
+  loop {
+    var turns = Map<Size, Turn>()
+    for run in runs_of(page_marks.keys() + strays + repeats.flatten()) {
+      is_marked = run.lines().any(at => page_marks.has(at) or lines[at].is_beside_form_feed())
+      if is_marked or run.start == 0 or run.end == lines.size {
+        for at in run.lines() { turns[at] = Turn { start: run.start, is_marked } }
       }
     }
 
-    return guesses
+    turn_count = Set.of(turns.values()).size
+    judged = repeats.map(places => judge_repeat(places, turns, turn_count))
+    if judged.all(guesses => not guesses.is_empty()) { return judged }
+    repeats.retain(places => not judge_repeat(places, turns, turn_count).is_empty())
+  }
+}
+
+// `turns` has the turn of each line that stands at one.
+fn judge_repeat(places: [Size], turns: Map<Size, Turn>, turn_count: Int) -> Map<Size, Guess> {
+  at_turns = places.filter(at => turns.has(at))
+  seen = Set.of(at_turns.map(at => turns[at]))
+  marked = seen.count(turn => turn.is_marked)
+  if seen.size < 2 or marked == 0 { return Map() }
+
+  // In a long text, a line that's common in mid-page falls at a few turns by chance.
+  in_mid_page = places.size - at_turns.size
+  if in_mid_page > at_turns.size and seen.size * 2 <= turn_count { return Map() }
+
+  Map.of(at_turns, at => {
+    guess = if not turns[at].is_marked {
+      maybe_title()
+    } else if in_mid_page * 2 > at_turns.size {
+      unsure(true, "It comes back where the page turns, but also in mid-page.")
+    } else {
+      Guess { is_yes: true, is_sure: marked >= 2, why: "It comes back where the page turns." }
+    }
+
+    (at, guess)
+  })
+}
+
+fn maybe_title() -> Guess {
+  unsure(true, "It matches a running header, but here it may be a title.")
+}
+
+// With nothing to say where pages turn, they may do so wherever repeated lines land in the middle
+// of a sentence without being part of it.
+fn guess_without_turns(
+  lines: [Line],
+  repeats: [List<Size>],
+  page_marks: Set<Size>,
+  strays: [Size],
+) -> List<Map<Size, Guess>> {
+  runs = runs_of(page_marks.keys() + strays + repeats.flatten()).filter(run => {
+    run.lines().any(at => page_marks.has(at)) or intrudes(lines, run)
+  })
+
+  margins = Set.of(runs.flat_map(run => run.lines()))
+  repeats.map(places => guess_repeat(lines, places, margins))
+}
+
+// A line as wide as the one before it may simply be the sentence's next.
+fn intrudes(lines: [Line], run: Run) -> Bool {
+  interrupts_sentence(lines, run.start, run.end)
+    and lines[run.start].text.size * 10 < lines[run.start - 1].text.size * 9
+}
+
+fn guess_repeat(lines: [Line], places: [Size], margins: Set<Size>) -> Map<Size, Guess> {
+  in_margins = places.count(at => margins.has(at))
+  sightings = places.count(at => margins.has(at) or at <= 1 or at + 2 >= lines.size)
+  if in_margins > 0 and sightings >= 2 and sightings * 3 >= places.size {
+    guess = unsure(true, "It comes back in mid-sentence, where a page may have turned.")
+    return Map.of(places, at => (at, if margins.has(at) { guess } else { maybe_title() }))
   }
 
-  if has_page_marks or places.size < 3 or is_numbered_heading(lines[places[0]].text) {
-    return Map()
-  }
-
+  if places.size < 3 or is_numbered_heading(lines[places[0]].text) { return Map() }
   if not is_evenly_spaced(places) { return Map() }
   Map.of(places, at => (at, unsure(true, "It comes back at even intervals.")))
 }
@@ -166,5 +227,5 @@ fn is_numbered_heading(text: Str) -> Bool {
 fn is_evenly_spaced(places: [Size]) -> Bool {
   gaps = List.filled_by(places.size - 1, i => places[i + 1] - places[i])
   (some(least), some(most)) = (gaps.min(), gaps.max()) else return false
-  least >= fewest_lines_between_even_repeats and most * 2 <= least * 3
+  least >= page_numbers.fewest_lines_a_full_page and most * 2 <= least * 3
 }

@@ -19,7 +19,7 @@ test "form feeds show where pages turn" {
 
 test "a header that carries the page number is found by the sentences it interrupts" {
   expect removed("A.|The tide came|Survey 9|in and then it|went out to the|Survey 10|open sea.|B.")
-    == ["2: Survey 9", "5: Survey 10"]
+    == ["2: Survey 9?", "5: Survey 10?"]
 }
 
 test "a heading with the header's words stays, and the title on the first line is pointed out" {
@@ -56,13 +56,85 @@ test "a footer that counts the pages shows where they turn" {
 
 test "a number beside a header goes with it, unless the page already has one" {
   expect removed("A.|The tide came|7|Survey|in and then it|went out to the|Survey|open sea.|B.")
-    == ["2: 7?", "3: Survey", "6: Survey"]
+    == ["2: 7?", "3: Survey?", "6: Survey?"]
   expect removed("A.|B.|Page 8|Survey|3|Birds|C.|Page 9|Survey|D.|E.")
     == ["2: Page 8", "3: Survey", "7: Page 9", "8: Survey"]
 }
 
 test "the rows of a table that runs over the pages stay" {
   expect removed("A.|Pin 4 12 mm|Page 1|B.|C.|Pin 9 30 mm|Page 2|D.") == ["2: Page 1", "6: Page 2"]
+}
+
+test "one sure page number or form feed is enough to keep the lines in mid-page" {
+  page = "A berth is|Refused|if it is full.|A crane is|Refused|if it is late."
+  expect removed(page) == ["1: Refused?", "4: Refused?"]
+  expect removed("{page}|Page 1") == ["6: Page 1"]
+  expect removed("{page}|\u{c}").is_empty()
+}
+
+test "a line isn't at a turn if a line that stays comes between" {
+  expect removed("A.|B.|1|Gulls|Seen|C.|Terns|D.|2|Terns|Seen|E.|Gulls|F.") == ["2: 1", "8: 2"]
+  expect removed("A.|Birds|B.|1|Birds|C.|D.|2|Birds|E.|F.|Birds|G.")
+    == ["3: 1", "4: Birds?", "7: 2", "8: Birds?"]
+}
+
+test "both sides of one turn aren't two turns" {
+  expect removed("Survey|A.|Seen|1|Survey|Seen|B.|C.|2")
+    == ["0: Survey?", "3: 1", "4: Survey?", "8: 2"]
+}
+
+test "a header and a footer of several lines go whole" {
+  expect removed("Trust|Survey|A.|B.|Draft|1|Trust|Survey|C.|D.|Draft|2").size == 8
+}
+
+test "a line that's common in mid-page is a close call, and stays unless most turns have it" {
+  text = "A.|Seen|B.|1|Seen|C.|D.|Seen|E.|2|Seen|F.|G.|Seen|H."
+  expect removed(text) == ["3: 1", "4: Seen?", "9: 2", "10: Seen?"]
+  expect removed("{text}|3|I.|J.|4") == ["3: 1", "9: 2", "15: 3", "18: 4"]
+}
+
+test "a heading at the foot of a page doesn't hide the header overleaf" {
+  expect removed("\u{c}Birds|A.|B.|Birds|C.|\u{c}Birds|D.") == ["0: Birds", "5: Birds"]
+}
+
+test "figures that count up in mid-page don't say where pages turn" {
+  (table, page) = ("Berth|1|B.|C.|Berth|2|D.|E.|Berth|3|", "it goes on.|".repeat(20))
+  text = each(
+    "{page}11|{page}{table}A.|12",
+    "{page}{table}A.|11|{page}12",
+    "{page}Page 1|{page}{table}A.|Page 2",
+  )
+  expect not removed(text).any(line => line.contains("Berth"))
+}
+
+test "a line that counts up in mid-page stays if something else marks the pages" {
+  fees = "A.|Fees for berth 1|B.|C.|Fees for berth 2|D.|E.|Fees for berth 3|F."
+  text = each(
+    "{fees}|1|G.|H.|2",
+    "1|G.|H.|2|{fees}",
+    "{fees}|Page 9",
+    "1|G.|H.|2|{fees.replace("B.", "B.|3")}",
+    "{fees}|\u{c}G.",
+  )
+  expect not removed(text).any(line => line.contains("Fees"))
+}
+
+test "a footer counts the pages beside front matter, chapters' first pages and tables" {
+  pages = "A.|B.|Annual Survey 3|C.|D.|Annual Survey 4|E.|F.|Annual Survey 5|G."
+  text =
+    each("iii|H.|I.|iv|{pages}", "1|H.|I.|2|{pages}|6|J.|K.|7", pages.replace("C.", "C.|1|H.|I.|2"))
+  expect removed(text).count(line => line.contains("Annual")) == 3
+}
+
+test "figures from formulas don't hide a footer that counts the pages, or mark turns of their own" {
+  page = "it goes on.|".repeat(10)
+  text = List.filled_by(6, i => "{page}B|{i % 2}|{page}Annual Survey {i + 20}").join("|")
+  found = removed("{page}Annual Survey 19|{text}")
+  expect found.count(line => line.contains("Annual")) == 7
+  expect not found.any(line => line.contains("B"))
+
+  // Figures that start before the first footer might be the pages' numbers, so it stays.
+  expect not removed(text).any(line => line.contains("Annual"))
 }
 
 expect removed("A.|B.|=====|Page 1|C.|D.|=====|Page 2|E.") == ["3: Page 1", "7: Page 2"]

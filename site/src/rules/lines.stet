@@ -15,6 +15,14 @@ pub data Line {
   width: Int,
   follows_blank: Bool,
   follows_form_feed: Bool,
+  precedes_form_feed: Bool = false,
+}
+
+pub fn Line.is_beside_form_feed(self) -> Bool { @follows_form_feed or @precedes_form_feed }
+
+// Whether a line is beside a form feed, or opens or closes the text.
+pub fn is_at_edge(lines: [Line], at: Size) -> Bool {
+  at == 0 or at + 1 == lines.size or lines[at].is_beside_form_feed()
 }
 
 // Typesetters' characters that would hide a word's spelling, each with its plain form.
@@ -43,7 +51,11 @@ pub fn read_lines(text: Str) -> List<Line> {
     invariant lines.flat_map(line => ink(line.text))
       == raw_lines[..index].flat_map(line => ink(line))
 
-    if raw.contains(form_feed) { follows_form_feed = true }
+    if raw.contains(form_feed) {
+      follows_form_feed = true
+      if edit lines.last() is some(last) { last.precedes_form_feed = true }
+    }
+
     squeezed = single_spaced(raw)
     if squeezed.is_empty() {
       follows_blank = true

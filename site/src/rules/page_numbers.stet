@@ -5,6 +5,7 @@ import ./lines { Line }
 import ./prose
 
 pub const fewest_lines_a_page = 3
+pub const fewest_lines_a_full_page = 15
 pub const most_lines_a_page = 200
 
 const longest_label = 24
@@ -30,13 +31,14 @@ pub fn numbers_in(text: Str) -> List<Int> {
   unicode.split_where(text, c => not c.is_digit()).filter_map(digits => digits.to_int())
 }
 
-pub data LoneNumber { line: Size, value: Int }
+// A number that may be a page's, and the position of its line.
+pub data Number { line: Size, value: Int }
 
-pub fn lone_numbers(lines: [Line]) -> List<LoneNumber> {
-  var lone = List<LoneNumber>()
+pub fn lone_numbers(lines: [Line]) -> List<Number> {
+  var lone = List<Number>()
   for at, line in lines {
     if lone_value(line.text) is some(value) and not is_among_figures(lines, at) {
-      lone.push(LoneNumber { line: at, value })
+      lone.push(Number { line: at, value })
     }
   }
 
@@ -69,11 +71,13 @@ pub fn interrupts_sentence(lines: [Line], start: Size, end: Size) -> Bool {
   start > 0 and end < lines.size and prose.runs_on(lines[start - 1].text, lines[end].text)
 }
 
-fn is_labeled(text: Str) -> Bool {
+pub fn is_labeled(text: Str) -> Bool {
   text.size <= longest_label
     and shape_of(text) is "page#" | "page#of#" | "page#/#" | "page|#" | "#|page" | "-#-" | "–#–"
       | "—#—"
 }
+
+pub fn is_roman(text: Str) -> Bool { roman_numerals.has(text) }
 
 pub fn lone_value(text: Str) -> Int? {
   if text.size > longest_label { return none }
@@ -92,7 +96,7 @@ fn is_among_figures(lines: [Line], at: Size) -> Bool {
 }
 
 // A page may have no number, as a chapter's first often doesn't.
-fn counts_up(first: LoneNumber, second: LoneNumber) -> Bool {
+pub fn counts_up(first: Number, second: Number) -> Bool {
   (pages, distance) = (second.value - first.value, second.line - first.line)
   1 <= pages <= 2 and pages * fewest_lines_a_page <= distance <= pages * most_lines_a_page
 }

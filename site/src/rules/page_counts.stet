@@ -1,0 +1,125 @@
+// Tells the numbers that count the pages from others that happen to go up, as figures in a table
+// and numbered lines of the body do.
+import ./decisions { Guess }
+import ./lines { Line, is_at_edge }
+import ./page_numbers { Number, counts_up, fewest_lines_a_full_page, fewest_lines_a_page, most_lines_a_page }
+
+// The longest chain that counts up through a number. `first` and `last` are positions of lines.
+data Count { size: Int, first: Size, last: Size }
+
+fn Count.lines_a_page(self) -> Int { (@last - @first) / max(1, @size - 1) }
+
+// Whether the other count is all on this one's pages, and has fewer numbers or fits on one page.
+fn Count.outweighs(self, other: Count) -> Bool {
+  page = @lines_a_page()
+  @first - page < other.first and other.last < @last + page
+    and (other.size < @size or other.last - other.first < page)
+}
+
+// A page's number, and the count that it's in.
+type PageNumber { number: Number, count: Count }
+
+// Gives the numbers that say where pages turn, in order. Those that were `found` have a line to
+// themselves, and each of `rising` is the numbers in the sightings of one repeated line.
+pub fn page_marks(lines: [Line], found: Map<Size, Guess>, rising: [List<Number>]) -> List<Number> {
+  alone = found.keys().filter_map(at => {
+    text = lines[at].text
+    value = page_numbers.lone_value(text) else try page_numbers.numbers_in(text).first()
+    Number { line: at, value }
+  })
+
+  rivals = not_outweighed(lines, alone).filter(page => found[page.number.line].is_sure)
+  has_form_feeds = lines.any(line => line.is_beside_form_feed())
+  in_headers = rising.flat_map(sightings => {
+    series = in_step(sightings).filter(number => not has_form_feeds or is_at_edge(lines, number.line))
+    undisputed(lines, series, rivals)
+  })
+
+  not_outweighed(lines, alone + in_headers).map(page => page.number)
+}
+
+fn not_outweighed(lines: [Line], take numbers: List<Number>) -> List<PageNumber> {
+  numbers.sort_by(number => number.line)
+  counts = counts_of(numbers)
+  var kept = List<PageNumber>()
+  for i, number in numbers {
+    nearby = counts[max(0, i - most_lines_a_page)..min(counts.size, i + most_lines_a_page)]
+    if page_numbers.is_labeled(lines[number.line].text) or not nearby.any(other => other.outweighs(counts[i])) {
+      kept.push(PageNumber { number, count: counts[i] })
+    }
+  }
+
+  kept
+}
+
+fn counts_of(numbers: [Number]) -> List<Count> {
+  var up_to = numbers.map(number => Count { size: 1, first: number.line, last: number.line })
+  var on_from = copy up_to
+  for i, number in numbers {
+    for k in max(0, i - most_lines_a_page)..i {
+      if counts_up(numbers[k], number) and up_to[k].size >= up_to[i].size {
+        up_to[i] = Count { size: up_to[k].size + 1, first: up_to[k].first, last: number.line }
+      }
+    }
+  }
+
+  for i, number in reverse numbers {
+    for k in i + 1..min(numbers.size, i + most_lines_a_page) {
+      if counts_up(number, numbers[k]) and on_from[k].size >= on_from[i].size {
+        on_from[i] = Count { size: on_from[k].size + 1, first: number.line, last: on_from[k].last }
+      }
+    }
+  }
+
+  List.filled_by(numbers.size, i => {
+    Count { size: up_to[i].size + on_from[i].size - 1, first: up_to[i].first, last: on_from[i].last }
+  })
+}
+
+fn in_step(sightings: [Number]) -> List<Number> {
+  var kept = Set<Number>()
+  for i in 1..sightings.size {
+    if leaves_room(sightings[i - 1], sightings[i], fewest_lines_a_page) { kept.extend(sightings[i - 1..=i]) }
+  }
+
+  kept.into_list()
+}
+
+// Numbers that stand alone have the last word on where pages turn.
+fn undisputed(lines: [Line], series: [Number], rivals: [PageNumber]) -> List<Number> {
+  kept = series.filter(number => {
+    next = rivals.partition_point(page => page.number.line < number.line)
+    nearest = rivals[max(0, next - 1)..min(rivals.size, next + 1)]
+    not nearest.any(page => page.disputes(number, series, lines))
+  })
+
+  if kept.size >= 3 and kept.size * 4 > series.size * 3 { kept } else { [] }
+}
+
+// Whether this page number shows that `other`, which is one of `series`, isn't one.
+fn PageNumber.disputes(self, other: Number, series: [Number], lines: [Line]) -> Bool {
+  text = lines[@number.line].text
+  if (other.line - @number.line).abs() > most_lines_a_page { return false }
+  if page_numbers.is_labeled(text) { return true }
+  if @count.is_on_pages_of(series) { return false }
+
+  half_a_page = @count.lines_a_page() / 2
+  if other.line < @number.line { return not leaves_room(other, @number, half_a_page) }
+
+  // The count starts again after the front matter.
+  not page_numbers.is_roman(text) and not leaves_room(@number, other, half_a_page)
+}
+
+// Whether this is a table on one of the series' pages, or a few figures among many full pages.
+fn Count.is_on_pages_of(self, series: [Number]) -> Bool {
+  before = series.get(series.partition_point(page => page.line < @first) - 1) else return false
+  after = series.get(series.partition_point(page => page.line <= @last)) else return false
+  are_pages_full = (after.line - before.line) / fewest_lines_a_full_page >= after.value - before.value
+  (after.value - before.value == 1 and counts_up(before, after)) or (are_pages_full and @size * 2 <= series.size)
+}
+
+// Whether two numbers go up, with enough lines for the pages between them.
+fn leaves_room(first: Number, second: Number, lines_a_page: Int) -> Bool {
+  pages_between = second.value - first.value - 1
+  0 <= pages_between <= (second.line - first.line) / max(fewest_lines_a_page, lines_a_page)
+}
