@@ -42,3 +42,67 @@ test "a line that repeats in mid-page stays, even where it opens a page" {
   expect listed(text) == [1, 11, 12, 16]
   expect copy_of(text).count("Refused") == 3
 }
+
+// Three pages turn, each under this header. A "#" in it stands for the page's number.
+fn minutes(header: Str) -> Text {
+  """
+    The council met in March to agree the budget for the roads, and
+    heard that the bridge at the mill would need new bearings before
+    the winter, and that the work could not be done without closing
+    {header.replace("#", "9")}
+    the lane for a month. Members asked whether the school bus could
+    go round by the station, and were told that it could, though the
+    journey would be longer.
+    {header.replace("#", "10")}
+    The railway company has now offered to hold the early morning
+    train for five minutes while the lane is shut, and the clerk will
+    write to accept the offer.
+    {header.replace("#", "11")}
+    The builder has been asked to settle the dates of the work before
+    the next meeting, so that the notices can be printed and put up
+    in good time.
+    """
+}
+
+fn minutes_as_paragraphs() -> Text {
+  minutes("#")
+    .replace("\n", " ")
+    .replace(" 9 ", " ")
+    .replace(" 10 ", "\n\n")
+    .replace(" 11 ", "\n\n")
+}
+
+test "a header that ends in the page's number goes, however it starts" {
+  text = minutes(each("Chapter 4: Roads and rail #", "4.2. ROADS AND RAIL #"))
+  expect listed(text) == [4, 8, 12]
+  expect copy_of(text) == minutes_as_paragraphs()
+}
+
+test "a header beside the page's number goes, however it starts" {
+  text = minutes(each("#\nroads-report", "#\n4. Roads and Rail"))
+  expect listed(text) == [4, 5, 9, 10, 14, 15]
+  expect copy_of(text) == minutes_as_paragraphs()
+}
+
+test "a caption that's a word and a number stays, even beside the page's number" {
+  expect listed(minutes(each("#\nTable #", "#\nExercise #"))) == [4, 9, 14]
+  expect listed(minutes("Table #")).is_empty()
+}
+
+test "a heading that's a word and a number stands by itself" {
+  text = """
+    Chapter 1
+    The council met in March to agree the budget for the roads, and
+    heard that the bridge at the mill would need new bearings before
+    the winter.
+    Chapter 2
+    Members asked whether the school bus could go round by the old
+    station, and were told that it could, though the journey would be
+    much longer.
+    Chapter 3
+    The railway has offered to hold the morning train for five whole
+    minutes.
+    """
+  expect listed(text).is_empty()
+  expect copy_of(text).split_text("\n\n").list() is ["Chapter 1", _, "Chapter 2", _, "Chapter 3", _]
+}
