@@ -71,15 +71,53 @@ fn printed(lines: List<Printed>, title: Str, number: Int, marking: Marking) -> L
 
 fn survey_of(lines: [Printed]) -> Survey { Survey(lines.map(line => line.text).join("\n")) }
 
-test "where pages are marked, just the margins are removed" (seed: u16, marking: Marking) {
-  var rng = random.new(seed), lines = List<Printed>()
-  (title, first) = (titles[rng.below(titles.size)], 1 + rng.below(12))
-  for i, page in bodies(title, edit rng) { lines.append(printed(page, title, first + i, marking)) }
-
+fn expect_just_margins_removed(lines: [Printed]) {
   places = repair(survey_of(lines), Answers {}).places
   for at, line in lines {
     expect (at, line.text, places[at] == :removed) == (at, line.text, line.is_margin)
   }
+}
+
+test "where pages are marked, just the margins are removed" (seed: u16, marking: Marking) {
+  var rng = random.new(seed), lines = List<Printed>()
+  (title, first) = (titles[rng.below(titles.size)], 1 + rng.below(12))
+  for i, page in bodies(title, edit rng) { lines.append(printed(page, title, first + i, marking)) }
+  expect_just_margins_removed(lines)
+}
+
+// These start as headings, list items, sentences and notes do.
+const odd_titles: List<Text> = [
+  "Chapter 4: Function reference", "Table of fees", "4. Roads and Rail", "4.2. ROADS AND RAIL",
+  "(b) Moorings", "fonts-conf manual", "• Orwick Trust", "1 Cor. xiii",
+]
+
+type NumberPlace = above | below | at_end
+
+test "a header goes however it starts, on every page or on alternate ones" (
+  seed: u16,
+  place: NumberPlace,
+  has_facing_pages: Bool,
+) {
+  var rng = random.new(seed), lines = List<Printed>()
+  (pick, first) = (rng.below(odd_titles.size), 1 + rng.below(300))
+  for page in 0..(3 + rng.below(3)) * (if has_facing_pages { 2 } else { 1 }) {
+    title = odd_titles[(pick + (if has_facing_pages { page % 2 } else { 0 })) % odd_titles.size]
+    lines.append(match place {
+      :above => [margin("{first + page}"), margin(title)]
+      :below => [margin(title), margin("{first + page}")]
+      :at_end => [margin("{title} {first + page}")]
+    })
+
+    // A caption may open the page, and the chapter's own heading may come in the middle of it.
+    if rng.below(2) == 0 { lines.push(body("Table {page + 1}")) }
+    for row in 0..3 + rng.below(20) {
+      if row == 2 and rng.below(3) == 0 { lines.push(body(title)) }
+      if row > 0 and rng.below(4) == 0 { lines.push(body(refrains[rng.below(refrains.size)])) }
+      lines.push(prose_line(page * 100 + row, edit rng))
+    }
+  }
+
+  expect_just_margins_removed(lines)
 }
 
 test "where pages aren't marked, every removal is a close call" (seed: u16) {
