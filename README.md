@@ -23,8 +23,10 @@ Undo and Redo cover flips and changes to the text. After an edit, flips stay wit
 ### Running headers
 
 - Page numbers and form feeds say where pages turn, and the text's start and end count as turns too. A repeated line is a header only if it stands at two or more turns, with no body line between it and the turn, and it's removed only there. If over a third of its sightings are in mid-page, it's a close call. If most are, it stays unless most turns have it.
+- A line that stands beside the page number on three pages running, or on three alternate pages, is a header however it starts. So is one that repeats on such pages with the page's number at its end, and that number marks the turn. It's a close call if it reads like a bullet, a note or part of a sentence.
+- The chapter's own heading in mid-page stays. So do headings and captions that are only a word and a number, such as "Chapter 2" and "Table 3", unless the very same one is beside three pages' numbers. Under a word that isn't known for headings, as in "Survey 9", the line is a header if it breaks into a sentence and nothing else numbers the pages.
 - Numbers that count up in mid-page don't mark turns, where a longer count, or one with longer pages, shows them up.
-- Where a text has neither, a line is guessed to be a header if it keeps interrupting sentences or comes at even intervals. Every such removal is a close call.
+- Where a text has no page numbers or form feeds, a line is guessed to be a header if it keeps interrupting sentences or comes at even intervals. Every such removal is a close call.
 
 ### Proved, for every text and every set of flips
 

@@ -1,7 +1,9 @@
 // Finds the running headers and footers: lines that come back whenever a page turns.
 import ./decisions { Guess, sure, unsure }
+import ./headings { are_bare_headings, is_numbered_heading }
 import ./lines { Line, is_at_edge }
 import ./lists
+import ./numbered_headers { is_common_in_mid_page, maybe_title }
 import ./page_counts
 import ./page_numbers { Number, fewest_lines_a_page, interrupts_sentence, numbers_in, shape_of }
 import ./prose
@@ -14,48 +16,64 @@ pub data Header { is_page_number: Bool, guesses: Map<Size, Guess> }
 
 pub fn find_headers(lines: [Line]) -> List<Header> {
   var numbers = page_numbers.find_page_numbers(lines)
-  repeats = find_repeats(lines, numbers)
-  marks =
-    page_counts.page_marks(lines, numbers, repeats.map(places => rising_numbers(lines, places)))
+  are_numbered = numbers.any((_, guess) => guess.is_sure)
+  repeats = find_repeats(lines, numbers, are_numbered)
+  rising = numbered_headers.ending_numbers(lines, numbers, are_numbered)
+    + repeats.map(places => rising_numbers(lines, places))
+  marks = page_counts.page_marks(lines, numbers, rising)
   page_marks = Set.of(marks.map(mark => mark.line))
-  has_page_marks = page_marks.size >= 2
-    or numbers.any((_, guess) => guess.is_sure)
-    or lines.any(line => line.is_beside_form_feed())
+  has_page_marks =
+    page_marks.size >= 2 or are_numbered or lines.any(line => line.is_beside_form_feed())
 
   // A number that doesn't count up may still be a page's, unless that page already has one.
   strays = page_numbers.lone_numbers(lines).map(number => number.line).filter(at => {
     not any near in max(0, at - 2)..=at + 2 { page_marks.has(near) }
   })
 
+  var guesses = numbered_headers.judge(lines, marks, numbers)
   judged = if has_page_marks {
-    judge_by_turns(lines, repeats, page_marks, strays)
+    judge_by_turns(
+      lines,
+      repeats,
+      page_marks,
+      strays + guesses.filter((_, guess) => guess.is_sure).keys(),
+    )
   } else {
     guess_without_turns(lines, repeats, page_marks, strays)
   }
 
-  var headers = judged.map(guesses => Header { is_page_number: false, guesses })
-  beside_headers =
-    Set.of(headers.flat_map(header => header.guesses.keys()).flat_map(at => [at - 1, at + 1]))
+  for repeat in judged {
+    for at, guess in repeat { guesses[at] = guess }
+  }
+
   for at in strays {
-    if beside_headers.has(at) {
+    if (at > 0 and guesses.has(at - 1)) or guesses.has(at + 1) {
       numbers[at] = unsure(true, "It stands alone beside a running header.")
     }
   }
 
-  headers.insert(0, Header { is_page_number: true, guesses: numbers })
-  headers.filter(header => header.guesses.size > 0)
+  groups = guesses.keys().sorted().group_by(at => shape_of(lines[at].text)).values()
+  var headers = groups.map(places => Header {
+    is_page_number: false,
+    guesses: Map.of(places, at => (at, guesses[at])),
+  })
+
+  if not numbers.is_empty() {
+    headers.insert(0, Header { is_page_number: true, guesses: numbers })
+  }
+
+  headers
 }
 
 // Gives the places of each line that comes back, at least a page apart. Of two that are closer, the
 // one at the page's edge is taken, or else the first.
-fn find_repeats(lines: [Line], numbers: Map<Size, Guess>) -> List<List<Size>> {
+fn find_repeats(lines: [Line], numbers: Map<Size, Guess>, are_numbered: Bool) -> List<List<Size>> {
   var by_shape = Map<Text, List<Size>>()
   for at, line in lines {
     if numbers.has(at) or not could_be_header(line.text) { continue }
     edit places = by_shape.get_or_insert(shape_of(line.text), [])
     if places.last() is some(last) and at - last < fewest_lines_a_page {
       if not (numbers.has(at - 1) or numbers.has(at + 1) or is_at_edge(lines, at)) { continue }
-
       _ = places.pop()
     }
 
@@ -64,7 +82,11 @@ fn find_repeats(lines: [Line], numbers: Map<Size, Guess>) -> List<List<Size>> {
 
   by_shape.values().filter(places => {
     steady = rises(lines, places).count(rise => rise is some(0..=4))
-    places.size >= 2 and steady * 2 >= places.size - 1
+    is_heading = are_bare_headings(lines, places, at => {
+      not are_numbered and at > 0 and not prose.ends_sentence(lines[at - 1].text)
+    })
+
+    places.size >= 2 and steady * 2 >= places.size - 1 and not is_heading
   })
 }
 
@@ -138,11 +160,11 @@ fn judge_by_turns(
   lines: [Line],
   take repeats: List<List<Size>>,
   page_marks: Set<Size>,
-  strays: [Size],
+  also_removed: [Size],
 ) -> List<Map<Size, Guess>> {
   loop {
     var turns = Map<Size, Turn>()
-    for run in runs_of(page_marks.keys() + strays + repeats.flatten()) {
+    for run in runs_of(page_marks.keys() + also_removed + repeats.flatten()) {
       is_marked = run.lines().any(at => page_marks.has(at) or lines[at].is_beside_form_feed())
       if is_marked or run.start == 0 or run.end == lines.size {
         for at in run.lines() { turns[at] = Turn { start: run.start, is_marked } }
@@ -170,7 +192,7 @@ fn judge_repeat(places: [Size], turns: Map<Size, Turn>, turn_count: Int) -> Map<
   Map.of(at_turns, at => {
     guess = if not turns[at].is_marked {
       maybe_title()
-    } else if in_mid_page * 2 > at_turns.size {
+    } else if is_common_in_mid_page(at_turns, places) {
       unsure(true, "It comes back where the page turns, but also in mid-page.")
     } else {
       Guess { is_yes: true, is_sure: marked >= 2, why: "It comes back where the page turns." }
@@ -178,10 +200,6 @@ fn judge_repeat(places: [Size], turns: Map<Size, Turn>, turn_count: Int) -> Map<
 
     (at, guess)
   })
-}
-
-fn maybe_title() -> Guess {
-  unsure(true, "It matches a running header, but here it may be a title.")
 }
 
 // With nothing to say where pages turn, they may do so wherever repeated lines land in the middle
@@ -217,11 +235,6 @@ fn guess_repeat(lines: [Line], places: [Size], margins: Set<Size>) -> Map<Size, 
   if places.size < 3 or is_numbered_heading(lines[places[0]].text) { return Map() }
   if not is_evenly_spaced(places) { return Map() }
   Map.of(places, at => (at, unsure(true, "It comes back at even intervals.")))
-}
-
-fn is_numbered_heading(text: Str) -> Bool {
-  prose.first_word(text).lower_ascii() is "chapter" | "section" | "part" | "article" | "step"
-    | "question" | "figure" | "table"
 }
 
 fn is_evenly_spaced(places: [Size]) -> Bool {

@@ -137,6 +137,33 @@ test "figures from formulas don't hide a footer that counts the pages, or mark t
   expect not removed(text).any(line => line.contains("Annual"))
 }
 
+test "an odd header needs three pages, running or alternate" {
+  text = each(
+    "A.|1|fonts-conf|B.|C.|2|fonts-conf|D.",
+    "A.|1|fonts-conf|B.|C.|2|fonts-conf|D.|E.|3|F.|G.|4|fonts-conf|H.",
+    "A.|4. fonts 9|B.|C.|4. fonts 10|D.",
+    "A.|4. fonts 9|B.|C.|4. fonts 14|D.|E.|4. fonts 19|F.",
+    "A.|4. fonts 9|4. fonts 10|4. fonts 11|F.",
+    "A.|4. fonts 2019|B.|C.|4. fonts 2020|D.|E.|4. fonts 2021|F.",
+  )
+  expect not removed(text).any(line => line.contains("fonts"))
+}
+
+test "an odd header goes from the first line too, and is a close call if it reads like the body" {
+  pages = "#|A.|B.|1|#|C.|D.|2|#|E.|F.|3|#|G."
+  expect removed(pages.replace("#", "conf")).filter(line => line.contains("conf"))
+    == ["0: conf?", "4: conf", "8: conf", "12: conf"]
+  expect removed(pages.replace("#", each("• None", "1 Ibid.", "Chapter 2")))
+      .count(line => line.ends_with("?"))
+    == 4
+}
+
+test "a number at a header's end marks the turn for other lines" {
+  expect removed("A.|Draft|Part 1: Mud ix|B.|C.|Draft|Part 1: Mud x|D.|E.|Part 1: Mud xi|F.").size
+    == 5
+}
+
+expect removed("Lesson 1|A.|B.|\u{c}Lesson 2|C.|D.|\u{c}Lesson 3|E.").is_empty()
 expect removed("A.|B.|=====|Page 1|C.|D.|=====|Page 2|E.") == ["3: Page 1", "7: Page 2"]
 expect removed("Survey|A.|B.|\u{c}Survey|C.|D.") == ["0: Survey?", "3: Survey?"]
 expect removed("").is_empty()

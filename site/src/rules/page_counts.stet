@@ -90,10 +90,15 @@ fn undisputed(lines: [Line], series: [Number], rivals: [PageNumber]) -> List<Num
   kept = series.filter(number => {
     next = rivals.partition_point(page => page.number.line < number.line)
     nearest = rivals[max(0, next - 1)..min(rivals.size, next + 1)]
-    not nearest.any(page => page.disputes(number, series, lines))
+    nearest.any(page => are_at_one_turn(page.number, number)) or not nearest.any(page => page.disputes(number, series, lines))
   })
 
   if kept.size >= 3 and kept.size * 4 > series.size * 3 { kept } else { [] }
+}
+
+// A page may have its number both in its header and at its foot.
+fn are_at_one_turn(number: Number, other: Number) -> Bool {
+  (number.line - other.line).abs() == 1 and (number.value - other.value).abs() <= 1
 }
 
 // Whether this page number shows that `other`, which is one of `series`, isn't one.

@@ -79,13 +79,13 @@ test "a header that ends in the page's number goes, however it starts" {
 }
 
 test "a header beside the page's number goes, however it starts" {
-  text = minutes(each("#\nroads-report", "#\n4. Roads and Rail"))
+  text = minutes(each("#\nroads-report", "#\n4.2. ROADS #", "#\n4. Roads and Rail"))
   expect listed(text) == [4, 5, 9, 10, 14, 15]
   expect copy_of(text) == minutes_as_paragraphs()
 }
 
 test "a caption that's a word and a number stays, even beside the page's number" {
-  expect listed(minutes(each("#\nTable #", "#\nExercise #"))) == [4, 9, 14]
+  expect listed(minutes(each("#\nTable #", "#\nExercise #", "#\nLesson #"))) == [4, 9, 14]
   expect listed(minutes("Table #")).is_empty()
 }
 
