@@ -137,6 +137,14 @@ test "figures from formulas don't hide a footer that counts the pages, or mark t
   expect not removed(text).any(line => line.contains("Annual"))
 }
 
+test "a part that's numbered afresh keeps its turns, though a longer count could leap over it" {
+  page = "it goes on.|".repeat(40)
+  part = ["vi", "vii", "viii"].map(number => "{page}{number}|Contents|").join("")
+  text =
+    "{page}1|{page}2|{page}{part}{page}{page}{List.filled_by(20, i => "{i + 4}|{page}").join("")}"
+  expect removed(text).count(line => line.contains("Contents")) == 3
+}
+
 test "an odd header needs three pages, running or alternate" {
   text = each(
     "A.|1|fonts-conf|B.|C.|2|fonts-conf|D.",

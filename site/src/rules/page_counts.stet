@@ -38,13 +38,17 @@ pub fn page_marks(lines: [Line], found: Map<Size, Guess>, rising: [List<Number>]
   not_outweighed(lines, alone + in_headers).map(page => page.number)
 }
 
+// Leaves out each number that's on a page of a count that outweighs its own.
 fn not_outweighed(lines: [Line], take numbers: List<Number>) -> List<PageNumber> {
   numbers.sort_by(number => number.line)
   counts = counts_of(numbers)
   var kept = List<PageNumber>()
   for i, number in numbers {
-    nearby = counts[max(0, i - most_lines_a_page)..min(counts.size, i + most_lines_a_page)]
-    if page_numbers.is_labeled(lines[number.line].text) or not nearby.any(other => other.outweighs(counts[i])) {
+    is_outweighed = any k in max(0, i - most_lines_a_page)..min(counts.size, i + most_lines_a_page) {
+      (numbers[k].line - number.line).abs() < counts[k].lines_a_page() and counts[k].outweighs(counts[i])
+    }
+
+    if not is_outweighed or page_numbers.is_labeled(lines[number.line].text) {
       kept.push(PageNumber { number, count: counts[i] })
     }
   }
