@@ -102,6 +102,7 @@ test "figures that count up in mid-page don't say where pages turn" {
   text = each(
     "{page}11|{page}{table}A.|12",
     "{page}{table}A.|11|{page}12",
+    "{page}\u{c}{page}{table}{page}\u{c}{page}",
     "{page}Page 1|{page}{table}A.|Page 2",
   )
   expect not removed(text).any(line => line.contains("Berth"))
@@ -169,6 +170,11 @@ test "an odd header goes from the first line too, and is a close call if it read
 test "a number at a header's end marks the turn for other lines" {
   expect removed("A.|Draft|Part 1: Mud ix|B.|C.|Draft|Part 1: Mud x|D.|E.|Part 1: Mud xi|F.").size
     == 5
+}
+
+test "a stray form feed doesn't overrule the numbers of full pages" {
+  page = "it goes on.|".repeat(20)
+  expect removed("A.|\u{c}{page}1|Survey|{page}2|Survey|{page}").size == 4
 }
 
 expect removed("Lesson 1|A.|B.|\u{c}Lesson 2|C.|D.|\u{c}Lesson 3|E.").is_empty()

@@ -16,6 +16,12 @@ fn Count.outweighs(self, other: Count) -> Bool {
     and (other.size < @size or other.last - other.first < page)
 }
 
+// Whether its pages would be short, and none of them would end at one of the text's form feeds.
+fn Count.is_cramped_between(self, form_feeds: [Size]) -> Bool {
+  spanned = form_feeds.partition_point(at => at <= @last) - form_feeds.partition_point(at => at < @first)
+  not form_feeds.is_empty() and spanned == 0 and @lines_a_page() < fewest_lines_a_full_page
+}
+
 // A page's number, and the count that it's in.
 type PageNumber { number: Number, count: Count }
 
@@ -28,27 +34,29 @@ pub fn page_marks(lines: [Line], found: Map<Size, Guess>, rising: [List<Number>]
     Number { line: at, value }
   })
 
-  rivals = not_outweighed(lines, alone).filter(page => found[page.number.line].is_sure)
+  rivals = at_turns(lines, alone).filter(page => found[page.number.line].is_sure)
   has_form_feeds = lines.any(line => line.is_beside_form_feed())
   in_headers = rising.flat_map(sightings => {
     series = in_step(sightings).filter(number => not has_form_feeds or is_at_edge(lines, number.line))
     undisputed(lines, series, rivals)
   })
 
-  not_outweighed(lines, alone + in_headers).map(page => page.number)
+  at_turns(lines, alone + in_headers).map(page => page.number)
 }
 
-// Leaves out each number that's on a page of a count that outweighs its own.
-fn not_outweighed(lines: [Line], take numbers: List<Number>) -> List<PageNumber> {
+// Leaves out each number that a weightier count, or the form feeds, show to be in mid-page.
+fn at_turns(lines: [Line], take numbers: List<Number>) -> List<PageNumber> {
   numbers.sort_by(number => number.line)
   counts = counts_of(numbers)
+  form_feeds = List<Size>.filled_by(lines.size, at => at).filter(at => lines[at].is_beside_form_feed())
   var kept = List<PageNumber>()
   for i, number in numbers {
     is_outweighed = any k in max(0, i - most_lines_a_page)..min(counts.size, i + most_lines_a_page) {
       (numbers[k].line - number.line).abs() < counts[k].lines_a_page() and counts[k].outweighs(counts[i])
     }
 
-    if not is_outweighed or page_numbers.is_labeled(lines[number.line].text) {
+    is_mid_page = is_outweighed or counts[i].is_cramped_between(form_feeds)
+    if not is_mid_page or page_numbers.is_labeled(lines[number.line].text) {
       kept.push(PageNumber { number, count: counts[i] })
     }
   }
