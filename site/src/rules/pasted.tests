@@ -106,3 +106,15 @@ test "a heading that's a word and a number stands by itself" {
   expect listed(text).is_empty()
   expect copy_of(text).split_text("\n\n").list() is ["Chapter 1", _, "Chapter 2", _, "Chapter 3", _]
 }
+
+test "items stay apart under Word's second bullet and the labels of contracts" {
+  (first, second) = each(("o", "o"), ("1a.", "1b."), ("(2A)", "(2B)"), ("(aa)", "(bb)"))
+  items = "{first} dredge the channel before the winter\n{second} raise the wall"
+  expect copy_of("The board agreed to do these things:\n{items}")
+    == "The board agreed to do these things:\n\n{items}"
+}
+
+test "the Spanish word o stays in its sentence" {
+  text = "El consejo puede reparar el puente viejo antes del invierno\no construir uno nuevo junto al molino."
+  expect copy_of(text) == text.replace("\n", " ")
+}
