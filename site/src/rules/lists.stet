@@ -40,6 +40,10 @@ fn tight_marker_of(word: Str) -> Str? {
 
 pub fn has_marker(text: Str) -> Bool { marker_of(text) is not none }
 
+// Word's second bullet is copied as "o", which is also a word in Spanish and Portuguese. So a line
+// that goes on from it in lower case may or may not be an item.
+pub fn opens_with_o(text: Str) -> Bool { text.strip_prefix("o ") is some(rest) and prose.starts_lower(rest) }
+
 // Whether two lines have markers that could belong to one list, as "3)" and "4)" could.
 pub fn are_marked_alike(text: Str, other: Str) -> Bool {
   (some(marker), some(other_marker)) = (marker_of(text), marker_of(other)) else return false

@@ -1,7 +1,7 @@
 // What the page promises of any run of flowing text, whatever was pasted and whatever was flipped.
 import ./breaks { closes_up }
 import ./decisions { Answers }
-import ./lists { has_marker }
+import ./lists { has_marker, opens_with_o }
 import ./pieces { Piece }
 import ./spelling { broken_word, is_spelled_in }
 import ./survey { Survey }
@@ -26,6 +26,24 @@ spec fn keeps_item_apart(piece: Piece, next: Size, next_text: Str, answers: Answ
     piece.ending is :new_line | :new_paragraph
   } else {
     true
+  }
+}
+
+// In the body, a line that opens with "o" and goes on in lower case is an item too, if it follows a
+// colon or a part of an item.
+pub spec fn keeps_o_items_apart(body: [Piece], answers: Answers) -> Bool {
+  every i in 1..body.size {
+    if opens_with_o(body[i].text)
+        and (body[i - 1].text.ends_with(":") or is_part_of_item(body, i - 1))
+        and answers.given.get(:open_item(body[i].line)) != false {
+      body[i].opens_item() and body[i - 1].ending.is_break
+    }
+  }
+}
+
+pub spec fn is_part_of_item(pieces: [Piece], index: Int) -> Bool {
+  any start in 0..=index {
+    pieces[start].opens_item() and every k in start..index { not pieces[k].ending.is_break }
   }
 }
 

@@ -3,7 +3,7 @@ import ./decisions { Answers, Decision }
 import ./flow { flow }
 import ./ink { ink }
 import ./pieces { Piece, write }
-import ./promises { keeps_promises }
+import ./promises { keeps_o_items_apart, keeps_promises }
 import ./survey { Survey }
 
 pub type Place = body | notes | removed
@@ -35,6 +35,7 @@ pub fn repair(survey: Survey, answers: Answers) -> Repair {
   claim every at in result.removed { answers.given.get(:remove(at)) != false }
   claim keeps_promises(result.body, survey, answers)
   claim keeps_promises(result.notes, survey, answers)
+  claim keeps_o_items_apart(result.body, answers)
 
   places = List.filled_by(survey.lines.size, at => place_of(survey, answers, at))
   body = flow(survey, answers, positions_of(places, :body), false)

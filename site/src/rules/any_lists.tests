@@ -1,0 +1,67 @@
+// Draws lists with every form of label, and checks that each item comes back on a line of its own.
+// The labels are built here, so this doesn't lean on the code that recognizes them, as proofs do.
+import ./decisions { Answers }
+import ./repair { repair }
+import ./survey { Survey }
+
+type Counter = number | letter | roman | number_and_letter
+type Frame = stop | bracket | parentheses
+type Style = counted(Counter, Frame) | doubled_letter | section | bullet | letter_o
+
+data Item { wraps: Bool, follows_page_turn: Bool }
+type Items = List<Item> where 1 <= it.size <= 6
+
+const romans: List<Text> = ["i", "ii", "iii", "iv", "v", "vi"]
+
+fn label(style: Style, index: Size) -> Text {
+  letter = "abcdef".char_list()[index]
+  match style {
+    :bullet => "•"
+    :letter_o => "o"
+    :doubled_letter => "({letter}{letter})"
+    :section => "4.2{letter}"
+    :counted(counter, frame) => {
+      count = match counter {
+        :number => "{index + 9}"
+        :letter => "{letter}"
+        :roman => romans[index]
+        :number_and_letter => "{index / 2 + 99}{letter}"
+      }
+
+      match frame {
+        :stop => "{count}."
+        :bracket => "{count})"
+        :parentheses => "({count})"
+      }
+    }
+  }
+}
+
+test "each item keeps a line to itself, though every line is full" (
+  style: Style,
+  in_capitals: Bool,
+  items: Items,
+) {
+  opening = "The harbour board has agreed to do these things:"
+  var pasted: List<Text> = [opening], expected = List<Text>()
+  for index, item in items {
+    marker = if in_capitals and style != :letter_o {
+      label(style, index).upper_ascii()
+    } else {
+      label(style, index)
+    }
+
+    verb = if style == :section { "Dredge" } else { "dredge" }
+    var lines: List<Text> = ["{marker} {verb} the main channel before the winter and"]
+    if item.wraps {
+      lines.push("clear the mud from the two creeks beside it and")
+    }
+
+    if item.follows_page_turn { pasted.push("Page {index + 1}") }
+    pasted.extend(lines)
+    expected.push(lines.join(" "))
+  }
+
+  expect repair(Survey(pasted.join("\n")), Answers {}).plain_text()
+    == "{opening}\n\n{expected.join("\n")}"
+}
