@@ -28,6 +28,11 @@ Undo and Redo cover flips and changes to the text. After an edit, flips stay wit
 - Numbers that count up in mid-page don't mark turns, where a longer count, or one with longer pages, shows them up.
 - Where a text has no page numbers or form feeds, a line is guessed to be a header if it keeps interrupting sentences or comes at even intervals. Every such removal is a close call.
 
+### List items
+
+- A line that opens with a bullet or a label is an item. A number with one letter after it, as in "1a." or "(2A)", is a label wherever a number is, and so is a doubled letter in parentheses, such as "(aa)".
+- Word's second bullet is copied as "o". A line that opens with it and goes on in lower case is an item when the body line before it ends in a colon or is part of an item. That follows your flips, but a restored header doesn't end the list. Elsewhere, footnotes included, it's prose, since "o" is a word in Spanish and Portuguese.
+
 ### Proved, for every text and every set of flips
 
 "Ink" here is every character but ASCII white space, the hyphen and the byte order mark.
@@ -37,6 +42,7 @@ Undo and Redo cover flips and changes to the text. After an edit, flips stay wit
 - The plain text has exactly the body's ink and then the footnotes'. Each line is written whole, but for a hyphen at its end (repair.stet, pieces.stet).
 - The list behind the Headers step has every removed line, with the decision that restores it (findings.stet).
 - A line that's recognized as having a bullet or a number starts a new line, unless you say that it's no item (promises.stet).
+- So does a body line that's recognized as "o" and lower case, after a colon or a part of an item (promises.stet).
 - A hyphen is dropped only from what's recognized as a broken word. It stays if the spellings found in mid-line include the hyphenated form and not the solid one, unless you drop it (promises.stet).
 - A flip reverses its own answer, and leaves your other answers alone (decisions.stet).
 

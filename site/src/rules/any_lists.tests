@@ -11,6 +11,7 @@ type Style = counted(Counter, Frame) | doubled_letter | section | bullet | lette
 data Item { wraps: Bool, follows_page_turn: Bool }
 type Items = List<Item> where 1 <= it.size <= 6
 
+const places: List<Text> = ["main", "east", "west", "north", "south", "ferry"]
 const romans: List<Text> = ["i", "ii", "iii", "iv", "v", "vi"]
 
 fn label(style: Style, index: Size) -> Text {
@@ -52,9 +53,12 @@ test "each item keeps a line to itself, though every line is full" (
     }
 
     verb = if style == :section { "Dredge" } else { "dredge" }
-    var lines: List<Text> = ["{marker} {verb} the main channel before the winter and"]
+
+    // The same line beside three pages' numbers would be a header, so each item has its own words.
+    place = places[index]
+    var lines: List<Text> = ["{marker} {verb} the {place} channel before the winter and"]
     if item.wraps {
-      lines.push("clear the mud from the two creeks beside it and")
+      lines.push("clear the mud from the {place} creek beside it and")
     }
 
     if item.follows_page_turn { pasted.push("Page {index + 1}") }

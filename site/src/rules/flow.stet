@@ -2,10 +2,10 @@
 import ./breaks { Setting, closes_up, judge_break }
 import ./decisions { Answers, Decision, Guess, sure }
 import ./hyphens { is_suspended, judge_hyphen }
-import ./lists { has_marker, judge_item }
+import ./lists { has_marker, judge_item, opens_with_o }
 import ./note_marks { opening_of }
 import ./pieces { Ending, Piece }
-import ./promises { is_sound_break, keeps_promises }
+import ./promises { is_part_of_item, is_sound_break, keeps_o_items_apart, keeps_promises }
 import ./prose
 import ./spelling { broken_word }
 import ./survey { Survey }
@@ -21,9 +21,10 @@ pub fn flow(survey: Survey, answers: Answers, stream: [Size], is_notes: Bool) ->
   }
 
   claim keeps_promises(result, survey, answers)
+  claim is_notes or keeps_o_items_apart(result, answers)
   claim if result.size > 0 { result[result.size - 1].ending == :new_paragraph }
 
-  var pieces = List<Piece>(), is_in_item = false
+  var pieces = List<Piece>(), is_in_item = false, is_o_a_bullet = false
   for i, at in stream {
     invariant pieces.size == i
     invariant every k, done in pieces {
@@ -38,11 +39,23 @@ pub fn flow(survey: Survey, answers: Answers, stream: [Size], is_notes: Bool) ->
       }
     }
 
-    item = decide_item(survey, answers, at, is_notes)
+    invariant is_notes or keeps_o_items_apart(pieces, answers)
+    invariant if i > 0 and is_part_of_item(pieces, i - 1) and not pieces[i - 1].ending.is_break { is_in_item }
+    invariant if i > 0 and (pieces[i - 1].text.ends_with(":") or is_part_of_item(pieces, i - 1)) { is_notes or is_o_a_bullet }
+    invariant if 0 < i < stream.size and decide_item(survey, answers, stream[i], is_notes, is_o_a_bullet)?.is_yes == true {
+      pieces[i - 1].ending.is_break
+    }
+
+    item = decide_item(survey, answers, at, is_notes, is_o_a_bullet)
     if item?.is_yes == true { is_in_item = true }
 
+    // This is for the next line. A header that's restored in the middle of a list doesn't end it.
+    is_restored = is_o_a_bullet and survey.layout.removal_of(at).is_yes
+    is_o_a_bullet =
+      not is_notes and (is_in_item or survey.lines[at].text.ends_with(":") or is_restored)
+
     var piece = if i + 1 < stream.size {
-      piece_before(survey, answers, at, stream[i + 1], is_notes, is_in_item)
+      piece_before(survey, answers, at, stream[i + 1], is_notes, is_in_item, is_o_a_bullet)
     } else {
       Piece { line: at, text: survey.lines[at].text, ending: :new_paragraph }
     }
@@ -63,16 +76,17 @@ fn piece_before(
   next: Size,
   is_notes: Bool,
   is_in_item: Bool,
+  is_o_a_bullet: Bool,
 ) -> Piece {
   claim result.line == at and result.text == survey.lines[at].text
   claim is_sound_break(result, next, survey, answers)
 
   (text, next_text) = (survey.lines[at].text, survey.lines[next].text)
-  if decide_item(survey, answers, next, is_notes)?.is_yes == true {
+  if decide_item(survey, answers, next, is_notes, is_o_a_bullet)?.is_yes == true {
     return Piece { line: at, text, ending: if is_in_item { :new_line } else { :new_paragraph } }
   }
 
-  join = answers.decide(:join(at, next), guess_join(survey, at, next))
+  join = answers.decide(:join(at, next), guess_join(survey, at, next, is_in_item))
   if not join.is_yes {
     return Piece { line: at, text, ending: :new_paragraph, join }
   }
@@ -101,13 +115,19 @@ table hyphen_ending(is_kept: Bool, is_suspended: Bool) -> Ending {
   true  | true  => :space
 }
 
-fn decide_item(survey: Survey, answers: Answers, at: Size, is_notes: Bool) -> Decision? {
+fn decide_item(
+  survey: Survey,
+  answers: Answers,
+  at: Size,
+  is_notes: Bool,
+  is_o_a_bullet: Bool,
+) -> Decision? {
   claim if has_marker(survey.lines[at].text) and answers.given.get(:open_item(at)) != false {
     result?.is_yes == true
   }
 
   text = survey.lines[at].text
-  if has_marker(text) {
+  if has_marker(text) or (is_o_a_bullet and opens_with_o(text)) {
     return answers.decide(:open_item(at), guess_item(survey, at))
   }
 
@@ -131,9 +151,9 @@ fn guess_item(survey: Survey, at: Size) -> Guess {
   judge_item(lines[at - 1].text, is_previous_full, is_in_list)
 }
 
-fn guess_join(survey: Survey, at: Size, next: Size) -> Guess {
+fn guess_join(survey: Survey, at: Size, next: Size, is_in_item: Bool) -> Guess {
   (upper, lower) = (survey.lines[at], survey.lines[next])
-  setting = setting_of(survey, at, next)
+  setting = setting_of(survey, at, next, is_in_item)
   is_broken = broken_word(upper.text, lower.text) is not none
 
   if survey.layout.removal_of(at).is_yes or survey.layout.removal_of(next).is_yes {
@@ -147,7 +167,7 @@ fn guess_join(survey: Survey, at: Size, next: Size) -> Guess {
   }
 }
 
-fn setting_of(survey: Survey, at: Size, next: Size) -> Setting {
+fn setting_of(survey: Survey, at: Size, next: Size, is_in_item: Bool) -> Setting {
   lines = survey.lines
   is_one_page = next == at + 1 and not lines[next].follows_form_feed
   Setting {
@@ -157,8 +177,15 @@ fn setting_of(survey: Survey, at: Size, next: Size) -> Setting {
       and survey.layout.spacing != :between_lines,
     is_one_page,
     margin_shift: survey.layout.margin_at(next) - survey.layout.margin_at(at),
-    is_hanging: has_marker(lines[at].text)
-      or (at > 0 and (has_marker(lines[at - 1].text) or lines[at - 1].indent == lines[at].indent)),
+    is_o_item: is_in_item and opens_with_o(lines[at].text),
+    is_hanging: is_marked(lines[at].text, is_in_item)
+      or (at > 0
+        and (is_marked(lines[at - 1].text, is_in_item)
+          or lines[at - 1].indent == lines[at].indent)),
     are_paragraphs_spaced: survey.layout.spacing == :between_paragraphs,
   }
+}
+
+fn is_marked(text: Str, is_in_item: Bool) -> Bool {
+  has_marker(text) or (is_in_item and opens_with_o(text))
 }

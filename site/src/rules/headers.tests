@@ -162,7 +162,7 @@ test "an odd header goes from the first line too, and is a close call if it read
   pages = "#|A.|B.|1|#|C.|D.|2|#|E.|F.|3|#|G."
   expect removed(pages.replace("#", "conf")).filter(line => line.contains("conf"))
     == ["0: conf?", "4: conf", "8: conf", "12: conf"]
-  expect removed(pages.replace("#", each("• None", "1 Ibid.", "Chapter 2")))
+  expect removed(pages.replace("#", each("• None", "o none", "and so on", "1 Ibid.", "Chapter 2")))
       .count(line => line.ends_with("?"))
     == 4
 }

@@ -3,6 +3,7 @@ import ./decisions { Guess, sure, unsure }
 import ./prose
 
 const digits = ascii_set("0123456789")
+const letters = ascii_set_where(c => c is 'a'..='z' | 'A'..='Z')
 const roman_letters = ascii_set("ivxIVX")
 
 fn is_bullet(c: Char) -> Bool {
@@ -42,29 +43,49 @@ pub fn has_marker(text: Str) -> Bool { marker_of(text) is not none }
 
 // Word's second bullet is copied as "o", which is also a word in Spanish and Portuguese. So a line
 // that goes on from it in lower case may or may not be an item.
-pub fn opens_with_o(text: Str) -> Bool { text.strip_prefix("o ") is some(rest) and prose.starts_lower(rest) }
+pub fn opens_with_o(text: Str) -> Bool {
+  text.strip_prefix("o ") is some(rest) and prose.starts_lower(rest)
+}
+
+// The marker of a line that's taken for an item.
+pub fn item_marker_of(text: Str) -> Str? {
+  if opens_with_o(text) { "o" } else { marker_of(text) }
+}
 
 // Whether two lines have markers that could belong to one list, as "3)" and "4)" could.
 pub fn are_marked_alike(text: Str, other: Str) -> Bool {
-  (some(marker), some(other_marker)) = (marker_of(text), marker_of(other)) else return false
-  prose.last_char(marker.trim_end_chars(digits))
-    == prose.last_char(other_marker.trim_end_chars(digits))
+  (some(marker), some(other_marker)) =
+    (item_marker_of(text), item_marker_of(other)) else return false
+  style_of(marker) == style_of(other_marker)
+}
+
+fn style_of(marker: Str) -> Char? {
+  if is_section_number(marker) { '.' } else { prose.last_char(marker) }
 }
 
 fn is_counter(word: Str) -> Bool {
+  if word.bytes is ['(', first, second, ')'] and first == second and letters.has(first) {
+    return true
+  }
+
   if word.strip_prefix("[")?.strip_suffix("]") is some(label) { return is_small_number(label) }
   if word.strip_suffix(")") is some(label) { return is_label(label.trim_prefix("(")) }
   word.strip_suffix(".") is some(label) and is_label(label)
 }
 
 fn is_label(label: Str) -> Bool {
-  is_letter = label.size == 1 and label[0] is 'a'..='z' | 'A'..='Z'
+  is_letter = label.size == 1 and letters.has(label[0])
   is_roman = 1 <= label.size <= 6 and label.trim_chars(roman_letters).is_empty()
   is_letter or is_roman or is_small_number(label)
 }
 
-// Four digits would take in the year that ends a sentence.
-fn is_small_number(word: Str) -> Bool { 1 <= word.size <= 3 and word.trim_chars(digits).is_empty() }
+// It may have one letter after it, as "2A" does. Four digits would take in the year that ends a
+// sentence.
+fn is_small_number(word: Str) -> Bool {
+  suffix = word.trim_start_chars(digits)
+  1 <= word.size - suffix.size <= 3
+    and (suffix.is_empty() or (suffix.size == 1 and letters.has(suffix[0])))
+}
 
 fn is_section_number(word: Str) -> Bool {
   parts = word.trim_suffix(".").split('.').list()

@@ -14,6 +14,18 @@ test "a marker is found without its space, and in rarer forms" {
   expect marker_of("{marker}Dredge it") == marker
 }
 
+test "a number may have one letter, and a letter in parentheses may be doubled" {
+  marker = each("1a.", "1b)", "(2A)", "[7b]", "2.1a", "2A.1", "(aa)", "(BB)")
+  expect marker_of("{marker} Dredge the channel") == marker
+}
+
+expect marker_of("1a.Dredge it") == "1a."
+
+expect not has_marker(
+  each("1st. Then", "1990s. Then", "2a boats", "(ab) mud", "aa) mud", "pp. 4", "(--) x")
+)
+
+expect are_marked_alike("2.1a Dig", "2.1b Fill") and are_marked_alike("o dig", "o Fill")
 expect are_marked_alike("3) Dig", "4) Fill") and not are_marked_alike("3. Dig", "• Fill")
 
 test "ordinary prose has no marker" {

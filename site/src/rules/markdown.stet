@@ -1,6 +1,6 @@
 // Writes a repair as Markdown, with real lists, and with each footnote linked to its call.
 import unicode
-import ./lists { marker_of }
+import ./lists { item_marker_of }
 import ./note_marks { call_in, opening_of }
 import ./page_numbers { most_lines_a_page }
 import ./pieces { Piece, write }
@@ -77,7 +77,7 @@ fn opened(text: Str, piece: Piece) -> Text {
 
   if piece.opens_item() {
     if is_numbered { return text }
-    bullet = if marker_of(piece.text) is some(marker) and marker.char_count() == 1 {
+    bullet = if item_marker_of(piece.text) is some(marker) and marker.char_count() == 1 {
       escaped(marker)
     } else {
       ""

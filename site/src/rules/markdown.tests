@@ -20,6 +20,8 @@ test "every kind of item becomes a Markdown item" {
   expect written("• Dig|* Fill|–|Rest|3. Wait|(b) Go") == "- Dig\n- Fill\n- Rest\n3. Wait\n- (b) Go"
 }
 
+expect written("We will:|o dig|o fill|1a. wait") == "We will:\n\n- dig\n- fill\n- 1a. wait"
+
 test "text that only looks like Markdown is escaped" {
   expect written("# of <b> is 2*3 at https://example.org/a_b")
     == `\# of \<b> is 2\*3 at https://example.org/a_b`

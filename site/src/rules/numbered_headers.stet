@@ -12,7 +12,11 @@ import ./prose
 const most_sightings_apart = 3
 
 // For each line that may end in the page's number, gives the numbers that it's seen with.
-pub fn ending_numbers(lines: [Line], found: Map<Size, Guess>, are_numbered: Bool) -> List<List<Number>> {
+pub fn ending_numbers(
+  lines: [Line],
+  found: Map<Size, Guess>,
+  are_numbered: Bool,
+) -> List<List<Number>> {
   var by_words = Map<Text, List<Number>>()
   for at, line in lines {
     (words, some(last)) = line.text.cut_last(' ') else continue
@@ -25,7 +29,11 @@ pub fn ending_numbers(lines: [Line], found: Map<Size, Guess>, are_numbered: Bool
   by_words.values().filter(numbers => {
     places = numbers.map(number => number.line)
     on_three_pages(numbers).size * 2 > numbers.size
-      and not are_bare_headings(lines, places, at => not are_numbered and interrupts_sentence(lines, at, at + 1))
+      and not are_bare_headings(
+        lines,
+        places,
+        at => not are_numbered and interrupts_sentence(lines, at, at + 1),
+      )
   })
 }
 
@@ -37,8 +45,7 @@ pub fn judge(lines: [Line], marks: [Number], found: Map<Size, Guess>) -> Map<Siz
     if mark.line + 1 < lines.size { pages[mark.line + 1] = mark.value }
     if found.has(mark.line) { continue }
 
-    text = lines[mark.line].text
-    is_doubtful = is_like_body(text) or prose.starts_lower(text)
+    is_doubtful = is_like_body(lines[mark.line].text)
     guesses[mark.line] = guess(is_doubtful, "It comes back with the page’s number in it.")
   }
 
@@ -70,10 +77,13 @@ pub fn judge(lines: [Line], marks: [Number], found: Map<Size, Guess>) -> Map<Siz
 fn on_three_pages(numbers: [Number]) -> Set<Size> {
   var found = Set<Size>()
   for i, middle in numbers {
-    nearby = numbers[max(0, i - most_sightings_apart)..min(numbers.size, i + most_sightings_apart + 1)]
+    nearby =
+      numbers[max(0, i - most_sightings_apart)..min(numbers.size, i + most_sightings_apart + 1)]
     for step in [1, 2] {
-      before = nearby.last_where(it => middle.value - it.value == step and counts_up(it, middle)) else continue
-      after = nearby.first_where(it => it.value - middle.value == step and counts_up(middle, it)) else continue
+      before = nearby.last_where(it => middle.value - it.value == step and counts_up(it, middle))
+        else continue
+      after = nearby.first_where(it => it.value - middle.value == step and counts_up(middle, it))
+        else continue
       found.extend([before.line, middle.line, after.line])
     }
   }
@@ -82,13 +92,17 @@ fn on_three_pages(numbers: [Number]) -> Set<Size> {
 }
 
 fn is_like_body(text: Str) -> Bool {
-  prose.ends_sentence(text) or is_word_and_number(text) or lists.marker_of(text)?.char_count() == 1
+  prose.ends_sentence(text) or is_word_and_number(text) or (prose.starts_lower(text) and text.has(' ')) or lists.item_marker_of(text)?.char_count() == 1
 }
 
 fn guess(is_doubtful: Bool, why: Str) -> Guess {
   if is_doubtful { unsure(true, "{why} But it may belong to the body.") } else { sure(true, why) }
 }
 
-pub fn is_common_in_mid_page(at_turns: [Size], places: [Size]) -> Bool { at_turns.size * 3 < places.size * 2 }
+pub fn is_common_in_mid_page(at_turns: [Size], places: [Size]) -> Bool {
+  at_turns.size * 3 < places.size * 2
+}
 
-pub fn maybe_title() -> Guess { unsure(true, "It matches a running header, but here it may be a title.") }
+pub fn maybe_title() -> Guess {
+  unsure(true, "It matches a running header, but here it may be a title.")
+}

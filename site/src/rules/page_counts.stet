@@ -2,7 +2,9 @@
 // and numbered lines of the body do.
 import ./decisions { Guess }
 import ./lines { Line, is_at_edge }
-import ./page_numbers { Number, counts_up, fewest_lines_a_full_page, fewest_lines_a_page, most_lines_a_page }
+import ./page_numbers {
+  Number, counts_up, fewest_lines_a_full_page, fewest_lines_a_page, most_lines_a_page,
+}
 
 // The longest chain that counts up through a number. `first` and `last` are positions of lines.
 data Count { size: Int, first: Size, last: Size }
@@ -12,13 +14,15 @@ fn Count.lines_a_page(self) -> Int { (@last - @first) / max(1, @size - 1) }
 // Whether the other count is all on this one's pages, and has fewer numbers or fits on one page.
 fn Count.outweighs(self, other: Count) -> Bool {
   page = @lines_a_page()
-  @first - page < other.first and other.last < @last + page
+  @first - page < other.first
+    and other.last < @last + page
     and (other.size < @size or other.last - other.first < page)
 }
 
 // Whether its pages would be short, and none of them would end at one of the text's form feeds.
 fn Count.is_cramped_between(self, form_feeds: [Size]) -> Bool {
-  spanned = form_feeds.partition_point(at => at <= @last) - form_feeds.partition_point(at => at < @first)
+  spanned =
+    form_feeds.partition_point(at => at <= @last) - form_feeds.partition_point(at => at < @first)
   not form_feeds.is_empty() and spanned == 0 and @lines_a_page() < fewest_lines_a_full_page
 }
 
@@ -37,7 +41,8 @@ pub fn page_marks(lines: [Line], found: Map<Size, Guess>, rising: [List<Number>]
   rivals = at_turns(lines, alone).filter(page => found[page.number.line].is_sure)
   has_form_feeds = lines.any(line => line.is_beside_form_feed())
   in_headers = rising.flat_map(sightings => {
-    series = in_step(sightings).filter(number => not has_form_feeds or is_at_edge(lines, number.line))
+    series =
+      in_step(sightings).filter(number => not has_form_feeds or is_at_edge(lines, number.line))
     undisputed(lines, series, rivals)
   })
 
@@ -48,11 +53,16 @@ pub fn page_marks(lines: [Line], found: Map<Size, Guess>, rising: [List<Number>]
 fn at_turns(lines: [Line], take numbers: List<Number>) -> List<PageNumber> {
   numbers.sort_by(number => number.line)
   counts = counts_of(numbers)
-  form_feeds = List<Size>.filled_by(lines.size, at => at).filter(at => lines[at].is_beside_form_feed())
+  form_feeds =
+    List<Size>.filled_by(lines.size, at => at).filter(at => lines[at].is_beside_form_feed())
   var kept = List<PageNumber>()
   for i, number in numbers {
-    is_outweighed = any k in max(0, i - most_lines_a_page)..min(counts.size, i + most_lines_a_page) {
-      (numbers[k].line - number.line).abs() < counts[k].lines_a_page() and counts[k].outweighs(counts[i])
+    is_outweighed = any k in max(0, i - most_lines_a_page)..min(
+      counts.size,
+      i + most_lines_a_page,
+    ) {
+      (numbers[k].line - number.line).abs() < counts[k].lines_a_page()
+        and counts[k].outweighs(counts[i])
     }
 
     is_mid_page = is_outweighed or counts[i].is_cramped_between(form_feeds)
@@ -84,14 +94,20 @@ fn counts_of(numbers: [Number]) -> List<Count> {
   }
 
   List.filled_by(numbers.size, i => {
-    Count { size: up_to[i].size + on_from[i].size - 1, first: up_to[i].first, last: on_from[i].last }
+    Count {
+      size: up_to[i].size + on_from[i].size - 1,
+      first: up_to[i].first,
+      last: on_from[i].last,
+    }
   })
 }
 
 fn in_step(sightings: [Number]) -> List<Number> {
   var kept = Set<Number>()
   for i in 1..sightings.size {
-    if leaves_room(sightings[i - 1], sightings[i], fewest_lines_a_page) { kept.extend(sightings[i - 1..=i]) }
+    if leaves_room(sightings[i - 1], sightings[i], fewest_lines_a_page) {
+      kept.extend(sightings[i - 1..=i])
+    }
   }
 
   kept.into_list()
@@ -102,7 +118,8 @@ fn undisputed(lines: [Line], series: [Number], rivals: [PageNumber]) -> List<Num
   kept = series.filter(number => {
     next = rivals.partition_point(page => page.number.line < number.line)
     nearest = rivals[max(0, next - 1)..min(rivals.size, next + 1)]
-    nearest.any(page => are_at_one_turn(page.number, number)) or not nearest.any(page => page.disputes(number, series, lines))
+    nearest.any(page => are_at_one_turn(page.number, number))
+      or not nearest.any(page => page.disputes(number, series, lines))
   })
 
   if kept.size >= 3 and kept.size * 4 > series.size * 3 { kept } else { [] }
@@ -131,8 +148,10 @@ fn PageNumber.disputes(self, other: Number, series: [Number], lines: [Line]) -> 
 fn Count.is_on_pages_of(self, series: [Number]) -> Bool {
   before = series.get(series.partition_point(page => page.line < @first) - 1) else return false
   after = series.get(series.partition_point(page => page.line <= @last)) else return false
-  are_pages_full = (after.line - before.line) / fewest_lines_a_full_page >= after.value - before.value
-  (after.value - before.value == 1 and counts_up(before, after)) or (are_pages_full and @size * 2 <= series.size)
+  are_pages_full =
+    (after.line - before.line) / fewest_lines_a_full_page >= after.value - before.value
+  (after.value - before.value == 1 and counts_up(before, after))
+    or (are_pages_full and @size * 2 <= series.size)
 }
 
 // Whether two numbers go up, with enough lines for the pages between them.

@@ -47,6 +47,34 @@ test "a number that's no item joins its sentence once the user says so" {
     == "The breach is drawn in Figure 3. It has not changed since."
 }
 
+test "o is a bullet after a colon or an item, even across a footnote and a restored page number" {
+  text = "It fell.1 We will:|1 See Hale.|Page 4|o dredge the channel|Page 5|o raise the wall|o rest"
+  expect mended(text)
+    == "It fell.1 We will:\n\no dredge the channel\no raise the wall\no rest\n\n1 See Hale."
+  expect mended(text, [(:remove(4), false)])
+    .contains("channel\n\nPage 5\n\no raise the wall\no rest")
+}
+
+test "o follows what the user says of the line before it" {
+  expect mended("We will:|Survey|o dig|o fill", [(:remove(1), true)]) == "We will:\n\no dig\no fill"
+  expect mended(
+    "Puede elegir el modelo de la figura|3. Puede reparar el puente viejo|o construir uno.",
+    [(:open_item(1), false)],
+  ).lines().size == 1
+}
+
+test "o is prose once the list has ended, and in a footnote" {
+  sentence = "El consejo puede reparar el puente|o construir uno."
+  expect mended("{each("• Uno.|", "Cayó el muro.1|1 ")}{sentence}")
+    .ends_with("puente o construir uno.")
+}
+
+test "lines hang under an o as they do under any bullet" {
+  text = "We will:|• dredge the channel this year.|  It has silted up since the war.|The wall will have to wait a year."
+  expect mended(text.replace("•", "o")) == mended(text).replace("•", "o")
+  expect mended(text).lines().size == 5
+}
+
 test "each footnote has a line to itself" {
   expect mended("It fell,1 and it was rebuilt.2|1 See the book for the night of|12 March.|2 Ibid.")
     == "It fell,1 and it was rebuilt.2\n\n1 See the book for the night of 12 March.\n2 Ibid."

@@ -68,3 +68,14 @@ test "the marks show which breaks are kept, doubtful and flipped" {
   tab.click("Break after line 8")
   expect tab.texts(css(".flipped")) == ["¶"] and tab.count(css(".doubtful")) == 0
 }
+
+test "an item under o or a lettered label is locked and flipped like any other" {
+  (first, second) = each(("o", "o"), ("1a.", "1b."))
+  item = "{first} dredge the channel before the winter"
+  tab = open_step("Lines", "We will:\n{item}\n{second} raise the wall")
+  expect tab.count(css(".locked")) == 2 and tab.count(css(".doubtful")) == 0
+  tab.click("Not an item: line 3")
+  expect copied(tab) == "We will:\n\n{item} {second} raise the wall"
+  tab.click("Make an item: line 3")
+  expect copied(tab) == "We will:\n\n{item}\n{second} raise the wall"
+}

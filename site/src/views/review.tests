@@ -37,6 +37,14 @@ test "a header is restored on every page at once, even if some were restored alr
   expect copied(tab) == mended
 }
 
+test "headers that carry the page's number are listed, and restored together" {
+  titles = List.filled_by(3, i => "Chapter 4: Roads {i + 9}")
+  tab = open_step("Headers", "A.\n{titles[0]}\nB.\nC.\n{titles[1]}\nD.\nE.\n{titles[2]}\nF.")
+  expect tab.texts(css(".finding .title")) == titles and tab.count(css(".finding .badge")) == 0
+  tab.click("Restore all 3: Chapter 4: Roads 9")
+  expect copied(tab).count("Chapter 4") == 3
+}
+
 test "a footnote is put back whole" {
   tab = open_step("Footnotes")
   expect tab.texts(css(".why")) == ["Line 3 calls it."]
