@@ -40,9 +40,16 @@ pub fn flow(survey: Survey, answers: Answers, stream: [Size], is_notes: Bool) ->
     }
 
     invariant is_notes or keeps_o_items_apart(pieces, answers)
-    invariant if i > 0 and is_part_of_item(pieces, i - 1) and not pieces[i - 1].ending.is_break { is_in_item }
-    invariant if i > 0 and (pieces[i - 1].text.ends_with(":") or is_part_of_item(pieces, i - 1)) { is_notes or is_o_a_bullet }
-    invariant if 0 < i < stream.size and decide_item(survey, answers, stream[i], is_notes, is_o_a_bullet)?.is_yes == true {
+    invariant if i > 0 and is_part_of_item(pieces, i - 1) and not pieces[i - 1].ending.is_break {
+      is_in_item
+    }
+
+    invariant if i > 0 and (pieces[i - 1].text.ends_with(":") or is_part_of_item(pieces, i - 1)) {
+      is_notes or is_o_a_bullet
+    }
+
+    invariant if 0 < i < stream.size
+        and decide_item(survey, answers, stream[i], is_notes, is_o_a_bullet)?.is_yes == true {
       pieces[i - 1].ending.is_break
     }
 

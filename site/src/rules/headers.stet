@@ -32,12 +32,8 @@ pub fn find_headers(lines: [Line]) -> List<Header> {
 
   var guesses = numbered_headers.judge(lines, marks, numbers)
   judged = if has_page_marks {
-    judge_by_turns(
-      lines,
-      repeats,
-      page_marks,
-      strays + guesses.filter((_, guess) => guess.is_sure).keys(),
-    )
+    settled = guesses.filter((_, guess) => guess.is_sure).keys()
+    judge_by_turns(lines, repeats, page_marks, strays + settled)
   } else {
     guess_without_turns(lines, repeats, page_marks, strays)
   }

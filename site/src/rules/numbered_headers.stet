@@ -92,7 +92,10 @@ fn on_three_pages(numbers: [Number]) -> Set<Size> {
 }
 
 fn is_like_body(text: Str) -> Bool {
-  prose.ends_sentence(text) or is_word_and_number(text) or (prose.starts_lower(text) and text.has(' ')) or lists.item_marker_of(text)?.char_count() == 1
+  prose.ends_sentence(text)
+    or is_word_and_number(text)
+    or (prose.starts_lower(text) and text.has(' '))
+    or lists.item_marker_of(text)?.char_count() == 1
 }
 
 fn guess(is_doubtful: Bool, why: Str) -> Guess {

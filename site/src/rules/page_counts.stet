@@ -57,10 +57,8 @@ fn at_turns(lines: [Line], take numbers: List<Number>) -> List<PageNumber> {
     List<Size>.filled_by(lines.size, at => at).filter(at => lines[at].is_beside_form_feed())
   var kept = List<PageNumber>()
   for i, number in numbers {
-    is_outweighed = any k in max(0, i - most_lines_a_page)..min(
-      counts.size,
-      i + most_lines_a_page,
-    ) {
+    (from, to) = (max(0, i - most_lines_a_page), min(counts.size, i + most_lines_a_page))
+    is_outweighed = any k in from..to {
       (numbers[k].line - number.line).abs() < counts[k].lines_a_page()
         and counts[k].outweighs(counts[i])
     }
@@ -102,6 +100,7 @@ fn counts_of(numbers: [Number]) -> List<Count> {
   })
 }
 
+// The sightings that go up from the one before, or to the one after.
 fn in_step(sightings: [Number]) -> List<Number> {
   var kept = Set<Number>()
   for i in 1..sightings.size {
@@ -113,7 +112,8 @@ fn in_step(sightings: [Number]) -> List<Number> {
   kept.into_list()
 }
 
-// Numbers that stand alone have the last word on where pages turn.
+// Numbers that stand alone have the last word on where pages turn. If they dispute a quarter of a
+// series, none of it is believed.
 fn undisputed(lines: [Line], series: [Number], rivals: [PageNumber]) -> List<Number> {
   kept = series.filter(number => {
     next = rivals.partition_point(page => page.number.line < number.line)
