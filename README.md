@@ -43,7 +43,7 @@ Undo and Redo cover flips and changes to the text. After an edit, flips stay wit
 - The plain text has exactly the body's ink and then the footnotes'. Each line is written whole, but for a hyphen at its end (repair.stet, pieces.stet).
 - The list behind the Headers step has every removed line, with the decision that restores it (findings.stet).
 - A line that's recognized as having a bullet or a number starts a new line, unless you say that it's no item (promises.stet).
-- So does a body line that's recognized as "o" and lower case, after a colon or a part of an item (promises.stet).
+- So does a body line that's recognized as "o" and lower case, after a colon or any line of what's been taken for an item (promises.stet).
 - A hyphen is dropped only from what's recognized as a broken word. It stays if the spellings found in mid-line include the hyphenated form and not the solid one, unless you drop it (promises.stet).
 - A flip reverses its own answer, and leaves your other answers alone (decisions.stet).
 
