@@ -118,3 +118,58 @@ test "the Spanish word o stays in its sentence" {
   text = "El consejo puede reparar el puente viejo antes del invierno\no construir uno nuevo junto al molino."
   expect copy_of(text) == text.replace("\n", " ")
 }
+
+// The numbers of the lines whose removal is a close call.
+fn close_calls(text: Str) -> List<Int> {
+  survey = Survey(text)
+  doubts = findings.removals(survey, Answers {}).filter(finding => finding.lead().is_doubtful())
+  doubts.map(finding => survey.lines[finding.line].number)
+}
+
+const wards = "1\nNorth Quay\nSea wall\n2\nMill Lane\nBridge\n3\nOld Town\nDrains"
+
+// A "#" in the label stands for the page's number.
+fn repairs(label: Str, first_page: Int) -> Text {
+  """
+    The council met in March to agree the budget for the roads, and
+    heard that the bridge at the mill would need new bearings before
+    {label.replace("#", "{first_page}")}
+    the winter. The wards that need the most repairs are these:
+    {wards}
+    The builder has been asked to settle the dates of the work before
+    {label.replace("#", "{first_page + 1}")}
+    the next meeting, so that the notices can be printed and put up
+    in good time.
+    {label.replace("#", "{first_page + 2}")}
+    """
+}
+
+test "a table in mid-page keeps its rows' numbers, even if the pages have the same ones" {
+  text = repairs(each("#", "Page # of 40", "- # -"), each(11, 1, 2, 3, 4))
+  expect listed(text) == [3, 15, 18] and close_calls(text).is_empty()
+  expect copy_of(text).words().list().join(" ").contains(wards.replace("\n", " "))
+}
+
+const tide_log = """
+  The gauge at the harbour mouth is read twice a day, and what it
+  shows is written in the log by the officer who is on watch at
+  7
+  the time. The height of the tide above the mark is written as
+  x
+  in the tables, and on the lowest tide of the year it falls to
+  0
+  for about an hour. The log is sent to the county office at the
+  8
+  end of each month, and a copy is kept at the harbour for anyone
+  who asks to see it.
+  9
+  """
+
+test "a figure in mid-page stays in its sentence" {
+  expect listed(tide_log) == [3, 9, 12] and close_calls(tide_log).is_empty()
+  expect copy_of(tide_log).contains(each("written as x in the tables", "falls to 0 for about"))
+}
+
+test "a table's numbers are close calls where nothing else numbers the pages" {
+  expect listed(wards) == [1, 4, 7] and close_calls(wards) == [1, 4, 7]
+}
