@@ -22,9 +22,13 @@ data Printed { text: Text, is_margin: Bool }
 fn body(text: Str) -> Printed { Printed { text, is_margin: false } }
 fn margin(text: Str) -> Printed { Printed { text, is_margin: true } }
 
+fn word_for(id: Int) -> Text {
+  "{id}".bytes.map(digit => "{Char(digit - '0' + 'a')}").join("")
+}
+
 // Each id gives different words, which may open or close a sentence.
 fn prose_line(id: Int, edit rng: random.Rng) -> Printed {
-  word = "{id}".bytes.map(digit => "{Char(digit - '0' + 'a')}").join("")
+  word = word_for(id)
   opening = if rng.below(3) == 0 { "Then" } else { "and" }
   body("{opening} the tide came over the {word} wall{if rng.below(3) == 0 { "." } else { "" }}")
 }
@@ -127,4 +131,75 @@ test "where pages aren't marked, every removal is a close call" (seed: u16) {
   // With nothing else to number the pages, a line that counts up would do so.
   survey = survey_of(lines.filter(line => not line.text.starts_with("Fees")))
   expect repair(survey, Answers {}).removed.all(at => not survey.layout.removal_of(at).is_sure)
+}
+
+// A line of prose that's much wider than a table's cell.
+fn wide_line(id: Int, edit rng: random.Rng) -> Printed {
+  body(prose_line(id, edit rng).text.replace("tide", "highest tide of the winter"))
+}
+
+// A table that's copied a cell to a line. Its rows are numbered, and a cell may wrap.
+fn numbered_table(id: Int, edit rng: random.Rng) -> List<Printed> {
+  romans = ["i", "ii", "iii", "iv", "v", "vi", "vii", "viii"]
+  (is_roman, first) = (rng.below(5) == 0, if rng.below(3) == 0 { rng.below(15) } else { 1 })
+  (word, columns) = (if rng.below(3) == 0 { "ward" } else { "Ward" }, 1 + rng.below(5))
+  var lines = List<Printed>()
+  for row in 0..3 + rng.below(6) {
+    lines.push(body(if is_roman { romans[row] } else { "{first + row}" }))
+    for _ in 0..columns + rng.below(4) / 3 {
+      lines.push(body("{word} {word_for(id + lines.size)}"))
+    }
+  }
+
+  lines
+}
+
+type Numbering = printed(Marking) | beside_form_feed | in_header | in_footer | with_no_header
+
+fn numbered(lines: List<Printed>, number: Int, numbering: Numbering) -> List<Printed> {
+  match numbering {
+    :printed(marking) => printed(lines, titles[0], number, marking)
+    :beside_form_feed => [margin("\u{c}{titles[0]}"), margin("{number}")] + lines
+    :in_header => [margin("{titles[0]} {number}")] + lines
+    :in_footer => lines + [margin("{titles[0]} {number}")]
+    :with_no_header => lines + [margin("{number}")]
+  }
+}
+
+test "tables in mid-page keep their numbers, however the pages are numbered" (
+  seed: u16,
+  numbering: Numbering,
+) {
+  var rng = random.new(seed), lines = List<Printed>()
+  (first, length) = (1 + rng.below(12), 12 + rng.below(30))
+  for page in 0..3 + rng.below(6) {
+    var text = List.filled_by(length + rng.below(6), row => wide_line(page * 100 + row, edit rng))
+    if rng.below(2) == 0 {
+      at = 1 + rng.below(text.size - 1)
+      text = text[..at] + numbered_table(page * 100, edit rng) + text[at..]
+    }
+
+    lines.append(numbered(text, first + page, numbering))
+  }
+
+  expect_just_margins_removed(lines)
+}
+
+test "figures in mid-page stay, even those that count up with the pages' numbers" (
+  seed: u16,
+  numbering: Numbering,
+) {
+  var rng = random.new(seed), lines = List<Printed>()
+  (first, length) = (1 + rng.below(12), 20 + rng.below(30))
+  for page in 0..4 + rng.below(6) {
+    var text = List.filled_by(length, row => wide_line(page * 100 + row, edit rng))
+    for _ in 0..rng.below(3) {
+      figures: List<Text> = ["x", "i", "v", "0", "1", "2", "3", "{first + page + rng.below(3) - 1}"]
+      text[1 + rng.below(length - 2)] = body(figures[rng.below(figures.size)])
+    }
+
+    lines.append(numbered(text, first + page, numbering))
+  }
+
+  expect_just_margins_removed(lines)
 }
