@@ -19,7 +19,7 @@ Undo and Redo cover flips and changes to the text. After an edit, flips stay wit
 2. **Every removed line is listed for restoring.**
 3. **A hyphen stays when the same compound appears only hyphenated in the middle of other lines.** Any decision can be flipped, so your click on that very hyphen can still drop it.
 4. **Separate list items never merge.** The break before an item is locked. What you can flip is whether the line is an item at all. So a sentence that happens to wrap before "4." is left broken, and usually marked as a close call, until you say that it's no item.
-5. **Where pages are numbered, no line in mid-page is removed as a running header,** unless you remove it.
+5. **Where pages are numbered, no line in mid-page is removed as a running header or a page number,** unless you remove it.
 
 ### Running headers
 
@@ -28,6 +28,13 @@ Undo and Redo cover flips and changes to the text. After an edit, flips stay wit
 - The chapter's own heading in mid-page stays. So do headings and captions that are only a word and a number, such as "Chapter 2" and "Table 3", unless the very same one is beside three pages' numbers. Under a word that isn't known for headings, as in "Survey 9", the line is a header if it breaks into a sentence and nothing else numbers the pages.
 - Numbers that count up in mid-page don't mark turns, where the form feeds, a longer count or one with longer pages shows them up.
 - Where a text has no page numbers or form feeds, a line is guessed to be a header if it keeps interrupting sentences or comes at even intervals. Every such removal is a close call.
+
+### Page numbers
+
+- A number that's written as a page's, such as "Page 3" or "- 3 -", always goes.
+- Where pages are numbered or have form feeds, a bare number that's alone on its line, arabic or roman, is removed only where a page turns. In mid-page it stays, even if it counts up with others or falls in mid-sentence.
+- Where nothing else numbers the pages, bare numbers that count up pass for page numbers. If each is fewer than ten lines from the next, not counting blank lines, and none breaks into a sentence, they may well be a table's, so each removal is a close call. If none counts up, one that breaks into a sentence is removed as a close call.
+- A page has one number. Of two with the same value, it's the one beside a running header or the page's edge, or else the one outside a table. Failing that, it's the one that makes the pages more even, as a close call.
 
 ### List items
 
@@ -53,7 +60,7 @@ The proofs are about calls that return, and don't rule out a panic.
 
 - Recognizing list markers, broken words, the middle of a line and the spellings in it. The proofs of rules 3 and 4 rest on these.
 - Tidying, which comes first and can't be flipped: ligatures, no-break spaces and unusual hyphens become plain ones, and soft hyphens in mid-line go.
-- Rule 5, and finding where pages turn. Generated documents, whose bodies are full of lines that look like headers, have to lose just their margins.
+- Rule 5, and finding where pages turn. Generated documents, whose bodies are full of tables, figures and lines that look like headers, have to lose just their margins.
 - Whether the guesses about headers, footnotes and breaks are right. Besides examples, generated documents are typeset into pages and have to come back word for word.
 - Markdown, the counts, Undo, saving, and all that the page draws.
 
@@ -61,11 +68,13 @@ The proofs are about calls that return, and don't rule out a panic.
 
 It has no dictionary but the text itself, so a compound that appears only once may lose its hyphen. Its few word lists are English. It doesn't rebuild tables, nested lists or interleaved columns, and it only knows an item by its marker. A header that appears just once needs a click to remove it, and the overleaf half of a long footnote needs one on each line to lift it.
 
-Some texts can't settle the rules for headers and items:
+Some texts can't settle the rules for headers, page numbers and items:
 
 - A body line that falls beside the page number on three pages is taken for a header, though as a close call if it reads like the body or is common in mid-page.
 - A header such as "Chapter 3: Utilities 6" stays if its chapter has it on fewer than three pages. Any header stays at a turn whose page number wasn't found, as when it's copied onto the end of another line.
-- Numbers that count up, alone or at the end of a repeated line, pass for page numbers if nothing else numbers the pages. They can also hide a header that carries the real ones. Such a number that's alone on its line, as in a formula, is removed even in mid-page.
+- Numbers that count up, alone or at the end of a repeated line, pass for page numbers if nothing else numbers the pages. They can also hide a header that carries the real ones. A cell that's beside three such numbers is taken for a header.
+- A figure on the first or last page that carries on the count, such as a "6" before page 7, is taken for a page number unless the other pages' even length shows it up. So may a table's numbers be, if its rows look like pages: fifteen lines tall, or as wide as prose among short pages.
+- A page's number with no header beside it may stay, if it carries on a table's count or its page is much shorter than the rest.
 - One bare number doesn't show that pages are numbered, so headers are then guessed.
 - A Spanish or Portuguese "o" that opens a line after a colon, or inside an item, is taken for a bullet. A list of lower-case "o" items with no colon or item before it is taken for prose.
 

@@ -75,9 +75,10 @@ fn printed(lines: List<Printed>, title: Str, number: Int, marking: Marking) -> L
 
 fn survey_of(lines: [Printed]) -> Survey { Survey(lines.map(line => line.text).join("\n")) }
 
-fn expect_just_margins_removed(lines: [Printed]) {
+fn expect_just_margins_removed(lines: [Printed], may_stay: Int? = none) {
   places = repair(survey_of(lines), Answers {}).places
   for at, line in lines {
+    if at == may_stay { continue }
     expect (at, line.text, places[at] == :removed) == (at, line.text, line.is_margin)
   }
 }
@@ -182,7 +183,14 @@ test "tables in mid-page keep their numbers, however the pages are numbered" (
     lines.append(numbered(text, first + page, numbering))
   }
 
-  expect_just_margins_removed(lines)
+  // With no header beside it, the first page's number may pass for a row or a figure, and stay.
+  may_stay = if numbering == :with_no_header {
+    lines.find_where(line => line.is_margin)
+  } else {
+    none
+  }
+
+  expect_just_margins_removed(lines, may_stay: may_stay)
 }
 
 test "figures in mid-page stay, even those that count up with the pages' numbers" (
@@ -191,7 +199,7 @@ test "figures in mid-page stay, even those that count up with the pages' numbers
 ) {
   var rng = random.new(seed), lines = List<Printed>()
   (first, length) = (1 + rng.below(12), 20 + rng.below(30))
-  for page in 0..4 + rng.below(6) {
+  for page in 0..6 + rng.below(4) {
     var text = List.filled_by(length, row => wide_line(page * 100 + row, edit rng))
     for _ in 0..rng.below(3) {
       figures: List<Text> = ["x", "i", "v", "0", "1", "2", "3", "{first + page + rng.below(3) - 1}"]

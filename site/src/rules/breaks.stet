@@ -43,7 +43,7 @@ fn width_with_next_word(last: Line, next: Line) -> Int {
 pub fn judge_break(last: Line, next: Line, setting: Setting) -> Guess {
   if lists.marker_of(last.text) == last.text {
     sure(true, "The marker was copied on a line of its own.")
-  } else if last.text.contains("....") or last.text.contains(". . . .") {
+  } else if prose.has_dot_leader(last.text) {
     sure(false, "The row of dots belongs to a table of contents.")
   } else if prose.is_ornament(last.text) or prose.is_ornament(next.text) {
     sure(false, "A row of dashes or stars stands by itself.")

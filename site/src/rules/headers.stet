@@ -1,10 +1,10 @@
 // Finds the running headers and footers: lines that come back whenever a page turns.
 import ./decisions { Guess, sure, unsure }
 import ./headings { are_bare_headings, is_numbered_heading }
-import ./lines { Line, is_at_edge }
+import ./lines { Line, has_form_feeds, is_at_edge }
 import ./lists
 import ./numbered_headers { is_common_in_mid_page, maybe_title }
-import ./page_counts
+import ./numbering { numbering_of }
 import ./page_numbers { Number, fewest_lines_a_page, interrupts_sentence, numbers_in, shape_of }
 import ./prose
 
@@ -15,22 +15,22 @@ const most_lines_in_margins = 6
 pub data Header { is_page_number: Bool, guesses: Map<Size, Guess> }
 
 pub fn find_headers(lines: [Line]) -> List<Header> {
-  var numbers = page_numbers.find_page_numbers(lines)
-  are_numbered = numbers.any((_, guess) => guess.is_sure)
-  repeats = find_repeats(lines, numbers, are_numbered)
-  rising = numbered_headers.ending_numbers(lines, numbers, are_numbered)
+  found = page_numbers.find_page_numbers(lines)
+  are_numbered = found.any((_, guess) => guess.is_sure)
+  repeats = find_repeats(lines, found, are_numbered)
+  rising = numbered_headers.ending_numbers(lines, found, are_numbered)
     + repeats.map(places => rising_numbers(lines, places))
-  marks = page_counts.page_marks(lines, numbers, rising)
-  page_marks = Set.of(marks.map(mark => mark.line))
-  has_page_marks =
-    page_marks.size >= 2 or are_numbered or lines.any(line => line.is_beside_form_feed())
+  pages = numbering_of(lines, found, rising)
+  page_marks = Set.of(pages.marks.map(mark => mark.line))
+  has_page_marks = page_marks.size >= 2 or are_numbered or has_form_feeds(lines)
 
   // A number that doesn't count up may still be a page's, unless that page already has one.
   strays = page_numbers.lone_numbers(lines).map(number => number.line).filter(at => {
-    not any near in max(0, at - 2)..=at + 2 { page_marks.has(near) }
+    found.get(at)?.is_sure != true
+      and not any near in max(0, at - 2)..=at + 2 { page_marks.has(near) }
   })
 
-  var guesses = numbered_headers.judge(lines, marks, numbers)
+  var guesses = numbered_headers.judge(lines, pages.marks, found)
   judged = if has_page_marks {
     settled = guesses.filter((_, guess) => guess.is_sure).keys()
     judge_by_turns(lines, repeats, page_marks, strays + settled)
@@ -42,6 +42,7 @@ pub fn find_headers(lines: [Line]) -> List<Header> {
     for at, guess in repeat { guesses[at] = guess }
   }
 
+  var numbers = pages.removals
   for at in strays {
     if (at > 0 and guesses.has(at - 1)) or guesses.has(at + 1) {
       numbers[at] = unsure(true, "It stands alone beside a running header.")

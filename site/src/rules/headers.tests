@@ -10,7 +10,7 @@ fn removed(text: Str) -> List<Text> {
 
 test "a line that repeats beside the page numbers is a header" {
   expect removed("A.|B.|C.|1|Survey|D.|E.|2|Survey|F.|G.|H.")
-    == ["3: 1", "4: Survey", "7: 2", "8: Survey"]
+    == ["3: 1?", "4: Survey", "7: 2?", "8: Survey"]
 }
 
 test "form feeds show where pages turn" {
@@ -24,15 +24,15 @@ test "a header that carries the page number is found by the sentences it interru
 
 test "a heading with the header's words stays, and the title on the first line is pointed out" {
   expect removed("Birds|A.|B.|1|Birds|C.|D.|Birds|E.|F.|2|Birds|G.|H.")
-    == ["0: Birds?", "3: 1", "4: Birds", "10: 2", "11: Birds"]
+    == ["0: Birds?", "3: 1?", "4: Birds", "10: 2?", "11: Birds"]
 }
 
 test "a heading that every chapter has stays" {
-  expect removed("A.|B.|Findings|C.|1|D.|Findings|E.|2|Findings|F.|G.") == ["4: 1", "8: 2"]
+  expect removed("A.|B.|Findings|C.|1|D.|Findings|E.|2|Findings|F.|G.") == ["4: 1?", "8: 2?"]
 }
 
 test "repeated footnotes and list items stay" {
-  expect removed("A.|B.|3 Ibid.|1|• None|C.|4 Ibid.|2|• None|D.") == ["3: 1", "7: 2"]
+  expect removed("A.|B.|3 Ibid.|1|• None|C.|4 Ibid.|2|• None|D.") == ["3: 1?", "7: 2?"]
 }
 
 test "a repeated line of a sentence stays" {
@@ -73,14 +73,14 @@ test "one sure page number or form feed is enough to keep the lines in mid-page"
 }
 
 test "a line isn't at a turn if a line that stays comes between" {
-  expect removed("A.|B.|1|Gulls|Seen|C.|Terns|D.|2|Terns|Seen|E.|Gulls|F.") == ["2: 1", "8: 2"]
+  expect removed("A.|B.|1|Gulls|Seen|C.|Terns|D.|2|Terns|Seen|E.|Gulls|F.") == ["2: 1?", "8: 2?"]
   expect removed("A.|Birds|B.|1|Birds|C.|D.|2|Birds|E.|F.|Birds|G.")
-    == ["3: 1", "4: Birds?", "7: 2", "8: Birds?"]
+    == ["3: 1?", "4: Birds?", "7: 2?", "8: Birds?"]
 }
 
 test "both sides of one turn aren't two turns" {
   expect removed("Survey|A.|Seen|1|Survey|Seen|B.|C.|2")
-    == ["0: Survey?", "3: 1", "4: Survey?", "8: 2"]
+    == ["0: Survey?", "3: 1?", "4: Survey?", "8: 2?"]
 }
 
 test "a header and a footer of several lines go whole" {
@@ -89,8 +89,8 @@ test "a header and a footer of several lines go whole" {
 
 test "a line that's common in mid-page is a close call, and stays unless most turns have it" {
   text = "A.|Seen|B.|1|Seen|C.|D.|Seen|E.|2|Seen|F.|G.|Seen|H."
-  expect removed(text) == ["3: 1", "4: Seen?", "9: 2", "10: Seen?"]
-  expect removed("{text}|3|I.|J.|4") == ["3: 1", "9: 2", "15: 3", "18: 4"]
+  expect removed(text) == ["3: 1?", "4: Seen?", "9: 2?", "10: Seen?"]
+  expect removed("{text}|3|I.|J.|4") == ["3: 1?", "9: 2?", "15: 3?", "18: 4?"]
 }
 
 test "a heading at the foot of a page doesn't hide the header overleaf" {
@@ -116,6 +116,9 @@ test "a line that counts up in mid-page stays if something else marks the pages"
     "{fees}|Page 9",
     "1|G.|H.|2|{fees.replace("B.", "B.|3")}",
     "{fees}|\u{c}G.",
+    fees
+      .replace("B.", "{"it goes on.|".repeat(20)}7")
+      .replace("D.", "{"it goes on.|".repeat(20)}8"),
   )
   expect not removed(text).any(line => line.contains("Fees"))
 }
@@ -130,12 +133,10 @@ test "a footer counts the pages beside front matter, chapters' first pages and t
 test "figures from formulas don't hide a footer that counts the pages, or mark turns of their own" {
   page = "it goes on.|".repeat(10)
   text = List.filled_by(6, i => "{page}B|{i % 2}|{page}Annual Survey {i + 20}").join("|")
-  found = removed("{page}Annual Survey 19|{text}")
-  expect found.count(line => line.contains("Annual")) == 7
-  expect not found.any(line => line.contains("B"))
-
-  // Figures that start before the first footer might be the pages' numbers, so it stays.
-  expect not removed(text).any(line => line.contains("Annual"))
+  (opening, footers) = each(("{page}Annual Survey 19|", 7), ("", 6))
+  found = removed("{opening}{text}")
+  expect found.count(line => line.contains("Annual")) == footers
+  expect not found.any(line => line.contains("B") or line.contains(": 0") or line.contains(": 1"))
 }
 
 test "a part that's numbered afresh keeps its turns, though a longer count could leap over it" {
@@ -162,9 +163,9 @@ test "an odd header goes from the first line too, and is a close call if it read
   pages = "#|A.|B.|1|#|C.|D.|2|#|E.|F.|3|#|G."
   expect removed(pages.replace("#", "conf")).filter(line => line.contains("conf"))
     == ["0: conf?", "4: conf", "8: conf", "12: conf"]
-  expect removed(pages.replace("#", each("• None", "o none", "and so on", "1 Ibid.", "Chapter 2")))
-      .count(line => line.ends_with("?"))
-    == 4
+  odd = each("• None", "o none", "and so on", "1 Ibid.", "Chapter 2")
+  expect removed(pages.replace("#", odd))
+    == ["0: {odd}?", "3: 1?", "4: {odd}?", "7: 2?", "8: {odd}?", "11: 3?", "12: {odd}?"]
 }
 
 test "a number at a header's end marks the turn for other lines" {

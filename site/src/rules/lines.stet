@@ -20,6 +20,8 @@ pub data Line {
 
 pub fn Line.is_beside_form_feed(self) -> Bool { @follows_form_feed or @precedes_form_feed }
 
+pub fn has_form_feeds(lines: [Line]) -> Bool { lines.any(line => line.is_beside_form_feed()) }
+
 // Whether a line is beside a form feed, or opens or closes the text.
 pub fn is_at_edge(lines: [Line], at: Size) -> Bool {
   at == 0 or at + 1 == lines.size or lines[at].is_beside_form_feed()

@@ -10,6 +10,11 @@ pub fn overall_measure(widths: [Int]) -> Int {
   max(narrowest_measure, sorted.get(sorted.size * 9 / 10) else 0)
 }
 
+// The measure of a text's prose, even if most of its lines are a table's cells.
+pub fn prose_measure(widths: [Int]) -> Int {
+  overall_measure(widths.filter(width => width > narrowest_measure))
+}
+
 // A quotation or a column may be narrower than the rest, so each line is compared with those near
 // it. Where they're all very short, they're a list or an address, and the overall measure applies.
 pub fn local_measures(widths: [Int]) -> List<Int> {

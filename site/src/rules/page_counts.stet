@@ -1,18 +1,25 @@
 // Tells the numbers that count the pages from others that happen to go up, as figures in a table
 // and numbered lines of the body do.
 import ./decisions { Guess }
-import ./lines { Line, is_at_edge }
+import ./lines { Line, has_form_feeds, is_at_edge }
+import ./page_chains { Chain }
 import ./page_numbers {
   Number, counts_up, fewest_lines_a_full_page, fewest_lines_a_page, most_lines_a_page,
 }
 
 // The longest chain that counts up through a number. `first` and `last` are positions of lines.
-data Count { size: Int, first: Size, last: Size }
+pub data Count { size: Int, first: Size, last: Size }
 
-fn Count.lines_a_page(self) -> Int { (@last - @first) / max(1, @size - 1) }
+pub fn count_of(chain: Chain) -> Count {
+  Count { size: chain.numerals.size, first: chain.first(), last: chain.last() }
+}
+
+pub fn Count.lines_a_page(self) -> Int { (@last - @first) / max(1, @size - 1) }
+
+pub fn Count.has_full_pages(self) -> Bool { @lines_a_page() >= fewest_lines_a_full_page }
 
 // Whether the other count is all on this one's pages, and has fewer numbers or fits on one page.
-fn Count.outweighs(self, other: Count) -> Bool {
+pub fn Count.outweighs(self, other: Count) -> Bool {
   page = @lines_a_page()
   @first - page < other.first
     and other.last < @last + page
@@ -23,30 +30,50 @@ fn Count.outweighs(self, other: Count) -> Bool {
 fn Count.is_cramped_between(self, form_feeds: [Size]) -> Bool {
   spanned =
     form_feeds.partition_point(at => at <= @last) - form_feeds.partition_point(at => at < @first)
-  not form_feeds.is_empty() and spanned == 0 and @lines_a_page() < fewest_lines_a_full_page
+  not form_feeds.is_empty() and spanned == 0 and not @has_full_pages()
 }
 
-// A page's number, and the count that it's in.
-type PageNumber { number: Number, count: Count }
+// A page's number, and the count that it's in. That may run through the rows of a table, and is
+// adrift if none of its numbers is in a margin.
+type PageNumber { number: Number, count: Count, is_in_table: Bool = false, is_adrift: Bool = false }
 
-// Gives the numbers that say where pages turn, in order. Those that were `found` have a line to
-// themselves, and each of `rising` is the numbers in the sightings of one repeated line.
-pub fn page_marks(lines: [Line], found: Map<Size, Guess>, rising: [List<Number>]) -> List<Number> {
-  alone = found.keys().filter_map(at => {
-    text = lines[at].text
-    value = page_numbers.lone_value(text) else try page_numbers.numbers_in(text).first()
-    Number { line: at, value }
-  })
-
-  rivals = at_turns(lines, alone).filter(page => found[page.number.line].is_sure)
-  has_form_feeds = lines.any(line => line.is_beside_form_feed())
+// Gives those of the `rising` numbers that count the pages. The `labeled` numbers and the `chains`
+// of bare ones are their rivals.
+pub fn counted_in_headers(
+  lines: [Line],
+  found: Map<Size, Guess>,
+  labeled: List<Number>,
+  chains: [Chain],
+  rising: [List<Number>],
+) -> List<Number> {
+  rivals = (at_turns(lines, labeled) + chains.flat_map(pages_of))
+    .filter(page => found[page.number.line].is_sure)
+    .sorted_by(page => page.number.line)
+  must_be_at_edge = has_form_feeds(lines)
   in_headers = rising.flat_map(sightings => {
     series =
-      in_step(sightings).filter(number => not has_form_feeds or is_at_edge(lines, number.line))
+      in_step(sightings).filter(number => not must_be_at_edge or is_at_edge(lines, number.line))
     undisputed(lines, series, rivals)
   })
 
-  at_turns(lines, alone + in_headers).map(page => page.number)
+  if in_headers.is_empty() { return [] }
+  alone = rivals.filter(page => not page.is_adrift).map(page => page.number)
+  counted = at_turns(lines, alone + in_headers).filter(page => not found.has(page.number.line))
+
+  // A line may be in several series.
+  Map.of(counted, page => (page.number.line, page.number)).values()
+}
+
+fn pages_of(chain: Chain) -> List<PageNumber> {
+  count = count_of(chain)
+  is_in_table = chain.numerals.all(numeral => numeral.is_row())
+  is_adrift = not chain.numerals.any(numeral => numeral.is_in_margin)
+  chain.numerals.map(numeral => PageNumber {
+    number: numeral.number(),
+    count,
+    is_in_table,
+    is_adrift,
+  })
 }
 
 // Leaves out each number that a weightier count, or the form feeds, show to be in mid-page.
@@ -126,7 +153,7 @@ fn undisputed(lines: [Line], series: [Number], rivals: [PageNumber]) -> List<Num
 }
 
 // A page may have its number both in its header and at its foot.
-fn are_at_one_turn(number: Number, other: Number) -> Bool {
+pub fn are_at_one_turn(number: Number, other: Number) -> Bool {
   (number.line - other.line).abs() == 1 and (number.value - other.value).abs() <= 1
 }
 
@@ -135,13 +162,24 @@ fn PageNumber.disputes(self, other: Number, series: [Number], lines: [Line]) -> 
   text = lines[@number.line].text
   if (other.line - @number.line).abs() > most_lines_a_page { return false }
   if page_numbers.is_labeled(text) { return true }
-  if @count.is_on_pages_of(series) { return false }
+  if @count.is_on_pages_of(series) or @gives_way_to(series) { return false }
 
   half_a_page = @count.lines_a_page() / 2
   if other.line < @number.line { return not leaves_room(other, @number, half_a_page) }
 
   // The count starts again after the front matter.
   not page_numbers.is_roman(text) and not leaves_room(@number, other, half_a_page)
+}
+
+// A table or a few figures may also come before the series' first number, or after its last.
+fn PageNumber.gives_way_to(self, series: [Number]) -> Bool {
+  pages = Count { size: series.size, first: series[0].line, last: series[series.size - 1].line }
+  if pages.lines_a_page() < page_numbers.fewest_lines_a_sure_page {
+    return @is_in_table and @count.lines_a_page() < pages.lines_a_page()
+  }
+
+  // An excerpt may have one page more than it has numbers, and a line that counts up on each.
+  @is_in_table or (@is_adrift and @count.size + 1 < pages.size and pages.outweighs(@count))
 }
 
 // Whether this is a table on one of the series' pages, or a few figures among many full pages.

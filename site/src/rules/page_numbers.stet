@@ -1,10 +1,13 @@
-// Finds the lines that hold nothing but a page's number.
+// Finds the lines that hold nothing but a number that may be a page's.
 import unicode
 import ./decisions { Guess, sure, unsure }
 import ./lines { Line }
 import ./prose
 
 pub const fewest_lines_a_page = 3
+
+// Numbers that are fewer lines apart than this may well be a table's.
+pub const fewest_lines_a_sure_page = 10
 pub const fewest_lines_a_full_page = 15
 pub const most_lines_a_page = 200
 

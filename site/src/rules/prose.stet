@@ -47,4 +47,7 @@ pub fn is_ornament(text: Str) -> Bool {
   text.size >= 3 and text.bytes.all(c => c is '-' | '=' | '*' | '_' | '~' | ' ')
 }
 
+// A row of dots, such as leads to a page's number in a table of contents.
+pub fn has_dot_leader(text: Str) -> Bool { text.contains("....") or text.contains(". . . .") }
+
 pub fn is_address(word: Str) -> Bool { word.contains("://") or word.starts_with("www.") }

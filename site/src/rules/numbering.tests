@@ -1,0 +1,113 @@
+import ./headers { find_headers }
+import ./lines { read_lines }
+
+// The lines are written with bars between them. A close call is given with a question mark.
+fn removed(text: Str) -> Text {
+  lines = read_lines(with_prose(text).join("\n"))
+  found =
+    find_headers(lines).flat_map(header => header.guesses.map((at, guess) => (at, guess.is_sure)))
+  found.sorted()
+    .map(((at, is_sure)) => "{lines[at].text}{if is_sure { "" } else { "?" }}")
+    .join(" ")
+}
+
+// "~20" stands for twenty lines of one long sentence, and ".20" for twenty sentences.
+fn with_prose(text: Str) -> List<Text> {
+  var lines = List<Text>()
+  for part in text.split('|') {
+    count = (part.strip_prefix("~") else part.strip_prefix(".") else "").to_int() else {
+      lines.push(part)
+      continue
+    }
+
+    for _ in 0..count {
+      word = "{lines.size}".bytes.map(digit => "{Char(digit - '0' + 'a')}").join("")
+      words = "the highest tide came over the {word} wall"
+      lines.push(if part.starts_with("~") { "and {words}" } else { "Then {words}." })
+    }
+  }
+
+  lines
+}
+
+const wards = "1|North Quay|Sea wall|2|Mill Lane|Bridge|3|Old Town|Drains"
+
+test "numbers under ten lines apart are close calls, unless one breaks into a sentence" {
+  expect removed(".8|1|.8|2|.8|3") == "1? 2? 3?"
+  expect removed(".8|1 of 2|.8|2 of 2") == "1 of 2 2 of 2"
+  expect removed(".8|1|.8|2|.9|3") == "1 2 3"
+  expect removed(".8|1|~8|2|~8|3") == "1 2 3"
+  expect removed(".20|0|Harbour|Crane|{wards}|.20") == "0? 1? 2? 3?"
+  expect removed("{wards}|.20|1|Terns|Few|2|Gulls|Many|3|Geese|None|4|Swans|Two")
+    == "1? 2? 3? 1? 2? 3? 4?"
+}
+
+test "the numbers of short pages are sure if form feeds bear them out" {
+  expect removed(".3|1|\u{c}A.|.2|2|\u{c}B.|.2|3") == "1 2 3"
+  expect removed("1|A.|B.|\u{c}2|C.|D.|\u{c}3|E.") == "1 2 3"
+}
+
+test "a lone figure in a sentence is a close call only where nothing marks the pages" {
+  expect removed("~3|x|~3|0|~3") == "x? 0?"
+  expect removed("~3|x|~3|0|~3|Page 1") == "Page 1"
+  expect removed("~3|x|~3|0|~3|\u{c}A.") == ""
+}
+
+test "a table stays before the first page's number and after the last, even if it carries on the count" {
+  expect removed(".2|{wards}|~12|4|~20|5|~20|6") == "4 5 6"
+  expect removed("1|~20|2|~9|{wards}|~9") == "1 2"
+  expect removed("{wards}|~2|Page 4|~2|Page 5") == "Page 4 Page 5"
+}
+
+test "a table stays if its cells are wide, or if it runs over a turn" {
+  expect removed("~30|1|~10|1|.2|2|.2|3|.2|4|.2|~10|2|~30|3") == "1 2 3"
+  (turn, gone) = each(("Page 7|", "Page 7"), ("\u{c}", ""))
+  expect removed("~9|{wards.replace("3|", "{turn}3|")}|4|Ferry|Steps|~9") == gone
+}
+
+test "a cell that comes back in every row isn't taken for a header" {
+  rows = "1|Quay|Open|2|Lane|Open|3|Town|Open|4|Ferry|Open"
+  expect removed("~20|{rows}|~2|11|~20|{rows}|~2|12|~20|13") == "11 12 13"
+  expect removed("~20|{rows}|11|~20|{rows}|12|~20|13|~20|14") == "11 12 13 14"
+}
+
+test "a table that opens a page stays, though it's beside the header" {
+  expect removed("~9|\u{c}Survey|{wards}|~9|\u{c}Survey|~9") == "Survey Survey"
+}
+
+test "figures that count up from page to page stay, if something else marks the turns" {
+  pages = "~10|1|~10|#|~10|2|~10|#|~10|3|~10"
+  expect removed(pages.replace("#", "\u{c}")) == ""
+  expect removed(pages.replace("#", "Page 1")) == "Page 1 Page 1"
+}
+
+test "a figure that carries on the count stays, if it would cut a page of the usual length" {
+  expect removed("~10|6|~9|7|~20|8|~20|9") == "7 8 9"
+  expect removed("7|~20|8|~20|9|~10|10|~9") == "7 8 9"
+  expect removed("~2|0|~2|1|~5|2|~3|3") == "1 2 3"
+  expect removed("~2|x|~2|11|~5|12|~3|13") == "11 12 13"
+}
+
+test "a page number is a close call if a figure near it has the same value, and no header tells" {
+  expect removed("~20|1|~10|2|~9|2|~20|3") == "1 2? 3"
+  expect removed("~20|1|Survey|~10|2|~9|2|Survey|~20|3") == "1 Survey 2 Survey 3"
+}
+
+test "pages keep their turns through front matter, a blank page and a missing number" {
+  expect removed("~20|i|~20|ii|~20|1|~20|2|~20|3") == "i ii 1 2 3"
+  expect removed("~30|i|~30|ii|~30|Page 1|~30|Page 2") == "i ii Page 1 Page 2"
+  expect removed("~20|1|~20|2|Blank|3|~20|4|~20") == "1 2 3 4"
+  expect removed("~20|1|~40|3|~20|4") == "1 3 4"
+  expect removed(".9|Tides . . . . 3|ii|.20|1|~20|2|~20|3") == "ii? 1 2 3"
+}
+
+test "a bare number goes where it takes a header's place, or stands beside a label" {
+  expect removed(
+    "Annual Survey 1|~20|Annual Survey 2|~20|Annual Survey 3|~9|4|~20|Annual Survey 5|~9"
+  ) == "Annual Survey 1 Annual Survey 2 Annual Survey 3 4? Annual Survey 5"
+  expect removed("~20|7|Page 1|~20|8|Page 2") == "7 Page 1 8 Page 2"
+}
+
+test "a page's number goes, though a heading comes between it and the form feed" {
+  expect removed("Mud|1|~20|\u{c}Tides|2|~20|\u{c}Birds|3|~20") == "1 2 3"
+}
