@@ -173,3 +173,42 @@ test "a figure in mid-page stays in its sentence" {
 test "a table's numbers are close calls where nothing else numbers the pages" {
   expect listed(wards) == [1, 4, 7] and close_calls(wards) == [1, 4, 7]
 }
+
+test "a table of contents stays in the body, though a word seems to call one of its entries" {
+  entries = """
+    1. Introduction . . . . . . . . . . . . . . . . . . . . 1
+    2. How to read the tables . . . . . . . . . . . . . . . 4
+    3. Spring tides . . . . . . . . . . . . . . . . . . . . 9
+    """.replace(" .", each(" .", "."))
+  (opening, closing) = (
+    "This guide is about the program tide2, and how to use it.",
+    "The tables give the height of the tide for every hour.",
+  )
+  expect copy_of("{opening}\nContents\n{entries}\nPage 1\n{closing}\nPage 2")
+    == "{opening}\n\nContents\n\n{entries}\n\n{closing}"
+}
+
+test "a sentence that opens with a pointer's asterisk keeps its place" {
+  text = """
+    The function takes a pointer of the type int* as its last argument.
+    *unused is set to the number of bytes that were left over.
+    Page 1
+    The caller has to free the buffer when the stream is closed.
+    Page 2
+    """
+  expect copy_of(text).words().list()
+    == text.replace("Page 1", "").replace("Page 2", "").words().list()
+}
+
+test "an asterisk and a capital open a footnote" {
+  text = """
+    The fee for a mooring* is paid in April, and the harbour office
+    sends a reminder in the month before to every owner who has not
+    * Visitors pay by the night.
+    Page 1
+    yet paid it.
+    Page 2
+    """
+  expect copy_of(text).lines() is [_, "", "* Visitors pay by the night."]
+  expect copy_of(text).contains("who has not yet paid it.\n")
+}
