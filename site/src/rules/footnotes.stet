@@ -1,8 +1,9 @@
 // Finds the footnotes on each page.
+import ./contents { is_contents_line }
 import ./decisions { Guess, sure, unsure }
 import ./lines { Line }
 import ./lists
-import ./note_marks { call_in, opening_of }
+import ./note_marks { call_in, is_starred_prose, opening_of }
 import ./page_numbers { most_lines_a_page }
 import ./prose
 
@@ -11,8 +12,17 @@ const most_lines_to_foot = 5
 
 pub data Note { label: Text, lines: List<Size>, guess: Guess }
 
+// A note has no line of a table of contents, and doesn't open with an asterisk and plain prose.
+pub spec fn spares_body(note: Note, lines: [Line]) -> Bool {
+  every i, at in note.lines {
+    at < lines.size and not is_contents_line(lines[at].text) and not (i == 0 and is_starred_prose(lines[at].text))
+  }
+}
+
 // Each page is the positions of its lines, without its headers. `measure` is a full line's width.
 pub fn find_notes(lines: [Line], pages: [List<Size>], measure: Int) -> List<Note> {
+  claim every note in result { spares_body(note, lines) }
+
   var notes = List<Note>()
   for places in pages {
     page = Page { lines: places.map(at => lines[at]), places, measure }

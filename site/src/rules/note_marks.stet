@@ -27,6 +27,12 @@ pub fn opening_of(text: Str) -> Opening? {
   Opening { label, words }
 }
 
+// Whether a line opens with asterisks but doesn't go on as a note does, like "*unused is set to 0".
+pub fn is_starred_prose(text: Str) -> Bool {
+  (stars, words) = unicode.split_prefix_where(text, c => c is '*' | '∗')
+  not stars.is_empty() and not starts_like_note(words.trim())
+}
+
 fn starts_like_note(words: Str) -> Bool {
   first = prose.first_word(words)
   prose.starts_upper(words)

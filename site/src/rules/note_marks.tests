@@ -15,3 +15,13 @@ test "a call is a mark on the end of a word" {
 
 expect call_in("marsh†,") == Call { before: "marsh", label: "†", after: "," }
 expect call_in(each("CO2", "m2", "2.5", "p.3", "1,200", "3", "*", "*very*", "flood", "")) is none
+
+expect is_starred_prose(
+  "{each("*", "* ", "**", "∗ ")}{each("estimated", "--all", "3 boats", "(p)")}"
+)
+
+expect not is_starred_prose(
+  "{each("*", "* ", "** ")}{each("A guess.", "“So”", "ibid.", "www.a.org")}"
+)
+
+expect not is_starred_prose(each("", "† died", "int *p"))

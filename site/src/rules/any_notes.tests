@@ -1,0 +1,50 @@
+// Draws pages whose bodies are full of false calls and of lines that seem to answer them, and
+// checks that just the footnotes are lifted.
+import random
+import ./decisions { Answers }
+import ./repair { repair }
+import ./survey { Survey }
+
+fn one_of(choices: Str, edit rng: random.Rng) -> Text {
+  parts = choices.split('|').list()
+  parts[rng.below(parts.size)]
+}
+
+fn contents_line(edit rng: random.Rng) -> Text {
+  label = one_of("|1 |2. |2 |3) |[1] |* |† |² |2.1. ", edit rng)
+  leader = one_of("....| . . . . | ............ ", edit rng)
+  "{label}Spring tides{leader}{one_of("4|120|ix|clxiii|XL", edit rng)}"
+}
+
+fn starred_line(edit rng: random.Rng) -> Text {
+  one_of("*|* |**|** ", edit rng)
+    + one_of("unused is set to zero.|estimated|--all is the default.", edit rng)
+}
+
+test "just the footnotes are lifted, whatever seems to call the body's lines" (seed: u16) {
+  var rng = random.new(seed), lines = List<(Text, Bool)>()
+
+  // Each page has its own words, so that none of its prose is taken for a header.
+  for page, town in ["Orwick", "Hale", "Marsham"] {
+    lines.push(("Both tide1 and tide2 take an int* or char** value,3 in {town}.7", false))
+    for _ in 0..rng.below(6) {
+      lines.push(
+        (if rng.below(2) == 0 { contents_line(edit rng) } else { starred_line(edit rng) }, false)
+      )
+    }
+
+    if rng.below(2) == 0 {
+      lines.push(("That is all for {town}.", false))
+      ending = one_of("flood.|flood and", edit rng)
+      lines.push(("7 See the harbour book for {town}, the year of the great {ending}", true))
+      for _ in 0..rng.below(3) { lines.push((contents_line(edit rng), false)) }
+    }
+
+    lines.push(("Page {page + 1}", false))
+  }
+
+  places = repair(Survey(lines.map(line => line.0).join("\n")), Answers {}).places
+  for at, (text, is_note) in lines {
+    expect (at, text, places[at] == :notes) == (at, text, is_note)
+  }
+}
