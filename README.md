@@ -36,6 +36,13 @@ Undo and Redo cover flips and changes to the text. After an edit, flips stay wit
 - Where nothing else numbers the pages, bare numbers that count up pass for page numbers. If each is fewer than ten lines from the next, not counting blank lines, and none breaks into a sentence, they may well be a table's, so each removal is a close call. If none counts up, one that breaks into a sentence is removed as a close call.
 - A page has one number. Of two with the same value, it's the one beside a running header or the page's edge, or else the one outside a table. Failing that, it's the one that makes the pages more even, as a close call.
 
+### Footnotes
+
+Two kinds of line never open a footnote, unless you lift them:
+
+- A line of a table of contents, which is one that ends in four or more dots, spaced or not, and then a page's number, arabic or roman. A "…" counts as three dots. Nor is such a line lifted as the rest of a footnote above it.
+- A line that opens with one or more asterisks and doesn't go on with a capital, a web address or a word such as "ibid." So a table's note like "* estimated" stays by its table.
+
 ### List items
 
 - A line that opens with a bullet or a label is an item. A number with one letter after it, as in "1a." or "(2A)", is a label wherever a number is, and so is a doubled letter in parentheses, such as "(aa)".
@@ -52,6 +59,7 @@ Undo and Redo cover flips and changes to the text. After an edit, flips stay wit
 - A line that's recognized as having a bullet or a number starts a new line, unless you say that it's no item (promises.stet).
 - So does a body line that's recognized as "o" and lower case, after a colon or any line of what's been taken for an item (promises.stet).
 - A hyphen is dropped only from what's recognized as a broken word. It stays if the spellings found in mid-line include the hyphenated form and not the solid one, unless you drop it (promises.stet).
+- No footnote that the page finds has a line that's recognized as a table of contents', or opens with what's recognized as asterisks and plain prose (footnotes.stet).
 - A flip reverses its own answer, and leaves your other answers alone (decisions.stet).
 
 The proofs are about calls that return, and don't rule out a panic.
@@ -59,6 +67,7 @@ The proofs are about calls that return, and don't rule out a panic.
 ### Only tested
 
 - Recognizing list markers, broken words, the middle of a line and the spellings in it. The proofs of rules 3 and 4 rest on these.
+- Recognizing contents lines and starred prose, that only the footnotes which were found are lifted, and that real ones are found.
 - Tidying, which comes first and can't be flipped: ligatures, no-break spaces and unusual hyphens become plain ones, and soft hyphens in mid-line go.
 - Rule 5, and finding where pages turn. Generated documents, whose bodies are full of tables, figures and lines that look like headers, have to lose just their margins.
 - Whether the guesses about headers, footnotes and breaks are right. Besides examples, generated documents are typeset into pages and have to come back word for word.
@@ -75,6 +84,7 @@ Some texts can't settle the rules for headers, page numbers and items:
 - Numbers that count up, alone or at the end of a repeated line, pass for page numbers if nothing else numbers the pages. They can also hide a header that carries the real ones. A cell that's beside three such numbers is taken for a header.
 - A figure on the first or last page that carries on the count, such as a "6" before page 7, is taken for a page number unless the other pages' even length shows it up. So may a table's numbers be, if its rows look like pages: fifteen lines tall, or as wide as prose among short pages.
 - A page's number with no header beside it may stay, if it carries on a table's count or its page is much shorter than the rest.
+- An entry in a table of contents that has no dots may be lifted as a footnote, and so may a body line like "* Greater care is needed", if a word on its page seems to call it. A real footnote like "* by the night" needs a click.
 - One bare number doesn't show that pages are numbered, so headers are then guessed.
 - A Spanish or Portuguese "o" that opens a line after a colon, or inside an item, is taken for a bullet. A list of lower-case "o" items with no colon or item before it is taken for prose.
 

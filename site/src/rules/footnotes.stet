@@ -13,10 +13,12 @@ const most_lines_to_foot = 5
 pub data Note { label: Text, lines: List<Size>, guess: Guess }
 
 // A note has no line of a table of contents, and doesn't open with an asterisk and plain prose.
-pub spec fn spares_body(note: Note, lines: [Line]) -> Bool {
-  every i, at in note.lines {
-    at < lines.size and not is_contents_line(lines[at].text) and not (i == 0 and is_starred_prose(lines[at].text))
-  }
+spec fn may_be_in_note(text: Str, is_first: Bool) -> Bool {
+  not is_contents_line(text) and not (is_first and is_starred_prose(text))
+}
+
+spec fn spares_body(note: Note, lines: [Line]) -> Bool {
+  every i, at in note.lines { at < lines.size and may_be_in_note(lines[at].text, i == 0) }
 }
 
 // Each page is the positions of its lines, without its headers. `measure` is a full line's width.
@@ -25,6 +27,8 @@ pub fn find_notes(lines: [Line], pages: [List<Size>], measure: Int) -> List<Note
 
   var notes = List<Note>()
   for places in pages {
+    invariant every note in notes { spares_body(note, lines) }
+
     page = Page { lines: places.map(at => lines[at]), places, measure }
     page.add_notes(edit notes)
   }
@@ -37,7 +41,15 @@ type Page { lines: List<Line>, places: List<Size>, measure: Int }
 // For each label that's waiting for its note, the row of the page that last called it.
 type Calls = Map<Text, Size>
 
+spec fn Page.may_lift(self, note: Note) -> Bool {
+  every i, at in note.lines {
+    any row, line in @lines { @places.get(row) == at and may_be_in_note(line.text, i == 0) }
+  }
+}
+
 fn Page.add_notes(self, edit notes: List<Note>) {
+  claim every note in notes { (old notes).has(note) or @may_lift(note) }
+
   var calls = Calls(), row: Size = 0
   while row < @lines.size {
     if @note_at(row, calls, notes) is some(note) {
@@ -56,11 +68,17 @@ fn Page.add_notes(self, edit notes: List<Note>) {
 }
 
 fn Page.note_at(self, row: Size, calls: Calls, earlier: [Note]) -> Note? {
+  claim if result is some(note) { @may_lift(note) }
+
   text = @lines[row].text
-  label = (try opening_of(text)).label
+  label = try note_label(text)
   end = @end_of_note(row, label, calls)
   is_finished = is_finished(@lines[end - 1].text)
-  is_at_foot = @is_foot(end, label, calls)
+  is_at_foot = @is_foot(if @is_full(end - 1) { @skip_contents(end) } else { end }, label, calls)
+
+  // An entry in a table of contents may wrap, and then only its last line has the dots.
+  runs_into_contents = not is_finished and @is_contents(end)
+  if runs_into_contents and (lists.has_marker(text) or @is_contents(row - 1)) { return none }
 
   // A numbered heading or a list item may happen to have the number of a call.
   if (lists.has_marker(text) or not is_finished) and not is_at_foot { return none }
@@ -82,6 +100,10 @@ fn Page.note_at(self, row: Size, calls: Calls, earlier: [Note]) -> Note? {
     guess = unsure(true, "{guess.why} But it may be a list item.")
   }
 
+  if runs_into_contents {
+    guess = unsure(true, "{guess.why} But it may belong to the table of contents.")
+  }
+
   if not is_finished and end == @lines.size and @is_full(end - 1) {
     guess = unsure(true, "It stops in mid-sentence. If it goes on overleaf, lift those lines too.")
   }
@@ -90,9 +112,11 @@ fn Page.note_at(self, row: Size, calls: Calls, earlier: [Note]) -> Note? {
 }
 
 fn Page.end_of_note(self, row: Size, label: Str, calls: Calls) -> Size {
+  claim every inside in row + 1..result { not @is_contents(inside) }
+
   for end in row + 1..@lines.size {
     (last, next) = (@lines[end - 1], @lines[end])
-    if next.follows_blank or @is_foot(end, label, calls) { return end }
+    if next.follows_blank or @is_contents(end) or @is_foot(end, label, calls) { return end }
     if not is_finished(last.text) and (@is_full(end - 1) or prose.starts_lower(next.text)) {
       continue
     }
@@ -107,15 +131,36 @@ fn Page.end_of_note(self, row: Size, label: Str, calls: Calls) -> Size {
 // Whether the page ends at this row, or the note after `label` starts there.
 fn Page.is_foot(self, row: Int, label: Str, calls: Calls) -> Bool {
   line = @lines.get(row) else return true
-  opening_of(line.text) is some(next)
-    and (calls.has(next.label) or is_next_label(label, next.label))
+  next = opening_of(line.text) else return false
+
+  // A line such as "* estimated" stays in the body, but it may still be among the notes at the
+  // foot.
+  is_among_notes = is_finished(@lines[row - 1].text) and @lines.size - row <= most_lines_to_foot
+  if is_contents_line(line.text) or (is_starred_prose(line.text) and not is_among_notes) {
+    return false
+  }
+
+  calls.has(next.label) or is_next_label(label, next.label)
+}
+
+fn Page.is_contents(self, row: Int) -> Bool {
+  @lines.get(row) is some(line) and is_contents_line(line.text)
+}
+
+fn Page.skip_contents(self, from: Size) -> Size {
+  var row = from
+  while @is_contents(row) { row += 1 }
+  row
 }
 
 // Of two lines that answer one call, the note is the one that's lower on the page.
 fn Page.has_later_rival(self, row: Size, label: Str) -> Bool {
   is_item = lists.has_marker(@lines[row].text)
   for line in @lines[row + 1..min(@lines.size, row + most_lines_a_page)] {
-    if opening_of(line.text)?.label == label { return is_item or not lists.has_marker(line.text) }
+    if opening_of(line.text)?.label == label and (is_item or note_label(line.text) == label) {
+      return is_item or not lists.has_marker(line.text)
+    }
+
     if line.text.words().any(word => call_in(word)?.label == label) { return false }
   }
 
@@ -123,6 +168,12 @@ fn Page.has_later_rival(self, row: Size, label: Str) -> Bool {
 }
 
 fn Page.is_full(self, row: Int) -> Bool { @lines[row].width * 10 >= @measure * 8 }
+
+// The label of a line that may be taken to open a note. The user can lift the others too.
+fn note_label(text: Str) -> Text? {
+  opening = try opening_of(text)
+  if is_contents_line(text) or is_starred_prose(text) { none } else { opening.label }
+}
 
 fn is_finished(text: Str) -> Bool {
   prose.ends_sentence(text) or prose.is_address(prose.last_word(text))

@@ -44,3 +44,27 @@ test "a note without a call, or without an end, is doubtful" {
 expect notes_on("It fell.|³ See Hale.") == ["³ See Hale."]
 expect notes_on("It fell.*|* See Hale.") == ["* See Hale. (doubtful)"]
 expect notes_on("").is_empty()
+
+test "a note stops short of a table of contents" {
+  expect notes_on("It fell.1|1 See the old harbour book too.|Tides . . . . 9")
+    == ["1 See the old harbour book too."]
+  expect notes_on("It fell.1|1 See the harbour book of the|tides . . . . 9")
+    == ["1 See the harbour book of the (doubtful)"]
+}
+
+test "an entry that wraps stays in its table of contents" {
+  opening = each("2.", "1 Mud . . . . 1|2")
+  expect notes_on("On tide2|{opening} How to read the tables of the|harbour . . . . 4").is_empty()
+}
+
+test "a line that can't open a note doesn't take the call from one that can" {
+  expect notes_on("It fell.1|1 See Hale.|1 Tides . . . . 9") == ["1 See Hale."]
+  expect notes_on("It fell.*|* estimated|*See Hale.") == ["*See Hale."]
+  expect notes_on("It fell.*|*See Hale.|*p is set.") == ["*See Hale."]
+  expect notes_on("It fell* twice.**|* See Hale.|** estimated") == ["* See Hale. (doubtful)"]
+}
+
+test "a note's sentence may wrap before an asterisk" {
+  note = "1 The count is returned in the|*unused argument."
+  expect notes_on("It takes int* too.1|{note}") == [note]
+}

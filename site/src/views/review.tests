@@ -106,3 +106,26 @@ test "a line that's lifted by hand joins the list of footnotes" {
     == ["1 See the harbour book for the year …", "That is all."]
   expect tab.is_visible("2 footnotes lifted out")
 }
+
+test "numbers that may be a table's are close calls, and are restored together" {
+  tab = open_step("Headers", "1\nQuay\nWall\n2\nLane\nBridge\n3\nTown\nDrains")
+  expect tab.texts(css(".finding .title")) == ["1", "2", "3"]
+  expect tab.texts(css(".finding .badge")) == ["close call", "close call", "close call"]
+  tab.click("Restore all 3: Page numbers")
+  expect copied(tab).words().list().join(" ") == "1 Quay Wall 2 Lane Bridge 3 Town Drains"
+}
+
+test "a figure, a contents line and a starred line stay until they're clicked" {
+  tab = open_step(
+    "Headers",
+    "The fee* for tide2 is\nx\nat most.\n2 Fees . . . . 4\n*estimated\nPage 1\nSo ends it.",
+  )
+  expect tab.texts(css(".finding .title")) == ["Page 1"]
+  tab.click("Remove line 2: x")
+  go_to(tab, "Footnotes")
+  expect tab.is_visible("0 footnotes lifted out")
+  tab.click("Lift out line 4: 2 Fees . . . . 4")
+  tab.click("Lift out line 5: *estimated")
+  expect copied(tab)
+    == "The fee* for tide2 is at most.\n\nSo ends it.\n\n2 Fees . . . . 4\n*estimated"
+}
