@@ -183,11 +183,12 @@ fn Chain.choose_among_twins(edit self, all: [Numeral], start: Int, end: Int) {
       [(above + below) / 2]
     }
 
-    between =
-      all[all.partition_point(it => it.line <= above)..all.partition_point(it => it.line < below)]
-    twins = between
+    at = @numerals[i].line
+    from = all.partition_point(it => it.line <= max(above, at - most_lines_a_page))
+    to = all.partition_point(it => it.line < min(below, at + most_lines_a_page))
+    twins = all[from..to]
       .filter(it => it.value == @numerals[i].value and it.is_roman == @numerals[i].is_roman)
-      .filter(it => it.line == @numerals[i].line or not it.is_row())
+      .filter(it => it.line == at or not it.is_row())
       .sorted_by(it => (standing(it), expected.map(line => it.distance_to(line)).sorted()))
     @numerals[i] = twins[0]
     if twins is [chosen, next, ..] and standing(chosen) == standing(next) {
