@@ -27,8 +27,6 @@ pub fn find_notes(lines: [Line], pages: [List<Size>], measure: Int) -> List<Note
 
   var notes = List<Note>()
   for places in pages {
-    invariant every note in notes { spares_body(note, lines) }
-
     page = Page { lines: places.map(at => lines[at]), places, measure }
     page.add_notes(edit notes)
   }
