@@ -59,7 +59,7 @@ Two kinds of line never open a footnote, unless you lift them:
 - A line that's recognized as having a bullet or a number starts a new line, unless you say that it's no item (promises.stet).
 - So does a body line that's recognized as "o" and lower case, after a colon or any line of what's been taken for an item (promises.stet).
 - A hyphen is dropped only from what's recognized as a broken word. It stays if the spellings found in mid-line include the hyphenated form and not the solid one, unless you drop it (promises.stet).
-- No footnote that the page finds has a line that's recognized as a table of contents', or opens with what's recognized as asterisks and plain prose (footnotes.stet).
+- No footnote that the page finds has a line that's recognized as one of a table of contents, or opens with what's recognized as asterisks and plain prose (footnotes.stet).
 - A flip reverses its own answer, and leaves your other answers alone (decisions.stet).
 
 The proofs are about calls that return, and don't rule out a panic.
@@ -83,13 +83,13 @@ Some texts can't settle the rules for headers, page numbers and items:
 - A header such as "Chapter 3: Utilities 6" stays if its chapter has it on fewer than three pages. Any header stays at a turn whose page number wasn't found, as when it's copied onto the end of another line.
 - Numbers that count up, alone or at the end of a repeated line, pass for page numbers if nothing else numbers the pages. They can also hide a header that carries the real ones. A cell that's beside three such numbers is taken for a header.
 - A figure on the first or last page that carries on the count, such as a "6" before page 7, is taken for a page number unless the other pages' even length shows it up. So may a table's numbers be, if its rows look like pages: fifteen lines tall, or as wide as prose among short pages.
-- A page's number with no header beside it may stay, if it carries on a table's count or its page is much shorter than the rest.
+- A page's number may stay if it counts up with a table next to it, or if it has no header beside it and its page is much shorter than the rest.
 - An entry in a table of contents that has no dots may be lifted as a footnote, and so may a body line like "* Greater care is needed", if a word on its page seems to call it. A real footnote like "* by the night" needs a click.
 - One bare number doesn't show that pages are numbered, so headers are then guessed.
 - A Spanish or Portuguese "o" that opens a line after a colon, or inside an item, is taken for a bullet. A list of lower-case "o" items with no colon or item before it is taken for prose.
 
 ## The code
 
-site/src/rules/ has no vars or views. A `Survey` holds what the text alone says, `Answers` holds the flips, and `repair` turns the two into flowing pieces. site/src/bench.stet is the state, and site/src/views/ draws it.
+site/src/rules/ has no vars or views. A `Survey` holds what the text alone says, `Answers` holds the flips, and `repair` turns the two into flowing pieces. numbering.stet settles which numbers are the pages', and so where pages turn. site/src/bench.stet is the state, and site/src/views/ draws it.
 
 The page uses Stet's look, icons, tabs, toasts, tooltips, shortcuts, uploads, panes, data_table and undo. It leaves diff_view and code_view, since their lines can't hold the buttons that flip a decision.

@@ -71,6 +71,10 @@ test "a cell that comes back in every row isn't taken for a header" {
   expect removed("~20|{rows}|11|~20|{rows}|12|~20|13|~20|14") == "11 12 13 14"
 }
 
+test "a table's first row stays, though the line above it also closes pages" {
+  expect removed("~9|See below.|{wards}|~9|See below.|2|~9|See below.|3").count("1") == 0
+}
+
 test "a table that opens a page stays, though it's beside the header" {
   expect removed("~9|\u{c}Survey|{wards}|~9|\u{c}Survey|~9") == "Survey Survey"
 }

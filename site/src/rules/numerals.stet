@@ -120,7 +120,8 @@ fn could_be_page(lines: [Line], upper: Size, lower: Size, marks: Set<Size>) -> B
 fn is_wide(line: Line, measure: Int) -> Bool { line.width * 3 >= measure * 2 }
 
 // The lines of the numerals that have a running header beside them. That's a line which is often
-// beside a number, and mostly a new one that's outside any table. The text's ends count as two more.
+// beside a number, and mostly a new one that's outside any table. The text's ends count as two
+// more.
 fn beside_headers(lines: [Line], numerals: [Numeral], in_rows: Set<Size>) -> Set<Size> {
   var company = Map<Text, Set<(Size, Int)>>(), sightings = Map<Text, Int>()
   for numeral in numerals {
@@ -135,10 +136,14 @@ fn beside_headers(lines: [Line], numerals: [Numeral], in_rows: Set<Size>) -> Set
 
   var headed = Set<Size>()
   for text, beside in company {
-    values = Set.of(beside.keys().filter(((at, _)) => not in_rows.has(at)).map(((_, value)) => value))
+    values =
+      Set.of(beside.keys().filter(((at, _)) => not in_rows.has(at)).map(((_, value)) => value))
     turns = values.size + [0, lines.size - 1].count(at => lines[at].text == text)
     if turns >= 2 and turns * 2 >= beside.size and 2 <= sightings[text] <= turns * 4 {
-      for (at, _) in beside { headed.add(at) }
+      for (at, value) in beside {
+        opens_table = value == 1 and in_rows.has(at)
+        if not opens_table { headed.add(at) }
+      }
     }
   }
 
