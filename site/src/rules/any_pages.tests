@@ -1,77 +1,9 @@
-// Draws paged documents whose bodies are full of lines that look like headers, and checks that just
-// the lines that were printed in the margins are removed.
-import random
+// The bodies of these documents are full of lines that look like headers and page numbers. Just the
+// lines that were printed in the margins have to go.
 import ./decisions { Answers }
+import ./drawn_pages { Marking, NumberPlace, Numbering, Printed }
 import ./repair { repair }
 import ./survey { Survey }
-
-type Marking = number_at_foot | number_at_top | labeled | form_feed
-
-const titles: List<Text> = ["Harbour Guide", "Orwick Trust · Survey 2024"]
-
-const refrains: List<Text> = [
-  "Refused",
-  "Possible return values:",
-  "BZ_OK",
-  "*key)",
-  "Hash more data.",
-]
-
-data Printed { text: Text, is_margin: Bool }
-
-fn body(text: Str) -> Printed { Printed { text, is_margin: false } }
-fn margin(text: Str) -> Printed { Printed { text, is_margin: true } }
-
-fn word_for(id: Int) -> Text {
-  "{id}".bytes.map(digit => "{Char(digit - '0' + 'a')}").join("")
-}
-
-// Each id gives different words, which may open or close a sentence.
-fn prose_line(id: Int, edit rng: random.Rng) -> Printed {
-  word = word_for(id)
-  opening = if rng.below(3) == 0 { "Then" } else { "and" }
-  body("{opening} the tide came over the {word} wall{if rng.below(3) == 0 { "." } else { "" }}")
-}
-
-// A page's body opens and closes with prose. Between come refrains, the header's own words, and
-// lines that count up as page numbers do.
-fn bodies(title: Str, edit rng: random.Rng) -> List<List<Printed>> {
-  var pages = List<List<Printed>>(), berth = rng.below(12)
-  for page in 0..3 + rng.below(6) {
-    var lines: List<Printed> = [prose_line(page * 100, edit rng)]
-    for row in 1..4 + rng.below(8) {
-      match rng.below(8) {
-        0 => lines.push(body(title))
-        1 | 2 => {
-          berth += 1
-          lines.push(body("Fees for berth {berth}"))
-          lines.push(prose_line(page * 100 + 50 + row, edit rng))
-        }
-        3..=5 => lines.push(body(refrains[rng.below(refrains.size)]))
-        else => {}
-      }
-
-      lines.push(prose_line(page * 100 + row, edit rng))
-    }
-
-    pages.push(lines)
-  }
-
-  // A refrain may fall on either side of one turn, or on both.
-  turn = 1 + rng.below(pages.size - 1)
-  if rng.below(2) == 0 { pages[turn - 1].push(body(refrains[0])) }
-  if rng.below(2) == 0 { pages[turn].insert(0, body(refrains[0])) }
-  pages
-}
-
-fn printed(lines: List<Printed>, title: Str, number: Int, marking: Marking) -> List<Printed> {
-  match marking {
-    :number_at_foot => [margin(title)] + lines + [margin("{number}")]
-    :number_at_top => [margin("{number}"), margin(title)] + lines
-    :labeled => lines + [margin(title), margin("Page {number}")]
-    :form_feed => [margin("\u{c}{title}")] + lines
-  }
-}
 
 fn survey_of(lines: [Printed]) -> Survey { Survey(lines.map(line => line.text).join("\n")) }
 
@@ -84,104 +16,27 @@ fn expect_just_margins_removed(lines: [Printed], may_stay: Int? = none) {
 }
 
 test "where pages are marked, just the margins are removed" (seed: u16, marking: Marking) {
-  var rng = random.new(seed), lines = List<Printed>()
-  (title, first) = (titles[rng.below(titles.size)], 1 + rng.below(12))
-  for i, page in bodies(title, edit rng) { lines.append(printed(page, title, first + i, marking)) }
-  expect_just_margins_removed(lines)
+  expect_just_margins_removed(drawn_pages.with_refrains(seed, marking))
 }
-
-// These start as headings, list items, sentences and notes do.
-const odd_titles: List<Text> = [
-  "Chapter 4: Function reference", "Table of fees", "4. Roads and Rail", "4.2. ROADS AND RAIL",
-  "(b) Moorings", "fonts-conf manual", "• Orwick Trust", "1 Cor. xiii",
-]
-
-type NumberPlace = above | below | at_end
 
 test "a header goes however it starts, on every page or on alternate ones" (
   seed: u16,
   place: NumberPlace,
   has_facing_pages: Bool,
 ) {
-  var rng = random.new(seed), lines = List<Printed>()
-  (pick, first) = (rng.below(odd_titles.size), 1 + rng.below(300))
-  for page in 0..(3 + rng.below(3)) * (if has_facing_pages { 2 } else { 1 }) {
-    title = odd_titles[(pick + (if has_facing_pages { page % 2 } else { 0 })) % odd_titles.size]
-    lines.append(match place {
-      :above => [margin("{first + page}"), margin(title)]
-      :below => [margin(title), margin("{first + page}")]
-      :at_end => [margin("{title} {first + page}")]
-    })
-
-    // A caption may open the page, and the chapter's own heading may come in the middle of it.
-    if rng.below(2) == 0 { lines.push(body("Table {page + 1}")) }
-    for row in 0..3 + rng.below(20) {
-      if row == 2 and rng.below(3) == 0 { lines.push(body(title)) }
-      if row > 0 and rng.below(4) == 0 { lines.push(body(refrains[rng.below(refrains.size)])) }
-      lines.push(prose_line(page * 100 + row, edit rng))
-    }
-  }
-
-  expect_just_margins_removed(lines)
+  expect_just_margins_removed(drawn_pages.with_odd_headers(seed, place, has_facing_pages))
 }
 
 test "where pages aren't marked, every removal is a close call" (seed: u16) {
-  var rng = random.new(seed)
-  lines = bodies(titles[0], edit rng).flat_map(page => [margin(titles[0])] + page)
-
-  // With nothing else to number the pages, a line that counts up would do so.
-  survey = survey_of(lines.filter(line => not line.text.starts_with("Fees")))
+  survey = survey_of(drawn_pages.with_unmarked_pages(seed))
   expect repair(survey, Answers {}).removed.all(at => not survey.layout.removal_of(at).is_sure)
-}
-
-// A line of prose that's much wider than a table's cell.
-fn wide_line(id: Int, edit rng: random.Rng) -> Printed {
-  body(prose_line(id, edit rng).text.replace("tide", "highest tide of the winter"))
-}
-
-// A table that's copied a cell to a line. Its rows are numbered, and a cell may wrap.
-fn numbered_table(id: Int, edit rng: random.Rng) -> List<Printed> {
-  romans = ["i", "ii", "iii", "iv", "v", "vi", "vii", "viii"]
-  (is_roman, first) = (rng.below(5) == 0, if rng.below(3) == 0 { rng.below(15) } else { 1 })
-  (word, columns) = (if rng.below(3) == 0 { "ward" } else { "Ward" }, 1 + rng.below(5))
-  var lines = List<Printed>()
-  for row in 0..3 + rng.below(6) {
-    lines.push(body(if is_roman { romans[row] } else { "{first + row}" }))
-    for _ in 0..columns + rng.below(4) / 3 {
-      lines.push(body("{word} {word_for(id + lines.size)}"))
-    }
-  }
-
-  lines
-}
-
-type Numbering = printed(Marking) | beside_form_feed | in_header | in_footer | with_no_header
-
-fn numbered(lines: List<Printed>, number: Int, numbering: Numbering) -> List<Printed> {
-  match numbering {
-    :printed(marking) => printed(lines, titles[0], number, marking)
-    :beside_form_feed => [margin("\u{c}{titles[0]}"), margin("{number}")] + lines
-    :in_header => [margin("{titles[0]} {number}")] + lines
-    :in_footer => lines + [margin("{titles[0]} {number}")]
-    :with_no_header => lines + [margin("{number}")]
-  }
 }
 
 test "tables in mid-page keep their numbers, however the pages are numbered" (
   seed: u16,
   numbering: Numbering,
 ) {
-  var rng = random.new(seed), lines = List<Printed>()
-  (first, length) = (1 + rng.below(12), 12 + rng.below(30))
-  for page in 0..3 + rng.below(6) {
-    var text = List.filled_by(length + rng.below(6), row => wide_line(page * 100 + row, edit rng))
-    if rng.below(2) == 0 {
-      at = 1 + rng.below(text.size - 1)
-      text = text[..at] + numbered_table(page * 100, edit rng) + text[at..]
-    }
-
-    lines.append(numbered(text, first + page, numbering))
-  }
+  lines = drawn_pages.with_tables(seed, numbering)
 
   // With no header beside it, the first page's number may pass for a row or a figure, and stay.
   may_stay = if numbering == :with_no_header {
@@ -197,17 +52,5 @@ test "figures in mid-page stay, even those that count up with the pages' numbers
   seed: u16,
   numbering: Numbering,
 ) {
-  var rng = random.new(seed), lines = List<Printed>()
-  (first, length) = (1 + rng.below(12), 20 + rng.below(30))
-  for page in 0..6 + rng.below(4) {
-    var text = List.filled_by(length, row => wide_line(page * 100 + row, edit rng))
-    for _ in 0..rng.below(3) {
-      figures: List<Text> = ["x", "i", "v", "0", "1", "2", "3", "{first + page + rng.below(3) - 1}"]
-      text[1 + rng.below(length - 2)] = body(figures[rng.below(figures.size)])
-    }
-
-    lines.append(numbered(text, first + page, numbering))
-  }
-
-  expect_just_margins_removed(lines)
+  expect_just_margins_removed(drawn_pages.with_figures(seed, numbering))
 }
