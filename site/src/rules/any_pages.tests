@@ -54,3 +54,21 @@ test "figures in mid-page stay, even those that count up with the pages' numbers
 ) {
   expect_just_margins_removed(drawn_pages.with_figures(seed, numbering))
 }
+
+// A page's number may be right beside a twin in the body, and then it's no matter which one goes.
+fn expect_just_body_kept(lines: [Printed]) {
+  mended = repair(survey_of(lines), Answers {})
+  expect mended.body.map(piece => piece.text)
+    == lines.filter(line => not line.is_margin).map(line => line.text)
+}
+
+test "paragraphs keep their numbers, though they far outnumber the pages" (
+  seed: u16,
+  numbering: Numbering,
+) {
+  expect_just_body_kept(drawn_pages.judgment(seed, numbering))
+}
+
+test "a table that runs over a turn keeps its numbers" (seed: u16, numbering: Numbering) {
+  expect_just_body_kept(drawn_pages.with_table_over_turn(seed, numbering))
+}

@@ -6,6 +6,7 @@ import ./page_chains { Chain, find_chains }
 import ./page_counts { are_at_one_turn, count_of }
 import ./page_numbers { Number }
 import ./prose
+import ./series { Role }
 
 // A header that changes from page to page may come between a page's number and its edge.
 const most_lines_to_edge = 2
@@ -13,11 +14,16 @@ const lines_a_long_page = 60
 
 // `marks` are the page numbers that aren't bare, in order. Those in headers may be in a chain too,
 // since a chapter's first page often has a bare number in place of its header.
-pub fn chains_at_turns(lines: [Line], found: Map<Size, Guess>, marks: [Number]) -> List<Chain> {
+pub fn chains_at_turns(
+  lines: [Line],
+  found: Map<Size, Guess>,
+  series: Map<Size, Role>,
+  marks: [Number],
+) -> List<Chain> {
   marked = Set.of(marks.map(mark => mark.line))
   if found.all((at, _) => marked.has(at)) { return [] }
 
-  bare = read_numerals(lines, marked).filter(numeral => found.has(numeral.line))
+  bare = read_numerals(lines, marked, series).filter(numeral => found.has(numeral.line))
   pages = Pages(lines, marks)
   has_known_turns = not marks.is_empty() or has_form_feeds(lines)
   chains = if has_known_turns {
@@ -36,7 +42,9 @@ pub fn chains_at_turns(lines: [Line], found: Map<Size, Guess>, marks: [Number]) 
   chained = Set.of(chains.flat_map(chain => chain.numerals.map(numeral => numeral.line)))
   loners =
     bare.filter(numeral => pages.has_at_turn(lines, numeral)) + front_matter(lines, bare, chains)
-  chains + loners.filter(it => not chained.has(it.line)).map(it => Chain { numerals: [it] })
+  chains + loners
+    .filter(it => not (chained.has(it.line) or series.has(it.line)))
+    .map(it => Chain { numerals: [it] })
 }
 
 // Leaves out each chain that's shown up by the one that covers the most lines, or by a neighbor.

@@ -179,3 +179,51 @@ pub fn with_figures(seed: u16, numbering: Numbering) -> List<Printed> {
 
   lines
 }
+
+// Cuts a body into pages wherever they fill up, even inside a table or under a paragraph's number.
+fn paged(text: [Printed], length: Int, first: Int, numbering: Numbering) -> List<Printed> {
+  var lines = List<Printed>(), number = first
+  for page in text.chunks(length) {
+    lines.append(numbered(page, number, numbering))
+    number += 1
+  }
+
+  lines
+}
+
+// Each paragraph is under its number, as in a court's judgment. Some fill over half a `page`.
+fn numbered_paragraphs(count: Int, page: Int, edit rng: random.Rng) -> List<Printed> {
+  var lines = List<Printed>()
+  (shortest, spread) = (2 + rng.below(3), 1 + rng.below(page / 2))
+  for number in 1..=count {
+    lines.push(body("{number}"))
+    lines.push(
+      body("The court has heard that the {word_for(lines.size)} wall was built long before")
+    )
+    for _ in 2..shortest + rng.below(spread) { lines.push(wide_line(lines.size, edit rng)) }
+    lines.push(body("the {"very ".repeat(rng.below(8))}great {word_for(lines.size)} flood."))
+  }
+
+  lines
+}
+
+pub fn judgment(seed: u16, numbering: Numbering) -> List<Printed> {
+  var rng = random.new(seed)
+  (first, length) = (if rng.below(2) == 0 { 101 } else { 1 + rng.below(12) }, 25 + rng.below(21))
+  paged(numbered_paragraphs(46 + rng.below(20), length, edit rng), length, first, numbering)
+}
+
+// A long table runs over the end of one of the first pages.
+pub fn with_table_over_turn(seed: u16, numbering: Numbering) -> List<Printed> {
+  var rng = random.new(seed), table = List<Printed>()
+  (first, length) = (if rng.below(2) == 0 { 1 } else { 1 + rng.below(30) }, 25 + rng.below(21))
+  (word, columns) = (if rng.below(3) == 0 { "ward" } else { "Ward" }, 1 + rng.below(5))
+  for row in 1..=10 + rng.below(21) {
+    table.push(body("{row}"))
+    for _ in 0..columns + rng.below(4) / 3 { table.push(body("{word} {word_for(table.size)}")) }
+  }
+
+  start = length * (1 + rng.below(3)) - 1 - rng.below(min(length, table.size) - 1)
+  prose = List.filled_by(length * 3 + rng.below(length * 2), row => wide_line(row, edit rng))
+  paged(prose[..start] + table + prose[start..], length, first, numbering)
+}

@@ -4,7 +4,7 @@ import ./headings { are_bare_headings, is_numbered_heading }
 import ./lines { Line, has_form_feeds, is_at_edge }
 import ./lists
 import ./numbered_headers { is_common_in_mid_page, maybe_title }
-import ./numbering { numbering_of }
+import ./numbering { numbering_of, series_in }
 import ./page_numbers { Number, fewest_lines_a_page, interrupts_sentence, numbers_in, shape_of }
 import ./prose
 
@@ -15,18 +15,24 @@ const most_lines_in_margins = 6
 pub data Header { is_page_number: Bool, guesses: Map<Size, Guess> }
 
 pub fn find_headers(lines: [Line]) -> List<Header> {
-  found = page_numbers.find_page_numbers(lines)
+  var found = page_numbers.find_page_numbers(lines)
   are_numbered = found.any((_, guess) => guess.is_sure)
   repeats = find_repeats(lines, found, are_numbered)
   rising = numbered_headers.ending_numbers(lines, found, are_numbered)
     + repeats.map(places => rising_numbers(lines, places))
-  pages = numbering_of(lines, found, rising)
+
+  // A page's number may have been hidden by a paragraph's or a row's beside it.
+  series = series_in(lines, found, rising)
+  if not series.is_empty() { found = page_numbers.find_page_numbers(lines, series) }
+
+  pages = numbering_of(lines, found, series, rising)
   page_marks = Set.of(pages.marks.map(mark => mark.line))
   has_page_marks = page_marks.size >= 2 or are_numbered or has_form_feeds(lines)
 
   // A number that doesn't count up may still be a page's, unless that page already has one.
-  strays = page_numbers.lone_numbers(lines).map(number => number.line).filter(at => {
+  strays = page_numbers.lone_numbers(lines, series).map(number => number.line).filter(at => {
     found.get(at)?.is_sure != true
+      and not series.has(at)
       and not any near in max(0, at - 2)..=at + 2 { page_marks.has(near) }
   })
 

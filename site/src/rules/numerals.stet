@@ -4,12 +4,17 @@ import ./measures { prose_measure }
 import ./page_numbers {
   Number, fewest_lines_a_full_page, fewest_lines_a_sure_page, interrupts_sentence,
 }
+import ./series { Role }
 
 pub data Numeral {
   line: Size,
   value: Int,
   is_roman: Bool,
   is_in_sentence: Bool = false,
+  // Whether that sentence is prose, and not two cells of a table.
+  is_in_prose: Bool = false,
+  // Whether the next line is narrower than prose.
+  is_above_cell: Bool = false,
   // If it seems to number a table's row, these are the lines that number the rows on either side.
   row_above: Size? = none,
   row_below: Size? = none,
@@ -26,21 +31,32 @@ pub fn gaps_of(numerals: [Numeral]) -> List<Int> {
   List.filled_by(max(0, numerals.size - 1), i => numerals[i].distance_to(numerals[i + 1].line))
 }
 
-// `marks` are the lines of the page numbers that aren't bare.
-pub fn read_numerals(lines: [Line], marks: Set<Size>) -> List<Numeral> {
+// `marks` are the lines of the page numbers that aren't bare. Which of two twins in a `series`
+// numbers a row is left for the pages' count to settle.
+pub fn read_numerals(lines: [Line], marks: Set<Size>, series: Map<Size, Role>) -> List<Numeral> {
+  measure = prose_measure(lines.map(line => line.width))
   var numerals = List<Numeral>()
   for at, line in lines {
+    value = page_numbers.lone_value(line.text) else continue
+    is_in_sentence = interrupts_sentence(lines, at, at + 1)
     numerals.push(Numeral {
       line: at,
-      value: page_numbers.lone_value(line.text) else continue,
+      value,
       is_roman: page_numbers.is_roman(line.text),
-      is_in_sentence: interrupts_sentence(lines, at, at + 1),
+      is_in_sentence,
+      is_in_prose: is_in_sentence and is_wide(lines[at - 1], measure),
+      is_above_cell: lines.get(at + 1) is some(next) and not is_wide(next, measure),
     })
   }
 
   // A short page may look like a row, but a running header shows that it isn't one.
-  rows = find_rows(lines, numerals, marks)
-  in_rows = Set.of(rows.flat_map(row => [numerals[row.upper].line, numerals[row.lower].line]))
+  rows = find_rows(lines, numerals, marks, measure).filter(row => {
+    [row.upper, row.lower].all(i => series.get(numerals[i].line) != :twin)
+  })
+
+  settled = series.filter((_, role) => role == :settled).keys()
+  in_rows =
+    Set.of(settled + rows.flat_map(row => [numerals[row.upper].line, numerals[row.lower].line]))
   headed = beside_headers(lines, numerals, in_rows)
   for row in rows {
     (upper, lower) = (numerals[row.upper].line, numerals[row.lower].line)
@@ -63,8 +79,8 @@ data Row { upper: Size, lower: Size, cells: Int, wide_cells: Int }
 
 // A row has only narrow lines. In a table that starts from 1, half of them may be wide, or all if
 // the rows are much shorter than the longest run of text.
-fn find_rows(lines: [Line], numerals: [Numeral], marks: Set<Size>) -> List<Row> {
-  candidates = possible_rows(lines, numerals, marks)
+fn find_rows(lines: [Line], numerals: [Numeral], marks: Set<Size>, measure: Int) -> List<Row> {
+  candidates = possible_rows(lines, numerals, marks, measure)
   uppers = Set.of(candidates.map(row => row.upper))
   [first, .., last] = numerals else return []
   longest_run = (gaps_of(numerals) + [first.line, lines.size - last.line]).max() else return []
@@ -84,16 +100,14 @@ fn find_rows(lines: [Line], numerals: [Numeral], marks: Set<Size>) -> List<Row> 
   rows
 }
 
-fn possible_rows(lines: [Line], numerals: [Numeral], marks: Set<Size>) -> List<Row> {
-  measure = prose_measure(lines.map(line => line.width))
+fn possible_rows(lines: [Line], numerals: [Numeral], marks: Set<Size>, measure: Int) -> List<Row> {
   var rows = List<Row>(), latest = Map<(Int, Bool), Size>()
   for lower, numeral in numerals {
     latest[(numeral.value, numeral.is_roman)] = lower
     upper = latest.swap_remove((numeral.value - 1, numeral.is_roman)) else continue
     holds_table = rows.last() is some(inner) and inner.upper > upper
-    is_in_prose = numeral.is_in_sentence and is_wide(lines[numeral.line - 1], measure)
     if holds_table
-        or is_in_prose
+        or numeral.is_in_prose
         or could_be_page(lines, numerals[upper].line, numeral.line, marks) {
       continue
     }

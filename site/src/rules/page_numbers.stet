@@ -3,6 +3,7 @@ import unicode
 import ./decisions { Guess, sure, unsure }
 import ./lines { Line }
 import ./prose
+import ./series { Role }
 
 pub const fewest_lines_a_page = 3
 
@@ -37,10 +38,12 @@ pub fn numbers_in(text: Str) -> List<Int> {
 // A number that may be a page's, and the position of its line.
 pub data Number { line: Size, value: Int }
 
-pub fn lone_numbers(lines: [Line]) -> List<Number> {
+pub fn lone_numbers(lines: [Line], series: Map<Size, Role>) -> List<Number> {
   var lone = List<Number>()
   for at, line in lines {
-    if lone_value(line.text) is some(value) and not is_among_figures(lines, at) {
+    if lone_value(line.text) is some(value)
+        and series.get(at) != :settled
+        and not is_among_figures(lines, at, series) {
       lone.push(Number { line: at, value })
     }
   }
@@ -48,13 +51,13 @@ pub fn lone_numbers(lines: [Line]) -> List<Number> {
   lone
 }
 
-pub fn find_page_numbers(lines: [Line]) -> Map<Size, Guess> {
+pub fn find_page_numbers(lines: [Line], series: Map<Size, Role> = Map()) -> Map<Size, Guess> {
   var found = Map<Size, Guess>()
   for at, line in lines {
     if is_labeled(line.text) { found[at] = sure(true, "It’s written as a page number.") }
   }
 
-  lone = lone_numbers(lines)
+  lone = lone_numbers(lines, series)
   for i, number in lone {
     before = lone[max(0, i - most_lines_a_page)..i]
     after = lone[i + 1..min(lone.size, i + most_lines_a_page)]
@@ -92,9 +95,11 @@ pub fn lone_value(text: Str) -> Int? {
 }
 
 // A table is often copied a cell to a line, and its figures aren't page numbers.
-fn is_among_figures(lines: [Line], at: Size) -> Bool {
+fn is_among_figures(lines: [Line], at: Size, series: Map<Size, Role>) -> Bool {
   [at - 1, at + 1].any(
-    beside => lines.get(beside) is some(line) and lone_value(line.text) is not none
+    beside => lines.get(beside) is some(line)
+      and lone_value(line.text) is not none
+      and not series.has(beside)
   )
 }
 
