@@ -153,9 +153,15 @@ fn Pages.chains_in_margins(self, lines: [Line], bare: [Numeral]) -> List<Chain> 
     (size, in_margins) = (chain.numerals.size, chain.numerals.count(it => it.is_in_margin))
     offsets = Set.of(chain.numerals.map(numeral => numeral.value - @index_of(numeral)))
     keeps_step = offsets.size * 3 <= size
-    in_margins == size
-      or (keeps_step and (in_margins >= size / 2 or count_of(chain).has_full_pages()))
+    in_margins == size or (keeps_step and (in_margins >= size / 2 or @has_in_one_place(chain)))
   })
+}
+
+// Whether a chain is on full pages, and keeps mostly to their heads or to their feet.
+fn Pages.has_in_one_place(self, chain: Chain) -> Bool {
+  at_heads = chain.numerals.count(it => it.line - @around(it).start <= most_lines_to_edge)
+  count_of(chain).has_full_pages()
+    and min(at_heads, chain.numerals.size - at_heads) * 4 <= chain.numerals.size
 }
 
 // Whether a numeral is at the very edge of a page, or gives the page's number a second time.

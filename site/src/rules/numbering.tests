@@ -151,3 +151,24 @@ test "short pages lose their numbers, though the sections' numbers count up amon
     "{counted(11, 13, ".8")}|1|.2|{counted(14, 16, ".8")}|2|.2|{counted(17, 20, ".8")}|3|.2|21"
   expect removed(".8|{pages}") == "11 12 13 14 15 16 17 18 19 20 21"
 }
+
+test "the first page's number goes with its header, though a 2 comes soon after it" {
+  figures = each("2|Quay|3|Lane|4|Town", "2")
+  expect removed("~24|1|Survey|.1|{figures}|~24|2|Survey|~24|3|Survey|~24|4")
+    == "1 Survey 2 Survey 3 Survey 4"
+}
+
+test "figures that count up stay, if some are near the head of a page and some near the foot" {
+  pages = "~30|\u{c}A.|1|~30|\u{c}B.|2|~30|\u{c}C.|~30|3|~2"
+  expect removed(pages) == ""
+}
+
+test "figures that count up stay, though they're nearly as many as the headers of even pages" {
+  pages = "# 2|~4|1|~30|# 3|~12|2|~16|3|~5|# 4|~16|5|~18|# 5|~14|6|~20|# 6|~35|# 7|~35"
+  expect removed(pages.replace("#", "Annual Survey")).replace("Annual Survey", "#")
+    == "# 2 # 3 # 4 # 5 # 6 # 7"
+}
+
+test "the count doesn't leap from a few figures to the pages' numbers" {
+  expect removed("~3|1|~26|8|~7|2|~14|3|~7|9|~30|10|~30|11|~30|12") == "8 9 10 11 12"
+}

@@ -155,7 +155,7 @@ fn beside_headers(lines: [Line], numerals: [Numeral], in_rows: Set<Size>) -> Set
     turns = values.size + [0, lines.size - 1].count(at => lines[at].text == text)
     if turns >= 2 and turns * 2 >= beside.size and 2 <= sightings[text] <= turns * 4 {
       for (at, value) in beside {
-        opens_table = value == 1 and in_rows.has(at)
+        opens_table = value == 1 and in_rows.has(at) and lines.get(at + 1)?.text != text
         if not opens_table { headed.add(at) }
       }
     }

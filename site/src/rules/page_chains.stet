@@ -1,6 +1,7 @@
 // Picks, from among bare numbers, the chains that best divide a text into pages. A page has only
 // one number, so no two chains overlap, and whatever else is on their pages is a figure.
 import ./numerals { Numeral, gaps_of }
+import ./page_counts { leaves_room }
 import ./page_numbers { counts_up, fewest_lines_a_sure_page, most_lines_a_page }
 
 const most_figures_in_step = 2
@@ -99,10 +100,14 @@ fn best_chains(numerals: [Numeral], page: Int) -> List<List<Numeral>> {
   chains.reversed().map(chain => chain.reversed())
 }
 
-// Pages are seldom numbered afresh, and then they usually start from 1. Any table may do so.
+// Pages are seldom numbered afresh, and then they usually start from 1. Nor does their count leap
+// over pages that there's no room for. Any table may do either.
 fn cost_of_restart(last: Numeral, first: Numeral) -> F64 {
   if last.is_row() or first.is_row() { return 0.0 }
-  if last.is_roman == first.is_roman and 1 < first.value <= last.value { 0.5 } else { 0.1 }
+  is_likely = last.is_roman != first.is_roman
+    or first.value <= 1
+    or leaves_room(last.number(), first.number(), fewest_lines_a_sure_page)
+  if is_likely { 0.1 } else { 0.5 }
 }
 
 // A page of the usual length is worth 1. Cutting it in two loses worth, and so does running two

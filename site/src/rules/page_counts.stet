@@ -178,8 +178,16 @@ fn PageNumber.gives_way_to(self, series: [Number]) -> Bool {
     return @is_in_table and @count.lines_a_page() < pages.lines_a_page()
   }
 
-  // An excerpt may have one page more than it has numbers, and a line that counts up on each.
-  @is_in_table or (@is_adrift and @count.size + 1 < pages.size and pages.outweighs(@count))
+  // An excerpt may have one page more than it has numbers, and a line that counts up on each. But
+  // that line wouldn't come at even intervals.
+  is_outnumbered = @count.size + 1 < pages.size or (@count.size < pages.size and are_even(series))
+  @is_in_table or (@is_adrift and is_outnumbered and pages.outweighs(@count))
+}
+
+// Whether there are three or more pages between these numbers, all of about one length.
+fn are_even(series: [Number]) -> Bool {
+  gaps = List.filled_by(series.size - 1, i => series[i + 1].line - series[i].line)
+  gaps.size >= 3 and gaps.all(gap => (gap - gaps[0]).abs() * 8 <= gaps[0])
 }
 
 // Whether this is a table on one of the series' pages, or a few figures among many full pages.
@@ -193,7 +201,7 @@ fn Count.is_on_pages_of(self, series: [Number]) -> Bool {
 }
 
 // Whether two numbers go up, with enough lines for the pages between them.
-fn leaves_room(first: Number, second: Number, lines_a_page: Int) -> Bool {
+pub fn leaves_room(first: Number, second: Number, lines_a_page: Int) -> Bool {
   pages_between = second.value - first.value - 1
   0 <= pages_between <= (second.line - first.line) / max(fewest_lines_a_page, lines_a_page)
 }
