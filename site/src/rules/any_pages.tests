@@ -72,3 +72,7 @@ test "paragraphs keep their numbers, though they far outnumber the pages" (
 test "a table that runs over a turn keeps its numbers" (seed: u16, numbering: Numbering) {
   expect_just_body_kept(drawn_pages.with_table_over_turn(seed, numbering))
 }
+
+test "long paragraphs keep their numbers, though many are as long as the one before" {
+  expect_just_body_kept(drawn_pages.judgment(each(5211, 14241), :printed(each(Marking.all))))
+}

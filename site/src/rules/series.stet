@@ -97,12 +97,10 @@ fn Series.reaches(self, next: Member) -> Bool {
 }
 
 fn Series.is_like_body(self, turns: LikelyTurns) -> Bool {
-  like_pages = @steps.count(
-    step => step.all(
-      it => it.numeral.is_in_prose or it.is_in_margin or turns.firm.has(it.numeral.line)
-    )
-  )
-  @steps.size >= fewest_steps and like_pages * 3 < @steps.size
+  if @steps.size < fewest_steps { return false }
+  like_pages = @steps.count(step => step.all(it => it.numeral.is_in_prose or it.is_in_margin))
+  firm = @steps.count(step => step.any(it => turns.firm.has(it.numeral.line)))
+  like_pages * 3 < @steps.size and firm * 3 < @steps.size * 2
 }
 
 // Whether the turns `among` its steps leave it at least three steps for every two pages. Short
