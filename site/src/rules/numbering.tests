@@ -172,3 +172,13 @@ test "figures that count up stay, though they're nearly as many as the headers o
 test "the count doesn't leap from a few figures to the pages' numbers" {
   expect removed("~3|1|~26|8|~7|2|~14|3|~7|9|~30|10|~30|11|~30|12") == "8 9 10 11 12"
 }
+
+test "a page's number goes, though it counts up with a table that's a few lines from it" {
+  cells = "Quay|Lane|Town|Ferry|Steps"
+  expect removed("~30|3|~9|{counted(1, 3, cells)}|.3|4|~30|5|~30|6") == "3 4 5 6"
+}
+
+test "a page's number goes from between two tables that both have a row of that number" {
+  (above, below) = (counted(9, 11, "Quay|Lane"), counted(11, 17, "Town|Ferry"))
+  expect removed("~24|10|~12|{above}|.2|11|.3|{below}|~8|12|~24|13|~24|14") == "10 11 12 13 14"
+}

@@ -80,7 +80,7 @@ data Row { upper: Size, lower: Size, cells: Int, wide_cells: Int }
 // A row has only narrow lines. In a table that starts from 1, half of them may be wide, or all if
 // the rows are much shorter than the longest run of text.
 fn find_rows(lines: [Line], numerals: [Numeral], marks: Set<Size>, measure: Int) -> List<Row> {
-  candidates = possible_rows(lines, numerals, marks, measure)
+  candidates = without_prose_at_ends(possible_rows(lines, numerals, marks, measure), numerals)
   uppers = Set.of(candidates.map(row => row.upper))
   [first, .., last] = numerals else return []
   longest_run = (gaps_of(numerals) + [first.line, lines.size - last.line]).max() else return []
@@ -98,6 +98,20 @@ fn find_rows(lines: [Line], numerals: [Numeral], marks: Set<Size>, measure: Int)
   }
 
   rows
+}
+
+// A page's number may be the one before a table's first, or after its last. It stands over prose,
+// and there's prose between it and the table's narrow rows.
+fn without_prose_at_ends(rows: [Row], numerals: [Numeral]) -> List<Row> {
+  narrow = Set.of(rows.filter(row => row.wide_cells == 0).flat_map(row => [row.upper, row.lower]))
+  (uppers, lowers) = (Set.of(rows.map(row => row.upper)), Set.of(rows.map(row => row.lower)))
+  rows.filter(row => {
+    leads_in =
+      narrow.has(row.lower) and not (lowers.has(row.upper) or numerals[row.upper].is_above_cell)
+    leads_out =
+      narrow.has(row.upper) and not (uppers.has(row.lower) or numerals[row.lower].is_above_cell)
+    row.wide_cells < 2 or not (leads_in or leads_out)
+  })
 }
 
 fn possible_rows(lines: [Line], numerals: [Numeral], marks: Set<Size>, measure: Int) -> List<Row> {

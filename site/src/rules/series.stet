@@ -142,14 +142,16 @@ fn Series.add_roles(self, edit roles: Map<Size, Role>, among: [Size]) {
   // Between these lines, every page has some other number.
   (from, to) = (if is_from_one { @start_of(0) } else { among[0] }, among[among.size - 1])
   for i, step in @steps {
-    fitting = step.count(member => member.fits(misfit))
+    has_misfit = step.any(member => not member.fits(misfit))
     for member in step {
       at = member.numeral.line
       is_settled = if step.size > 1 {
-        member.fits(misfit) and (not member.may_be_turn or fitting == 1)
+        member.fits(misfit) and (has_misfit or not member.may_be_turn)
       } else {
         (member.fits(misfit) and not member.may_be_turn)
-          or (i == 0 and is_from_one)
+          or (i == 0
+            and is_from_one
+            and (not is_table or @start_of(1) - at < fewest_lines_a_full_page))
           or (not is_table and from < at < to)
           or (@is_hemmed_in(i) and not member.is_in_margin)
       }
