@@ -10,20 +10,28 @@ import ./prose
 // A new sentence this near the foot of the page, or the next note, still belongs to a note.
 const most_lines_to_foot = 5
 
-pub data Note { label: Text, lines: List<Size>, guess: Guess }
+pub data Note { label: Text, lines: List<Size>, guess: Guess } where guess.is_yes
 
 // A note has no line of a table of contents, and doesn't open with an asterisk and plain prose.
-spec fn may_be_in_note(text: Str, is_first: Bool) -> Bool {
+pub spec fn may_be_in_note(text: Str, is_first: Bool) -> Bool {
   not is_contents_line(text) and not (is_first and is_starred_prose(text))
 }
 
-spec fn spares_body(note: Note, lines: [Line]) -> Bool {
+// Whether each of these lines comes right after the one before.
+pub spec fn is_unbroken(places: [Size]) -> Bool {
+  every i in 1..places.size { places[i] == places[i - 1] + 1 }
+}
+
+pub spec fn spares_body(note: Note, lines: [Line]) -> Bool {
   every i, at in note.lines { at < lines.size and may_be_in_note(lines[at].text, i == 0) }
 }
 
 // Each page is the positions of its lines, without its headers. `measure` is a full line's width.
 pub fn find_notes(lines: [Line], pages: [List<Size>], measure: Int) -> List<Note> {
   claim every note in result { spares_body(note, lines) }
+  claim if every places in pages { is_unbroken(places) } {
+    every note in result { is_unbroken(note.lines) }
+  }
 
   var notes = List<Note>()
   for places in pages {
@@ -42,7 +50,7 @@ type Calls = Map<Text, Size>
 spec fn Page.may_lift(self, note: Note) -> Bool {
   every i, at in note.lines {
     any row, line in @lines { @places.get(row) == at and may_be_in_note(line.text, i == 0) }
-  }
+  } and (is_unbroken(note.lines) or not is_unbroken(@places))
 }
 
 fn Page.add_notes(self, edit notes: List<Note>) {

@@ -1,9 +1,11 @@
 // The page's guess at how the document was laid out: its headers, its notes and its measures.
+import ./contents { is_contents_line }
 import ./decisions { Guess, sure }
-import ./footnotes { Note, find_notes }
+import ./footnotes { Note, find_notes, is_unbroken, may_be_in_note, spares_body }
 import ./headers { Header, find_headers }
 import ./lines { Line }
 import ./measures { local_measures, overall_measure }
+import ./note_marks { is_starred_prose }
 import ./prose
 
 // What a blank line means in this text.
@@ -21,8 +23,19 @@ pub type Layout {
   measures: List<Int>,
   margins: List<Int>,
 }
+  claim every _, guess in @lifts { guess.is_yes }
+
+// No line of a table of contents is lifted, and starred prose only as the rest of the note above
+// it.
+pub spec fn Layout.spares(self, at: Size, text: Str) -> Bool {
+  not @lifts.has(at)
+    or (not is_contents_line(text)
+      and (not is_starred_prose(text) or (at > 0 and @lifts.has(at - 1) and @is_inside_note(at))))
+}
 
 pub fn Layout.new(lines: [Line]) -> Layout {
+  claim every at, line in lines { result.spares(at, line.text) }
+
   headers = find_headers(lines)
   removals =
     Map.of(headers.flat_map(header => header.guesses.map((at, guess) => (at, guess))), pair => pair)
@@ -31,8 +44,8 @@ pub fn Layout.new(lines: [Line]) -> Layout {
   measure = overall_measure(kept.map(at => lines[at].width))
 
   notes = find_notes(lines, pages, measure)
-  lifts = Map.of(notes.flat_map(note => note.lines.map(at => (at, note.guess))), pair => pair)
-  note_starts = Set.of(notes.map(note => note.lines[0]))
+  lifts = lifts_of(notes, lines)
+  note_starts = starts_of(notes, lines)
   body = kept.filter(at => not lifts.has(at))
   spacing = spacing_of(lines, body)
   streams: List<List<Size>> = [body, lifts.keys()]
@@ -60,7 +73,36 @@ pub fn Layout.is_inside_note(self, at: Size) -> Bool { @lifts.has(at) and not @n
 pub fn Layout.measure_at(self, at: Size) -> Int { @measures[at] }
 pub fn Layout.margin_at(self, at: Size) -> Int { @margins[at] }
 
+fn lifts_of(notes: [Note], lines: [Line]) -> Map<Size, Guess> {
+  proved require every note in notes { spares_body(note, lines) and is_unbroken(note.lines) }
+  claim every at, guess in result {
+    guess.is_yes
+      and at < lines.size
+      and may_be_in_note(lines[at].text, at == 0 or not result.has(at - 1))
+  }
+
+  var lifts = Map<Size, Guess>()
+  for note in notes {
+    for i, at in note.lines {
+      invariant i == 0 or lifts.has(note.lines[i - 1])
+
+      lifts[at] = note.guess
+    }
+  }
+
+  lifts
+}
+
+fn starts_of(notes: [Note], lines: [Line]) -> Set<Size> {
+  proved require every note in notes { spares_body(note, lines) }
+  claim every at in result { at < lines.size and not is_starred_prose(lines[at].text) }
+
+  Set.of(notes.map(note => note.lines[0]))
+}
+
 fn pages_of(lines: [Line], removals: Map<Size, Guess>) -> List<List<Size>> {
+  claim every places in result { is_unbroken(places) }
+
   var pages = List<List<Size>>(), page = List<Size>()
   for at, line in lines {
     is_turn = removals.has(at) or line.follows_form_feed

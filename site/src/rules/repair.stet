@@ -1,7 +1,9 @@
 // The whole repair: every line is sent to the body, to the footnotes or to the list of removals.
+import ./contents { is_contents_line }
 import ./decisions { Answers, Decision }
 import ./flow { flow }
 import ./ink { ink }
+import ./note_marks { is_starred_prose }
 import ./pieces { Piece, write }
 import ./promises { keeps_o_items_apart, keeps_promises }
 import ./survey { Survey }
@@ -33,6 +35,11 @@ pub fn repair(survey: Survey, answers: Answers) -> Repair {
   claim result.removed == positions_of(result.places, :removed)
   claim every at in result.removed { removal_of(survey, answers, at).is_yes }
   claim every at in result.removed { answers.given.get(:remove(at)) != false }
+  claim every at, place in result.places { obeys_flips(place, answers, at) }
+  claim every piece in result.notes {
+    answers.given.get(:lift(piece.line)) == true or may_be_lifted(piece, survey)
+  }
+
   claim keeps_promises(result.body, survey, answers)
   claim keeps_promises(result.notes, survey, answers)
   claim keeps_o_items_apart(result.body, answers)
@@ -42,6 +49,21 @@ pub fn repair(survey: Survey, answers: Answers) -> Repair {
   notes = flow(survey, answers, positions_of(places, :notes), true)
   removed = positions_of(places, :removed)
   Repair { places, body, notes, removed }
+}
+
+// A line goes where the user sends it.
+spec fn obeys_flips(place: Place, answers: Answers, at: Size) -> Bool {
+  answers.given.get(:remove(at)) != (place != :removed)
+    and (place == :removed or answers.given.get(:lift(at)) != (place != :notes))
+}
+
+// The page never lifts a line of a table of contents by itself. It lifts starred prose only as the
+// rest of a note that it found on the line above.
+spec fn may_be_lifted(piece: Piece, survey: Survey) -> Bool {
+  is_rest_of_note = piece.line > 0
+    and survey.layout.lift_of(piece.line - 1).is_yes
+    and survey.layout.is_inside_note(piece.line)
+  not is_contents_line(piece.text) and (is_rest_of_note or not is_starred_prose(piece.text))
 }
 
 spec fn holds_lines(pieces: [Piece], survey: Survey, positions: [Size]) -> Bool {

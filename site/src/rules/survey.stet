@@ -11,6 +11,7 @@ pub type Survey {
   pub readonly middles: List<Text>,
   pub readonly dictionary: Dictionary,
 }
+  claim every at, line in @lines { @layout.spares(at, line.text) }
   claim every word: Text {
     (@dictionary.count(word) > 0) == is_spelled_in(@middles, word)
   }
