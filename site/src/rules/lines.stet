@@ -1,6 +1,7 @@
 // Reads pasted text into the lines that every other rule works on.
 import unicode
 import ./ink { ink, is_ink }
+import ./word_lemmas { words_of_lines, words_replaced, words_trimmed }
 
 const form_feed = "\u{c}"
 const tab_width = 4
@@ -46,12 +47,23 @@ pub fn tidy(pasted: Str) -> Text {
 
 pub fn read_lines(text: Str) -> List<Line> {
   claim result.flat_map(line => ink(line.text)) == ink(text)
+  claim text.starts_with("\u{feff}")
+    or result.flat_map(line => line.text.word_list()) == text.word_list()
+  claim every line in result {
+    1 <= line.number <= text.lines().size
+      and line.text.word_list() == text.lines()[line.number - 1].word_list()
+  }
 
   raw_lines = text.lines()
   var lines = List<Line>(), follows_blank = false, follows_form_feed = false
   for index, raw in raw_lines {
     invariant lines.flat_map(line => ink(line.text))
       == raw_lines[..index].flat_map(line => ink(line))
+    invariant lines.flat_map(line => line.text.word_list())
+      == raw_lines[..index].flat_map(line => line.word_list())
+    invariant every line in lines {
+      1 <= line.number <= index and line.text.word_list() == raw_lines[line.number - 1].word_list()
+    }
 
     if raw.contains(form_feed) {
       follows_form_feed = true
@@ -77,18 +89,23 @@ pub fn read_lines(text: Str) -> List<Line> {
   }
 
   proof utf8_chars_lines(text, is_ink)
+  proof words_of_lines(text)
   lines
 }
 
 // Justified text is padded with runs of spaces, which mean nothing once it flows.
 fn single_spaced(raw: Str) -> Text {
   claim ink(result) == ink(raw)
+  claim result.word_list() == raw.word_list()
 
+  proof words_trimmed(raw)
+  proof words_replaced(raw.trim(), "\t", " ")
   proof utf8_chars_trimmed(raw, is_ink)
   proof utf8_chars_replaced(raw.trim(), "\t", " ", is_ink)
   var text = raw.trim().replace("\t", " ")
   while text.contains("  ") {
     proof utf8_chars_replaced(text, "  ", " ", is_ink)
+    proof words_replaced(text, "  ", " ")
     text = text.replace("  ", " ")
   }
 
