@@ -1,6 +1,6 @@
 // Reads pasted text into the lines that every other rule works on.
 import unicode
-import ./ink { ink, is_ink }
+import ./ink { ink, ink_of_lines, is_ink }
 import ./word_lemmas { words_of_lines, words_replaced, words_trimmed }
 
 const form_feed = "\u{c}"
@@ -28,33 +28,15 @@ pub fn is_at_edge(lines: [Line], at: Size) -> Bool {
   at == 0 or at + 1 == lines.size or lines[at].is_beside_form_feed()
 }
 
-// Typesetters' characters that would hide a word's spelling, each with its plain form.
-const plain_forms: List<(Text, Text)> = [
-  ("\r\n", "\n"), ("\r", "\n"), ("\u{2028}", "\n"), ("\u{2029}", "\n\n"),
-  ("\u{a0}", " "), ("\u{200b}", ""), ("\u{feff}", ""), ("\u{2010}", "-"), ("\u{2011}", "-"),
-  ("ﬀ", "ff"), ("ﬁ", "fi"), ("ﬂ", "fl"), ("ﬃ", "ffi"), ("ﬄ", "ffl"),
-  // A form feed ends a line as well as a page.
-  ("\u{c}", "\n\u{c}"), ("\n\n\u{c}", "\n\u{c}"),
-  // A soft hyphen shows only at the end of a line.
-  ("\u{ad} \n", "-\n"), ("\u{ad}\n", "-\n"), ("\u{ad}", ""),
-]
-
-pub fn tidy(pasted: Str) -> Text {
-  var text: Text = pasted
-  for (fancy, plain) in plain_forms { text = text.replace(fancy, plain) }
-  text
-}
-
 pub fn read_lines(text: Str) -> List<Line> {
   claim result.flat_map(line => ink(line.text)) == ink(text)
-  claim text.starts_with("\u{feff}")
-    or result.flat_map(line => line.text.word_list()) == text.word_list()
+  claim result.flat_map(line => line.text.word_list()) == text.word_list()
   claim every line in result {
-    1 <= line.number <= text.lines().size
-      and line.text.word_list() == text.lines()[line.number - 1].word_list()
+    1 <= line.number <= text.parts('\n').size
+      and line.text.word_list() == text.parts('\n')[line.number - 1].word_list()
   }
 
-  raw_lines = text.lines()
+  raw_lines = text.split('\n').list()
   var lines = List<Line>(), follows_blank = false, follows_form_feed = false
   for index, raw in raw_lines {
     invariant lines.flat_map(line => ink(line.text))
@@ -88,7 +70,7 @@ pub fn read_lines(text: Str) -> List<Line> {
     (follows_blank, follows_form_feed) = (false, false)
   }
 
-  proof utf8_chars_lines(text, is_ink)
+  proof ink_of_lines(text)
   proof words_of_lines(text)
   lines
 }

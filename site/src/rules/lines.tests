@@ -1,3 +1,5 @@
+import ./tidying { tidy }
+
 fn texts_of(pasted: Str) -> List<Text> { read_lines(tidy(pasted)).map(line => line.text) }
 
 test "a line keeps its number, and remembers the blank line or the form feed before it" {

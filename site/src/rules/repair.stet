@@ -40,6 +40,7 @@ pub fn repair(survey: Survey, answers: Answers) -> Repair {
     answers.given.get(:lift(piece.line)) == true or may_be_lifted(piece, survey)
   }
 
+  claim result.body.is_empty() or result.body[result.body.size - 1].ending == :new_paragraph
   claim keeps_promises(result.body, survey, answers)
   claim keeps_promises(result.notes, survey, answers)
   claim keeps_o_items_apart(result.body, answers)
@@ -87,6 +88,7 @@ fn positions_of(places: [Place], place: Place) -> List<Size> {
 }
 
 pub fn Repair.plain_text(self) -> Text {
+  claim result.bytes == (@body + @notes).flat_map(piece => piece.written().bytes).trim()
   claim ink(result)
     == @body.flat_map(piece => ink(piece.text)) + @notes.flat_map(piece => ink(piece.text))
 

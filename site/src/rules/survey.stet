@@ -1,8 +1,9 @@
 // All that can be learned from the text alone. It's worked out once, and no flip changes it.
 import ./ink { ink }
 import ./layout { Layout }
-import ./lines { Line, read_lines, tidy }
+import ./lines { Line, read_lines }
 import ./spelling { Dictionary, is_spelled_in }
+import ./tidying { tidy, words_as_read }
 
 pub type Survey {
   pub readonly lines: List<Line>,
@@ -18,6 +19,7 @@ pub type Survey {
 
 pub fn Survey.new(pasted: Str) -> Survey {
   claim result.lines.flat_map(line => ink(line.text)) == ink(tidy(pasted))
+  claim result.lines.flat_map(line => line.text.word_list()) == words_as_read(pasted)
 
   lines = read_lines(tidy(pasted))
   layout = Layout(lines)

@@ -109,12 +109,11 @@ proof fn skips_blanks_back(text: [u8], start: Int, end: Int) {
 
 pub proof fn words_of_lines(text: [u8]) {
   decreases text.size
-  claim text.line_list().flat_map(line => line.word_list()) == text.word_list()
+  claim text.parts('\n').flat_map(line => line.word_list()) == text.word_list()
 
   end = text.find_or_end('\n')
   if end == text.size { return }
-  content_end = if end > 0 and text[end - 1] == '\r' { end - 1 } else { end }
-  prove text == text[..content_end] + text[content_end..end + 1] + text[end + 1..]
-  words_around(text[..content_end], text[content_end..end + 1], text[end + 1..])
+  prove text == text[..end] + text[end..end + 1] + text[end + 1..]
+  words_around(text[..end], text[end..end + 1], text[end + 1..])
   words_of_lines(text[end + 1..])
 }
