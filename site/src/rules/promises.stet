@@ -14,6 +14,7 @@ pub spec fn keeps_promises(pieces: [Piece], survey: Survey, answers: Answers) ->
 
 // `next` is the position of the line that follows the piece.
 pub spec fn is_sound_break(piece: Piece, next: Size, survey: Survey, answers: Answers) -> Bool {
+  opaque
   line = survey.lines.get(next) else return false
   keeps_item_apart(piece, next, line.text, answers)
     and keeps_compound(piece, next, line.text, survey, answers)

@@ -1,5 +1,6 @@
 // Counts how the document spells its words, so that it can serve as its own dictionary.
-import unicode
+import unicode { is_word_char }
+import ./words { end_of_word, is_word_at, start_of_word }
 
 // The two halves of a word that a hyphen splits over two lines.
 pub data BrokenWord { head: Text, tail: Text }
@@ -7,40 +8,120 @@ pub data BrokenWord { head: Text, tail: Text }
 pub fn BrokenWord.solid(self) -> Text { unicode.lower("{@head}{@tail}") }
 pub fn BrokenWord.hyphenated(self) -> Text { unicode.lower("{@head}-{@tail}") }
 
+// A word is broken if one line ends in a word and a hyphen, and the next opens with a word.
 pub fn broken_word(text: Str, next: Str) -> BrokenWord? {
-  claim if result is not none { text.ends_with("-") }
+  claim (result is not none)
+    == (text.strip_suffix("-") is some(stem)
+      and stem.char_list() is [.., last]
+      and is_word_char(last)
+      and next.char_list() is [first, ..]
+      and is_word_char(first))
+  claim if result is some(word) {
+    text.strip_suffix("-") is some(stem)
+      and is_last_word(word.head, stem.char_list())
+      and is_first_word(word.tail, next.char_list())
+  }
 
-  head = unicode.split_suffix_where(try text.strip_suffix("-"), unicode.is_word_char).1
-  tail = unicode.split_prefix_where(next, unicode.is_word_char).0
-  if head.is_empty() or tail.is_empty() { return none }
-  BrokenWord { head, tail }
+  (upper, lower) = ((try text.strip_suffix("-")).char_list(), next.char_list())
+  (start, end) = (start_of_word(upper, upper.size), end_of_word(lower, 0))
+  if start == upper.size or end == 0 { return none }
+  BrokenWord { head: Text.from_chars(upper[start..]), tail: Text.from_chars(lower[..end]) }
+}
+
+spec fn is_first_word(word: Str, chars: [Char]) -> Bool {
+  any end in 0..=chars.size {
+    is_word_at(chars, 0, end) and word == Text.from_chars(chars[..end])
+  }
+}
+
+spec fn is_last_word(word: Str, chars: [Char]) -> Bool {
+  any start in 0..chars.size {
+    is_word_at(chars, start, chars.size) and word == Text.from_chars(chars[start..])
+  }
 }
 
 // A line without the halves of any broken words at its ends, which prove nothing about spelling.
+pub spec fn is_middle_of(middle: Str, text: Str, previous: Str, next: Str) -> Bool {
+  start = broken_word(previous, text)?.tail.size else 0
+  end = if broken_word(text, next) is some(word) {
+    text.size - word.head.size - 1
+  } else {
+    text.size
+  }
+
+  if start < end { middle == text.bytes[start..end] } else { middle == "" }
+}
+
 pub fn middle_of(text: Str, previous: Str, next: Str) -> Text {
-  var middle = text
-  if broken_word(previous, text) is some(word) { middle = middle.trim_prefix(word.tail) }
-  if broken_word(text, next) is some(word) { middle = middle.trim_suffix("{word.head}-") }
-  middle
+  claim is_middle_of(result, text, previous, next)
+
+  var start: Int = 0, end: Int = text.size
+  if broken_word(previous, text) is some(word) { start = word.tail.size }
+  if broken_word(text, next) is some(word) { end -= word.head.size + 1 }
+  if start >= end { return "" }
+  text.slice(start, end) else panic("a word ends inside a character")
 }
 
 // What a text spells, in lower case. "Low-lying" gives "low", "lying", "low-lying" and "low-".
 pub fn spellings_in(text: Str) -> List<Text> {
-  var found = List<Text>()
-  lowered = unicode.lower(text)
-  for compound in unicode.split_where(lowered, c => c != '-' and not unicode.is_word_char(c)) {
-    var previous: Str = ""
-    for part in compound.split('-') {
-      if not part.is_empty() {
-        found.push(part)
-        if not previous.is_empty() { found.extend(["{previous}-{part}", "{previous}-"]) }
-      }
+  spec lowered = unicode.lower(text).char_list()
+  claim every start in 0..lowered.size { has_spellings_at(result, lowered, start) }
+  claim every spelling in result { is_spelling_of(spelling, lowered) }
 
-      previous = part
+  chars = unicode.lower(text).char_list()
+  var found = List<Text>()
+  for start, c in chars {
+    invariant every done in 0..start { has_spellings_at(found, chars, done) }
+    invariant every spelling in found { is_spelling_of(spelling, chars) }
+
+    if is_word_char(c) and (start == 0 or not is_word_char(chars[start - 1])) {
+      add_spellings(edit found, chars, start)
     }
   }
 
   found
+}
+
+fn add_spellings(edit found: List<Text>, chars: [Char], start: Size) {
+  proved require start < chars.size
+    and is_word_char(chars[start])
+    and (start == 0 or not is_word_char(chars[start - 1]))
+  claim has_spellings_at(found, chars, start)
+  claim every spelling in old found { found.has(spelling) }
+  claim every spelling in found { (old found).has(spelling) or is_spelling_of(spelling, chars) }
+
+  end = end_of_word(chars, start)
+  prove is_word_at(chars, start, end)
+  found.push(Text.from_chars(chars[start..end]))
+  if chars.get(end) != '-' { return }
+  last = end_of_word(chars, end + 1)
+  if last == end + 1 { return }
+  found.push(Text.from_chars(chars[start..last]))
+  found.push(Text.from_chars(chars[start..end + 1]))
+}
+
+// Whether they have any word that starts here, and any compound that it makes with the next word.
+spec fn has_spellings_at(spellings: [Text], chars: [Char], start: Int) -> Bool {
+  every end in 0..=chars.size {
+    if is_word_at(chars, start, end) {
+      spellings.has(Text.from_chars(chars[start..end])) and every last in 0..=chars.size {
+        if is_word_at(chars, end + 1, last) and chars[end] == '-' {
+          spellings.has(Text.from_chars(chars[start..last]))
+        }
+      }
+    }
+  }
+}
+
+// A spelling is a whole word, unless it goes on with that word's hyphen.
+spec fn is_spelling_of(spelling: Str, chars: [Char]) -> Bool {
+  any start in 0..chars.size {
+    any end in 0..=chars.size {
+      is_word_at(chars, start, end) and any last in end..=chars.size {
+        (last == end or chars[end] == '-') and spelling == Text.from_chars(chars[start..last])
+      }
+    }
+  }
 }
 
 pub spec fn is_spelled_in(texts: [Text], spelling: Str) -> Bool {

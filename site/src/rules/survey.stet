@@ -2,7 +2,7 @@
 import ./ink { ink }
 import ./layout { Layout }
 import ./lines { Line, read_lines }
-import ./spelling { Dictionary, is_spelled_in }
+import ./spelling { Dictionary, is_middle_of, is_spelled_in }
 import ./tidying { tidy, words_as_read }
 
 pub type Survey {
@@ -13,6 +13,7 @@ pub type Survey {
   pub readonly dictionary: Dictionary,
 }
   claim every at, line in @lines { @layout.spares(at, line.text) }
+  claim are_middles_of(@middles, @lines, @layout.streams)
   claim every word: Text {
     (@dictionary.count(word) > 0) == is_spelled_in(@middles, word)
   }
@@ -23,18 +24,60 @@ pub fn Survey.new(pasted: Str) -> Survey {
 
   lines = read_lines(tidy(pasted))
   layout = Layout(lines)
-  middles = middles_of(lines, layout)
+  middles = middles_of(lines, layout.streams)
   dictionary = Dictionary(middles)
   Survey { lines, layout, middles, dictionary }
 }
 
-// A word may be broken across a page, so a line's neighbors are those in its own stream.
-fn middles_of(lines: [Line], layout: Layout) -> List<Text> {
+// A word may be broken across a page, so a line's neighbors are those in its own stream. A header
+// is in no stream, and is all middle.
+spec fn are_middles_of(middles: [Text], lines: [Line], streams: [List<Size>]) -> Bool {
+  middles.size == lines.size and every at, middle in middles {
+    is_middle_in(middle, at, lines, streams)
+      or (middle == lines[at].text and not any stream in streams { stream.has(at) })
+  }
+}
+
+spec fn is_middle_in(middle: Str, at: Size, lines: [Line], streams: [List<Size>]) -> Bool {
+  any stream in streams {
+    any i, other in stream {
+      other == at
+        and is_middle_of(
+          middle,
+          text_in(stream, i, lines),
+          text_in(stream, i - 1, lines),
+          text_in(stream, i + 1, lines),
+        )
+    }
+  }
+}
+
+// Nothing comes before a stream's first line, or after its last.
+fn text_in(stream: [Size], i: Int, lines: [Line]) -> Str {
+  claim result == if stream.get(i) is some(at) and at < lines.size { lines[at].text } else { "" }
+
+  if stream.get(i) is some(at) and lines.get(at) is some(line) { line.text } else { "" }
+}
+
+fn middles_of(lines: [Line], streams: [List<Size>]) -> List<Text> {
+  claim are_middles_of(result, lines, streams)
+
   var middles = lines.map(line => line.text)
-  for stream in layout.streams {
+  for k, stream in streams {
+    invariant middles.size == lines.size and every at, middle in middles {
+      is_middle_in(middle, at, lines, streams)
+        or (middle == lines[at].text and not any done in 0..k { streams[done].has(at) })
+    }
+
     for i, at in stream {
-      previous = if i > 0 { lines[stream[i - 1]].text } else { "" }
-      next = if i + 1 < stream.size { lines[stream[i + 1]].text } else { "" }
+      invariant middles.size == lines.size and every other, middle in middles {
+        is_middle_in(middle, other, lines, streams)
+          or (middle == lines[other].text
+            and not stream[..i].has(other)
+            and not any done in 0..k { streams[done].has(other) })
+      }
+
+      (previous, next) = (text_in(stream, i - 1, lines), text_in(stream, i + 1, lines))
       middles[at] = spelling.middle_of(lines[at].text, previous, next)
     }
   }
