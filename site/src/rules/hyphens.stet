@@ -27,7 +27,15 @@ fn judge_unseen(word: BrokenWord, text: Str, next: Str, dictionary: Dictionary) 
   (head, tail) = (unicode.lower(word.head), unicode.lower(word.tail))
   is_tail_a_word = tail.size >= 4 and dictionary.count(tail) > 0
 
-  if is_suspended(next) {
+  // The call of a footnote is copied as plain digits, as in "term2".
+  stem = tail.trim_end_chars(ascii_set("0123456789"))
+  is_called_compound = not stem.is_empty()
+    and dictionary.count("{head}-{stem}") > 0
+    and dictionary.count("{head}{stem}") == 0
+
+  if is_called_compound {
+    sure(true, "The text has “{head}-{stem}”, and never “{head}{stem}”.")
+  } else if is_suspended(next) {
     sure(true, "It shares its ending with the compound that follows.")
   } else if prose.is_address(prose.last_word(text)) {
     unsure(true, "It’s part of a web address.")

@@ -98,6 +98,11 @@ fn add_spellings(edit found: List<Text>, chars: [Char], start: Size) {
   if last == end + 1 { return }
   found.push(Text.from_chars(chars[start..last]))
   found.push(Text.from_chars(chars[start..end + 1]))
+
+  // The call of a footnote is copied as plain digits, as in "long-term2".
+  var stem = last
+  while stem > end + 1 and chars[stem - 1].is_digit() { stem -= 1 }
+  if end + 1 < stem < last { found.push(Text.from_chars(chars[start..stem])) }
 }
 
 // Whether they have any word that starts here, and any compound that it makes with the next word.

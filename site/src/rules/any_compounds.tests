@@ -1,0 +1,40 @@
+// Rule 3, from the paste to the copy. The compounds are built here, so this doesn't share the
+// proofs' idea of a word.
+import unicode
+import ./decisions { Answers }
+import ./markdown { markdown_of }
+import ./repair { repair }
+import ./survey { Survey }
+
+// Each would lose its hyphen if the text didn't spell it.
+const compounds: List<(Text, Text)> = [
+  ("long", "term"), ("re", "cover"), ("peut", "être"), ("кто", "то"), ("state-of-the", "art"),
+]
+
+// What may stand around a word, which is the "#". Some are the calls of footnotes.
+const settings: List<Text> = ["#", "(#),", "“#”", "#’s", "#/plan", "#.2", "#2", "#12,", "#²", "#†"]
+
+// The text spells a compound in its first line, and then breaks it, with `between` its halves.
+fn copies_of(spelled: Str, head: Str, between: Str, tail: Str) -> List<Text> {
+  text = "We read {spelled} in the book.\nThen we all read {head}-\n{between}{tail} in the other."
+  mended = repair(Survey(text), Answers {})
+  [mended.plain_text(), markdown_of(mended)]
+}
+
+test "a compound keeps its hyphen, whatever stands around it in either place" {
+  (head, tail) = each(compounds)
+  spelled = each(settings).replace("#", "{head}-{tail}")
+  (before, after) = each(settings).cut('#')
+  for text in copies_of(spelled, before + head, "", tail + (after else "")) {
+    expect text.contains("all read {before}{head}-{tail}")
+  }
+}
+
+test "a compound keeps its hyphen, whatever comes between its halves, and only if it's spelled so" {
+  (head, tail) = each(compounds)
+  (between, joint) = (each("", "\n", "Page 4\n", "\u{c}", "¹ See Hale.\nPage 4\n"), each("-", ""))
+  spelled = "{head}{joint}{tail}"
+  for text in copies_of(each(spelled, unicode.upper(spelled)), head, between, tail) {
+    expect text.contains("all read {spelled} in")
+  }
+}
