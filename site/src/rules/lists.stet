@@ -1,5 +1,6 @@
 // Recognizes the bullets and numbers that open list items.
 import ./decisions { Guess, sure, unsure }
+import ./item_forms { is_written_as_item, opens_with_word }
 import ./prose
 
 const digits = ascii_set("0123456789")
@@ -39,7 +40,16 @@ fn tight_marker_of(word: Str) -> Str? {
   }
 }
 
-pub fn has_marker(text: Str) -> Bool { marker_of(text) is not none }
+pub fn has_marker(text: Str) -> Bool {
+  claim if is_written_as_item(text) { result }
+  claim if opens_with_word(text) { not result }
+
+  marker = marker_of(text)
+  prove if item_forms.opens_with_bullet(text) { marker is not none }
+  prove if item_forms.is_framed_label(text.cut(' ').0) { marker is not none }
+  prove if text.cut(' ').0 == "–" { marker is not none }
+  marker is not none
+}
 
 // Word's second bullet is copied as "o", which is also a word in Spanish and Portuguese. So a line
 // that goes on from it in lower case may or may not be an item.
@@ -64,6 +74,8 @@ fn style_of(marker: Str) -> Char? {
 }
 
 fn is_counter(word: Str) -> Bool {
+  claim result == item_forms.is_framed_label(word)
+
   if word.bytes is ['(', first, second, ')'] and first == second and letters.has(first) {
     return true
   }
@@ -74,6 +86,8 @@ fn is_counter(word: Str) -> Bool {
 }
 
 fn is_label(label: Str) -> Bool {
+  claim result == item_forms.is_label(label)
+
   is_letter = label.size == 1 and letters.has(label[0])
   is_roman = 1 <= label.size <= 6 and label.trim_chars(roman_letters).is_empty()
   is_letter or is_roman or is_small_number(label)
@@ -82,6 +96,8 @@ fn is_label(label: Str) -> Bool {
 // It may have one letter after it, as "2A" does. Four digits would take in the year that ends a
 // sentence.
 fn is_small_number(word: Str) -> Bool {
+  claim result == item_forms.is_number(word)
+
   suffix = word.trim_start_chars(digits)
   1 <= word.size - suffix.size <= 3
     and (suffix.is_empty() or (suffix.size == 1 and letters.has(suffix[0])))

@@ -1,6 +1,7 @@
 // What the page promises of any run of flowing text, whatever was pasted and whatever was flipped.
 import ./breaks { closes_up }
 import ./decisions { Answers }
+import ./item_forms { is_written_as_item }
 import ./lists { has_marker, opens_with_o }
 import ./pieces { Piece }
 import ./spelling { broken_word, is_spelled_in }
@@ -23,7 +24,8 @@ pub spec fn is_sound_break(piece: Piece, next: Size, survey: Survey, answers: An
 
 // A line that has a bullet or a number starts a new line, unless the user says that it's no item.
 spec fn keeps_item_apart(piece: Piece, next: Size, next_text: Str, answers: Answers) -> Bool {
-  if has_marker(next_text) and answers.given.get(:open_item(next)) != false {
+  is_marked = has_marker(next_text) or is_written_as_item(next_text)
+  if is_marked and answers.given.get(:open_item(next)) != false {
     piece.ending is :new_line | :new_paragraph
   } else {
     true
