@@ -1,6 +1,7 @@
 // Reads the two marks of a footnote: the call in the body, and the label that opens the note.
 import unicode
 import ./prose
+import ./wording { digits_are_marks, wording, wording_joined, wording_trimmed }
 
 const most_digits = 3
 
@@ -8,23 +9,66 @@ const most_digits = 3
 pub data Opening { label: Text, words: Text }
 
 pub fn opening_of(text: Str) -> Opening? {
-  if text.strip_prefix("[")?.cut(']') is some((digits, some(words))) {
-    return Opening { label: try number_label(digits), words: words.trim() }
+  claim if result is some(opening) { wording(opening.words, true) == wording(text, true) }
+
+  match try prose.first_char(text) {
+    '[' => bracketed_opening(text)
+    first if is_raised_mark(first) => raised_opening(text)
+    else => numbered_opening(text)
+  }
+}
+
+fn bracketed_opening(text: Str) -> Opening? {
+  claim if result is some(opening) { wording(opening.words, true) == wording(text, true) }
+
+  (digits, some(words)) = (try after_mark(text, "[")).cut(']') else return none
+  label = try number_label(digits)
+  prove text.bytes[1..] == digits.bytes + ("]".bytes + words.bytes)
+  proof wording_joined(digits, "]".bytes + words.bytes, true)
+  proof wording_joined("]", words, true)
+  proof wording_trimmed(words, true)
+  Opening { label, words: words.trim() }
+}
+
+fn raised_opening(text: Str) -> Opening? {
+  claim if result is some(opening) { wording(opening.words, true) == wording(text, true) }
+
+  var rest = text
+  while prose.first_char(rest) is some(c) and is_raised_mark(c) {
+    invariant wording(rest, true) == wording(text, true)
+
+    _ = rest.next_char()
   }
 
-  (mark, after_mark) = unicode.split_prefix_where(text, is_raised_mark)
-  if not mark.is_empty() {
-    words = after_mark.trim()
-    is_ornament = not words.chars.any(unicode.is_word_char)
-    return if is_ornament { none } else { Opening { label: plain_label(mark), words } }
-  }
+  is_ornament = not rest.chars.any(unicode.is_word_char)
+  if is_ornament { return none }
+  proof wording_trimmed(rest, true)
+  Opening { label: plain_label(text.first_bytes(text.size - rest.size)), words: rest.trim() }
+}
+
+fn numbered_opening(text: Str) -> Opening? {
+  claim if result is some(opening) { wording(opening.words, true) == wording(text, true) }
 
   (digits, rest) = unicode.split_prefix_where(text, c => c.is_digit())
   label = try number_label(digits)
-  words = (rest.strip_prefix(". ") else rest.strip_prefix(") ") else rest).trim()
+  spaced = after_mark(rest, ". ") else after_mark(rest, ") ") else rest
+  words = spaced.trim()
   is_one_token = rest == words and not prose.starts_lower(words.slice(1, words.size) else "")
   if is_one_token or not starts_like_note(words) { return none }
+  proof wording_joined(digits, rest, true)
+  proof wording_trimmed(spaced, true)
   Opening { label, words }
+}
+
+fn after_mark(text: Str, mark: Str) -> Str? {
+  proved require wording(mark, true) == []
+  claim if result is some(rest) {
+    text == mark + rest and wording(rest, true) == wording(text, true)
+  }
+
+  rest = try text.strip_prefix(mark)
+  proof wording_joined(mark, rest, true)
+  rest
 }
 
 // Whether a line opens with asterisks but doesn't go on as a note does, like "*unused is set to 0".
@@ -44,20 +88,49 @@ fn starts_like_note(words: Str) -> Bool {
 pub data Call { before: Text, label: Text, after: Text }
 
 pub fn call_in(word: Str) -> Call? {
-  (marked, after) = unicode.split_suffix_where(word, c => is_stop(c) or c == ')')
-  if marked.strip_suffix("]")?.cut_last('[') is some((before, some(digits))) {
-    return Call { before, label: try number_label(digits), after }
+  claim if result is some(call) {
+    wording(call.before, true) + wording(call.after, true) == wording(word, true)
   }
 
-  (stem, mark) = unicode.split_suffix_where(marked, is_raised_mark)
+  (marked, after) = unicode.split_suffix_where(word, c => is_stop(c) or c == ')')
+  (before, label) = try split_at_mark(marked)
+  prove marked.bytes + after.bytes == word.bytes
+  proof wording_joined(marked, after, true)
+  Call { before, label, after }
+}
+
+// What comes before the mark that a word ends in, and that mark's label.
+fn split_at_mark(marked: Str) -> (Str, Text)? {
+  claim if result is some((before, _)) { wording(before, true) == wording(marked, true) }
+
+  if marked.strip_suffix("]")?.cut_last('[') is some((before, some(digits))) {
+    label = try number_label(digits)
+    prove marked.bytes == before.bytes + ("[".bytes + (digits.bytes + "]".bytes))
+    proof wording_joined(digits, "]", true)
+    proof wording_joined("[", digits.bytes + "]".bytes, true)
+    proof wording_joined(before, "[".bytes + (digits.bytes + "]".bytes), true)
+    return (before, label)
+  }
+
+  (stem, mark) = split_at_raised_mark(marked)
   if not mark.is_empty() {
+    proof wording_joined(stem, mark, true)
     is_emphasis = stem.is_empty() or stem.starts_with(mark)
-    return if is_emphasis { none } else { Call { before: stem, label: plain_label(mark), after } }
+    return if is_emphasis { none } else { (stem, plain_label(mark)) }
   }
 
   (before, digits) = unicode.split_suffix_where(marked, c => c.is_digit())
   label = try number_label(digits)
-  if takes_call(before) { Call { before, label, after } } else { none }
+  prove before.bytes + digits.bytes == marked.bytes
+  proof wording_joined(before, digits, true)
+  if takes_call(before) { (before, label) } else { none }
+}
+
+fn split_at_raised_mark(text: Str) -> (Str, Str) {
+  claim result.0.bytes + result.1.bytes == text.bytes
+  claim wording(result.1, true) == []
+
+  unicode.split_suffix_where(text, is_raised_mark)
 }
 
 // Copying flattens a raised number, so "flood3" has to be told from "CO2", "p.3" and "2.5".
@@ -77,7 +150,11 @@ pub fn is_raised_mark(c: Char) -> Bool { prose.is_raised_digit(c) or prose.is_no
 fn is_stop(c: Char) -> Bool { c is '.' | ',' | ';' | ':' | '!' | '?' }
 
 fn number_label(digits: Str) -> Text? {
-  if digits.size <= most_digits and digits.parse_digits(10) is not none { digits } else { none }
+  claim result is none or wording(digits, true) == []
+
+  if not (1 <= digits.size <= most_digits and digits.bytes.all(c => c.is_digit())) { return none }
+  proof digits_are_marks(digits)
+  digits
 }
 
 fn plain_label(mark: Str) -> Text {
