@@ -76,3 +76,33 @@ test "a table that runs over a turn keeps its numbers" (seed: u16, numbering: Nu
 test "long paragraphs keep their numbers, though many are as long as the one before" {
   expect_just_body_kept(drawn_pages.judgment(each(5211, 14241), :printed(each(Marking.all))))
 }
+
+const scraps: List<Text> = [
+  "Survey",
+  "Survey",
+  "Draft",
+  "fonts-conf",
+  "Table 2",
+  "1",
+  "2",
+  "3",
+  "x",
+  "It fell.",
+  "and the highest tide of the winter came over the",
+]
+
+// No generator says what's right here, but wherever a page turns, there's a number or an edge.
+test "in any jumble, only removed lines come between a removed header and a turn" (
+  picks: List<u8>,
+  turns: List<u8>,
+) {
+  var lines = picks.map(pick => scraps[pick % scraps.size])
+  for page, turn in turns.sorted() { lines.insert(lines.size * turn / 256, "Page {page + 1}") }
+  lines.push("Page {turns.size + 1}")
+
+  places = repair(Survey(lines.join("\n")), Answers {}).places
+  for run in List.filled_by(lines.size, at => at).chunks_by(at => places[at]) {
+    if places[run[0]] != :removed { continue }
+    expect run[0] == 0 or run.any(at => lines[at].starts_with("Page") or lines[at].size == 1)
+  }
+}

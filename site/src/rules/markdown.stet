@@ -1,35 +1,107 @@
 // Writes a repair as Markdown, with real lists, and with each footnote linked to its call.
 import unicode
+import ./ink { ink }
 import ./lists { item_marker_of }
 import ./note_marks { call_in, opening_of }
 import ./page_numbers { most_lines_a_page }
 import ./pieces { Piece, write }
 import ./repair { Repair }
+import ./wording {
+  digits_are_marks, is_wording, narrowed, wording, wording_joined, wording_of_words,
+  wording_trimmed,
+}
 
 // Labels often restart on each page, so the linked notes are numbered afresh.
 type Links {
   // By the line that opens the note.
-  notes: Map<Size, Int> = Map(),
+  notes: Map<Size, Size> = Map(),
   // By the calling word's line, and its place in that line.
-  calls: Map<(Size, Size), Int> = Map(),
+  calls: Map<(Size, Size), Size> = Map(),
 }
 
-pub fn markdown_of(repair: Repair) -> Text {
-  var links = Links {}, pieces = List<Piece>()
-  for note in repair.notes { links.add(note, repair.body) }
+spec fn Links.has_any(self) -> Bool { @notes.size > 0 or @calls.size > 0 }
 
+pub fn markdown_of(repair: Repair) -> Text {
+  spec has_notes = repair.notes.size > 0
+  claim wording(result, has_notes)
+    == repair.body.flat_map(piece => wording(after_bullet(piece), has_notes))
+      + repair.notes.flat_map(piece => wording(piece.text, has_notes))
+
+  links = links_in(repair)
+  (body, notes) = (links.body_of(repair), links.notes_of(repair))
+  pieces = body + notes
+  text = write(pieces)
+  proof wording_of_pieces(pieces, has_notes)
+  proof narrowed(utf8_chars(text), has_notes)
+  text
+}
+
+proof fn wording_of_pieces(pieces: [Piece], has_notes: Bool) {
+  decreases pieces.size
+  claim pieces.flat_map(piece => ink(piece.text)).filter(c => is_wording(c, has_notes))
+    == pieces.flat_map(piece => wording(piece.text, has_notes))
+
+  if pieces.size == 0 { return }
+  narrowed(utf8_chars(pieces[0].text), has_notes)
+  wording_of_pieces(pieces[1..], has_notes)
+}
+
+// Its lines end as they do in the plain text, so items stay apart and compounds keep their hyphens.
+fn Links.body_of(self, repair: Repair) -> List<Piece> {
+  spec has_notes = repair.notes.size > 0
+  proved require repair.notes.size > 0 or not @has_any()
+  claim result.flat_map(piece => wording(piece.text, has_notes))
+    == repair.body.flat_map(piece => wording(after_bullet(piece), has_notes))
+  claim result.map(piece => piece.ending) == repair.body.map(piece => piece.ending)
+
+  var pieces = List<Piece>()
   for i, piece in repair.body {
-    is_first = i == 0 or repair.body[i - 1].ending.is_break
-    text = links.with_calls(piece)
-    pieces.push(Piece { ..piece, text: if is_first { opened(text, piece) } else { text } })
+    invariant pieces.flat_map(done => wording(done.text, has_notes))
+      == repair.body[..i].flat_map(done => wording(after_bullet(done), has_notes))
+    invariant pieces.map(done => done.ending) == repair.body[..i].map(done => done.ending)
+
+    words = after_bullet(piece)
+    var text = @with_calls(words, piece.line)
+    proof narrowed(utf8_chars(words), has_notes)
+    proof narrowed(utf8_chars(text), has_notes)
+    if piece.opens_item() {
+      if not is_numbered(piece.text) { text = as_item(text) }
+    } else if i == 0 or repair.body[i - 1].ending.is_break {
+      text = as_paragraph(text)
+    }
+
+    prove wording(text, has_notes) == wording(words, has_notes)
+    pieces.push(Piece { ..piece, text })
   }
 
+  pieces
+}
+
+fn Links.notes_of(self, repair: Repair) -> List<Piece> {
+  claim result.flat_map(piece => wording(piece.text, true))
+    == repair.notes.flat_map(piece => wording(piece.text, true))
+  claim result.size == repair.notes.size
+
+  var pieces = List<Piece>()
   for piece in repair.notes {
     ending = if piece.ending.is_break { :new_paragraph } else { piece.ending }
-    pieces.push(Piece { ..piece, text: links.with_label(piece), ending })
+    pieces.push(Piece { ..piece, text: @with_label(piece), ending })
   }
 
-  write(pieces)
+  pieces
+}
+
+fn links_in(repair: Repair) -> Links {
+  claim repair.notes.size > 0 or not result.has_any()
+
+  var links = Links {}
+  for i, note in repair.notes {
+    invariant i > 0 or not links.has_any()
+
+    links.add(note, repair.body)
+  }
+
+  links
 }
 
 // Links a note to the nearest call above it that has no note yet.
@@ -38,7 +110,7 @@ fn Links.add(edit self, note: Piece, body: [Piece]) {
   opening = opening_of(note.text) else return
   for piece in reverse body[..body.partition_point(above => above.line < note.line)] {
     if note.line - piece.line > most_lines_a_page { return }
-    for place, word in piece.text.split(' ').list() {
+    for place, word in after_bullet(piece).split(' ').list() {
       if call_in(word)?.label == opening.label and not @calls.has((piece.line, place)) {
         number = @notes.size + 1
         @notes[note.line] = number
@@ -49,57 +121,145 @@ fn Links.add(edit self, note: Piece, body: [Piece]) {
   }
 }
 
-fn Links.with_calls(self, piece: Piece) -> Text {
-  var words = List<Text>()
-  for place, word in piece.text.split(' ').list() {
-    if @calls.get((piece.line, place)) is some(number) and call_in(word) is some(call) {
-      words.push("{escaped(call.before)}[^{number}]{call.after}")
-    } else {
-      words.push(escaped(word))
+fn Links.with_calls(self, text: Str, line: Size) -> Text {
+  spec has_any = @has_any()
+  claim wording(result, has_any) == wording(text, has_any)
+
+  words = text.split(' ').list()
+  var marked = ""
+  for place, word in words {
+    invariant wording(marked, has_any) == words[..place].flat_map(done => wording(done, has_any))
+
+    if place > 0 {
+      proof wording_joined(marked, " ", has_any)
+      marked.add(" ")
     }
+
+    written = if @calls.get((line, place)) is some(number) {
+      with_call(word, number)
+    } else {
+      escaped(word)
+    }
+
+    proof wording_joined(marked, written, has_any)
+    marked.add(written)
   }
 
-  words.join(" ")
+  proof wording_of_words(text, has_any)
+  marked
+}
+
+fn with_call(word: Str, number: Size) -> Text {
+  claim wording(result, true) == wording(word, true)
+
+  call = call_in(word) else return escaped(word)
+  (before, link) = (escaped(call.before), link_to(number))
+  proof wording_joined(before, link.bytes + call.after.bytes, true)
+  proof wording_joined(link, call.after, true)
+  "{before}{link}{call.after}"
+}
+
+fn link_to(number: Size) -> Text {
+  claim wording(result, true) == []
+
+  digits = "{number}"
+  proof digits_are_marks(digits)
+  proof wording_joined("[^", digits.bytes + "]".bytes, true)
+  proof wording_joined(digits, "]", true)
+  "[^{digits}]"
 }
 
 // Markdown hides a footnote that nothing calls, so such a note stays an ordinary paragraph.
 fn Links.with_label(self, piece: Piece) -> Text {
-  (some(number), some(opening)) =
-    (@notes.get(piece.line), opening_of(piece.text)) else return escaped(piece.text)
+  claim wording(result, true) == wording(piece.text, true)
 
-  "[^{number}]: {escaped(opening.words)}"
-}
-
-// Makes a block's first line read as a list item if it's one, and as plain text if it isn't.
-fn opened(text: Str, piece: Piece) -> Text {
-  (digits, rest) = unicode.split_prefix_where(text, c => c.is_digit())
-  is_numbered = not digits.is_empty() and rest.cut(' ').0 is "." | ")"
-
-  if piece.opens_item() {
-    if is_numbered { return text }
-    bullet = if item_marker_of(piece.text) is some(marker) and marker.char_count() == 1 {
-      escaped(marker)
-    } else {
-      ""
-    }
-
-    return "- {text.trim_prefix(bullet).trim()}".trim()
+  (some(number), some(opening)) = (@notes.get(piece.line), opening_of(piece.text)) else {
+    text = @with_calls(piece.text, piece.line)
+    proof narrowed(utf8_chars(text), true)
+    proof narrowed(utf8_chars(piece.text), true)
+    return text
   }
 
-  if is_numbered { return "{digits}\\{rest}" }
-  if text.get(0) is some('#' | '>' | '+' | '-' | '~') { "\\{text}" } else { text }
+  (link, words) = (link_to(number), @with_calls(opening.words, piece.line))
+  proof wording_joined(link, ": ".bytes + words.bytes, true)
+  proof wording_joined(": ", words, true)
+  "{link}: {words}"
 }
 
-fn escaped(text: Str) -> Text { text.split(' ').list().map(escaped_word).join(" ") }
+// Markdown has a bullet of its own.
+fn after_bullet(piece: Piece) -> Str {
+  claim result == piece.text
+    or (piece.opens_item()
+      and item_marker_of(piece.text) is some(marker)
+      and marker.char_count() == 1
+      and piece.text == marker + result)
+
+  if piece.opens_item()
+      and item_marker_of(piece.text) is some(marker)
+      and marker.char_count() == 1 {
+    piece.text.trim_prefix(marker)
+  } else {
+    piece.text
+  }
+}
+
+// Whether Markdown would read a line as a numbered item.
+fn is_numbered(text: Str) -> Bool {
+  (digits, rest) = unicode.split_prefix_where(text, c => c.is_digit())
+  not digits.is_empty() and rest.cut(' ').0 is "." | ")"
+}
+
+fn as_item(text: Str) -> Text {
+  claim is_worded_as(result, text)
+
+  item = "- {text.trim()}"
+  prove every has_notes: Bool { wording(item.trim(), has_notes) == wording(text, has_notes) } by {
+    wording_trimmed(text, has_notes)
+    wording_joined("- ", text.trim(), has_notes)
+    wording_trimmed(item, has_notes)
+  }
+
+  item.trim()
+}
+
+// Keeps a paragraph's first line from reading as an item, a heading or a quotation.
+fn as_paragraph(text: Str) -> Text {
+  claim is_worded_as(result, text)
+
+  if not (is_numbered(text) or text.get(0) is some('#' | '>' | '+' | '-' | '~')) { return text }
+  (digits, rest) = unicode.split_prefix_where(text, c => c.is_digit())
+  prove digits.bytes + rest.bytes == text.bytes
+  prove every has_notes: Bool {
+    wording(digits.bytes + ("\\".bytes + rest.bytes), has_notes) == wording(text, has_notes)
+  } by {
+    wording_joined(digits, rest, has_notes)
+    wording_joined(digits, "\\".bytes + rest.bytes, has_notes)
+    wording_joined("\\", rest, has_notes)
+  }
+
+  "{digits}\\{rest}"
+}
 
 // A backslash in a web address would become part of it.
-fn escaped_word(word: Str) -> Text {
+fn escaped(word: Str) -> Text {
+  claim is_worded_as(result, word)
+
   if word.starts_with("https://") or word.starts_with("http://") { return word }
   var safe = ""
   for c in word.chars {
+    invariant wording(safe, false) + wording(_rest, false) == wording(word, false)
+
+    proof wording_joined(safe, "\\", false)
     if c is '\\' | '*' | '_' | '`' | '<' | '[' { safe.push('\\') }
+    proof utf8_push(safe, Int(c))
     safe.push_char(c)
   }
 
+  proof narrowed(utf8_chars(safe), true)
+  proof narrowed(utf8_chars(word), true)
   safe
+}
+
+spec fn is_worded_as(text: [u8], other: [u8]) -> Bool {
+  wording(text, false) == wording(other, false) and wording(text, true) == wording(other, true)
 }

@@ -27,3 +27,27 @@ test "text that only looks like Markdown is escaped" {
     == `\# of \<b> is 2\*3 at https://example.org/a_b`
   expect written("1953. A flood.") == `1953\. A flood.`
 }
+
+const scraps: List<Text> = [
+  "In 1953 it fell,1 by 2.5 m (at 3:10).", "I saw it[2] on 4_5 [sic] and 6^7.", "A tide* came²:",
+  "1 See p. 12.", "[2] Ibid., 14:3.", "* Hale (1961).", "² 30 boats.", "Page 4",
+]
+
+// The claim leaves out digits and some stops where there are notes, since their marks have those.
+test "each word is as it is in the plain copy, but for the marks that are linked" (
+  picks: List<u8>,
+) {
+  mended = repair(Survey(picks.map(pick => scraps[pick % scraps.size]).join("\n")), Answers {})
+  markdown = markdown_of(mended).replace("\\", "").replace("- [", "[")
+  plain = mended.plain_text()
+  (words, plain_words) = (markdown.words().list(), plain.words().list())
+  expect words.size == plain_words.size
+  for i, word in words {
+    expect word == plain_words[i] or word.contains("[^") or (word == "-" and plain_words[i] == "*")
+  }
+
+  // Markdown would hide a note that had no call.
+  for label in words.filter(word => word.starts_with("[^")) {
+    expect markdown.count(label.trim_suffix(":")) == 2
+  }
+}

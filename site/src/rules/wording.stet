@@ -49,3 +49,14 @@ pub proof fn digits_are_marks(digits: [u8]) {
 
   if digits.size > 0 { digits_are_marks(digits[1..]) }
 }
+
+// Two texts that have the same characters of some kind have the same ones of any narrower kind.
+pub proof fn narrowed(chars: [Int], has_notes: Bool) {
+  decreases chars.size
+  claim chars.filter(is_ink).filter(c => is_wording(c, has_notes))
+    == chars.filter(c => is_wording(c, has_notes))
+  claim chars.filter(c => is_wording(c, false)).filter(c => is_wording(c, has_notes))
+    == chars.filter(c => is_wording(c, has_notes))
+
+  if chars.size > 0 { narrowed(chars[1..], has_notes) }
+}
