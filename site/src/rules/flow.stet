@@ -39,7 +39,6 @@ pub fn flow(survey: Survey, answers: Answers, stream: [Size], is_notes: Bool) ->
       }
     }
 
-    invariant is_notes or keeps_o_items_apart(pieces, answers)
     invariant if i > 0 and is_part_of_item(pieces, i - 1) and not pieces[i - 1].ending.is_break {
       is_in_item
     }

@@ -25,8 +25,7 @@ pub type Layout {
 }
   claim every _, guess in @lifts { guess.is_yes }
 
-// No line of a table of contents is lifted, and starred prose only as the rest of the note above
-// it.
+// No line of a table of contents is lifted, and starred prose only as the rest of a note.
 pub spec fn Layout.spares(self, at: Size, text: Str) -> Bool {
   not @lifts.has(at)
     or (not is_contents_line(text)

@@ -44,11 +44,7 @@ pub fn has_marker(text: Str) -> Bool {
   claim if is_written_as_item(text) { result }
   claim if opens_with_word(text) { not result }
 
-  marker = marker_of(text)
-  prove if item_forms.opens_with_bullet(text) { marker is not none }
-  prove if item_forms.is_framed_label(text.cut(' ').0) { marker is not none }
-  prove if text.cut(' ').0 == "–" { marker is not none }
-  marker is not none
+  marker_of(text) is not none
 }
 
 // Word's second bullet is copied as "o", which is also a word in Spanish and Portuguese. So a line

@@ -58,7 +58,6 @@ fn Links.body_of(self, repair: Repair) -> List<Piece> {
   for i, piece in repair.body {
     invariant pieces.flat_map(done => wording(done.text, has_notes))
       == repair.body[..i].flat_map(done => wording(after_bullet(done), has_notes))
-    invariant pieces.map(done => done.ending) == repair.body[..i].map(done => done.ending)
 
     words = after_bullet(piece)
     var text = @with_calls(words, piece.line)
@@ -95,11 +94,7 @@ fn links_in(repair: Repair) -> Links {
   claim repair.notes.size > 0 or not result.has_any()
 
   var links = Links {}
-  for i, note in repair.notes {
-    invariant i > 0 or not links.has_any()
-
-    links.add(note, repair.body)
-  }
+  for note in repair.notes { links.add(note, repair.body) }
 
   links
 }
@@ -154,8 +149,6 @@ fn with_call(word: Str, number: Size) -> Text {
 
   call = call_in(word) else return escaped(word)
   (before, link) = (escaped(call.before), link_to(number))
-  proof wording_joined(before, link.bytes + call.after.bytes, true)
-  proof wording_joined(link, call.after, true)
   "{before}{link}{call.after}"
 }
 

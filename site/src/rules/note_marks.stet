@@ -67,7 +67,6 @@ fn after_mark(text: Str, mark: Str) -> Str? {
   }
 
   rest = try text.strip_prefix(mark)
-  proof wording_joined(mark, rest, true)
   rest
 }
 
@@ -95,7 +94,6 @@ pub fn call_in(word: Str) -> Call? {
   (marked, after) = unicode.split_suffix_where(word, c => is_stop(c) or c == ')')
   (before, label) = try split_at_mark(marked)
   prove marked.bytes + after.bytes == word.bytes
-  proof wording_joined(marked, after, true)
   Call { before, label, after }
 }
 

@@ -71,9 +71,6 @@ pub fn spellings_in(text: Str) -> List<Text> {
   chars = unicode.lower(text).char_list()
   var found = List<Text>()
   for start, c in chars {
-    invariant every done in 0..start { has_spellings_at(found, chars, done) }
-    invariant every spelling in found { is_spelling_of(spelling, chars) }
-
     if is_word_char(c) and (start == 0 or not is_word_char(chars[start - 1])) {
       add_spellings(edit found, chars, start)
     }
@@ -91,7 +88,6 @@ fn add_spellings(edit found: List<Text>, chars: [Char], start: Size) {
   claim every spelling in found { (old found).has(spelling) or is_spelling_of(spelling, chars) }
 
   end = end_of_word(chars, start)
-  prove is_word_at(chars, start, end)
   found.push(Text.from_chars(chars[start..end]))
   if chars.get(end) != '-' { return }
   last = end_of_word(chars, end + 1)

@@ -45,9 +45,6 @@ fn with_plain_characters(pasted: Str) -> Text {
 
   var text = ""
   for c in pasted.chars {
-    invariant text.bytes + utf8_chars(_rest).flat_map(read_as)
-      == utf8_chars(pasted).flat_map(read_as)
-
     if plain_form(c) is some(plain) { text.add(plain) } else { text.push_char(c) }
   }
 

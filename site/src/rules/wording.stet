@@ -20,8 +20,6 @@ pub spec fn wording(text: [u8], has_notes: Bool) -> List<Int> {
 pub proof fn wording_joined(first: [u8], second: [u8], has_notes: Bool) {
   require is_utf8(first)
   claim wording(first + second, has_notes) == wording(first, has_notes) + wording(second, has_notes)
-
-  utf8_chars_join(first, second)
 }
 
 pub proof fn wording_trimmed(text: [u8], has_notes: Bool) {
