@@ -34,6 +34,7 @@ Undo and Redo cover flips and changes to the text. After an edit, flips stay wit
 - A number that's written as a page's, such as "Page 3" or "- 3 -", always goes.
 - Where pages are numbered or have form feeds, a bare number that's alone on its line, arabic or roman, is removed only where a page turns. In mid-page it stays, even if it counts up with others or falls in mid-sentence.
 - Where nothing else numbers the pages, bare numbers that count up pass for page numbers. If each is fewer than ten lines from the next, not counting blank lines, and none breaks into a sentence, they may well be a table's, so each removal is a close call. If none counts up, one that breaks into a sentence is removed as a close call.
+- The numbers of paragraphs or of a table's rows stay, even beside a turn, if five or more count on over a turn that something else shows, with at least three to every two pages. A form feed shows a turn, and so does a labeled number, or a count of pages that have fifteen lines or more.
 - A page has one number. Of two with the same value, it's the one beside a running header or the page's edge, or else the one outside a table. Failing that, it's the one that makes the pages more even, as a close call.
 
 ### Footnotes
@@ -50,28 +51,43 @@ Two kinds of line never open a footnote, unless you lift them:
 
 ### Proved, for every text and every set of flips
 
-"Ink" here is every character but ASCII white space, the hyphen and the byte order mark.
+The proofs are about calls that return, and don't rule out a panic. No rule rests on a check at run time.
 
-- Reading the tidied text into lines keeps all its ink, in order (lines.stet).
-- Each line goes to just one of the body, the footnotes and the removed lines, and each of those is in the pasted order. A line that you've restored isn't removed (repair.stet).
-- The plain text has exactly the body's ink and then the footnotes'. Each line is written whole, but for a hyphen at its end (repair.stet, pieces.stet).
-- The list behind the Headers step has every removed line, with the decision that restores it (findings.stet).
-- A line that's recognized as having a bullet or a number starts a new line, unless you say that it's no item (promises.stet).
+**Rule 1.** A "word" here is whatever stands between ASCII white space, hyphens and all.
+
+- The lines have exactly the pasted text's words, in order, once it's tidied. Tidying changes words only in these ways: ligatures, no-break spaces, line separators and unusual hyphens become plain ones, zero-width spaces go, and a soft hyphen shows at the end of a line and goes elsewhere. It can't be flipped (tidying.stet, lines.stet, survey.stet).
+- Each line goes to just one of the body, the footnotes and the removed lines, and each of those is in the pasted order. A line that you've removed, restored, lifted or put back goes where you sent it, though removing outranks lifting (repair.stet).
+- The plain copy is the body's lines and then the footnotes'. Each is written whole, but for a hyphen at its end (repair.stet, pieces.stet).
+- A hyphen is dropped only from a broken word. Two lines meet with no space only there, or at what's recognized as a dash, a slash or an unspaced script (promises.stet).
+- The Markdown copy has the body's characters and then the footnotes', in order, less what's recognized as an item's bullet. This claim leaves out white space, hyphens and backslashes. If there are footnotes, it also leaves out what their marks are made of: plain and raised digits, asterisks, daggers and `[ ] ^ : . )` (markdown.stet, wording.stet).
+
+**Rule 2.** The list behind the Headers step has every removed line, with the decision that restores it (findings.stet).
+
+**Rule 3.** A "word" here is a run of letters and digits, in any script, and case doesn't count.
+
+- A word is broken just when one line ends in a word and a hyphen, and the next opens with a word (spelling.stet).
+- A line's middle is the line without the halves of broken words at its ends. Its neighbors are those that the page guessed, whatever you flip (survey.stet).
+- Every word in those middles is counted, and every pair that a hyphen joins. No part of a word is counted as a word (spelling.stet).
+- A hyphen stays if the pair was counted and its solid form wasn't, unless you drop it (promises.stet).
+
+**Rule 4.**
+
+- A line starts a new line if it opens with "•", "‣", "·", a geometric shape or one of Word's bullets, or if its first word is a dash, "*", "+" or a label such as "3.", "b)", "(iv)", "(2A)", "[7]" or "(aa)", unless you say that it's no item. So does a line with any other marker that's recognized (item_forms.stet, promises.stet).
 - So does a body line that's recognized as "o" and lower case, after a colon or any line of what's been taken for an item (promises.stet).
-- A hyphen is dropped only from what's recognized as a broken word. It stays if the spellings found in mid-line include the hyphenated form and not the solid one, unless you drop it (promises.stet).
-- No footnote that the page finds has a line that's recognized as one of a table of contents, or opens with what's recognized as asterisks and plain prose (footnotes.stet).
-- A flip reverses its own answer, and leaves your other answers alone (decisions.stet).
+- A first word of two or more plain letters is never taken for a marker (lists.stet).
 
-The proofs are about calls that return, and don't rule out a panic.
+**Footnotes.** Unless you lift it, no line among the footnotes is one that's recognized as a table of contents'. One that's recognized as asterisks and plain prose is there only as the rest of a note that was found on the line above (repair.stet).
+
+**Flips.** A flip reverses its own answer, and leaves your other answers alone (decisions.stet).
 
 ### Only tested
 
-- Recognizing list markers, broken words, the middle of a line and the spellings in it. The proofs of rules 3 and 4 rest on these.
-- Recognizing contents lines and starred prose, that only the footnotes which were found are lifted, and that real ones are found.
-- Tidying, which comes first and can't be flipped: ligatures, no-break spaces and unusual hyphens become plain ones, and soft hyphens in mid-line go.
-- Rule 5, and finding where pages turn. Generated documents, whose bodies are full of tables, figures and lines that look like headers, have to lose just their margins.
+- Rule 5, and finding where pages turn. Generated documents have to lose just their margins. Their bodies are full of figures, lines that look like headers, numbered paragraphs, and tables within a page or over a turn. The rule can still fail, as the next section says.
+- Recognizing "o", section numbers, rarer bullets, markers that have lost their space, contents lines, starred prose, and where lines close up. Some proofs above rest on these.
+- That a compound keeps its hyphen when a footnote's call follows it, as in "long-term2".
+- That the Markdown copy keeps the spaces, hyphens and figures that its claim leaves out, and that its lists, links and escapes are right.
 - Whether the guesses about headers, footnotes and breaks are right. Besides examples, generated documents are typeset into pages and have to come back word for word.
-- Markdown, the counts, Undo, saving, and all that the page draws.
+- The counts, Undo, saving, and all that the page draws.
 
 ### What it can't know
 
@@ -84,12 +100,15 @@ Some texts can't settle the rules for headers, page numbers and items:
 - Numbers that count up, alone or at the end of a repeated line, pass for page numbers if nothing else numbers the pages. They can also hide a header that carries the real ones. A cell that's beside three such numbers is taken for a header.
 - A figure on the first or last page that carries on the count, such as a "6" before page 7, is taken for a page number unless the other pages' even length shows it up. So may a table's numbers be, if its rows look like pages: fifteen lines tall, or as wide as prose among short pages.
 - A page's number may stay if it counts up with a table next to it, or if it has no header beside it and its page is much shorter than the rest.
+- Paragraphs' numbers may still pass for the pages' if the pages are under fifteen lines, if the paragraphs are nearly as long as the pages, or if there are fewer than ten and they average fifteen lines. They may too where the pages' numbers have no header, never break into a sentence and come at uneven intervals.
 - An entry in a table of contents that has no dots may be lifted as a footnote, and so may a body line like "* Greater care is needed", if a word on its page seems to call it. A real footnote like "* by the night" needs a click.
 - One bare number doesn't show that pages are numbered, so headers are then guessed.
 - A Spanish or Portuguese "o" that opens a line after a colon, or inside an item, is taken for a bullet. A list of lower-case "o" items with no colon or item before it is taken for prose.
 
+The drawn page tests (any_pages.tests) can draw such texts, so `stet test --for` may meet one. Of all 2.8 million that their seeds give, 142 come out wrong, and 78 of those lose a line of the body. That's one in 20,000, or at worst one in 2,200, for bare page numbers with no header.
+
 ## The code
 
-site/src/rules/ has no vars or views. A `Survey` holds what the text alone says, `Answers` holds the flips, and `repair` turns the two into flowing pieces. numbering.stet settles which numbers are the pages', and so where pages turn. site/src/bench.stet is the state, and site/src/views/ draws it.
+site/src/rules/ has no vars or views. A `Survey` holds what the text alone says, `Answers` holds the flips, and `repair` turns the two into flowing pieces. series.stet sets aside the numbers of paragraphs and long tables, and numbering.stet settles which of the rest are the pages', and so where pages turn. site/src/bench.stet is the state, and site/src/views/ draws it.
 
 The page uses Stet's look, icons, tabs, toasts, tooltips, shortcuts, uploads, panes, data_table and undo. It leaves diff_view and code_view, since their lines can't hold the buttons that flip a decision.
