@@ -212,3 +212,13 @@ test "an asterisk and a capital open a footnote" {
   expect copy_of(text).lines() is [_, "", "* Visitors pay by the night."]
   expect copy_of(text).contains("who has not yet paid it.\n")
 }
+
+test "a range keeps its hyphen, though its digits make a number that the text has" {
+  expect copy_of("Of the 35 patients, most took the tablets for 3-\n5 days.")
+    == "Of the 35 patients, most took the tablets for 3-5 days."
+}
+
+test "an address keeps its hyphen, though its halves make a word that the text has" {
+  expect copy_of("The saltmarsh report is at https://example.org/salt-\nmarsh today.")
+    == "The saltmarsh report is at https://example.org/salt-marsh today."
+}
