@@ -38,3 +38,17 @@ test "a compound keeps its hyphen, whatever comes between its halves, and only i
     expect text.contains("all read {spelled} in")
   }
 }
+
+// A typesetter adds no hyphen to a figure or an address, so any that's there is the author's.
+const exact_words: List<Text> = [
+  "3-5", "20-25%", "SHA-256", "4-door", "٣-٥", "https://example.org/salt-marsh",
+  "www.salt-marsh.org", "jane.salt-marsh@example.org", "jane@salt-marsh.org",
+]
+
+test "a figure or an address keeps its hyphen, whatever else the text spells" {
+  word = each("#", "(#),", "<#>").replace("#", each(exact_words))
+  (head, some(tail)) = word.cut('-') else panic("it has no hyphen")
+  for text in copies_of(each("nothing", word.replace("-", "")), head, "", tail) {
+    expect text.replace("\\", "").contains("all read {word} in")
+  }
+}

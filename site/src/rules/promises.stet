@@ -1,4 +1,5 @@
 // What the page promises of any run of flowing text, whatever was pasted and whatever was flipped.
+import unicode
 import ./breaks { closes_up }
 import ./decisions { Answers }
 import ./item_forms { is_written_as_item }
@@ -19,6 +20,7 @@ pub spec fn is_sound_break(piece: Piece, next: Size, survey: Survey, answers: An
   line = survey.lines.get(next) else return false
   keeps_item_apart(piece, next, line.text, answers)
     and keeps_compound(piece, next, line.text, survey, answers)
+    and keeps_figures_apart(piece, next, line.text, answers)
     and keeps_words_apart(piece, line.text)
 }
 
@@ -63,6 +65,16 @@ spec fn keeps_compound(
     and not is_spelled_in(survey.middles, word.solid())
   is_taken_out = answers.given.get(:keep_hyphen(piece.line, next)) == false
   not is_only_hyphenated or is_taken_out or piece.ending != :fuse
+}
+
+// No figure changes: a hyphen beside a digit stays, unless the user takes it out.
+spec fn keeps_figures_apart(piece: Piece, next: Size, next_text: Str, answers: Answers) -> Bool {
+  is_after_digit = piece.text.strip_suffix("-") is some(stem)
+    and stem.char_list() is [.., last]
+    and unicode.is_digit(last)
+  is_before_digit = next_text.char_list() is [first, ..] and unicode.is_digit(first)
+  is_taken_out = answers.given.get(:keep_hyphen(piece.line, next)) == false
+  not (is_after_digit or is_before_digit) or is_taken_out or piece.ending != :fuse
 }
 
 // A hyphen is dropped only from a broken word, and two whole words are never run together.
