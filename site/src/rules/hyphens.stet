@@ -9,7 +9,17 @@ pub fn judge_hyphen(word: BrokenWord, text: Str, next: Str, dictionary: Dictiona
   spec is_seen_hyphenated = dictionary.count(word.hyphenated()) > 0
   spec is_seen_solid = dictionary.count(word.solid()) > 0
   claim if is_seen_hyphenated and not is_seen_solid { result.is_yes }
-  claim if is_seen_solid and not is_seen_hyphenated { not result.is_yes }
+  claim if is_beside_digit(text, next) { result.is_yes }
+  claim if is_seen_solid and not is_seen_hyphenated {
+    result.is_yes == (is_beside_digit(text, next) or is_in_address(text, next))
+  }
+
+  // That the text has a 35 says nothing about "3-5".
+  if is_beside_digit(text, next) {
+    return sure(true, "A hyphen beside a digit isn’t a break between syllables.")
+  }
+
+  if is_in_address(text, next) { return unsure(true, "It’s part of an address.") }
 
   (hyphenated, solid) = (dictionary.count(word.hyphenated()), dictionary.count(word.solid()))
   with_hyphen = "“{word.hyphenated()}” {times(hyphenated)}"
@@ -18,12 +28,24 @@ pub fn judge_hyphen(word: BrokenWord, text: Str, next: Str, dictionary: Dictiona
     (true, false) => sure(true, "The text has {with_hyphen}, and never “{word.solid()}”.")
     (false, true) => sure(false, "The text has {without}, and never “{word.hyphenated()}”.")
     (true, true) => unsure(hyphenated >= solid, "The text has {with_hyphen} and {without}.")
-    (false, false) => judge_unseen(word, text, next, dictionary)
+    (false, false) => judge_unseen(word, next, dictionary)
   }
 }
 
+fn is_beside_digit(text: Str, next: Str) -> Bool {
+  (text.strip_suffix("-") is some(stem)
+      and stem.char_list() is [.., last]
+      and unicode.is_digit(last))
+    or (next.char_list() is [first, ..] and unicode.is_digit(first))
+}
+
+fn is_in_address(text: Str, next: Str) -> Bool {
+  whole = "{prose.last_word(text)}{prose.first_word(next)}"
+  whole.contains("://") or whole.contains("www.") or whole.has('@')
+}
+
 // Without another sighting of the word, its shape and its halves are all there is to go by.
-fn judge_unseen(word: BrokenWord, text: Str, next: Str, dictionary: Dictionary) -> Guess {
+fn judge_unseen(word: BrokenWord, next: Str, dictionary: Dictionary) -> Guess {
   (head, tail) = (unicode.lower(word.head), unicode.lower(word.tail))
   is_tail_a_word = tail.size >= 4 and dictionary.count(tail) > 0
 
@@ -37,11 +59,6 @@ fn judge_unseen(word: BrokenWord, text: Str, next: Str, dictionary: Dictionary) 
     sure(true, "The text has “{head}-{stem}”, and never “{head}{stem}”.")
   } else if is_suspended(next) {
     sure(true, "It shares its ending with the compound that follows.")
-  } else if prose.is_address(prose.last_word(text)) {
-    unsure(true, "It’s part of a web address.")
-  } else if prose.last_char(head)?.is_digit() == true
-      or prose.first_char(tail)?.is_digit() == true {
-    sure(true, "A hyphen beside a digit isn’t a break between syllables.")
   } else if prose.starts_upper(word.tail) and not is_all_capitals("{word.head}{word.tail}") {
     sure(true, "The second half starts with a capital.")
   } else if head is "self" | "well" {
