@@ -222,3 +222,8 @@ test "an address keeps its hyphen, though its halves make a word that the text h
   expect copy_of("The saltmarsh report is at https://example.org/salt-\nmarsh today.")
     == "The saltmarsh report is at https://example.org/salt-marsh today."
 }
+
+test "a compound of three words keeps its hyphens, though two of them make a word" {
+  expect copy_of("Today our day-to-day work is done, and today the day-to-\nday costs are paid.")
+    == "Today our day-to-day work is done, and today the day-to-day costs are paid."
+}
