@@ -52,3 +52,13 @@ test "a figure or an address keeps its hyphen, whatever else the text spells" {
     expect text.replace("\\", "").contains("all read {word} in")
   }
 }
+
+test "a longer compound keeps every hyphen, whatever words its parts make" {
+  parts = each("day-to-day", "up-to-date", "mother-in-law", "state-of-the-art").split('-').list()
+  at = 1 + each(0..3) % (parts.size - 1)
+  (compound, solid) = (parts.join("-"), parts[at - 1] + parts[at])
+  spelled = "{compound}{" or {solid}".repeat(each(0..4))}"
+  for text in copies_of(spelled, parts[..at].join("-"), "", parts[at..].join("-")) {
+    expect text.contains("all read {compound} in")
+  }
+}

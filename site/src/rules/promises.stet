@@ -52,7 +52,8 @@ pub spec fn is_part_of_item(pieces: [Piece], index: Int) -> Bool {
   }
 }
 
-// A compound that's only hyphenated in mid-line keeps its hyphen, unless the user takes it out.
+// A compound that's only hyphenated in mid-line keeps its hyphen, unless the user takes it out. Two
+// of its words may make another, as in "day-to-day", but that isn't a spelling of the compound.
 spec fn keeps_compound(
   piece: Piece,
   next: Size,
@@ -61,8 +62,9 @@ spec fn keeps_compound(
   answers: Answers,
 ) -> Bool {
   word = broken_word(piece.text, next_text) else return true
+  has_more_words = piece.text.ends_with("-{word.head}-") or next_text.starts_with("{word.tail}-")
   is_only_hyphenated = is_spelled_in(survey.middles, word.hyphenated())
-    and not is_spelled_in(survey.middles, word.solid())
+    and (has_more_words or not is_spelled_in(survey.middles, word.solid()))
   is_taken_out = answers.given.get(:keep_hyphen(piece.line, next)) == false
   not is_only_hyphenated or is_taken_out or piece.ending != :fuse
 }
