@@ -8,7 +8,10 @@ import ./spelling { BrokenWord, Dictionary }
 pub fn judge_hyphen(word: BrokenWord, text: Str, next: Str, dictionary: Dictionary) -> Guess {
   spec is_seen_hyphenated = dictionary.count(word.hyphenated()) > 0
   spec is_seen_solid = dictionary.count(word.solid()) > 0
-  claim if is_seen_hyphenated and not is_seen_solid { result.is_yes }
+  claim if is_seen_hyphenated and (not is_seen_solid or has_more_words(word, text, next)) {
+    result.is_yes
+  }
+
   claim if is_beside_digit(text, next) { result.is_yes }
   claim if is_seen_solid and not is_seen_hyphenated {
     result.is_yes == (is_beside_digit(text, next) or is_in_address(text, next))
@@ -24,12 +27,21 @@ pub fn judge_hyphen(word: BrokenWord, text: Str, next: Str, dictionary: Dictiona
   (hyphenated, solid) = (dictionary.count(word.hyphenated()), dictionary.count(word.solid()))
   with_hyphen = "“{word.hyphenated()}” {times(hyphenated)}"
   without = "“{word.solid()}” {times(solid)}"
+  is_longer = has_more_words(word, text, next)
   match (hyphenated > 0, solid > 0) {
     (true, false) => sure(true, "The text has {with_hyphen}, and never “{word.solid()}”.")
+    (false, true) if is_longer and dictionary.count(unicode.lower(word.head)) > 0 =>
+      unsure(false, "The text has {without}, but this may be two words of a longer compound.")
     (false, true) => sure(false, "The text has {without}, and never “{word.hyphenated()}”.")
-    (true, true) => unsure(hyphenated >= solid, "The text has {with_hyphen} and {without}.")
+    (true, true) =>
+      unsure(is_longer or hyphenated >= solid, "The text has {with_hyphen} and {without}.")
     (false, false) => judge_unseen(word, next, dictionary)
   }
+}
+
+// Whether the two halves are part of a longer compound, as "to" and "day" are of "day-to-day".
+fn has_more_words(word: BrokenWord, text: Str, next: Str) -> Bool {
+  text.ends_with("-{word.head}-") or next.starts_with("{word.tail}-")
 }
 
 fn is_beside_digit(text: Str, next: Str) -> Bool {

@@ -25,6 +25,11 @@ test "a word that's spelled both ways goes with the majority, and is pointed out
   expect judge("co-", "operate", "cooperate co-operate").is_yes
 }
 
+test "a word that may be two of a longer compound is pointed out" {
+  expect judge("day-to-", "day", "go to it today") is Guess { is_yes: false, is_sure: false, .. }
+  expect judge("non-inter-", "active", "interactive") is Guess { is_yes: false, is_sure: true, .. }
+}
+
 test "a word that appears nowhere else is judged by its shape" {
   expect not judge("sedi-", "ment").is_yes
   expect not judge("SEDI-", "MENT").is_yes
