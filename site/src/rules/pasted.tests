@@ -227,3 +227,12 @@ test "a compound of three words keeps its hyphens, though two of them make a wor
   expect copy_of("Today our day-to-day work is done, and today the day-to-\nday costs are paid.")
     == "Today our day-to-day work is done, and today the day-to-day costs are paid."
 }
+
+test "a hyphen at the end of a line has a space after it only where the author put one" {
+  (upper, space, lower) = each(
+    ("One U.S.-based firm buys from another U.S.-", "", "based firm."),
+    ("It is a how-to book, and a good how-", "", "to step-by-step guide."),
+    ("We have made a survey of the pre-", " ", "and postwar walls."),
+  )
+  expect copy_of("{upper}\n{lower}") == "{upper}{space}{lower}"
+}
