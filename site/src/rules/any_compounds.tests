@@ -62,3 +62,24 @@ test "a longer compound keeps every hyphen, whatever words its parts make" {
     expect text.contains("all read {compound} in")
   }
 }
+
+const odd_compounds: List<Text> = [
+  "U.S.-based", "5%-level", "C++-like", "“free”-range", "(un)-tied", "non-“standard”", "$5-$10",
+  "Ca²⁺-free", "so--but", "how-to", "either-or",
+]
+
+test "a compound is closed up, whatever stands beside its hyphen and whatever follows it" {
+  (compound, rest) = (each(odd_compounds), each("", " well-made"))
+  (head, some(tail)) = compound.cut_last('-') else panic("it has no hyphen")
+  for text in copies_of(compound, head, each("", "Page 4\n"), tail + rest) {
+    expect text.contains("all read {compound}{rest} in")
+  }
+}
+
+test "a suspended hyphen keeps its space, however the word that it waits for is spelled" {
+  head = each("pre", "short", "32", "U.S.")
+  tail = "{each("and", "or", "and/or")} {each("post-war", "postwar")}"
+  for text in copies_of("nothing", head, "", tail) {
+    expect text.contains("all read {head}- {tail} in")
+  }
+}
