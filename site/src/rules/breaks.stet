@@ -1,6 +1,7 @@
 // Judges whether a line break was the author's or only the edge of the page.
 import unicode
 import ./decisions { Guess, sure, unsure }
+import ./hyphens { may_be_suspended }
 import ./lines { Line }
 import ./lists
 import ./prose
@@ -95,7 +96,7 @@ fn judge_short_line(last: Str, next: Str) -> Guess {
     sure(false, "The line stops short, at the end of a sentence.")
   } else if prose.starts_lower(next) {
     unsure(true, "The line stops short, but the next starts in lower case.")
-  } else if is_left_hanging(last) {
+  } else if is_left_hanging(last) or (last.ends_with("-") and closes_up(last, next)) {
     unsure(true, "The line stops short, but on a word that needs another.")
   } else {
     sure(false, "The line stops short, and the next starts afresh.")
@@ -113,16 +114,26 @@ fn is_left_hanging(text: Str) -> Bool {
     | "by"
 }
 
-// Whether two joined lines meet with no space: after a dash or a slash that's part of a word, or in
-// a script that's written without spaces.
+// Whether two joined lines meet with no space: after a dash, a hyphen or a slash that's part of a
+// word, or in a script that's written without spaces.
 pub fn closes_up(text: Str, next: Str) -> Bool {
   word = prose.last_word(text)
   match prose.last_char(word) {
     some('—' | '–') => word.char_count() > 1
+    some('-') => is_inside_compound(word.trim_suffix("-"), next)
     some('/') =>
       word.size > 1 and (not prose.is_address(word) or is_like_path(prose.first_word(next)))
     last => is_unspaced(last) and is_unspaced(prose.first_char(next))
   }
+}
+
+// As in "U.S.-based" and "non-“standard”", but not "as follows:-" or a shell's "2>&-".
+fn is_inside_compound(head: Str, next: Str) -> Bool {
+  (some(last), some(first)) = (prose.last_char(head), prose.first_char(next)) else return false
+  head.chars.any(unicode.is_word_char)
+    and last is not ',' | ':' | ';' | '/' | '&' | '='
+    and (unicode.is_word_char(first) or first is '"' | '“' | '‘' | '«' | '„' | '$' | '£' | '€')
+    and not may_be_suspended(next)
 }
 
 fn is_like_path(word: Str) -> Bool {

@@ -49,3 +49,5 @@ expect verdict(full, "-".repeat(31)) == "break"
 expect closes_up(each("the wall—", "1990–", "and/"), "or")
 expect not closes_up(each("the wall —", "the wall", "https://example.org/"), "or")
 expect closes_up("https://example.org/", "tides.html") and closes_up("潮が", "満ちる")
+expect not closes_up(each("the wall -", "the wall --", "as follows:-", "for £5/-", "2>&-"), "then")
+expect not closes_up("pre-", "(and post)")

@@ -109,7 +109,7 @@ fn piece_before(
   Piece {
     line: at,
     text,
-    ending: hyphen_ending(hyphen.is_yes, is_suspended(next_text)),
+    ending: hyphen_ending(hyphen.is_yes, is_suspended(word, next_text, survey.dictionary)),
     join,
     hyphen,
   }

@@ -69,8 +69,10 @@ fn judge_unseen(word: BrokenWord, next: Str, dictionary: Dictionary) -> Guess {
 
   if is_called_compound {
     sure(true, "The text has “{head}-{stem}”, and never “{head}{stem}”.")
-  } else if is_suspended(next) {
+  } else if leads_to_compound(next) {
     sure(true, "It shares its ending with the compound that follows.")
+  } else if may_be_suspended(next) {
+    unsure(is_often_suspended(head), "It may share its ending with the word after “{tail}”.")
   } else if prose.starts_upper(word.tail) and not is_all_capitals("{word.head}{word.tail}") {
     sure(true, "The second half starts with a capital.")
   } else if head is "self" | "well" {
@@ -86,10 +88,23 @@ fn judge_unseen(word: BrokenWord, next: Str, dictionary: Dictionary) -> Guess {
   }
 }
 
-// Whether the next line goes on as "pre-" does in "pre- and post-war".
-pub fn is_suspended(next: Str) -> Bool {
-  ["and" | "or" | "to", compound, ..] = next.words_n(3) else return false
+// Whether a hyphen that stays has a space after it, as in "pre- and post-war".
+pub fn is_suspended(word: BrokenWord, next: Str, dictionary: Dictionary) -> Bool {
+  may_be_suspended(next) and dictionary.count(word.hyphenated()) == 0
+}
+
+pub fn may_be_suspended(next: Str) -> Bool {
+  prose.first_word(next) is "and" | "or" | "and/or" or leads_to_compound(next)
+}
+
+fn leads_to_compound(next: Str) -> Bool {
+  ["and" | "or" | "and/or" | "to", compound, ..] = next.words_n(3) else return false
   compound.trim_suffix("-").has('-')
+}
+
+fn is_often_suspended(head: Str) -> Bool {
+  head is "pre" | "post" | "inter" | "intra" | "micro" | "macro" | "over" | "under" | "short"
+    | "long" | "low" | "high"
 }
 
 fn is_all_capitals(word: Str) -> Bool { unicode.upper(word) == word }

@@ -33,7 +33,7 @@ test "a word that may be two of a longer compound is pointed out" {
 test "a word that appears nowhere else is judged by its shape" {
   expect not judge("sedi-", "ment").is_yes
   expect not judge("SEDI-", "MENT").is_yes
-  expect not judge("a thous-", "and boats").is_yes
+  expect judge("a thous-", "and boats") is Guess { is_yes: false, is_sure: false, .. }
   expect judge("non-", "European").is_yes
   expect judge("in 1990-", "95").is_yes
   expect judge("pre-", "and post-war").is_yes
