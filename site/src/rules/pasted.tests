@@ -236,3 +236,8 @@ test "a hyphen at the end of a line has a space after it only where the author p
   )
   expect copy_of("{upper}\n{lower}") == "{upper}{space}{lower}"
 }
+
+test "items stay apart where a typesetter's space follows their numbers" {
+  items = "1. Dredge the main channel before the winter and\n2. Raise the wall"
+  expect copy_of(items.replace(". ", ".\u{2002}")) == items
+}
