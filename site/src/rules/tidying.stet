@@ -16,9 +16,9 @@ spec fn read_as(c: Int) -> List<u8> {
     0xfb03 => "ffi".bytes
     0xfb04 => "ffl".bytes
     0x2010 | 0x2011 => "-".bytes
-    0x2028 => "\n".bytes
+    0x0b | 0x85 | 0x2028 => "\n".bytes
     0x2029 => "\n\n".bytes
-    0xa0 => " ".bytes
+    0xa0 | 0x1680 | 0x2000..=0x200a | 0x202f | 0x205f | 0x3000 => " ".bytes
     0x200b | 0xfeff => []
     0..=0x10ffff => utf8_of(c)
     else => []

@@ -14,3 +14,12 @@ test "plain text isn't changed at all" (picks: List<u8>) {
   text = picks.map(pick => "{plain[pick % plain.size]}").join("")
   expect tidy(text) == text
 }
+
+test "whatever Unicode calls white space is left as a gap that the other rules can see" {
+  for code in 0..=0xffff {
+    c = Char.of(code) else continue
+    if c.is_space() {
+      expect (code, tidy("a{c}b").words().list()) == (code, ["a", "b"])
+    }
+  }
+}
