@@ -52,17 +52,19 @@ fn with_plain_characters(pasted: Str) -> Text {
 }
 
 table plain_form(c: Char) -> Str? {
-  'ﬀ'                      => "ff"
-  'ﬁ'                      => "fi"
-  'ﬂ'                      => "fl"
-  'ﬃ'                      => "ffi"
-  'ﬄ'                      => "ffl"
-  '\u{2010}' or '\u{2011}' => "-"
-  '\u{2028}'               => "\n"
-  '\u{2029}'               => "\n\n"
-  '\u{a0}'                 => " "
-  '\u{200b}' or '\u{feff}' => ""
-  else                     => none
+  'ﬀ'                                    => "ff"
+  'ﬁ'                                    => "fi"
+  'ﬂ'                                    => "fl"
+  'ﬃ'                                    => "ffi"
+  'ﬄ'                                    => "ffl"
+  '\u{2010}' or '\u{2011}'               => "-"
+  '\u{b}' or '\u{85}' or '\u{2028}'      => "\n"
+  '\u{2029}'                             => "\n\n"
+  '\u{a0}' or '\u{202f}'                 => " "
+  '\u{2000}'..='\u{200a}'                => " "
+  '\u{1680}' or '\u{205f}' or '\u{3000}' => " "
+  '\u{200b}' or '\u{feff}'               => ""
+  else                                   => none
 }
 
 fn without_soft_hyphens(text: Str) -> Text {
