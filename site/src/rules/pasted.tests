@@ -241,3 +241,18 @@ test "items stay apart where a typesetter's space follows their numbers" {
   items = "1. Dredge the main channel before the winter and\n2. Raise the wall"
   expect copy_of(items.replace(". ", ".\u{2002}")) == items
 }
+
+test "a numbered list keeps its order, though its numbers have no stops" {
+  text = "We will:\n1 Pay the rent.\n2 Keep the garden.\n3 Let them in.\nThat is all."
+  expect copy_of("{text}\nPage 1").words().list() == text.words().list()
+}
+
+test "a line that opens with an isotope stays in its sentence" {
+  text = "The samples were dated in the usual way, and the\n¹⁴C ages are given in the table below this one."
+  expect copy_of("{text}\n\nThey agree.") == "{text.replace("\n", " ")}\n\nThey agree."
+}
+
+test "a list with TeX's asterisks keeps its order" {
+  text = "We will:\n∗ Pay the rent.\n∗ Keep the garden.\nThat is all."
+  expect copy_of(text).words().list() == text.words().list()
+}
