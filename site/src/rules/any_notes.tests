@@ -48,3 +48,32 @@ test "just the footnotes are lifted, whatever seems to call the body's lines" (s
     expect (at, text, places[at] == :notes) == (at, text, is_note)
   }
 }
+
+// Each line opens as a note might, and counts up from the page's last note.
+fn uncalled_lines(last_note: Int, edit rng: random.Rng) -> List<Text> {
+  (form, ending) = (one_of("# |#. |#) |[#] |* |∗ |¹⁴|²³⁵", edit rng), one_of(".|;", edit rng))
+  List.filled_by(1 + rng.below(4), i => {
+    "{form.replace("#", "{last_note + 1 + i}")}C is the letter for wall {i + 1}{ending}"
+  })
+}
+
+test "lines that nothing calls stay in the body, if the body goes on below them" (seed: u16) {
+  var rng = random.new(seed), lines = List<(Text, Bool)>(), notes = 0
+  for page, town in ["Orwick", "Hale", "Marsham"] {
+    lines.push(("The walls of {town} have letters{one_of(":|.| and", edit rng)}", false))
+    for text in uncalled_lines(notes, edit rng) { lines.push((text, false)) }
+    lines.push(("", false))
+    lines.push(("That is all for {town}.", false))
+
+    // These have lost their calls, but they're numbered in turn down to the foot of the page.
+    for _ in 0..rng.below(3) {
+      notes += 1
+      lines.push(("{notes} See the book for {town}.", true))
+    }
+
+    lines.push(("Page {page + 1}", false))
+  }
+
+  mended = repair(Survey(lines.map(line => line.0).join("\n")), Answers {})
+  expect mended.notes.map(piece => piece.text) == lines.filter(line => line.1).map(line => line.0)
+}
