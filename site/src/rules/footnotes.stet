@@ -80,7 +80,7 @@ fn Page.note_at(self, row: Size, calls: Calls, earlier: [Note]) -> Note? {
   label = try note_label(text)
   end = @end_of_note(row, label, calls)
   is_finished = is_finished(@lines[end - 1].text)
-  is_at_foot = @is_foot(if @is_full(end - 1) { @skip_contents(end) } else { end }, label, calls)
+  is_at_foot = @is_foot(@row_below(end), label, calls)
 
   // An entry in a table of contents may wrap, and then only its last line has the dots.
   runs_into_contents = not is_finished and @is_contents(end)
@@ -94,9 +94,17 @@ fn Page.note_at(self, row: Size, calls: Calls, earlier: [Note]) -> Note? {
     sure(true, "Line {@lines[call].number} calls it.")
   } else if lists.has_marker(text) {
     return none
-  } else if prose.first_char(text) is some(c) and note_marks.is_raised_mark(c) and c != '*' {
+  } else if is_only_for_notes(prose.first_word(text)) {
     sure(true, "It opens with a footnote’s mark.")
-  } else if is_at_foot and is_finished and is_next_label(earlier.last()?.label else "0", label) {
+  } else if prose.first_char(text) is some(c) and prose.is_raised_digit(c) {
+    if not @leads_to_foot(end, label, calls) { return none }
+    unsure(
+      true,
+      "It opens with a raised number at the foot of a page, but no call to it was found.",
+    )
+  } else if is_finished
+      and is_next_label(earlier.last()?.label else "0", label)
+      and @leads_to_foot(end, label, calls) {
     unsure(true, "It’s numbered in turn at the foot of a page, but no call to it was found.")
   } else {
     return none
@@ -149,13 +157,27 @@ fn Page.is_foot(self, row: Int, label: Str, calls: Calls) -> Bool {
   calls.has(next.label) or is_next_label(label, next.label)
 }
 
+// Whether the note that stops at `end` has only notes between it and the foot of the page, or the
+// next one that's called. A numbered list has the body below it.
+fn Page.leads_to_foot(self, end: Size, label: Str, calls: Calls) -> Bool {
+  var row = @row_below(end), above: Text = label
+  while @is_foot(row, above, calls) {
+    next = opening_of(@lines.get(row)?.text else "") else return true
+    if calls.has(next.label) { return true }
+    (row, above) = (@row_below(@end_of_note(row, next.label, calls)), next.label)
+  }
+
+  false
+}
+
 fn Page.is_contents(self, row: Int) -> Bool {
   @lines.get(row) is some(line) and is_contents_line(line.text)
 }
 
-fn Page.skip_contents(self, from: Size) -> Size {
-  var row = from
-  while @is_contents(row) { row += 1 }
+// The row after a note that stops at `end`, and after any contents lines that it may run into.
+fn Page.row_below(self, end: Size) -> Size {
+  var row = end
+  while @is_full(end - 1) and @is_contents(row) { row += 1 }
   row
 }
 
@@ -179,6 +201,11 @@ fn Page.is_full(self, row: Int) -> Bool { @lines[row].width * 10 >= @measure * 8
 fn note_label(text: Str) -> Text? {
   opening = try opening_of(text)
   if is_contents_line(text) or is_starred_prose(text) { none } else { opening.label }
+}
+
+// An asterisk may be a bullet, and a raised number that's part of a word may be an isotope's.
+fn is_only_for_notes(word: Str) -> Bool {
+  prose.first_char(word) is some('†' | '‡') or word.chars.all(prose.is_raised_digit)
 }
 
 fn is_finished(text: Str) -> Bool {

@@ -42,6 +42,8 @@ test "a note without a call, or without an end, is doubtful" {
 }
 
 expect notes_on("It fell.|³ See Hale.") == ["³ See Hale."]
+expect notes_on("It fell.|³See Hale.") == ["³See Hale. (doubtful)"]
+expect notes_on("It fell.2|1 See Hale.|2 Ibid.|It rose.") == ["1 See Hale. (doubtful)", "2 Ibid."]
 expect notes_on("It fell.*|* See Hale.") == ["* See Hale. (doubtful)"]
 expect notes_on("").is_empty()
 
