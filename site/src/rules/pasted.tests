@@ -256,3 +256,8 @@ test "a list with TeX's asterisks keeps its order" {
   text = "We will:\n∗ Pay the rent.\n∗ Keep the garden.\nThat is all."
   expect copy_of(text).words().list() == text.words().list()
 }
+
+test "a long table with no page numbers doesn't hold the page up" {
+  rows = "12 High Street, Orwick, paid in full\n".repeat(20_000)
+  expect copy_of(rows).words().list() == rows.words().list()
+}
