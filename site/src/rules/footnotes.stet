@@ -126,6 +126,8 @@ fn Page.note_at(self, row: Size, calls: Calls, earlier: [Note]) -> Note? {
 }
 
 fn Page.end_of_note(self, row: Size, label: Str, calls: Calls) -> Size {
+  // Any line may be tried as a note, so the search mustn't run on through a text that has no turns.
+  claim result <= row + most_lines_a_page
   claim every inside in row + 1..result { not @is_contents(inside) }
 
   for end in row + 1..@lines.size {
