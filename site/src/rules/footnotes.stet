@@ -130,7 +130,8 @@ fn Page.end_of_note(self, row: Size, label: Str, calls: Calls) -> Size {
   claim result <= row + most_lines_a_page
   claim every inside in row + 1..result { not @is_contents(inside) }
 
-  for end in row + 1..@lines.size {
+  limit = min(@lines.size, row + most_lines_a_page)
+  for end in row + 1..limit {
     (last, next) = (@lines[end - 1], @lines[end])
     if next.follows_blank or @is_contents(end) or @is_foot(end, label, calls) { return end }
     if not is_finished(last.text) and (@is_full(end - 1) or prose.starts_lower(next.text)) {
@@ -141,7 +142,7 @@ fn Page.end_of_note(self, row: Size, label: Str, calls: Calls) -> Size {
     if not (@is_full(end - 1) and is_near_foot) { return end }
   }
 
-  @lines.size
+  limit
 }
 
 // Whether the page ends at this row, or the note after `label` starts there.
