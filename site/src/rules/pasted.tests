@@ -261,3 +261,12 @@ test "a long table with no page numbers doesn't hold the page up" {
   rows = "12 High Street, Orwick, paid in full\n".repeat(20_000)
   expect copy_of(rows).words().list() == rows.words().list()
 }
+
+test "a contract's clauses stay apart, though they go on in lower case" {
+  clauses = """
+    4.1 pay the rent on the first day of every month;
+    4.2 keep the garden and the paths in good order; and
+    4.3 allow the landlord to enter at any fair time.
+    """
+  expect copy_of("The tenant must:\n{clauses}") == "The tenant must:\n\n{clauses}"
+}
