@@ -38,25 +38,14 @@ fn label(style: Style, index: Size) -> Text {
   }
 }
 
-test "each item keeps a line to itself, though every line is full" (
-  style: Style,
-  in_capitals: Bool,
-  items: Items,
-) {
+// `start_of` gives an item's marker and its first word.
+fn expect_items_apart(items: [Item], start_of: fn(Size) -> Text) {
   opening = "The harbour board has agreed to do these things:"
   var pasted: List<Text> = [opening], expected = List<Text>()
   for index, item in items {
-    marker = if in_capitals and style != :letter_o {
-      label(style, index).upper_ascii()
-    } else {
-      label(style, index)
-    }
-
-    verb = if style == :section { "Dredge" } else { "dredge" }
-
     // The same line beside three pages' numbers would be a header, so each item has its own words.
     place = places[index]
-    var lines: List<Text> = ["{marker} {verb} the {place} channel before the winter and"]
+    var lines: List<Text> = ["{start_of(index)} the {place} channel before the winter and"]
     if item.wraps {
       lines.push("clear the mud from the {place} creek beside it and")
     }
@@ -68,4 +57,40 @@ test "each item keeps a line to itself, though every line is full" (
 
   expect repair(Survey(pasted.join("\n")), Answers {}).plain_text()
     == "{opening}\n\n{expected.join("\n")}"
+}
+
+test "each item keeps a line to itself, though every line is full" (
+  style: Style,
+  in_capitals: Bool,
+  items: Items,
+) {
+  expect_items_apart(items, index => {
+    marker = if in_capitals and style != :letter_o {
+      label(style, index).upper_ascii()
+    } else {
+      label(style, index)
+    }
+
+    "{marker} {if style == :section { "Dredge" } else { "dredge" }}"
+  })
+}
+
+// One such line might be prose, but two are a list. Each "#" is filled from the counts after it.
+const loose_starts: List<(Text, Text)> = [
+  ("4.# dredge", "123456"), ("4.1.# dredge", "456789"), ("A.# Dredge", "123456"),
+  ("R# Dredge", "123456"), ("# Dredge", "456789"), ("#: dredge", "123456"),
+  ("Step #: Dredge", "123456"), ("(#)dredge", "abcdef"), ("#.dredge", "123456"),
+  ("#) dredge", "абвгде"), ("(#) dredge", "αβγδεζ"), ("#. dredge", "가나다라마바"),
+  ("（#）疏浚", "123456"), ("#、疏浚", "一二三四五六"), ("#dredge", "------"),
+  ("# dredge", "−−−−−−"), ("# dredge", "∗∗∗∗∗∗"), ("# Dredge", "§§§§§§"), ("# Dredge", "ØØØØØØ"),
+  ("# Dredge", "🔹🔹🔹🔹🔹🔹"),
+]
+
+test "items stay apart under markers that only their company shows to be markers" (
+  first: Item,
+  others: Items,
+) {
+  (form, counts) = each(loose_starts)
+  items = [first] + others.first_items(5)
+  expect_items_apart(items, index => form.replace("#", "{counts.char_list()[index]}"))
 }
