@@ -17,8 +17,8 @@ pub data Setting {
   is_one_page: Bool = true,
   // How far the left margin moves between the two lines, if a page turns there.
   margin_shift: Int = 0,
-  // Whether the upper line opens with an "o" that has been taken for a bullet.
-  is_o_item: Bool = false,
+  // Whether the upper line has been taken for an item, though its text alone may not show it.
+  opens_item: Bool = false,
   // Whether the upper line hangs under a list item, or is inside an indented passage.
   is_hanging: Bool = false,
   are_paragraphs_spaced: Bool = false,
@@ -74,7 +74,7 @@ fn judge_full_line(last: Line, next: Line, setting: Setting) -> Guess {
     sure(true, "The line is full, and stops in mid-sentence.")
   } else if prose.starts_lower(next.text) {
     sure(true, "The line is full, and the next starts in lower case.")
-  } else if shift > 0 and (lists.has_marker(last.text) or setting.is_o_item) {
+  } else if shift > 0 and (lists.has_marker(last.text) or setting.opens_item) {
     sure(true, "The next line hangs under this list item.")
   } else if shift > 0 {
     sure(false, "A sentence ends, and the next line is indented.")

@@ -128,12 +128,12 @@ fn decide_item(
   is_notes: Bool,
   is_o_a_bullet: Bool,
 ) -> Decision? {
-  claim if has_marker(survey.lines[at].text) and answers.given.get(:open_item(at)) != false {
+  claim if is_marked(survey, at, false) and answers.given.get(:open_item(at)) != false {
     result?.is_yes == true
   }
 
   text = survey.lines[at].text
-  if has_marker(text) or (is_o_a_bullet and opens_with_o(text)) {
+  if is_marked(survey, at, is_o_a_bullet) {
     return answers.decide(:open_item(at), guess_item(survey, at))
   }
 
@@ -183,15 +183,15 @@ fn setting_of(survey: Survey, at: Size, next: Size, is_in_item: Bool) -> Setting
       and survey.layout.spacing != :between_lines,
     is_one_page,
     margin_shift: survey.layout.margin_at(next) - survey.layout.margin_at(at),
-    is_o_item: is_in_item and opens_with_o(lines[at].text),
-    is_hanging: is_marked(lines[at].text, is_in_item)
+    opens_item: is_in_item and is_marked(survey, at, true),
+    is_hanging: is_marked(survey, at, is_in_item)
       or (at > 0
-        and (is_marked(lines[at - 1].text, is_in_item)
-          or lines[at - 1].indent == lines[at].indent)),
+        and (is_marked(survey, at - 1, is_in_item) or lines[at - 1].indent == lines[at].indent)),
     are_paragraphs_spaced: survey.layout.spacing == :between_paragraphs,
   }
 }
 
-fn is_marked(text: Str, is_in_item: Bool) -> Bool {
-  has_marker(text) or (is_in_item and opens_with_o(text))
+fn is_marked(survey: Survey, at: Size, is_o_a_bullet: Bool) -> Bool {
+  text = survey.lines[at].text
+  has_marker(text) or survey.layout.has_loose_marker(at) or (is_o_a_bullet and opens_with_o(text))
 }

@@ -4,6 +4,7 @@ import ./decisions { Guess, sure }
 import ./footnotes { Note, find_notes, is_unbroken, may_be_in_note, spares_body }
 import ./headers { Header, find_headers }
 import ./lines { Line }
+import ./loose_markers { items_in_company }
 import ./measures { local_measures, overall_measure }
 import ./note_marks { is_starred_prose }
 import ./prose
@@ -20,6 +21,7 @@ pub type Layout {
   removals: Map<Size, Guess>,
   lifts: Map<Size, Guess>,
   note_starts: Set<Size>,
+  loose_items: Set<Size>,
   measures: List<Int>,
   margins: List<Int>,
 }
@@ -46,6 +48,7 @@ pub fn Layout.new(lines: [Line]) -> Layout {
   lifts = lifts_of(notes, lines)
   note_starts = starts_of(notes, lines)
   body = kept.filter(at => not lifts.has(at))
+  loose_items = items_in_company(lines, body)
   spacing = spacing_of(lines, body)
   streams: List<List<Size>> = [body, lifts.keys()]
 
@@ -57,7 +60,18 @@ pub fn Layout.new(lines: [Line]) -> Layout {
   }
 
   margins = margins_of(lines, pages)
-  Layout { headers, notes, streams, spacing, removals, lifts, note_starts, measures, margins }
+  Layout {
+    headers,
+    notes,
+    streams,
+    spacing,
+    removals,
+    lifts,
+    note_starts,
+    loose_items,
+    measures,
+    margins,
+  }
 }
 
 pub fn Layout.removal_of(self, at: Size) -> Guess {
@@ -69,6 +83,7 @@ pub fn Layout.lift_of(self, at: Size) -> Guess {
 }
 
 pub fn Layout.is_inside_note(self, at: Size) -> Bool { @lifts.has(at) and not @note_starts.has(at) }
+pub fn Layout.has_loose_marker(self, at: Size) -> Bool { @loose_items.has(at) }
 pub fn Layout.measure_at(self, at: Size) -> Int { @measures[at] }
 pub fn Layout.margin_at(self, at: Size) -> Int { @margins[at] }
 

@@ -18,15 +18,22 @@ pub spec fn keeps_promises(pieces: [Piece], survey: Survey, answers: Answers) ->
 pub spec fn is_sound_break(piece: Piece, next: Size, survey: Survey, answers: Answers) -> Bool {
   opaque
   line = survey.lines.get(next) else return false
-  keeps_item_apart(piece, next, line.text, answers)
+  keeps_item_apart(piece, next, line.text, survey, answers)
     and keeps_compound(piece, next, line.text, survey, answers)
     and keeps_figures_apart(piece, next, line.text, answers)
     and keeps_words_apart(piece, line.text)
 }
 
 // A line that has a bullet or a number starts a new line, unless the user says that it's no item.
-spec fn keeps_item_apart(piece: Piece, next: Size, next_text: Str, answers: Answers) -> Bool {
-  is_marked = has_marker(next_text) or is_written_as_item(next_text)
+spec fn keeps_item_apart(
+  piece: Piece,
+  next: Size,
+  next_text: Str,
+  survey: Survey,
+  answers: Answers,
+) -> Bool {
+  is_marked =
+    has_marker(next_text) or is_written_as_item(next_text) or survey.layout.has_loose_marker(next)
   if is_marked and answers.given.get(:open_item(next)) != false {
     piece.ending is :new_line | :new_paragraph
   } else {
