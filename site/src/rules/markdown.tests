@@ -28,6 +28,11 @@ test "text that only looks like Markdown is escaped" {
   expect written("1953. A flood.") == `1953\. A flood.`
 }
 
+test "an item's words aren't read as Markdown, and its number isn't changed" {
+  expect written("• > 65 years|1. # of visits") == "- \\> 65 years\n1. \\# of visits"
+  expect written("4. Fees|1. Rent|2. Rates") == "4. Fees\n- 1\\. Rent\n2. Rates"
+}
+
 const scraps: List<Text> = [
   "In 1953 it fell,1 by 2.5 m (at 3:10).", "I saw it[2] on 4_5 [sic] and 6^7.", "A tide* came²:",
   "1 See p. 12.", "[2] Ibid., 14:3.", "* Hale (1961).", "² 30 boats.", "Page 4",
