@@ -52,7 +52,7 @@ const starts: List<Text> = [
 ]
 
 test "each block is shown with its own words and number" (blocks: List<(Opening, u8)>) {
-  var pasted: List<Text> = ["It fell.1"]
+  var pasted = List<Text>()
   for i, (opening, pick) in blocks {
     // A dash or a plus sign at the start of a line would be an item of its own.
     is_on_new_line = opening is :paragraph | :bullet_alone | :number_alone(_)
@@ -67,7 +67,7 @@ test "each block is shown with its own words and number" (blocks: List<(Opening,
     })
   }
 
-  pasted.push("¹ {starts[blocks.size % starts.size]}.")
+  pasted.push("It fell.1\n¹ {starts[blocks.size % starts.size]}.")
   mended = repair(Survey(pasted.join("\n\n")), Answers {})
   plain = mended.plain_text().lines().filter(line => not line.is_empty())
   expect shown_lines(markdown_of(mended))

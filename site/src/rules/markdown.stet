@@ -54,7 +54,7 @@ fn Links.body_of(self, repair: Repair) -> List<Piece> {
     == repair.body.flat_map(piece => wording(after_bullet(piece), has_notes))
   claim result.map(piece => piece.ending) == repair.body.map(piece => piece.ending)
 
-  var pieces = List<Piece>()
+  var pieces = List<Piece>(), shown: ListNumber? = none
   for i, piece in repair.body {
     invariant pieces.flat_map(done => wording(done.text, has_notes))
       == repair.body[..i].flat_map(done => wording(after_bullet(done), has_notes))
@@ -64,9 +64,11 @@ fn Links.body_of(self, repair: Repair) -> List<Piece> {
     proof narrowed(utf8_chars(words), has_notes)
     proof narrowed(utf8_chars(text), has_notes)
     if piece.opens_item() {
-      if not is_numbered(piece.text) { text = as_item(text) }
-    } else if i == 0 or repair.body[i - 1].ending.is_break {
-      text = as_paragraph(text)
+      shown = number_to_show(piece.text, shown)
+      text = if shown is none { as_item(text) } else { as_numbered_item(text) }
+    } else if opens_block(repair.body, i) {
+      if i > 0 and repair.body[i - 1].ending.is_break { shown = none }
+      text = as_prose(text)
     }
 
     prove wording(text, has_notes) == wording(words, has_notes)
@@ -82,12 +84,23 @@ fn Links.notes_of(self, repair: Repair) -> List<Piece> {
   claim result.size == repair.notes.size
 
   var pieces = List<Piece>()
-  for piece in repair.notes {
+  for i, piece in repair.notes {
     ending = if piece.ending.is_break { :new_paragraph } else { piece.ending }
-    pieces.push(Piece { ..piece, text: @with_label(piece), ending })
+    text = @with_label(piece)
+    pieces.push(Piece {
+      ..piece,
+      text: if opens_block(repair.notes, i) { as_prose(text) } else { text },
+      ending,
+    })
   }
 
   pieces
+}
+
+// Whether a piece has its block's first words. An item's marker may have had a line to itself.
+fn opens_block(pieces: [Piece], index: Size) -> Bool {
+  above = pieces.get(index - 1) else return true
+  above.ending.is_break or (above.opens_item() and not above.text.has(' '))
 }
 
 fn links_in(repair: Repair) -> Links {
@@ -173,7 +186,7 @@ fn Links.with_label(self, piece: Piece) -> Text {
     return text
   }
 
-  (link, words) = (link_to(number), @with_calls(opening.words, piece.line))
+  (link, words) = (link_to(number), as_prose(@with_calls(opening.words, piece.line)))
   proof wording_joined(link, ": ".bytes + words.bytes, true)
   proof wording_joined(": ", words, true)
   "{link}: {words}"
@@ -196,30 +209,60 @@ fn after_bullet(piece: Piece) -> Str {
   }
 }
 
-// Whether Markdown would read a line as a numbered item.
-fn is_numbered(text: Str) -> Bool {
-  (digits, rest) = unicode.split_prefix_where(text, c => c.is_digit())
-  not digits.is_empty() and rest.cut(' ').0 is "." | ")"
+type ListNumber { value: Int, stop: Text }
+
+// The number that Markdown would read at the start of a line.
+fn list_number(text: Str) -> ListNumber? {
+  (digits, stop) = unicode.split_prefix_where(text.cut(' ').0, c => c.is_digit())
+  if stop is "." | ")" { ListNumber { value: try digits.to_int(), stop } } else { none }
+}
+
+// Markdown counts on from the item `above`, whatever is written. So a number that's out of step
+// has to be written as one of the item's words.
+fn number_to_show(text: Str, above: ListNumber?) -> ListNumber? {
+  number = try list_number(text)
+  is_out_of_step =
+    above is some(last) and last.stop == number.stop and last.value != number.value - 1
+  if is_out_of_step { none } else { number }
+}
+
+fn as_numbered_item(text: Str) -> Text {
+  claim is_worded_as(result, text)
+
+  (number, some(words)) = text.cut(' ') else return text
+  prose = as_prose(words)
+  prove text.bytes == number.bytes + (" ".bytes + words.bytes)
+  prove every has_notes: Bool {
+    wording(number.bytes + (" ".bytes + prose.bytes), has_notes) == wording(text, has_notes)
+  } by {
+    wording_joined(number, " ".bytes + words.bytes, has_notes)
+    wording_joined(number, " ".bytes + prose.bytes, has_notes)
+    wording_joined(" ", words, has_notes)
+    wording_joined(" ", prose, has_notes)
+  }
+
+  "{number} {prose}"
 }
 
 fn as_item(text: Str) -> Text {
   claim is_worded_as(result, text)
 
-  item = "- {text.trim()}"
+  words = as_prose(text.trim())
+  item = "- {words}"
   prove every has_notes: Bool { wording(item.trim(), has_notes) == wording(text, has_notes) } by {
     wording_trimmed(text, has_notes)
-    wording_joined("- ", text.trim(), has_notes)
+    wording_joined("- ", words, has_notes)
     wording_trimmed(item, has_notes)
   }
 
   item.trim()
 }
 
-// Keeps a paragraph's first line from reading as an item, a heading or a quotation.
-fn as_paragraph(text: Str) -> Text {
+// Keeps a block's first words from reading as an item, a heading or a quotation.
+fn as_prose(text: Str) -> Text {
   claim is_worded_as(result, text)
 
-  if not (is_numbered(text) or text.get(0) is some('#' | '>' | '+' | '-' | '~')) { return text }
+  if list_number(text) is none and text.get(0) is not some('#' | '>' | '+' | '-') { return text }
   (digits, rest) = unicode.split_prefix_where(text, c => c.is_digit())
   prove digits.bytes + rest.bytes == text.bytes
   prove every has_notes: Bool {
@@ -238,12 +281,16 @@ fn escaped(word: Str) -> Text {
   claim is_worded_as(result, word)
 
   if word.starts_with("https://") or word.starts_with("http://") { return word }
+  may_be_entity = word.has(';')
   var safe = ""
   for c in word.chars {
     invariant wording(safe, false) + wording(_rest, false) == wording(word, false)
 
     proof wording_joined(safe, "\\", false)
-    if c is '\\' | '*' | '_' | '`' | '<' | '[' { safe.push('\\') }
+    if c is '\\' | '*' | '_' | '`' | '<' | '[' | '~' or (c == '&' and may_be_entity) {
+      safe.push('\\')
+    }
+
     proof utf8_push(safe, Int(c))
     safe.push_char(c)
   }
