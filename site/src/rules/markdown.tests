@@ -22,6 +22,11 @@ test "every kind of item becomes a Markdown item" {
 
 expect written("We will:|o dig|o fill|1a. wait") == "We will:\n\n- dig\n- fill\n- 1a. wait"
 
+test "a tick, a circled number or a sign stays with its item" {
+  expect written("☒ I agree|☐ I object|① First|+ £50")
+    == "- ☒ I agree\n- ☐ I object\n- ① First\n- \\+ £50"
+}
+
 test "text that only looks like Markdown is escaped" {
   expect written("# of <b> is 2*3 at https://example.org/a_b")
     == `\# of \<b> is 2\*3 at https://example.org/a_b`
