@@ -18,6 +18,17 @@ pub spec fn opens_with_bullet(text: [u8]) -> Bool {
   utf8_chars(text) is [0x2022 | 0x2023 | 0xb7 | 0x25a0..=0x25ff | 0xf000..=0xf0ff, ..]
 }
 
+// Whether a marker says no more than that an item starts, unlike a tick, a number or a plus sign.
+pub spec fn is_mere_bullet(marker: [u8]) -> Bool {
+  match utf8_chars(marker) {
+    ['-' | '*' | 'o' | 0x2013 | 0x2014] => true
+    // These are the dots, the shapes, the stars, the heavy arrows and Word's bullets.
+    [0x2022 | 0x2023 | 0x2043 | 0xb7 | 0x2219 | 0x30fb] => true
+    [0x25a0..=0x25ff | 0x2605 | 0x2666 | 0x2756 | 0x2798..=0x27be | 0xf000..=0xf0ff] => true
+    else => false
+  }
+}
+
 // As in "3.", "b)", "(iv)", "[7]" and "(aa)".
 pub spec fn is_framed_label(word: [u8]) -> Bool {
   if word.size < 2 { return false }

@@ -1,6 +1,7 @@
 // Writes a repair as Markdown, with real lists, and with each footnote linked to its call.
 import unicode
 import ./ink { ink }
+import ./item_forms { is_mere_bullet }
 import ./lists { item_marker_of }
 import ./note_marks { call_in, opening_of }
 import ./page_numbers { most_lines_a_page }
@@ -197,7 +198,7 @@ fn after_bullet(piece: Piece) -> Str {
   claim result == piece.text
     or (piece.opens_item()
       and item_marker_of(piece.text) is some(marker)
-      and marker.char_count() == 1
+      and is_mere_bullet(marker)
       and piece.text == marker + result)
 
   if piece.opens_item()
