@@ -1,17 +1,22 @@
 // Recognizes the bullets and numbers that open list items.
 import ./decisions { Guess, sure, unsure }
-import ./item_forms { is_written_as_item, opens_with_word }
+import ./item_forms { is_mere_bullet, is_written_as_item, opens_with_word }
 import ./prose
 
 const digits = ascii_set("0123456789")
 const letters = ascii_set_where(c => c is 'a'..='z' | 'A'..='Z')
 const roman_letters = ascii_set("ivxIVX")
 
+// Ticks, circled numbers and the other dingbats open items too, but may say something besides.
 fn is_bullet(c: Char) -> Bool {
+  is_plain_bullet(c) or c is '→' | '⇒' | '☐'..='☒' | '①'..='⑳' | '✓'..='❖' | '❶'..='➾'
+}
+
+fn is_plain_bullet(c: Char) -> Bool {
   match c {
-    '•' | '‣' | '⁃' | '·' | '∙' | '・' | '→' | '⇒' | '★' | '♦' | '☐'..='☒' | '①'..='⑳' => true
-    // These are the geometric shapes and the dingbats.
-    '■'..='◿' | '✓'..='❖' | '❶'..='➾' => true
+    '•' | '‣' | '⁃' | '·' | '∙' | '・' | '★' | '♦' | '❖' => true
+    // These are the geometric shapes and the heavy arrows.
+    '■'..='◿' | '➘'..='➾' => true
     // Word's bullets are copied as characters of the private use area.
     '\u{f000}'..='\u{f0ff}' => true
     else => false
@@ -56,6 +61,17 @@ pub fn opens_with_o(text: Str) -> Bool {
 // The marker of a line that's taken for an item.
 pub fn item_marker_of(text: Str) -> Str? {
   if opens_with_o(text) { "o" } else { marker_of(text) }
+}
+
+// An item's marker, if any other bullet could take its place. The dash of "-O2" is part of a word.
+pub fn plain_bullet_of(text: Str) -> Str? {
+  claim if result is some(bullet) { is_mere_bullet(bullet) and item_marker_of(text) == bullet }
+
+  marker = try item_marker_of(text)
+  is_option = text.bytes is ['-', 'A'..='Z', ..] and text.get(2) is not some('a'..='z')
+  is_plain =
+    marker is "-" | "–" | "—" | "*" | "o" or (marker.char_list() is [c] and is_plain_bullet(c))
+  if is_plain and not is_option { marker } else { none }
 }
 
 // Whether two lines have markers that could belong to one list, as "3)" and "4)" could.

@@ -2,7 +2,7 @@
 import unicode
 import ./ink { ink }
 import ./item_forms { is_mere_bullet }
-import ./lists { item_marker_of }
+import ./lists { item_marker_of, plain_bullet_of }
 import ./note_marks { call_in, opening_of }
 import ./page_numbers { most_lines_a_page }
 import ./pieces { Piece, write }
@@ -201,10 +201,8 @@ fn after_bullet(piece: Piece) -> Str {
       and is_mere_bullet(marker)
       and piece.text == marker + result)
 
-  if piece.opens_item()
-      and item_marker_of(piece.text) is some(marker)
-      and marker.char_count() == 1 {
-    piece.text.trim_prefix(marker)
+  if piece.opens_item() and plain_bullet_of(piece.text) is some(bullet) {
+    piece.text.trim_prefix(bullet)
   } else {
     piece.text
   }

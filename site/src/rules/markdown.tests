@@ -20,6 +20,7 @@ test "every kind of item becomes a Markdown item" {
   expect written("• Dig|* Fill|–|Rest|3. Wait|(b) Go") == "- Dig\n- Fill\n- Rest\n3. Wait\n- (b) Go"
 }
 
+expect written("-Dig|-O2 is faster") == "- Dig\n- \\-O2 is faster"
 expect written("We will:|o dig|o fill|1a. wait") == "We will:\n\n- dig\n- fill\n- 1a. wait"
 
 test "a tick, a circled number or a sign stays with its item" {
