@@ -45,3 +45,22 @@ test "the text, the flips and the step outlast a reload, and another tab starts 
   expect copied(tab) == mended.replace("sediment", "sedi-ment")
   expect test_tabs.open_tab("/").value("Copied text") == ""
 }
+
+test "Undo brings back a text that was typed and then wiped out" {
+  tab = test_tabs.open_tab("/")
+  tab.type("Copied text", "My own words")
+  tab.press_in("Copied text", "control+a")
+  tab.press("backspace")
+  tab.click("Undo")
+  expect tab.value("Copied text") == "My own words"
+}
+
+test "the text box's own undo brings back the flips with the text" {
+  tab = open_step("Hyphens")
+  tab.click("Keep (line 2)")
+  page_helpers.go_to(tab, "Paste")
+  tab.press_in("Copied text", "control+a")
+  tab.press("backspace")
+  tab.press("control+z")
+  expect copied(tab) == mended.replace("sediment", "sedi-ment")
+}
