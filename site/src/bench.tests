@@ -64,3 +64,24 @@ test "the text box's own undo brings back the flips with the text" {
   tab.press("control+z")
   expect copied(tab) == mended.replace("sediment", "sedi-ment")
 }
+
+type Slip = delete | type_over | paste_over
+
+test "however the text is wiped, either undo brings back the corrections and the flips" {
+  set_time_limit(120s)
+  tab = open_step("Hyphens")
+  tab.click("Keep (line 2)")
+  page_helpers.go_to(tab, "Paste")
+  tab.press_in("Copied text", "control+end")
+  tab.press("!")
+  tab.press("control+a")
+  match each(Slip.all) {
+    :delete => tab.press("backspace")
+    :type_over => tab.press("x")
+    :paste_over => tab.paste("Copied text", "Mud.")
+  }
+
+  expect not tab.value("Copied text").contains("Survey")
+  if each(true, false) { tab.click("Undo") } else { tab.press("control+z") }
+  expect copied(tab) == mended.replace("sediment", "sedi-ment").replace("all.", "all.!")
+}
