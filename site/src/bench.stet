@@ -3,12 +3,14 @@ import json { Json }
 import storage
 import extra/undo
 import ./rules/decisions { Answers, Decision, Question }
-import ./rules/edits { carry_over }
+import ./rules/edits { Version, carry_over, recover }
 import ./rules/markdown { markdown_of }
 import ./rules/repair
 import ./rules/rows { rows_of }
 import ./rules/survey { Survey }
 import ./rules/tally { tally_of }
+
+const most_bytes_a_key = 4
 
 pub table Step | label: Str  | title: Str {
   paste        | "Paste"     | "Give copied text its paragraphs back."
@@ -46,6 +48,10 @@ pub var format = @saved.value.format
 var history = undo.History<Work>.new(max_steps: 200)
 var is_typing = false
 
+// The text box has an undo of its own, which knows nothing of flips. It lasts until the step
+// changes.
+var before_losses = List<Version>()
+
 pub live surveyed = Survey(@text)
 pub live repaired = repair.repair(@surveyed, @answers)
 pub live rows = rows_of(@surveyed, @answers, @repaired)
@@ -72,7 +78,10 @@ task save {
   })
 }
 
-pub fn go_to(next: Step) { @step = next }
+pub fn go_to(next: Step) {
+  if next != @step { @before_losses.clear() }
+  @step = next
+}
 
 pub fn set_format(chosen: Format) { @format = chosen }
 
@@ -86,11 +95,17 @@ pub fn replace_text(changed: Str) {
   set_text(changed)
 }
 
-// A run of typing is undone as one change.
+// A run of typing is undone as one change. Deleting more than a character starts a new one.
 pub fn type_text(changed: Str) {
-  if not @is_typing { remember() }
+  if not @is_typing or changed.size < @text.size - most_bytes_a_key { remember() }
   @is_typing = true
   set_text(changed)
+}
+
+// Follows the text box's own undo or redo.
+pub fn revert_text(changed: Str) {
+  type_text(changed)
+  @answers = recover(@answers, @before_losses, @surveyed.lines)
 }
 
 pub fn take_back() {
@@ -110,7 +125,12 @@ pub fn is_last_of_stream(at: Size) -> Bool {
 fn set_text(changed: Str) {
   before = @surveyed.lines
   @text = changed
-  @answers = carry_over(@answers, before, @surveyed.lines)
+  carried = carry_over(@answers, before, @surveyed.lines)
+  if carried.given.size < @answers.given.size {
+    @before_losses.push(Version { lines: before, answers: @answers })
+  }
+
+  @answers = carried
 }
 
 fn current_work() -> Work { Work { step: @step, text: @text, answers: @answers } }
@@ -121,5 +141,6 @@ fn remember() {
 }
 
 fn return_to(work: Work) {
-  (@step, @text, @answers, @is_typing) = (work.step, work.text, work.answers, false)
+  go_to(work.step)
+  (@text, @answers, @is_typing) = (work.text, work.answers, false)
 }

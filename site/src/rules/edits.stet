@@ -16,6 +16,20 @@ pub fn carry_over(answers: Answers, before: [Line], after: [Line]) -> Answers {
   carried
 }
 
+// The flips as they were before an edit that dropped some, and the lines that they were on.
+pub data Version { lines: List<Line>, answers: Answers }
+
+// Adds the flips of `earlier` versions whose lines have come back.
+pub fn recover(take answers: Answers, earlier: [Version], lines: [Line]) -> Answers {
+  for version in reverse earlier {
+    for question, is_yes in carry_over(version.answers, version.lines, lines).given {
+      if not answers.given.has(question) { answers.given[question] = is_yes }
+    }
+  }
+
+  answers
+}
+
 fn edit_between(before: [Line], after: [Line]) -> Edit {
   (shorter, shift) = (min(before.size, after.size), after.size - before.size)
   var start = 0, end: Int = before.size

@@ -42,10 +42,10 @@ pub view PasteStep() {
         autofocus={bench.is_empty}
         value={bench.text}
         on.input={
-          if event.input_type == "insertFromPaste" {
-            bench.replace_text(value)
-          } else {
-            bench.type_text(value)
+          match event.input_type {
+            "insertFromPaste" => bench.replace_text(value)
+            "historyUndo" | "historyRedo" => bench.revert_text(value)
+            else => bench.type_text(value)
           }
         }
       ></textarea>
