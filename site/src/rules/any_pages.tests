@@ -19,6 +19,11 @@ test "where pages are marked, just the margins are removed" (seed: u16, marking:
   expect_just_margins_removed(drawn_pages.with_refrains(seed, marking))
 }
 
+test "lines that count up on the first or last page stay" {
+  (seed, marking) = each((38814, Marking.number_at_top), (13080, Marking.number_at_foot))
+  expect_just_margins_removed(drawn_pages.with_refrains(u16(seed), marking))
+}
+
 test "a header goes however it starts, on every page or on alternate ones" (
   seed: u16,
   place: NumberPlace,
