@@ -24,6 +24,13 @@ test "lines that count up on the first or last page stay" {
   expect_just_margins_removed(drawn_pages.with_refrains(u16(seed), marking))
 }
 
+test "a line that counts up faster than the pages stays, on any page" (
+  seed: u16,
+  marking: Marking,
+) {
+  expect_just_margins_removed(drawn_pages.with_quick_count(seed, marking))
+}
+
 test "a header goes however it starts, on every page or on alternate ones" (
   seed: u16,
   place: NumberPlace,

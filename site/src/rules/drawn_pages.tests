@@ -76,6 +76,24 @@ pub fn with_refrains(seed: u16, marking: Marking) -> List<Printed> {
   lines
 }
 
+// On the longest page, a line keeps coming with a number that goes up from near the page's own.
+pub fn with_quick_count(seed: u16, marking: Marking) -> List<Printed> {
+  var rng = random.new(seed), lines = List<Printed>()
+  (first, pages) = (6 + rng.below(12), 3 + rng.below(3))
+  (counted, from) = (rng.below(pages), rng.below(9) - 5)
+  for page in 0..pages {
+    length = if page == counted { 40 } else { 12 + rng.below(10) }
+    var text = List.filled_by(length, row => prose_line(page * 100 + row, edit rng))
+    for i in 0..(if page == counted { 3 + rng.below(3) } else { 0 }) {
+      text[1 + i * 8] = body("Fees for berth {first + page + from + i}")
+    }
+
+    lines.append(printed(text, titles[0], first + page, marking))
+  }
+
+  lines
+}
+
 // These start as headings, list items, sentences and notes do.
 const odd_titles: List<Text> = [
   "Chapter 4: Function reference", "Table of fees", "4. Roads and Rail", "4.2. ROADS AND RAIL",
