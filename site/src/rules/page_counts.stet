@@ -4,7 +4,8 @@ import ./decisions { Guess }
 import ./lines { Line, has_form_feeds, is_at_edge }
 import ./page_chains { Chain }
 import ./page_numbers {
-  Number, counts_up, fewest_lines_a_full_page, fewest_lines_a_page, most_lines_a_page,
+  Number, counts_up, fewest_lines_a_full_page, fewest_lines_a_page, fewest_lines_a_sure_page,
+  most_lines_a_page,
 }
 
 // The longest chain that counts up through a number. `first` and `last` are positions of lines.
@@ -12,6 +13,10 @@ pub data Count { size: Int, first: Size, last: Size }
 
 pub fn count_of(chain: Chain) -> Count {
   Count { size: chain.numerals.size, first: chain.first(), last: chain.last() }
+}
+
+fn count_over(series: [Number]) -> Count {
+  Count { size: series.size, first: series[0].line, last: series[series.size - 1].line }
 }
 
 pub fn Count.lines_a_page(self) -> Int { (@last - @first) / max(1, @size - 1) }
@@ -164,6 +169,10 @@ fn PageNumber.disputes(self, other: Number, series: [Number], lines: [Line]) -> 
   if page_numbers.is_labeled(text) { return true }
   if @count.is_on_pages_of(series) or @gives_way_to(series) { return false }
 
+  // A line that counts up every few lines may lead into the pages' count, or carry it on.
+  is_quick = count_over(series).lines_a_page() < min(fewest_lines_a_sure_page, @count.lines_a_page())
+  if is_quick and not @is_adrift { return true }
+
   half_a_page = @count.lines_a_page() / 2
   if other.line < @number.line { return not leaves_room(other, @number, half_a_page) }
 
@@ -173,8 +182,8 @@ fn PageNumber.disputes(self, other: Number, series: [Number], lines: [Line]) -> 
 
 // A table or a few figures may also come before the series' first number, or after its last.
 fn PageNumber.gives_way_to(self, series: [Number]) -> Bool {
-  pages = Count { size: series.size, first: series[0].line, last: series[series.size - 1].line }
-  if pages.lines_a_page() < page_numbers.fewest_lines_a_sure_page {
+  pages = count_over(series)
+  if pages.lines_a_page() < fewest_lines_a_sure_page {
     return @is_in_table and @count.lines_a_page() < pages.lines_a_page()
   }
 
