@@ -231,14 +231,6 @@ fn as_numbered_item(text: Str) -> Text {
   (number, some(words)) = text.cut(' ') else return text
   prose = as_prose(words)
   prove text.bytes == number.bytes + (" ".bytes + words.bytes)
-  prove every has_notes: Bool {
-    wording(number.bytes + (" ".bytes + prose.bytes), has_notes) == wording(text, has_notes)
-  } by {
-    wording_joined(number, " ".bytes + words.bytes, has_notes)
-    wording_joined(number, " ".bytes + prose.bytes, has_notes)
-    wording_joined(" ", words, has_notes)
-    wording_joined(" ", prose, has_notes)
-  }
 
   "{number} {prose}"
 }

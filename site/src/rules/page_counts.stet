@@ -170,7 +170,8 @@ fn PageNumber.disputes(self, other: Number, series: [Number], lines: [Line]) -> 
   if @count.is_on_pages_of(series) or @gives_way_to(series) { return false }
 
   // A line that counts up every few lines may lead into the pages' count, or carry it on.
-  is_quick = count_over(series).lines_a_page() < min(fewest_lines_a_sure_page, @count.lines_a_page())
+  is_quick =
+    count_over(series).lines_a_page() < min(fewest_lines_a_sure_page, @count.lines_a_page())
   if is_quick and not @is_adrift { return true }
 
   half_a_page = @count.lines_a_page() / 2

@@ -41,13 +41,11 @@ pub view PasteStep() {
         wrap="off"
         autofocus={bench.is_empty}
         value={bench.text}
-        on.input={
-          match event.input_type {
-            "insertFromPaste" => bench.replace_text(value)
-            "historyUndo" | "historyRedo" => bench.revert_text(value)
-            else => bench.type_text(value)
-          }
-        }
+        on.input={match event.input_type {
+          "insertFromPaste" => bench.replace_text(value)
+          "historyUndo" | "historyRedo" => bench.revert_text(value)
+          else => bench.type_text(value)
+        }}
       ></textarea>
       <div class="row">
         if bench.is_empty {
