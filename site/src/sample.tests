@@ -15,3 +15,9 @@ test "the sample's headers, notes and broken words are found, and its traps are 
     (findings.hyphens(mended) + findings.breaks(mended)).filter(it => it.lead().is_doubtful())
   expect doubts.map(finding => finding.title).has(each("lowset", "4. Neither result proves …"))
 }
+
+test "pasted twice, the sample loses the same lines twice, and no others" {
+  survey = Survey("{report.trim()}\n{report}")
+  expect repair(survey, Answers {}).removed.map(at => at + 1)
+    == [14, 15, 30, 31, 45, 46, 49, 63, 64, 79, 80, 94, 95, 98]
+}
