@@ -31,6 +31,12 @@ test "a line that counts up faster than the pages stays, on any page" (
   expect_just_margins_removed(drawn_pages.with_quick_count(seed, marking))
 }
 
+test "pages that come again lose just their margins" (seed: u16, marking: Marking) {
+  lines = drawn_pages.with_repeated_pages(seed, marking)
+  expect_just_margins_removed(lines)
+  expect_just_margins_removed(lines.filter(line => not line.is_margin))
+}
+
 test "a header goes however it starts, on every page or on alternate ones" (
   seed: u16,
   place: NumberPlace,

@@ -94,6 +94,21 @@ pub fn with_quick_count(seed: u16, marking: Marking) -> List<Printed> {
   lines
 }
 
+// The same pages come two or three times over. Their numbers start again each time, or go on.
+pub fn with_repeated_pages(seed: u16, marking: Marking) -> List<Printed> {
+  var rng = random.new(seed), lines = List<Printed>()
+  pages = List.filled_by(3 + rng.below(3), page => {
+    List.filled_by(15 + rng.below(20), row => prose_line(page * 100 + row, edit rng))
+  })
+
+  stride = pages.size * rng.below(2)
+  for telling in 0..2 + rng.below(2) {
+    for i, page in pages { lines.append(printed(page, titles[0], 1 + telling * stride + i, marking)) }
+  }
+
+  lines
+}
+
 // These start as headings, list items, sentences and notes do.
 const odd_titles: List<Text> = [
   "Chapter 4: Function reference", "Table of fees", "4. Roads and Rail", "4.2. ROADS AND RAIL",
