@@ -103,7 +103,9 @@ pub fn with_repeated_pages(seed: u16, marking: Marking) -> List<Printed> {
 
   stride = pages.size * rng.below(2)
   for telling in 0..2 + rng.below(2) {
-    for i, page in pages { lines.append(printed(page, titles[0], 1 + telling * stride + i, marking)) }
+    for i, page in pages {
+      lines.append(printed(page, titles[0], 1 + telling * stride + i, marking))
+    }
   }
 
   lines

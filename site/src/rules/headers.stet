@@ -175,18 +175,23 @@ fn judge_by_turns(
     }
 
     turn_count = Set.of(turns.values()).size
-    judged = repeats.map(places => judge_repeat(places, turns, turn_count))
+    judged = repeats.map(places => judge_repeat(lines, places, turns, turn_count))
     if judged.all(guesses => not guesses.is_empty()) { return judged }
-    repeats.retain(places => not judge_repeat(places, turns, turn_count).is_empty())
+    repeats.retain(places => not judge_repeat(lines, places, turns, turn_count).is_empty())
   }
 }
 
 // `turns` has the turn of each line that stands at one.
-fn judge_repeat(places: [Size], turns: Map<Size, Turn>, turn_count: Int) -> Map<Size, Guess> {
+fn judge_repeat(
+  lines: [Line],
+  places: [Size],
+  turns: Map<Size, Turn>,
+  turn_count: Int,
+) -> Map<Size, Guess> {
   at_turns = places.filter(at => turns.has(at))
   seen = Set.of(at_turns.map(at => turns[at]))
   marked = seen.count(turn => turn.is_marked)
-  if seen.size < 2 or marked == 0 { return Map() }
+  if seen.size < 2 or marked == 0 or first_tellings(lines, at_turns).size < 2 { return Map() }
 
   // In a long text, a line that's common in mid-page falls at a few turns by chance.
   in_mid_page = places.size - at_turns.size
@@ -203,6 +208,23 @@ fn judge_repeat(places: [Size], turns: Map<Size, Turn>, turn_count: Int) -> Map<
 
     (at, guess)
   })
+}
+
+// Leaves out each sighting that has the same lines above it, or below it, as an earlier one. It's
+// part of a passage that has come again, and so is no sign of a header.
+fn first_tellings(lines: [Line], places: [Size]) -> List<Size> {
+  var firsts = List<Size>(), aboves = Set<List<Text>>(), belows = Set<List<Text>>()
+  for at in places {
+    above = lines[..at].last_items(most_lines_in_margins).map(line => line.text)
+    below = lines[at + 1..].first_items(most_lines_in_margins).map(line => line.text)
+    if not (aboves.has(above) or belows.has(below)) { firsts.push(at) }
+
+    // One line over and over, as on a ruled form, isn't a passage.
+    if Set.of(above).size > 1 { aboves.add(above) }
+    if Set.of(below).size > 1 { belows.add(below) }
+  }
+
+  firsts
 }
 
 // With nothing to say where pages turn, they may do so wherever repeated lines land in the middle
@@ -229,13 +251,14 @@ fn intrudes(lines: [Line], run: Run) -> Bool {
 
 fn guess_repeat(lines: [Line], places: [Size], margins: Set<Size>) -> Map<Size, Guess> {
   in_margins = places.count(at => margins.has(at))
-  sightings = places.count(at => margins.has(at) or at <= 1 or at + 2 >= lines.size)
-  if in_margins > 0 and sightings >= 2 and sightings * 3 >= places.size {
+  firsts = first_tellings(lines, places)
+  sightings = firsts.count(at => margins.has(at) or at <= 1 or at + 2 >= lines.size)
+  if in_margins > 0 and sightings >= 2 and sightings * 3 >= firsts.size {
     guess = unsure(true, "It comes back in mid-sentence, where a page may have turned.")
     return Map.of(places, at => (at, if margins.has(at) { guess } else { maybe_title() }))
   }
 
-  if places.size < 3 or is_numbered_heading(lines[places[0]].text) { return Map() }
+  if firsts.size < 3 or is_numbered_heading(lines[places[0]].text) { return Map() }
   if not is_evenly_spaced(places) { return Map() }
   Map.of(places, at => (at, unsure(true, "It comes back at even intervals.")))
 }
