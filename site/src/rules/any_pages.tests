@@ -37,6 +37,10 @@ test "pages that come again lose just their margins" (seed: u16, marking: Markin
   expect_just_margins_removed(lines.filter(line => not line.is_margin))
 }
 
+test "a header goes, though the lines on both sides of it come again" {
+  expect_just_margins_removed(drawn_pages.with_repeated_pages(6845, :form_feed))
+}
+
 test "a header goes however it starts, on every page or on alternate ones" (
   seed: u16,
   place: NumberPlace,

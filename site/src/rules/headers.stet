@@ -89,7 +89,10 @@ fn find_repeats(lines: [Line], numbers: Map<Size, Guess>, are_numbered: Bool) ->
       not are_numbered and at > 0 and not prose.ends_sentence(lines[at - 1].text)
     })
 
-    places.size >= 2 and steady * 2 >= places.size - 1 and not is_heading
+    places.size >= 2
+      and steady * 2 >= places.size - 1
+      and not is_heading
+      and first_tellings(lines, places).size >= 2
   })
 }
 
