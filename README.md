@@ -7,11 +7,22 @@ A repair bench for text copied from a PDF or another paged document. It takes ou
     stet prove
     stet release        # writes the site to site/dist
 
+## Open questions for the owner
+
+Each of these can hurt a user, and the spec doesn't settle it.
+
+1. **Should "Page 3" always go?** It does, even in mid-page, where rule 5 would keep it. So a contents list that's copied as "Tides" / "Page 3" loses its numbers, and so does a sentence that wraps to a line of just "page 12". Neither is a close call, and the real, bare page numbers may then stay. The alternative is to remove only labels that count up a page apart, which would leave the one label of a one-page excerpt.
+2. **Should a word that the text spells nowhere else be a close call?** "cost-" / "effective" becomes "costeffective" with no warning. Marking every such word would turn most hyphens yellow, and a built-in dictionary would serve one language.
+3. **Should a list of references be lifted?** On a page that cites "[1]" and "[3]", those two entries move to the footnotes as close calls, and "[2]" and "[4]" stay. The alternative is never to lift a line with a list's marker, which would leave footnotes labeled "[1]" or "1." in the body.
+4. **Should the space at a joined break be flippable?** It's the one guess that isn't, so "https://example.org/" / "report" is copied with a space. The alternative is a third state for the mark at the end of a line.
+5. **Should a broken word outrank rule 4?** "COVID-" / "19. The" is left broken, as a close call, since "19." may open an item.
+6. **Is rule 5 good enough as a guess?** It can still fail on the texts under "What it can't know". Every line that it removes is listed, but not always as a close call.
+
 ## Using it
 
 Paste a text, open a text file, or try the sample. Then step through **Headers**, **Footnotes**, **Hyphens** and **Lines**. Each step shows the copied lines beside the paragraphs that they become, gives the reason for each decision, and marks its close calls in yellow. Click a line or a mark to flip it. The last step copies or downloads the result, as plain text or as Markdown with linked footnotes.
 
-Undo and Redo cover flips and changes to the text. After an edit, flips stay with the lines above and below the part that changed. The work outlasts a reload, and goes when the tab is closed.
+Undo and Redo cover flips and changes to the text. After an edit, flips stay with the lines above and below the part that changed, and the text box's own undo brings back the rest. The work outlasts a reload, and goes when the tab is closed.
 
 ## The rules
 
@@ -19,13 +30,14 @@ Undo and Redo cover flips and changes to the text. After an edit, flips stay wit
 2. **Every removed line is listed for restoring.**
 3. **A hyphen stays when the same compound appears only hyphenated in the middle of other lines.** Any decision can be flipped, so your click on that very hyphen can still drop it.
 4. **Separate list items never merge.** The break before an item is locked. What you can flip is whether the line is an item at all. So a sentence that happens to wrap before "4." is left broken, and usually marked as a close call, until you say that it's no item.
-5. **Where pages are numbered, no line in mid-page is removed as a running header or a page number,** unless you remove it.
+5. **Where pages are numbered, no line in mid-page is removed as a running header or a page number,** unless you remove it or it's written as a page's number, such as "Page 3".
 
 ### Running headers
 
 - Page numbers and form feeds say where pages turn, and the text's start and end count as turns too. A repeated line is a header only if it stands at two or more turns, with no body line between it and the turn, and it's removed only there. If over a third of its sightings are in mid-page, it's a close call. If most are, it stays unless most turns have it.
 - A line that stands beside the page number on three pages running, or on three alternate pages, is a header however it starts. So is one that repeats on such pages with the page's number at its end, and that number marks the turn. It's a close call if it reads like a bullet, a note or part of a sentence.
 - The chapter's own heading in mid-page stays. So do headings and captions that are only a word and a number, such as "Chapter 2" and "Table 3", unless the very same one is beside three pages' numbers. Under a word that isn't known for headings, as in "Survey 9", the line is a header if it breaks into a sentence and nothing else numbers the pages.
+- A passage that comes again, as in a text that's pasted twice, doesn't make its lines headers. A sighting doesn't count if the six lines above it, or below it, are the same as an earlier one's.
 - Numbers that count up in mid-page don't mark turns, where the form feeds, a longer count or one with longer pages shows them up.
 - Where a text has no page numbers or form feeds, a line is guessed to be a header if it keeps interrupting sentences or comes at even intervals. Every such removal is a close call.
 
@@ -44,9 +56,19 @@ Two kinds of line never open a footnote, unless you lift them:
 - A line of a table of contents, which is one that ends in four or more dots, spaced or not, and then a page's number, arabic or roman. A "…" counts as three dots. Nor is such a line lifted as the rest of a footnote above it.
 - A line that opens with one or more asterisks and doesn't go on with a capital, a web address or a word such as "ibid." So a table's note like "* estimated" stays by its table.
 
+A line that nothing calls is lifted only if it opens with a dagger or with a raised number and a space, or if it's numbered and only notes come between it and the foot of the page or a note that's called. In that last case it's a close call.
+
+### Hyphens
+
+- A hyphen beside a digit stays, whatever the text spells, so "3-5" never becomes "35". One in a web or e-mail address stays too, as a close call.
+- One beside a stop, a sign or a quote stays and closes up, as in "U.S.-based".
+- One that stays before "and" or "or" keeps its space, as in "pre- and postwar", unless the text spells the pair, as in "either-or".
+
 ### List items
 
 - A line that opens with a bullet or a label is an item. A number with one letter after it, as in "1a." or "(2A)", is a label wherever a number is, and so is a doubled letter in parentheses, such as "(aa)".
+- A marker that could be prose counts only within fifteen lines of the one before or after it in its list. Such are "4.1 pay", "1 Pay", "A.1", "1:", "Step 1:", "(a)pay", labels in other scripts such as "б)" and "（1）", and signs such as "−", "§" and "∗".
+- Markdown puts its own bullet in place of a plain one. A tick, a circled number or a plus sign stays, and so does a number that Markdown would show as another.
 - Word's second bullet is copied as "o". A line that opens with it and goes on in lower case is an item when the body line before it ends in a colon or is part of an item. That follows your flips, but a restored header doesn't end the list. Elsewhere, footnotes included, it's prose, since "o" is a word in Spanish and Portuguese.
 
 ### Proved, for every text and every set of flips
@@ -55,11 +77,11 @@ The proofs are about calls that return, and don't rule out a panic. No rule rest
 
 **Rule 1.** A "word" here is whatever stands between ASCII white space, hyphens and all.
 
-- The lines have exactly the pasted text's words, in order, once it's tidied. Tidying changes words only in these ways: ligatures, no-break spaces, line separators and unusual hyphens become plain ones, zero-width spaces go, and a soft hyphen shows at the end of a line and goes elsewhere. It can't be flipped (tidying.stet, lines.stet, survey.stet).
+- The lines have exactly the pasted text's words, in order, once it's tidied. Tidying changes words only in these ways: ligatures, unusual spaces, line separators and unusual hyphens become plain ones, and zero-width spaces go. A soft hyphen shows at the end of a line, where one space may follow it, and goes elsewhere. It can't be flipped (tidying.stet, lines.stet, survey.stet).
 - Each line goes to just one of the body, the footnotes and the removed lines, and each of those is in the pasted order. A line that you've removed, restored, lifted or put back goes where you sent it, though removing outranks lifting (repair.stet).
 - The plain copy is the body's lines and then the footnotes'. Each is written whole, but for a hyphen at its end (repair.stet, pieces.stet).
-- A hyphen is dropped only from a broken word. Two lines meet with no space only there, or at what's recognized as a dash, a slash or an unspaced script (promises.stet).
-- The Markdown copy has the body's characters and then the footnotes', in order, less what's recognized as an item's bullet. This claim leaves out white space, hyphens and backslashes. If there are footnotes, it also leaves out what their marks are made of: plain and raised digits, asterisks, daggers and `[ ] ^ : . )` (markdown.stet, wording.stet).
+- A hyphen is dropped only from a broken word, and never beside a digit unless you drop it. Two lines meet with no space only at a broken word, or at what's recognized as a dash, a hyphen, a slash or an unspaced script (promises.stet).
+- The Markdown copy has the body's characters and then the footnotes', in order, less the bullets of items. A bullet here is a dot, a shape, a heavy arrow, a dash, "*", "o" or one of Word's. This claim leaves out white space, hyphens and backslashes. If there are footnotes, it also leaves out what their marks are made of: plain and raised digits, asterisks, daggers and `[ ] ^ : . )` (markdown.stet, wording.stet).
 
 **Rule 2.** The list behind the Headers step has every removed line, with the decision that restores it (findings.stet).
 
@@ -68,7 +90,7 @@ The proofs are about calls that return, and don't rule out a panic. No rule rest
 - A word is broken just when one line ends in a word and a hyphen, and the next opens with a word (spelling.stet).
 - A line's middle is the line without the halves of broken words at its ends. Its neighbors are those that the page guessed, whatever you flip (survey.stet).
 - Every word in those middles is counted, and every pair that a hyphen joins. No part of a word is counted as a word (spelling.stet).
-- A hyphen stays if the pair was counted and its solid form wasn't, unless you drop it (promises.stet).
+- A hyphen stays if the pair was counted and its solid form wasn't, unless you drop it. In a longer compound it's enough that the pair was counted, so "today" doesn't count against "day-to-day" (promises.stet).
 
 **Rule 4.**
 
@@ -83,7 +105,9 @@ The proofs are about calls that return, and don't rule out a panic. No rule rest
 ### Only tested
 
 - Rule 5, and finding where pages turn. Generated documents have to lose just their margins. Their bodies are full of figures, lines that look like headers, numbered paragraphs, and tables within a page or over a turn. The rule can still fail, as the next section says.
-- Recognizing "o", section numbers, rarer bullets, markers that have lost their space, contents lines, starred prose, and where lines close up. Some proofs above rest on these.
+- Recognizing "o", section numbers, rarer bullets, markers that have lost their space or need company, contents lines, starred prose, and where lines close up. Some proofs above rest on these. So rule 4 is proved only of the items that are recognized.
+- That only footnotes are lifted. Rule 1's proofs keep the order of whatever is left in the body, but a body line that's taken for a footnote moves to the end.
+- That an address keeps its hyphen, and whether a hyphen that stays has a space after it.
 - That a compound keeps its hyphen when a footnote's call follows it, as in "long-term2".
 - That the Markdown copy keeps the spaces, hyphens and figures that its claim leaves out, and that its lists, links and escapes are right.
 - Whether the guesses about headers, footnotes and breaks are right. Besides examples, generated documents are typeset into pages and have to come back word for word.
@@ -99,16 +123,17 @@ Some texts can't settle the rules for headers, page numbers and items:
 - A header such as "Chapter 3: Utilities 6" stays if its chapter has it on fewer than three pages. Any header stays at a turn whose page number wasn't found, as when it's copied onto the end of another line.
 - Numbers that count up, alone or at the end of a repeated line, pass for page numbers if nothing else numbers the pages. They can also hide a header that carries the real ones. A cell that's beside three such numbers is taken for a header.
 - A figure on the first or last page that carries on the count, such as a "6" before page 7, is taken for a page number unless the other pages' even length shows it up. So may a table's numbers be, if its rows look like pages: fifteen lines tall, or as wide as prose among short pages.
-- A page's number may stay if it counts up with a table next to it, or if it has no header beside it and its page is much shorter than the rest.
+- A page's number may stay if it counts up with a table next to it, or if its page is much shorter than the rest and either it has no header beside it or the numbering starts again there.
 - Paragraphs' numbers may still pass for the pages' if the pages are under fifteen lines, if the paragraphs are nearly as long as the pages, or if there are fewer than ten and they average fifteen lines. They may too where the pages' numbers have no header, never break into a sentence and come at uneven intervals.
 - An entry in a table of contents that has no dots may be lifted as a footnote, and so may a body line like "* Greater care is needed", if a word on its page seems to call it. A real footnote like "* by the night" needs a click.
+- A list is run together if its markers aren't recognized, as with "1 pay" and "2 keep", which read like figures, or "4.1 pay" with no "4.2" near it.
 - One bare number doesn't show that pages are numbered, so headers are then guessed.
 - A Spanish or Portuguese "o" that opens a line after a colon, or inside an item, is taken for a bullet. A list of lower-case "o" items with no colon or item before it is taken for prose.
 
-The drawn page tests (any_pages.tests) can draw such texts, so `stet test --for` may meet one. Of all 2.8 million that their seeds give, 142 come out wrong, and 78 of those lose a line of the body. That's one in 20,000, or at worst one in 2,200, for bare page numbers with no header.
+The drawn page tests (any_pages.tests) can draw such texts, so `stet test --for` may meet one. Of the 3.6 million texts that their seeds give, about 160 come out wrong, and 54 of those lose a line of the body. At worst it's one in 2,200, for bare page numbers with no header.
 
 ## The code
 
-site/src/rules/ has no vars or views. A `Survey` holds what the text alone says, `Answers` holds the flips, and `repair` turns the two into flowing pieces. series.stet sets aside the numbers of paragraphs and long tables, and numbering.stet settles which of the rest are the pages', and so where pages turn. site/src/bench.stet is the state, and site/src/views/ draws it.
+site/src/rules/ has no vars or views. A `Survey` holds what the text alone says, `Answers` holds the flips, and `repair` turns the two into flowing pieces. loose_markers.stet finds the items whose markers need company. series.stet sets aside the numbers of paragraphs and long tables, and numbering.stet settles which of the rest are the pages', and so where pages turn. site/src/bench.stet is the state, and site/src/views/ draws it.
 
 The page uses Stet's look, icons, tabs, toasts, tooltips, shortcuts, uploads, panes, data_table and undo. It leaves diff_view and code_view, since their lines can't hold the buttons that flip a decision.
