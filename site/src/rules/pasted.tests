@@ -270,3 +270,59 @@ test "a contract's clauses stay apart, though they go on in lower case" {
     """
   expect copy_of("The tenant must:\n{clauses}") == "The tenant must:\n\n{clauses}"
 }
+
+// A sentence wraps to a line of just "page 12", and three pages end in these numbers.
+fn cross_reference(numbers: Str) -> Text {
+  [first, second, third] = numbers.split('|').list() else panic("it takes three numbers")
+  """
+    The council met in March to agree the budget for the roads, and
+    heard that the bridge at the mill would need new bearings before
+    the winter. The cost of the work is set out in the table that is on
+    page 12
+    of the engineer's report, which was sent to all the members of the
+    council in the week before the meeting. Members asked whether the
+    {first}
+    school bus could go round by the old station, and were told that it
+    could, though the journey would be much longer. The railway has now
+    {second}
+    offered to hold the morning train for five whole minutes while the
+    lane is shut.
+    {third}
+    """
+}
+
+test "a sentence that wraps to a page's number keeps it, and the pages lose their own" {
+  label = each("page 12", "Page 12")
+  text = cross_reference(each("1|2|3", "Page 1|Page 2|Page 3", "Page 1|Page 2|Page 5"))
+    .replace("page 12", label)
+  expect listed(text) == [7, 10, 13] and close_calls(text).is_empty()
+  expect copy_of(text).contains("that is on {label} of the engineer's report")
+}
+
+const with_contents = """
+  Contents
+  Tides
+  Page 3
+  Moorings
+  Page 7
+  Fees
+  Page 12
+  The council met in March to agree the budget for the roads, and
+  heard that the bridge at the mill would need new bearings before
+  1
+  the winter. Members asked whether the school bus could go round
+  by the old station, and were told that it could, though it would be
+  2
+  much longer. The railway has offered to hold the morning train for
+  five whole minutes while the lane is shut.
+  3
+  """
+
+test "a list of contents keeps its pages' numbers" { expect listed(with_contents) == [10, 13, 16] }
+
+test "where nothing counts the pages, a label is a close call unless it's the first or last line" {
+  excerpt = with_contents.lines()[..9].join("\n")
+  expect listed(excerpt) == [3, 5, 7] and close_calls(excerpt) == [3, 5, 7]
+  ends = with_contents.lines()[2..7].join("\n")
+  expect listed(ends) == [1, 3, 5] and close_calls(ends) == [3]
+}
