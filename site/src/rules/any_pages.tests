@@ -77,6 +77,17 @@ test "figures in mid-page stay, even those that count up with the pages' numbers
   expect_just_margins_removed(drawn_pages.with_figures(seed, numbering))
 }
 
+test "labels in mid-page stay, however the pages are marked" (seed: u16, numbering: Numbering) {
+  expect_just_margins_removed(drawn_pages.with_false_labels(seed, numbering))
+}
+
+test "just the pages' own labels go, though pages are skipped and the count starts again" (
+  seed: u16,
+  is_at_top: Bool,
+) {
+  expect_just_margins_removed(drawn_pages.with_broken_count(seed, is_at_top))
+}
+
 // A page's number may be right beside a twin in the body, and then it's no matter which one goes.
 fn expect_just_body_kept(lines: [Printed]) {
   mended = repair(survey_of(lines), Answers {})

@@ -262,3 +262,64 @@ pub fn with_table_over_turn(seed: u16, numbering: Numbering) -> List<Printed> {
   prose = List.filled_by(length * 3 + rng.below(length * 2), row => wide_line(row, edit rng))
   paged(prose[..start] + table + prose[start..], length, first, numbering)
 }
+
+// Lines of the body that are written as page numbers: a reference that has wrapped, or a list of
+// contents. They may name any page, and may count up. None has the very words of one of `own`.
+fn false_labels(id: Int, own: [Text], edit rng: random.Rng) -> List<Printed> {
+  forms: List<Text> = ["page #", "Page #", "- # -", "Page # of 40"]
+  (form, entries) = (forms[rng.below(forms.size)], if rng.below(3) == 0 { 2 + rng.below(4) } else { 0 })
+  var number = 1 + rng.below(12), lines = List<Printed>()
+  if entries == 0 {
+    while own.has(form.replace("#", "{number}")) { number += 1 }
+    return [body("as is shown by the {word_for(id)} map on"), body(form.replace("#", "{number}"))]
+  }
+
+  for entry in 0..entries {
+    lines.extend([body("Tides at {word_for(id + entry)}"), body(form.replace("#", "{number}"))])
+    number += 1 + rng.below(4)
+  }
+
+  lines
+}
+
+// Half of these pages have false labels in the middle.
+fn among_false_labels(count: Int, own: [Text], edit rng: random.Rng) -> List<List<Printed>> {
+  length = 16 + rng.below(30)
+  List.filled_by(count, page => {
+    text = List.filled_by(length, row => wide_line(page * 100 + row, edit rng))
+    if rng.below(2) == 0 { return text }
+    (labels, at) = (false_labels(page * 100, own, edit rng), 3 + rng.below(length - 15))
+    text[..at] + labels + text[at + labels.size..]
+  })
+}
+
+pub fn with_false_labels(seed: u16, numbering: Numbering) -> List<Printed> {
+  var rng = random.new(seed), lines = List<Printed>()
+  first = 1 + rng.below(12)
+  for i, page in among_false_labels(3 + rng.below(6), [], edit rng) {
+    lines.append(numbered(page, first + i, numbering))
+  }
+
+  lines
+}
+
+// The pages have labels and no header. After the second, some are skipped or the count starts again.
+pub fn with_broken_count(seed: u16, is_at_top: Bool) -> List<Printed> {
+  var rng = random.new(seed), labels = List<Text>(), lines = List<Printed>()
+  var number = 1 + rng.below(12)
+  form = if rng.below(2) == 0 { "Page #" } else { "- # -" }
+  for page in 0..3 + rng.below(6) {
+    labels.push(form.replace("#", "{number}"))
+    number = match if page == 0 { 2 } else { rng.below(5) } {
+      0 if number > 2 => 1
+      1 => number + 2 + rng.below(9)
+      else => number + 1
+    }
+  }
+
+  for i, page in among_false_labels(labels.size, labels, edit rng) {
+    lines.append(if is_at_top { [margin(labels[i])] + page } else { page + [margin(labels[i])] })
+  }
+
+  lines
+}
