@@ -7,17 +7,6 @@ A repair bench for text copied from a PDF or another paged document. It takes ou
     stet prove
     stet release        # writes the site to site/dist
 
-## Open questions for the owner
-
-Each of these can hurt a user, and the spec doesn't settle it.
-
-1. **Should "Page 3" always go?** It does, even in mid-page, where rule 5 would keep it. So a contents list that's copied as "Tides" / "Page 3" loses its numbers, and so does a sentence that wraps to a line of just "page 12". Neither is a close call, and the real, bare page numbers may then stay. The alternative is to remove only labels that count up a page apart, which would leave the one label of a one-page excerpt.
-2. **Should a word that the text spells nowhere else be a close call?** "cost-" / "effective" becomes "costeffective" with no warning. Marking every such word would turn most hyphens yellow, and a built-in dictionary would serve one language.
-3. **Should a list of references be lifted?** On a page that cites "[1]" and "[3]", those two entries move to the footnotes as close calls, and "[2]" and "[4]" stay. The alternative is never to lift a line with a list's marker, which would leave footnotes labeled "[1]" or "1." in the body.
-4. **Should the space at a joined break be flippable?** It's the one guess that isn't, so "https://example.org/" / "report" is copied with a space. The alternative is a third state for the mark at the end of a line.
-5. **Should a broken word outrank rule 4?** "COVID-" / "19. The" is left broken, as a close call, since "19." may open an item.
-6. **Is rule 5 good enough as a guess?** It can still fail on the texts under "What it can't know". Every line that it removes is listed, but not always as a close call.
-
 ## Using it
 
 Paste a text, open a text file, or try the sample. Then step through **Headers**, **Footnotes**, **Hyphens** and **Lines**. Each step shows the copied lines beside the paragraphs that they become, gives the reason for each decision, and marks its close calls in yellow. Click a line or a mark to flip it. The last step copies or downloads the result, as plain text or as Markdown with linked footnotes.
@@ -29,8 +18,8 @@ Undo and Redo cover flips and changes to the text. After an edit, flips stay wit
 1. **Body words keep their order.**
 2. **Every removed line is listed for restoring.**
 3. **A hyphen stays when the same compound appears only hyphenated in the middle of other lines.** Any decision can be flipped, so your click on that very hyphen can still drop it.
-4. **Separate list items never merge.** The break before an item is locked. What you can flip is whether the line is an item at all. So a sentence that happens to wrap before "4." is left broken, and usually marked as a close call, until you say that it's no item.
-5. **Where pages are numbered, no line in mid-page is removed as a running header or a page number,** unless you remove it or it's written as a page's number, such as "Page 3".
+4. **Separate list items never merge.** The break before an item is locked. What you can flip is whether the line is an item at all. So a sentence that happens to wrap before "4." is left broken, and usually marked as a close call, until you say that it's no item. That outranks a broken word, so "COVID-" / "19. The" stays apart too, as a close call.
+5. **Where pages are numbered, no line in mid-page is removed, however it's written,** unless you remove it. Where pages turn is a tested guess, and "What it can't know" says where it can fail.
 
 ### Running headers
 
@@ -43,7 +32,10 @@ Undo and Redo cover flips and changes to the text. After an edit, flips stay wit
 
 ### Page numbers
 
-- A number that's written as a page's, such as "Page 3" or "- 3 -", always goes.
+- A *label* is a line such as "Page 3" or "- 3 -". Where pages are numbered or have form feeds, it's removed only where a page turns. One that isn't part of the pages' own count stays, and marks no turn.
+- The pages' own labels still go when pages are skipped or the count starts again. One that neither counts on from a neighbor nor stands by a header or an edge is a close call.
+- Where nothing counts the pages, every label goes, as a close call unless it's the text's first or last line.
+- A label reads as part of the body if it follows "on", "at" or "see", if only a title comes between it and another, as in a list of contents, or if it's in lower case and the pages' own aren't. Such a label needs more evidence to go.
 - Where pages are numbered or have form feeds, a bare number that's alone on its line, arabic or roman, is removed only where a page turns. In mid-page it stays, even if it counts up with others or falls in mid-sentence.
 - Where nothing else numbers the pages, bare numbers that count up pass for page numbers. If each is fewer than ten lines from the next, not counting blank lines, and none breaks into a sentence, they may well be a table's, so each removal is a close call. If none counts up, one that breaks into a sentence is removed as a close call.
 - The numbers of paragraphs or of a table's rows stay, even beside a turn, if five or more count on over a turn that something else shows, with at least three to every two pages. A form feed shows a turn, and so does a labeled number, or a count of pages that have fifteen lines or more.
@@ -104,7 +96,7 @@ The proofs are about calls that return, and don't rule out a panic. No rule rest
 
 ### Only tested
 
-- Rule 5, and finding where pages turn. Generated documents have to lose just their margins. Their bodies are full of figures, lines that look like headers, numbered paragraphs, and tables within a page or over a turn. The rule can still fail, as the next section says.
+- Rule 5, and finding where pages turn. Generated documents have to lose just their margins. Their bodies are full of figures, lines that look like headers, wrapped references to pages, lists of contents, numbered paragraphs, and tables within a page or over a turn. The rule can still fail, as the next section says.
 - Recognizing "o", section numbers, rarer bullets, markers that have lost their space or need company, contents lines, starred prose, and where lines close up. Some proofs above rest on these. So rule 4 is proved only of the items that are recognized.
 - That only footnotes are lifted. Rule 1's proofs keep the order of whatever is left in the body, but a body line that's taken for a footnote moves to the end.
 - That an address keeps its hyphen, and whether a hyphen that stays has a space after it.
@@ -123,6 +115,9 @@ Some texts can't settle the rules for headers, page numbers and items:
 - A header such as "Chapter 3: Utilities 6" stays if its chapter has it on fewer than three pages. Any header stays at a turn whose page number wasn't found, as when it's copied onto the end of another line.
 - Numbers that count up, alone or at the end of a repeated line, pass for page numbers if nothing else numbers the pages. They can also hide a header that carries the real ones. A cell that's beside three such numbers is taken for a header.
 - A figure on the first or last page that carries on the count, such as a "6" before page 7, is taken for a page number unless the other pages' even length shows it up. So may a table's numbers be, if its rows look like pages: fifteen lines tall, or as wide as prose among short pages.
+- A label in the body may be removed if it's written just as the pages' own are and fits their count: it has the same number as one near it, or the next, or one that was skipped. Two entries of a list of contents that count on by one look like the labels around a blank page.
+- A page's own label may stay if it's on the first or last page and would cut a page of the usual length in two, or if the count skips to it and it reads as part of the body.
+- A single label is weighed against bare numbers that count up. Those win if they look like pages', and may then be figures. The label wins if they look like paragraphs', and the pages' real numbers may then stay.
 - A page's number may stay if it counts up with a table next to it, or if its page is much shorter than the rest and either it has no header beside it or the numbering starts again there.
 - Paragraphs' numbers may still pass for the pages' if the pages are under fifteen lines, if the paragraphs are nearly as long as the pages, or if there are fewer than ten and they average fifteen lines. They may too where the pages' numbers have no header, never break into a sentence and come at uneven intervals.
 - An entry in a table of contents that has no dots may be lifted as a footnote, and so may a body line like "* Greater care is needed", if a word on its page seems to call it. A real footnote like "* by the night" needs a click.
@@ -134,6 +129,6 @@ The drawn page tests (any_pages.tests) can draw such texts, so `stet test --for`
 
 ## The code
 
-site/src/rules/ has no vars or views. A `Survey` holds what the text alone says, `Answers` holds the flips, and `repair` turns the two into flowing pieces. loose_markers.stet finds the items whose markers need company. series.stet sets aside the numbers of paragraphs and long tables, and numbering.stet settles which of the rest are the pages', and so where pages turn. site/src/bench.stet is the state, and site/src/views/ draws it.
+site/src/rules/ has no vars or views. A `Survey` holds what the text alone says, `Answers` holds the flips, and `repair` turns the two into flowing pieces. loose_markers.stet finds the items whose markers need company. own_labels.stet picks the labels that are the pages' own, series.stet sets aside the numbers of paragraphs and long tables, and numbering.stet settles which of the rest are the pages', and so where pages turn. site/src/bench.stet is the state, and site/src/views/ draws it.
 
 The page uses Stet's look, icons, tabs, toasts, tooltips, shortcuts, uploads, panes, data_table and undo. It leaves diff_view and code_view, since their lines can't hold the buttons that flip a decision.

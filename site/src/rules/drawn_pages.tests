@@ -267,7 +267,8 @@ pub fn with_table_over_turn(seed: u16, numbering: Numbering) -> List<Printed> {
 // contents. They may name any page, and may count up. None has the very words of one of `own`.
 fn false_labels(id: Int, own: [Text], edit rng: random.Rng) -> List<Printed> {
   forms: List<Text> = ["page #", "Page #", "- # -", "Page # of 40"]
-  (form, entries) = (forms[rng.below(forms.size)], if rng.below(3) == 0 { 2 + rng.below(4) } else { 0 })
+  (form, entries) =
+    (forms[rng.below(forms.size)], if rng.below(3) == 0 { 2 + rng.below(4) } else { 0 })
   var number = 1 + rng.below(12), lines = List<Printed>()
   if entries == 0 {
     while own.has(form.replace("#", "{number}")) { number += 1 }
@@ -276,7 +277,9 @@ fn false_labels(id: Int, own: [Text], edit rng: random.Rng) -> List<Printed> {
 
   for entry in 0..entries {
     lines.extend([body("Tides at {word_for(id + entry)}"), body(form.replace("#", "{number}"))])
-    number += 1 + rng.below(4)
+
+    // Two entries that count on by one would be just like the labels around a blank page.
+    number += (if entries == 2 { 2 } else { 1 }) + rng.below(4)
   }
 
   lines
@@ -303,7 +306,8 @@ pub fn with_false_labels(seed: u16, numbering: Numbering) -> List<Printed> {
   lines
 }
 
-// The pages have labels and no header. After the second, some are skipped or the count starts again.
+// The pages have labels and no header. After the second, some are skipped or the count starts
+// again.
 pub fn with_broken_count(seed: u16, is_at_top: Bool) -> List<Printed> {
   var rng = random.new(seed), labels = List<Text>(), lines = List<Printed>()
   var number = 1 + rng.below(12)

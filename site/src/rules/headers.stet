@@ -1,12 +1,15 @@
 // Finds the running headers and footers: lines that come back whenever a page turns.
 import ./decisions { Guess, sure, unsure }
 import ./headings { are_bare_headings, is_numbered_heading }
+import ./labels { read_labels }
 import ./lines { Line, has_form_feeds, is_at_edge }
 import ./lists
 import ./numbered_headers { is_common_in_mid_page, maybe_title }
-import ./numbering { numbering_of, series_in }
+import ./numbering { Numbering, numbering_of, series_in }
+import ./own_labels { own_labels }
 import ./page_numbers { Number, fewest_lines_a_page, interrupts_sentence, numbers_in, shape_of }
 import ./prose
+import ./series { Role }
 
 // A longer run of repeated lines is a repeated passage, and not a footer followed by a header.
 const most_lines_in_margins = 6
@@ -14,8 +17,35 @@ const most_lines_in_margins = 6
 // Lines that are judged together, since they're the same apart from their numbers.
 pub data Header { is_page_number: Bool, guesses: Map<Size, Guess> }
 
-pub fn find_headers(lines: [Line]) -> List<Header> {
-  var found = page_numbers.find_page_numbers(lines)
+// The numbers that were `found` on lines of their own, the lines that come back, the numbers of
+// paragraphs and rows, and what all that says of the pages.
+data Paging {
+  found: Map<Size, Guess>,
+  are_numbered: Bool,
+  repeats: List<List<Size>>,
+  series: Map<Size, Role>,
+  pages: Numbering,
+}
+
+fn find_paging(lines: [Line]) -> Paging {
+  labels = read_labels(lines)
+  own = own_labels(lines, labels, () => paging_by(lines, []).pages.marks)
+  var paging = paging_by(lines, if own.lead { own.guesses.keys().sorted() } else { [] })
+  for label in labels {
+    at = label.numeral.line
+    guess = own.guesses.get(at) else continue
+    if not own.lead { paging.pages.marks.push(label.numeral.number()) }
+    paging.found[at] = guess
+    paging.pages.removals[at] = guess
+  }
+
+  paging.pages.marks.sort_by(mark => mark.line)
+  paging
+}
+
+// Only the `labels` on these lines mark turns.
+fn paging_by(lines: [Line], labels: [Size]) -> Paging {
+  var found = page_numbers.find_page_numbers(lines, labels)
   are_numbered = found.any((_, guess) => guess.is_sure)
   repeats = find_repeats(lines, found, are_numbered)
   rising = numbered_headers.ending_numbers(lines, found, are_numbered)
@@ -23,9 +53,16 @@ pub fn find_headers(lines: [Line]) -> List<Header> {
 
   // A page's number may have been hidden by a paragraph's or a row's beside it.
   series = series_in(lines, found, rising)
-  if not series.is_empty() { found = page_numbers.find_page_numbers(lines, series) }
+  if not series.is_empty() {
+    found = page_numbers.find_page_numbers(lines, labels, series)
+  }
 
   pages = numbering_of(lines, found, series, rising)
+  Paging { found, are_numbered, repeats, series, pages }
+}
+
+pub fn find_headers(lines: [Line]) -> List<Header> {
+  Paging { found, are_numbered, repeats, series, pages } = take find_paging(lines)
   page_marks = Set.of(pages.marks.map(mark => mark.line))
   has_page_marks = page_marks.size >= 2 or are_numbered or has_form_feeds(lines)
 
@@ -130,7 +167,7 @@ fn could_be_header(text: Str) -> Bool {
   is_mid_sentence = prose.starts_lower(text) and not prose.is_address(prose.first_word(text))
   is_like_note =
     prose.ends_sentence(text) and not prose.starts_upper(text) and not text.contains("©")
-  is_figure = page_numbers.lone_value(text) is not none
+  is_figure = page_numbers.lone_value(text) is not none or page_numbers.is_labeled(text)
   not (is_mid_sentence
     or is_like_note
     or is_figure

@@ -21,7 +21,9 @@ pub fn ending_numbers(
   for at, line in lines {
     (words, some(last)) = line.text.cut_last(' ') else continue
     value = page_numbers.lone_value(last) else continue
-    if not found.has(at) and words.chars.any(unicode.is_letter) {
+    if not found.has(at)
+        and not page_numbers.is_labeled(line.text)
+        and words.chars.any(unicode.is_letter) {
       by_words.get_or_insert(words, []).push(Number { line: at, value })
     }
   }

@@ -1,5 +1,6 @@
 import ./headers { find_headers }
 import ./lines { read_lines }
+import ./page_numbers { is_labeled }
 
 // The lines are written with bars between them. A close call is given with a question mark.
 fn removed(text: Str) -> Text {
@@ -61,7 +62,7 @@ test "a table stays before the first page's number and after the last, even if i
 
 test "a table stays if its cells are wide, or if it runs over a turn" {
   expect removed("~30|1|~10|1|.2|2|.2|3|.2|4|.2|~10|2|~30|3") == "1 2 3"
-  (turn, gone) = each(("Page 7|", "Page 7"), ("\u{c}", ""))
+  (turn, gone) = each(("Page 7|", "Page 7?"), ("\u{c}", ""))
   expect removed("~9|{wards.replace("3|", "{turn}3|")}|4|Ferry|Steps|~9") == gone
 }
 
@@ -82,7 +83,10 @@ test "a table that opens a page stays, though it's beside the header" {
 test "figures that count up from page to page stay, if something else marks the turns" {
   pages = "~10|1|~10|#|~10|2|~10|#|~10|3|~10"
   expect removed(pages.replace("#", "\u{c}")) == ""
-  expect removed(pages.replace("#", "Page 1")) == "Page 1 Page 1"
+  expect removed("~10|1|~10|Page 1|~10|2|~10|Page 2|~10|3|~10") == "Page 1 Page 2"
+
+  // Labels that don't count up mark nothing.
+  expect removed(pages.replace("#", "Page 1")) == "1 2 3"
 }
 
 test "a figure that carries on the count stays, if it would cut a page of the usual length" {
@@ -181,4 +185,67 @@ test "a page's number goes, though it counts up with a table that's a few lines 
 test "a page's number goes from between two tables that both have a row of that number" {
   (above, below) = (counted(9, 11, "Quay|Lane"), counted(11, 17, "Town|Ferry"))
   expect removed("~24|10|~12|{above}|.2|11|.3|{below}|~8|12|~24|13|~24|14") == "10 11 12 13 14"
+}
+
+test "a label needs no other evidence, but is then a close call in the middle of the text" {
+  label = each("Page 7", "PAGE 7 OF 12", "- 7 -", "— 7 —")
+  expect removed("It rose.|{label}|It fell.") == "{label}?"
+  expect removed(each("It rose.|{label}", "{label}|It fell.")) == label
+}
+
+test "labels go when pages are skipped or the count starts again, on pages of any length" {
+  numbers =
+    each("1 2 5", "1 2 5 6", "1 5 6", "1 2 7 12 13", "1 2 5 9", "1 2 3 1", "8 9 1 2", "1 2 1 2 3")
+  (form, page) = (each("Page #", "page #", "- # -"), each("~2", ".2", "~30"))
+  labels = numbers.split(' ').list().map(number => form.replace("#", number))
+  (opening, closing) = each(("", page), ("{page}|", ""), ("{page}|", page))
+  text = "{opening}{labels.join("|{page}|")}|{closing}"
+  expect removed(text).replace("?", "") == labels.join(" ")
+}
+
+test "a label that the count skips to is a close call, unless it's in a margin" {
+  expect removed("~20|Page 1|~20|Page 2|~20|Page 5|~9") == "Page 1 Page 2 Page 5?"
+  expect removed("~20|Page 1|Survey|~20|Page 2|Survey|~20|Page 5|Survey|~9").count("?") == 0
+}
+
+test "labels go from blank pages, from one-page parts, and from both ends of a page" {
+  text = each(
+    "Report|Page 1|Blank|Page 2|~20|Page 3|Map|Page 4|Chart|Page 5|~20|Page 6",
+    "~20|Page 1|~20|Page 1|~20|Page 2|~20|Page 3",
+    "Page 1 of 1|~9|Page 1 of 2|~20|Page 2 of 2|~20",
+    "Page 1|~20|Page 1|Page 2|~20|Page 2|Page 3|~20|Page 3",
+    "~20|Page 1|- 7 -|~20|Page 2|- 8 -|~20|Page 3|- 9 -",
+    "~20|Page 1|~20|- 2 -|~20|Page 3|~250|Page 4|~20",
+  )
+  expect removed(text).replace("?", "") == text.split('|').list().filter(is_labeled).join(" ")
+}
+
+test "a label that isn't part of the pages' count stays, and marks no turn" {
+  stray = each("page 12", "Page 12", "- 12 -", "see|Page 2", "Tides|Page 2|Fees|Page 3|Dues|Page 4")
+  turn = each("#", "Page #", "Annual Survey #")
+  turns = ["1", "2", "3"].map(number => turn.replace("#", number))
+  text = "~20|{turns[0]}|~6|Seen|{stray}|~6|{turns[1]}|~6|Seen|{stray}|~6|{turns[2]}"
+  expect removed(text).replace("?", "") == turns.join(" ")
+}
+
+test "a label stays before the first turn and after the last, and beside another page's number" {
+  expect removed("~9|Page 12|~10|Page 1|~20|Page 2|~20|Page 3") == "Page 1 Page 2 Page 3"
+  expect removed("Page 1|~20|Page 2|~20|Page 3|~9|{each("Page 4", "Page 12")}|~10")
+    == "Page 1 Page 2 Page 3"
+  expect removed("~20|page 12|1|~20|2|~20|3|~9|page 13") == "1 2 3"
+  expect removed("Page 1|~3|Page 2|~3|Tides|Page 3|Fees|Page 9") == "Page 1 Page 2"
+}
+
+test "between form feeds, a label goes only from a page's head or foot" {
+  expect removed("~3|page 12|~1|\u{c}A.|~3|Page 2|\u{c}B.|~3") == "Page 2"
+  expect removed("~9|Page 1|~9|\u{c}A.|~9|Page 2|~9|\u{c}B.|~9|Page 3|~9") == ""
+  expect removed("~3|page 12|\u{c}A.|~3") == "page 12?"
+  expect removed("Mud|Page 1|~20|\u{c}Tides|Page 2|~20") == "Page 1 Page 2"
+  expect removed("A.|Page 1|\u{c}B.|Page 5|\u{c}C.|Page 1") == "Page 1 Page 5 Page 1"
+  expect removed("A.|\u{c}B.|~20|Page 1|~20|Page 2|~20") == "Page 1 Page 2"
+}
+
+test "a label may fill out a count of bare numbers" {
+  expect removed("~3|- 1 -|~3|2|~3|3") == "- 1 - 2 3"
+  expect removed("~30|i|~30|ii|~30|Page 1|~9") == "i ii Page 1"
 }

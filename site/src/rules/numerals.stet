@@ -150,7 +150,7 @@ fn is_wide(line: Line, measure: Int) -> Bool { line.width * 3 >= measure * 2 }
 // The lines of the numerals that have a running header beside them. That's a line which is often
 // beside a number, and mostly a new one that's outside any table. The text's ends count as two
 // more.
-fn beside_headers(lines: [Line], numerals: [Numeral], in_rows: Set<Size>) -> Set<Size> {
+pub fn beside_headers(lines: [Line], numerals: [Numeral], in_rows: Set<Size>) -> Set<Size> {
   var company = Map<Text, Set<(Size, Int)>>(), sightings = Map<Text, Int>()
   for numeral in numerals {
     for at in neighbors(lines, numeral.line) {

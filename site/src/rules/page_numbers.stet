@@ -51,11 +51,13 @@ pub fn lone_numbers(lines: [Line], series: Map<Size, Role>) -> List<Number> {
   lone
 }
 
-pub fn find_page_numbers(lines: [Line], series: Map<Size, Role> = Map()) -> Map<Size, Guess> {
-  var found = Map<Size, Guess>()
-  for at, line in lines {
-    if is_labeled(line.text) { found[at] = sure(true, "It’s written as a page number.") }
-  }
+// `labels` are the lines of the labels that are taken for the pages' own.
+pub fn find_page_numbers(
+  lines: [Line],
+  labels: [Size],
+  series: Map<Size, Role> = Map(),
+) -> Map<Size, Guess> {
+  var found = Map.of(labels, at => (at, labeled_guess()))
 
   lone = lone_numbers(lines, series)
   for i, number in lone {
@@ -82,6 +84,8 @@ pub fn is_labeled(text: Str) -> Bool {
     and shape_of(text) is "page#" | "page#of#" | "page#/#" | "page|#" | "#|page" | "-#-" | "–#–"
       | "—#—"
 }
+
+pub fn labeled_guess() -> Guess { sure(true, "It’s written as a page number.") }
 
 pub fn is_roman(text: Str) -> Bool { roman_numerals.has(text) }
 

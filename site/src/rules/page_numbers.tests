@@ -3,13 +3,10 @@ import ./lines { read_lines }
 // The lines are written with bars between them.
 fn numbers_found(text: Str) -> List<Text> {
   lines = read_lines(text.replace("|", "\n"))
-  find_page_numbers(lines).keys().sorted().map(at => lines[at].text)
+  find_page_numbers(lines, []).keys().sorted().map(at => lines[at].text)
 }
 
-test "a labeled page number needs no other evidence" {
-  label = each("Page 7", "PAGE 7 OF 12", "- 7 -", "— 7 —")
-  expect numbers_found("It rose.|{label}|It fell.") == [label]
-}
+expect is_labeled(each("Page 7", "PAGE 7 OF 12", "- 7 -", "— 7 —"))
 
 test "lone numbers are page numbers if they count up" {
   expect numbers_found("A.|B.|11|C.|D.|12|E.|450|F.|G.|H.|14") == ["11", "12", "14"]
