@@ -326,3 +326,42 @@ test "where nothing counts the pages, a label is a close call unless it's the fi
   ends = with_contents.lines()[2..7].join("\n")
   expect listed(ends) == [1, 3, 5] and close_calls(ends) == [3]
 }
+
+// The broken words that are close calls, as they're copied.
+fn doubtful_words(text: Str) -> List<Text> {
+  found = findings.hyphens(repair(Survey(text), Answers {}))
+  found.filter(finding => finding.lead().is_doubtful()).map(finding => finding.title)
+}
+
+const bearings = """
+  The board wants a long-term plan for the bridge, and asked for long-
+  term costs. The engineer said that new bearings were the most cost-
+  effective way to keep the lane open for the buses and the lorries.
+  """
+
+const grant = """
+  The government has been asked for a grant, but so far no govern-
+  ment has paid for work on a bridge that is as small as this one.
+  """
+
+const letter = """
+  The council will write again in May, and every member of the coun-
+  cil will sign the letter.
+  """
+
+test "a word that's spelled nowhere else keeps its hyphen, if the text breaks compounds" {
+  expect copy_of(bearings).contains(each("long-term costs", "most cost-effective way"))
+  expect doubtful_words(bearings) == ["cost-effective"]
+}
+
+test "it loses its hyphen as a close call, if the text splits as many words at a syllable" {
+  text = "{bearings}\n{grant}"
+  expect copy_of(text).contains(each("long-term costs", "costeffective", "no government"))
+  expect doubtful_words(text) == ["costeffective"]
+}
+
+test "it loses its hyphen with no warning, if the text splits more words at a syllable" {
+  text = "{bearings}\n{grant}\n{letter}"
+  expect copy_of(text).contains(each("costeffective", "of the council"))
+  expect doubtful_words(text).is_empty()
+}
