@@ -83,3 +83,43 @@ test "a suspended hyphen keeps its space, however the word that it waits for is 
     expect text.contains("all read {head}- {tail} in")
   }
 }
+
+// What a text says elsewhere of a word that it breaks.
+type Evidence = hyphenated | solid | both | nowhere | figure | address
+
+// The word's halves, and how the text spells it. Each id gives a different word.
+fn drawn_word(evidence: Evidence, id: Int) -> (Text, Text, Text) {
+  head = "{if evidence == :address { "www." } else { "" }}mud{"a".repeat(id)}"
+  tail = if evidence == :figure { "9" } else { "flat" }
+  spelled = match evidence {
+    :hyphenated => "{head}-{tail}"
+    :solid => "{head}{tail}"
+    :both => "{head}-{tail} or {head}{tail}"
+    :nowhere => "nothing"
+    :figure | :address => if id % 2 == 0 { "{head}-{tail}" } else { "{head}{tail}" }
+  }
+
+  (head, tail, spelled)
+}
+
+test "a word that's spelled nowhere else goes by the text's habit, whatever is flipped" (
+  words: List<(Evidence, Bool)>,
+  is_in_notes: Bool,
+) {
+  var lines: List<Text> = ["It is the most cost-", "effective way."], answers = Answers {}
+  for id, (evidence, is_kept) in words {
+    (head, tail, spelled) = drawn_word(evidence, id)
+    answers.given[:keep_hyphen(lines.size, lines.size + 1)] = is_kept
+    opening = if is_in_notes { "† " } else { "" }
+    lines.extend([
+      "{opening}We read {spelled} and then {head}-",
+      "{tail} in book {"b".repeat(id)}.",
+    ])
+  }
+
+  mended = repair(Survey(lines.join("\n")), answers)
+  (hyphenated, solid) = (words.count(it => it.0 == :hyphenated), words.count(it => it.0 == :solid))
+  expect mended.plain_text()
+    .contains(if hyphenated > solid { "cost-effective" } else { "costeffective" })
+  expect mended.body[0].hyphen?.is_doubtful() == (hyphenated >= solid)
+}
