@@ -52,6 +52,8 @@ A line that nothing calls is lifted only if it opens with a dagger or with a rai
 
 ### Hyphens
 
+- A word that's spelled nowhere else goes by the text's habit, unless its shape keeps the hyphen anyway, as in "non-European". The habit is two counts of the text's broken words: those that it spells elsewhere only with the hyphen, and those that it spells only solid. If the first are more, the word keeps its hyphen, as a close call. If they're equal, even at zero, it loses it, as a close call. If the solid ones are more, it loses it, and is a close call only if its halves look like a compound's.
+- A word counts each time it's broken, and a footnote's call after it is ignored. Figures, addresses and your flips don't count.
 - A hyphen beside a digit stays, whatever the text spells, so "3-5" never becomes "35". One in a web or e-mail address stays too, as a close call.
 - One beside a stop, a sign or a quote stays and closes up, as in "U.S.-based".
 - One that stays before "and" or "or" keeps its space, as in "pre- and postwar", unless the text spells the pair, as in "either-or".
@@ -84,6 +86,8 @@ The proofs are about calls that return, and don't rule out a panic. No rule rest
 - Every word in those middles is counted, and every pair that a hyphen joins. No part of a word is counted as a word (spelling.stet).
 - A hyphen stays if the pair was counted and its solid form wasn't, unless you drop it. In a longer compound it's enough that the pair was counted, so "today" doesn't count against "day-to-day" (promises.stet).
 
+**The text's habit.** Where the hyphenated count is the greater, a word that's never spelled solid keeps its hyphen, unless you drop it (promises.stet). Where they're equal, the guess that a word spelled nowhere else loses its hyphen is a close call (hyphens.stet). The counting is only tested.
+
 **Rule 4.**
 
 - A line starts a new line if it opens with "•", "‣", "·", a geometric shape or one of Word's bullets, or if its first word is a dash, "*", "+" or a label such as "3.", "b)", "(iv)", "(2A)", "[7]" or "(aa)", unless you say that it's no item. So does a line with any other marker that's recognized (item_forms.stet, promises.stet).
@@ -107,7 +111,7 @@ The proofs are about calls that return, and don't rule out a panic. No rule rest
 
 ### What it can't know
 
-It has no dictionary but the text itself, so a compound that appears only once may lose its hyphen. Its few word lists are English. It doesn't rebuild tables, nested lists or interleaved columns, and it only knows an item by its marker. A header that appears just once needs a click to remove it, and the overleaf half of a long footnote needs one on each line to lift it.
+It has no dictionary but the text itself, so a compound that appears only once may lose its hyphen in a text that also splits words at syllables, and a split word may keep one in a text that mostly breaks compounds. In a short text, one word can settle the habit. Its few word lists are English. It doesn't rebuild tables, nested lists or interleaved columns, and it only knows an item by its marker. A header that appears just once needs a click to remove it, and the overleaf half of a long footnote needs one on each line to lift it.
 
 Some texts can't settle the rules for headers, page numbers and items:
 

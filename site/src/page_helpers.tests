@@ -12,7 +12,7 @@ pub const two_pages = """
   Survey
   term cost is small, as we expected.
   Nobody has objected to it. We will:
-  • Dredge the main channel this year
+  • Dredge the Sediment Pool this year
   • Raise the wall
   Page 2
   Survey
@@ -20,7 +20,7 @@ pub const two_pages = """
   """
 
 pub const paragraph = "Our long-term plan is for the sediment to build up again.1 The long-term cost is small, as we expected. Nobody has objected to it. We will:"
-pub const items = "• Dredge the main channel this year\n• Raise the wall"
+pub const items = "• Dredge the Sediment Pool this year\n• Raise the wall"
 pub const note = "1 See the harbour book for the year of the great flood."
 pub const mended = "{paragraph}\n\n{items}\n\nThat is all.\n\n{note}"
 

@@ -104,8 +104,10 @@ fn piece_before(
     join,
   }
 
-  hyphen =
-    answers.decide(:keep_hyphen(at, next), judge_hyphen(word, text, next_text, survey.dictionary))
+  hyphen = answers.decide(
+    :keep_hyphen(at, next),
+    judge_hyphen(word, text, next_text, survey.dictionary, survey.habit),
+  )
   Piece {
     line: at,
     text,

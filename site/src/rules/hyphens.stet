@@ -2,10 +2,34 @@
 import unicode
 import ./decisions { Guess, sure, unsure }
 import ./prose
-import ./spelling { BrokenWord, Dictionary }
+import ./spelling { BrokenWord, Dictionary, broken_word }
+
+// How many of a text's broken words it spells elsewhere only with the hyphen, and only solid.
+pub data Habit { hyphenated: Int = 0, solid: Int = 0 }
+
+// Counts the word that's broken between these two lines, if there is one.
+pub fn Habit.add(edit self, text: Str, next: Str, dictionary: Dictionary) {
+  broken = broken_word(text, next) else return
+  if is_beside_digit(text, next) or is_in_address(text, next) { return }
+
+  is_spelled = dictionary.count(broken.hyphenated()) + dictionary.count(broken.solid()) > 0
+  word = if is_spelled { broken } else { broken.without_call() }
+  match (dictionary.count(word.hyphenated()) > 0, dictionary.count(word.solid()) > 0) {
+    (true, false) => @hyphenated += 1
+    (true, true) if has_more_words(word, text, next) => @hyphenated += 1
+    (false, true) => @solid += 1
+    else => {}
+  }
+}
 
 // Yes means that the hyphen stays.
-pub fn judge_hyphen(word: BrokenWord, text: Str, next: Str, dictionary: Dictionary) -> Guess {
+pub fn judge_hyphen(
+  word: BrokenWord,
+  text: Str,
+  next: Str,
+  dictionary: Dictionary,
+  habit: Habit,
+) -> Guess {
   spec is_seen_hyphenated = dictionary.count(word.hyphenated()) > 0
   spec is_seen_solid = dictionary.count(word.solid()) > 0
   claim if is_seen_hyphenated and (not is_seen_solid or has_more_words(word, text, next)) {
@@ -15,6 +39,14 @@ pub fn judge_hyphen(word: BrokenWord, text: Str, next: Str, dictionary: Dictiona
   claim if is_beside_digit(text, next) { result.is_yes }
   claim if is_seen_solid and not is_seen_hyphenated {
     result.is_yes == (is_beside_digit(text, next) or is_in_address(text, next))
+  }
+
+  claim if not is_seen_hyphenated
+      and not is_seen_solid
+      and dictionary.count(word.without_call().solid()) == 0 {
+    result.is_yes
+      or habit.hyphenated < habit.solid
+      or (habit.hyphenated == habit.solid and not result.is_sure)
   }
 
   // That the text has a 35 says nothing about "3-5".
@@ -35,7 +67,7 @@ pub fn judge_hyphen(word: BrokenWord, text: Str, next: Str, dictionary: Dictiona
     (false, true) => sure(false, "The text has {without}, and never “{word.hyphenated()}”.")
     (true, true) =>
       unsure(is_longer or hyphenated >= solid, "The text has {with_hyphen} and {without}.")
-    (false, false) => judge_unseen(word, next, dictionary)
+    (false, false) => judge_unseen(word, next, dictionary, habit)
   }
 }
 
@@ -56,19 +88,33 @@ fn is_in_address(text: Str, next: Str) -> Bool {
   whole.contains("://") or whole.contains("www.") or whole.has('@')
 }
 
-// Without another sighting of the word, its shape and its halves are all there is to go by.
-fn judge_unseen(word: BrokenWord, next: Str, dictionary: Dictionary) -> Guess {
+// Many reports never split a word at a syllable, so a text's habit can overrule a word's shape.
+fn judge_unseen(word: BrokenWord, next: Str, dictionary: Dictionary, habit: Habit) -> Guess {
+  guess = judge_shape(word, next, dictionary)
+  if guess.is_yes or dictionary.count(word.without_call().solid()) > 0 { return guess }
+
+  if habit.hyphenated > habit.solid {
+    compounds = habit.hyphenated.with_noun("compound", "compounds")
+    splits = habit.solid.with_noun("word", "words")
+    unsure(
+      true,
+      "It appears nowhere else, but this text breaks {compounds} at a hyphen and {splits} at a syllable.",
+    )
+  } else if habit.hyphenated == habit.solid and guess.is_sure {
+    unsure(false, "It appears nowhere else, and the text’s other broken words don’t settle it.")
+  } else {
+    guess
+  }
+}
+
+// What a word's shape and its halves say, if there's no other sighting of it.
+fn judge_shape(word: BrokenWord, next: Str, dictionary: Dictionary) -> Guess {
   (head, tail) = (unicode.lower(word.head), unicode.lower(word.tail))
   is_tail_a_word = tail.size >= 4 and dictionary.count(tail) > 0
+  stem = word.without_call()
 
-  // The call of a footnote is copied as plain digits, as in "term2".
-  stem = tail.trim_end_chars(ascii_set("0123456789"))
-  is_called_compound = not stem.is_empty()
-    and dictionary.count("{head}-{stem}") > 0
-    and dictionary.count("{head}{stem}") == 0
-
-  if is_called_compound {
-    sure(true, "The text has “{head}-{stem}”, and never “{head}{stem}”.")
+  if dictionary.count(stem.hyphenated()) > 0 and dictionary.count(stem.solid()) == 0 {
+    sure(true, "The text has “{stem.hyphenated()}”, and never “{stem.solid()}”.")
   } else if leads_to_compound(next) {
     sure(true, "It shares its ending with the compound that follows.")
   } else if may_be_suspended(next) {

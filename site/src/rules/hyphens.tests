@@ -1,8 +1,10 @@
-import ./spelling { broken_word, middle_of }
+import ./spelling { middle_of }
 
-fn judge(text: Str, next: Str, elsewhere: Text = "") -> Guess {
+const splits_words = Habit { solid: 1 }
+
+fn judge(text: Str, next: Str, elsewhere: Text = "", habit: Habit = splits_words) -> Guess {
   word = broken_word(text, next) else panic("the lines don't break a word")
-  judge_hyphen(word, text, next, Dictionary([elsewhere]))
+  judge_hyphen(word, text, next, Dictionary([elsewhere]), habit)
 }
 
 test "a compound that's only hyphenated elsewhere keeps its hyphen" {
@@ -42,6 +44,38 @@ test "a word that appears nowhere else is judged by its shape" {
   expect judge("low-", "cost", "the cost of low-lying land").is_yes
   expect judge("low-", "est", "low-lying") is Guess { is_yes: false, is_sure: false, .. }
   expect judge("how-", "ever", "how did it ever") is Guess { is_yes: false, is_sure: false, .. }
+}
+
+test "a habit of breaking compounds keeps a hyphen that would go, and says why" {
+  (text, next, elsewhere) =
+    each(("cost-", "effective", ""), ("how-", "ever", "how did it ever"), ("cost-", "and time", ""))
+  expect judge(text, next, elsewhere, habit: Habit { hyphenated: 2, solid: 1 }) == unsure(
+    true,
+    "It appears nowhere else, but this text breaks 2 compounds at a hyphen and 1 word at a syllable.",
+  )
+}
+
+test "no habit changes a word that's spelled elsewhere, or one that keeps its hyphen anyway" {
+  (text, next, elsewhere) = each(
+    ("sedi-", "ment", "sediment"),
+    ("sedi-", "ment2", "sediment"),
+    ("co-", "operate", "cooperate cooperate co-operate"),
+    ("non-", "European", ""),
+  )
+  habit = each(Habit {}, Habit { hyphenated: 9 })
+  expect judge(text, next, elsewhere, habit: habit) == judge(text, next, elsewhere)
+}
+
+test "a word counts towards the habit each time it's broken, with a footnote's call or without" {
+  dictionary = Dictionary(["long-term day-to-day today sediment"])
+  var habit = Habit {}
+  for (text, next) in [
+    ("long-", "term"), ("long-", "term2"), ("day-to-", "day"), ("sedi-", "ment3"),
+  ] {
+    habit.add(text, next, dictionary)
+  }
+
+  expect habit == Habit { hyphenated: 3, solid: 1 }
 }
 
 expect broken_word(each("a dash -", "a dash--", "no hyphen", "-"), "then") is none

@@ -20,6 +20,7 @@ pub spec fn is_sound_break(piece: Piece, next: Size, survey: Survey, answers: An
   line = survey.lines.get(next) else return false
   keeps_item_apart(piece, next, line.text, survey, answers)
     and keeps_compound(piece, next, line.text, survey, answers)
+    and follows_habit(piece, next, line.text, survey, answers)
     and keeps_figures_apart(piece, next, line.text, answers)
     and keeps_words_apart(piece, line.text)
 }
@@ -74,6 +75,25 @@ spec fn keeps_compound(
     and (has_more_words or not is_spelled_in(survey.middles, word.solid()))
   is_taken_out = answers.given.get(:keep_hyphen(piece.line, next)) == false
   not is_only_hyphenated or is_taken_out or piece.ending != :fuse
+}
+
+// Where a text mostly breaks compounds, a word that it never spells solid keeps its hyphen, unless
+// the user takes it out.
+spec fn follows_habit(
+  piece: Piece,
+  next: Size,
+  next_text: Str,
+  survey: Survey,
+  answers: Answers,
+) -> Bool {
+  word = broken_word(piece.text, next_text) else return true
+  is_ever_solid = is_spelled_in(survey.middles, word.solid())
+    or is_spelled_in(survey.middles, word.without_call().solid())
+  is_taken_out = answers.given.get(:keep_hyphen(piece.line, next)) == false
+  survey.habit.hyphenated <= survey.habit.solid
+    or is_ever_solid
+    or is_taken_out
+    or piece.ending != :fuse
 }
 
 // No figure changes: a hyphen beside a digit stays, unless the user takes it out.

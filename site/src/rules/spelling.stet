@@ -8,6 +8,12 @@ pub data BrokenWord { head: Text, tail: Text }
 pub fn BrokenWord.solid(self) -> Text { unicode.lower("{@head}{@tail}") }
 pub fn BrokenWord.hyphenated(self) -> Text { unicode.lower("{@head}-{@tail}") }
 
+// The call of a footnote is copied as plain digits, as in "term2".
+pub fn BrokenWord.without_call(self) -> BrokenWord {
+  stem = @tail.trim_end_chars(ascii_set("0123456789"))
+  BrokenWord { head: @head, tail: if stem.is_empty() { @tail } else { stem } }
+}
+
 // A word is broken if one line ends in a word and a hyphen, and the next opens with a word.
 pub fn broken_word(text: Str, next: Str) -> BrokenWord? {
   claim (result is not none)

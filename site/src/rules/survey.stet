@@ -1,4 +1,5 @@
 // All that can be learned from the text alone. It's worked out once, and no flip changes it.
+import ./hyphens { Habit }
 import ./ink { ink }
 import ./layout { Layout }
 import ./lines { Line, read_lines }
@@ -11,6 +12,7 @@ pub type Survey {
   // Each line, without the halves of broken words at its ends.
   pub readonly middles: List<Text>,
   pub readonly dictionary: Dictionary,
+  pub readonly habit: Habit,
 }
   claim every at, line in @lines { @layout.spares(at, line.text) }
   claim are_middles_of(@middles, @lines, @layout.streams)
@@ -26,7 +28,19 @@ pub fn Survey.new(pasted: Str) -> Survey {
   layout = Layout(lines)
   middles = middles_of(lines, layout.streams)
   dictionary = Dictionary(middles)
-  Survey { lines, layout, middles, dictionary }
+  habit = habit_of(lines, layout.streams, dictionary)
+  Survey { lines, layout, middles, dictionary, habit }
+}
+
+fn habit_of(lines: [Line], streams: [List<Size>], dictionary: Dictionary) -> Habit {
+  var habit = Habit {}
+  for stream in streams {
+    for i in 1..stream.size {
+      habit.add(lines[stream[i - 1]].text, lines[stream[i]].text, dictionary)
+    }
+  }
+
+  habit
 }
 
 // A word may be broken across a page, so a line's neighbors are those in its own stream. A header

@@ -84,13 +84,13 @@ view Illustration() {
       <p><del>"14"</del></p>
       <p><del>"Estuary Trust · Annual Survey"</del></p>
       <p>"term records agree, and so does"</p>
-      <p>"our long-term plan."</p>
+      <p>"our long-term sediment plan."</p>
     </div>
     <p class="caption">"As it was written"</p>
     <div class="after">
       <p>
         "Where the marsh is open, " <mark>"sediment"</mark> " settles fast.¹ The "
-        <mark>"long-term"</mark> " records agree, and so does our long-term plan."
+        <mark>"long-term"</mark> " records agree, and so does our long-term sediment plan."
       </p>
       <p class="lifted">"¹ Nine millimetres a year."</p>
     </div>
