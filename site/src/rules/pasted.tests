@@ -365,3 +365,36 @@ test "it loses its hyphen with no warning, if the text splits more words at a sy
   expect copy_of(text).contains(each("costeffective", "of the council"))
   expect doubtful_words(text).is_empty()
 }
+
+const references = """
+  [1] A. Smith, The Mill Bridge, 1921.
+  [2] B. Jones, Bridges of the Vale, 1930.
+  [3] C. Brown, After the Flood, 1954.
+  [4] D. Green, Bearings, 1960.
+  """
+
+const cites_two = """
+  The bridge was first surveyed in 1921 [1], and again after the great
+  flood of 1953 [3], when its bearings were found to be badly worn.
+  References
+  """
+
+test "a list of references stays whole, though its page cites some of them" {
+  text = "{cites_two}\n{references}\nPage 1"
+  expect repair(Survey(text), Answers {}).notes.is_empty()
+  expect copy_of(text).ends_with("References\n\n{references}")
+}
+
+test "footnotes in brackets are lifted if all are called" {
+  text = """
+    The bridge was first surveyed in 1921 [1], and again after the great
+    flood of 1953 [2], when its bearings were found to be so badly worn
+    [1] By the county surveyor.
+    [2] The worst on record.
+    Page 1
+    that the lane had to be shut for a month.
+    Page 2
+    """
+  lines = text.lines()
+  expect copy_of(text) == "{lines[0]} {lines[1]} {lines[5]}\n\n{lines[2]}\n{lines[3]}"
+}
