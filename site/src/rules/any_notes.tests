@@ -2,6 +2,7 @@
 // checks that just the footnotes are lifted.
 import random
 import ./decisions { Answers }
+import ./lists { has_marker }
 import ./repair { repair }
 import ./survey { Survey }
 
@@ -76,4 +77,42 @@ test "lines that nothing calls stay in the body, if the body goes on below them"
 
   mended = repair(Survey(lines.map(line => line.0).join("\n")), Answers {})
   expect mended.notes.map(piece => piece.text) == lines.filter(line => line.1).map(line => line.0)
+}
+
+// An entry may wrap, and may open in lower case as no footnote does.
+fn reference(marker: Str, id: Int, edit rng: random.Rng) -> List<Text> {
+  name = "{one_of("Smith|Smith|Smith|van Dyke", edit rng)}{"e".repeat(id)}"
+  one_of(
+    "# A book.|# A book|# The walls and the bridges of the vale, and of all the@old towns of %.|# A book.@The Press of %, 1930.",
+    edit rng,
+  )
+    .replace("#", "{marker} {name},")
+    .replace("%", name)
+    .split('@')
+    .list()
+    .map(line => copy line)
+}
+
+test "a numbered list is lifted whole or not at all, and only if every entry is called" (
+  seed: u16,
+) {
+  var rng = random.new(seed), lines = List<Text>(), entries = List<Text>(), are_all_called = true
+  (form, first) = (one_of("[#]|#.|#)", edit rng), 1 + rng.below(20))
+  for number in first..first + 2 + rng.below(4) {
+    is_called = rng.below(3) > 0
+    lines.push(
+      "The bridge was surveyed{if is_called { " [{number}]" } else { "" }}, as the {"o".repeat(number)}ld book says."
+    )
+    entries.append(reference(form.replace("#", "{number}"), entries.size, edit rng))
+    are_all_called = are_all_called and is_called
+  }
+
+  // The page may turn anywhere in the list, and the body goes on below it.
+  turn = rng.below(entries.size + 1)
+  lines.extend(entries[..turn] + ["Page 1"] + entries[turn..])
+  lines.extend([one_of("Page 2|", edit rng), "That is all."])
+
+  notes = repair(Survey(lines.join("\n")), Answers {}).notes.map(piece => piece.text)
+  openings = entries.filter(line => has_marker(line))
+  expect notes.is_empty() or (are_all_called and openings.all(line => notes.has(line)))
 }
