@@ -50,6 +50,8 @@ Two kinds of line never open a footnote, unless you lift them:
 
 A line that nothing calls is lifted only if it opens with a dagger or with a raised number and a space, or if it's numbered and only notes come between it and the foot of the page or a note that's called. In that last case it's a close call.
 
+Entries with a list's markers, such as "[1]", "1." or "1)", that follow one another and count up are lifted together or not at all, and only if every one is called on its page. A list that runs over a page turn is one list. You can still lift any line of it. Numbers in brackets may skip, and the others go up by one.
+
 ### Hyphens
 
 - A word that's spelled nowhere else goes by the text's habit, unless its shape keeps the hyphen anyway, as in "non-European". The habit is two counts of the text's broken words: those that it spells elsewhere only with the hyphen, and those that it spells only solid. If the first are more, the word keeps its hyphen, as a close call. If they're equal, even at zero, it loses it, as a close call. If the solid ones are more, it loses it, and is a close call only if its halves look like a compound's.
@@ -102,7 +104,7 @@ The proofs are about calls that return, and don't rule out a panic. No rule rest
 
 - Rule 5, and finding where pages turn. Generated documents have to lose just their margins. Their bodies are full of figures, lines that look like headers, wrapped references to pages, lists of contents, numbered paragraphs, and tables within a page or over a turn. The rule can still fail, as the next section says.
 - Recognizing "o", section numbers, rarer bullets, markers that have lost their space or need company, contents lines, starred prose, and where lines close up. Some proofs above rest on these. So rule 4 is proved only of the items that are recognized.
-- That only footnotes are lifted. Rule 1's proofs keep the order of whatever is left in the body, but a body line that's taken for a footnote moves to the end.
+- That only footnotes are lifted, and that a list of references stays whole. Rule 1's proofs keep the order of whatever is left in the body, but a body line that's taken for a footnote moves to the end.
 - That an address keeps its hyphen, and whether a hyphen that stays has a space after it.
 - That a compound keeps its hyphen when a footnote's call follows it, as in "long-term2".
 - That the Markdown copy keeps the spaces, hyphens and figures that its claim leaves out, and that its lists, links and escapes are right.
@@ -125,6 +127,7 @@ Some texts can't settle the rules for headers, page numbers and items:
 - A page's number may stay if it counts up with a table next to it, or if its page is much shorter than the rest and either it has no header beside it or the numbering starts again there.
 - Paragraphs' numbers may still pass for the pages' if the pages are under fifteen lines, if the paragraphs are nearly as long as the pages, or if there are fewer than ten and they average fifteen lines. They may too where the pages' numbers have no header, never break into a sentence and come at uneven intervals.
 - An entry in a table of contents that has no dots may be lifted as a footnote, and so may a body line like "* Greater care is needed", if a word on its page seems to call it. A real footnote like "* by the night" needs a click.
+- A list of references is lifted, as close calls, if its page cites every entry. It may still be split if an entry is over fifteen lines long, has over five overleaf or has a new paragraph in it, or if its markers aren't a list's, as "[1]Smith" and "1 Smith" aren't. A real footnote stays in the body if its number carries on a list that's right beside it, or if its neighbor's call was lost.
 - A list is run together if its markers aren't recognized, as with "1 pay" and "2 keep", which read like figures, or "4.1 pay" with no "4.2" near it.
 - One bare number doesn't show that pages are numbered, so headers are then guessed.
 - A Spanish or Portuguese "o" that opens a line after a colon, or inside an item, is taken for a bullet. A list of lower-case "o" items with no colon or item before it is taken for prose.
@@ -133,6 +136,6 @@ The drawn page tests (any_pages.tests) can draw such texts, so `stet test --for`
 
 ## The code
 
-site/src/rules/ has no vars or views. A `Survey` holds what the text alone says, `Answers` holds the flips, and `repair` turns the two into flowing pieces. loose_markers.stet finds the items whose markers need company. own_labels.stet picks the labels that are the pages' own, series.stet sets aside the numbers of paragraphs and long tables, and numbering.stet settles which of the rest are the pages', and so where pages turn. site/src/bench.stet is the state, and site/src/views/ draws it.
+site/src/rules/ has no vars or views. A `Survey` holds what the text alone says, `Answers` holds the flips, and `repair` turns the two into flowing pieces. loose_markers.stet finds the items whose markers need company, and entries.stet the lists that are lifted whole. own_labels.stet picks the labels that are the pages' own, series.stet sets aside the numbers of paragraphs and long tables, and numbering.stet settles which of the rest are the pages', and so where pages turn. site/src/bench.stet is the state, and site/src/views/ draws it.
 
 The page uses Stet's look, icons, tabs, toasts, tooltips, shortcuts, uploads, panes, data_table and undo. It leaves diff_view and code_view, since their lines can't hold the buttons that flip a decision.

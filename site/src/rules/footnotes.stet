@@ -1,6 +1,7 @@
 // Finds the footnotes on each page.
 import ./contents { is_contents_line }
 import ./decisions { Guess, sure, unsure }
+import ./entries { numbered_lists }
 import ./lines { Line }
 import ./lists
 import ./note_marks { call_in, is_starred_prose, opening_of }
@@ -39,7 +40,11 @@ pub fn find_notes(lines: [Line], pages: [List<Size>], measure: Int) -> List<Note
     page.add_notes(edit notes)
   }
 
-  notes
+  // An entry with a list's marker is a note only if it's called. A list goes whole, or stays whole.
+  openings = Set.of(notes.map(note => note.lines[0]))
+  torn = numbered_lists(lines, pages, measure).filter(list => not list.all(at => openings.has(at)))
+  staying = Set.of(torn.flatten())
+  notes.filter(note => not staying.has(note.lines[0]))
 }
 
 type Page { lines: List<Line>, places: List<Size>, measure: Int }

@@ -31,6 +31,25 @@ test "a heading or a list item with a call's number stays in the body" {
   expect notes_on("We will:|1. Dig it.|2. Fill it.").is_empty()
 }
 
+test "a list stays whole if one entry isn't called, or the body goes on below it" {
+  expect notes_on("It fell [2].|[1] Hale.|[2] Orme.").is_empty()
+  expect notes_on("It fell [4].|[1] Hale.|[4] Orme.").is_empty()
+  expect notes_on("It fell.1|1. Hale, The book of the old|walls, vol.|19. Orwick.|2. Orme.")
+    .is_empty()
+  expect notes_on("It fell [1] twice [2].|[1] Hale.|[2] Orme.||It rose.").is_empty()
+}
+
+test "a footnote is lifted, though there's a list above it that it doesn't carry on" {
+  (above, note) = each(
+    ("1. Dig it.|2. Fill it.", "[3] See Hale."),
+    ("1. Dig it.|2. Fill it.", "3 See Hale."),
+    ("3. Dig it.|4. Fill it.|So we did.3", "3. See Hale."),
+    ("2. Fill it.|So we did.3", "3. See Hale."),
+    ("2. Fill it.|So we did, and the wall held.", "3. See Hale."),
+  )
+  expect notes_on("It fell.3|{above}|{note}").map(it => it.cut(' ').0 == note.cut(' ').0) == [true]
+}
+
 test "a sentence that wraps at a number stays in the body" {
   expect notes_on("The wall fell on the night of|12 March and was rebuilt.").is_empty()
 }

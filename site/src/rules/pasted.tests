@@ -1,5 +1,5 @@
 // Whole texts, from the paste to the copy.
-import ./decisions { Answers }
+import ./decisions { Answers, Question }
 import ./findings
 import ./repair { repair }
 import ./survey { Survey }
@@ -397,4 +397,23 @@ test "footnotes in brackets are lifted if all are called" {
     """
   lines = text.lines()
   expect copy_of(text) == "{lines[0]} {lines[1]} {lines[5]}\n\n{lines[2]}\n{lines[3]}"
+}
+
+test "a list of references stays whole over a turn, though all on its first page are cited" {
+  cites = cites_two.replace("[3]", "[2]")
+  split =
+    references.replace("\n[3]", each("\nPage 1\n[3]", "\nPage 1\nVale Press.\n[3]", "\n\u{c}[3]"))
+  expect repair(Survey("{cites}\n{split}"), Answers {}).notes.is_empty()
+}
+
+test "footnotes that count on from page to page are each lifted, if the body comes between" {
+  (opening, lifted) = each(("that the lane [2] was shut.", 2), ("that the lane was shut.", 1))
+  text = "It was [1] so worn\n[1] By the surveyor.\nPage 1\n{opening}\n[2] For a month.\nPage 2"
+  expect repair(Survey(text), Answers {}).notes.size == lifted
+}
+
+test "an entry in a list of references can still be lifted" {
+  answers = Answers { given: Map.of([Question.lift(5)], question => (question, true)) }
+  mended = repair(Survey("{cites_two}\n{references}\nPage 1"), answers)
+  expect mended.notes.map(piece => piece.text) == [references.lines()[2]]
 }
