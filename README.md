@@ -60,6 +60,11 @@ Entries with a list's markers, such as "[1]", "1." or "1)", that follow one anot
 - One beside a stop, a sign or a quote stays and closes up, as in "U.S.-based".
 - One that stays before "and" or "or" keeps its space, as in "pre- and postwar", unless the text spells the pair, as in "either-or".
 
+### Spaces
+
+- Wherever two lines are joined, except at a dropped hyphen, you can flip whether a space comes between them. That never joins lines that are apart.
+- The guess is a space, except after a dash, a hyphen or a slash that's part of a word, or in a script that has no spaces. After a web address that ends in "/" it's a space unless the next word looks like a path, and it's a close call either way.
+
 ### List items
 
 - A line that opens with a bullet or a label is an item. A number with one letter after it, as in "1a." or "(2A)", is a label wherever a number is, and so is a doubled letter in parentheses, such as "(aa)".
@@ -76,7 +81,7 @@ The proofs are about calls that return, and don't rule out a panic. No rule rest
 - The lines have exactly the pasted text's words, in order, once it's tidied. Tidying changes words only in these ways: ligatures, unusual spaces, line separators and unusual hyphens become plain ones, and zero-width spaces go. A soft hyphen shows at the end of a line, where one space may follow it, and goes elsewhere. It can't be flipped (tidying.stet, lines.stet, survey.stet).
 - Each line goes to just one of the body, the footnotes and the removed lines, and each of those is in the pasted order. A line that you've removed, restored, lifted or put back goes where you sent it, though removing outranks lifting (repair.stet).
 - The plain copy is the body's lines and then the footnotes'. Each is written whole, but for a hyphen at its end (repair.stet, pieces.stet).
-- A hyphen is dropped only from a broken word, and never beside a digit unless you drop it. Two lines meet with no space only at a broken word, or at what's recognized as a dash, a hyphen, a slash or an unspaced script (promises.stet).
+- A hyphen is dropped only from a broken word, and never beside a digit unless you drop it. Two lines meet with no space only at a broken word, at what's recognized as a dash, a hyphen, a slash or an unspaced script, or where you take the space out (promises.stet).
 - The Markdown copy has the body's characters and then the footnotes', in order, less the bullets of items. A bullet here is a dot, a shape, a heavy arrow, a dash, "*", "o" or one of Word's. This claim leaves out white space, hyphens and backslashes. If there are footnotes, it also leaves out what their marks are made of: plain and raised digits, asterisks, daggers and `[ ] ^ : . )` (markdown.stet, wording.stet).
 
 **Rule 2.** The list behind the Headers step has every removed line, with the decision that restores it (findings.stet).
@@ -98,7 +103,7 @@ The proofs are about calls that return, and don't rule out a panic. No rule rest
 
 **Footnotes.** Unless you lift it, no line among the footnotes is one that's recognized as a table of contents'. One that's recognized as asterisks and plain prose is there only as the rest of a note that was found on the line above (repair.stet).
 
-**Flips.** A flip reverses its own answer, and leaves your other answers alone (decisions.stet).
+**Flips.** A flip reverses its own answer, and leaves your other answers alone (decisions.stet). Every join but a dropped hyphen has a space to flip, and the plain copy follows your answer. Lines are joined only by the guess about their break or your flip of it (promises.stet).
 
 ### Only tested
 

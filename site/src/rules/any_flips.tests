@@ -30,9 +30,14 @@ const scraps: List<Text> = [
 fn decisions_in(rows: [Row]) -> List<Decision> {
   rows.flat_map(row => row.lines).flat_map(marked => {
     piece = marked.piece
-    [some(marked.removal), some(marked.lift), piece?.item, piece?.join, piece?.hyphen].filter_map(
-      it => it
-    )
+    [
+      some(marked.removal),
+      some(marked.lift),
+      piece?.item,
+      piece?.join,
+      piece?.hyphen,
+      piece?.space,
+    ].filter_map(it => it)
   })
 }
 
@@ -66,4 +71,22 @@ test "no flip loses a word, merges two items or hides a removed line" (
   expect findings.hyphens(mended).size == counts.dropped_hyphens + counts.kept_hyphens
   expect mended.plain_text().lines().count(line => not line.is_empty())
     == counts.paragraphs + counts.items + counts.notes
+}
+
+test "a flip of a space changes that space in the copy, and nothing else" (
+  picks: List<u8>,
+  click: u16,
+) {
+  survey = Survey(picks.map(pick => scraps[pick % scraps.size]).join("\n"))
+  before = repair(survey, Answers {})
+  spaces = (before.body + before.notes).filter_map(piece => piece.space)
+  if spaces.is_empty() { return }
+
+  var answers = Answers {}
+  space = spaces[click % spaces.size]
+  answers.flip(space)
+  (text, flipped) = (before.plain_text(), repair(survey, answers).plain_text())
+  (spaced, closed) = if space.is_yes { (text, flipped) } else { (flipped, text) }
+  at = spaced.bytes.common_prefix(closed.bytes).size
+  expect spaced[at] == ' ' and spaced.bytes[at + 1..] == closed.bytes[at..]
 }

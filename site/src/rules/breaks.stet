@@ -114,6 +114,31 @@ fn is_left_hanging(text: Str) -> Bool {
     | "by"
 }
 
+// Yes means that a space comes between two joined lines. The upper one is `text`, and it ends in
+// `address`, unless that's empty.
+pub fn judge_space(is_spaced: Bool, text: Str, address: Str) -> Guess {
+  claim result.is_yes == is_spaced
+
+  if text.ends_with("/") and not address.is_empty() {
+    unsure(is_spaced, "A web address ends the line, and it may or may not go on in the next.")
+  } else if is_spaced {
+    sure(true, "The line ends between two words.")
+  } else {
+    sure(false, "The author seems to have put no space here.")
+  }
+}
+
+// How the web address at the end of a line begins, or else nothing. The line may all be the rest of
+// one that's still `open`. An address may have a bracket before it, or no scheme, as "doi.org/"
+// has.
+pub fn address_at_end(text: Str, open: Str) -> Text {
+  if not open.is_empty() and not text.has(' ') { return open }
+  word = prose.last_word(text)
+  domain = word.cut('/').0.cut_last('.').1 else ""
+  has_domain = domain.size >= 2 and domain.bytes.all(c => c is 'a'..='z')
+  if has_domain or prose.is_address(word) { word } else { "" }
+}
+
 // Whether two joined lines meet with no space: after a dash, a hyphen or a slash that's part of a
 // word, or in a script that's written without spaces.
 pub fn closes_up(text: Str, next: Str) -> Bool {

@@ -10,6 +10,7 @@ pub type Question =
   | open_item(line: Size)
   | keep_hyphen(line: Size, next: Size)
   | join(line: Size, next: Size)
+  | space(line: Size, next: Size)
 
 pub Question is Json
 

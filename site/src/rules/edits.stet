@@ -54,5 +54,6 @@ fn Edit.question_after(self, question: Question) -> Question? {
     :open_item(at) => :open_item(try @line_after(at))
     :keep_hyphen(at, next) => :keep_hyphen(try @line_after(at), try @line_after(next))
     :join(at, next) => :join(try @line_after(at), try @line_after(next))
+    :space(at, next) => :space(try @line_after(at), try @line_after(next))
   }
 }

@@ -12,3 +12,9 @@ expect questions_after("new|a|b|c|d") == [:remove(1), :join(3, 4)]
 expect questions_after("a|c|d") == [:remove(0), :join(1, 2)]
 expect questions_after("b|c|d") == [:join(1, 2)]
 expect questions_after(each("", "w|x|y|z")).is_empty()
+
+test "a flipped space moves with its lines" {
+  answers = Answers { given: Map.of([Question.space(0, 1)], question => (question, false)) }
+  expect carry_over(answers, read_lines("a\nb"), read_lines("new\na\nb")).given.get(:space(1, 2))
+    == false
+}

@@ -98,10 +98,19 @@ fn breaks_in(pieces: [Piece]) -> List<Finding> {
       })
     }
 
-    if piece.join is some(join) and join.is_notable() {
-      seam = if join.is_yes { " " } else { " ¶ " }
+    for asked in [piece.join, piece.space] {
+      decision = asked else continue
+      if not decision.is_notable() { continue }
+      seam = if piece.ending.is_break {
+        " ¶ "
+      } else if piece.ending == :close_up {
+        ""
+      } else {
+        " "
+      }
+
       title = "… {closing_words(piece.text)}{seam}{opening_words(pieces[i + 1].text)} …"
-      found.push(Finding { line: piece.line, title, decisions: [join] })
+      found.push(Finding { line: piece.line, title, decisions: [decision] })
     }
   }
 

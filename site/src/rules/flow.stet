@@ -1,10 +1,10 @@
 // Turns a stream of lines, either the body or the footnotes, into flowing pieces.
-import ./breaks { Setting, closes_up, judge_break }
+import ./breaks { Setting, address_at_end, closes_up, judge_break, judge_space }
 import ./decisions { Answers, Decision, Guess, sure }
 import ./hyphens { is_suspended, judge_hyphen }
 import ./lists { has_marker, judge_item, opens_with_o }
 import ./note_marks { opening_of }
-import ./pieces { Ending, Piece }
+import ./pieces { Piece }
 import ./promises { is_part_of_item, is_sound_break, keeps_o_items_apart, keeps_promises }
 import ./prose
 import ./spelling { broken_word }
@@ -24,7 +24,7 @@ pub fn flow(survey: Survey, answers: Answers, stream: [Size], is_notes: Bool) ->
   claim is_notes or keeps_o_items_apart(result, answers)
   claim if result.size > 0 { result[result.size - 1].ending == :new_paragraph }
 
-  var pieces = List<Piece>(), is_in_item = false, is_o_a_bullet = false
+  var pieces = List<Piece>(), is_in_item = false, is_o_a_bullet = false, open_address = ""
   for i, at in stream {
     invariant pieces.size == i
     invariant every k, done in pieces {
@@ -60,13 +60,16 @@ pub fn flow(survey: Survey, answers: Answers, stream: [Size], is_notes: Bool) ->
     is_o_a_bullet =
       not is_notes and (is_in_item or survey.lines[at].text.ends_with(":") or is_restored)
 
+    address = address_at_end(survey.lines[at].text, open_address)
     var piece = if i + 1 < stream.size {
-      piece_before(survey, answers, at, stream[i + 1], is_notes, is_in_item, is_o_a_bullet)
+      piece_before(survey, answers, at, stream[i + 1], is_notes, is_in_item, is_o_a_bullet, address)
     } else {
       Piece { line: at, text: survey.lines[at].text, ending: :new_paragraph }
     }
 
     piece.item = item
+    piece.address =
+      replace(edit open_address, if piece.ending.glue.is_empty() { address } else { "" })
     if piece.ending.is_break { is_in_item = false }
     pieces.push(piece)
   }
@@ -74,7 +77,7 @@ pub fn flow(survey: Survey, answers: Answers, stream: [Size], is_notes: Bool) ->
   pieces
 }
 
-// The piece for the line `at`, when the line `next` follows it.
+// The piece for the line `at`, when the line `next` follows it. It may end in an `address`.
 fn piece_before(
   survey: Survey,
   answers: Answers,
@@ -83,6 +86,7 @@ fn piece_before(
   is_notes: Bool,
   is_in_item: Bool,
   is_o_a_bullet: Bool,
+  address: Str,
 ) -> Piece {
   claim result.line == at and result.text == survey.lines[at].text
   claim is_sound_break(result, next, survey, answers)
@@ -97,30 +101,24 @@ fn piece_before(
     return Piece { line: at, text, ending: :new_paragraph, join }
   }
 
-  word = broken_word(text, next_text) else return Piece {
-    line: at,
-    text,
-    ending: if closes_up(text, next_text) { :close_up } else { :space },
-    join,
+  var hyphen: Decision? = none, is_spaced = not closes_up(text, next_text)
+  if broken_word(text, next_text) is some(word) {
+    guess = judge_hyphen(word, text, next_text, survey.dictionary, survey.habit)
+    hyphen = answers.decide(:keep_hyphen(at, next), guess)
+    is_spaced = is_suspended(word, next_text, survey.dictionary)
   }
 
-  hyphen = answers.decide(
-    :keep_hyphen(at, next),
-    judge_hyphen(word, text, next_text, survey.dictionary, survey.habit),
-  )
+  if hyphen?.is_yes == false { return Piece { line: at, text, ending: :fuse, join, hyphen } }
+
+  space = answers.decide(:space(at, next), judge_space(is_spaced, text, address))
   Piece {
     line: at,
     text,
-    ending: hyphen_ending(hyphen.is_yes, is_suspended(word, next_text, survey.dictionary)),
+    ending: if space.is_yes { :space } else { :close_up },
     join,
     hyphen,
+    space,
   }
-}
-
-table hyphen_ending(is_kept: Bool, is_suspended: Bool) -> Ending {
-  false | _     => :fuse
-  true  | false => :close_up
-  true  | true  => :space
 }
 
 fn decide_item(

@@ -417,3 +417,21 @@ test "an entry in a list of references can still be lifted" {
   mended = repair(Survey("{cites_two}\n{references}\nPage 1"), answers)
   expect mended.notes.map(piece => piece.text) == [references.lines()[2]]
 }
+
+test "the guess about the space after an address stands, as the one close call" {
+  (rest, space) = each(
+    (
+      "report and may be read there by anyone who wants to see it, as may\nthe minutes of the last meeting.",
+      " ",
+    ),
+    (
+      "e.g. under the name of the bridge, and may be read there by anyone\nwho wants to see it.",
+      "",
+    ),
+  )
+  opening = "The whole of the engineer's report is kept at https://example.org/"
+  mended = repair(Survey("{opening}\n{rest}"), Answers {})
+  expect mended.plain_text() == "{opening}{space}{rest.replace("\n", " ")}"
+  expect findings.breaks(mended).map(it => (it.lead().question, it.lead().is_doubtful()))
+    == [(:space(0, 1), true)]
+}

@@ -11,14 +11,17 @@ pub table Ending | glue: Str | is_break: Bool {
   new_paragraph  | "\n\n"    | true
 }
 
-// A decision is none where there was nothing to decide.
+// A decision is none where there was nothing to decide. If the line carries on a web address,
+// `address` is how that began.
 pub data Piece {
   line: Size,
   text: Text,
   ending: Ending,
+  address: Text = "",
   item: Decision? = none,
   join: Decision? = none,
   hyphen: Decision? = none,
+  space: Decision? = none,
 }
 
 pub fn Piece.opens_item(self) -> Bool { @item?.is_yes == true }

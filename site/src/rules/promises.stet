@@ -22,7 +22,8 @@ pub spec fn is_sound_break(piece: Piece, next: Size, survey: Survey, answers: An
     and keeps_compound(piece, next, line.text, survey, answers)
     and follows_habit(piece, next, line.text, survey, answers)
     and keeps_figures_apart(piece, next, line.text, answers)
-    and keeps_words_apart(piece, line.text)
+    and keeps_words_apart(piece, next, line.text, answers)
+    and obeys_space(piece, next, answers)
 }
 
 // A line that has a bullet or a number starts a new line, unless the user says that it's no item.
@@ -106,12 +107,30 @@ spec fn keeps_figures_apart(piece: Piece, next: Size, next_text: Str, answers: A
   not (is_after_digit or is_before_digit) or is_taken_out or piece.ending != :fuse
 }
 
-// A hyphen is dropped only from a broken word, and two whole words are never run together.
-spec fn keeps_words_apart(piece: Piece, next_text: Str) -> Bool {
+// A hyphen is dropped only from a broken word, and two whole words are never run together, unless
+// the user takes out their space.
+spec fn keeps_words_apart(piece: Piece, next: Size, next_text: Str, answers: Answers) -> Bool {
   is_broken = broken_word(piece.text, next_text) is not none
+  is_taken_out = answers.given.get(:space(piece.line, next)) == false
   match piece.ending {
     :fuse => is_broken
-    :close_up => is_broken or closes_up(piece.text, next_text)
+    :close_up => is_broken or closes_up(piece.text, next_text) or is_taken_out
     :space | :new_line | :new_paragraph => true
+  }
+}
+
+// Every join but a dropped hyphen has a space to flip, and follows the user's answer. That answer
+// joins nothing: it takes the guess about the break, or the user's answer to that.
+spec fn obeys_space(piece: Piece, next: Size, answers: Answers) -> Bool {
+  is_joined =
+    piece.join is some(join) and (answers.given.get(:join(piece.line, next)) else join.guess.is_yes)
+  is_offered = piece.space is some(space)
+    and space.question == :space(piece.line, next)
+    and space.is_yes == (piece.ending == :space)
+    and answers.given.get(space.question) != (not space.is_yes)
+  match piece.ending {
+    :close_up | :space => is_joined and is_offered
+    :fuse => is_joined and piece.space is none
+    :new_line | :new_paragraph => not is_joined and piece.space is none
   }
 }

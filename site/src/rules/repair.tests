@@ -90,3 +90,39 @@ test "an indent at the top of a page starts a paragraph, unless the whole page i
   expect mended("{last}|   It stayed there for nearly|three days.").lines().size == 3
   expect mended("{last}|   It stayed there for nearly|   three days.").lines().size == 1
 }
+
+test "a space can be flipped either way, beside a hyphen that stays too" {
+  (text, is_spaced, flipped) = each(
+    ("It was out on the salt|marsh.", false, "It was out on the saltmarsh."),
+    ("It was the old sea wall—|and it fell.", true, "It was the old sea wall— and it fell."),
+    ("It was all built by non-|European firms.", true, "It was all built by non- European firms."),
+    (
+      "It is true of both the pre-|and post-war walls.",
+      false,
+      "It is true of both the pre-and post-war walls.",
+    ),
+  )
+  expect mended(text) != flipped and mended(text, [(:space(0, 1), is_spaced)]) == flipped
+}
+
+test "a flipped space does nothing at a dropped hyphen, or where lines are apart" {
+  text = each("It left some sedi-|ment.", "It fell.|It rose.", "• Dig the creek and|• fill it")
+  expect mended(text, [(:space(0, 1), each(true, false))]) == mended(text)
+  expect mended("It was out on the salt|marsh.", [(:space(0, 1), false), (:join(0, 1), false)])
+      .lines().size
+    == 3
+}
+
+// The lines after which the space is a close call.
+fn doubtful_spaces(text: Str) -> List<Size> {
+  body = repair(Survey(text.replace("|", "\n")), Answers {}).body
+  body.filter(piece => piece.space?.is_doubtful() == true).map(piece => piece.line)
+}
+
+test "a join after a web address that ends in a slash is a close call" {
+  address = each("https://example.org/", "(http://example.org/a/", "(www.example.org/", "doi.org/")
+  expect doubtful_spaces("It is kept at {address}|{each("report", "e.g. here")}") == [0]
+  expect doubtful_spaces("It is kept at https://example.org/|reports/2024/|may for all") == [0, 1]
+  expect doubtful_spaces("It is kept {each("and/", "at https://example.org/a", "at 5 km/")}|or not")
+    .is_empty()
+}

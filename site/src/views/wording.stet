@@ -43,6 +43,8 @@ pub table outcome(question: Question, is_yes: Bool) -> Str {
   :keep_hyphen(_, _) | false => "Hyphen dropped"
   :join(_, _)        | true  => "Joined"
   :join(_, _)        | false => "New paragraph"
+  :space(_, _)       | true  => "Joined with a space"
+  :space(_, _)       | false => "Joined with no space"
 }
 
 pub fn flip_verb(decision: Decision) -> Str {
@@ -52,6 +54,7 @@ pub fn flip_verb(decision: Decision) -> Str {
     :open_item(_) => ("Not an item", "Make an item")
     :keep_hyphen(_, _) => ("Drop", "Keep")
     :join(_, _) => ("Break", "Join")
+    :space(_, _) => ("Remove space", "Add space")
   }
 
   if decision.is_yes { to_no } else { to_yes }
@@ -62,7 +65,7 @@ pub fn flip_label(decision: Decision, number: Int) -> Text {
     :remove(_) | :lift(_) => ""
     :open_item(_) => ":"
     :keep_hyphen(_, _) => " hyphen on"
-    :join(_, _) => " after"
+    :join(_, _) | :space(_, _) => " after"
   }
 
   "{flip_verb(decision)}{link} line {number}"
