@@ -62,7 +62,7 @@ Entries with a list's markers, such as "[1]", "1." or "1)", that follow one anot
 
 ### Spaces
 
-- Wherever two lines are joined, except at a dropped hyphen, you can flip whether a space comes between them. That never joins lines that are apart.
+- Wherever two lines are joined, except at a dropped hyphen, you can flip whether a space comes between them. That never joins lines that are apart. Both copies follow it, though Markdown keeps the space after a bullet of its own.
 - The guess is a space, except after a dash, a hyphen or a slash that's part of a word, or in a script that has no spaces. After a web address that ends in "/" it's a space unless the next word looks like a path, and it's a close call either way.
 
 ### List items

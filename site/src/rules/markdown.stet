@@ -61,12 +61,14 @@ fn Links.body_of(self, repair: Repair) -> List<Piece> {
       == repair.body[..i].flat_map(done => wording(after_bullet(done), has_notes))
 
     words = after_bullet(piece)
-    var text = @with_calls(words, piece.line)
+    var text = @with_calls(words, piece)
     proof narrowed(utf8_chars(words), has_notes)
     proof narrowed(utf8_chars(text), has_notes)
     if piece.opens_item() {
-      shown = number_to_show(piece.text, shown)
-      text = if shown is none { as_item(text) } else { as_numbered_item(text) }
+      // Markdown's own marker needs its space, even if the user has closed up the item's.
+      is_closed_up = piece.ending == :close_up and not piece.text.has(' ')
+      shown = if is_closed_up { none } else { number_to_show(piece.text, shown) }
+      text = if shown is none { as_item(text, is_closed_up) } else { as_numbered_item(text) }
     } else if opens_block(repair.body, i) {
       if i > 0 and repair.body[i - 1].ending.is_break { shown = none }
       text = as_prose(text)
@@ -130,7 +132,8 @@ fn Links.add(edit self, note: Piece, body: [Piece]) {
   }
 }
 
-fn Links.with_calls(self, text: Str, line: Size) -> Text {
+// `text` is the words of the `piece` that are to be written.
+fn Links.with_calls(self, text: Str, piece: Piece) -> Text {
   spec has_any = @has_any()
   claim wording(result, has_any) == wording(text, has_any)
 
@@ -144,8 +147,10 @@ fn Links.with_calls(self, text: Str, line: Size) -> Text {
       marked.add(" ")
     }
 
-    written = if @calls.get((line, place)) is some(number) {
+    written = if @calls.get((piece.line, place)) is some(number) {
       with_call(word, number)
+    } else if place == 0 and is_link(piece.address) {
+      copy word
     } else {
       escaped(word)
     }
@@ -181,13 +186,13 @@ fn Links.with_label(self, piece: Piece) -> Text {
   claim wording(result, true) == wording(piece.text, true)
 
   (some(number), some(opening)) = (@notes.get(piece.line), opening_of(piece.text)) else {
-    text = @with_calls(piece.text, piece.line)
+    text = @with_calls(piece.text, piece)
     proof narrowed(utf8_chars(text), true)
     proof narrowed(utf8_chars(piece.text), true)
     return text
   }
 
-  (link, words) = (link_to(number), as_prose(@with_calls(opening.words, piece.line)))
+  (link, words) = (link_to(number), as_prose(@with_calls(opening.words, piece)))
   proof wording_joined(link, ": ".bytes + words.bytes, true)
   proof wording_joined(": ", words, true)
   "{link}: {words}"
@@ -235,7 +240,7 @@ fn as_numbered_item(text: Str) -> Text {
   "{number} {prose}"
 }
 
-fn as_item(text: Str) -> Text {
+fn as_item(text: Str, is_closed_up: Bool) -> Text {
   claim is_worded_as(result, text)
 
   words = as_prose(text.trim())
@@ -246,7 +251,7 @@ fn as_item(text: Str) -> Text {
     wording_trimmed(item, has_notes)
   }
 
-  item.trim()
+  if is_closed_up { item } else { item.trim() }
 }
 
 // Keeps a block's first words from reading as an item, a heading or a quotation.
@@ -268,10 +273,12 @@ fn as_prose(text: Str) -> Text {
 }
 
 // A backslash in a web address would become part of it.
+fn is_link(word: Str) -> Bool { word.starts_with("https://") or word.starts_with("http://") }
+
 fn escaped(word: Str) -> Text {
   claim is_worded_as(result, word)
 
-  if word.starts_with("https://") or word.starts_with("http://") { return word }
+  if is_link(word) { return word }
   may_be_entity = word.has(';')
   var safe = ""
   for c in word.chars {

@@ -62,3 +62,23 @@ test "each word is as it is in the plain copy, but for the marks that are linked
     expect markdown.count(label.trim_suffix(":")) == 2
   }
 }
+
+// The Markdown copy, once the space after each of these lines is taken out.
+fn closed_up(text: Str, lines: [Size]) -> Text {
+  answers = Answers { given: Map.of(lines, at => (:space(at, at + 1), false)) }
+  markdown_of(repair(Survey(text.replace("|", "\n")), answers))
+}
+
+test "an address that's mended has no backslash in it, in the body or in a note" {
+  (opening, first) = each(("", Size(0)), ("It fell.|† ", Size(1)))
+  text = "{opening}See all of it at https://example.org/|~hale/old_maps/|a_b and my_notes."
+  expect closed_up(text, [first]).ends_with(`https://example.org/~hale/old_maps/a_b and my\_notes.`)
+  expect written("{opening}See all of it at https://example.org/|a_b.").ends_with("org/a_b.")
+  expect written("{opening}See all of it at https://example.org/|a*b*.").ends_with(`org/ a\*b\*.`)
+}
+
+test "a marker that's closed up with its words is still an item's" {
+  marker = each("•", "2.", "(b)")
+  expect closed_up("• Dig|{marker}|Fill", [1]).replace("\\", "")
+    == "- Dig\n- {marker.replace("•", "")}Fill"
+}
