@@ -9,7 +9,7 @@ A repair bench for text copied from a PDF or another paged document. It takes ou
 
 ## Using it
 
-Paste a text, open a text file, or try the sample. Then step through **Headers**, **Footnotes**, **Hyphens** and **Lines**. Each step shows the copied lines beside the paragraphs that they become, gives the reason for each decision, and marks its close calls in yellow. Click a line or a mark to flip it. The last step copies or downloads the result, as plain text or as Markdown with linked footnotes.
+Paste a text, open a text file, or try the sample. Then step through **Headers**, **Footnotes**, **Hyphens** and **Lines**. Each step shows the copied lines beside the paragraphs that they become, gives the reason for each decision, and marks its close calls in yellow. Click a line or a mark to flip it. In the Lines step, a second mark flips the space at a join. It shows when you point at its line or tab to it, and stays if it's a close call or flipped. The last step copies or downloads the result, as plain text or as Markdown with linked footnotes.
 
 Undo and Redo cover flips and changes to the text. After an edit, flips stay with the lines above and below the part that changed, and the text box's own undo brings back the rest. The work outlasts a reload, and goes when the tab is closed.
 

@@ -85,3 +85,25 @@ test "however the text is wiped, either undo brings back the corrections and the
   if each(true, false) { tab.click("Undo") } else { tab.press("control+z") }
   expect copied(tab) == mended.replace("sediment", "sedi-ment").replace("all.", "all.!")
 }
+
+const address = "The whole of the engineer's report is kept at https://example.org/"
+
+test "the space after an address is a close call, and its flip is kept like any other" {
+  (rest, verb, guessed, flipped) = each(
+    ("report and may be read there by anyone who wants to see it.", "Remove space", " ", ""),
+    ("e.g. under the name of the bridge, and may be read by anyone.", "Add space", "", " "),
+  )
+  tab = open_step("Lines", "{address}\n{rest}")
+  expect tab.texts(css(".finding .badge")) == ["close call"]
+  expect tab.attribute(css(".doubtful"), "aria-label") == "{verb} after line 1"
+  tab.click("{verb} (line 1)")
+  expect tab.texts(css(".finding .badge")) == ["your flip"]
+  tab.click("Undo")
+  expect copied(tab) == "{address}{guessed}{rest}"
+  tab.click("Redo")
+  tab.reload()
+  expect copied(tab) == "{address}{flipped}{rest}"
+  page_helpers.go_to(tab, "Copy")
+  tab.click("Markdown")
+  expect copied(tab) == "{address}{flipped}{rest}"
+}

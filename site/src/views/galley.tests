@@ -79,3 +79,16 @@ test "an item under o or a lettered label is locked and flipped like any other" 
   tab.click("Make an item: line 3")
   expect copied(tab) == "We will:\n\n{item}\n{second} raise the wall"
 }
+
+test "each join but a dropped hyphen has a space to flip, and one click still breaks it" {
+  tab = open_step("Lines")
+  expect tab.count(css(".space")) == 3 and not tab.is_visible("Remove space after line 2")
+  tab.click("Add space after line 3")
+  tab.click("Remove space after line 8")
+  flipped = paragraph.replace("The long-", "The long- ").replace("expected. ", "expected.")
+  expect tab.texts(css(".block"))[0] == flipped
+    and copied(tab) == mended.replace(paragraph, flipped)
+  tab.click("Break after line 8")
+  expect copied(tab).contains("expected.\n\nNobody")
+    and not tab.is_visible("Add space after line 8")
+}

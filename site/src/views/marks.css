@@ -39,6 +39,11 @@
 .item { align-self: start; margin-inline: 0 0.35rem }
 .item:not(.yes) { text-decoration: line-through }
 .hyphen.yes, .item.yes, .join:not(.yes) { background: var(--pencil); color: var(--paper) }
+
+/* Nearly every line has a space, so its mark shows only where it's wanted, and is narrow. */
+.space { min-width: 18px; margin-inline: 3px -5px; padding: 0 }
+:global(.line:not(.lit, :hover, :focus-within)) .space:not(.doubtful, .flipped) { opacity: 0 }
+
 .locked { border-color: transparent; color: var(--muted-foreground) }
 
 .mark.doubtful { box-shadow: 0 0 0 3px var(--highlighter); background: var(--highlighter); color: var(--pencil) }

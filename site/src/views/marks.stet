@@ -36,6 +36,11 @@ pub view BreakMarks(number: Int, piece: Piece) {
     <Mark class="tag join" label={flip_label(join, number)} decision={join}>
       if join.is_yes { <Icon name={icons.link_2}/> } else { "¶" }
     </Mark>
+    if piece.space is some(space) {
+      <Mark class="tag space" label={flip_label(space, number)} decision={space}>
+        <Icon name={if space.is_yes { icons.space } else { icons.chevrons_right_left }}/>
+      </Mark>
+    }
   } else if not bench.is_last_of_stream(piece.line) {
     reason = "List items never merge. If the next line isn’t one, click its “item” tag."
     <span class="tag locked" role="img" aria-label={reason} data-tip={reason}>

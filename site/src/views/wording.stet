@@ -20,7 +20,7 @@ pub table advice(step: Step) -> Str {
   :headers          => "Click any line of the text to remove it or restore it."
   :footnotes        => "Notes move to the end. Click any line to lift it out or put it back."
   :hyphens          => "The text is its own dictionary. Click a hyphen to keep it or drop it."
-  :lines            => "Click the mark at the end of any line to flip it. These are the close calls."
+  :lines            => "Click the mark at the end of any line to flip it, or point at the line to flip its space. These are the close calls."
   :paste or :result => ""
 }
 
