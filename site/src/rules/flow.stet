@@ -4,8 +4,10 @@ import ./decisions { Answers, Decision, Guess, sure }
 import ./hyphens { is_suspended, judge_hyphen }
 import ./lists { has_marker, judge_item, opens_with_o }
 import ./note_marks { opening_of }
-import ./pieces { Piece }
-import ./promises { is_part_of_item, is_sound_break, keeps_o_items_apart, keeps_promises }
+import ./pieces { Ending, Piece }
+import ./promises {
+  is_part_of_item, is_sound_break, is_sound_seam, keeps_o_items_apart, keeps_promises,
+}
 import ./prose
 import ./spelling { broken_word }
 import ./survey { Survey }
@@ -91,7 +93,7 @@ fn piece_before(
   claim result.line == at and result.text == survey.lines[at].text
   claim is_sound_break(result, next, survey, answers)
 
-  (text, next_text) = (survey.lines[at].text, survey.lines[next].text)
+  text = survey.lines[at].text
   if decide_item(survey, answers, next, is_notes, is_o_a_bullet)?.is_yes == true {
     return Piece { line: at, text, ending: if is_in_item { :new_line } else { :new_paragraph } }
   }
@@ -101,24 +103,33 @@ fn piece_before(
     return Piece { line: at, text, ending: :new_paragraph, join }
   }
 
+  joined_piece(survey, answers, at, next, join, address)
+}
+
+fn joined_piece(
+  survey: Survey,
+  answers: Answers,
+  at: Size,
+  next: Size,
+  join: Decision,
+  address: Str,
+) -> Piece {
+  proved require answers.given.get(:join(at, next)) else join.guess.is_yes
+  claim result.line == at and result.text == survey.lines[at].text
+  claim is_sound_seam(result, next, survey.lines[next].text, survey, answers)
+
+  (text, next_text) = (survey.lines[at].text, survey.lines[next].text)
   var hyphen: Decision? = none, is_spaced = not closes_up(text, next_text)
   if broken_word(text, next_text) is some(word) {
     guess = judge_hyphen(word, text, next_text, survey.dictionary, survey.habit)
     hyphen = answers.decide(:keep_hyphen(at, next), guess)
+    if hyphen?.is_yes == false { return Piece { line: at, text, ending: :fuse, join, hyphen } }
     is_spaced = is_suspended(word, next_text, survey.dictionary)
   }
 
-  if hyphen?.is_yes == false { return Piece { line: at, text, ending: :fuse, join, hyphen } }
-
   space = answers.decide(:space(at, next), judge_space(is_spaced, text, address))
-  Piece {
-    line: at,
-    text,
-    ending: if space.is_yes { :space } else { :close_up },
-    join,
-    hyphen,
-    space,
-  }
+  ending: Ending = if space.is_yes { :space } else { :close_up }
+  Piece { line: at, text, ending, join, hyphen, space }
 }
 
 fn decide_item(

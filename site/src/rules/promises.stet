@@ -19,10 +19,21 @@ pub spec fn is_sound_break(piece: Piece, next: Size, survey: Survey, answers: An
   opaque
   line = survey.lines.get(next) else return false
   keeps_item_apart(piece, next, line.text, survey, answers)
-    and keeps_compound(piece, next, line.text, survey, answers)
-    and follows_habit(piece, next, line.text, survey, answers)
-    and keeps_figures_apart(piece, next, line.text, answers)
-    and keeps_words_apart(piece, next, line.text, answers)
+    and is_sound_seam(piece, next, line.text, survey, answers)
+}
+
+pub spec fn is_sound_seam(
+  piece: Piece,
+  next: Size,
+  next_text: Str,
+  survey: Survey,
+  answers: Answers,
+) -> Bool {
+  opaque
+  keeps_compound(piece, next, next_text, survey, answers)
+    and follows_habit(piece, next, next_text, survey, answers)
+    and keeps_figures_apart(piece, next, next_text, answers)
+    and keeps_words_apart(piece, next, next_text, answers)
     and obeys_space(piece, next, answers)
 }
 
