@@ -35,7 +35,7 @@ Undo and Redo cover flips and changes to the text. After an edit, flips stay wit
 - A *label* is a line such as "Page 3" or "- 3 -". Where pages are numbered or have form feeds, it's removed only where a page turns. One that isn't part of the pages' own count stays, and marks no turn.
 - The pages' own labels still go when pages are skipped or the count starts again. One that neither counts on from a neighbor nor stands by a header or an edge is a close call.
 - Where nothing counts the pages, every label goes, as a close call unless it's the text's first or last line.
-- A label reads as part of the body if it follows "on", "at" or "see", if only a title comes between it and another, as in a list of contents, or if it's in lower case and the pages' own aren't. Such a label needs more evidence to go.
+- A label reads as part of the body if it follows "on", "at", "to" or "see", if only a title comes between it and another, as in a list of contents, or if it's in lower case and the pages' own aren't. Such a label needs more evidence to go.
 - Where pages are numbered or have form feeds, a bare number that's alone on its line, arabic or roman, is removed only where a page turns. In mid-page it stays, even if it counts up with others or falls in mid-sentence.
 - Where nothing else numbers the pages, bare numbers that count up pass for page numbers. If each is fewer than ten lines from the next, not counting blank lines, and none breaks into a sentence, they may well be a table's, so each removal is a close call. If none counts up, one that breaks into a sentence is removed as a close call.
 - The numbers of paragraphs or of a table's rows stay, even beside a turn, if five or more count on over a turn that something else shows, with at least three to every two pages. A form feed shows a turn, and so does a labeled number, or a count of pages that have fifteen lines or more.

@@ -26,7 +26,8 @@ pub fn read_labels(lines: [Line]) -> List<Label> {
       numeral: Numeral { line: at, value, is_roman: false },
       form: Text.from_chars(line.text.char_list().filter(c => not c.is_digit() and c != ' ')),
       total: numbers.get(1),
-      is_cited: at > 0 and prose.last_word(lines[at - 1].text) is "on" | "at" | "see" | "See",
+      is_cited: at > 0
+        and prose.last_word(lines[at - 1].text) is "on" | "at" | "to" | "see" | "See",
     })
   }
 

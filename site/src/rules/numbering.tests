@@ -194,8 +194,17 @@ test "a label needs no other evidence, but is then a close call in the middle of
 }
 
 test "labels go when pages are skipped or the count starts again, on pages of any length" {
-  numbers =
-    each("1 2 5", "1 2 5 6", "1 5 6", "1 2 7 12 13", "1 2 5 9", "1 2 3 1", "8 9 1 2", "1 2 1 2 3")
+  numbers = each(
+    "1 2 5",
+    "1 2 5 6",
+    "1 5 6",
+    "1 2 7 12 13",
+    "1 2 5 9",
+    "1 2 3 1",
+    "8 9 1 2",
+    "9 1 2",
+    "1 2 1 2 3",
+  )
   (form, page) = (each("Page #", "page #", "- # -"), each("~2", ".2", "~30"))
   labels = numbers.split(' ').list().map(number => form.replace("#", number))
   (opening, closing) = each(("", page), ("{page}|", ""), ("{page}|", page))
@@ -221,7 +230,14 @@ test "labels go from blank pages, from one-page parts, and from both ends of a p
 }
 
 test "a label that isn't part of the pages' count stays, and marks no turn" {
-  stray = each("page 12", "Page 12", "- 12 -", "see|Page 2", "Tides|Page 2|Fees|Page 3|Dues|Page 4")
+  stray = each(
+    "page 12",
+    "Page 12",
+    "- 12 -",
+    "see|Page 2",
+    "turn to|Page 2",
+    "Tides|Page 2|Fees|Page 3|Dues|Page 4",
+  )
   turn = each("#", "Page #", "Annual Survey #")
   turns = ["1", "2", "3"].map(number => turn.replace("#", number))
   text = "~20|{turns[0]}|~6|Seen|{stray}|~6|{turns[1]}|~6|Seen|{stray}|~6|{turns[2]}"

@@ -179,9 +179,10 @@ fn Gap.admits(self, label: Label, is_alike: Bool, lines: [Line]) -> Bool {
 
 fn Gap.rise(self) -> Int? { (try @below).value - (try @above).value }
 
-// Short pages may be any length, so among them, only a fresh start is believed for that.
+// Short pages may be any length, so among them, that shows only where a count starts again.
 fn Gap.has_page_each_side(self, numeral: Numeral) -> Bool {
-  (@page >= fewest_lines_a_sure_page or numeral.value == 1)
+  is_restart = numeral.value == 1 or (@above is none and @below?.value == 1)
+  (is_restart or @page >= fewest_lines_a_sure_page)
     and min(@lines_above, @lines_below) * 4 >= @page * 3
 }
 
