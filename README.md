@@ -93,7 +93,7 @@ The proofs are about calls that return, and don't rule out a panic. No rule rest
 - Every word in those middles is counted, and every pair that a hyphen joins. No part of a word is counted as a word (spelling.stet).
 - A hyphen stays if the pair was counted and its solid form wasn't, unless you drop it. In a longer compound it's enough that the pair was counted, so "today" doesn't count against "day-to-day" (promises.stet).
 
-**The text's habit.** Where the hyphenated count is the greater, a word that's never spelled solid keeps its hyphen, unless you drop it (promises.stet). Where they're equal, the guess that a word spelled nowhere else loses its hyphen is a close call (hyphens.stet). The counting is only tested.
+**The text's habit.** Where the hyphenated count is the greater, a word that's never spelled solid, even without a footnote's call, keeps its hyphen, unless you drop it (promises.stet). Where they're equal, the guess that a word spelled nowhere else loses its hyphen is a close call (hyphens.stet). The counting is only tested.
 
 **Rule 4.**
 
@@ -103,14 +103,14 @@ The proofs are about calls that return, and don't rule out a panic. No rule rest
 
 **Footnotes.** Unless you lift it, no line among the footnotes is one that's recognized as a table of contents'. One that's recognized as asterisks and plain prose is there only as the rest of a note that was found on the line above (repair.stet).
 
-**Flips.** A flip reverses its own answer, and leaves your other answers alone (decisions.stet). Every join but a dropped hyphen has a space to flip, and the plain copy follows your answer. Lines are joined only by the guess about their break or your flip of it (promises.stet).
+**Flips.** A flip reverses its own answer, and leaves your other answers alone (decisions.stet). Every join but a dropped hyphen has a space to flip, and the plain copy follows your answer. Lines are joined only by the guess about their break or your flip of it (promises.stet). That a flipped space changes no other guess is only tested.
 
 ### Only tested
 
 - Rule 5, and finding where pages turn. Generated documents have to lose just their margins. Their bodies are full of figures, lines that look like headers, wrapped references to pages, lists of contents, numbered paragraphs, and tables within a page or over a turn. The rule can still fail, as the next section says.
 - Recognizing "o", section numbers, rarer bullets, markers that have lost their space or need company, contents lines, starred prose, and where lines close up. Some proofs above rest on these. So rule 4 is proved only of the items that are recognized.
 - That only footnotes are lifted, and that a list of references stays whole. Rule 1's proofs keep the order of whatever is left in the body, but a body line that's taken for a footnote moves to the end.
-- That an address keeps its hyphen, and whether a hyphen that stays has a space after it.
+- That an address keeps its hyphen, that the space after one is a close call, and whether a hyphen that stays has a space after it.
 - That a compound keeps its hyphen when a footnote's call follows it, as in "long-term2".
 - That the Markdown copy keeps the spaces, hyphens and figures that its claim leaves out, and that its lists, links and escapes are right.
 - Whether the guesses about headers, footnotes and breaks are right. Besides examples, generated documents are typeset into pages and have to come back word for word.
@@ -137,7 +137,7 @@ Some texts can't settle the rules for headers, page numbers and items:
 - One bare number doesn't show that pages are numbered, so headers are then guessed.
 - A Spanish or Portuguese "o" that opens a line after a colon, or inside an item, is taken for a bullet. A list of lower-case "o" items with no colon or item before it is taken for prose.
 
-The drawn page tests (any_pages.tests) can draw such texts, so `stet test --for` may meet one. Of the 3.6 million texts that their seeds give, about 160 come out wrong, and 54 of those lose a line of the body. At worst it's one in 2,200, for bare page numbers with no header.
+The drawn page tests (any_pages.tests) can draw such texts, so `stet test --for` may meet one. Of the 3.6 million texts that their seeds give, about 160 come out wrong, and 54 of those lose a line of the body. At worst it's one in 2,200, for bare page numbers with no header. That leaves out the two tests of labels in the body. None of their 524,000 texts with a steady count comes out wrong, but 31 of the 131,000 whose labels skip or start again do, and 30 of those lose a line of the body.
 
 ## The code
 
