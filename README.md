@@ -9,7 +9,7 @@ A repair bench for text copied from a PDF or another paged document. It takes ou
 
 ## Using it
 
-Paste a text, open a text file, or try the sample. Then step through **Headers**, **Footnotes**, **Hyphens** and **Lines**. Each step shows the copied lines beside the paragraphs that they become, gives the reason for each decision, and marks its close calls in yellow. Click a line or a mark to flip it. In the Lines step, a second mark flips the space at a join. It shows when you point at its line or tab to it, and stays if it's a close call or flipped. The last step copies or downloads the result, as plain text or as Markdown with linked footnotes.
+Paste a text, open a text file, or try the sample. Then step through **Headers**, **Footnotes**, **Outline**, **Hyphens** and **Lines**. Each step shows the copied lines beside the paragraphs that they become, gives the reason for each decision, and marks its close calls in yellow. Click a line or a mark to flip it. In the Lines step, a second mark flips the space at a join. It shows when you point at its line or tab to it, and stays if it's a close call or flipped. The last step copies or downloads the result, as plain text or as Markdown with linked footnotes.
 
 Undo and Redo cover flips and changes to the text. After an edit, flips stay with the lines above and below the part that changed, and the text box's own undo brings back the rest. The work outlasts a reload, and goes when the tab is closed.
 
@@ -20,6 +20,7 @@ Undo and Redo cover flips and changes to the text. After an edit, flips stay wit
 3. **A hyphen stays when the same compound appears only hyphenated in the middle of other lines.** Any decision can be flipped, so your click on that very hyphen can still drop it.
 4. **Separate list items never merge.** The break before an item is locked. What you can flip is whether the line is an item at all. So a sentence that happens to wrap before "4." is left broken, and usually marked as a close call, until you say that it's no item. That outranks a broken word, so "COVID-" / "19. The" stays apart too, as a close call.
 5. **Where pages are numbered, no line in mid-page is removed, however it's written,** unless you remove it. Where pages turn is a tested guess, and "What it can't know" says where it can fail.
+6. **A heading never shares a line of either copy with other text,** whatever you flip. No choice about headings adds or loses a word.
 
 ### Running headers
 
@@ -51,6 +52,21 @@ Two kinds of line never open a footnote, unless you lift them:
 A line that nothing calls is lifted only if it opens with a dagger or with a raised number and a space, or if it's numbered and only notes come between it and the foot of the page or a note that's called. In that last case it's a close call.
 
 Entries with a list's markers, such as "[1]", "1." or "1)", that follow one another and count up are lifted together or not at all, and only if every one is called on its page. A list that runs over a page turn is one list. You can still lift any line of it. Numbers in brackets may skip, and the others go up by one.
+
+### Headings
+
+A *title* is a body line of twelve words at most that stops short, and doesn't end in ".", ",", ";" or ":". A line of contents, a caption such as "Table 3", a line that you restored, and one that carries on a sentence, after a full line or a word like "and", are no titles. These titles are headings:
+
+1. One that opens with a section number, such as "2.3" or "2.3.1.", and then a capital. Its level is the number's count of parts, six at most.
+2. One that opens like "2 Tides" or "12. Tides" (two digits at most), "Chapter 2", "Part II" or "Appendix A", if a full line or a heading comes next. It's level 1, and a close call.
+3. Any other that's no item, opens with a capital, and has no digits, brackets, "=" or "_", if a new paragraph comes next and opens with a full line. It's a close call, one level below the nearest numbered heading above it (six at most), or else level 1. Headings that open as in 1 or 2 are the numbered ones.
+
+- A numbered line stays an item if the item before or after it in its own list is right beside it. That's the one whose number is written alike and is one less or one more.
+- A heading takes in the next line too, as a close call, if that line would otherwise be joined to it, stops short, and has none of those four endings.
+- "Next" and "beside" pass over removed lines and footnotes.
+- In the Outline step you can make any body line a heading or unmake one, set its level from 1 to 6, and add the next body line to it or take an added line off. A line that opens an item or a heading can't be added. A new heading's level goes by its number, or else as in 3. An unmade one is what it would be if there were no headings.
+- In both copies a heading is one line, with a blank line on each side, and it keeps its number. In Markdown it opens with a "#" for each level, and a space. Its broken words and footnote calls are treated as a paragraph's are.
+- A heading is no item, but every other item still is one. The breaks before and after a heading are locked. Headings don't change which lines are removed or lifted, and a removed or lifted line is no heading.
 
 ### Hyphens
 
