@@ -21,7 +21,7 @@ const roman_places: List<Text> = [
   "viii vii iii ix iv vi ii v i",
 ]
 
-fn is_roman_number(word: Str) -> Bool {
+pub fn is_roman_number(word: Str) -> Bool {
   var rest = word.trim_start_chars(ascii_set("m"))
   for place in roman_places {
     if place.words().list().first_where(way => rest.starts_with(way)) is some(way) {

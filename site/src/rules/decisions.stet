@@ -14,6 +14,11 @@ pub type Question =
 
 pub Question is Json
 
+pub const deepest_level = 6
+
+// How deep a heading is in the outline.
+pub type Level = Int where 1 <= it <= deepest_level
+
 pub data Guess { is_yes: Bool, is_sure: Bool, why: Text }
 
 pub fn sure(is_yes: Bool, why: Str) -> Guess { Guess { is_yes, is_sure: true, why } }

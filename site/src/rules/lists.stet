@@ -115,7 +115,7 @@ fn is_small_number(word: Str) -> Bool {
     and (suffix.is_empty() or (suffix.size == 1 and letters.has(suffix[0])))
 }
 
-fn is_section_number(word: Str) -> Bool {
+pub fn is_section_number(word: Str) -> Bool {
   parts = word.trim_suffix(".").split('.').list()
   parts.size >= 2 and parts.all(is_small_number)
 }
