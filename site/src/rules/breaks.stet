@@ -24,11 +24,13 @@ pub data Setting {
   are_paragraphs_spaced: Bool = false,
 }
 
-// A line is full if the next word wouldn't have fitted on it. Letters differ in width, so a tenth
-// of the measure is allowed for that.
+// A line is full if the next word wouldn't have fitted on it.
 pub fn is_full(last: Line, next: Line, measure: Int) -> Bool {
-  width_with_next_word(last, next) * 10 > measure * 9
+  fills(width_with_next_word(last, next), measure)
 }
+
+// Letters differ in width, so a tenth of the measure is allowed for that.
+pub fn fills(width: Int, measure: Int) -> Bool { width * 10 > measure * 9 }
 
 fn width_with_next_word(last: Line, next: Line) -> Int {
   next_word = if is_unspaced(prose.first_char(next.text)) {

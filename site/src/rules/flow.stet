@@ -168,7 +168,7 @@ fn guess_item(survey: Survey, at: Size) -> Guess {
   judge_item(lines[at - 1].text, is_previous_full, is_in_list)
 }
 
-fn guess_join(survey: Survey, at: Size, next: Size, is_in_item: Bool) -> Guess {
+pub fn guess_join(survey: Survey, at: Size, next: Size, is_in_item: Bool) -> Guess {
   (upper, lower) = (survey.lines[at], survey.lines[next])
   setting = setting_of(survey, at, next, is_in_item)
   is_broken = broken_word(upper.text, lower.text) is not none
