@@ -11,6 +11,8 @@ pub type Question =
   | keep_hyphen(line: Size, next: Size)
   | join(line: Size, next: Size)
   | space(line: Size, next: Size)
+  | open_heading(line: Size)
+  | extend_heading(line: Size, next: Size)
 
 pub Question is Json
 

@@ -55,5 +55,7 @@ fn Edit.question_after(self, question: Question) -> Question? {
     :keep_hyphen(at, next) => :keep_hyphen(try @line_after(at), try @line_after(next))
     :join(at, next) => :join(try @line_after(at), try @line_after(next))
     :space(at, next) => :space(try @line_after(at), try @line_after(next))
+    :open_heading(at) => :open_heading(try @line_after(at))
+    :extend_heading(at, next) => :extend_heading(try @line_after(at), try @line_after(next))
   }
 }

@@ -18,3 +18,10 @@ test "a flipped space moves with its lines" {
   expect carry_over(answers, read_lines("a\nb"), read_lines("new\na\nb")).given.get(:space(1, 2))
     == false
 }
+
+test "a heading and its added line move with their lines" {
+  flips: List<Question> = [:open_heading(0), :extend_heading(0, 1)]
+  answers = Answers { given: Map.of(flips, question => (question, true)) }
+  expect carry_over(answers, read_lines("a\nb"), read_lines("new\na\nb")).given.keys()
+    == [:open_heading(1), :extend_heading(1, 2)]
+}

@@ -82,7 +82,8 @@ fn hyphens_in(pieces: [Piece]) -> List<Finding> {
   found
 }
 
-// There's a decision at every break, so only the close calls and the user's flips are listed.
+// There's a decision at every break, so only the close calls and the user's flips are listed. A
+// heading's added lines belong to the outline.
 pub fn breaks(repair: Repair) -> List<Finding> {
   (breaks_in(repair.body) + breaks_in(repair.notes)).sorted_by(finding => finding.line)
 }
@@ -100,7 +101,7 @@ fn breaks_in(pieces: [Piece]) -> List<Finding> {
 
     for asked in [piece.join, piece.space] {
       decision = asked else continue
-      if not decision.is_notable() { continue }
+      if not decision.is_notable() or decision.question is :extend_heading(_, _) { continue }
       seam = if piece.ending.is_break {
         " ¶ "
       } else if piece.ending == :close_up {

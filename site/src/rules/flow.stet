@@ -106,7 +106,7 @@ fn piece_before(
   joined_piece(survey, answers, at, next, join, address)
 }
 
-fn joined_piece(
+pub fn joined_piece(
   survey: Survey,
   answers: Answers,
   at: Size,
@@ -114,7 +114,7 @@ fn joined_piece(
   join: Decision,
   address: Str,
 ) -> Piece {
-  proved require answers.given.get(:join(at, next)) else join.guess.is_yes
+  proved require answers.given.get(join.question) else join.guess.is_yes
   claim result.line == at and result.text == survey.lines[at].text
   claim is_sound_seam(result, next, survey.lines[next].text, survey, answers)
 

@@ -1,5 +1,5 @@
 // Flowing text is a row of pieces: each is one line's words, and what follows them.
-import ./decisions { Decision }
+import ./decisions { Decision, Level }
 import ./ink { ink, is_ink }
 
 // `fuse` takes the hyphen off the end of the line as it closes up.
@@ -11,8 +11,16 @@ pub table Ending | glue: Str | is_break: Bool {
   new_paragraph  | "\n\n"    | true
 }
 
+// A line's part in the outline. Every line of the body may open a heading, which then has a level.
+// One that comes next after a heading's line may instead be added to that heading.
+pub data Role { opening: Decision? = none, level: Level? = none, addition: Decision? = none }
+
+pub fn Role.opens_heading(self) -> Bool { @level is not none }
+pub fn Role.is_added(self) -> Bool { @addition?.is_yes == true }
+pub fn Role.is_in_heading(self) -> Bool { @opens_heading() or @is_added() }
+
 // A decision is none where there was nothing to decide. If the line carries on a web address,
-// `address` is how that began.
+// `address` is how that began. Inside a heading, `join` is the next line's addition to it.
 pub data Piece {
   line: Size,
   text: Text,
@@ -22,6 +30,7 @@ pub data Piece {
   join: Decision? = none,
   hyphen: Decision? = none,
   space: Decision? = none,
+  role: Role = Role {},
 }
 
 pub fn Piece.opens_item(self) -> Bool { @item?.is_yes == true }
@@ -62,7 +71,7 @@ pub fn write(pieces: [Piece]) -> Text {
   text.trim()
 }
 
-// Gathers the pieces into paragraphs, list items and notes.
+// Gathers the pieces into headings, paragraphs, list items and notes.
 pub fn blocks_of(pieces: [Piece]) -> List<List<Piece>> {
   claim result.flat_map(block => block) == pieces
 

@@ -4,6 +4,7 @@ import ./decisions { Answers, Decision }
 import ./flow { flow }
 import ./ink { ink }
 import ./note_marks { is_starred_prose }
+import ./outline { with_headings }
 import ./pieces { Piece, write }
 import ./promises { keeps_o_items_apart, keeps_promises }
 import ./survey { Survey }
@@ -46,7 +47,7 @@ pub fn repair(survey: Survey, answers: Answers) -> Repair {
   claim keeps_o_items_apart(result.body, answers)
 
   places = List.filled_by(survey.lines.size, at => place_of(survey, answers, at))
-  body = flow(survey, answers, positions_of(places, :body), false)
+  body = with_headings(survey, answers, flow(survey, answers, positions_of(places, :body), false))
   notes = flow(survey, answers, positions_of(places, :notes), true)
   removed = positions_of(places, :removed)
   Repair { places, body, notes, removed }

@@ -33,18 +33,22 @@ pub table nothing_found(step: Step) -> Str {
 }
 
 pub table outcome(question: Question, is_yes: Bool) -> Str {
-  :remove(_)         | true  => "Removed"
-  :remove(_)         | false => "Restored"
-  :lift(_)           | true  => "Lifted out"
-  :lift(_)           | false => "Left in the body"
-  :open_item(_)      | true  => "List item"
-  :open_item(_)      | false => "Plain text"
-  :keep_hyphen(_, _) | true  => "Hyphen kept"
-  :keep_hyphen(_, _) | false => "Hyphen dropped"
-  :join(_, _)        | true  => "Joined"
-  :join(_, _)        | false => "New paragraph"
-  :space(_, _)       | true  => "Joined with a space"
-  :space(_, _)       | false => "Joined with no space"
+  :remove(_)            | true  => "Removed"
+  :remove(_)            | false => "Restored"
+  :lift(_)              | true  => "Lifted out"
+  :lift(_)              | false => "Left in the body"
+  :open_item(_)         | true  => "List item"
+  :open_item(_)         | false => "Plain text"
+  :keep_hyphen(_, _)    | true  => "Hyphen kept"
+  :keep_hyphen(_, _)    | false => "Hyphen dropped"
+  :join(_, _)           | true  => "Joined"
+  :join(_, _)           | false => "New paragraph"
+  :space(_, _)          | true  => "Joined with a space"
+  :space(_, _)          | false => "Joined with no space"
+  :open_heading(_)      | true  => "Heading"
+  :open_heading(_)      | false => "No heading"
+  :extend_heading(_, _) | true  => "Part of the heading"
+  :extend_heading(_, _) | false => "Apart from the heading"
 }
 
 pub fn flip_verb(decision: Decision) -> Str {
@@ -55,6 +59,8 @@ pub fn flip_verb(decision: Decision) -> Str {
     :keep_hyphen(_, _) => ("Drop", "Keep")
     :join(_, _) => ("Break", "Join")
     :space(_, _) => ("Remove space", "Add space")
+    :open_heading(_) => ("Not a heading", "Make a heading")
+    :extend_heading(_, _) => ("End heading", "Extend heading")
   }
 
   if decision.is_yes { to_no } else { to_yes }
@@ -63,9 +69,9 @@ pub fn flip_verb(decision: Decision) -> Str {
 pub fn flip_label(decision: Decision, number: Int) -> Text {
   link = match decision.question {
     :remove(_) | :lift(_) => ""
-    :open_item(_) => ":"
+    :open_item(_) | :open_heading(_) => ":"
     :keep_hyphen(_, _) => " hyphen on"
-    :join(_, _) | :space(_, _) => " after"
+    :join(_, _) | :space(_, _) | :extend_heading(_, _) => " after"
   }
 
   "{flip_verb(decision)}{link} line {number}"
