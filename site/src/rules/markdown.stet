@@ -1,5 +1,7 @@
-// Writes a repair as Markdown, with real lists, and with each footnote linked to its call.
+// Writes a repair as Markdown, with real headings and lists, and with each footnote linked to its
+// call.
 import unicode
+import ./decisions { Level }
 import ./ink { ink }
 import ./item_forms { is_mere_bullet }
 import ./lists { item_marker_of, plain_bullet_of }
@@ -64,7 +66,10 @@ fn Links.body_of(self, repair: Repair) -> List<Piece> {
     var text = @with_calls(words, piece)
     proof narrowed(utf8_chars(words), has_notes)
     proof narrowed(utf8_chars(text), has_notes)
-    if piece.opens_item() {
+    if piece.role.is_in_heading() {
+      shown = none
+      text = as_heading(text, piece)
+    } else if piece.opens_item() {
       // Markdown's own marker needs its space, even if the user has closed up the item's.
       is_closed_up = piece.ending == :close_up and not piece.text.has(' ')
       shown = if is_closed_up { none } else { number_to_show(piece.text, shown) }
@@ -252,6 +257,26 @@ fn as_item(text: Str, is_closed_up: Bool) -> Text {
   }
 
   if is_closed_up { item } else { item.trim() }
+}
+
+// What opens a heading of each level.
+table heading_marks(level: Level?) -> Str {
+  none    => ""
+  some(1) => "# "
+  some(2) => "## "
+  some(3) => "### "
+  some(4) => "#### "
+  some(5) => "##### "
+  else    => "###### "
+}
+
+// Markdown would hide a last word that's all "#", as a mark that closes the heading.
+fn as_heading(text: Str, piece: Piece) -> Text {
+  marks = heading_marks(piece.role.level)
+  (words, hashes) = unicode.split_suffix_where(text, c => c == '#')
+  is_hidden =
+    piece.ending.is_break and not hashes.is_empty() and (words.is_empty() or words.ends_with(" "))
+  if is_hidden { "{marks}{words}\\{hashes}" } else { "{marks}{text}" }
 }
 
 // Keeps a block's first words from reading as an item, a heading or a quotation.

@@ -1,4 +1,5 @@
 import ./decisions { Answers }
+import ./outline_cases { appendix, costs, moorings, tides, tides_in_markdown }
 import ./repair { repair }
 import ./survey { Survey }
 
@@ -81,4 +82,30 @@ test "a marker that's closed up with its words is still an item's" {
   marker = each("•", "2.", "(b)")
   expect closed_up("• Dig|{marker}|Fill", [1]).replace("\\", "")
     == "- Dig\n- {marker.replace("•", "")}Fill"
+}
+
+test "a heading has a mark for each level, and keeps its number" {
+  expect written(tides) == tides_in_markdown
+  expect written("{tides}|1.2.3.4.5 Tides|1.2.3.4.5.6.7 Fees")
+    == "{tides_in_markdown}\n\n##### 1.2.3.4.5 Tides\n\n###### 1.2.3.4.5.6.7 Fees"
+  expect written(appendix).lines().filter(line => not line.is_empty())
+    is ["# Summary", _, "# Appendix A", "## Fees", _, "FEE = length x nights", _]
+}
+
+test "a heading's call is linked, and its broken word is mended" {
+  expect written(moorings).lines()
+    is [_, "", "# 3. Moorings[^1]", "", _, "", "[^1]: As they stood in May."]
+  expect written(costs).starts_with("## 5.2 Costs of the long-term moorings\n\nThe")
+  expect written(costs)
+    .ends_with("## 5.3 Work for the year\n\n- dredge the channel\n- raise the wall")
+}
+
+test "a heading's words aren't read as Markdown" {
+  expect written("2.1 A *b* <c>") == `## 2.1 A \*b\* \<c>`
+  expect written("2.1 Press ##") == `## 2.1 Press \##` and written("2.1 In C#") == "## 2.1 In C#"
+  expect written("2.1 Press the|#") == `## 2.1 Press the \#`
+}
+
+test "a list starts afresh below a heading" {
+  expect written("4. Fees.|2.1 Dues|1. Rent.") == "4. Fees.\n\n## 2.1 Dues\n\n1. Rent."
 }
