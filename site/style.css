@@ -72,7 +72,7 @@ h2 { font-family: var(--font-heading); font-size: 1.4rem }
   box-shadow: 0 10px 24px -16px #3b2a1466;
 }
 
-.flowing .paragraph {
+.flowing :is(.paragraph, .heading) {
   margin: 0;
   padding-bottom: 0.9em;
   font: 1.08rem / 1.55 var(--font-heading);
@@ -80,6 +80,14 @@ h2 { font-family: var(--font-heading); font-size: 1.4rem }
   text-wrap: wrap;
   overflow-wrap: anywhere;
 }
+
+/* The copied text's own headings, wherever it flows. */
+.app p[role="heading"] { font-weight: 700; line-height: 1.3 }
+.app p[aria-level="1"] { font-size: 1.5rem }
+.app p[aria-level="2"] { font-size: 1.3rem }
+.app p[aria-level="3"] { font-size: 1.15rem }
+.app p:is([aria-level="5"], [aria-level="6"]) { font-style: italic }
+.app p[aria-level="6"] { font-weight: 400 }
 
 /* A tip covers the marks on the next lines, which have to stay in reach. */
 .tip { pointer-events: none }

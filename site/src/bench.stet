@@ -122,6 +122,11 @@ pub fn is_last_of_stream(at: Size) -> Bool {
   @repaired.body.last()?.line == at or @repaired.notes.last()?.line == at
 }
 
+pub fn is_above_heading(at: Size) -> Bool {
+  next = @repaired.body.partition_point(piece => piece.line <= at)
+  @repaired.places.get(at) == :body and @repaired.body.get(next)?.role.opens_heading() == true
+}
+
 fn set_text(changed: Str) {
   before = @surveyed.lines
   @text = changed

@@ -70,7 +70,7 @@ test "no flip loses a word, merges two items or hides a removed line" (
   counts = tally_of(mended)
   expect findings.hyphens(mended).size == counts.dropped_hyphens + counts.kept_hyphens
   expect mended.plain_text().lines().count(line => not line.is_empty())
-    == counts.paragraphs + counts.items + counts.notes
+    == counts.headings + counts.paragraphs + counts.items + counts.notes
 }
 
 test "a flip of a space changes that space in the copy, and nothing else" (

@@ -1,6 +1,6 @@
 // Sets the copied lines beside the paragraphs that they become.
 import unicode
-import ./decisions { Answers, Decision }
+import ./decisions { Answers, Decision, Level }
 import ./lines { Line }
 import ./pieces { Piece, blocks_of }
 import ./repair { Place, Repair, lift_of, removal_of }
@@ -48,6 +48,21 @@ pub fn rows_of(survey: Survey, answers: Answers, repair: Repair) -> List<Row> {
   }
 
   rows
+}
+
+// What stands between two blank lines of a copy. It has a level if it's a heading.
+pub data Passage { text: Text, level: Level? }
+
+// `copied` is the repair in either format, since both have their blank lines in the same places.
+pub fn passages_of(copied: Str, repair: Repair) -> List<Passage> {
+  var passages = copied.split_text("\n\n").list().map(text => Passage { text, level: none })
+  var index = 0
+  for piece in repair.body {
+    if piece.role.opens_heading() { passages[index].level = piece.role.level }
+    if piece.ending == :new_paragraph { index += 1 }
+  }
+
+  passages
 }
 
 // A piece's words in three parts, so that the halves of mended words can be highlighted.

@@ -8,11 +8,13 @@ pub data Tally {
   dropped_hyphens: Int,
   kept_hyphens: Int,
   joins: Int,
+  headings: Int,
   paragraphs: Int,
   items: Int,
 }
 
 pub fn tally_of(repair: Repair) -> Tally {
+  headings = repair.body.count(piece => piece.role.opens_heading())
   items = repair.body.count(piece => piece.opens_item())
   Tally {
     removed: repair.removed.size,
@@ -20,7 +22,8 @@ pub fn tally_of(repair: Repair) -> Tally {
     dropped_hyphens: count(repair, piece => piece.hyphen?.is_yes == false),
     kept_hyphens: count(repair, piece => piece.hyphen?.is_yes == true),
     joins: count(repair, piece => not piece.ending.is_break),
-    paragraphs: repair.body.count(piece => piece.ending.is_break) - items,
+    headings,
+    paragraphs: repair.body.count(piece => piece.ending.is_break) - headings - items,
     items,
   }
 }

@@ -1,9 +1,18 @@
 // Shows exactly what will be copied.
-pub view FlowingText(text: Str) {
+import ../bench
+import ../rules/rows { passages_of }
+
+pub view FlowingText() {
+  live passages = passages_of(bench.output, bench.repaired)
+
   <article class="sheet flowing" aria-label="Flowing text" tabindex="0">
-    if text.is_empty() { <p class="empty">"Every line has been removed."</p> }
-    for i, paragraph in text.split_text("\n\n") key i row_height 110 {
-      <p class="paragraph" dir="auto">{paragraph}</p>
+    if bench.output.is_empty() { <p class="empty">"Every line has been removed."</p> }
+    for i, passage in @passages key i row_height 110 {
+      if passage.level is some(level) {
+        <p class="heading" role="heading" aria-level={level} dir="auto">{passage.text}</p>
+      } else {
+        <p class="paragraph" dir="auto">{passage.text}</p>
+      }
     }
   </article>
 }

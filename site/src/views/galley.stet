@@ -60,7 +60,15 @@ view CopiedLine(marked: MarkedLine) {
 }
 
 view FlowedBlock(block: Block) {
-  <p class="block is-{block.place.name}" class.item={block.pieces[0].opens_item()} dir="auto">
+  level = block.pieces[0].role.level
+
+  <p
+    class="block is-{block.place.name}"
+    class.item={block.pieces[0].opens_item()}
+    role={if level is none { none } else { "heading" }}
+    aria-level={level}
+    dir="auto"
+  >
     for index, piece in block.pieces key piece.line {
       <span class.lit={@lit_line == piece.line} on.pointerenter={@lit_line = piece.line}>
         if bench.step == :hyphens {

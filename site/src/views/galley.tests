@@ -1,5 +1,6 @@
 import test_tabs { css }
 import ../page_helpers { copied, items, mended, note, open_step, paragraph }
+import ../rules/outline_cases { tides }
 
 with test_tabs
 
@@ -91,4 +92,12 @@ test "each join but a dropped hyphen has a space to flip, and one click still br
   tab.click("Break after line 8")
   expect copied(tab).contains("expected.\n\nNobody")
     and not tab.is_visible("Add space after line 8")
+}
+
+test "a heading flows as one, and the breaks on both sides of it are locked" {
+  tab = open_step("Lines", tides.lines()[..6].join("\n"))
+  expect tab.texts(css(".block[role=heading]")) == ["2 Tides", "2.1 Spring tides"]
+  expect tab.texts(css(".line:has(.locked) .line-number")) == ["1", "3", "4"]
+  expect tab.count(css(".locked[aria-label^='A heading']")) == 3
+  expect tab.count(css(".join")) == 2 and tab.count(css(".tag.item")) == 0
 }

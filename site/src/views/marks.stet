@@ -42,7 +42,12 @@ pub view BreakMarks(number: Int, piece: Piece) {
       </Mark>
     }
   } else if not bench.is_last_of_stream(piece.line) {
-    reason = "List items never merge. If the next line isn’t one, click its “item” tag."
+    reason = if piece.role.is_in_heading() or bench.is_above_heading(piece.line) {
+      "A heading has a line to itself. You can change it in the Outline step."
+    } else {
+      "List items never merge. If the next line isn’t one, click its “item” tag."
+    }
+
     <span class="tag locked" role="img" aria-label={reason} data-tip={reason}>
       <Icon name={icons.lock}/>
     </span>

@@ -23,7 +23,7 @@ pub action copy_output() {
 
 pub view ResultStep() {
   <div class="result">
-    <FlowingText text={bench.output}/>
+    <FlowingText/>
     <aside class="stack">
       <h2>{Step.result.title}</h2>
       <p class="muted summary">{wording.summary(:result, bench.counts)}</p>

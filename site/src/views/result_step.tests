@@ -1,5 +1,6 @@
 import test_tabs { css }
 import ../page_helpers { copied, mended, open_step }
+import ../rules/outline_cases { tides, tides_in_markdown }
 
 with test_tabs
 
@@ -41,4 +42,18 @@ test "a text that's all page number says why it's empty" {
   expect tab.is_disabled("Copy text") and tab.is_disabled("Copy the flowing text")
   tab.click("Restore line 1")
   expect tab.is_visible("No lines were removed.") and copied(tab) == "Page 3"
+}
+
+test "headings are shown as headings in either format, and are counted apart" {
+  tab = open_step("Copy", tides)
+  expect tab.texts(css(".summary")) == ["4 headings, 3 paragraphs and 2 list items"]
+  for i, title in ["2 Tides", "2.1 Spring tides", "2.1.1. Gauges", "Accuracy"] {
+    expect tab.texts(css(".flowing [role=heading]"))[i] == title
+    expect tab.attribute(css(".heading", text: title), "aria-level") == "{i + 1}"
+  }
+
+  tab.click("Markdown")
+  expect tab.texts(css(".flowing [role=heading]"))
+    == ["# 2 Tides", "## 2.1 Spring tides", "### 2.1.1. Gauges", "#### Accuracy"]
+  expect tab.count(css(".paragraph")) == 4 and copied(tab) == tides_in_markdown
 }

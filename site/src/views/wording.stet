@@ -11,7 +11,8 @@ pub fn summary(step: Step, counts: Tally) -> Text {
     :lines => "{counts.joins.with_noun("break", "breaks")} joined"
     :paste | :result => {
       paragraphs = counts.paragraphs.with_noun("paragraph", "paragraphs")
-      "{paragraphs} and {counts.items.with_noun("list item", "list items")}"
+      rest = "{paragraphs} and {counts.items.with_noun("list item", "list items")}"
+      if counts.headings == 0 { rest } else { "{counts.headings.with_noun("heading", "headings")}, {rest}" }
     }
   }
 }
