@@ -2,7 +2,7 @@
 import json { Json }
 import storage
 import extra/undo
-import ./rules/decisions { Answers, Decision, Question }
+import ./rules/decisions { Answers, Decision, Level, Question }
 import ./rules/edits { Version, carry_over, recover }
 import ./rules/markdown { markdown_of }
 import ./rules/repair
@@ -34,6 +34,7 @@ data Saved {
   format: Format = :plain,
   text: Text = "",
   flips: List<(Question, Bool)> = [],
+  levels: List<(Size, Level)> = [],
 }
 
 Saved is Json
@@ -43,7 +44,7 @@ live saved = storage.slot("bench", Saved {}, area: :session)
 
 pub var step = @saved.value.step
 pub var text = @saved.value.text
-pub var answers = Answers { given: Map.of(@saved.value.flips, pair => pair) }
+pub var answers = Answers { given: Map.of(@saved.value.flips, pair => pair), levels: Map.of(@saved.value.levels, pair => pair) }
 pub var format = @saved.value.format
 var history = undo.History<Work>.new(max_steps: 200)
 var is_typing = false
@@ -75,6 +76,7 @@ task save {
     format: @format,
     text: @text,
     flips: @answers.given.map((question, is_yes) => (question, is_yes)),
+    levels: @answers.levels.map((at, level) => (at, level)),
   })
 }
 
@@ -131,7 +133,7 @@ fn set_text(changed: Str) {
   before = @surveyed.lines
   @text = changed
   carried = carry_over(@answers, before, @surveyed.lines)
-  if carried.given.size < @answers.given.size {
+  if carried.count() < @answers.count() {
     @before_losses.push(Version { lines: before, answers: @answers })
   }
 

@@ -1,5 +1,5 @@
-// Everything that the page decides is a yes-or-no question. The page guesses the answer, and the
-// user may flip it.
+// All that the page decides, but for a heading's level, is a yes-or-no question. The page guesses
+// the answer, and the user may flip it.
 import json { Json }
 
 // Each question names its lines by their positions. One about a break names both sides, so that a
@@ -32,8 +32,15 @@ pub fn Decision.is_flipped(self) -> Bool { @is_yes != @guess.is_yes }
 pub fn Decision.is_doubtful(self) -> Bool { not @guess.is_sure and not @is_flipped() }
 pub fn Decision.is_notable(self) -> Bool { not @guess.is_sure or @is_flipped() }
 
-// The user's own answers, which overrule the page's guesses.
-pub data Answers { given: Map<Question, Bool> = Map() }
+// The level of the heading that opens on a line.
+pub data Rank { line: Size, guess: Level, level: Level }
+
+pub fn Rank.is_changed(self) -> Bool { @level != @guess }
+
+// The user's own answers, which overrule the page's guesses. `levels` is by the heading's line.
+pub data Answers { given: Map<Question, Bool> = Map(), levels: Map<Size, Level> = Map() }
+
+pub fn Answers.count(self) -> Int { @given.size + @levels.size }
 
 pub fn Answers.decide(self, question: Question, take guess: Guess) -> Decision {
   claim result.is_yes == (@given.get(question) else guess.is_yes)
@@ -49,9 +56,24 @@ pub fn Answers.flip(edit self, decision: Decision) {
     other == decision.question or @given.get(other) == (old @given).get(other)
   }
 
+  claim identical(@levels, old @levels)
+
   if decision.is_flipped() {
     _ = @given.swap_remove(decision.question)
   } else {
     @given[decision.question] = not decision.is_yes
   }
+}
+
+pub fn Answers.rank(self, line: Size, guess: Level) -> Rank {
+  Rank { line, guess, level: @levels.get(line) else guess }
+}
+
+// As with a flip, a level that agrees with the guess is forgotten.
+pub fn Answers.set_level(edit self, rank: Rank, level: Level) {
+  claim @rank(rank.line, rank.guess).level == level
+  claim every other: Size { other == rank.line or @levels.get(other) == (old @levels).get(other) }
+  claim identical(@given, old @given)
+
+  if level == rank.guess { _ = @levels.swap_remove(rank.line) } else { @levels[rank.line] = level }
 }

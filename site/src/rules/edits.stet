@@ -13,6 +13,10 @@ pub fn carry_over(answers: Answers, before: [Line], after: [Line]) -> Answers {
     if change.question_after(question) is some(moved) { carried.given[moved] = is_yes }
   }
 
+  for at, level in answers.levels {
+    if change.line_after(at) is some(moved) { carried.levels[moved] = level }
+  }
+
   carried
 }
 
@@ -22,8 +26,13 @@ pub data Version { lines: List<Line>, answers: Answers }
 // Adds the flips of `earlier` versions whose lines have come back.
 pub fn recover(take answers: Answers, earlier: [Version], lines: [Line]) -> Answers {
   for version in reverse earlier {
-    for question, is_yes in carry_over(version.answers, version.lines, lines).given {
+    carried = carry_over(version.answers, version.lines, lines)
+    for question, is_yes in carried.given {
       if not answers.given.has(question) { answers.given[question] = is_yes }
+    }
+
+    for at, level in carried.levels {
+      if not answers.levels.has(at) { answers.levels[at] = level }
     }
   }
 

@@ -1,3 +1,4 @@
+import ./decisions { Level }
 import ./lines { read_lines }
 
 // The text was "a|b|c|d", with "a" removed and the break after "c" flipped.
@@ -24,4 +25,12 @@ test "a heading and its added line move with their lines" {
   answers = Answers { given: Map.of(flips, question => (question, true)) }
   expect carry_over(answers, read_lines("a\nb"), read_lines("new\na\nb")).given.keys()
     == [:open_heading(1), :extend_heading(1, 2)]
+}
+
+test "a level moves with its line, goes with it, and comes back with it" {
+  answers = Answers { levels: Map.of([Size(1)], at => (at, Level(3))) }
+  lines = read_lines("a\nb")
+  expect carry_over(answers, lines, read_lines("new\na\nb")).levels.keys() == [2]
+  expect carry_over(answers, lines, read_lines("a")).count() == 0
+  expect recover(Answers {}, [Version { lines, answers }], lines) == answers
 }

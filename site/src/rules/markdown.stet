@@ -272,7 +272,7 @@ table heading_marks(level: Level?) -> Str {
 
 // Markdown would hide a last word that's all "#", as a mark that closes the heading.
 fn as_heading(text: Str, piece: Piece) -> Text {
-  marks = heading_marks(piece.role.level)
+  marks = heading_marks(piece.role.level())
   (words, hashes) = unicode.split_suffix_where(text, c => c == '#')
   is_hidden =
     piece.ending.is_break and not hashes.is_empty() and (words.is_empty() or words.ends_with(" "))

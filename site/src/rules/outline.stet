@@ -50,9 +50,9 @@ fn roles_in(survey: Survey, answers: Answers, draft: [Piece]) -> List<Role> {
     var role = Role { opening }
     if opening.is_yes {
       by_number = level_by_number(piece.text)
-      level = by_number else below_numbered
-      if by_number is not none { below_numbered = min(level + 1, deepest_level) }
-      role.level = level
+      rank = answers.rank(piece.line, by_number else below_numbered)
+      if by_number is not none { below_numbered = min(rank.level + 1, deepest_level) }
+      role.rank = rank
     } else if roles.last() is some(above) and above.is_in_heading() and not piece.opens_item() {
       guess = if above.opens_heading() {
         guess_second_line(survey, draft, i - 1)

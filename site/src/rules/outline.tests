@@ -10,7 +10,7 @@ fn mended(text: Str, flips: List<(Question, Bool)> = []) -> Repair {
 // Each heading follows its level, and a close call has a "?" after it.
 fn outline(text: Str, flips: List<(Question, Bool)> = []) -> List<Text> {
   blocks_of(mended(text, flips).body).filter_map(block => {
-    level = try block[0].role.level
+    level = try block[0].role.level()
     is_doubtful = block.any(it => (it.role.addition else it.role.opening)?.is_doubtful() == true)
     "{level}: {write(block)}{if is_doubtful { "?" } else { "" }}"
   })
@@ -132,10 +132,20 @@ test "a line that opens a heading isn't added to the one above" {
 test "a new heading's level goes by its number, or by the nearest numbered one above" {
   text = "Mud.\n2.3 pH.\nSand.\nSilt.\n1.2.3.4.5.6 clay.\nPeat.\n4 loam.\nRock."
   all = List.filled_by(8, at => (Question.open_heading(at), true))
-  expect mended(text, all).body.filter_map(piece => piece.role.level) == [1, 2, 3, 3, 6, 6, 1, 2]
+  expect mended(text, all).body.filter_map(piece => piece.role.level()) == [1, 2, 3, 3, 6, 6, 1, 2]
 }
 
 test "the text that a heading ran into is a paragraph, with a blank line before a list" {
   text = tides.replace("2.1.1. Gauges\n", "")
   expect mended(text).plain_text().contains("the inner basin.\n\n• One is on the pier\n• One")
+}
+
+test "a level that's set is followed, and so are the plain headings below a numbered one" {
+  (line, levels) = each((9, [1, 2, 3, 5]), (6, [1, 2, 5, 6]), (3, [1, 5, 3, 4]))
+  (survey, guessed) = (Survey(tides), mended(tides).body[line].role.rank else panic("no heading"))
+  var answers = Answers {}
+  answers.set_level(guessed, 5)
+  expect repair(survey, answers).body.filter_map(piece => piece.role.level()) == levels
+  answers.set_level(guessed, guessed.level)
+  expect answers == Answers {}
 }

@@ -1,5 +1,5 @@
 // Flowing text is a row of pieces: each is one line's words, and what follows them.
-import ./decisions { Decision, Level }
+import ./decisions { Decision, Level, Rank }
 import ./ink { ink, is_ink }
 
 // `fuse` takes the hyphen off the end of the line as it closes up.
@@ -11,11 +11,12 @@ pub table Ending | glue: Str | is_break: Bool {
   new_paragraph  | "\n\n"    | true
 }
 
-// A line's part in the outline. Every line of the body may open a heading, which then has a level.
+// A line's part in the outline. Every line of the body may open a heading, which then has a rank.
 // One that comes next after a heading's line may instead be added to that heading.
-pub data Role { opening: Decision? = none, level: Level? = none, addition: Decision? = none }
+pub data Role { opening: Decision? = none, rank: Rank? = none, addition: Decision? = none }
 
-pub fn Role.opens_heading(self) -> Bool { @level is not none }
+pub fn Role.level(self) -> Level? { @rank?.level }
+pub fn Role.opens_heading(self) -> Bool { @rank is not none }
 pub fn Role.is_added(self) -> Bool { @addition?.is_yes == true }
 pub fn Role.is_in_heading(self) -> Bool { @opens_heading() or @is_added() }
 

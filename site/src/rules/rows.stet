@@ -58,7 +58,7 @@ pub fn passages_of(copied: Str, repair: Repair) -> List<Passage> {
   var passages = copied.split_text("\n\n").list().map(text => Passage { text, level: none })
   var index = 0
   for piece in repair.body {
-    if piece.role.opens_heading() { passages[index].level = piece.role.level }
+    if piece.role.opens_heading() { passages[index].level = piece.role.level() }
     if piece.ending == :new_paragraph { index += 1 }
   }
 

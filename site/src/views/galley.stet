@@ -60,7 +60,7 @@ view CopiedLine(marked: MarkedLine) {
 }
 
 view FlowedBlock(block: Block) {
-  level = block.pieces[0].role.level
+  level = block.pieces[0].role.level()
 
   <p
     class="block is-{block.place.name}"
