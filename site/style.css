@@ -11,6 +11,7 @@
   --red-pencil: light-dark(#b23a26, #f29582);
   --blue-pencil: light-dark(#255ea8, #8fb8f0);
   --green-pencil: light-dark(#1d7047, #7fd0a2);
+  --brown-pencil: light-dark(#8a5212, #e6b377);
   --violet-pencil: light-dark(#6a44ad, #c0a5f2);
   --highlighter: light-dark(#ffe9a3, #54430f);
 }
@@ -24,6 +25,7 @@
 }
 
 .step-footnotes { --pencil: var(--blue-pencil) }
+.step-outline { --pencil: var(--brown-pencil) }
 .step-hyphens { --pencil: var(--green-pencil) }
 .step-lines { --pencil: var(--violet-pencil) }
 
@@ -99,8 +101,8 @@ h2 { font-family: var(--font-heading); font-size: 1.4rem }
   .steps [role="tab"] { height: 2.75rem }
 }
 
-@media (max-width: 660px) {
+@media (max-width: 720px) {
   .steps { justify-content: space-between; gap: 0 }
-  .steps [role="tab"] { gap: 0.2rem; padding-inline: 0.2rem; font-size: 0.8rem }
+  .steps [role="tab"] { gap: 0.2rem; padding-inline: 0.1rem; font-size: min(0.8rem, 3.4vw) }
   .steps [role="tab"]::before { display: none }
 }

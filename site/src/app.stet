@@ -36,7 +36,7 @@ view Page() {
       <tabs.Panel id="steps" class="panel">
         match bench.step {
           :paste => <PasteStep/>
-          :headers | :footnotes | :hyphens | :lines => <RepairStep step={bench.step}/>
+          :headers | :footnotes | :outline | :hyphens | :lines => <RepairStep step={bench.step}/>
           :result => <ResultStep/>
         }
       </tabs.Panel>

@@ -38,12 +38,14 @@ test "a dropped text file is read, and a PDF is refused" {
 
 test "every step fits a phone" {
   tab = open_tab("/")
-  tab.resize(360, 740)
+  tab.resize(each(360, 320), 740)
   tab.click("Try a sample report")
   for step in Step.all {
     tab.click(role(:tab, step.label))
     expect not tab.overflows_horizontally(css("html"))
     expect not tab.overflows_horizontally(css(".panel"))
+    expect not tab.overflows_horizontally(css(".steps"))
+    if tab.count(css("#galley")) > 0 { expect not tab.overflows_horizontally(css("#galley")) }
   }
 }
 
@@ -51,6 +53,6 @@ test "clicking at random never breaks the page" {
   set_time_limit(120s)
   tab = open_tab("/")
   tab.click("Try a sample report")
-  tab.click(role(:tab, each("Headers", "Lines")))
+  tab.click(role(:tab, each("Headers", "Outline", "Lines")))
   tab.run_random_steps(40)
 }

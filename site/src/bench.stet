@@ -2,7 +2,7 @@
 import json { Json }
 import storage
 import extra/undo
-import ./rules/decisions { Answers, Decision, Level, Question }
+import ./rules/decisions { Answers, Decision, Level, Question, Rank }
 import ./rules/edits { Version, carry_over, recover }
 import ./rules/markdown { markdown_of }
 import ./rules/repair
@@ -16,6 +16,7 @@ pub table Step | label: Str  | title: Str {
   paste        | "Paste"     | "Give copied text its paragraphs back."
   headers      | "Headers"   | "Take out the headers"
   footnotes    | "Footnotes" | "Lift out the footnotes"
+  outline      | "Outline"   | "Find the headings"
   hyphens      | "Hyphens"   | "Mend the broken words"
   lines        | "Lines"     | "Join the lines"
   result       | "Copy"      | "Ready to copy"
@@ -44,7 +45,12 @@ live saved = storage.slot("bench", Saved {}, area: :session)
 
 pub var step = @saved.value.step
 pub var text = @saved.value.text
-pub var answers = Answers { given: Map.of(@saved.value.flips, pair => pair), levels: Map.of(@saved.value.levels, pair => pair) }
+
+pub var answers = Answers {
+  given: Map.of(@saved.value.flips, pair => pair),
+  levels: Map.of(@saved.value.levels, pair => pair),
+}
+
 pub var format = @saved.value.format
 var history = undo.History<Work>.new(max_steps: 200)
 var is_typing = false
@@ -90,6 +96,11 @@ pub fn set_format(chosen: Format) { @format = chosen }
 pub fn flip(chosen: [Decision]) {
   remember()
   for decision in chosen { @answers.flip(decision) }
+}
+
+pub fn set_level(rank: Rank, level: Level) {
+  remember()
+  @answers.set_level(rank, level)
 }
 
 pub fn replace_text(changed: Str) {

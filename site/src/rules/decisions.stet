@@ -72,7 +72,10 @@ pub fn Answers.rank(self, line: Size, guess: Level) -> Rank {
 // As with a flip, a level that agrees with the guess is forgotten.
 pub fn Answers.set_level(edit self, rank: Rank, level: Level) {
   claim @rank(rank.line, rank.guess).level == level
-  claim every other: Size { other == rank.line or @levels.get(other) == (old @levels).get(other) }
+  claim every other: Size {
+    other == rank.line or @levels.get(other) == (old @levels).get(other)
+  }
+
   claim identical(@given, old @given)
 
   if level == rank.guess { _ = @levels.swap_remove(rank.line) } else { @levels[rank.line] = level }

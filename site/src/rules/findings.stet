@@ -1,17 +1,34 @@
 // The lists of decisions that each step offers for review.
-import ./decisions { Answers, Decision }
-import ./pieces { Piece }
+import ./decisions { Answers, Decision, Rank }
+import ./pieces { Piece, write }
 import ./prose { first_word, last_word }
 import ./repair { Repair, lift_of, removal_of }
 import ./survey { Survey }
 
 const words_of_context = 4
 
-// Decisions that are shown and flipped together, such as those on the lines of one footnote.
-pub data Finding { line: Size, title: Text, decisions: List<Decision> } where decisions.size > 0
+// Decisions that are shown and flipped together, such as those on the lines of one footnote. A
+// heading also has a rank, and a decision on each line that's added to it or could be next.
+pub data Finding {
+  line: Size,
+  title: Text,
+  decisions: List<Decision>,
+  rank: Rank? = none,
+  additions: List<Decision> = [],
+} where decisions.size > 0
 
 // The decision that stands for the rest. A finding is a yes while any part of it is.
 pub fn Finding.lead(self) -> Decision { @decisions.first_where(it => it.is_yes) else @decisions[0] }
+
+pub fn Finding.is_doubtful(self) -> Bool {
+  @lead().is_doubtful() or @additions.any(it => it.is_doubtful())
+}
+
+pub fn Finding.is_flipped(self) -> Bool {
+  @lead().is_flipped() or @additions.any(it => it.is_flipped()) or @rank?.is_changed() == true
+}
+
+pub fn Finding.is_notable(self) -> Bool { @is_doubtful() or @is_flipped() }
 
 pub fn Finding.to_flip(self) -> List<Decision> {
   is_yes = @lead().is_yes
@@ -65,6 +82,28 @@ pub fn notes(survey: Survey, answers: Answers, repair: Repair) -> List<Finding> 
     title: "{survey.lines[places[0]].text}{if places.size > 1 { " …" } else { "" }}",
     decisions: places.map(at => lift_of(survey, answers, at)),
   })
+}
+
+// A finding for each heading, and for each line that was one until the user unmade it.
+pub fn outline(repair: Repair) -> List<Finding> {
+  body = repair.body
+  var found = List<Finding>()
+  for i, piece in body {
+    opening = piece.role.opening else continue
+    if not opening.is_yes and not opening.is_flipped() { continue }
+    var finding = Finding { line: piece.line, title: piece.text, decisions: [opening] }
+    if opening.is_yes {
+      var end = i + 1
+      while body.get(end)?.role.is_added() == true { end += 1 }
+      finding.title = write(body[i..end])
+      finding.rank = piece.role.rank
+      finding.additions = body[i + 1..min(end + 1, body.size)].filter_map(it => it.role.addition)
+    }
+
+    found.push(finding)
+  }
+
+  found
 }
 
 pub fn hyphens(repair: Repair) -> List<Finding> {

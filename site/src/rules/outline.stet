@@ -1,11 +1,11 @@
 // Sets the headings apart from the rest of the body, as the page guesses and the user chooses.
 import ./breaks { address_at_end }
-import ./decisions { Answers, Level, deepest_level, sure }
+import ./decisions { Answers, Level, deepest_level, sure, unsure }
 import ./flow { joined_piece }
 import ./heading_numbers { level_by_number }
 import ./pieces { Piece, Role }
 import ./survey { Survey }
-import ./titles { guess_headings, guess_second_line }
+import ./titles { guess_headings, takes_second_line }
 
 // `draft` is the body as it would flow if it had no headings. All else is left as it is there, so a
 // heading never changes what another line is.
@@ -54,10 +54,10 @@ fn roles_in(survey: Survey, answers: Answers, draft: [Piece]) -> List<Role> {
       if by_number is not none { below_numbered = min(rank.level + 1, deepest_level) }
       role.rank = rank
     } else if roles.last() is some(above) and above.is_in_heading() and not piece.opens_item() {
-      guess = if above.opens_heading() {
-        guess_second_line(survey, draft, i - 1)
+      guess = if above.opens_heading() and takes_second_line(survey, draft, i - 1) {
+        unsure(true, "Its second line carries on from the first, and stops short.")
       } else {
-        sure(false, "The heading seems to end above it.")
+        sure(false, "That seems to be complete.")
       }
 
       role.addition = answers.decide(:extend_heading(draft[i - 1].line, piece.line), guess)

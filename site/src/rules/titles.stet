@@ -3,7 +3,7 @@
 import unicode
 import ./breaks
 import ./contents { is_contents_line }
-import ./decisions { Guess, sure, unsure }
+import ./decisions { Guess }
 import ./flow { guess_join }
 import ./heading_numbers { counts_on, is_caption, opens_like_chapter, opens_like_section }
 import ./pieces { Piece }
@@ -17,7 +17,6 @@ table Verdict  | is_yes: Bool | is_sure: Bool | why: Str {
   chapter      | true         | false         | "It opens like a chapter, and a full line comes next."
   over_heading | true         | false         | "It opens like a chapter, and a heading comes next."
   unnumbered   | true         | false         | "It reads like a title, and a new paragraph comes next."
-  listed       | false        | true          | "Another item of its list is right beside it."
   plain        | false        | true          | "It doesn’t look like a heading."
 }
 
@@ -49,13 +48,9 @@ pub fn guess_headings(survey: Survey, draft: [Piece]) -> List<Guess> {
   verdicts.map(it => Guess { is_yes: it.is_yes, is_sure: it.is_sure, why: it.why })
 }
 
-// Yes means that the heading that `draft[index]` opens takes in the next line.
-pub fn guess_second_line(survey: Survey, draft: [Piece], index: Size) -> Guess {
-  if draft[index].ending.is_break or not is_short_and_open(survey, draft, index + 1) {
-    sure(false, "The heading seems to end above it.")
-  } else {
-    unsure(true, "The next line carries it on, and stops short.")
-  }
+// Whether a heading that `draft[index]` opens takes in the next line too.
+pub fn takes_second_line(survey: Survey, draft: [Piece], index: Size) -> Bool {
+  not draft[index].ending.is_break and is_short_and_open(survey, draft, index + 1)
 }
 
 // The caller has to confirm `over_heading`, once it has judged the next line.
@@ -78,9 +73,9 @@ fn judge_title(
     }
   }
 
-  below = draft.get(index + if guess_second_line(survey, draft, index).is_yes { 2 } else { 1 })
+  below = draft.get(index + if takes_second_line(survey, draft, index) { 2 } else { 1 })
   is_over_next_item = below is some(next) and next.opens_item() and counts_on(text, next.text)
-  if is_over_next_item or counts_on(item_above, text) { return :listed }
+  if is_over_next_item or counts_on(item_above, text) { return :plain }
   if opens_like_section(text) { :section } else if is_next_full { :chapter } else { :over_heading }
 }
 

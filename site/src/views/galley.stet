@@ -1,7 +1,7 @@
 // The copied lines with their proofreader's marks, each paragraph beside its flowing form.
 import ../bench
 import ../rules/rows { Block, MarkedLine, Row }
-import ./marks { BreakMarks, HyphenMarks, WholeLineMark }
+import ./marks { BreakMarks, HyphenMarks, OutlineMarks, WholeLineMark }
 
 const pixels_above_shown_line = 100.0
 
@@ -52,6 +52,7 @@ view CopiedLine(marked: MarkedLine) {
       match (bench.step, marked.piece) {
         (:headers, _) | (_, none) => <WholeLineMark line={line} decision={marked.removal}/>
         (:footnotes, _) => <WholeLineMark line={line} decision={marked.lift}/>
+        (:outline, some(piece)) => <OutlineMarks line={line} role={piece.role}/>
         (:hyphens, some(piece)) => <HyphenMarks number={line.number} piece={piece}/>
         (_, some(piece)) => <BreakMarks number={line.number} piece={piece}/>
       }

@@ -2,7 +2,8 @@
 
 .whole-line {
   display: block;
-  width: 100%;
+  flex: 1;
+  min-width: 0;
   min-height: 0;
   color: inherit;
   font: inherit;
@@ -38,7 +39,8 @@
 .tag :global(svg) { margin: 0 }
 .item { align-self: start; margin-inline: 0 0.35rem }
 .item:not(.yes) { text-decoration: line-through }
-.hyphen.yes, .item.yes, .join:not(.yes) { background: var(--pencil); color: var(--paper) }
+.level { align-self: start; width: auto; cursor: pointer }
+.hyphen.yes, .item.yes, .addition.yes, .join:not(.yes) { background: var(--pencil); color: var(--paper) }
 
 /* Nearly every line has a space, so its mark shows only where it's wanted, and is narrow. */
 .space { min-width: 18px; margin-inline: 3px -5px; padding: 0 }

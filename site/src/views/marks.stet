@@ -1,9 +1,9 @@
 // The marks on a copied line. Each is a button that flips one decision.
 import icons { Icon }
 import ../bench
-import ../rules/decisions { Decision }
+import ../rules/decisions { Decision, Level, Rank, deepest_level }
 import ../rules/lines { Line }
-import ../rules/pieces { Piece }
+import ../rules/pieces { Piece, Role }
 import ./wording { flip_label, outcome }
 
 pub view WholeLineMark(line: Line, decision: Decision) {
@@ -14,6 +14,39 @@ pub view WholeLineMark(line: Line, decision: Decision) {
   >
     {line.text}
   </Mark>
+}
+
+pub view OutlineMarks(line: Line, role: Role) {
+  if role.opening is some(opening) {
+    <WholeLineMark line={line} decision={opening}/>
+  } else {
+    {line.text}
+  }
+  if role.rank is some(rank) {
+    <LevelPicker
+      class="tag level"
+      class.flipped={rank.is_changed()}
+      aria-label="Level of line {line.number}"
+      rank={rank}
+    />
+  }
+  if role.addition is some(addition) {
+    label = if addition.is_yes {
+      "Take line {line.number} off the heading"
+    } else {
+      "Add line {line.number} to the heading"
+    }
+
+    <Mark class="tag addition" label={label} decision={addition}>
+      <Icon name={icons.corner_right_up}/>
+    </Mark>
+  }
+}
+
+pub view LevelPicker(rank: Rank, ...select) {
+  <select ... value={rank.level} on.change={bench.set_level(rank, value)}>
+    for level in 1..=deepest_level { <option value="{level}">"Level {level}"</option> }
+  </select>
 }
 
 pub view HyphenMarks(number: Int, piece: Piece) {
@@ -55,7 +88,8 @@ pub view BreakMarks(number: Int, piece: Piece) {
 }
 
 view Mark(label: Str, decision: Decision, children: view(), ...button) {
-  is_remarkable = decision.guess.is_yes or decision.question is not :remove(_) | :lift(_)
+  is_remarkable =
+    decision.guess.is_yes or decision.question is not :remove(_) | :lift(_) | :open_heading(_)
   <button
     ...
     class="plain mark"

@@ -1,4 +1,4 @@
-// The four steps in the middle, which each put a panel of decisions beside the same galley.
+// The five steps in the middle, which each put a panel of decisions beside the same galley.
 import extra/panes { Pane, Panes }
 import ../bench { Step }
 import ./galley { Galley }

@@ -54,7 +54,7 @@ pub view ResultStep() {
 
 view Recap() {
   <ul class="recap">
-    for step in [Step.headers, :footnotes, :hyphens, :lines] {
+    for step in [Step.headers, :footnotes, :outline, :hyphens, :lines] {
       <li class="step-{step.name}">
         <button class="link" on.click={bench.go_to(step)}>
           {wording.summary(step, bench.counts)}

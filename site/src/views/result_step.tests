@@ -21,8 +21,13 @@ test "what's shown is what's copied and downloaded, in either format" {
 test "the recap counts what each step did, and leads back to it" {
   tab = open_step("Copy", "{page_helpers.two_pages}\nThe End")
   expect tab.texts(css(".summary")) == ["3 paragraphs and 2 list items"]
-  expect tab.texts(css(".recap button"))
-    == ["4 lines removed", "1 footnote lifted out", "1 hyphen dropped, 1 kept", "4 breaks joined"]
+  expect tab.texts(css(".recap button")) == [
+    "4 lines removed",
+    "1 footnote lifted out",
+    "0 headings",
+    "1 hyphen dropped, 1 kept",
+    "4 breaks joined",
+  ]
   expect tab.texts(css(".recap .badge")) == ["1 close call"]
   tab.click("4 breaks joined")
   expect tab.is_visible("Join the lines")

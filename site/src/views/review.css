@@ -52,3 +52,6 @@ label { margin-bottom: 0.75rem; font-size: 0.85rem }
 .verdict b { color: var(--pencil) }
 .badge { margin-inline-start: 0.4rem; font-size: 0.72rem }
 .close-call { background: var(--highlighter); color: var(--foreground) }
+
+.heading-tools { --gap: 0.15rem; grid-column: 1 / -1; margin-top: 0.25rem }
+.heading-tools :global(select) { width: auto; min-height: 0; padding-block: 0.2rem; font-size: 0.8rem }

@@ -3,12 +3,15 @@ import icons { Icon }
 import ../bench { Step }
 import ../rules/findings { Finding }
 import ./galley
+import ./marks { LevelPicker }
 import ./wording
+
+const pixels_a_level = 12
 
 pub view Review(step: Step) {
   var shows_only_notable = false
   live found = findings_for(step)
-  live notable = @found.filter(finding => finding.lead().is_notable())
+  live notable = @found.filter(finding => finding.is_notable())
   live can_filter = 0 < @notable.size < @found.size
   live shown = if @can_filter and @shows_only_notable { @notable } else { @found }
 
@@ -36,7 +39,7 @@ pub view Review(step: Step) {
 }
 
 pub view CloseCalls(step: Step) {
-  live count = findings_for(step).count(finding => finding.lead().is_doubtful())
+  live count = findings_for(step).count(finding => finding.is_doubtful())
 
   if @count > 0 {
     <span class="badge close-call">{@count.with_noun("close call", "close calls")}</span>
@@ -47,6 +50,7 @@ fn findings_for(step: Step) -> List<Finding> {
   match step {
     :headers => findings.removals(bench.surveyed, bench.answers)
     :footnotes => findings.notes(bench.surveyed, bench.answers, bench.repaired)
+    :outline => findings.outline(bench.repaired)
     :hyphens => findings.hyphens(bench.repaired)
     :lines => findings.breaks(bench.repaired)
     :paste | :result => []
@@ -77,7 +81,10 @@ view FindingCard(finding: Finding) {
   decision = finding.lead()
   number = bench.surveyed.lines.get(finding.line)?.number else return
 
-  <li class="finding">
+  <li
+    class="finding"
+    style.margin-inline-start="{((finding.rank?.level else 1) - 1) * pixels_a_level}px"
+  >
     <button
       class="plain title"
       aria-label="Show line {number}: {finding.title}"
@@ -96,10 +103,36 @@ view FindingCard(finding: Finding) {
       <span class="outcome">
         "Line {number} · " <b>{wording.outcome(decision.question, decision.is_yes)}</b>
       </span>
-      if decision.is_flipped() { <span class="badge">"your flip"</span> }
-      if decision.is_doubtful() { <span class="badge close-call">"close call"</span> }
+      if finding.is_flipped() { <span class="badge">"your flip"</span> }
+      if finding.is_doubtful() { <span class="badge close-call">"close call"</span> }
     </p>
     if not decision.is_flipped() { <p class="why">{decision.guess.why}</p> }
+    if finding.additions.first_where(it => it.is_doubtful()) is some(addition) {
+      <p class="why">{addition.guess.why}</p>
+    }
+    if finding.rank is some(rank) {
+      <div class="row heading-tools">
+        <LevelPicker aria-label="Level (line {number})" rank={rank}/>
+        if finding.additions.last_where(it => it.is_yes) is some(added) {
+          <button
+            class="small ghost"
+            aria-label="Take off last line (line {number})"
+            on.click={bench.flip([added])}
+          >
+            "Take off last line"
+          </button>
+        }
+        if finding.additions.last_where(it => not it.is_yes) is some(next) {
+          <button
+            class="small ghost"
+            aria-label="Add next line (line {number})"
+            on.click={bench.flip([next])}
+          >
+            "Add next line"
+          </button>
+        }
+      </div>
+    }
   </li>
 }
 

@@ -9,6 +9,8 @@ test "Next walks through the steps, and each says what it did" {
   expect tab.texts(css(".summary")) == ["4 lines removed"]
   tab.click("Next: Footnotes")
   expect tab.texts(css(".summary")) == ["1 footnote lifted out"]
+  tab.click("Next: Outline")
+  expect tab.texts(css(".summary")) == ["0 headings"]
   tab.click("Next: Hyphens")
   expect tab.texts(css(".summary")) == ["1 hyphen dropped, 1 kept"]
   tab.click("Next: Lines")
@@ -93,7 +95,7 @@ test "a click on a finding scrolls to its line" {
 
 test "a step with nothing to do says so" {
   tab = open_step("Headers", "Mud.")
-  for step in ["Headers", "Footnotes", "Hyphens", "Lines"] {
+  for step in ["Headers", "Footnotes", "Outline", "Hyphens", "Lines"] {
     go_to(tab, step)
     expect tab.count(css(".review .empty")) == 1 and tab.count(css(".finding")) == 0
   }

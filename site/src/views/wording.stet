@@ -4,15 +4,17 @@ import ../rules/decisions { Decision, Question }
 import ../rules/tally { Tally }
 
 pub fn summary(step: Step, counts: Tally) -> Text {
+  headings = counts.headings.with_noun("heading", "headings")
   match step {
     :headers => "{counts.removed.with_noun("line", "lines")} removed"
     :footnotes => "{counts.notes.with_noun("footnote", "footnotes")} lifted out"
+    :outline => headings
     :hyphens => "{counts.dropped_hyphens.with_noun("hyphen", "hyphens")} dropped, {counts.kept_hyphens.with_commas()} kept"
     :lines => "{counts.joins.with_noun("break", "breaks")} joined"
     :paste | :result => {
       paragraphs = counts.paragraphs.with_noun("paragraph", "paragraphs")
       rest = "{paragraphs} and {counts.items.with_noun("list item", "list items")}"
-      if counts.headings == 0 { rest } else { "{counts.headings.with_noun("heading", "headings")}, {rest}" }
+      if counts.headings == 0 { rest } else { "{headings}, {rest}" }
     }
   }
 }
@@ -20,6 +22,7 @@ pub fn summary(step: Step, counts: Tally) -> Text {
 pub table advice(step: Step) -> Str {
   :headers          => "Click any line of the text to remove it or restore it."
   :footnotes        => "Notes move to the end. Click any line to lift it out or put it back."
+  :outline          => "Click any line of the body to make it a heading or unmake it."
   :hyphens          => "The text is its own dictionary. Click a hyphen to keep it or drop it."
   :lines            => "Click the mark at the end of any line to flip it, or point at the line to flip its space. These are the close calls."
   :paste or :result => ""
@@ -28,6 +31,7 @@ pub table advice(step: Step) -> Str {
 pub table nothing_found(step: Step) -> Str {
   :headers          => "No page numbers or running headers were found."
   :footnotes        => "No footnotes were found."
+  :outline          => "No headings were found."
   :hyphens          => "There are no broken words to mend."
   :lines            => "Every break was an easy call."
   :paste or :result => ""
@@ -48,8 +52,8 @@ pub table outcome(question: Question, is_yes: Bool) -> Str {
   :space(_, _)          | false => "Joined with no space"
   :open_heading(_)      | true  => "Heading"
   :open_heading(_)      | false => "No heading"
-  :extend_heading(_, _) | true  => "Part of the heading"
-  :extend_heading(_, _) | false => "Apart from the heading"
+  :extend_heading(_, _) | true  => "Added to the heading"
+  :extend_heading(_, _) | false => "Not added to the heading"
 }
 
 pub fn flip_verb(decision: Decision) -> Str {
