@@ -2,6 +2,7 @@
 import ./breaks { Setting, address_at_end, closes_up, judge_break, judge_space }
 import ./decisions { Answers, Decision, Guess, sure }
 import ./hyphens { is_suspended, judge_hyphen }
+import ./item_forms { is_written_as_item }
 import ./lists { has_marker, judge_item, opens_with_o }
 import ./note_marks { opening_of }
 import ./pieces { Ending, Piece }
@@ -23,6 +24,7 @@ pub fn flow(survey: Survey, answers: Answers, stream: [Size], is_notes: Bool) ->
   }
 
   claim keeps_promises(result, survey, answers)
+  claim every piece in result { is_drafted(piece, survey, answers) }
   claim is_notes or keeps_o_items_apart(result, answers)
   claim if result.size > 0 { result[result.size - 1].ending == :new_paragraph }
 
@@ -40,6 +42,8 @@ pub fn flow(survey: Survey, answers: Answers, stream: [Size], is_notes: Bool) ->
         done.ending == :new_paragraph
       }
     }
+
+    invariant every done in pieces { is_drafted(done, survey, answers) }
 
     invariant if i > 0 and is_part_of_item(pieces, i - 1) and not pieces[i - 1].ending.is_break {
       is_in_item
@@ -79,6 +83,17 @@ pub fn flow(survey: Survey, answers: Answers, stream: [Size], is_notes: Bool) ->
   pieces
 }
 
+// A piece has no part in the outline yet, and a line with a marker is an item unless it's flipped.
+pub spec fn is_drafted(piece: Piece, survey: Survey, answers: Answers) -> Bool {
+  is_item = has_marker(piece.text)
+    or is_written_as_item(piece.text)
+    or survey.layout.has_loose_marker(piece.line)
+  survey.lines.get(piece.line)?.text == piece.text
+    and not piece.role.is_in_heading()
+    and piece.join?.question is none | some(:join(_, _))
+    and (piece.opens_item() or not is_item or answers.given.get(:open_item(piece.line)) == false)
+}
+
 // The piece for the line `at`, when the line `next` follows it. It may end in an `address`.
 fn piece_before(
   survey: Survey,
@@ -92,6 +107,7 @@ fn piece_before(
 ) -> Piece {
   claim result.line == at and result.text == survey.lines[at].text
   claim is_sound_break(result, next, survey, answers)
+  claim not result.role.is_in_heading() and result.join?.question is none | some(:join(_, _))
 
   text = survey.lines[at].text
   if decide_item(survey, answers, next, is_notes, is_o_a_bullet)?.is_yes == true {
@@ -114,8 +130,10 @@ pub fn joined_piece(
   join: Decision,
   address: Str,
 ) -> Piece {
+  proved require join.question == :join(at, next) or join.question == :extend_heading(at, next)
   proved require answers.given.get(join.question) else join.guess.is_yes
   claim result.line == at and result.text == survey.lines[at].text
+  claim result.join == join and not result.ending.is_break and not result.role.is_in_heading()
   claim is_sound_seam(result, next, survey.lines[next].text, survey, answers)
 
   (text, next_text) = (survey.lines[at].text, survey.lines[next].text)

@@ -27,7 +27,7 @@ spec fn Links.has_any(self) -> Bool { @notes.size > 0 or @calls.size > 0 }
 pub fn markdown_of(repair: Repair) -> Text {
   spec has_notes = repair.notes.size > 0
   claim wording(result, has_notes)
-    == repair.body.flat_map(piece => wording(after_bullet(piece), has_notes))
+    == repair.body.flat_map(piece => marked_wording(piece, has_notes))
       + repair.notes.flat_map(piece => wording(piece.text, has_notes))
 
   links = links_in(repair)
@@ -38,6 +38,13 @@ pub fn markdown_of(repair: Repair) -> Text {
   proof narrowed(utf8_chars(text), has_notes)
   text
 }
+
+// A line of the body loses its bullet, and gains a "#" for each level of a heading that it opens.
+spec fn marked_wording(piece: Piece, has_notes: Bool) -> List<Int> {
+  hashes(piece.role.level()) + wording(after_bullet(piece), has_notes)
+}
+
+spec fn hashes(level: Level?) -> List<Int> { List.filled(level else 0, Int('#')) }
 
 proof fn wording_of_pieces(pieces: [Piece], has_notes: Bool) {
   decreases pieces.size
@@ -54,13 +61,13 @@ fn Links.body_of(self, repair: Repair) -> List<Piece> {
   spec has_notes = repair.notes.size > 0
   proved require repair.notes.size > 0 or not @has_any()
   claim result.flat_map(piece => wording(piece.text, has_notes))
-    == repair.body.flat_map(piece => wording(after_bullet(piece), has_notes))
+    == repair.body.flat_map(piece => marked_wording(piece, has_notes))
   claim result.map(piece => piece.ending) == repair.body.map(piece => piece.ending)
 
   var pieces = List<Piece>(), shown: ListNumber? = none
   for i, piece in repair.body {
     invariant pieces.flat_map(done => wording(done.text, has_notes))
-      == repair.body[..i].flat_map(done => wording(after_bullet(done), has_notes))
+      == repair.body[..i].flat_map(done => marked_wording(done, has_notes))
 
     words = after_bullet(piece)
     var text = @with_calls(words, piece)
@@ -79,7 +86,7 @@ fn Links.body_of(self, repair: Repair) -> List<Piece> {
       text = as_prose(text)
     }
 
-    prove wording(text, has_notes) == wording(words, has_notes)
+    prove wording(text, has_notes) == marked_wording(piece, has_notes)
     pieces.push(Piece { ..piece, text })
   }
 
@@ -259,24 +266,58 @@ fn as_item(text: Str, is_closed_up: Bool) -> Text {
   if is_closed_up { item } else { item.trim() }
 }
 
-// What opens a heading of each level.
-table heading_marks(level: Level?) -> Str {
-  none    => ""
-  some(1) => "# "
-  some(2) => "## "
-  some(3) => "### "
-  some(4) => "#### "
-  some(5) => "##### "
-  else    => "###### "
+fn as_heading(text: Str, piece: Piece) -> Text {
+  claim every has_notes: Bool {
+    wording(result, has_notes) == hashes(piece.role.level()) + wording(text, has_notes)
+  }
+
+  marks = heading_marks(piece.role.level())
+  words = if piece.ending.is_break { as_last_words(text) } else { text }
+  prove every has_notes: Bool {
+    wording(marks.bytes + words.bytes, has_notes)
+      == wording(marks, has_notes) + wording(words, has_notes)
+  } by {
+    wording_joined(marks, words, has_notes)
+  }
+
+  "{marks}{words}"
 }
 
-// Markdown would hide a last word that's all "#", as a mark that closes the heading.
-fn as_heading(text: Str, piece: Piece) -> Text {
-  marks = heading_marks(piece.role.level())
-  (words, hashes) = unicode.split_suffix_where(text, c => c == '#')
-  is_hidden =
-    piece.ending.is_break and not hashes.is_empty() and (words.is_empty() or words.ends_with(" "))
-  if is_hidden { "{marks}{words}\\{hashes}" } else { "{marks}{text}" }
+fn heading_marks(level: Level?) -> Text {
+  claim wording(result, false) == hashes(level) and wording(result, true) == hashes(level)
+
+  depth = level else return ""
+  var marks = ""
+  for done in 0..depth {
+    invariant wording(marks, false) == List.filled(done, Int('#'))
+    invariant wording(marks, true) == List.filled(done, Int('#'))
+
+    proof wording_joined(marks, "#", false)
+    proof wording_joined(marks, "#", true)
+    marks.add("#")
+  }
+
+  proof wording_joined(marks, " ", false)
+  proof wording_joined(marks, " ", true)
+  "{marks} "
+}
+
+// Markdown would hide a heading's last word if it's all "#", as a mark that closes the heading.
+fn as_last_words(text: Str) -> Text {
+  claim is_worded_as(result, text)
+
+  (words, closing) = unicode.split_suffix_where(text, c => c == '#')
+  if closing.is_empty() or not (words.is_empty() or words.ends_with(" ")) { return text }
+  prove words.bytes + closing.bytes == text.bytes
+  prove every has_notes: Bool {
+    wording(words.bytes + ("\\".bytes + closing.bytes), has_notes) == wording(text, has_notes)
+  } by {
+    wording_joined(words, closing, has_notes)
+    wording_joined(words, "\\".bytes + closing.bytes, has_notes)
+    wording_joined("\\", closing, has_notes)
+  }
+
+  "{words}\\{closing}"
 }
 
 // Keeps a block's first words from reading as an item, a heading or a quotation.

@@ -4,7 +4,7 @@ import ./breaks { closes_up }
 import ./decisions { Answers }
 import ./item_forms { is_written_as_item }
 import ./lists { has_marker, opens_with_o }
-import ./pieces { Piece }
+import ./pieces { Piece, Role }
 import ./spelling { broken_word, is_spelled_in }
 import ./survey { Survey }
 
@@ -55,13 +55,13 @@ spec fn keeps_item_apart(
 }
 
 // In the body, a line that opens with "o" and goes on in lower case is an item too, if it follows a
-// colon or a part of an item.
+// colon or a part of an item. It starts a new line even if the user makes it a heading.
 pub spec fn keeps_o_items_apart(body: [Piece], answers: Answers) -> Bool {
   every i in 1..body.size {
     if opens_with_o(body[i].text)
         and (body[i - 1].text.ends_with(":") or is_part_of_item(body, i - 1))
         and answers.given.get(:open_item(body[i].line)) != false {
-      body[i].opens_item() and body[i - 1].ending.is_break
+      (body[i].opens_item() or body[i].role.opens_heading()) and body[i - 1].ending.is_break
     }
   }
 }
@@ -131,10 +131,13 @@ spec fn keeps_words_apart(piece: Piece, next: Size, next_text: Str, answers: Ans
 }
 
 // Every join but a dropped hyphen has a space to flip, and follows the user's answer. That answer
-// joins nothing: it takes the guess about the break, or the user's answer to that.
+// joins nothing: it takes the guess about the break, or the user's answer to that. Inside a
+// heading, the question is whether the next line is added to it.
 spec fn obeys_space(piece: Piece, next: Size, answers: Answers) -> Bool {
-  is_joined =
-    piece.join is some(join) and (answers.given.get(:join(piece.line, next)) else join.guess.is_yes)
+  is_joined = piece.join is some(join)
+    and (join.question == :join(piece.line, next)
+      or join.question == :extend_heading(piece.line, next))
+    and (answers.given.get(join.question) else join.guess.is_yes)
   is_offered = piece.space is some(space)
     and space.question == :space(piece.line, next)
     and space.is_yes == (piece.ending == :space)
@@ -144,4 +147,38 @@ spec fn obeys_space(piece: Piece, next: Size, answers: Answers) -> Bool {
     :fuse => is_joined and piece.space is none
     :new_line | :new_paragraph => not is_joined and piece.space is none
   }
+}
+
+// A heading is a line that opens one, and the lines that are added to it. None of them is an item.
+pub spec fn keeps_headings_apart(body: [Piece]) -> Bool {
+  (body.is_empty() or not body[0].role.is_added()) and every i, piece in body {
+    not (piece.role.is_in_heading() and piece.opens_item())
+      and is_fenced(piece, if i + 1 < body.size { body[i + 1].role } else { Role {} })
+  }
+}
+
+// A heading's lines are joined to each other and to nothing else. On each side of them is a blank
+// line, with no join to flip.
+pub spec fn is_fenced(piece: Piece, next: Role) -> Bool {
+  if next.is_added() {
+    piece.role.is_in_heading()
+      and not next.opens_heading()
+      and not piece.ending.is_break
+      and piece.join?.question is some(:extend_heading(_, _))
+  } else if piece.role.is_in_heading() or next.opens_heading() {
+    piece.ending == :new_paragraph and piece.join is none
+  } else {
+    piece.join?.question is none | some(:join(_, _))
+  }
+}
+
+// Any line can be made a heading or unmade, and a heading has the level that the user sets.
+pub spec fn obeys_outline(role: Role, line: Size, answers: Answers) -> Bool {
+  role.opening is some(opening)
+    and opening.question == :open_heading(line)
+    and opening.is_yes == role.opens_heading()
+    and answers.given.get(opening.question) != (not opening.is_yes)
+    and (role.rank is none
+      or answers.levels.get(line) is none
+      or role.level() == answers.levels.get(line))
 }

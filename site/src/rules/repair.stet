@@ -6,7 +6,7 @@ import ./ink { ink }
 import ./note_marks { is_starred_prose }
 import ./outline { with_headings }
 import ./pieces { Piece, write }
-import ./promises { keeps_o_items_apart, keeps_promises }
+import ./promises { keeps_headings_apart, keeps_o_items_apart, keeps_promises, obeys_outline }
 import ./survey { Survey }
 
 pub type Place = body | notes | removed
@@ -45,6 +45,9 @@ pub fn repair(survey: Survey, answers: Answers) -> Repair {
   claim keeps_promises(result.body, survey, answers)
   claim keeps_promises(result.notes, survey, answers)
   claim keeps_o_items_apart(result.body, answers)
+  claim keeps_headings_apart(result.body)
+  claim every piece in result.body { obeys_outline(piece.role, piece.line, answers) }
+  claim every piece in result.notes { not piece.role.is_in_heading() }
 
   places = List.filled_by(survey.lines.size, at => place_of(survey, answers, at))
   body = with_headings(survey, answers, flow(survey, answers, positions_of(places, :body), false))
