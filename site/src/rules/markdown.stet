@@ -273,12 +273,6 @@ fn as_heading(text: Str, piece: Piece) -> Text {
 
   marks = heading_marks(piece.role.level())
   words = if piece.ending.is_break { as_last_words(text) } else { text }
-  prove every has_notes: Bool {
-    wording(marks.bytes + words.bytes, has_notes)
-      == wording(marks, has_notes) + wording(words, has_notes)
-  } by {
-    wording_joined(marks, words, has_notes)
-  }
 
   "{marks}{words}"
 }

@@ -104,12 +104,24 @@ fn piece_at(
     drafted
   }
 
+  spec unmarked = copy piece
+  prove index + 1 >= draft.size or is_sound_break(piece, draft[index + 1].line, survey, answers)
+
   // What's left of an item below a heading is a paragraph, so a blank line comes after it.
   if is_below_heading and piece.ending == :new_line { piece.ending = :new_paragraph }
   piece.role = role
   piece.item = if role.opens_heading() { none } else { drafted.item }
   piece.address =
     replace(edit open_address, if piece.ending.glue.is_empty() { address } else { "" })
+
+  // The fields that were just set play no part in the promises about a break.
+  prove index + 1 >= draft.size
+      or is_sound_break(piece, draft[index + 1].line, survey, answers) by {
+    if index + 1 < draft.size {
+      ends_alike(piece, unmarked, draft[index + 1].line, survey, answers)
+    }
+  }
+
   piece
 }
 
@@ -130,6 +142,14 @@ fn added_to(
   claim is_sound_break(result, next.line, survey, answers)
 
   joined_piece(survey, answers, piece.line, next.line, addition, address)
+}
+
+proof fn ends_alike(piece: Piece, other: Piece, next: Size, survey: Survey, answers: Answers) {
+  require is_sound_break(other, next, survey, answers)
+  require piece.line == other.line and piece.text == other.text
+  require piece.join == other.join and piece.space == other.space
+  require piece.ending == other.ending or (piece.ending.is_break and other.ending.is_break)
+  claim is_sound_break(piece, next, survey, answers)
 }
 
 // A heading may cut an item short, but never adds a line to one.
