@@ -1,6 +1,6 @@
 # Copied Text Reflow
 
-A repair bench for text copied from a PDF or another paged document. It takes out running headers and page numbers, moves footnotes to the end, mends broken words, and rebuilds paragraphs and lists. It runs in the browser and sends nothing anywhere. It's written in Stet, whose pages are experimental.
+A repair bench for text copied from a PDF or another paged document. It takes out running headers and page numbers, moves footnotes to the end, finds the headings, mends broken words, and rebuilds paragraphs and lists. It runs in the browser and sends nothing anywhere. It's written in Stet, whose pages are experimental.
 
     stet run --watch    # serves it at http://127.0.0.1:8080 (needs Node 22.15 or later)
     stet test           # the page tests need Chromium
@@ -9,9 +9,9 @@ A repair bench for text copied from a PDF or another paged document. It takes ou
 
 ## Using it
 
-Paste a text, open a text file, or try the sample. Then step through **Headers**, **Footnotes**, **Outline**, **Hyphens** and **Lines**. Each step shows the copied lines beside the paragraphs that they become, gives the reason for each decision, and marks its close calls in yellow. Click a line or a mark to flip it. In the Lines step, a second mark flips the space at a join. It shows when you point at its line or tab to it, and stays if it's a close call or flipped. The last step copies or downloads the result, as plain text or as Markdown with linked footnotes.
+Paste a text, open a text file, or try the sample. Then step through **Headers**, **Footnotes**, **Outline**, **Hyphens** and **Lines**. Each step shows the copied lines beside the paragraphs that they become, gives the reason for each decision, and marks its close calls in yellow. Click a line or a mark to flip it. In the Outline step, a heading has a menu for its level, and the line below it has a mark that adds it to the heading. In the Lines step, a second mark flips the space at a join. It shows when you point at its line or tab to it, and stays if it's a close call or flipped. The last step copies or downloads the result, as plain text or as Markdown with headings and linked footnotes.
 
-Undo and Redo cover flips and changes to the text. After an edit, flips stay with the lines above and below the part that changed, and the text box's own undo brings back the rest. The work outlasts a reload, and goes when the tab is closed.
+Undo and Redo cover flips, levels and changes to the text. After an edit, flips and levels stay with the lines above and below the part that changed, and the text box's own undo brings back the rest. The work outlasts a reload, and goes when the tab is closed.
 
 ## The rules
 
@@ -61,12 +61,13 @@ A *title* is a body line of twelve words at most that stops short, and doesn't e
 2. One that opens like "2 Tides" or "12. Tides" (two digits at most), "Chapter 2", "Part II" or "Appendix A", if a full line or a heading comes next. It's level 1, and a close call.
 3. Any other that's no item, opens with a capital, and has no digits, brackets, "=" or "_", if a new paragraph comes next and opens with a full line. It's a close call, one level below the nearest numbered heading above it (six at most), or else level 1. Headings that open as in 1 or 2 are the numbered ones.
 
-- A numbered line stays an item if the item before or after it in its own list is right beside it. That's the one whose number is written alike and is one less or one more.
+- A numbered line stays an item if the item before or after it in its own list is right beside it. That's the one whose number is written alike and is one less or one more. The item before may have several lines, and the item after may follow a short second line. One that's guessed to be a heading doesn't count.
 - A heading takes in the next line too, as a close call, if that line would otherwise be joined to it, stops short, and has none of those four endings.
-- "Next" and "beside" pass over removed lines and footnotes.
-- In the Outline step you can make any body line a heading or unmake one, set its level from 1 to 6, and add the next body line to it or take an added line off. A line that opens an item or a heading can't be added. A new heading's level goes by its number, or else as in 3. An unmade one is what it would be if there were no headings.
+- "Next" and "beside" pass over removed lines and footnotes. A number counts as one of the twelve words. A line that carries on an item is no heading under 3.
+- The guesses follow your flips in the other steps, so a break that you make in the Lines step may turn up a heading, and is then locked until you unmake that. Making or unmaking one heading never makes or unmakes another, but the levels under 3 follow what you choose for the numbered ones.
+- In the Outline step you can make any body line a heading or unmake one, set its level from 1 to 6, and add the next body line to it or take an added line off. A line that opens an item or a heading can't be added. A new heading's level goes by its number, or else as in 3. An unmade one is what it would be if there were no headings. If you make it again, the level that you set and the lines that you added come back.
 - In both copies a heading is one line, with a blank line on each side, and it keeps its number. In Markdown it opens with a "#" for each level, and a space. Its broken words and footnote calls are treated as a paragraph's are.
-- A heading is no item, but every other item still is one. The breaks before and after a heading are locked. Headings don't change which lines are removed or lifted, and a removed or lifted line is no heading.
+- A heading is no item, but every other item still is one. The breaks before and after a heading are locked, and the mark at a break inside it takes the next line off. Headings don't change which lines are removed or lifted, and a removed or lifted line is no heading.
 
 ### Hyphens
 
@@ -98,7 +99,7 @@ The proofs are about calls that return, and don't rule out a panic. No rule rest
 - Each line goes to just one of the body, the footnotes and the removed lines, and each of those is in the pasted order. A line that you've removed, restored, lifted or put back goes where you sent it, though removing outranks lifting (repair.stet).
 - The plain copy is the body's lines and then the footnotes'. Each is written whole, but for a hyphen at its end (repair.stet, pieces.stet).
 - A hyphen is dropped only from a broken word, and never beside a digit unless you drop it. Two lines meet with no space only at a broken word, at what's recognized as a dash, a hyphen, a slash or an unspaced script, or where you take the space out (promises.stet).
-- The Markdown copy has the body's characters and then the footnotes', in order, less the bullets of items. A bullet here is a dot, a shape, a heavy arrow, a dash, "*", "o" or one of Word's. This claim leaves out white space, hyphens and backslashes. If there are footnotes, it also leaves out what their marks are made of: plain and raised digits, asterisks, daggers and `[ ] ^ : . )` (markdown.stet, wording.stet).
+- The Markdown copy has the body's characters and then the footnotes', in order, less the bullets of items, and with one "#" for each level before a heading's. A bullet here is a dot, a shape, a heavy arrow, a dash, "*", "o" or one of Word's. This claim leaves out white space, hyphens and backslashes. If there are footnotes, it also leaves out what their marks are made of: plain and raised digits, asterisks, daggers and `[ ] ^ : . )` (markdown.stet, wording.stet).
 
 **Rule 2.** The list behind the Headers step has every removed line, with the decision that restores it (findings.stet).
 
@@ -115,16 +116,26 @@ The proofs are about calls that return, and don't rule out a panic. No rule rest
 
 - A line starts a new line if it opens with "•", "‣", "·", a geometric shape or one of Word's bullets, or if its first word is a dash, "*", "+" or a label such as "3.", "b)", "(iv)", "(2A)", "[7]" or "(aa)", unless you say that it's no item. So does a line with any other marker that's recognized (item_forms.stet, promises.stet).
 - So does a body line that's recognized as "o" and lower case, after a colon or any line of what's been taken for an item (promises.stet).
+- A line that would be an item if there were no headings still is one, unless it opens a heading. It's never added to one (outline.stet, promises.stet).
 - A first word of two or more plain letters is never taken for a marker (lists.stet).
+
+**Rule 6.** A heading here is a line that opens one, and the lines that are added to it. Rule 1's proofs cover its words.
+
+- Its lines are joined to each other and to nothing else. Where it has a neighbor, a blank line comes between them, with no join to flip. None of its lines is an item or a footnote (promises.stet, repair.stet).
+- The plain copy writes those breaks, and each line of the Markdown's body ends as the plain copy's does (pieces.stet, markdown.stet).
+- Every line of the body can be made a heading or unmade. Your answer is followed, and so is a level that you set. A line is added only by the guess about that or your flip of it (promises.stet).
+- If there's no heading, every line ends as it would with no Outline step (outline.stet).
 
 **Footnotes.** Unless you lift it, no line among the footnotes is one that's recognized as a table of contents'. One that's recognized as asterisks and plain prose is there only as the rest of a note that was found on the line above (repair.stet).
 
-**Flips.** A flip reverses its own answer, and leaves your other answers alone (decisions.stet). Every join but a dropped hyphen has a space to flip, and the plain copy follows your answer. Lines are joined only by the guess about their break or your flip of it (promises.stet). That a flipped space changes no other guess is only tested.
+**Flips.** A flip reverses its own answer, and leaves your other answers alone (decisions.stet). Every join but a dropped hyphen has a space to flip, and the plain copy follows your answer. Outside a heading, lines are joined only by the guess about their break or your flip of it (promises.stet). That a flipped space changes no other guess is only tested.
 
 ### Only tested
 
 - Rule 5, and finding where pages turn. Generated documents have to lose just their margins. Their bodies are full of figures, lines that look like headers, wrapped references to pages, lists of contents, numbered paragraphs, and tables within a page or over a turn. The rule can still fail, as the next section says.
 - Recognizing "o", section numbers, rarer bullets, markers that have lost their space or need company, contents lines, starred prose, and where lines close up. Some proofs above rest on these. So rule 4 is proved only of the items that are recognized.
+- Guessing the headings, their levels and their second lines.
+- That a line which you add to a heading is taken in, that a heading's marks open its line in Markdown with a space after them, and that a text with every heading unmade is copied as if it had none.
 - That only footnotes are lifted, and that a list of references stays whole. Rule 1's proofs keep the order of whatever is left in the body, but a body line that's taken for a footnote moves to the end.
 - That an address keeps its hyphen, that the space after one is a close call, and whether a hyphen that stays has a space after it.
 - That a compound keeps its hyphen when a footnote's call follows it, as in "long-term2".
@@ -135,6 +146,13 @@ The proofs are about calls that return, and don't rule out a panic. No rule rest
 ### What it can't know
 
 It has no dictionary but the text itself, so a compound that appears only once may lose its hyphen in a text that also splits words at syllables, and a split word may keep one in a text that mostly breaks compounds. In a short text, one word can settle the habit. Its few word lists are English. It doesn't rebuild tables, nested lists or interleaved columns, and it only knows an item by its marker. A header that appears just once needs a click to remove it, and the overleaf half of a long footnote needs one on each line to lift it.
+
+It can't see type, so it knows a heading only by its shape:
+
+- It misses one that fills its line, has over twelve words, ends in a stop or a colon, or follows a full line that has no stop. Under 3, it also misses one that has a figure, as "Section 2" and "A.1 Fees" do, one in a script with no capitals, one that wraps, and one that's over a list, a short line or another heading. Under 2, it misses one that wraps to a short line. In a text of a few short lines, a title may count as full.
+- Two numbered headings that count on with nothing between them are taken for items.
+- It may take for a heading a short item that has no neighbor right beside it, such as "4.1 Pay the rent" over a full line of its own, or an entry in a table of contents that has no dots. The same goes for a signature, a table's last cell or a short line that ends in "?" or a closing quote, if a paragraph follows.
+- Headings with no number are all at one level under their section, and one takes in a third line only if you add it.
 
 Some texts can't settle the rules for headers, page numbers and items:
 
@@ -157,6 +175,6 @@ The drawn page tests (any_pages.tests) can draw such texts, so `stet test --for`
 
 ## The code
 
-site/src/rules/ has no vars or views. A `Survey` holds what the text alone says, `Answers` holds the flips, and `repair` turns the two into flowing pieces. loose_markers.stet finds the items whose markers need company, and entries.stet the lists that are lifted whole. own_labels.stet picks the labels that are the pages' own, series.stet sets aside the numbers of paragraphs and long tables, and numbering.stet settles which of the rest are the pages', and so where pages turn. site/src/bench.stet is the state, and site/src/views/ draws it.
+site/src/rules/ has no vars or views. A `Survey` holds what the text alone says, `Answers` holds the flips, and `repair` turns the two into flowing pieces. The body first flows with no headings, titles.stet guesses them from that draft, and outline.stet sets them apart. loose_markers.stet finds the items whose markers need company, and entries.stet the lists that are lifted whole. own_labels.stet picks the labels that are the pages' own, series.stet sets aside the numbers of paragraphs and long tables, and numbering.stet settles which of the rest are the pages', and so where pages turn. site/src/bench.stet is the state, and site/src/views/ draws it.
 
-The page uses Stet's look, icons, tabs, toasts, tooltips, shortcuts, uploads, panes, data_table and undo. It leaves diff_view and code_view, since their lines can't hold the buttons that flip a decision.
+The page uses Stet's look, icons, tabs, toasts, tooltips, shortcuts, uploads, panes, data_table and undo. It leaves diff_view and code_view, since their lines can't hold the buttons that flip a decision. It leaves tree_view for the outline, since a tree's row shows its buttons only when it's pointed at, and a heading's card has to show its reason and its level as the other steps' cards do.
