@@ -9,9 +9,9 @@ A repair bench for text copied from a PDF or another paged document. It takes ou
 
 ## Using it
 
-Paste a text, open a text file, or try the sample. Then step through **Headers**, **Footnotes**, **Outline**, **Hyphens** and **Lines**. Each step shows the copied lines beside the paragraphs that they become, gives the reason for each decision, and marks its close calls in yellow. Click a line or a mark to flip it. In the Outline step, a heading has a menu for its level, and the line below it has a mark that adds it to the heading. In the Lines step, a second mark flips the space at a join. It shows when you point at its line or tab to it, and stays if it's a close call or flipped. The last step copies or downloads the result, as plain text or as Markdown with headings and linked footnotes.
+Paste a text, open a text file, or try the sample. Then step through **Headers**, **Footnotes**, **Outline**, **Hyphens** and **Lines**. Each step shows the copied lines beside the paragraphs that they become, gives the reason for each decision, and marks its close calls in yellow. Click a line or a mark to flip it. In the Outline step, a heading has a menu for its level, and the line below it has a mark that adds it to the heading. In the Lines step, a second mark flips the space at a join. It shows when you point at its line or tab to it, and stays if it's a close call or flipped. The last step copies or downloads the result, as plain text or as Markdown with headings and linked footnotes. For plain text that has footnotes, its switch **Footnotes in brackets** writes each one where it's called.
 
-Undo and Redo cover flips, levels and changes to the text. After an edit, flips and levels stay with the lines above and below the part that changed, and the text box's own undo brings back the rest. The work outlasts a reload, and goes when the tab is closed.
+Undo and Redo cover flips, levels and changes to the text. After an edit, flips and levels stay with the lines above and below the part that changed, and the text box's own undo brings back the rest. The work outlasts a reload, and goes when the tab is closed. So do the format and the switch, which Undo and edits leave alone.
 
 ## The rules
 
@@ -53,6 +53,19 @@ A line that nothing calls is lifted only if it opens with a dagger or with a rai
 
 Entries with a list's markers, such as "[1]", "1." or "1)", that follow one another and count up are lifted together or not at all, and only if every one is called on its page. A list that runs over a page turn is one list. You can still lift any line of it. Numbers in brackets may skip, and the others go up by one.
 
+### Footnotes in brackets
+
+With the switch on, the plain copy has a footnote at its call, as in "the basin. [Note 1: As they stood in May.]". Both Copy buttons, Download and the last step's flowing text follow it. The Markdown, the counts and the other steps don't, and that includes the text that the Paste step shows.
+
+- **Every footnote is in the copy just once, with all of its words in order. Body words lose nothing but the marks of the calls that were replaced.**
+- The call is the one that Markdown links. Its mark goes, and its word stays, with any stops or closing bracket that followed the mark. A mark that stands alone takes the space before it along, so "surveyed [4], as" becomes "surveyed, [Note 4: …] as".
+- The label is the footnote's own, in plain digits or as its sign, with no brackets or stop.
+- A footnote is the lines that the page found together, and any that are joined to them. Its words are as they'd be at the end, with one space between its paragraphs. So a line that you lift goes with it only if it's joined to it.
+- A footnote stays at the end, and its call keeps its mark, if:
+  - nothing calls it;
+  - its call is in a heading, which has its line to itself (rule 6); or
+  - a line of it, after the first, opens a list item, which mustn't be run into a sentence (rule 4). If that line is no item, say so in the Lines step.
+
 ### Headings
 
 A *title* is a body line of twelve words at most that stops short, and doesn't end in ".", ",", ";" or ":". A line of contents, a caption such as "Table 3", a line that you restored, and one that carries on a sentence, after a full line or a word like "and", are no titles. These titles are headings:
@@ -66,7 +79,7 @@ A *title* is a body line of twelve words at most that stops short, and doesn't e
 - "Next" and "beside" pass over removed lines and footnotes. A number counts as one of the twelve words. A line that carries on an item is no heading under 3.
 - The guesses follow your flips in the other steps, so a break that you make in the Lines step may turn up a heading, and is then locked until you unmake that. Making or unmaking one heading never makes or unmakes another, but the levels under 3 follow what you choose for the numbered ones.
 - In the Outline step you can make any body line a heading or unmake one, set its level from 1 to 6, and add the next body line to it or take an added line off. A line that opens an item or a heading can't be added. A new heading's level goes by its number, or else as in 3. An unmade one is what it would be if there were no headings. If you make it again, the level that you set and the lines that you added come back.
-- In both copies a heading is one line, with a blank line on each side, and it keeps its number. In Markdown it opens with a "#" for each level, and a space. Its broken words and footnote calls are treated as a paragraph's are.
+- In both copies a heading is one line, with a blank line on each side, and it keeps its number. In Markdown it opens with a "#" for each level, and a space. Its broken words and footnote calls are treated as a paragraph's are, but no footnote is written in it.
 - A heading is no item, but every other item still is one. The breaks before and after a heading are locked, and the mark at a break inside it takes the next line off. Headings don't change which lines are removed or lifted, and a removed or lifted line is no heading.
 
 ### Hyphens
