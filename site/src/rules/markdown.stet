@@ -14,10 +14,13 @@ import ./wording {
   wording_trimmed,
 }
 
+// A linked note's number, the calling word's line, and that word's place in the line.
+pub data Link { number: Size, line: Size, place: Size }
+
 // Labels often restart on each page, so the linked notes are numbered afresh.
-type Links {
+pub type Links {
   // By the line that opens the note.
-  notes: Map<Size, Size> = Map(),
+  pub readonly notes: Map<Size, Link> = Map(),
   // By the calling word's line, and its place in that line.
   calls: Map<(Size, Size), Size> = Map(),
 }
@@ -118,7 +121,7 @@ fn opens_block(pieces: [Piece], index: Size) -> Bool {
   above.ending.is_break or (above.opens_item() and not above.text.has(' '))
 }
 
-fn links_in(repair: Repair) -> Links {
+pub fn links_in(repair: Repair) -> Links {
   claim repair.notes.size > 0 or not result.has_any()
 
   var links = Links {}
@@ -136,7 +139,7 @@ fn Links.add(edit self, note: Piece, body: [Piece]) {
     for place, word in after_bullet(piece).split(' ').list() {
       if call_in(word)?.label == opening.label and not @calls.has((piece.line, place)) {
         number = @notes.size + 1
-        @notes[note.line] = number
+        @notes[note.line] = Link { number, line: piece.line, place }
         @calls[(piece.line, place)] = number
         return
       }
@@ -197,7 +200,7 @@ fn link_to(number: Size) -> Text {
 fn Links.with_label(self, piece: Piece) -> Text {
   claim wording(result, true) == wording(piece.text, true)
 
-  (some(number), some(opening)) = (@notes.get(piece.line), opening_of(piece.text)) else {
+  (some(number), some(opening)) = (@notes.get(piece.line)?.number, opening_of(piece.text)) else {
     text = @with_calls(piece.text, piece)
     proof narrowed(utf8_chars(text), true)
     proof narrowed(utf8_chars(piece.text), true)
