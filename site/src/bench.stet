@@ -2,6 +2,7 @@
 import json { Json }
 import storage
 import extra/undo
+import ./rules/brackets { bracketed_text }
 import ./rules/decisions { Answers, Decision, Level, Question, Rank }
 import ./rules/edits { Version, carry_over, recover }
 import ./rules/markdown { markdown_of }
@@ -33,6 +34,7 @@ data Work { step: Step, text: Text, answers: Answers }
 data Saved {
   step: Step = :paste,
   format: Format = :plain,
+  wants_brackets: Bool = false,
   text: Text = "",
   flips: List<(Question, Bool)> = [],
   levels: List<(Size, Level)> = [],
@@ -52,6 +54,7 @@ pub var answers = Answers {
 }
 
 pub var format = @saved.value.format
+pub var wants_brackets = @saved.value.wants_brackets
 var history = undo.History<Work>.new(max_steps: 200)
 var is_typing = false
 
@@ -64,9 +67,17 @@ pub live repaired = repair.repair(@surveyed, @answers)
 pub live rows = rows_of(@surveyed, @answers, @repaired)
 pub live counts = tally_of(@repaired)
 
-pub live output = match @format {
+pub live with_notes_at_end = match @format {
   :plain => @repaired.plain_text()
   :markdown => markdown_of(@repaired)
+}
+
+pub live offers_brackets = @format == :plain and not @repaired.notes.is_empty()
+
+pub live output = if @offers_brackets and @wants_brackets {
+  bracketed_text(@repaired, @surveyed.layout)
+} else {
+  @with_notes_at_end
 }
 
 pub live is_empty = @surveyed.lines.is_empty()
@@ -75,11 +86,12 @@ pub live can_undo = @history.can_undo()
 pub live can_redo = @history.can_redo()
 
 task save {
-  restart on @step, @format, @text, @answers
+  restart on @step, @format, @wants_brackets, @text, @answers
 
   @saved.set(Saved {
     step: @step,
     format: @format,
+    wants_brackets: @wants_brackets,
     text: @text,
     flips: @answers.given.map((question, is_yes) => (question, is_yes)),
     levels: @answers.levels.map((at, level) => (at, level)),
@@ -92,6 +104,7 @@ pub fn go_to(next: Step) {
 }
 
 pub fn set_format(chosen: Format) { @format = chosen }
+pub fn set_brackets(is_on: Bool) { @wants_brackets = is_on }
 
 pub fn flip(chosen: [Decision]) {
   remember()

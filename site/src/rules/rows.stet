@@ -53,7 +53,7 @@ pub fn rows_of(survey: Survey, answers: Answers, repair: Repair) -> List<Row> {
 // What stands between two blank lines of a copy. It has a level if it's a heading.
 pub data Passage { text: Text, level: Level? }
 
-// `copied` is the repair in either format, since both have their blank lines in the same places.
+// `copied` is any copy of the repair, since all have the body's blank lines in the same places.
 pub fn passages_of(copied: Str, repair: Repair) -> List<Passage> {
   var passages = copied.split_text("\n\n").list().map(text => Passage { text, level: none })
   var index = 0

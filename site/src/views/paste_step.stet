@@ -70,7 +70,7 @@ pub view PasteStep() {
         }
       </div>
     </uploads.DropZone>
-    if bench.is_empty { <Illustration/> } else { <FlowingText/> }
+    if bench.is_empty { <Illustration/> } else { <FlowingText text={bench.with_notes_at_end}/> }
   </div>
 }
 

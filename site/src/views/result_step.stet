@@ -23,7 +23,7 @@ pub action copy_output() {
 
 pub view ResultStep() {
   <div class="result">
-    <FlowingText/>
+    <FlowingText text={bench.output}/>
     <aside class="stack">
       <h2>{Step.result.title}</h2>
       <p class="muted summary">{wording.summary(:result, bench.counts)}</p>
@@ -34,6 +34,17 @@ pub view ResultStep() {
           </button>
         }
       </div>
+      if bench.offers_brackets {
+        <label>
+          <input
+            type="checkbox"
+            role="switch"
+            checked={bench.wants_brackets}
+            on.change={bench.set_brackets(checked)}
+          />
+          "Footnotes in brackets"
+        </label>
+      }
       <div class="row">
         <button class="primary" disabled={not bench.has_output} on.click={copy_output()}>
           <Icon name={icons.clipboard_copy}/>"Copy the flowing text"
