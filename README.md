@@ -110,7 +110,7 @@ The proofs are about calls that return, and don't rule out a panic. No rule rest
 
 - The lines have exactly the pasted text's words, in order, once it's tidied. Tidying changes words only in these ways: ligatures, unusual spaces, line separators and unusual hyphens become plain ones, and zero-width spaces go. A soft hyphen shows at the end of a line, where one space may follow it, and goes elsewhere. It can't be flipped (tidying.stet, lines.stet, survey.stet).
 - Each line goes to just one of the body, the footnotes and the removed lines, and each of those is in the pasted order. A line that you've removed, restored, lifted or put back goes where you sent it, though removing outranks lifting (repair.stet).
-- The plain copy is the body's lines and then the footnotes'. Each is written whole, but for a hyphen at its end (repair.stet, pieces.stet).
+- With the switch off, the plain copy is the body's lines and then the footnotes'. Each is written whole, but for a hyphen at its end (repair.stet, pieces.stet).
 - A hyphen is dropped only from a broken word, and never beside a digit unless you drop it. Two lines meet with no space only at a broken word, at what's recognized as a dash, a hyphen, a slash or an unspaced script, or where you take the space out (promises.stet).
 - The Markdown copy has the body's characters and then the footnotes', in order, less the bullets of items, and with one "#" for each level before a heading's. A bullet here is a dot, a shape, a heavy arrow, a dash, "*", "o" or one of Word's. This claim leaves out white space, hyphens and backslashes. If there are footnotes, it also leaves out what their marks are made of: plain and raised digits, asterisks, daggers and `[ ] ^ : . )` (markdown.stet, wording.stet).
 
@@ -141,6 +141,13 @@ The proofs are about calls that return, and don't rule out a panic. No rule rest
 
 **Footnotes.** Unless you lift it, no line among the footnotes is one that's recognized as a table of contents'. One that's recognized as asterisks and plain prose is there only as the rest of a note that was found on the line above (repair.stet).
 
+**Footnotes in brackets.**
+
+- Every lifted line is in just one footnote, and joined lines are in the same one. Each footnote is written just once, at a call or at the end (whole_notes.stet, brackets.stet).
+- At a call, it has all of its characters in order. That leaves out white space and hyphens, and on its first line it also leaves out backslashes and what marks are made of, as listed under rule 1. At the end, its lines are written as with the switch off, though a line break may become a blank line.
+- The body is written as with the switch off, but for the words that get a footnote. Such a word keeps its start, its end and any line break before it. It may lose the space before it, and one run of the characters that marks are made of (brackets.stet, note_marks.stet).
+- No footnote is written at a word of a heading, and none that has an item after its first line leaves the end. So rules 4 and 6 hold in this copy too.
+
 **Flips.** A flip reverses its own answer, and leaves your other answers alone (decisions.stet). Every join but a dropped hyphen has a space to flip, and the plain copy follows your answer. Outside a heading, lines are joined only by the guess about their break or your flip of it (promises.stet). That a flipped space changes no other guess is only tested.
 
 ### Only tested
@@ -150,6 +157,7 @@ The proofs are about calls that return, and don't rule out a panic. No rule rest
 - Guessing the headings, their levels and their second lines.
 - That a line which you add to a heading is taken in, that a heading's marks open its line in Markdown with a space after them, and that a text with every heading unmade is copied as if it had none.
 - That only footnotes are lifted, and that a list of references stays whole. Rule 1's proofs keep the order of whatever is left in the body, but a body line that's taken for a footnote moves to the end.
+- That a footnote goes into brackets whenever it can, at the call that Markdown links and with the right label, and that the word loses just its mark. Also which paragraphs are one footnote's, and that its spaces and hyphens, and the figures and stops of its first line, are kept.
 - That an address keeps its hyphen, that the space after one is a close call, and whether a hyphen that stays has a space after it.
 - That a compound keeps its hyphen when a footnote's call follows it, as in "long-term2".
 - That the Markdown copy keeps the spaces, hyphens and figures that its claim leaves out, and that its lists, links and escapes are right.
@@ -159,6 +167,8 @@ The proofs are about calls that return, and don't rule out a panic. No rule rest
 ### What it can't know
 
 It has no dictionary but the text itself, so a compound that appears only once may lose its hyphen in a text that also splits words at syllables, and a split word may keep one in a text that mostly breaks compounds. In a short text, one word can settle the habit. Its few word lists are English. It doesn't rebuild tables, nested lists or interleaved columns, and it only knows an item by its marker. A header that appears just once needs a click to remove it, and the overleaf half of a long footnote needs one on each line to lift it.
+
+A word that only looks like a call, such as "Windows3" or a reference's "[4]", loses its number to a footnote in brackets if it's the one that Markdown links. The number is still there, as the footnote's label.
 
 It can't see type, so it knows a heading only by its shape:
 
@@ -188,6 +198,6 @@ The drawn page tests (any_pages.tests) can draw such texts, so `stet test --for`
 
 ## The code
 
-site/src/rules/ has no vars or views. A `Survey` holds what the text alone says, `Answers` holds the flips, and `repair` turns the two into flowing pieces. The body first flows with no headings, titles.stet guesses them from that draft, and outline.stet sets them apart. loose_markers.stet finds the items whose markers need company, and entries.stet the lists that are lifted whole. own_labels.stet picks the labels that are the pages' own, series.stet sets aside the numbers of paragraphs and long tables, and numbering.stet settles which of the rest are the pages', and so where pages turn. site/src/bench.stet is the state, and site/src/views/ draws it.
+site/src/rules/ has no vars or views. A `Survey` holds what the text alone says, `Answers` holds the flips, and `repair` turns the two into flowing pieces. The body first flows with no headings, titles.stet guesses them from that draft, and outline.stet sets them apart. loose_markers.stet finds the items whose markers need company, and entries.stet the lists that are lifted whole. own_labels.stet picks the labels that are the pages' own, series.stet sets aside the numbers of paragraphs and long tables, and numbering.stet settles which of the rest are the pages', and so where pages turn. whole_notes.stet gathers the lifted lines into footnotes, and brackets.stet puts those at the calls that markdown.stet links. site/src/bench.stet is the state, and site/src/views/ draws it.
 
 The page uses Stet's look, icons, tabs, toasts, tooltips, shortcuts, uploads, panes, data_table and undo. It leaves diff_view and code_view, since their lines can't hold the buttons that flip a decision. It leaves tree_view for the outline, since a tree's row shows its buttons only when it's pointed at, and a heading's card has to show its reason and its level as the other steps' cards do.

@@ -86,7 +86,15 @@ fn starts_like_note(words: Str) -> Bool {
 // A word that calls a note, such as "flood.3" or "marsh[4],", is `before`, a mark and `after`.
 pub data Call { before: Text, label: Text, after: Text }
 
+// Whether the word is the call's two parts, with nothing between them but a mark's characters.
+pub spec fn Call.is_in(self, word: Str) -> Bool {
+  word.starts_with(@before)
+    and word.bytes[@before.size..].ends_with(@after)
+    and wording(word.bytes[@before.size..word.size - @after.size], true) == []
+}
+
 pub fn call_in(word: Str) -> Call? {
+  claim if result is some(call) { call.is_in(word) }
   claim if result is some(call) {
     wording(call.before, true) + wording(call.after, true) == wording(word, true)
   }
@@ -99,6 +107,10 @@ pub fn call_in(word: Str) -> Call? {
 
 // What comes before the mark that a word ends in, and that mark's label.
 fn split_at_mark(marked: Str) -> (Str, Text)? {
+  claim if result is some((before, _)) {
+    marked.starts_with(before) and wording(marked.bytes[before.size..], true) == []
+  }
+
   claim if result is some((before, _)) { wording(before, true) == wording(marked, true) }
 
   if marked.strip_suffix("]")?.cut_last('[') is some((before, some(digits))) {
