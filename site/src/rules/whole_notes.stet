@@ -50,7 +50,6 @@ pub fn Footnote.in_brackets(self) -> Text? {
   first = Piece { ..@pieces[0], text: without_stop(opening.words, @pieces[0].text) }
   (head, words) = ("[Note {opening.label}: ", run_together([first] + @pieces[1..]))
   proof utf8_chars_join(head, words.bytes + "]".bytes)
-  proof utf8_chars_join(words, "]")
   "{head}{words}]"
 }
 
