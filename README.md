@@ -104,65 +104,74 @@ A *title* is a body line of twelve words at most that stops short, and doesn't e
 
 ### Proved, for every text and every set of flips
 
-The proofs are about calls that return, and don't rule out a panic. No rule rests on a check at run time.
+These gaps are common to all of the proofs:
 
-**Rule 1.** A "word" here is whatever stands between ASCII white space, hyphens and all.
+- They take the page's guesses as given. Which lines are headers, footnotes or headings, and which word is a footnote's call, is only tested.
+- They're about how the copies are worked out. What the page draws, saves and hands to the clipboard is only tested.
+- They don't rule out a panic. No rule rests on a check at run time.
 
-- The lines have exactly the pasted text's words, in order, once it's tidied. Tidying changes words only in these ways: ligatures, unusual spaces, line separators and unusual hyphens become plain ones, and zero-width spaces go. A soft hyphen shows at the end of a line, where one space may follow it, and goes elsewhere. It can't be flipped (tidying.stet, lines.stet, survey.stet).
+**Rule 1: order.** A "word" here is whatever stands between spaces or line breaks, hyphens and all.
+
+- Reading the text keeps every word, in order. It only tidies: ligatures, unusual spaces, line separators and unusual hyphens become plain ones, and zero-width spaces go. A soft hyphen becomes a hyphen at the end of a line, where one space may follow it. Any other soft hyphen goes. Tidying can't be flipped (tidying.stet, lines.stet, survey.stet).
 - Each line goes to just one of the body, the footnotes and the removed lines, and each of those is in the pasted order. A line that you've removed, restored, lifted or put back goes where you sent it, though removing outranks lifting (repair.stet).
-- With the switch off, the plain copy is the body's lines and then the footnotes'. Each is written whole, but for a hyphen at its end (repair.stet, pieces.stet).
+- With "Footnotes in brackets" off, the plain copy is the body's lines and then the footnotes'. Each is written whole, but for a hyphen at its end (repair.stet, pieces.stet).
 - A hyphen is dropped only from a broken word, and never beside a digit unless you drop it. Two lines meet with no space only at a broken word, at what's recognized as a dash, a hyphen, a slash or an unspaced script, or where you take the space out (promises.stet).
-- The Markdown copy has the body's characters and then the footnotes', in order, less the bullets of items, and with one "#" for each level before a heading's. A bullet here is a dot, a shape, a heavy arrow, a dash, "*", "o" or one of Word's. This claim leaves out white space, hyphens and backslashes. If there are footnotes, it also leaves out what their marks are made of: plain and raised digits, asterisks, daggers and `[ ] ^ : . )` (markdown.stet, wording.stet).
+- The Markdown copy has the body's characters and then the footnotes', in order. An item may lose a plain bullet, and a heading gains a "#" for each level. This doesn't cover spaces, line breaks, hyphens or backslashes. If the text has footnotes, it doesn't cover *mark characters* anywhere in the text either. Those are all plain and raised digits, asterisks, daggers and `[ ] ^ : . )`, so such a text's figures and full stops are only tested (markdown.stet, wording.stet).
 
-**Rule 2.** The list behind the Headers step has every removed line, with the decision that restores it (findings.stet).
+**Rule 2: removed lines.** The Headers step's list has every removed line, with the decision that restores it (findings.stet).
 
-**Rule 3.** A "word" here is a run of letters and digits, in any script, and case doesn't count.
+**Rule 3: compounds.** A "word" here is a run of letters and digits, in any script, and case doesn't count.
 
 - A word is broken just when one line ends in a word and a hyphen, and the next opens with a word (spelling.stet).
-- A line's middle is the line without the halves of broken words at its ends. Its neighbors are those that the page guessed, whatever you flip (survey.stet).
-- Every word in those middles is counted, and every pair that a hyphen joins. No part of a word is counted as a word (spelling.stet).
-- A hyphen stays if the pair was counted and its solid form wasn't, unless you drop it. In a longer compound it's enough that the pair was counted, so "today" doesn't count against "day-to-day" (promises.stet).
+- It keeps its hyphen if the middle of some line has it hyphenated and none has it solid, unless you drop it. In a longer compound the solid form doesn't matter, so "today" doesn't count against "day-to-day" (promises.stet).
+- A line's middle is all of it but the halves of broken words at its ends. Those are found from the page's own guess at which line comes next, whatever you flip. Every word in a middle counts, and so does every pair that a hyphen joins, but no part of a word does (survey.stet, spelling.stet).
+- If the text's habit is to break compounds, a word that it never spells solid keeps its hyphen, unless you drop it (promises.stet). If the habit's two counts are equal, dropping the hyphen of a word that's spelled nowhere else is a close call (hyphens.stet). The counting is only tested.
 
-**The text's habit.** Where the hyphenated count is the greater, a word that's never spelled solid, even without a footnote's call, keeps its hyphen, unless you drop it (promises.stet). Where they're equal, the guess that a word spelled nowhere else loses its hyphen is a close call (hyphens.stet). The counting is only tested.
+**Rule 4: list items.** Unless you say that it's no item, each of these starts a new line:
 
-**Rule 4.**
+- A line that opens with "•", "‣", "·", a geometric shape or one of Word's bullets, or whose first word is a dash, "*", "+" or a label such as "3.", "b)", "(iv)", "(2A)", "[7]" or "(aa)" (item_forms.stet, promises.stet).
+- A line with any other marker that the page recognizes. That includes "o" and lower case in the body, after a colon or a line of an item (promises.stet).
 
-- A line starts a new line if it opens with "•", "‣", "·", a geometric shape or one of Word's bullets, or if its first word is a dash, "*", "+" or a label such as "3.", "b)", "(iv)", "(2A)", "[7]" or "(aa)", unless you say that it's no item. So does a line with any other marker that's recognized (item_forms.stet, promises.stet).
-- So does a body line that's recognized as "o" and lower case, after a colon or any line of what's been taken for an item (promises.stet).
-- A line that would be an item if there were no headings still is one, unless it opens a heading. It's never added to one (outline.stet, promises.stet).
-- A first word of two or more plain letters is never taken for a marker (lists.stet).
+Headings don't change that: an item stays one unless it opens a heading, and is never added to one (outline.stet, promises.stet). A first word of two or more plain letters is never a marker by itself (lists.stet). That doesn't cover the markers that count only near another of their list, such as "Step 1:".
 
-**Rule 6.** A heading here is a line that opens one, and the lines that are added to it. Rule 1's proofs cover its words.
+**Rule 6: headings.** A heading here is a line that opens one, and the lines that are added to it. Rule 1's proofs cover its words.
 
-- Its lines are joined to each other and to nothing else. Where it has a neighbor, a blank line comes between them, with no join to flip. None of its lines is an item or a footnote (promises.stet, repair.stet).
+- Its lines are joined to each other and to nothing else. A blank line comes between it and any neighbor, with no join to flip. None of its lines is an item or a footnote (promises.stet, repair.stet).
 - The plain copy writes those breaks, and each line of the Markdown's body ends as the plain copy's does (pieces.stet, markdown.stet).
-- Every line of the body can be made a heading or unmade. Your answer is followed, and so is a level that you set. A line is added only by the guess about that or your flip of it (promises.stet).
+- You can make or unmake a heading on any line of the body, and set its level. A line is added to one only if the page guesses so or you add it (promises.stet).
 - If there's no heading, every line ends as it would with no Outline step (outline.stet).
 
-**Footnotes.** Unless you lift it, no line among the footnotes is one that's recognized as a table of contents'. One that's recognized as asterisks and plain prose is there only as the rest of a note that was found on the line above (repair.stet).
+**Footnotes.** The page never lifts a line that it recognizes as part of a table of contents. It lifts one that it recognizes as an asterisk and plain prose, like "* estimated", only as the rest of a footnote on the line above. You can still lift either (repair.stet).
 
 **Footnotes in brackets.**
 
-- Every lifted line is in just one footnote, and joined lines are in the same one. Each footnote is written just once, at a call or at the end (whole_notes.stet, brackets.stet).
-- At a call, it has all of its characters in order. That leaves out white space and hyphens, and on its first line it also leaves out backslashes and what marks are made of, as listed under rule 1. At the end, its lines are written as with the switch off, though a line break may become a blank line.
-- The body is written as with the switch off, but for the words that get a footnote. Such a word keeps its start, its end and any line break before it. It may lose the space before it, and one run of the characters that marks are made of (brackets.stet, note_marks.stet).
-- No footnote is written at a word of a heading, and none that has an item after its first line leaves the end. So rules 4 and 6 hold in this copy too.
+- Every lifted line is in just one footnote, and joined lines are in the same one. Each footnote is written just once, either after a word of the body or at the end (whole_notes.stet, brackets.stet).
+- In brackets, a footnote has its characters in order. This doesn't cover spaces or hyphens, nor backslashes or mark characters on its first line. So the figures of a one-line footnote are only tested.
+- At the end, a footnote's lines are written as with the switch off, though a line break may become a blank line.
+- The body is written as with the switch off, but for the words that get a footnote. Such a word may lose the space before it and one run of mark characters, and keeps its letters. That the run is really a call isn't proved, and "400 m²" can become "400 m" (brackets.stet, note_marks.stet).
+- No footnote is written in a heading, and one that has an item after its first line stays at the end. So rules 4 and 6 hold in this copy too.
 
-**Flips.** A flip reverses its own answer, and leaves your other answers alone (decisions.stet). Every join but a dropped hyphen has a space to flip, and the plain copy follows your answer. Outside a heading, lines are joined only by the guess about their break or your flip of it (promises.stet). That a flipped space changes no other guess is only tested.
+**Flips.**
+
+- A flip reverses the answer that's kept for its own decision, and leaves your other answers alone (decisions.stet).
+- Outside a heading, lines are joined only if the page guesses so or you join them, and never where you've made a break. Every join but a dropped hyphen has a space to flip, and the plain copy follows your answer (promises.stet).
+- That the copy follows you when you keep or drop a hyphen, join two lines or say that a line is no item is only tested. So is that a flipped space changes no other guess.
 
 ### Only tested
+
+REVIEWS.md has texts on which some of these fail.
 
 - Rule 5, and finding where pages turn. Generated documents have to lose just their margins. Their bodies are full of figures, lines that look like headers, wrapped references to pages, lists of contents, numbered paragraphs, and tables within a page or over a turn. The rule can still fail, as the next section says.
 - Recognizing "o", section numbers, rarer bullets, markers that have lost their space or need company, contents lines, starred prose, and where lines close up. Some proofs above rest on these. So rule 4 is proved only of the items that are recognized.
 - Guessing the headings, their levels and their second lines.
 - That a line which you add to a heading is taken in, that a heading's marks open its line in Markdown with a space after them, and that a text with every heading unmade is copied as if it had none.
 - That only footnotes are lifted, and that a list of references stays whole. Rule 1's proofs keep the order of whatever is left in the body, but a body line that's taken for a footnote moves to the end.
-- That a footnote goes into brackets whenever it can, at the call that Markdown links and with the right label, and that the word loses just its mark. Also which paragraphs are one footnote's, and that its spaces and hyphens, and the figures and stops of its first line, are kept.
+- That a footnote goes into brackets whenever it can, at the call that Markdown links and with the right label, and that the word loses just its mark. Also which paragraphs are one footnote's, that its spaces and hyphens and the figures and stops of its first line are kept, and that the footnotes which stay at the end keep their order.
 - That an address keeps its hyphen, that the space after one is a close call, and whether a hyphen that stays has a space after it.
 - That a compound keeps its hyphen when a footnote's call follows it, as in "long-term2".
 - That the Markdown copy keeps the spaces, hyphens and figures that its claim leaves out, and that its lists, links and escapes are right.
 - Whether the guesses about headers, footnotes and breaks are right. Besides examples, generated documents are typeset into pages and have to come back word for word.
-- The counts, Undo, saving, and all that the page draws.
+- The counts, Undo, and keeping your flips over an edit.
 
 ### What it can't know
 
