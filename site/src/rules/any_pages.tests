@@ -54,6 +54,26 @@ test "where pages aren't marked, every removal is a close call" (seed: u16) {
   expect repair(survey, Answers {}).removed.all(at => not survey.layout.removal_of(at).is_sure)
 }
 
+test "headings that count up stay in mid-page, however the pages are numbered" (
+  seed: u16,
+  numbering: Numbering,
+) {
+  lines = drawn_pages.with_counting_headings(seed, numbering)
+  places = repair(survey_of(lines), Answers {}).places
+  for at, line in lines {
+    // A heading that tops several pages may be taken for a header.
+    is_at_turn = at == 0 or lines[at - 1].is_margin or lines.get(at + 1)?.is_margin == true
+    if line.is_margin or not is_at_turn {
+      expect (at, line.text, places[at] == :removed) == (at, line.text, line.is_margin)
+    }
+  }
+}
+
+test "where only headings count up, every removal is a close call" (seed: u16) {
+  survey = survey_of(drawn_pages.with_only_headings(seed))
+  expect repair(survey, Answers {}).removed.all(at => not survey.layout.removal_of(at).is_sure)
+}
+
 test "tables in mid-page keep their numbers, however the pages are numbered" (
   seed: u16,
   numbering: Numbering,

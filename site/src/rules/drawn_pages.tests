@@ -327,3 +327,43 @@ pub fn with_broken_count(seed: u16, is_at_top: Bool) -> List<Printed> {
 
   lines
 }
+
+const counting_headings: List<Text> = [
+  "Phase # of the works",
+  "Results for year #",
+  "Day #: Morning session",
+  "Minutes of the meeting on # March 2021",
+]
+
+// Paragraphs that fill so many lines. Over some of them is a heading that counts up.
+fn under_counting_headings(size: Int, edit rng: random.Rng) -> List<Printed> {
+  var lines = List<Printed>(), number = 1 + rng.below(3)
+  (heading, rarity) = (counting_headings[rng.below(counting_headings.size)], 1 + rng.below(8))
+  while lines.size < size {
+    if rng.below(rarity) == 0 {
+      lines.push(body(heading.replace("#", "{number}")))
+      number += 1
+    }
+
+    lines.push(body("The board has heard that the {word_for(lines.size)} wall was built before"))
+    for _ in 0..rng.below(6) {
+      lines.push(body("the highest tide of the winter came over the {word_for(lines.size)} and"))
+    }
+
+    lines.push(body("the great {word_for(lines.size)} flood."))
+  }
+
+  lines
+}
+
+pub fn with_counting_headings(seed: u16, numbering: Numbering) -> List<Printed> {
+  var rng = random.new(seed)
+  (first, length) = (1 + rng.below(3), 20 + rng.below(25))
+  text = under_counting_headings(length * (4 + rng.below(8)) + length / 2, edit rng)
+  paged(text, length, first, numbering)
+}
+
+pub fn with_only_headings(seed: u16) -> List<Printed> {
+  var rng = random.new(seed)
+  under_counting_headings(20 + rng.below(300), edit rng)
+}
