@@ -29,6 +29,8 @@ Undo and Redo cover flips, levels and changes to the text. After an edit, flips 
 - The chapter's own heading in mid-page stays. So do headings and captions that are only a word and a number, such as "Chapter 2" and "Table 3", unless the very same one is beside three pages' numbers. Under a word that isn't known for headings, as in "Survey 9", the line is a header if it breaks into a sentence and nothing else numbers the pages.
 - A passage that comes again, as in a text that's pasted twice, doesn't make its lines headers. A sighting doesn't count if the six lines above it, or below it, are the same as an earlier one's.
 - Numbers that count up in mid-page don't mark turns, where the form feeds, a longer count or one with longer pages shows them up.
+- A footer such as "Annual Survey 3" numbers the pages just as "Page 3" does, so headings that count up between such footers stay. Where several repeated lines count up and don't make one count, the pages' is the one with the most to show: that it breaks into a sentence, that it comes at even intervals, and that it closes the text. A line breaks into a sentence if the text after it goes on in lower case, and either the line before it has no stop or there's a footnote just above.
+- Where nothing else numbers the pages, and none of those lines breaks into a sentence, they could be headings or footers. Each removal is then a close call, and so is that of a line which goes for standing beside them. A form feed right below one shows them to be footers.
 - Where a text has no page numbers or form feeds, a line is guessed to be a header if it keeps interrupting sentences or comes at even intervals. Every such removal is a close call.
 
 ### Page numbers
@@ -161,7 +163,7 @@ Headings don't change that: an item stays one unless it opens a heading, and is 
 
 REVIEWS.md has texts on which some of these fail.
 
-- Rule 5, and finding where pages turn. Generated documents have to lose just their margins. Their bodies are full of figures, lines that look like headers, wrapped references to pages, lists of contents, numbered paragraphs, and tables within a page or over a turn. The rule can still fail, as the next section says.
+- Rule 5, and finding where pages turn. Generated documents have to lose just their margins. Their bodies are full of figures, lines that look like headers, wrapped references to pages, lists of contents, numbered paragraphs, headings that count up, and tables within a page or over a turn. The rule can still fail, as the next section says.
 - Recognizing "o", section numbers, rarer bullets, markers that have lost their space or need company, contents lines, starred prose, and where lines close up. Some proofs above rest on these. So rule 4 is proved only of the items that are recognized.
 - Guessing the headings, their levels and their second lines.
 - That a line which you add to a heading is taken in, that a heading's marks open its line in Markdown with a space after them, and that a text with every heading unmade is copied as if it had none.
@@ -190,7 +192,9 @@ Some texts can't settle the rules for headers, page numbers and items:
 
 - A body line that falls beside the page number on three pages is taken for a header, though as a close call if it reads like the body or is common in mid-page.
 - A header such as "Chapter 3: Utilities 6" stays if its chapter has it on fewer than three pages. Any header stays at a turn whose page number wasn't found, as when it's copied onto the end of another line.
-- Numbers that count up, alone or at the end of a repeated line, pass for page numbers if nothing else numbers the pages. They can also hide a header that carries the real ones. A cell that's beside three such numbers is taken for a header.
+- Numbers that count up, alone or in a repeated line, pass for page numbers if nothing else numbers the pages. They can also hide a header that carries the real ones. A cell that's beside three such numbers is taken for a header.
+- Headings that count up may still be removed, and footers kept, if no footer breaks into a sentence or there are only two. Those removals are close calls. There may be none if the headings' own numbers lead into the pages' count or carry it on, or if a line of the body counts up in mid-sentence and has as much to show as the footers.
+- Footers that never break into a sentence are taken for headings, and stay, if most are within 200 lines of another count that does and they don't carry it on.
 - A figure on the first or last page that carries on the count, such as a "6" before page 7, is taken for a page number unless the other pages' even length shows it up. So may a table's numbers be, if its rows look like pages: fifteen lines tall, or as wide as prose among short pages.
 - A label in the body may be removed if it's written just as the pages' own are and fits their count: it has the same number as one near it, or the next, or one that was skipped. Two entries of a list of contents that count on by one look like the labels around a blank page.
 - A page's own label may stay if it's on the first or last page and would cut a page of the usual length in two, or if the count skips to it and it reads as part of the body.
@@ -207,6 +211,6 @@ The drawn page tests (any_pages.tests) can draw such texts, so `stet test --for`
 
 ## The code
 
-site/src/rules/ has no vars or views. A `Survey` holds what the text alone says, `Answers` holds the flips, and `repair` turns the two into flowing pieces. The body first flows with no headings, titles.stet guesses them from that draft, and outline.stet sets them apart. loose_markers.stet finds the items whose markers need company, and entries.stet the lists that are lifted whole. own_labels.stet picks the labels that are the pages' own, series.stet sets aside the numbers of paragraphs and long tables, and numbering.stet settles which of the rest are the pages', and so where pages turn. whole_notes.stet gathers the lifted lines into footnotes, and brackets.stet puts those at the calls that markdown.stet links. site/src/bench.stet is the state, and site/src/views/ draws it.
+site/src/rules/ has no vars or views. A `Survey` holds what the text alone says, `Answers` holds the flips, and `repair` turns the two into flowing pieces. The body first flows with no headings, titles.stet guesses them from that draft, and outline.stet sets them apart. loose_markers.stet finds the items whose markers need company, and entries.stet the lists that are lifted whole. own_labels.stet picks the labels that are the pages' own, series.stet sets aside the numbers of paragraphs and long tables, counting_lines.stet tells footers from headings that count up, and numbering.stet settles which of the rest are the pages', and so where pages turn. whole_notes.stet gathers the lifted lines into footnotes, and brackets.stet puts those at the calls that markdown.stet links. site/src/bench.stet is the state, and site/src/views/ draws it.
 
 The page uses Stet's look, icons, tabs, toasts, tooltips, shortcuts, uploads, panes, data_table and undo. It leaves diff_view and code_view, since their lines can't hold the buttons that flip a decision. It leaves tree_view for the outline, since a tree's row shows its buttons only when it's pointed at, and a heading's card has to show its reason and its level as the other steps' cards do.

@@ -1,4 +1,5 @@
 // Finds the running headers and footers: lines that come back whenever a page turns.
+import ./counting_lines
 import ./decisions { Guess, sure, unsure }
 import ./headings { are_bare_headings, is_numbered_heading }
 import ./labels { read_labels }
@@ -85,6 +86,8 @@ pub fn find_headers(lines: [Line]) -> List<Header> {
     for at, guess in repeat { guesses[at] = guess }
   }
 
+  doubt_if_headings(edit guesses, lines, found, pages)
+
   var numbers = pages.removals
   for at in strays {
     if (at > 0 and guesses.has(at - 1)) or guesses.has(at + 1) {
@@ -103,6 +106,29 @@ pub fn find_headers(lines: [Line]) -> List<Header> {
   }
 
   headers
+}
+
+// Where the pages' only numbers are in lines that could be headings, all that goes by them is a
+// close call. Form feeds mark the turns anyway, so with those it's just the lines themselves.
+fn doubt_if_headings(
+  edit guesses: Map<Size, Guess>,
+  lines: [Line],
+  found: Map<Size, Guess>,
+  pages: Numbering,
+) {
+  in_headers = pages.marks.filter(mark => not found.has(mark.line))
+  if in_headers.is_empty() or pages.removals.any((_, guess) => guess.is_sure) { return }
+  if not counting_lines.may_be_headings(lines, in_headers) { return }
+
+  if not has_form_feeds(lines) {
+    for at in guesses.filter((_, guess) => guess.is_sure).keys() {
+      guesses[at] = unsure(true, "It comes back beside a line that may be a footer or a heading.")
+    }
+  }
+
+  for mark in in_headers {
+    guesses[mark.line] = unsure(true, "It counts up as page numbers do, but it may be a heading.")
+  }
 }
 
 // Gives the places of each line that comes back, at least a page apart. Of two that are closer, the
@@ -150,12 +176,13 @@ fn rise(before: [Int], after: [Int]) -> Int? {
 }
 
 // The numbers in a repeated line that go up as the pages' do, if any. A word and a number, such as
-// "Example 3", is more likely a heading.
+// "Example 3", is more likely a heading. Two sightings never mark turns, so any two are given.
 fn rising_numbers(lines: [Line], places: [Size]) -> List<Number> {
   text = lines[places[0]].text
-  if places.size < 3 or text.count(" ") < 2 or is_numbered_heading(text) { return [] }
+  if (places.size > 2 and text.count(" ") < 2) or is_numbered_heading(text) { return [] }
   steps = rises(lines, places).map(rise => rise is some(1 | 2))
-  if prose.ends_sentence(text) or steps.count(it => it) * 3 < places.size * 2 { return [] }
+  is_steady = places.size == 2 or steps.count(it => it) * 3 >= places.size * 2
+  if prose.ends_sentence(text) or not is_steady { return [] }
 
   step = steps.find(true) else return []
   (before, after) = (numbers_in(lines[places[step]].text), numbers_in(lines[places[step + 1]].text))

@@ -50,7 +50,7 @@ test "with no other sign of pages, a line at even intervals is a doubtful header
 
 test "a footer that counts the pages shows where they turn" {
   expect removed("A.|B.|Annual Survey 2|C.|D.|Annual Survey 3|E.|F.|Annual Survey 4|G.|H.")
-    == ["2: Annual Survey 2", "5: Annual Survey 3", "8: Annual Survey 4"]
+    == ["2: Annual Survey 2?", "5: Annual Survey 3?", "8: Annual Survey 4?"]
   expect removed("A.|B.|Example 2|C.|D.|Example 3|E.|F.|Example 4|G.|H.").is_empty()
 }
 

@@ -1,4 +1,5 @@
 // Finds the labels that count the pages, and weighs them against whatever else seems to.
+import ./counting_lines { may_be_headings }
 import ./labels { Label, are_listed }
 import ./lines { Line, has_form_feeds, is_at_edge }
 import ./numerals { Numeral, gaps_of, read_numerals }
@@ -67,8 +68,9 @@ pub fn unlabeled_contender(lines: [Line], marks: [Number]) -> Contender? {
   chain = Chain { numerals: numerals.filter(numeral => not numeral.is_row()) }
   if not has_step(chain) { return none }
 
-  // A text may well open with a paragraph's number.
-  has_margin = chain.numerals.any(it => it.is_in_margin and not (it.line == 0 and bare.has(0)))
+  // A text may well open with a paragraph's number, or with a numbered heading.
+  may_open_body = bare.has(0) or may_be_headings(lines, marks)
+  has_margin = chain.numerals.any(it => it.is_in_margin and not (it.line == 0 and may_open_body))
   standing: Standing = if has_margin {
     :firm
   } else if count_of(chain).lines_a_page() >= fewest_lines_a_sure_page

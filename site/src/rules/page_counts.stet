@@ -1,5 +1,6 @@
 // Tells the numbers that count the pages from others that happen to go up, as figures in a table
 // and numbered lines of the body do.
+import ./counting_lines
 import ./decisions { Guess }
 import ./lines { Line, has_form_feeds, is_at_edge }
 import ./page_chains { Chain }
@@ -55,12 +56,13 @@ pub fn counted_in_headers(
     .filter(page => found[page.number.line].is_sure)
     .sorted_by(page => page.number.line)
   must_be_at_edge = has_form_feeds(lines)
-  in_headers = rising.flat_map(sightings => {
-    series =
-      in_step(sightings).filter(number => not must_be_at_edge or is_at_edge(lines, number.line))
-    undisputed(lines, series, rivals)
+  stepping = rising.map(sightings => {
+    in_step(sightings).filter(number => not must_be_at_edge or is_at_edge(lines, number.line))
   })
 
+  series = stepping.map(it => undisputed(lines, it, rivals)).filter(it => not it.is_empty())
+  pairs = stepping.filter(it => it.size == 2 and rivals.is_empty())
+  in_headers = counting_lines.likeliest(lines, series, pairs)
   if in_headers.is_empty() { return [] }
   alone = rivals.filter(page => not page.is_adrift).map(page => page.number)
   counted = at_turns(lines, alone + in_headers).filter(page => not found.has(page.number.line))

@@ -42,7 +42,10 @@ test "a header is restored on every page at once, even if some were restored alr
 test "headers that carry the page's number are listed, and restored together" {
   titles = List.filled_by(3, i => "Chapter 4: Roads {i + 9}")
   tab = open_step("Headers", "A.\n{titles[0]}\nB.\nC.\n{titles[1]}\nD.\nE.\n{titles[2]}\nF.")
-  expect tab.texts(css(".finding .title")) == titles and tab.count(css(".finding .badge")) == 0
+  expect tab.texts(css(".finding .title")) == titles
+
+  // None of them breaks into a sentence, so each is a close call.
+  expect tab.count(css(".finding .badge")) == 3
   tab.click("Restore all 3: Chapter 4: Roads 9")
   expect copied(tab).count("Chapter 4") == 3
 }
