@@ -1,0 +1,87 @@
+// Whole texts in which a footnote is hard to tell from the body around it.
+import ./brackets { bracketed_text }
+import ./decisions { Answers, Question }
+import ./markdown { markdown_of }
+import ./repair { Repair, repair }
+import ./survey { Survey }
+
+// A text's lines may have bars between them.
+fn survey_of(text: Str) -> Survey { Survey(text.replace("|", "\n")) }
+
+fn mended(text: Str) -> Repair { repair(survey_of(text), Answers {}) }
+
+fn in_brackets(text: Str) -> Text { bracketed_text(mended(text), survey_of(text).layout) }
+
+// The numbers of each footnote's first and last lines. A close call has a question mark.
+fn lifted(text: Str) -> Text {
+  survey_of(text).layout.notes
+    .map(note => {
+      (first, last) = (note.lines[0] + 1, note.lines[note.lines.size - 1] + 1)
+      "{first}{if last > first { "-{last}" } else { "" }}{if note.guess.is_sure { "" } else { "?" }}"
+    })
+    .join(" ")
+}
+
+const paid_on = """
+  The wall was raised after the flood,1 and the basin was dredged.2 The
+  commissioners met at the Ship and agreed to pay for the works on
+  2 March 2021, after a long debate.
+  The pilots were not asked, and have since complained to the board.
+  1. The flood of 1953.
+  2. By the county.
+  Page 1
+  """
+
+const new_basin = """
+  The new basin covers 400 m², and the commissioners agreed to it on
+  2 March 2021, after a long debate.
+  The pilots were not asked, and have since complained to the board.
+  Page 1
+  """
+
+test "a date stays in its sentence, and the real footnotes are lifted" {
+  expect lifted(paid_on) == "5? 6?"
+  expect mended(paid_on)
+    .plain_text()
+    .contains("for the works on 2 March 2021, after a long debate.")
+  expect in_brackets(paid_on).contains("dredged. [Note 2: By the county.] The commissioners")
+}
+
+test "a date stays in its sentence, though a unit seems to call it" {
+  expect lifted(new_basin) == ""
+  written =
+    each(mended(new_basin).plain_text(), in_brackets(new_basin), markdown_of(mended(new_basin)))
+  expect written.contains("400 m², and the commissioners agreed to it on 2 March 2021")
+}
+
+test "a date stays after a colon, and at the top of a page" {
+  expect lifted(new_basin.replace("it on", "it on these days:")) == ""
+  turn = each("Page 1|", "\u{c}")
+  expect lifted("The wall was raised,1 as was agreed on|1 See Hale.|{turn}2 March 2021.") == "2"
+}
+
+test "a date stays in its footnote, and doesn't take the place of the next" {
+  text = """
+    The wall was raised after the flood,1 and the basin was dredged.2 The
+    pilots were not asked, and have since complained to the board that
+    1 The works were agreed by the commissioners at their meeting on
+    {each(1, 2)} March 1954, after a long debate.
+    2 By the county.
+    Page 1
+    the channel is now too narrow for the larger boats.
+    Page 2
+    """
+  expect lifted(text) == "3-4 5"
+}
+
+test "a footnote may open with a date after a finished sentence, or with what only looks like one" {
+  expect lifted("It fell.2|2 March 2021 was the day.|Page 1") == "2"
+  (label, words) = each(("2", "Marchant, The Wall."), ("2", "Jan Smith."), ("32", "May, The Wall."))
+  expect lifted("It fell,{label} and|{label} {words}|Page 1") == "2"
+}
+
+test "a line that opens with a date can still be lifted" {
+  survey = survey_of(new_basin)
+  answers = Answers { given: Map.of([Question.lift(1)], question => (question, true)) }
+  expect bracketed_text(repair(survey, answers), survey.layout).contains("[Note 2: March 2021,")
+}
