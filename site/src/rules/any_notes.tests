@@ -116,3 +116,45 @@ test "a numbered list is lifted whole or not at all, and only if every entry is 
   openings = entries.filter(line => has_marker(line))
   expect notes.is_empty() or (are_all_called and openings.all(line => notes.has(line)))
 }
+
+fn date_line(day: Int, edit rng: random.Rng) -> Text {
+  month = one_of(
+    "January|February|March|April|May|June|July|August|September|October|November|December",
+    edit rng,
+  )
+
+  one_of("{day} {month}|{day} {month.upper_ascii()}|{day} {month.first_bytes(3)} 1954", edit rng)
+    + one_of(".|, after a long debate.| at noon, as the clerk has told us.", edit rng)
+}
+
+test "a sentence that wraps before a date keeps it, in the body or in a footnote" (seed: u16) {
+  var rng = random.new(seed), lines = List<(Text, Bool)>(), label = 1 + rng.below(26)
+  for page, town in ["Orwick", "Hale", "Marsham"] {
+    lines.push(
+      ("The wall at {town} was raised,{label} and its basin was dredged.{label + 1} Then", false)
+    )
+    for topic in ["pilots", "trustees"].first_items(rng.below(3)) {
+      lines.push(("the {topic} of {town} met at the Ship and agreed to pay for it on", false))
+      lines.push((date_line(label + rng.below(2), edit rng), false))
+    }
+
+    // Each call's footnote may be missing, as it is where the call is a unit or a name.
+    lines.push(("That is all for {town}.", false))
+    for number in label..label + rng.below(3) {
+      lines.push(
+        (
+          "{number} The {"very ".repeat(number % 2)}old works at {town} were agreed at the meeting on",
+          true,
+        )
+      )
+      lines.push((date_line(label + rng.below(2), edit rng), true))
+    }
+
+    lines.push(("Page {page + 1}", false))
+    label += 2
+  }
+
+  mended = repair(Survey(lines.map(line => line.0).join("\n")), Answers {})
+  expect mended.notes.map(piece => piece.text) == lines.filter(line => line.1).map(line => line.0)
+  expect not mended.notes.any(piece => piece.opens_item() and not piece.text.ends_with(" on"))
+}
