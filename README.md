@@ -46,10 +46,11 @@ Undo and Redo cover flips, levels and changes to the text. After an edit, flips 
 
 ### Footnotes
 
-Two kinds of line never open a footnote, unless you lift them:
+Three kinds of line never open a footnote, unless you lift them:
 
 - A line of a table of contents, which is one that ends in four or more dots, spaced or not, and then a page's number, arabic or roman. A "…" counts as three dots. Nor is such a line lifted as the rest of a footnote above it.
 - A line that opens with one or more asterisks and doesn't go on with a capital, a web address or a word such as "ibid." So a table's note like "* estimated" stays by its table.
+- A line that opens with a day and an English month's name, such as "2 March", after a line that leaves its sentence unfinished, a page's number or a form feed. A colon finishes no sentence, and a short name such as "Mar." counts if a figure follows. So a real footnote that reads just like that needs a click, or is taken for the rest of the footnote above it.
 
 A line that nothing calls is lifted only if it opens with a dagger or with a raised number and a space, or if it's numbered and only notes come between it and the foot of the page or a note that's called. In that last case it's a close call.
 
@@ -143,7 +144,7 @@ Headings don't change that: an item stays one unless it opens a heading, and is 
 - You can make or unmake a heading on any line of the body, and set its level. A line is added to one only if the page guesses so or you add it (promises.stet).
 - If there's no heading, every line ends as it would with no Outline step (outline.stet).
 
-**Footnotes.** The page never lifts a line that it recognizes as part of a table of contents. It lifts one that it recognizes as an asterisk and plain prose, like "* estimated", only as the rest of a footnote on the line above. You can still lift either (repair.stet).
+**Footnotes.** The page never lifts a line that it recognizes as part of a table of contents. It lifts one that it recognizes as an asterisk and plain prose, like "* estimated", only as the rest of a footnote on the line above. You can still lift either (repair.stet). It lifts a line that it recognizes as a wrapped date only as the rest of a footnote too (layout.stet).
 
 **Footnotes in brackets.**
 
@@ -164,7 +165,7 @@ Headings don't change that: an item stays one unless it opens a heading, and is 
 REVIEWS.md has texts on which some of these fail.
 
 - Rule 5, and finding where pages turn. Generated documents have to lose just their margins. Their bodies are full of figures, lines that look like headers, wrapped references to pages, lists of contents, numbered paragraphs, headings that count up, and tables within a page or over a turn. The rule can still fail, as the next section says.
-- Recognizing "o", section numbers, rarer bullets, markers that have lost their space or need company, contents lines, starred prose, and where lines close up. Some proofs above rest on these. So rule 4 is proved only of the items that are recognized.
+- Recognizing "o", section numbers, rarer bullets, markers that have lost their space or need company, contents lines, starred prose, wrapped dates, and where lines close up. Some proofs above rest on these. So rule 4 is proved only of the items that are recognized.
 - Guessing the headings, their levels and their second lines.
 - That a line which you add to a heading is taken in, that a heading's marks open its line in Markdown with a space after them, and that a text with every heading unmade is copied as if it had none.
 - That only footnotes are lifted, and that a list of references stays whole. Rule 1's proofs keep the order of whatever is left in the body, but a body line that's taken for a footnote moves to the end.

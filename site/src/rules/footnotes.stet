@@ -1,5 +1,6 @@
 // Finds the footnotes on each page.
 import ./contents { is_contents_line }
+import ./dates { is_wrapped_date }
 import ./decisions { Guess, sure, unsure }
 import ./entries { numbered_lists }
 import ./lines { Line }
@@ -11,7 +12,7 @@ import ./prose
 // A new sentence this near the foot of the page, or the next note, still belongs to a note.
 const most_lines_to_foot = 5
 
-pub data Note { label: Text, lines: List<Size>, guess: Guess } where guess.is_yes
+pub data Note { label: Text, lines: List<Size>, guess: Guess } where guess.is_yes and lines.size > 0
 
 // A note has no line of a table of contents, and doesn't open with an asterisk and plain prose.
 pub spec fn may_be_in_note(text: Str, is_first: Bool) -> Bool {
@@ -30,13 +31,15 @@ pub spec fn spares_body(note: Note, lines: [Line]) -> Bool {
 // Each page is the positions of its lines, without its headers. `measure` is a full line's width.
 pub fn find_notes(lines: [Line], pages: [List<Size>], measure: Int) -> List<Note> {
   claim every note in result { spares_body(note, lines) }
+  claim every note in result { not is_wrapped_date(lines, note.lines[0]) }
   claim if every places in pages { is_unbroken(places) } {
     every note in result { is_unbroken(note.lines) }
   }
 
   var notes = List<Note>()
   for places in pages {
-    page = Page { lines: places.map(at => lines[at]), places, measure }
+    dates = Set.of(places.filter(at => is_wrapped_date(lines, at)))
+    page = Page { lines: places.map(at => lines[at]), places, dates, measure }
     page.add_notes(edit notes)
   }
 
@@ -47,7 +50,8 @@ pub fn find_notes(lines: [Line], pages: [List<Size>], measure: Int) -> List<Note
   notes.filter(note => not staying.has(note.lines[0]))
 }
 
-type Page { lines: List<Line>, places: List<Size>, measure: Int }
+// `dates` has the places of the lines that open with a date which has wrapped.
+type Page { lines: List<Line>, places: List<Size>, dates: Set<Size>, measure: Int }
 
 // For each label that's waiting for its note, the row of the page that last called it.
 type Calls = Map<Text, Size>
@@ -55,7 +59,9 @@ type Calls = Map<Text, Size>
 spec fn Page.may_lift(self, note: Note) -> Bool {
   every i, at in note.lines {
     any row, line in @lines { @places.get(row) == at and may_be_in_note(line.text, i == 0) }
-  } and (is_unbroken(note.lines) or not is_unbroken(@places))
+  }
+    and (is_unbroken(note.lines) or not is_unbroken(@places))
+    and not @dates.has(note.lines[0])
 }
 
 fn Page.add_notes(self, edit notes: List<Note>) {
@@ -83,6 +89,8 @@ fn Page.note_at(self, row: Size, calls: Calls, earlier: [Note]) -> Note? {
 
   text = @lines[row].text
   label = try note_label(text)
+  if @is_date(row) { return none }
+
   end = @end_of_note(row, label, calls)
   is_finished = is_finished(@lines[end - 1].text)
   is_at_foot = @is_foot(@row_below(end), label, calls)
@@ -123,6 +131,11 @@ fn Page.note_at(self, row: Size, calls: Calls, earlier: [Note]) -> Note? {
     guess = unsure(true, "{guess.why} But it may belong to the table of contents.")
   }
 
+  if @is_date(end) {
+    guess =
+      unsure(true, "{guess.why} But the date below may carry it on, or open another footnote.")
+  }
+
   if not is_finished and end == @lines.size and @is_full(end - 1) {
     guess = unsure(true, "It stops in mid-sentence. If it goes on overleaf, lift those lines too.")
   }
@@ -138,7 +151,9 @@ fn Page.end_of_note(self, row: Size, label: Str, calls: Calls) -> Size {
   limit = min(@lines.size, row + most_lines_a_page)
   for end in row + 1..limit {
     (last, next) = (@lines[end - 1], @lines[end])
-    if next.follows_blank or @is_contents(end) or @is_foot(end, label, calls) { return end }
+    if next.follows_blank or @is_contents(end) { return end }
+    if @wraps_to_date(end) { continue }
+    if @is_foot(end, label, calls) { return end }
     if not is_finished(last.text) and (@is_full(end - 1) or prose.starts_lower(next.text)) {
       continue
     }
@@ -148,6 +163,11 @@ fn Page.end_of_note(self, row: Size, label: Str, calls: Calls) -> Size {
   }
 
   limit
+}
+
+// After a line that stops short, a date may as well open the next note.
+fn Page.wraps_to_date(self, row: Size) -> Bool {
+  @is_date(row) and (@is_full(row - 1) or prose.is_left_open(@lines[row - 1].text))
 }
 
 // Whether the page ends at this row, or the note after `label` starts there.
@@ -178,6 +198,8 @@ fn Page.leads_to_foot(self, end: Size, label: Str, calls: Calls) -> Bool {
   false
 }
 
+fn Page.is_date(self, row: Int) -> Bool { @places.get(row) is some(at) and @dates.has(at) }
+
 fn Page.is_contents(self, row: Int) -> Bool {
   @lines.get(row) is some(line) and is_contents_line(line.text)
 }
@@ -192,8 +214,11 @@ fn Page.row_below(self, end: Size) -> Size {
 // Of two lines that answer one call, the note is the one that's lower on the page.
 fn Page.has_later_rival(self, row: Size, label: Str) -> Bool {
   is_item = lists.has_marker(@lines[row].text)
-  for line in @lines[row + 1..min(@lines.size, row + most_lines_a_page)] {
-    if opening_of(line.text)?.label == label and (is_item or note_label(line.text) == label) {
+  for below in row + 1..min(@lines.size, row + most_lines_a_page) {
+    line = @lines[below]
+    if opening_of(line.text)?.label == label
+        and (is_item or note_label(line.text) == label)
+        and not @is_date(below) {
       return is_item or not lists.has_marker(line.text)
     }
 

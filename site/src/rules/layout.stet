@@ -1,5 +1,6 @@
 // The page's guess at how the document was laid out: its headers, its notes and its measures.
 import ./contents { is_contents_line }
+import ./dates { is_wrapped_date }
 import ./decisions { Guess, sure }
 import ./footnotes { Note, find_notes, is_unbroken, may_be_in_note, spares_body }
 import ./headers { Header, find_headers }
@@ -36,6 +37,9 @@ pub spec fn Layout.spares(self, at: Size, text: Str) -> Bool {
 
 pub fn Layout.new(lines: [Line]) -> Layout {
   claim every at, line in lines { result.spares(at, line.text) }
+  claim every at in 0..lines.size {
+    if result.lift_of(at).is_yes and is_wrapped_date(lines, at) { result.is_inside_note(at) }
+  }
 
   headers = find_headers(lines)
   removals =
@@ -110,6 +114,7 @@ fn lifts_of(notes: [Note], lines: [Line]) -> Map<Size, Guess> {
 fn starts_of(notes: [Note], lines: [Line]) -> Set<Size> {
   proved require every note in notes { spares_body(note, lines) }
   claim every at in result { at < lines.size and not is_starred_prose(lines[at].text) }
+  claim every at in result { any note in notes { note.lines[0] == at } }
 
   Set.of(notes.map(note => note.lines[0]))
 }

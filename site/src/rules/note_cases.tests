@@ -80,6 +80,11 @@ test "a footnote may open with a date after a finished sentence, or with what on
   expect lifted("It fell,{label} and|{label} {words}|Page 1") == "2"
 }
 
+test "a footnote with no stop is a close call, if a date that may be the next one stays below it" {
+  opening = "The wall was raised after the flood,1 and the basin was dredged.2"
+  expect lifted("{opening}|1 Hale, p 12|2 March 2021 was the day.|Page 1") == "2?"
+}
+
 test "a line that opens with a date can still be lifted" {
   survey = survey_of(new_basin)
   answers = Answers { given: Map.of([Question.lift(1)], question => (question, true)) }
