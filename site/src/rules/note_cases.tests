@@ -90,3 +90,63 @@ test "a line that opens with a date can still be lifted" {
   answers = Answers { given: Map.of([Question.lift(1)], question => (question, true)) }
   expect bracketed_text(repair(survey, answers), survey.layout).contains("[Note 2: March 2021,")
 }
+
+const complained = """
+  The wall was raised after the flood,1 and the basin was dredged. The
+  pilots were not asked, and have since complained to the board that
+  """
+
+const too_narrow = """
+  the channel is now too narrow for the larger boats, which have to wait
+  outside the bar until the tide has risen.
+  """
+
+// The first page has no number, and the second opens with the `rest`.
+fn on_unnumbered_page(note: Str, above: Str = complained, rest: Str = too_narrow) -> Text {
+  last_page = "The board has not yet answered them, and does not meet again until the|spring."
+  "{above}|{note}|{rest}|Page 2|{last_page}|Page 3"
+}
+
+test "a footnote with no stop leaves the next page's body alone" {
+  (note, lines) = each(
+    ("1 Hale, History of the Harbour, p 12", "3"),
+    ("1 Hale, History of the Harbour, p. 12.", "3"),
+    (
+      "1 The works were agreed by the commissioners at their meeting in the|spring of 1954 (Hale, p 12)",
+      "3-4",
+    ),
+    ("1 The works were agreed by the commissioners at their meeting in May.", "3"),
+    ("† Hale, History of the Harbour, p 12", "3"),
+    ("1. Hale, History of the Harbour, p 12", "3?"),
+  )
+  text = on_unnumbered_page(note)
+  expect lifted(text) == lines
+  expect mended(text).plain_text().contains("complained to the board that the channel is now")
+}
+
+test "it does so if no page has a number, or if the numbers start on the second" {
+  text = on_unnumbered_page("1 Hale, History of the Harbour, p 12")
+  expect lifted(text.replace("|Page 2", "").replace("|Page 3", "")) == "3"
+  expect lifted(text.replace("Page 2", "Page 1").replace("Page 3", "Page 2")) == "3?"
+}
+
+test "where a footnote's end doesn't show, the rest stays in the body, and it's a close call" {
+  (above, rest) =
+    (complained.replace(" that", "."), too_narrow.replace("the channel", "The channel"))
+  full = each(
+    "1 Hale, History of the Harbour and of Its Commissioners, volume 2, p 12",
+    "1 The clerk to the commissioners said so in a letter to the harbourmaster",
+  )
+  expect lifted(on_unnumbered_page(full)) == "3?"
+
+  note = each(full, "1 Hale, History of the Harbour, p 12", "1 See Hale.", "{full}.")
+  expect lifted(on_unnumbered_page(note, above: above, rest: rest)) == "3?"
+}
+
+test "a footnote that's set narrow is lifted whole from a numbered page" {
+  expect lifted("{complained}|1 Hale, History|of the Harbour.|Page 1|Hale is wrong.") == "3-4"
+}
+
+test "a heading with a call's number stays in the body, on a page with no number" {
+  expect lifted("{complained.replace(" that", ".")}|1 Methods|We dug.") == ""
+}
