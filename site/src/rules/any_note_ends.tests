@@ -1,0 +1,96 @@
+// Typesets reports whose footnotes end in every way, on pages that may have no numbers.
+import random
+import ./decisions { Answers }
+import ./repair { repair }
+import ./survey { Survey }
+
+const measure = 70
+const lines_a_page = 20
+
+const vocabulary: List<Text> = [
+  "tide", "wall", "creek", "rose", "under", "sediment", "estuary", "harbour", "commissioners",
+  "pilots", "dredged", "quarry", "the", "of", "and", "Hale",
+]
+
+// How a footnote's last line ends.
+type Ending = stop | citation | nothing
+
+fn sentences(count: Int, edit rng: random.Rng) -> Text {
+  List.filled_by(count, _ => sentence(edit rng)).join(" ")
+}
+
+// It ends in a word of its own, so that no last line is taken for a footer.
+fn sentence(edit rng: random.Rng) -> Text {
+  middle = List.filled_by(5 + rng.below(20), _ => vocabulary[rng.below(vocabulary.size)])
+  last = List.filled_by(6, _ => "{Char(u8(Int('a') + rng.below(26)))}")
+  "Then {middle.join(" ")} {last.join("")}."
+}
+
+fn typeset(paragraph: Str) -> List<Text> {
+  var lines = List<Text>(), line = ""
+  for word in paragraph.words() {
+    if line.size + word.size > measure { lines.push(replace(edit line, "").trim()) }
+    line.add("{word} ")
+  }
+
+  lines + [line.trim()]
+}
+
+fn with_call(line: Str, label: Int) -> Text {
+  var words = line.words().list().map(word => copy word)
+  words[words.find_where(word => word != "of") else panic("a line has a longer word")].add(
+    "{label}"
+  )
+  words.join(" ")
+}
+
+// Each of `notes` is the positions of one footnote's lines.
+data Report { lines: List<Text>, notes: List<List<Size>> }
+
+// Pages have numbers from the `first_numbered` on. A footnote has at most so many `paragraphs`.
+fn report(seed: u16, first_numbered: Int, ending: Ending, paragraphs: Int) -> Report {
+  var rng = random.new(seed), body = List<Text>(), drawn = Report { lines: [], notes: [] }
+  while body.size < lines_a_page * 4 { body.append(typeset(sentences(1 + rng.below(5), edit rng))) }
+
+  for page in 0..4 {
+    var text: List<Text> = body[page * lines_a_page..(page + 1) * lines_a_page]
+    labels = List.filled_by(rng.below(3), i => drawn.notes.size + 1 + i)
+    for i, label in labels { text[2 + i] = with_call(text[2 + i], label) }
+
+    drawn.lines.append(text)
+
+    for label in labels {
+      parts = List.filled_by(1 + rng.below(paragraphs), _ => sentences(1 + rng.below(3), edit rng))
+      words = "{label} {parts.join("\n")}".trim_suffix(".") + match ending {
+        :stop => "."
+        :citation => " (Hale, p 12)"
+        :nothing => ""
+      }
+
+      lines = words.lines().flat_map(part => typeset(part))
+      drawn.notes.push(List<Size>.filled_by(lines.size, i => drawn.lines.size + i))
+      drawn.lines.append(lines)
+    }
+
+    if page + 1 >= first_numbered { drawn.lines.push("Page {page + 1}") }
+  }
+
+  drawn
+}
+
+test "no line of the body is lifted, however footnotes end and whichever pages have numbers" (
+  seed: u16,
+  ending: Ending,
+) {
+  drawn = report(seed, each(1, 2, 5), ending, 2)
+  in_notes = Set.of(drawn.notes.flatten())
+  mended = repair(Survey(drawn.lines.join("\n")), Answers {})
+  expect mended.notes.filter(piece => not in_notes.has(piece.line)).map(piece => piece.text) == []
+}
+
+test "a footnote that's lifted only in part is a close call" (seed: u16, ending: Ending) {
+  drawn = report(seed, each(1, 2, 5), ending, 2)
+  for note in Survey(drawn.lines.join("\n")).layout.notes {
+    expect drawn.notes.has(note.lines) or not note.guess.is_sure
+  }
+}
