@@ -56,6 +56,11 @@ A line that nothing calls is lifted only if it opens with a dagger or with a rai
 
 Entries with a list's markers, such as "[1]", "1." or "1)", that follow one another and count up are lifted together or not at all, and only if every one is called on its page. A list that runs over a page turn is one list. You can still lift any line of it. Numbers in brackets may skip, and the others go up by one.
 
+Where a footnote ends:
+
+- Nothing may mark the turn below it. So if the body's sentence was left unfinished, the footnote ends where the text goes on in lower case, after a line of its own that has a stop or stops short.
+- Where the text can't show the end, the doubtful lines stay in the body, and the footnote is a close call. That's so where a new sentence comes next and nothing marks the turn, or where a full line with no stop could be the last. A footnote that wraps may then be cut at its first line.
+
 ### Footnotes in brackets
 
 With the switch on, the plain copy has a footnote at its call, as in "the basin. [Note 1: As they stood in May.]". Both Copy buttons, Download and the last step's flowing text follow it. The Markdown, the counts and the other steps don't, and that includes the text that the Paste step shows.
@@ -212,6 +217,6 @@ The drawn page tests (any_pages.tests) can draw such texts, so `stet test --for`
 
 ## The code
 
-site/src/rules/ has no vars or views. A `Survey` holds what the text alone says, `Answers` holds the flips, and `repair` turns the two into flowing pieces. The body first flows with no headings, titles.stet guesses them from that draft, and outline.stet sets them apart. loose_markers.stet finds the items whose markers need company, and entries.stet the lists that are lifted whole. own_labels.stet picks the labels that are the pages' own, series.stet sets aside the numbers of paragraphs and long tables, counting_lines.stet tells footers from headings that count up, and numbering.stet settles which of the rest are the pages', and so where pages turn. whole_notes.stet gathers the lifted lines into footnotes, and brackets.stet puts those at the calls that markdown.stet links. site/src/bench.stet is the state, and site/src/views/ draws it.
+site/src/rules/ has no vars or views. A `Survey` holds what the text alone says, `Answers` holds the flips, and `repair` turns the two into flowing pieces. The body first flows with no headings, titles.stet guesses them from that draft, and outline.stet sets them apart. loose_markers.stet finds the items whose markers need company, and entries.stet the lists that are lifted whole. note_ends.stet judges where a footnote ends, and page_spans.stet tells it whether a turn may have gone unmarked. own_labels.stet picks the labels that are the pages' own, series.stet sets aside the numbers of paragraphs and long tables, counting_lines.stet tells footers from headings that count up, and numbering.stet settles which of the rest are the pages', and so where pages turn. whole_notes.stet gathers the lifted lines into footnotes, and brackets.stet puts those at the calls that markdown.stet links. site/src/bench.stet is the state, and site/src/views/ draws it.
 
 The page uses Stet's look, icons, tabs, toasts, tooltips, shortcuts, uploads, panes, data_table and undo. It leaves diff_view and code_view, since their lines can't hold the buttons that flip a decision. It leaves tree_view for the outline, since a tree's row shows its buttons only when it's pointed at, and a heading's card has to show its reason and its level as the other steps' cards do.

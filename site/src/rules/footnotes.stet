@@ -5,8 +5,10 @@ import ./decisions { Guess, sure, unsure }
 import ./entries { numbered_lists }
 import ./lines { Line }
 import ./lists
+import ./note_ends { Run, Stop, is_finished, is_wide }
 import ./note_marks { call_in, is_starred_prose, opening_of }
-import ./page_numbers { most_lines_a_page }
+import ./page_numbers { Number, most_lines_a_page }
+import ./page_spans { Span, spans_of }
 import ./prose
 
 // A new sentence this near the foot of the page, or the next note, still belongs to a note.
@@ -28,8 +30,9 @@ pub spec fn spares_body(note: Note, lines: [Line]) -> Bool {
   every i, at in note.lines { at < lines.size and may_be_in_note(lines[at].text, i == 0) }
 }
 
-// Each page is the positions of its lines, without its headers. `measure` is a full line's width.
-pub fn find_notes(lines: [Line], pages: [List<Size>], measure: Int) -> List<Note> {
+// Each page is the positions of its lines, without its headers. `marks` are the pages' numbers, in
+// order, and `measure` is a full line's width.
+pub fn find_notes(lines: [Line], pages: [List<Size>], marks: [Number], measure: Int) -> List<Note> {
   claim every note in result { spares_body(note, lines) }
   claim every note in result { not is_wrapped_date(lines, note.lines[0]) }
   claim if every places in pages { is_unbroken(places) } {
@@ -37,9 +40,19 @@ pub fn find_notes(lines: [Line], pages: [List<Size>], measure: Int) -> List<Note
   }
 
   var notes = List<Note>()
-  for places in pages {
+  spans = spans_of(lines, pages, marks)
+  for i, places in pages {
     dates = Set.of(places.filter(at => is_wrapped_date(lines, at)))
-    page = Page { lines: places.map(at => lines[at]), places, dates, measure }
+    overleaf = if pages.get(i + 1)?.first() is some(at) { lines[at].text } else { "" }
+    page = Page {
+      lines: places.map(at => lines[at]),
+      places,
+      dates,
+      measure,
+      span: spans[i],
+      overleaf,
+    }
+
     page.add_notes(edit notes)
   }
 
@@ -50,8 +63,16 @@ pub fn find_notes(lines: [Line], pages: [List<Size>], measure: Int) -> List<Note
   notes.filter(note => not staying.has(note.lines[0]))
 }
 
-// `dates` has the places of the lines that open with a date which has wrapped.
-type Page { lines: List<Line>, places: List<Size>, dates: Set<Size>, measure: Int }
+// `dates` has the places of the lines that open with a date which has wrapped. `overleaf` is the
+// next page's first line, if there is one.
+type Page {
+  lines: List<Line>,
+  places: List<Size>,
+  dates: Set<Size>,
+  measure: Int,
+  span: Span,
+  overleaf: Text,
+}
 
 // For each label that's waiting for its note, the row of the page that last called it.
 type Calls = Map<Text, Size>
@@ -67,9 +88,9 @@ spec fn Page.may_lift(self, note: Note) -> Bool {
 fn Page.add_notes(self, edit notes: List<Note>) {
   claim every note in notes { (old notes).has(note) or @may_lift(note) }
 
-  var calls = Calls(), row: Size = 0
+  var calls = Calls(), row: Size = 0, last_in_body: Int = -1
   while row < @lines.size {
-    if @note_at(row, calls, notes) is some(note) {
+    if @note_at(row, last_in_body, calls, notes) is some(note) {
       _ = calls.swap_remove(note.label)
       row += note.lines.size
       notes.push(note)
@@ -80,18 +101,34 @@ fn Page.add_notes(self, edit notes: List<Note>) {
       if call_in(word) is some(call) { calls[call.label] = row }
     }
 
+    last_in_body = row
     row += 1
   }
 }
 
-fn Page.note_at(self, row: Size, calls: Calls, earlier: [Note]) -> Note? {
+fn Page.note_at(self, row: Size, last_in_body: Int, calls: Calls, earlier: [Note]) -> Note? {
   claim if result is some(note) { @may_lift(note) }
 
   text = @lines[row].text
   label = try note_label(text)
   if @is_date(row) { return none }
 
-  end = @end_of_note(row, label, calls)
+  call = if calls.get(label) is some(at) and row - at <= most_lines_a_page { at } else { none }
+  by_shape = @end_of_note(row, label, calls)
+  reach = @reach_of(row, by_shape, label, calls)
+  extent = Run {
+    lines: @lines[row..reach],
+    by_shape: by_shape - row,
+    above: @lines.get(last_in_body),
+    lines_above: row,
+    stop: @stop_at(reach, row, label, calls),
+    span: @span,
+    measure: @measure,
+    is_called: call is not none,
+  }.extent()
+
+  // Whether it's a note at all is judged with its doubtful lines, though they're left in the body.
+  end = if extent.is_sure { row + extent.size } else { by_shape }
   is_finished = is_finished(@lines[end - 1].text)
   is_at_foot = @is_foot(@row_below(end), label, calls)
 
@@ -100,11 +137,14 @@ fn Page.note_at(self, row: Size, calls: Calls, earlier: [Note]) -> Note? {
   if runs_into_contents and (lists.has_marker(text) or @is_contents(row - 1)) { return none }
 
   // A numbered heading or a list item may happen to have the number of a call.
-  if (lists.has_marker(text) or not is_finished) and not is_at_foot { return none }
+  if (lists.has_marker(text) or not is_finished) and not (is_at_foot or extent.is_evident) {
+    return none
+  }
+
   if @has_later_rival(row, label) { return none }
 
-  var guess = if calls.get(label) is some(call) and row - call <= most_lines_a_page {
-    sure(true, "Line {@lines[call].number} calls it.")
+  var guess = if call is some(caller) {
+    sure(true, "Line {@lines[caller].number} calls it.")
   } else if lists.has_marker(text) {
     return none
   } else if is_only_for_notes(prose.first_word(text)) {
@@ -131,16 +171,45 @@ fn Page.note_at(self, row: Size, calls: Calls, earlier: [Note]) -> Note? {
     guess = unsure(true, "{guess.why} But it may belong to the table of contents.")
   }
 
-  if @is_date(end) {
-    guess =
-      unsure(true, "{guess.why} But the date below may carry it on, or open another footnote.")
-  }
-
-  if not is_finished and end == @lines.size and @is_full(end - 1) {
+  if not extent.is_sure or @is_date(end) {
+    guess = unsure(true, "{guess.why} But the lines below may belong to it. If so, lift those too.")
+  } else if not is_finished and end == @lines.size and @is_full(end - 1) {
     guess = unsure(true, "It stops in mid-sentence. If it goes on overleaf, lift those lines too.")
   }
 
-  Note { label, lines: @places[row..end], guess }
+  Note { label, lines: @places[row..row + extent.size], guess }
+}
+
+// How far the note at `row` could run, if its shape doesn't end it at `from`.
+fn Page.reach_of(self, row: Size, from: Size, label: Str, calls: Calls) -> Size {
+  claim result >= from
+  claim every inside in from..result { not @is_contents(inside) }
+
+  limit = max(from, min(@lines.size, row + most_lines_a_page))
+  for end in from..limit {
+    if @is_contents(end) { return end }
+    if @wraps_to_date(end) { continue }
+
+    // A line that isn't taken to open a note may still be one, and mustn't be run into this.
+    text = @lines[end].text
+    may_open = opening_of(text) is not none or is_awaited(prose.first_word(text), label, calls)
+    is_wrapped = @is_full(end - 1) and not is_finished(@lines[end - 1].text)
+    if @is_foot(end, label, calls) or (may_open and not is_wrapped) { return end }
+  }
+
+  limit
+}
+
+// What's at `end`, below the note at `row`.
+fn Page.stop_at(self, end: Size, row: Size, label: Str, calls: Calls) -> Stop {
+  line = @lines.get(end) else return :turn(@overleaf)
+  next = note_label(line.text) else return :other
+  if @lines[row..end].any(above => is_calling(above, next)) { return :called_within }
+  if next != label and calls.has(next) and not @is_date(end) {
+    :called_above
+  } else {
+    :uncalled_note
+  }
 }
 
 fn Page.end_of_note(self, row: Size, label: Str, calls: Calls) -> Size {
@@ -182,7 +251,16 @@ fn Page.is_foot(self, row: Int, label: Str, calls: Calls) -> Bool {
     return false
   }
 
-  calls.has(next.label) or is_next_label(label, next.label)
+  is_awaited(next.label, label, calls)
+}
+
+// Whether a note that's labeled `next` may follow the one with this `label`.
+fn is_awaited(next: Str, label: Str, calls: Calls) -> Bool {
+  calls.has(next) or is_next_label(label, next)
+}
+
+fn is_calling(line: Line, label: Str) -> Bool {
+  line.text.words().any(word => call_in(word)?.label == label)
 }
 
 // Whether the note that stops at `end` has only notes between it and the foot of the page, or the
@@ -222,13 +300,13 @@ fn Page.has_later_rival(self, row: Size, label: Str) -> Bool {
       return is_item or not lists.has_marker(line.text)
     }
 
-    if line.text.words().any(word => call_in(word)?.label == label) { return false }
+    if is_calling(line, label) { return false }
   }
 
   false
 }
 
-fn Page.is_full(self, row: Int) -> Bool { @lines[row].width * 10 >= @measure * 8 }
+fn Page.is_full(self, row: Int) -> Bool { is_wide(@lines[row], @measure) }
 
 // The label of a line that may be taken to open a note. The user can lift the others too.
 fn note_label(text: Str) -> Text? {
@@ -239,10 +317,6 @@ fn note_label(text: Str) -> Text? {
 // An asterisk may be a bullet, and a raised number that's part of a word may be an isotope's.
 fn is_only_for_notes(word: Str) -> Bool {
   prose.first_char(word) is some('†' | '‡') or word.chars.all(prose.is_raised_digit)
-}
-
-fn is_finished(text: Str) -> Bool {
-  prose.ends_sentence(text) or prose.is_address(prose.last_word(text))
 }
 
 fn is_next_label(label: Str, next: Str) -> Bool {

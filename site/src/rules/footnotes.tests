@@ -4,7 +4,7 @@ import ./lines { read_lines }
 fn notes_on(text: Str) -> List<Text> {
   lines = read_lines(text.replace("|", "\n"))
   page = List<Size>.filled_by(lines.size, at => at)
-  find_notes(lines, [page], 30).map(note => {
+  find_notes(lines, [page], [], 30).map(note => {
     words = note.lines.map(at => lines[at].text).join("|")
     if note.guess.is_sure { words } else { "{words} (doubtful)" }
   })
@@ -62,7 +62,11 @@ test "a note without a call, or without an end, is doubtful" {
 
 expect notes_on("It fell.|³ See Hale.") == ["³ See Hale."]
 expect notes_on("It fell.|³See Hale.") == ["³See Hale. (doubtful)"]
-expect notes_on("It fell.2|1 See Hale.|2 Ibid.|It rose.") == ["1 See Hale. (doubtful)", "2 Ibid."]
+
+expect notes_on("It fell.2|1 See Hale.|2 Ibid.|It rose.")
+  == ["1 See Hale. (doubtful)", "2 Ibid. (doubtful)"]
+
+expect notes_on("It fell.2 It|1 See Hale.|2 Ibid.|rose.") == ["1 See Hale. (doubtful)", "2 Ibid."]
 expect notes_on("It fell.*|* See Hale.") == ["* See Hale. (doubtful)"]
 expect notes_on("").is_empty()
 

@@ -15,8 +15,9 @@ import ./series { Role }
 // A longer run of repeated lines is a repeated passage, and not a footer followed by a header.
 const most_lines_in_margins = 6
 
-// Lines that are judged together, since they're the same apart from their numbers.
-pub data Header { is_page_number: Bool, guesses: Map<Size, Guess> }
+// Lines that are judged together, since they're the same apart from their numbers. `marks` are
+// those of their numbers that count the pages.
+pub data Header { is_page_number: Bool, guesses: Map<Size, Guess>, marks: List<Number> }
 
 // The numbers that were `found` on lines of their own, the lines that come back, the numbers of
 // paragraphs and rows, and what all that says of the pages.
@@ -95,14 +96,20 @@ pub fn find_headers(lines: [Line]) -> List<Header> {
     }
   }
 
+  marks = Map.of(pages.marks, mark => (mark.line, mark))
   groups = guesses.keys().sorted().group_by(at => shape_of(lines[at].text)).values()
   var headers = groups.map(places => Header {
     is_page_number: false,
     guesses: Map.of(places, at => (at, guesses[at])),
+    marks: places.filter_map(at => marks.get(at)),
   })
 
   if not numbers.is_empty() {
-    headers.insert(0, Header { is_page_number: true, guesses: numbers })
+    headers.insert(0, Header {
+      is_page_number: true,
+      guesses: numbers,
+      marks: pages.marks.filter(mark => numbers.has(mark.line)),
+    })
   }
 
   headers

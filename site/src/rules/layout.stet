@@ -48,7 +48,8 @@ pub fn Layout.new(lines: [Line]) -> Layout {
   kept = pages.flat_map(page => page)
   measure = overall_measure(kept.map(at => lines[at].width))
 
-  notes = find_notes(lines, pages, measure)
+  marks = headers.flat_map(header => header.marks).sorted_by(mark => mark.line)
+  notes = find_notes(lines, pages, marks, measure)
   lifts = lifts_of(notes, lines)
   note_starts = starts_of(notes, lines)
   body = kept.filter(at => not lifts.has(at))
@@ -114,7 +115,9 @@ fn lifts_of(notes: [Note], lines: [Line]) -> Map<Size, Guess> {
 fn starts_of(notes: [Note], lines: [Line]) -> Set<Size> {
   proved require every note in notes { spares_body(note, lines) }
   claim every at in result { at < lines.size and not is_starred_prose(lines[at].text) }
-  claim every at in result { any note in notes { note.lines[0] == at } }
+  claim every at in result {
+    any note in notes { note.lines[0] == at }
+  }
 
   Set.of(notes.map(note => note.lines[0]))
 }

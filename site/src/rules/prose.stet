@@ -42,9 +42,13 @@ pub fn ends_sentence(text: Str) -> Bool {
 // A colon may end a line or a paragraph, but its sentence goes on.
 pub fn is_unfinished(text: Str) -> Bool { not ends_sentence(text) or text.ends_with(":") }
 
-// Whether a line ends on a word or a mark that no sentence would end on, even with its stop left out.
+// Whether a line ends on a word or a mark that no sentence would end on, even with its stop left
+// out.
 pub fn is_left_open(text: Str) -> Bool {
-  last_char(text) is some(',' | ';' | ':' | '-' | '–' | '—') or last_word(text) is "a" | "an" | "the" | "of" | "and" | "or" | "to" | "in" | "for" | "with" | "by" | "on" | "at" | "from" | "as" | "that" | "which" | "is" | "was" | "are" | "were" | "their" | "its" | "see"
+  last_char(text) is some(',' | ';' | ':' | '-' | '–' | '—')
+    or last_word(text) is "a" | "an" | "the" | "of" | "and" | "or" | "to" | "in" | "for" | "with"
+      | "by" | "on" | "at" | "from" | "as" | "that" | "which" | "is" | "was" | "are" | "were"
+      | "their" | "its" | "see"
 }
 
 // Whether one sentence seems to run from the first line into the second.
