@@ -150,3 +150,64 @@ test "a footnote that's set narrow is lifted whole from a numbered page" {
 test "a heading with a call's number stays in the body, on a page with no number" {
   expect lifted("{complained.replace(" that", ".")}|1 Methods|We dug.") == ""
 }
+
+const long_note = """
+  1 The works were agreed by the commissioners at their meeting in May.
+  They were let to a builder from the county town, who had never worked
+  on a tidal site before, and who failed within the year. The board then
+  took the work into its own hands, and hired the men by the day, at a
+  rate that was well above what the farmers were paying at the time, so
+  that the harvest was got in late. The whole story is told by Hale, who
+  had it from the clerk.
+  """
+
+const two_paragraphs = """
+  1 The works were agreed in May.
+  Hale gives the date as June, but he is wrong.
+  """
+
+fn on_numbered_page(note: Str) -> Text { "{complained}|{note}|Page 1|{too_narrow}|Page 2" }
+
+test "a long footnote is lifted whole, and the body's sentence joins up" {
+  (note, lines) = each((long_note, "3-9"), (two_paragraphs, "3-4"))
+  text = each(on_numbered_page(note), on_numbered_page(note).replace("Page 1|", ""))
+  expect lifted(text) == lines
+  expect mended(text).plain_text().lines()[0] == "{complained} {too_narrow}".replace("\n", " ")
+}
+
+test "a footnote's second paragraph goes into its brackets, even after a blank line" {
+  expect in_brackets(on_numbered_page(two_paragraphs.replace("\n", each("\n", "\n\n")))).contains(
+    "flood, [Note 1: The works were agreed in May. Hale gives the date as June, but he is wrong.] and"
+  )
+}
+
+test "a long footnote may have a list's marker, no last stop, or an abbreviation at a line's end" {
+  expect lifted(on_numbered_page(long_note.replace("1 The", each("1. The", "[1] The")))) == "3-9?"
+  expect lifted(on_numbered_page(long_note.trim_suffix("."))) == "3-9"
+  expect lifted(on_numbered_page(long_note.trim_suffix(", who\nhad it from the clerk."))) == "3-8?"
+  expect lifted(on_numbered_page(long_note.replace("May.\nThey", "1954 etc.\nand"))) == "3-9"
+}
+
+test "a footnote runs to the next one, or to the foot of a numbered page, whatever the sentences do" {
+  above = complained.replace("board that", "board.2")
+  expect lifted("{above}|{two_paragraphs}|2 See Hale.") == "3-4 5"
+  expect lifted("{above}|{long_note}|2 See Hale.|He is wrong.|Page 1|It rose.") == "3-9 10-11"
+}
+
+test "a footnote doesn't run on into a heading, a column of the body or another footnote" {
+  column = "It rose.|".repeat(15)
+  expect lifted("{complained}|1 See Hale.|{each("Methods|We dug.|", column)}Page 1") == "3?"
+  expect lifted(on_numbered_page("1 See Hale.|2 van Dyke is wrong.")) == "3"
+}
+
+test "a line of a long footnote can still be put back" {
+  answers = Answers { given: Map.of([Question.lift(3)], question => (question, false)) }
+  expect repair(survey_of(on_numbered_page(two_paragraphs)), answers).notes.size == 1
+}
+
+test "the items of a list in a footnote stay apart" {
+  items = "# raising the wall,\n# facing it with stone.".replace("#", each("•", "−"))
+  note = "1 The works had two parts:\n{items}"
+  expect lifted(on_numbered_page(note)) == "3-5"
+  expect mended(on_numbered_page(note)).plain_text().ends_with(note)
+}
