@@ -94,3 +94,8 @@ test "a footnote that's lifted only in part is a close call" (seed: u16, ending:
     expect drawn.notes.has(note.lines) or not note.guess.is_sure
   }
 }
+
+test "on numbered pages, each footnote that ends in a stop is lifted whole" (seed: u16) {
+  drawn = report(seed, 1, :stop, 2)
+  expect Survey(drawn.lines.join("\n")).layout.notes.map(note => note.lines) == drawn.notes
+}
