@@ -53,7 +53,13 @@ pub fn Layout.new(lines: [Line]) -> Layout {
   lifts = lifts_of(notes, lines)
   note_starts = starts_of(notes, lines)
   body = kept.filter(at => not lifts.has(at))
-  loose_items = items_in_company(lines, body)
+
+  // A footnote's first line is left out, since its label would pass for a marker.
+  var loose_items = items_in_company(lines, body)
+  for note in notes {
+    loose_items.extend(items_in_company(lines, note.lines[1..]).keys())
+  }
+
   spacing = spacing_of(lines, body)
   streams: List<List<Size>> = [body, lifts.keys()]
 

@@ -11,14 +11,14 @@ const most_digits = 3
 // "4.2" is counted 2 in the series "4.#". A marker with no count follows any other of its series.
 data Marker { series: Text, count: Int? = none }
 
-// `body` is the positions of the body's lines, and so is the result.
-pub fn items_in_company(lines: [Line], body: [Size]) -> Set<Size> {
+// `stream` is the positions of the body's lines, or of a footnote's. The result is positions too.
+pub fn items_in_company(lines: [Line], stream: [Size]) -> Set<Size> {
   var items = Set<Size>(), latest = Map<Marker, Size>()
-  for i, at in body {
+  for i, at in stream {
     text = lines[at].text
     marker = counted_marker(text) else framed_marker(text) else symbol_marker(text) else continue
     before = Marker { ..marker, count: marker.count.map(count => count - 1) }
-    if latest.get(before) is some(k) and i - k <= most_lines_apart { items.extend([body[k], at]) }
+    if latest.get(before) is some(k) and i - k <= most_lines_apart { items.extend([stream[k], at]) }
     latest[marker] = i
   }
 

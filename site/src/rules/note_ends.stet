@@ -35,13 +35,13 @@ pub fn Run.extent(self) -> Extent {
   whole = @lines.size
   is_foot_shown = @stop == :called_above or @is_joined_overleaf()
   if @resumption(is_foot_shown) is some(size) {
-    if size <= @by_shape {
+    if size <= @by_shape or (@is_sentence_open() and @may_go_on_to(size, false)) {
       is_rivaled = is_foot_shown or (@span == :one_page and size < @by_shape)
       is_evident = if @has_marker() { @is_in_mid_sentence() } else { @is_sentence_open() }
       return Extent { size, is_sure: not is_rivaled or @stops_short_and_ends(size), is_evident }
     }
-  } else if is_foot_shown {
-    if whole == @by_shape {
+  } else if is_foot_shown or @fills_foot_of_page() {
+    if whole == @by_shape or @may_go_on_to(whole, is_foot_shown and @span == :one_page) {
       return Extent { size: whole, is_sure: true }
     }
   }
@@ -96,6 +96,31 @@ fn Run.resumption(self, is_foot_shown: Bool) -> Size? {
 
 fn Run.is_joined_overleaf(self) -> Bool {
   @stop is :turn(overleaf) and @is_sentence_open() and goes_on(overleaf) and @closes(@lines.size)
+}
+
+// Whether the page's numbers leave no room for a turn, and the run ends as a note would. A column
+// of the body would have several paragraphs, and break off in mid-sentence.
+fn Run.fills_foot_of_page(self) -> Bool {
+  is_one_paragraph = @first_paragraph() == @lines.size and not @has_marker()
+  @span == :one_page and @stop != :other and (is_one_paragraph or @closes(@lines.size))
+}
+
+fn Run.first_paragraph(self) -> Size {
+  for end in 1..@lines.size {
+    if not @is_full(end - 1) or (@lines[end].follows_blank and @closes(end)) { return end }
+  }
+
+  @lines.size
+}
+
+// Whether a note may run past where its shape would end it. Further paragraphs that could fill a
+// page or a column need the page's numbers and its sentences to agree, which they do if `is_firm`.
+fn Run.may_go_on_to(self, end: Size, is_firm: Bool) -> Bool {
+  if not @is_called or any row in 0..end { @is_title(row) } { return false }
+  further = end - @first_paragraph()
+  further <= 0
+    or ((is_firm or further < fewest_lines_a_full_page)
+      and (@is_in_mid_sentence() or not @has_marker()))
 }
 
 // Whether the body could go on at `end`, though nothing says so.
