@@ -435,3 +435,34 @@ test "the guess about the space after an address stands, as the one close call" 
   expect findings.breaks(mended).map(it => (it.lead().question, it.lead().is_doubtful()))
     == [(:space(0, 1), true)]
 }
+
+test "an item under a minus sign may open with a figure" {
+  opening = "The board has agreed to these works, which will take it six years:"
+  (first, last) = each(
+    (
+      "− raising the wall by a metre along the whole of the north shore,",
+      "− dredging the channel.",
+    ),
+    ("− 300 tons of stone for the wall along the whole of the north shore,", "− 2 barges."),
+  )
+  items = "{first}\n− 20 new lights, which will be seen from the bar on most nights,\n{last}"
+  expect copy_of("{opening}\n{items}") == "{opening}\n\n{items}"
+}
+
+test "a minus sign is prose if it's alone, or has no space after it" {
+  text = """
+    The cold store was kept all through the winter at a steady level of
+    −20 degrees, and the ice house, which stands just behind it, was at
+    −5 degrees for the most part. The sum that is left in hand comes to 400
+    − 20 for the lights, which is enough to pay for the dredging.
+    """
+  expect copy_of(text) == text.replace("\n", " ")
+}
+
+test "a line under a minus sign can be made no item" {
+  text =
+    "It comes to a sum of about four hundred\n− 20 for the lights, and then as much as\n− 5 more."
+  answers = Answers { given: Map.of([Question.open_item(1), :open_item(2)], it => (it, false)) }
+  expect copy_of(text).lines().size == 4
+  expect repair(Survey(text), answers).plain_text() == text.replace("\n", " ")
+}
