@@ -1,5 +1,6 @@
 // Draws lists with every form of label, and checks that each item comes back on a line of its own.
 // The labels are built here, so this doesn't lean on the code that recognizes them, as proofs do.
+import random
 import ./decisions { Answers }
 import ./repair { repair }
 import ./survey { Survey }
@@ -93,4 +94,20 @@ test "items stay apart under markers that only their company shows to be markers
   (form, counts) = each(loose_starts)
   items = [first] + others.first_items(5)
   expect_items_apart(items, index => form.replace("#", "{counts.char_list()[index]}"))
+}
+
+const signs: List<Text> = ["−", "‒", "―", "∗", "⦁", "»", "§", "Ø", "🔹"]
+
+const openings: List<Text> = [
+  "dredge", "20 yards of", "£300 for", "“Gull”, or", "(in May) dredge", "½ of",
+]
+
+// Lines that all open like "§ 12" may well be prose, so one item has a word, unless the sign is
+// "−".
+test "items stay apart whatever comes after their sign" (first: Item, others: Items, seed: u16) {
+  var rng = random.new(seed)
+  (sign, items) = (each(signs), [first] + others.first_items(5))
+  var starts = items.map(_ => "{sign} {openings[rng.below(openings.size)]}")
+  if sign != "−" { starts[rng.below(starts.size)] = "{sign} dredge" }
+  expect_items_apart(items, index => starts[index])
 }
