@@ -109,6 +109,7 @@ A *title* is a body line of twelve words at most that stops short, and doesn't e
 
 - A line that opens with a bullet or a label is an item. A number with one letter after it, as in "1a." or "(2A)", is a label wherever a number is, and so is a doubled letter in parentheses, such as "(aa)".
 - A marker that could be prose counts only within fifteen lines of the one before or after it in its list. Such are "4.1 pay", "1 Pay", "A.1", "1:", "Step 1:", "(a)pay", labels in other scripts such as "б)" and "（1）", and signs such as "−", "§" and "∗".
+- A line that opens with "−" and a space is an item near another of its list, whatever comes next. A lone one is prose, and so is "−20", with no space. Under the other signs, as in "§ 12", an item may open with a figure only if another in its list opens with a word.
 - Markdown puts its own bullet in place of a plain one. A tick, a circled number or a plus sign stays, and so does a number that Markdown would show as another.
 - Word's second bullet is copied as "o". A line that opens with it and goes on in lower case is an item when the body line before it ends in a colon or is part of an item. That follows your flips, but a restored header doesn't end the list. Elsewhere, footnotes included, it's prose, since "o" is a word in Spanish and Portuguese.
 

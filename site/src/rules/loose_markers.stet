@@ -13,15 +13,20 @@ data Marker { series: Text, count: Int? = none }
 
 // `stream` is the positions of the body's lines, or of a footnote's. The result is positions too.
 pub fn items_in_company(lines: [Line], stream: [Size]) -> Set<Size> {
-  var items = Set<Size>(), latest = Map<Marker, Size>()
+  var items = Set<Size>(), latest = Map<Marker, Size>(), signed = List<Signed>()
   for i, at in stream {
     text = lines[at].text
-    marker = counted_marker(text) else framed_marker(text) else symbol_marker(text) else continue
+    marker = counted_marker(text) else framed_marker(text) else {
+      if signed_line(text, i) is some(line) { signed.push(line) }
+      continue
+    }
+
     before = Marker { ..marker, count: marker.count.map(count => count - 1) }
     if latest.get(before) is some(k) and i - k <= most_lines_apart { items.extend([stream[k], at]) }
     latest[marker] = i
   }
 
+  for list in signed_lists(signed) { items.extend(list.map(line => stream[line.row])) }
   items
 }
 
@@ -77,13 +82,36 @@ fn is_numeral(c: Char) -> Bool {
   unicode.is_digit(c) or "一二三四五六七八九十".contains("{c}")
 }
 
-// A sign or a picture that has words after it. Word's bullets may be copied as "§", "Ø" and "ü".
-fn symbol_marker(text: Str) -> Marker? {
+// A line that opens with a sign or a picture, and its place in the stream. One like "§ 12" is an
+// item only in a list with another that `is_like_item`.
+data Signed { sign: Char, row: Size, is_like_item: Bool }
+
+// Word's bullets may be copied as "§", "Ø" and "ü". A figure's own sign has no space after it.
+fn signed_line(text: Str, row: Size) -> Signed? {
   var rest = text
-  symbol = try rest.next_char()
-  is_symbol = unicode.category(symbol) == :other_symbol
-    or symbol is '-' | '−' | '‒' | '―' | '∗' | '⦁' | '»' | '>' | '§'
+  sign = try rest.next_char()
+  is_sign = unicode.category(sign) == :other_symbol
+    or sign is '-' | '−' | '‒' | '―' | '∗' | '⦁' | '»' | '>' | '§'
     or prose.first_word(text) is "Ø" | "ü"
-  opening = try prose.first_char(rest.trim_prefix("\u{fe0f}").trim())
-  if is_symbol and unicode.is_letter(opening) { Marker { series: "{symbol}" } } else { none }
+  words = rest.trim_prefix("\u{fe0f}")
+  has_word = unicode.is_letter(try prose.first_char(words.trim()))
+  if not (is_sign and (has_word or words.starts_with(" "))) { return none }
+  Signed { sign, row, is_like_item: has_word or sign == '−' }
+}
+
+// Each list is two or more lines that have one sign, and are each near the last.
+fn signed_lists(signed: [Signed]) -> List<List<Signed>> {
+  var lists = List<List<Signed>>()
+  for line in signed.sorted_by(it => it.sign) {
+    if edit lists.last() is some(list)
+        and list.last() is some(last)
+        and last.sign == line.sign
+        and line.row - last.row <= most_lines_apart {
+      list.push(line)
+    } else {
+      lists.push([line])
+    }
+  }
+
+  lists.filter(list => list.size >= 2 and list.any(line => line.is_like_item))
 }

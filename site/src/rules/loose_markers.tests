@@ -26,3 +26,7 @@ test "prose that opens with figures, initials or signs has no items" {
   )
   expect items_of(text).is_empty()
 }
+
+expect items_of("− 20 lights|− 2 barges|−5 degrees") == [0, 1]
+expect items_of("§ 300 tons|§ 20 lights|§ Dredge|» 2 barges") == [0, 1, 2]
+expect items_of("− 20 lights|{"and so on|".repeat(15)}− 2 barges").is_empty()
