@@ -60,7 +60,7 @@ Where a footnote ends:
 
 - Nothing may mark the turn below it. So if the body's sentence was left unfinished, the footnote ends where the text goes on in lower case, after a line of its own that has a stop or stops short.
 - A footnote that's called is lifted whole, however long it is, as far as the place where the body's sentence goes on, the next footnote that's called above it, or the foot of the page. That last needs the sentence to go on overleaf, or else a form feed or the pages' numbers to show that no turn was missed. Its paragraphs are joined into one, but its list items stay apart.
-- It doesn't run on into a title. Its later paragraphs must come to under fifteen lines, unless the pages' numbers show that no turn was missed, and the body's sentence or the next footnote bears that out. If it opens with a list's marker, such as "1.", it has later paragraphs only if it breaks into a sentence.
+- It doesn't run on into a title. Its later paragraphs must come to under fifteen lines, unless the pages' numbers show that no turn was missed, and the body's sentence or the next footnote bears that out. If it opens with a list's marker, such as "1.", it has later paragraphs only if it breaks into a sentence, and it isn't run on at all if the fifteen lines of the body above it have such a marker too.
 - Where the text can't show the end, the doubtful lines stay in the body, and the footnote is a close call. That's so where a new sentence comes next and nothing marks the turn, or where a full line with no stop could be the last. A footnote that wraps may then be cut at its first line.
 
 ### Footnotes in brackets

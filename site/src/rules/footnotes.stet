@@ -88,9 +88,9 @@ spec fn Page.may_lift(self, note: Note) -> Bool {
 fn Page.add_notes(self, edit notes: List<Note>) {
   claim every note in notes { (old notes).has(note) or @may_lift(note) }
 
-  var calls = Calls(), row: Size = 0, last_in_body: Int = -1
+  var calls = Calls(), row: Size = 0, body_end: Size = 0
   while row < @lines.size {
-    if @note_at(row, last_in_body, calls, notes) is some(note) {
+    if @note_at(row, body_end, calls, notes) is some(note) {
       _ = calls.swap_remove(note.label)
       row += note.lines.size
       notes.push(note)
@@ -101,26 +101,30 @@ fn Page.add_notes(self, edit notes: List<Note>) {
       if call_in(word) is some(call) { calls[call.label] = row }
     }
 
-    last_in_body = row
     row += 1
+    body_end = row
   }
 }
 
-fn Page.note_at(self, row: Size, last_in_body: Int, calls: Calls, earlier: [Note]) -> Note? {
+// Only notes come between `body_end` and `row`.
+fn Page.note_at(self, row: Size, body_end: Size, calls: Calls, earlier: [Note]) -> Note? {
   claim if result is some(note) { @may_lift(note) }
 
   text = @lines[row].text
   label = try note_label(text)
   if @is_date(row) { return none }
 
+  // With no call and no raised mark, it has only its number to go by.
   call = if calls.get(label) is some(at) and row - at <= most_lines_a_page { at } else { none }
+  is_in_turn = is_next_label(earlier.last()?.label else "0", label)
+  if call is none and not is_in_turn and text[0].is_digit() { return none }
+
   by_shape = @end_of_note(row, label, calls)
   reach = @reach_of(row, by_shape, label, calls)
   extent = Run {
     lines: @lines[row..reach],
     by_shape: by_shape - row,
-    above: @lines.get(last_in_body),
-    lines_above: row,
+    body: @lines[..body_end],
     stop: @stop_at(reach, row, label, calls),
     span: @span,
     measure: @measure,
@@ -155,9 +159,7 @@ fn Page.note_at(self, row: Size, last_in_body: Int, calls: Calls, earlier: [Note
       true,
       "It opens with a raised number at the foot of a page, but no call to it was found.",
     )
-  } else if is_finished
-      and is_next_label(earlier.last()?.label else "0", label)
-      and @leads_to_foot(end, label, calls) {
+  } else if is_finished and is_in_turn and @leads_to_foot(end, label, calls) {
     unsure(true, "It’s numbered in turn at the foot of a page, but no call to it was found.")
   } else {
     return none

@@ -200,6 +200,12 @@ test "a footnote doesn't run on into a heading, a column of the body or another 
   expect lifted(on_numbered_page("1 See Hale.|2 van Dyke is wrong.")) == "3"
 }
 
+test "a list's last item doesn't take the body with it, though a pointer seems to call it" {
+  items = "* Raise the wall|* Dredge the channel from the bar up to the old ferry steps, and more"
+  expect lifted("It takes an int* value.|{items}|* Mend the lights.|We dug.|Page 1|and so on.")
+    == ""
+}
+
 test "a line of a long footnote can still be put back" {
   answers = Answers { given: Map.of([Question.lift(3)], question => (question, false)) }
   expect repair(survey_of(on_numbered_page(two_paragraphs)), answers).notes.size == 1

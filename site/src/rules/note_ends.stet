@@ -7,18 +7,17 @@ import ./page_numbers { fewest_lines_a_full_page }
 import ./page_spans { Span }
 import ./prose
 
+const most_lines_an_item = 15
+
 // What stops a run. A note that's `called_above` is at the same foot, and one that's
 // `called_within` has the body before it.
 pub type Stop = turn(overleaf: Text) | called_above | called_within | uncalled_note | other
 
-// The lines from a note's first to the last that could be its own. `above` is the body's last line
-// before it, if there are `lines_above`, and `measure` is a full line's width. By the lines' shapes
-// alone, the note would have `by_shape` of them.
+// The lines from a note's first to the last that could be its own. By their shapes alone, it would have `by_shape` of them. `body` is the page down to the body's last line, and `measure` is a full line's width.
 pub data Run {
   lines: [Line],
   by_shape: Size,
-  above: Line?,
-  lines_above: Size,
+  body: [Line],
   stop: Stop,
   span: Span,
   measure: Int,
@@ -37,7 +36,7 @@ pub fn Run.extent(self) -> Extent {
   if @resumption(is_foot_shown) is some(size) {
     if size <= @by_shape or (@is_sentence_open() and @may_go_on_to(size, false)) {
       is_rivaled = is_foot_shown or (@span == :one_page and size < @by_shape)
-      is_evident = if @has_marker() { @is_in_mid_sentence() } else { @is_sentence_open() }
+      is_evident = @is_sentence_open() and not @may_be_item()
       return Extent { size, is_sure: not is_rivaled or @stops_short_and_ends(size), is_evident }
     }
   } else if is_foot_shown or @fills_foot_of_page() {
@@ -116,11 +115,11 @@ fn Run.first_paragraph(self) -> Size {
 // Whether a note may run past where its shape would end it. Further paragraphs that could fill a
 // page or a column need the page's numbers and its sentences to agree, which they do if `is_firm`.
 fn Run.may_go_on_to(self, end: Size, is_firm: Bool) -> Bool {
-  if not @is_called or any row in 0..end { @is_title(row) } { return false }
+  if not @is_called or @is_in_list() or any row in 0..end { @is_title(row) } { return false }
   further = end - @first_paragraph()
   further <= 0
     or ((is_firm or further < fewest_lines_a_full_page)
-      and (@is_in_mid_sentence() or not @has_marker()))
+      and not @may_be_item())
 }
 
 // Whether the body could go on at `end`, though nothing says so.
@@ -143,7 +142,7 @@ fn Run.may_hold_body(self, end: Size) -> Bool {
   if overleaf.is_empty() { return @span == :several_pages }
 
   // Among full pages, only the last is likely to be short enough to fit.
-  is_too_short = @lines.size < fewest_lines_a_full_page <= @lines_above
+  is_too_short = @lines.size < fewest_lines_a_full_page <= @body.size
   not is_too_short and (@span == :several_pages or @is_in_mid_sentence())
 }
 
@@ -175,11 +174,18 @@ fn Run.is_full(self, row: Size) -> Bool {
 
 fn Run.has_marker(self) -> Bool { lists.has_marker(@lines[0].text) }
 
-fn Run.is_sentence_open(self) -> Bool { @above is some(line) and prose.is_unfinished(line.text) }
+fn Run.is_in_list(self) -> Bool {
+  @body.last_items(most_lines_an_item).any(line => lists.are_marked_alike(line.text, @lines[0].text))
+}
+
+// A list doesn't start in the middle of a sentence.
+fn Run.may_be_item(self) -> Bool { @has_marker() and (@is_in_list() or not @is_in_mid_sentence()) }
+
+fn Run.is_sentence_open(self) -> Bool { @body.last() is some(line) and prose.is_unfinished(line.text) }
 
 // A heading or an item may have no stop, but it seldom fills its line.
 fn Run.is_in_mid_sentence(self) -> Bool {
-  @above is some(line) and not prose.ends_sentence(line.text) and is_wide(line, @measure)
+  @body.last() is some(line) and not prose.ends_sentence(line.text) and is_wide(line, @measure)
 }
 
 pub fn is_wide(line: Line, measure: Int) -> Bool { line.width * 10 >= measure * 8 }
