@@ -134,3 +134,21 @@ test "a figure, a contents line and a starred line stay until they're clicked" {
   expect copied(tab)
     == "The fee* for tide2 is at most.\n\nSo ends it.\n\n2 Fees . . . . 4\n*estimated"
 }
+
+test "a footnote whose end doesn't show is a close call, and its rest can be lifted" {
+  tab = open_step("Footnotes", "The wall was raised after the flood.1\n1 See Hale.\nHe is wrong.")
+  expect tab.texts(css(".why"))
+    == ["Line 1 calls it. But the lines below may belong to it. If so, lift those too."]
+  expect tab.count(css(".finding .badge")) == 1
+  expect copied(tab).ends_with("He is wrong.\n\n1 See Hale.")
+  tab.click("Lift out line 3: He is wrong.")
+  expect copied(tab).ends_with("1 See Hale.\n\nHe is wrong.")
+}
+
+test "lines that count up say that they may be headings, and can be restored" {
+  tab = open_step("Headers", "Day 1 of 3\nA.\nB.\nDay 2 of 3\nC.\nD.\nDay 3 of 3\nE.")
+  why = "It counts up as page numbers do, but it may be a heading."
+  expect tab.texts(css(".why")) == [why, why, why] and tab.count(css(".finding .badge")) == 3
+  tab.click("Restore all 3: Day 1 of 3")
+  expect copied(tab).count("Day") == 3
+}
