@@ -194,6 +194,12 @@ test "a footnote runs to the next one, or to the foot of a numbered page, whatev
   expect lifted("{above}|{long_note}|2 See Hale.|He is wrong.|Page 1|It rose.") == "3-9 10-11"
 }
 
+test "the last page is whole if its number is at its top, but not if the numbers just stop" {
+  (first_page, last_page) = ("It rose.|So did we.", "It fell.1|1 See Hale.|He is wrong.")
+  expect lifted("Page 1|{first_page}|Page 2|{last_page}") == "6-7"
+  expect lifted("{first_page}|Page 1|{last_page}") == "5?"
+}
+
 test "a footnote doesn't run on into a heading, a column of the body or another footnote" {
   column = "It rose.|".repeat(15)
   expect lifted("{complained}|1 See Hale.|{each("Methods|We dug.|", column)}Page 1") == "3?"

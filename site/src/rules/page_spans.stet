@@ -9,7 +9,8 @@ pub type Span = one_page | several_pages | unknown
 // Each page is the positions of its lines, without its headers. `marks` are the pages' numbers, in
 // order.
 pub fn spans_of(lines: [Line], pages: [List<Size>], marks: [Number]) -> List<Span> {
-  ends_in_margin = pages.last()?.last() != lines.size - 1
+  are_at_foot = pages.last()?.last() != lines.size - 1
+    or (marks.first() is some(mark) and mark.value == 1 and pages[0].first() is some(first) and first < mark.line)
   List.filled_by(pages.size, i => {
     (some(first), some(last)) = (pages[i].first(), pages[i].last()) else return :unknown
     start: Int = pages.get(i - 1)?.last() else -1
@@ -19,10 +20,10 @@ pub fn spans_of(lines: [Line], pages: [List<Size>], marks: [Number]) -> List<Spa
     match (number_within(marks, start, first), number_within(marks, last, end)) {
       (some(above), some(below)) if below - above > 1 => :several_pages
       (some(above), some(below)) if below >= above => :one_page
-      (some(_), none) if end == lines.size => :one_page
+      (some(_), none) if end == lines.size and not are_at_foot => :one_page
       (_, some(1)) => :one_page
       // A 2 at the foot closes the second page, but at the top it would follow the first.
-      (none, some(2)) if i == 0 and ends_in_margin => :several_pages
+      (none, some(2)) if i == 0 and are_at_foot => :several_pages
       else => :unknown
     }
   })
