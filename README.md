@@ -58,8 +58,8 @@ Entries with a list's markers, such as "[1]", "1." or "1)", that follow one anot
 
 Where a footnote ends:
 
-- Nothing may mark the turn below it. So if the body's sentence was left unfinished, the footnote ends where the text goes on in lower case, after a line of its own that has a stop or stops short.
-- A footnote that's called is lifted whole, however long it is, as far as the place where the body's sentence goes on, the next footnote that's called above it, or the foot of the page. That last needs the sentence to go on overleaf, or else a form feed or the pages' numbers to show that no turn was missed. Its paragraphs are joined into one, but its list items stay apart.
+- The turn below it may be unmarked. So if the body's sentence was left unfinished, the footnote ends where the text goes on in lower case, after a line of its own that has a stop or stops short.
+- A footnote that's called is lifted whole, up to 200 lines, as far as the place where the body's sentence goes on, the next footnote that's called above it, or the foot of the page. That last needs the sentence to go on overleaf, or else a form feed or the pages' numbers to show that no turn was missed. Its paragraphs are joined into one, but its list items stay apart.
 - It doesn't run on into a title. Its later paragraphs must come to under fifteen lines, unless the pages' numbers show that no turn was missed, and the body's sentence or the next footnote bears that out. If it opens with a list's marker, such as "1.", it has later paragraphs only if it breaks into a sentence, and it isn't run on at all if the fifteen lines of the body above it have such a marker too.
 - Where the text can't show the end, the doubtful lines stay in the body, and the footnote is a close call. That's so where a new sentence comes next and nothing marks the turn, or where a full line with no stop could be the last. A footnote that wraps may then be cut at its first line.
 
@@ -170,12 +170,13 @@ Headings don't change that: an item stays one unless it opens a heading, and is 
 
 ### Only tested
 
-REVIEWS.md has texts on which some of these fail.
+"Known faults" lists where the reviews found some of these to fail, and REVIEWS.md has their texts.
 
 - Rule 5, and finding where pages turn. Generated documents have to lose just their margins. Their bodies are full of figures, lines that look like headers, wrapped references to pages, lists of contents, numbered paragraphs, headings that count up, and tables within a page or over a turn. The rule can still fail, as the next section says.
 - Recognizing "o", section numbers, rarer bullets, markers that have lost their space or need company, contents lines, starred prose, wrapped dates, and where lines close up. Some proofs above rest on these. So rule 4 is proved only of the items that are recognized.
 - Guessing the headings, their levels and their second lines.
 - That a line which you add to a heading is taken in, that a heading's marks open its line in Markdown with a space after them, and that a text with every heading unmade is copied as if it had none.
+- Where a footnote ends, and that it's a close call if that doesn't show. Typeset reports have to keep their whole body, with or without their pages' numbers.
 - That only footnotes are lifted, and that a list of references stays whole. Rule 1's proofs keep the order of whatever is left in the body, but a body line that's taken for a footnote moves to the end.
 - That a footnote goes into brackets whenever it can, at the call that Markdown links and with the right label, and that the word loses just its mark. Also which paragraphs are one footnote's, that its spaces and hyphens and the figures and stops of its first line are kept, and that the footnotes which stay at the end keep their order.
 - That an address keeps its hyphen, that the space after one is a close call, and whether a hyphen that stays has a space after it.
@@ -189,6 +190,12 @@ REVIEWS.md has texts on which some of these fail.
 It has no dictionary but the text itself, so a compound that appears only once may lose its hyphen in a text that also splits words at syllables, and a split word may keep one in a text that mostly breaks compounds. In a short text, one word can settle the habit. Its few word lists are English. It doesn't rebuild tables, nested lists or interleaved columns, and it only knows an item by its marker. A header that appears just once needs a click to remove it, and the overleaf half of a long footnote needs one on each line to lift it.
 
 A word that only looks like a call, such as "Windows3" or a reference's "[4]", loses its number to a footnote in brackets if it's the one that Markdown links. The number is still there, as the footnote's label.
+
+It can't see where a page's footnotes start or stop:
+
+- A footnote may still take lines of the body, with no close call, if its last line is full and they make one paragraph with it down to the text's end or the next turn. It may too if the body goes on with a capital, and a later paragraph within fifteen lines opens in lower case.
+- On a numbered page, up to fourteen lines that end in a stop are taken for the rest of the called footnote above them, even if they're a caption or a short column, or the call is a false one.
+- On a page with no number, a footnote that has no stop and doesn't read like a citation may be taken for a heading, and stay in the body. So does one that opens with a list's marker, on any page, if it has a second paragraph and comes after a finished sentence.
 
 It can't see type, so it knows a heading only by its shape:
 
@@ -216,7 +223,47 @@ Some texts can't settle the rules for headers, page numbers and items:
 - One bare number doesn't show that pages are numbered, so headers are then guessed.
 - A Spanish or Portuguese "o" that opens a line after a colon, or inside an item, is taken for a bullet. A list of lower-case "o" items with no colon or item before it is taken for prose.
 
-The drawn page tests (any_pages.tests) can draw such texts, so `stet test --for` may meet one. Of the 3.6 million texts that their seeds give, about 160 come out wrong, and 54 of those lose a line of the body. At worst it's one in 2,200, for bare page numbers with no header. That leaves out the two tests of labels in the body. None of their 524,000 texts with a steady count comes out wrong, but 31 of the 131,000 whose labels skip or start again do, and 30 of those lose a line of the body.
+The drawn page tests (any_pages.tests) can draw such texts, so `stet test --for` may meet one. Of the 3.6 million texts that their seeds give, about 160 come out wrong, and 54 of those lose a line of the body. At worst it's one in 2,200, for bare page numbers with no header. That leaves out the tests of headings that count up, and the two of labels in the body. For those two, none of the 524,000 texts with a steady count comes out wrong, but 31 of the 131,000 whose labels skip or start again do, and 30 of those lose a line of the body.
+
+### Known faults
+
+The reviews found these, and they still stand. None is a close call unless it says so.
+
+Headers and page numbers:
+
+- A header that opens with the page's number and ends in a stop or a question mark, such as "2 Hale et al.", is never removed.
+- Page numbers that are written "[3]", "(3)", "3.", "• 3 •" or "III" stay in the text, and so do roman ones past "xx" and those from 1900 to 2099.
+- A first page's bare "1" stays if the other pages have their numbers in a header, and the second page's header may stay with it.
+- A heading that happens to top a few pages of many is removed as a header.
+- A footnote such as "1 Ibid.", or the end of a sentence, is removed as a footer if it closes three pages running, though as a close call.
+- A short chapter's header that stays, such as "Chapter 4: Example 5", may become a heading in the outline.
+
+Footnotes:
+
+- Of two words that seem to call one footnote, the lower on the page gets it, even if it's "400 m²" or a citation's "[1]", and no click moves the link.
+- A footnote whose call wasn't found may be linked to a word on an earlier page, so "400 m²" can lose its "²" there, though the Footnotes step says that there's no call.
+- A call isn't found if it's beside another or before a dash or a quote, as in "flood,¹,²" (where only the second is), "flood,[1][2]", "flood1—the" and "basin2”", so its footnote doesn't go into brackets.
+- A raised number that's copied on a line of its own is neither a call nor a label, so it stays in the text, may break its sentence, and may leave its footnote in the body.
+- A footnote that opens with a figure, such as "2 42 U.S.C. § 1983.", is run into the footnote before it, or left in the body.
+- A line of contents with no dots is lifted for sure if something on its page seems to call it, as the raised numbers after authors' names do.
+- In a copy with a blank line after every line, a footnote that wraps is lifted only if it's called, and the body's sentence, the next footnote or the pages' numbers show where it ends.
+
+Paragraphs and lists:
+
+- A paragraph may be broken in mid-sentence beside a very long line, such as Chromium's viewer makes wherever a word was split.
+- Items that open with "[a]" or "1.)" are run together.
+
+Markdown:
+
+- A footnote's items, and whatever follows a break in it, aren't indented, so they read as the body's, and the page counts each as a footnote.
+- A label's stop is kept, so "¹) See Hale." becomes "[^1]: ) See Hale."
+- A scene break of "* * *" becomes a list item.
+- A web address that's in parentheses, or opens with "www.", gets a backslash before a "_" or a "~".
+
+Editing and speed:
+
+- Words that you paste over a line which you removed by hand are removed too, unless you delete that line first.
+- Thousands of lines that count up as "¹And", "²And", with no page turn, take half a minute or more.
 
 ## The code
 

@@ -114,8 +114,9 @@ fn Page.note_at(self, row: Size, body_end: Size, calls: Calls, earlier: [Note]) 
   label = try note_label(text)
   if @is_date(row) { return none }
 
-  // With no call and no raised mark, it has only its number to go by.
   call = if calls.get(label) is some(at) and row - at <= most_lines_a_page { at } else { none }
+
+  // With no call and no raised mark, it has only its number to go by.
   is_in_turn = is_next_label(earlier.last()?.label else "0", label)
   if call is none and not is_in_turn and text[0].is_digit() { return none }
 

@@ -1,4 +1,4 @@
-// Judges where a footnote ends. Nothing may mark the turn below it, and then the next page's body
+// Judges where a footnote ends. The turn below it may be unmarked, and then the next page's body
 // follows as if it were more of the note. The best sign is where the body's sentence goes on.
 import ./breaks
 import ./lines { Line }
@@ -13,7 +13,9 @@ const most_lines_an_item = 15
 // `called_within` has the body before it.
 pub type Stop = turn(overleaf: Text) | called_above | called_within | uncalled_note | other
 
-// The lines from a note's first to the last that could be its own. By their shapes alone, it would have `by_shape` of them. `body` is the page down to the body's last line, and `measure` is a full line's width.
+// The lines from a note's first to the last that could be its own. By their shapes alone, it would
+// have `by_shape` of them. `body` is the page down to the body's last line, and `measure` is a full
+// line's width.
 pub data Run {
   lines: [Line],
   by_shape: Size,
@@ -117,9 +119,7 @@ fn Run.first_paragraph(self) -> Size {
 fn Run.may_go_on_to(self, end: Size, is_firm: Bool) -> Bool {
   if not @is_called or @is_in_list() or any row in 0..end { @is_title(row) } { return false }
   further = end - @first_paragraph()
-  further <= 0
-    or ((is_firm or further < fewest_lines_a_full_page)
-      and not @may_be_item())
+  further <= 0 or ((is_firm or further < fewest_lines_a_full_page) and not @may_be_item())
 }
 
 // Whether the body could go on at `end`, though nothing says so.
@@ -175,13 +175,18 @@ fn Run.is_full(self, row: Size) -> Bool {
 fn Run.has_marker(self) -> Bool { lists.has_marker(@lines[0].text) }
 
 fn Run.is_in_list(self) -> Bool {
-  @body.last_items(most_lines_an_item).any(line => lists.are_marked_alike(line.text, @lines[0].text))
+  @body.last_items(most_lines_an_item)
+    .any(line => lists.are_marked_alike(line.text, @lines[0].text))
 }
 
 // A list doesn't start in the middle of a sentence.
-fn Run.may_be_item(self) -> Bool { @has_marker() and (@is_in_list() or not @is_in_mid_sentence()) }
+fn Run.may_be_item(self) -> Bool {
+  @has_marker() and (@is_in_list() or not @is_in_mid_sentence())
+}
 
-fn Run.is_sentence_open(self) -> Bool { @body.last() is some(line) and prose.is_unfinished(line.text) }
+fn Run.is_sentence_open(self) -> Bool {
+  @body.last() is some(line) and prose.is_unfinished(line.text)
+}
 
 // A heading or an item may have no stop, but it seldom fills its line.
 fn Run.is_in_mid_sentence(self) -> Bool {

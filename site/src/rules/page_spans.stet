@@ -10,7 +10,10 @@ pub type Span = one_page | several_pages | unknown
 // order.
 pub fn spans_of(lines: [Line], pages: [List<Size>], marks: [Number]) -> List<Span> {
   are_at_foot = pages.last()?.last() != lines.size - 1
-    or (marks.first() is some(mark) and mark.value == 1 and pages[0].first() is some(first) and first < mark.line)
+    or (marks.first() is some(mark)
+      and mark.value == 1
+      and pages[0].first() is some(first)
+      and first < mark.line)
   List.filled_by(pages.size, i => {
     (some(first), some(last)) = (pages[i].first(), pages[i].last()) else return :unknown
     start: Int = pages.get(i - 1)?.last() else -1
