@@ -223,3 +223,134 @@ test "the items of a list in a footnote stay apart" {
   expect lifted(on_numbered_page(note)) == "3-5"
   expect mended(on_numbered_page(note)).plain_text().ends_with(note)
 }
+
+const paper = """
+  1 Introduction
+  Small harbours silt up faster than large ones [1], and dredging is their
+  greatest cost [2]. We ask whether a sea wall makes that any worse.
+  2 Related Work
+  Hale surveyed the basin after the flood, and found that the channel had
+  moved some way to the north. Roe came to the same view, though he also
+  thought that the wall was to blame, and said so to the commissioners
+  Page 2
+  at their meeting in the spring. Nobody has measured it since then.
+  Page 3
+  """
+
+const two_calls = "The wall was raised after the flood,1 and the basin was dredged.2"
+
+const not_asked = """
+  The pilots were not asked, and have since complained to the board that
+  the channel is too narrow for the larger boats.
+  """
+
+const sounded = """
+  We sounded the channel at every tide for a month, from the bar up to the
+  old ferry steps.
+  """
+
+const unanswered = "Page 2|The board has not yet answered them.|Page 3"
+
+test "a numbered heading stays, though a citation seems to call it" {
+  heading = each(
+    "2 Related Work",
+    "2 Tides, Silt and Weather",
+    "2 Tides, Silt and the Flood of 1953",
+    "2 Mean Sea Level (MSL)",
+    "2 Where the silt comes from",
+    "2 Why Does It Silt Up?",
+  )
+  numbered = paper.replace("2 Related Work", heading)
+  text = each(numbered, numbered.replace("Page 2\n", "").replace("\nPage 3", ""))
+  expect lifted(text) == ""
+  expect markdown_of(mended(text)).lines().has("# {heading}")
+  expect not markdown_of(mended(text)).contains("[^")
+}
+
+test "a heading may be below a short line, or above another heading or any new sentence" {
+  above = each("", "• The cost of it|")
+  below = each(
+    "|",
+    "2.1 Surveys|",
+    "3 Surveys|",
+    "• Roe was first.|",
+    "[1] Was the first.|",
+    "40 years after the wall was raised, the board sent for a surveyor, and|",
+  )
+  expect lifted(paper.replace("2 Related Work\n", "{above}2 Related Work|{below}")) == ""
+}
+
+test "a heading takes no call from a real footnote" {
+  text = """
+    {two_calls} The
+    pilots were not asked, and have since complained to the board that
+    1 The flood of 1953.
+    2 By the county.
+    {too_narrow}
+    2 Methods
+    {sounded}
+    Page 2
+    The soundings are in the appendix.
+    Page 3
+    """
+  expect lifted(text) == "3 4"
+  expect markdown_of(mended(text)).lines().has("# 2 Methods")
+  expect mended(text).plain_text().contains("complained to the board that the channel is now")
+  expect in_brackets(text).contains("dredged. [Note 2: By the county.] The pilots")
+}
+
+const covers = "The wall was raised after the flood,1 and the basin now covers 400 m²."
+
+test "a heading doesn't show where the footnote above it ends" {
+  note = each(
+    "1 The flood of 1953.",
+    "1 Hale, History of the Harbour, p 12",
+    "1 The works were agreed by the commissioners at their meeting in May.",
+    "1 Hale, History of the Harbour and of Its Commissioners, volume 2, p 12",
+  )
+  heading = each("2 Methods", "2. Methods", "5 Methods")
+  text = "{covers}|{note}|{not_asked}|{heading}|{sounded}{each("", "|Page 1")}"
+  expect lifted(text) == "2?"
+  expect markdown_of(mended(text)).lines().has("# {heading}")
+}
+
+test "a footnote may end right above a heading" {
+  note = "1 The works were agreed by the commissioners at their meeting in May."
+  expect lifted("{covers}|{note}|5 Methods|{sounded}|Page 1") == "2"
+}
+
+test "a heading doesn't make footnotes of the list above it" {
+  (cited, items) = each(("[1]", "1. Dig it."), ("[2]", "1. Dig it.|2. Fill it."))
+  expect lifted("It was dug {cited} and filled [3].|{items}|3 Results|{sounded}|{unanswered}") == ""
+}
+
+test "a line right below the footnote before it in the count may be the next" {
+  (notes, lines) = each(
+    ("1 The flood of 1953.|2 By the county", "2 3?"),
+    (
+      "1 The flood of 1953, which was the worst that anyone in the town could|remember.|2 By the county",
+      "2-3 4?",
+    ),
+    ("2 Boats were lost.|1 The flood of 1953.|2 By the county", "3 4?"),
+  )
+  expect lifted("{two_calls}|{notes}|{not_asked}|{unanswered}") == lines
+}
+
+test "a line that reads as a citation is no heading" {
+  source =
+    each("Hale, History of the Harbour, p 12", "Hale (1990)", "Ibid., 12", "See www.hale.org")
+  expect lifted("{two_calls}|1 {source}|{not_asked}|{unanswered}") == "2?"
+}
+
+test "a footnote with no stop is lifted if it's not in a heading's place" {
+  expect lifted("{two_calls}|1 The flood|2 By the county{each(".", "")}|Page 1|{sounded}") == "2 3"
+  expect lifted("{two_calls}|2 By the county|{each("Page 1|", "\u{c}")}{sounded}") == "2"
+  expect lifted("{complained}|1 By the county|{sounded}|{unanswered}") == "3?"
+  expect lifted("{two_calls}|1 Hale, History of the|Harbour.|Page 1|{sounded}") == "2-3"
+}
+
+test "a heading can still be lifted" {
+  survey = survey_of(paper)
+  answers = Answers { given: Map.of([Question.lift(3)], question => (question, true)) }
+  expect bracketed_text(repair(survey, answers), survey.layout).contains("[Note 2: Related Work]")
+}
