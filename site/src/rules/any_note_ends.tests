@@ -99,3 +99,57 @@ test "on numbered pages, each footnote that ends in a stop is lifted whole" (see
   drawn = report(seed, 1, :stop, 2)
   expect Survey(drawn.lines.join("\n")).layout.notes.map(note => note.lines) == drawn.notes
 }
+
+fn title(edit rng: random.Rng) -> Text {
+  forms = ["Methods", "Related Work", "Tides, Silt and Weather", "The Flood of 1953", "Why Dig?"]
+  forms[rng.below(forms.size)]
+}
+
+// Each page has a few paragraphs under numbered headings, and cites the number of every heading.
+// None opens its page, where it could be the footnote that's next in the count.
+fn paper(seed: u16, first_numbered: Int) -> Report {
+  var rng = random.new(seed), drawn = Report { lines: [], notes: [] }, section = 1 + rng.below(3)
+  stop = if rng.below(4) == 0 { "." } else { "" }
+  for page in 0..4 {
+    sections = List.filled_by(rng.below(3), i => section + i)
+    labels = List.filled_by(rng.below(3), i => drawn.notes.size + 1 + i)
+    marks = sections.map(number => " [{number}] and") + labels.map(label => " tide{label}")
+    drawn.lines.append(typeset("So{marks.join("")} {sentences(1 + rng.below(2), edit rng)}"))
+    for number in sections {
+      drawn.lines.push("{number}{stop} {title(edit rng)}")
+      if rng.below(3) == 0 { drawn.lines.push("{number}.1 {title(edit rng)}") }
+      drawn.lines.append(typeset(sentences(1 + rng.below(4), edit rng)))
+    }
+
+    // The page runs on, so that it's too long to pass for the rest of a footnote.
+    drawn.lines.append(typeset(sentences(16, edit rng)))
+    for label in labels {
+      drawn.add_note("{label} {sentences(1 + rng.below(3), edit rng)}")
+    }
+
+    if page + 1 >= first_numbered { drawn.lines.push("Page {page + 1}") }
+    section += sections.size
+  }
+
+  drawn
+}
+
+fn Report.add_note(edit self, text: Str) {
+  lines = typeset(text)
+  @notes.push(List<Size>.filled_by(lines.size, i => @lines.size + i))
+  @lines.append(lines)
+}
+
+// Every footnote is found and nothing else is, and one that's cut short is a close call.
+fn Report.expect_just_its_notes(self) {
+  found = Survey(@lines.join("\n")).layout.notes
+  expect found.map(note => @lines[note.lines[0]]) == @notes.map(note => @lines[note[0]])
+  for i, note in found {
+    expect note.lines.filter(at => not @notes[i].has(at)).map(at => @lines[at]) == []
+    expect note.lines == @notes[i] or not note.guess.is_sure
+  }
+}
+
+test "just the footnotes are lifted from a paper that cites its headings' numbers" (seed: u16) {
+  paper(seed, each(1, 2, 5)).expect_just_its_notes()
+}
