@@ -52,6 +52,12 @@ Three kinds of line never open a footnote, unless you lift them:
 - A line that opens with one or more asterisks and doesn't go on with a capital, a web address or a word such as "ibid." So a table's note like "* estimated" stays by its table.
 - A line that opens with a day and an English month's name, such as "2 March", after a line that leaves its sentence unfinished, a page's number or a form feed. A colon finishes no sentence, and a short name such as "Mar." counts if a figure follows. So a real footnote that reads just like that needs a click, or is taken for the rest of the footnote above it.
 
+Nor is a numbered heading a footnote, or the rest of one, unless you lift it:
+
+- That's a line that opens like "2 Methods" or "12. Methods" (two digits at most), stops short, and has no stop at its end, though it may have a "?". The line above it ends a sentence or stops short, and a new sentence or another heading opens right below it, with no page's number or form feed between. A comma in it makes no difference.
+- It takes no call from a real footnote, and doesn't count as the next footnote in showing where the one above it ends. Any doubtful lines between them stay in the body, and that footnote is then a close call.
+- Two kinds of line may still be footnotes. One reads as a citation, since it ends like "Hale, p 12", "Hale, 1953" or "Hale (1990)", or in a web address. The other is right below the footnote before it in the count. Any other real footnote with a heading's shape and place needs a click.
+
 A line that nothing calls is lifted only if it opens with a dagger or with a raised number and a space, or if it's numbered and only notes come between it and the foot of the page or a note that's called. In that last case it's a close call.
 
 Entries with a list's markers, such as "[1]", "1." or "1)", that follow one another and count up are lifted together or not at all, and only if every one is called on its page. A list that runs over a page turn is one list. You can still lift any line of it. Numbers in brackets may skip, and the others go up by one.

@@ -100,10 +100,20 @@ test "on numbered pages, each footnote that ends in a stop is lifted whole" (see
   expect Survey(drawn.lines.join("\n")).layout.notes.map(note => note.lines) == drawn.notes
 }
 
-fn title(edit rng: random.Rng) -> Text {
-  forms = ["Methods", "Related Work", "Tides, Silt and Weather", "The Flood of 1953", "Why Dig?"]
-  forms[rng.below(forms.size)]
-}
+// Each section has its own, since headings that differ only in their numbers may pass for footers.
+const titles: List<Text> = [
+  "Aims",
+  "Methods",
+  "Related Work",
+  "Tides, Silt and Weather",
+  "The Flood of 1953",
+  "Why Dig?",
+  "Mean Sea Level (MSL)",
+  "Where the silt comes from",
+  "Costs, Risks and Gains",
+  "Results",
+  "Sources",
+]
 
 // Each page has a few paragraphs under numbered headings, and cites the number of every heading.
 // None opens its page, where it could be the footnote that's next in the count.
@@ -116,8 +126,8 @@ fn paper(seed: u16, first_numbered: Int) -> Report {
     marks = sections.map(number => " [{number}] and") + labels.map(label => " tide{label}")
     drawn.lines.append(typeset("So{marks.join("")} {sentences(1 + rng.below(2), edit rng)}"))
     for number in sections {
-      drawn.lines.push("{number}{stop} {title(edit rng)}")
-      if rng.below(3) == 0 { drawn.lines.push("{number}.1 {title(edit rng)}") }
+      drawn.lines.push("{number}{stop} {titles[number]}")
+      if rng.below(3) == 0 { drawn.lines.push("{number}.1 {titles[number - 1]}") }
       drawn.lines.append(typeset(sentences(1 + rng.below(4), edit rng)))
     }
 

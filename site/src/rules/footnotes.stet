@@ -5,7 +5,8 @@ import ./decisions { Guess, sure, unsure }
 import ./entries { numbered_lists }
 import ./lines { Line }
 import ./lists
-import ./note_ends { Run, Stop, is_finished, is_wide }
+import ./note_ends { Extent, Run, Stop, is_finished, is_wide }
+import ./note_lookalikes { numbered_headings }
 import ./note_marks { call_in, is_starred_prose, opening_of }
 import ./page_numbers { Number, most_lines_a_page }
 import ./page_spans { Span, spans_of }
@@ -30,17 +31,33 @@ pub spec fn spares_body(note: Note, lines: [Line]) -> Bool {
   every i, at in note.lines { at < lines.size and may_be_in_note(lines[at].text, i == 0) }
 }
 
+// A heading is in a note only as its first line, right below the note before it in the count.
+spec fn spares_headings(notes: [Note], headings: Set<Size>) -> Bool {
+  every k, note in notes {
+    every i, at in note.lines {
+      not headings.has(at) or (i == 0 and k > 0 and notes[k - 1].leads_to(at, note.label))
+    }
+  }
+}
+
+// Whether a note that opens on this line would be right below this one, and next in the count.
+fn Note.leads_to(self, at: Size, label: Str) -> Bool {
+  @lines.last() == at - 1 and is_next_label(@label, label)
+}
+
 // Each page is the positions of its lines, without its headers. `marks` are the pages' numbers, in
 // order, and `measure` is a full line's width.
 pub fn find_notes(lines: [Line], pages: [List<Size>], marks: [Number], measure: Int) -> List<Note> {
   claim every note in result { spares_body(note, lines) }
   claim every note in result { not is_wrapped_date(lines, note.lines[0]) }
+  claim spares_headings(result, numbered_headings(lines, pages, measure))
   claim if every places in pages { is_unbroken(places) } {
     every note in result { is_unbroken(note.lines) }
   }
 
   var notes = List<Note>()
   spans = spans_of(lines, pages, marks)
+  headings = numbered_headings(lines, pages, measure)
   for i, places in pages {
     dates = Set.of(places.filter(at => is_wrapped_date(lines, at)))
     overleaf = if pages.get(i + 1)?.first() is some(at) { lines[at].text } else { "" }
@@ -48,6 +65,7 @@ pub fn find_notes(lines: [Line], pages: [List<Size>], marks: [Number], measure: 
       lines: places.map(at => lines[at]),
       places,
       dates,
+      headings: Set.of(places.filter(at => headings.has(at))),
       measure,
       span: spans[i],
       overleaf,
@@ -60,15 +78,24 @@ pub fn find_notes(lines: [Line], pages: [List<Size>], marks: [Number], measure: 
   openings = Set.of(notes.map(note => note.lines[0]))
   torn = numbered_lists(lines, pages, measure).filter(list => not list.all(at => openings.has(at)))
   staying = Set.of(torn.flatten())
-  notes.filter(note => not staying.has(note.lines[0]))
+  var kept = List<Note>()
+  for note in notes {
+    at = note.lines[0]
+    is_below_list = headings.has(at) and kept.last()?.leads_to(at, note.label) != true
+    if not staying.has(at) and not is_below_list { kept.push(note) }
+  }
+
+  kept
 }
 
-// `dates` has the places of the lines that open with a date which has wrapped. `overleaf` is the
-// next page's first line, if there is one.
+// `dates` has the places of the lines that open with a date which has wrapped, and `headings` of
+// those with a heading's shape and place. `overleaf` is the next page's first line, if there is
+// one.
 type Page {
   lines: List<Line>,
   places: List<Size>,
   dates: Set<Size>,
+  headings: Set<Size>,
   measure: Int,
   span: Span,
   overleaf: Text,
@@ -83,6 +110,7 @@ spec fn Page.may_lift(self, note: Note) -> Bool {
   }
     and (is_unbroken(note.lines) or not is_unbroken(@places))
     and not @dates.has(note.lines[0])
+    and every i in 1..note.lines.size { not @headings.has(note.lines[i]) }
 }
 
 fn Page.add_notes(self, edit notes: List<Note>) {
@@ -113,6 +141,7 @@ fn Page.note_at(self, row: Size, body_end: Size, calls: Calls, earlier: [Note]) 
   text = @lines[row].text
   label = try note_label(text)
   if @is_date(row) { return none }
+  if @is_heading(row) and earlier.last()?.leads_to(@places[row], label) != true { return none }
 
   call = if calls.get(label) is some(at) and row - at <= most_lines_a_page { at } else { none }
 
@@ -122,7 +151,7 @@ fn Page.note_at(self, row: Size, body_end: Size, calls: Calls, earlier: [Note]) 
 
   by_shape = @end_of_note(row, label, calls)
   reach = @reach_of(row, by_shape, label, calls)
-  extent = Run {
+  run = Run {
     lines: @lines[row..reach],
     by_shape: by_shape - row,
     body: @lines[..body_end],
@@ -130,10 +159,11 @@ fn Page.note_at(self, row: Size, body_end: Size, calls: Calls, earlier: [Note]) 
     span: @span,
     measure: @measure,
     is_called: call is not none,
-  }.extent()
+  }
 
   // Whether it's a note at all is judged with its doubtful lines, though they're left in the body.
-  end = if extent.is_sure { row + extent.size } else { by_shape }
+  widest = run.extent()
+  end = if widest.is_sure { row + widest.size } else { by_shape }
   is_finished = is_finished(@lines[end - 1].text)
   is_at_foot = @is_foot(@row_below(end), label, calls)
 
@@ -142,11 +172,11 @@ fn Page.note_at(self, row: Size, body_end: Size, calls: Calls, earlier: [Note]) 
   if runs_into_contents and (lists.has_marker(text) or @is_contents(row - 1)) { return none }
 
   // A numbered heading or a list item may happen to have the number of a call.
-  if (lists.has_marker(text) or not is_finished) and not (is_at_foot or extent.is_evident) {
+  if (lists.has_marker(text) or not is_finished) and not (is_at_foot or widest.is_evident) {
     return none
   }
 
-  if @has_later_rival(row, label) { return none }
+  if @has_later_rival(row, label, calls) { return none }
 
   var guess = if call is some(caller) {
     sure(true, "Line {@lines[caller].number} calls it.")
@@ -174,6 +204,7 @@ fn Page.note_at(self, row: Size, body_end: Size, calls: Calls, earlier: [Note]) 
     guess = unsure(true, "{guess.why} But it may belong to the table of contents.")
   }
 
+  extent = @extent_above_body(run, row, label) else widest
   if not extent.is_sure or @is_date(end) {
     guess = unsure(true, "{guess.why} But the lines below may belong to it. If so, lift those too.")
   } else if not is_finished and end == @lines.size and @is_full(end - 1) {
@@ -183,14 +214,26 @@ fn Page.note_at(self, row: Size, body_end: Size, calls: Calls, earlier: [Note]) 
   Note { label, lines: @places[row..row + extent.size], guess }
 }
 
+// The extent of the note at `row`, if a line below it shows that the body has resumed.
+fn Page.extent_above_body(self, run: Run, row: Size, label: Str) -> Extent? {
+  proved require 1 <= run.by_shape <= run.lines.size
+  claim if result is some(extent) { 1 <= extent.size <= run.lines.size }
+
+  reach = row + run.lines.size
+  if not @is_heading(reach) { return none }
+  extent = run.extent_above(run.lines.size)
+  is_next_note = row + extent.size == reach and @is_foot(reach, label, Calls())
+  if is_next_note { none } else { extent }
+}
+
 // How far the note at `row` could run, if its shape doesn't end it at `from`.
 fn Page.reach_of(self, row: Size, from: Size, label: Str, calls: Calls) -> Size {
   claim result >= from
-  claim every inside in from..result { not @is_contents(inside) }
+  claim every inside in from..result { not @is_barrier(inside) }
 
   limit = max(from, min(@lines.size, row + most_lines_a_page))
   for end in from..limit {
-    if @is_contents(end) { return end }
+    if @is_barrier(end) { return end }
     if @wraps_to_date(end) { continue }
 
     // A line that isn't taken to open a note may still be one, and mustn't be run into this.
@@ -218,12 +261,12 @@ fn Page.stop_at(self, end: Size, row: Size, label: Str, calls: Calls) -> Stop {
 fn Page.end_of_note(self, row: Size, label: Str, calls: Calls) -> Size {
   // Any line may be tried as a note, so the search mustn't run on through a text that has no turns.
   claim result <= row + most_lines_a_page
-  claim every inside in row + 1..result { not @is_contents(inside) }
+  claim every inside in row + 1..result { not @is_barrier(inside) }
 
   limit = min(@lines.size, row + most_lines_a_page)
   for end in row + 1..limit {
     (last, next) = (@lines[end - 1], @lines[end])
-    if next.follows_blank or @is_contents(end) { return end }
+    if next.follows_blank or @is_barrier(end) { return end }
     if @wraps_to_date(end) { continue }
     if @is_foot(end, label, calls) { return end }
     if not is_finished(last.text) and (@is_full(end - 1) or prose.starts_lower(next.text)) {
@@ -254,7 +297,11 @@ fn Page.is_foot(self, row: Int, label: Str, calls: Calls) -> Bool {
     return false
   }
 
-  is_awaited(next.label, label, calls)
+  if @is_heading(row) {
+    is_next_label(label, next.label)
+  } else {
+    is_awaited(next.label, label, calls)
+  }
 }
 
 // Whether a note that's labeled `next` may follow the one with this `label`.
@@ -281,6 +328,11 @@ fn Page.leads_to_foot(self, end: Size, label: Str, calls: Calls) -> Bool {
 
 fn Page.is_date(self, row: Int) -> Bool { @places.get(row) is some(at) and @dates.has(at) }
 
+fn Page.is_heading(self, row: Int) -> Bool { @places.get(row) is some(at) and @headings.has(at) }
+
+// No note runs on through such a line.
+fn Page.is_barrier(self, row: Int) -> Bool { @is_contents(row) or @is_heading(row) }
+
 fn Page.is_contents(self, row: Int) -> Bool {
   @lines.get(row) is some(line) and is_contents_line(line.text)
 }
@@ -293,14 +345,23 @@ fn Page.row_below(self, end: Size) -> Size {
 }
 
 // Of two lines that answer one call, the note is the one that's lower on the page.
-fn Page.has_later_rival(self, row: Size, label: Str) -> Bool {
+fn Page.has_later_rival(self, row: Size, label: Str, calls: Calls) -> Bool {
   is_item = lists.has_marker(@lines[row].text)
+
+  // Where the note before this label's ends, if that's below too.
+  var next_in_count: Size? = none
   for below in row + 1..min(@lines.size, row + most_lines_a_page) {
     line = @lines[below]
-    if opening_of(line.text)?.label == label
+    other = opening_of(line.text)?.label
+    if other == label
         and (is_item or note_label(line.text) == label)
-        and not @is_date(below) {
+        and not @is_date(below)
+        and (not @is_heading(below) or next_in_count == below) {
       return is_item or not lists.has_marker(line.text)
+    }
+
+    if other is some(before) and is_next_label(before, label) and calls.has(before) {
+      next_in_count = @end_of_note(below, before, calls)
     }
 
     if is_calling(line, label) { return false }

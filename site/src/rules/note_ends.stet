@@ -50,6 +50,27 @@ pub fn Run.extent(self) -> Extent {
   @cautious_extent()
 }
 
+// The extent of a note that has a line of the body `body_at` lines below its first. Whatever stops
+// the run is then not at this note's foot, and the body may have resumed after any sentence.
+pub fn Run.extent_above(self, body_at: Size) -> Extent {
+  proved require 1 <= @by_shape <= @lines.size and body_at >= 1
+  claim 1 <= result.size <= min(body_at, @lines.size)
+
+  extent = Run { ..self, stop: :other }.extent()
+  is_resumed = extent.is_sure and extent.size < @lines.size
+  if is_resumed and extent.size <= body_at { return extent }
+
+  size = min(extent.size, min(@by_shape, body_at))
+  for end in 1..size {
+    last = @lines[end - 1].text
+    if (is_finished(last) or is_like_citation(last) or not @closes(size)) and @may_end_at(end) {
+      return Extent { size: end, is_sure: false }
+    }
+  }
+
+  Extent { size, is_sure: size == body_at and @closes(size) }
+}
+
 // With nothing to show where it ends, a note has only the lines that can't be the body's.
 fn Run.cautious_extent(self) -> Extent {
   proved require 1 <= @by_shape <= @lines.size
@@ -206,7 +227,7 @@ fn goes_on(text: Str) -> Bool {
 }
 
 // As "Hale, History, p 12" and "see Hale (1990)" are, which often have no stop.
-fn is_like_citation(text: Str) -> Bool {
+pub fn is_like_citation(text: Str) -> Bool {
   prose.last_char(text) is some('0'..='9' | ')')
     and (text.has(',')
       or text.has('(')
