@@ -354,3 +354,63 @@ test "a heading can still be lifted" {
   answers = Answers { given: Map.of([Question.lift(3)], question => (question, true)) }
   expect bracketed_text(repair(survey, answers), survey.layout).contains("[Note 2: Related Work]")
 }
+
+const first_column =
+  "The wall was raised after the flood,1 and the|basin was dredged in the same year."
+
+const second_column = """
+  The pilots were not asked, and have since
+  complained to the board.2 They say that the
+  channel is too narrow for the larger boats.
+  """
+
+const by_a_letter = "2 By a letter from their clerk."
+
+fn in_columns(note: Str, second: Str = second_column, first: Str = first_column) -> Text {
+  "{first}|{note}|{second}|{by_a_letter}|Page 1|The board has not yet answered them.|Page 2"
+}
+
+test "a footnote leaves the next column alone, and that column's footnote keeps its call" {
+  text = in_columns("1 The flood of 1953.")
+  expect lifted(text) == "3? 7"
+  expect in_brackets(text).contains("flood, [Note 1: The flood of 1953.] and")
+  expect in_brackets(text).contains("board. [Note 2: By a letter from their clerk.] They")
+}
+
+test "it does so however it ends, and whatever it seems to call itself" {
+  (note, lines) = each(
+    ("1 The flood of 1953, as told by the old clerk.", "3? 7"),
+    ("1 Hale, History of the Harbour, p 12", "3? 7"),
+    ("1 The flood of 1953, as told by the old clerk", "3? 7"),
+    ("1 The flood of 1953, which rose over the quay and|covered 400 m².", "3-4? 8"),
+  )
+  expect lifted(in_columns(note)) == lines
+}
+
+test "the lines above the call stay too, though a list comes between" {
+  second = "The pilots asked for this.|7. A light.|They wrote to the board.2"
+  expect lifted(in_columns("1 The flood of 1953.", second: second)) == "3? 7"
+}
+
+test "a column's footnote is no close call if its end shows" {
+  note = "1 The flood of 1953."
+  expect lifted(in_columns(note, second: "They wrote to the board.2|It has not met.")) == "3 6"
+
+  (first, second) =
+    ("{first_column.trim_suffix(".")}, but", second_column.replace("The p", "the p"))
+  expect lifted(in_columns(note, second: second, first: first)) == "3 7"
+  expect lifted(in_columns("{note}|Hale says 1954.", second: second, first: first)) == "3-4 8"
+}
+
+test "a footnote keeps a line whose call isn't the only one, or has no footnote on the page" {
+  note = "1 The flood of 1953.|It covered 400 m²."
+  expect lifted("{first_column}2|{note}|{by_a_letter}|Page 1") == "3-4 5"
+  expect lifted("{first_column}|{note}|Page 1|It fell.2|{by_a_letter}|Page 2") == "3-4 7"
+  expect lifted("{first_column}|{note}|2. Dig it.||So we did.|Page 1") == "3-4"
+}
+
+test "a line of the next column can still be lifted" {
+  answers = Answers { given: Map.of([Question.lift(4)], question => (question, true)) }
+  expect repair(survey_of(in_columns("1 The flood of 1953.")), answers).notes.map(it => it.line)
+    == [2, 4, 6]
+}
