@@ -163,3 +163,32 @@ fn Report.expect_just_its_notes(self) {
 test "just the footnotes are lifted from a paper that cites its headings' numbers" (seed: u16) {
   paper(seed, each(1, 2, 5)).expect_just_its_notes()
 }
+
+// The body runs on through columns of any height, each of which has its own footnotes.
+fn in_columns(seed: u16, first_numbered: Int, columns: Int) -> Report {
+  var rng = random.new(seed), body = List<Text>(), drawn = Report { lines: [], notes: [] }
+  for page in 0..3 {
+    for _ in 0..columns {
+      height = 2 + rng.below(lines_a_page)
+      while body.size < height { body.append(typeset(sentences(1 + rng.below(5), edit rng))) }
+
+      labels = List.filled_by(1 + rng.below(2), i => drawn.notes.size + 1 + i)
+      row = rng.below(height - 1)
+      for i, label in labels { body[row + i] = with_call(body[row + i], label) }
+
+      drawn.lines.extend(body[..height])
+      body.remove_range(0, height)
+      for label in labels {
+        drawn.add_note("{label} {sentences(1 + rng.below(3), edit rng)}")
+      }
+    }
+
+    if page + 1 >= first_numbered { drawn.lines.push("Page {page + 1}") }
+  }
+
+  drawn
+}
+
+test "just the footnotes are lifted from columns that each have their own" (seed: u16) {
+  in_columns(seed, each(1, 2, 5), each(2, 3)).expect_just_its_notes()
+}
