@@ -125,12 +125,15 @@ fn Page.add_notes(self, edit notes: List<Note>) {
       continue
     }
 
-    for word in @lines[row].text.words() {
-      if call_in(word) is some(call) { calls[call.label] = row }
-    }
-
+    @add_calls(row, edit calls)
     row += 1
     body_end = row
+  }
+}
+
+fn Page.add_calls(self, row: Size, edit calls: Calls) {
+  for word in @lines[row].text.words() {
+    if call_in(word) is some(call) { calls[call.label] = row }
   }
 }
 
@@ -138,12 +141,30 @@ fn Page.add_notes(self, edit notes: List<Note>) {
 fn Page.note_at(self, row: Size, body_end: Size, calls: Calls, earlier: [Note]) -> Note? {
   claim if result is some(note) { @may_lift(note) }
 
+  start = try @start_at(row, body_end, calls, earlier)
+  extent = @extent_above_body(start.run, row, start.label, calls) else start.extent
+  end = row + extent.size
+
+  var guess = start.guess
+  if not extent.is_sure or @is_date(end) {
+    guess = unsure(true, "{guess.why} But the lines below may belong to it. If so, lift those too.")
+  } else if end == @lines.size and @is_full(end - 1) and not is_finished(@lines[end - 1].text) {
+    guess = unsure(true, "It stops in mid-sentence. If it goes on overleaf, lift those lines too.")
+  }
+
+  Note { label: start.label, lines: @places[row..end], guess }
+}
+
+// A line that opens a note, before the lines below it are searched for the body's.
+data Start { label: Text, guess: Guess, run: Run, extent: Extent }
+
+fn Page.start_at(self, row: Size, body_end: Size, calls: Calls, earlier: [Note]) -> Start? {
   text = @lines[row].text
   label = try note_label(text)
   if @is_date(row) { return none }
   if @is_heading(row) and earlier.last()?.leads_to(@places[row], label) != true { return none }
 
-  call = if calls.get(label) is some(at) and row - at <= most_lines_a_page { at } else { none }
+  call = caller_of(row, label, calls)
 
   // With no call and no raised mark, it has only its number to go by.
   is_in_turn = is_next_label(earlier.last()?.label else "0", label)
@@ -162,8 +183,8 @@ fn Page.note_at(self, row: Size, body_end: Size, calls: Calls, earlier: [Note]) 
   }
 
   // Whether it's a note at all is judged with its doubtful lines, though they're left in the body.
-  widest = run.extent()
-  end = if widest.is_sure { row + widest.size } else { by_shape }
+  extent = run.extent()
+  end = if extent.is_sure { row + extent.size } else { by_shape }
   is_finished = is_finished(@lines[end - 1].text)
   is_at_foot = @is_foot(@row_below(end), label, calls)
 
@@ -172,7 +193,7 @@ fn Page.note_at(self, row: Size, body_end: Size, calls: Calls, earlier: [Note]) 
   if runs_into_contents and (lists.has_marker(text) or @is_contents(row - 1)) { return none }
 
   // A numbered heading or a list item may happen to have the number of a call.
-  if (lists.has_marker(text) or not is_finished) and not (is_at_foot or widest.is_evident) {
+  if (lists.has_marker(text) or not is_finished) and not (is_at_foot or extent.is_evident) {
     return none
   }
 
@@ -204,26 +225,49 @@ fn Page.note_at(self, row: Size, body_end: Size, calls: Calls, earlier: [Note]) 
     guess = unsure(true, "{guess.why} But it may belong to the table of contents.")
   }
 
-  extent = @extent_above_body(run, row, label) else widest
-  if not extent.is_sure or @is_date(end) {
-    guess = unsure(true, "{guess.why} But the lines below may belong to it. If so, lift those too.")
-  } else if not is_finished and end == @lines.size and @is_full(end - 1) {
-    guess = unsure(true, "It stops in mid-sentence. If it goes on overleaf, lift those lines too.")
-  }
-
-  Note { label, lines: @places[row..row + extent.size], guess }
+  Start { label, guess, run, extent }
 }
 
 // The extent of the note at `row`, if a line below it shows that the body has resumed.
-fn Page.extent_above_body(self, run: Run, row: Size, label: Str) -> Extent? {
+fn Page.extent_above_body(self, run: Run, row: Size, label: Str, calls: Calls) -> Extent? {
   proved require 1 <= run.by_shape <= run.lines.size
   claim if result is some(extent) { 1 <= extent.size <= run.lines.size }
 
   reach = row + run.lines.size
+  if @only_call_below(row, label, calls) is some(at) {
+    return run.extent_above(min(at, reach) - row)
+  }
+
   if not @is_heading(reach) { return none }
   extent = run.extent_above(run.lines.size)
-  is_next_note = row + extent.size == reach and @is_foot(reach, label, Calls())
+  is_next_note = row + extent.size == reach and @is_foot(reach, label, calls)
   if is_next_note { none } else { extent }
+}
+
+// The first line between the note at `row` and the next that a later note needs for its call, as a
+// line of the next column is. Of several that seem to call one note, that's the lowest.
+fn Page.only_call_below(self, row: Size, label: Str, calls: Calls) -> Size? {
+  claim if result is some(at) { at > row }
+
+  limit = min(@lines.size, row + most_lines_a_page)
+  var foot = row + 1
+  while foot < limit and (@is_date(foot) or not @is_foot(foot, label, calls)) { foot += 1 }
+
+  var first = foot, calls_below = Calls()
+  for below in row + 1..limit {
+    if first == row + 1 { break }
+    if note_label(@lines[below].text) is some(next)
+        and calls_below.get(next) is some(at)
+        and row < at < first
+        and caller_of(below, next, calls) is none
+        and @start_at(below, below, calls_below, []) is not none {
+      first = at
+    }
+
+    @add_calls(below, edit calls_below)
+  }
+
+  if first < foot { first } else { none }
 }
 
 // How far the note at `row` could run, if its shape doesn't end it at `from`.
@@ -302,6 +346,12 @@ fn Page.is_foot(self, row: Int, label: Str, calls: Calls) -> Bool {
   } else {
     is_awaited(next.label, label, calls)
   }
+}
+
+// The line that calls a note at `row`, if it's near enough to be on the same page.
+fn caller_of(row: Size, label: Str, calls: Calls) -> Size? {
+  at = try calls.get(label)
+  if row - at <= most_lines_a_page { at } else { none }
 }
 
 // Whether a note that's labeled `next` may follow the one with this `label`.

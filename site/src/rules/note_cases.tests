@@ -395,6 +395,7 @@ test "the lines above the call stay too, though a list comes between" {
 test "a column's footnote is no close call if its end shows" {
   note = "1 The flood of 1953."
   expect lifted(in_columns(note, second: "They wrote to the board.2|It has not met.")) == "3 6"
+  expect lifted(in_columns(note, second: "5 Pilots|{second_column}")) == "3 8"
 
   (first, second) =
     ("{first_column.trim_suffix(".")}, but", second_column.replace("The p", "the p"))
