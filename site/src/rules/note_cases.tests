@@ -415,3 +415,55 @@ test "a line of the next column can still be lifted" {
   expect repair(survey_of(in_columns("1 The flood of 1953.")), answers).notes.map(it => it.line)
     == [2, 4, 6]
 }
+
+const caption =
+  "Figure 3: The basin at low water, seen from the top of the old wall by|the ferry steps."
+
+fn over_caption(
+  note: Str,
+  below: Str = caption,
+  above: Str = complained.replace(" that", "."),
+) -> Text {
+  "{above}|{note}|{below}|Page 1|The board has not yet answered them.|Page 2"
+}
+
+test "a footnote ends above a caption, which is a paragraph of the body" {
+  below = caption.replace(
+    "Figure 3:",
+    each("Figure 3:", "Fig. 3.", "Table 3.", "Table 2.1:", "Figure 3a.", "TABLE II."),
+  )
+  above = complained.replace(" that", each(".", " in May.", " that"))
+  text = over_caption("1 The flood of 1953.", below: below, above: above)
+  expect lifted(text) == "3"
+  expect mended(text).plain_text().lines().has(below.replace("|", " "))
+}
+
+test "it does so however long the footnote is, and however the caption ends" {
+  (note, lines) = each(("1 See Hale.", "3"), (two_paragraphs, "3-4"), (long_note, "3-9"))
+  below = each(caption, "Table 3.|Its rows are overleaf.", caption.cut('|').0)
+  expect lifted(over_caption(note, below: below)) == lines
+}
+
+test "a caption shows where a footnote ends, on a page with no number" {
+  expect lifted(on_unnumbered_page("1 The flood of 1953.|{caption}")) == "3"
+  note = each("1 The flood of 1953.", long_note.lines()[0])
+  expect lifted("{covers}|{note}|Figure 3: The basin|{sounded}") == "2"
+}
+
+test "a line that only opens like a caption is more of its footnote" {
+  note = each(
+    "1 The flood of 1953, whose height at each of the quays is given in",
+    "1 The height of the flood at each of the quays is given in one place:",
+  )
+  worst = "Table 3. It was the worst that anyone in the town could remember."
+  expect lifted(over_caption(note, below: worst)) == "3-4"
+
+  below = each("Table 3 has more.", "Table 3.2 has more.", "Figure it out.", "Map 3: The wall.")
+  expect lifted(over_caption("1 The flood of 1953.", below: below)) == "3-4"
+}
+
+test "a caption can still be lifted" {
+  answers = Answers { given: Map.of([Question.lift(3), :lift(4)], question => (question, true)) }
+  expect repair(survey_of(over_caption("1 The flood of 1953.")), answers).notes.map(it => it.line)
+    == [2, 3, 4]
+}
