@@ -164,8 +164,9 @@ test "just the footnotes are lifted from a paper that cites its headings' number
   paper(seed, each(1, 2, 5)).expect_just_its_notes()
 }
 
-// The body runs on through columns of any height, each of which has its own footnotes.
-fn in_columns(seed: u16, first_numbered: Int, columns: Int) -> Report {
+// The body runs on through columns of any height, each of which has its own footnotes. If it
+// `has_figures`, a caption may follow any footnote.
+fn in_columns(seed: u16, first_numbered: Int, columns: Int, has_figures: Bool = false) -> Report {
   var rng = random.new(seed), body = List<Text>(), drawn = Report { lines: [], notes: [] }
   for page in 0..3 {
     for _ in 0..columns {
@@ -180,6 +181,7 @@ fn in_columns(seed: u16, first_numbered: Int, columns: Int) -> Report {
       body.remove_range(0, height)
       for label in labels {
         drawn.add_note("{label} {sentences(1 + rng.below(3), edit rng)}")
+        if has_figures and rng.below(2) == 0 { drawn.lines.append(typeset(caption(edit rng))) }
       }
     }
 
@@ -191,4 +193,13 @@ fn in_columns(seed: u16, first_numbered: Int, columns: Int) -> Report {
 
 test "just the footnotes are lifted from columns that each have their own" (seed: u16) {
   in_columns(seed, each(1, 2, 5), each(2, 3)).expect_just_its_notes()
+}
+
+fn caption(edit rng: random.Rng) -> Text {
+  (word, stop) = (["Figure", "Fig.", "Table"][rng.below(3)], [":", "."][rng.below(2)])
+  "{word} {1 + rng.below(20)}{stop} {sentences(1 + rng.below(2), edit rng)}"
+}
+
+test "just the footnotes are lifted, though captions are copied after them" (seed: u16) {
+  in_columns(seed, each(1, 2, 5), each(1, 2), has_figures: true).expect_just_its_notes()
 }
