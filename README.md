@@ -68,6 +68,7 @@ Where a footnote ends:
 - A footnote that's called is lifted whole, up to 200 lines, as far as the place where the body's sentence goes on, the next footnote that's called above it, or the foot of the page. That last needs the sentence to go on overleaf, or else a form feed or the pages' numbers to show that no turn was missed. Its paragraphs are joined into one, but its list items stay apart.
 - It doesn't run on into a title. Its later paragraphs must come to under fifteen lines, unless the pages' numbers show that no turn was missed, and the body's sentence or the next footnote bears that out. If it opens with a list's marker, such as "1.", it has later paragraphs only if it breaks into a sentence, and it isn't run on at all if the fifteen lines of the body above it have such a marker too.
 - A line with the only call to a later footnote on the same page isn't part of the footnote above it, so a second column keeps its text and its footnotes. That line stays in the body, with any doubtful lines between, and the footnote above is a close call if its end doesn't show. If several lines below a footnote seem to call the later one, and none above does, the lowest has the call.
+- It ends above a caption, unless you lift that, and the caption opens a paragraph of the body. A caption is a line that opens with "Figure", "Fig." or "Table", a number such as "3", "2.1" or "II", and then a colon or a stop, if the line above it ends a sentence. The word may be in capitals. After an unfinished sentence or a colon, such a line is more of the footnote.
 - Where the text can't show the end, the doubtful lines stay in the body, and the footnote is a close call. That's so where a new sentence comes next and nothing marks the turn, or where a full line with no stop could be the last. A footnote that wraps may then be cut at its first line.
 
 ### Footnotes in brackets

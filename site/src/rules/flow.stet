@@ -4,6 +4,7 @@ import ./decisions { Answers, Decision, Guess, sure }
 import ./hyphens { is_suspended, judge_hyphen }
 import ./item_forms { is_written_as_item }
 import ./lists { has_marker, judge_item, opens_with_o }
+import ./note_lookalikes { is_caption_below }
 import ./note_marks { opening_of }
 import ./pieces { Ending, Piece }
 import ./promises {
@@ -193,6 +194,8 @@ pub fn guess_join(survey: Survey, at: Size, next: Size, is_in_item: Bool) -> Gue
 
   if survey.layout.removal_of(at).is_yes or survey.layout.removal_of(next).is_yes {
     sure(false, "A restored line stands by itself.")
+  } else if is_caption_after_note(survey, at, next) {
+    sure(false, "The next line opens a caption.")
   } else if is_broken and (prose.starts_lower(lower.text) or not setting.has_blank) {
     sure(true, "A word is split across the break.")
   } else if survey.layout.lift_of(at).is_yes and survey.layout.is_inside_note(next) {
@@ -200,6 +203,13 @@ pub fn guess_join(survey: Survey, at: Size, next: Size, is_in_item: Bool) -> Gue
   } else {
     judge_break(upper, lower, setting)
   }
+}
+
+// The footnote that's lifted from between two lines may have ended above a caption.
+fn is_caption_after_note(survey: Survey, at: Size, next: Size) -> Bool {
+  at + 1 < next
+    and survey.layout.lift_of(next - 1).is_yes
+    and is_caption_below(survey.lines[next - 1].text, survey.lines[next].text)
 }
 
 fn setting_of(survey: Survey, at: Size, next: Size, is_in_item: Bool) -> Setting {

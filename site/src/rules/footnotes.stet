@@ -6,7 +6,7 @@ import ./entries { numbered_lists }
 import ./lines { Line }
 import ./lists
 import ./note_ends { Extent, Run, Stop, is_finished, is_wide }
-import ./note_lookalikes { numbered_headings }
+import ./note_lookalikes { is_caption_below, numbered_headings }
 import ./note_marks { call_in, is_starred_prose, opening_of }
 import ./page_numbers { Number, most_lines_a_page }
 import ./page_spans { Span, spans_of }
@@ -31,6 +31,12 @@ pub spec fn spares_body(note: Note, lines: [Line]) -> Bool {
   every i, at in note.lines { at < lines.size and may_be_in_note(lines[at].text, i == 0) }
 }
 
+spec fn spares_captions(note: Note, lines: [Line]) -> Bool {
+  every i in 1..note.lines.size {
+    not is_caption_below(lines[note.lines[i - 1]].text, lines[note.lines[i]].text)
+  }
+}
+
 // A heading is in a note only as its first line, right below the note before it in the count.
 spec fn spares_headings(notes: [Note], headings: Set<Size>) -> Bool {
   every k, note in notes {
@@ -50,6 +56,7 @@ fn Note.leads_to(self, at: Size, label: Str) -> Bool {
 pub fn find_notes(lines: [Line], pages: [List<Size>], marks: [Number], measure: Int) -> List<Note> {
   claim every note in result { spares_body(note, lines) }
   claim every note in result { not is_wrapped_date(lines, note.lines[0]) }
+  claim every note in result { spares_captions(note, lines) }
   claim spares_headings(result, numbered_headings(lines, pages, measure))
   claim if every places in pages { is_unbroken(places) } {
     every note in result { is_unbroken(note.lines) }
@@ -143,10 +150,10 @@ fn Page.note_at(self, row: Size, body_end: Size, calls: Calls, earlier: [Note]) 
 
   start = try @start_at(row, body_end, calls, earlier)
   extent = @extent_above_body(start.run, row, start.label, calls) else start.extent
-  end = row + extent.size
+  end = @cut_at_caption(row, row + extent.size)
 
   var guess = start.guess
-  if not extent.is_sure or @is_date(end) {
+  if not (extent.is_sure or @is_caption(end)) or @is_date(end) {
     guess = unsure(true, "{guess.why} But the lines below may belong to it. If so, lift those too.")
   } else if end == @lines.size and @is_full(end - 1) and not is_finished(@lines[end - 1].text) {
     guess = unsure(true, "It stops in mid-sentence. If it goes on overleaf, lift those lines too.")
@@ -185,7 +192,7 @@ fn Page.start_at(self, row: Size, body_end: Size, calls: Calls, earlier: [Note])
   // Whether it's a note at all is judged with its doubtful lines, though they're left in the body.
   extent = run.extent()
   end = if extent.is_sure { row + extent.size } else { by_shape }
-  is_finished = is_finished(@lines[end - 1].text)
+  is_finished = is_finished(@lines[@cut_at_caption(row, end) - 1].text)
   is_at_foot = @is_foot(@row_below(end), label, calls)
 
   // An entry in a table of contents may wrap, and then only its last line has the dots.
@@ -268,6 +275,18 @@ fn Page.only_call_below(self, row: Size, label: Str, calls: Calls) -> Size? {
   }
 
   if first < foot { first } else { none }
+}
+
+fn Page.cut_at_caption(self, row: Size, end: Size) -> Size {
+  proved require row < end
+  claim row < result <= end
+  claim every inside in row + 1..result { not @is_caption(inside) }
+
+  for below in row + 1..end {
+    if @is_caption(below) { return below }
+  }
+
+  end
 }
 
 // How far the note at `row` could run, if its shape doesn't end it at `from`.
@@ -379,6 +398,10 @@ fn Page.leads_to_foot(self, end: Size, label: Str, calls: Calls) -> Bool {
 fn Page.is_date(self, row: Int) -> Bool { @places.get(row) is some(at) and @dates.has(at) }
 
 fn Page.is_heading(self, row: Int) -> Bool { @places.get(row) is some(at) and @headings.has(at) }
+
+fn Page.is_caption(self, row: Size) -> Bool {
+  @lines.get(row) is some(line) and is_caption_below(@lines[row - 1].text, line.text)
+}
 
 // No note runs on through such a line.
 fn Page.is_barrier(self, row: Int) -> Bool { @is_contents(row) or @is_heading(row) }

@@ -441,7 +441,10 @@ test "a footnote ends above a caption, which is a paragraph of the body" {
 test "it does so however long the footnote is, and however the caption ends" {
   (note, lines) = each(("1 See Hale.", "3"), (two_paragraphs, "3-4"), (long_note, "3-9"))
   below = each(caption, "Table 3.|Its rows are overleaf.", caption.cut('|').0)
-  expect lifted(over_caption(note, below: below)) == lines
+
+  // Lines that break off at the page's foot may be a column, which may follow any sentence.
+  is_doubtful = lines != "3" and not below.ends_with(".")
+  expect lifted(over_caption(note, below: below)) == if is_doubtful { "3?" } else { lines }
 }
 
 test "a caption shows where a footnote ends, on a page with no number" {

@@ -1,5 +1,7 @@
-// Recognizes a numbered heading, such as "2 Methods", whose number looks like a footnote's label.
+// Recognizes the numbered headings and the captions that could pass for a footnote, or for its
+// rest.
 import ./breaks
+import ./contents { is_roman_number }
 import ./dates { is_wrapped_date }
 import ./heading_numbers { counts_on, opens_like_chapter }
 import ./lines { Line }
@@ -47,7 +49,8 @@ fn is_shaped_as_heading(line: Line, below: Line, measure: Int) -> Bool {
 // Level (MSL)".
 fn ends_in_reference(words: [Str]) -> Bool {
   is_in_parentheses = words.last()?.ends_with(")") == true
-  ending = (if is_in_parentheses { words } else { words.last_items(most_words_a_reference) }).join(" ")
+  ending =
+    (if is_in_parentheses { words } else { words.last_items(most_words_a_reference) }).join(" ")
   is_like_citation(ending) and ending.bytes.any(c => c.is_digit())
 }
 
@@ -59,4 +62,16 @@ fn opens_afresh(line: Line, above: Str, measure: Int) -> Bool {
   if may_be_next_note or prose.starts_lower(text) { return false }
   is_wide(line, measure)
     or (not prose.is_left_open(above) and (prose.starts_upper(text) or has_marker))
+}
+
+// Whether a line opens like "Figure 3:" or "Table 2.1.", after one that ends its sentence.
+pub fn is_caption_below(above: Str, text: Str) -> Bool {
+  (word, some(rest)) = text.cut(' ') else return false
+  if word is not "Figure" | "Fig." | "Table" | "FIGURE" | "FIG." | "TABLE" { return false }
+
+  label = prose.first_word(rest)
+  number = label.strip_suffix(":") else label.strip_suffix(".") else return false
+  is_number = number.bytes is ['0'..='9', ..]
+    or (prose.starts_upper(number) and is_roman_number(number.lower_ascii()))
+  is_number and is_finished(above) and not above.ends_with(":")
 }
