@@ -149,6 +149,8 @@ fn Page.note_at(self, row: Size, body_end: Size, calls: Calls, earlier: [Note]) 
   claim if result is some(note) { @may_lift(note) }
 
   start = try @start_at(row, body_end, calls, earlier)
+  if @has_later_rival(row, start.label, calls) { return none }
+
   extent = @extent_above_body(start.run, row, start.label, calls) else start.extent
   end = @cut_at_caption(row, row + extent.size)
 
@@ -162,7 +164,7 @@ fn Page.note_at(self, row: Size, body_end: Size, calls: Calls, earlier: [Note]) 
   Note { label: start.label, lines: @places[row..end], guess }
 }
 
-// A line that opens a note, before the lines below it are searched for the body's.
+// A line that opens a note, before those below it are searched for a rival or for the body.
 data Start { label: Text, guess: Guess, run: Run, extent: Extent }
 
 fn Page.start_at(self, row: Size, body_end: Size, calls: Calls, earlier: [Note]) -> Start? {
@@ -203,8 +205,6 @@ fn Page.start_at(self, row: Size, body_end: Size, calls: Calls, earlier: [Note])
   if (lists.has_marker(text) or not is_finished) and not (is_at_foot or extent.is_evident) {
     return none
   }
-
-  if @has_later_rival(row, label, calls) { return none }
 
   var guess = if call is some(caller) {
     sure(true, "Line {@lines[caller].number} calls it.")
