@@ -162,6 +162,8 @@ Headings don't change that: an item stays one unless it opens a heading, and is 
 
 **Footnotes.** The page never lifts a line that it recognizes as part of a table of contents. It lifts one that it recognizes as an asterisk and plain prose, like "* estimated", only as the rest of a footnote on the line above. You can still lift either (repair.stet). It lifts a line that it recognizes as a wrapped date only as the rest of a footnote too (layout.stet).
 
+No footnote that the page finds runs on into a line that it recognizes as a caption or a numbered heading. Such a heading opens one only right below the footnote before it in the count (footnotes.stet).
+
 **Footnotes in brackets.**
 
 - Every lifted line is in just one footnote, and joined lines are in the same one. Each footnote is written just once, either after a word of the body or at the end (whole_notes.stet, brackets.stet).

@@ -40,10 +40,14 @@ spec fn spares_captions(note: Note, lines: [Line]) -> Bool {
 // A heading is in a note only as its first line, right below the note before it in the count.
 spec fn spares_headings(notes: [Note], headings: Set<Size>) -> Bool {
   every k, note in notes {
-    every i, at in note.lines {
-      not headings.has(at) or (i == 0 and k > 0 and notes[k - 1].leads_to(at, note.label))
-    }
+    has_none_inside(note, headings)
+      and (not headings.has(note.lines[0])
+        or (k > 0 and notes[k - 1].leads_to(note.lines[0], note.label)))
   }
+}
+
+spec fn has_none_inside(note: Note, places: Set<Size>) -> Bool {
+  every i in 1..note.lines.size { not places.has(note.lines[i]) }
 }
 
 // Whether a note that opens on this line would be right below this one, and next in the count.
@@ -66,6 +70,14 @@ pub fn find_notes(lines: [Line], pages: [List<Size>], marks: [Number], measure: 
   spans = spans_of(lines, pages, marks)
   headings = numbered_headings(lines, pages, measure)
   for i, places in pages {
+    invariant every note in notes { spares_body(note, lines) }
+    invariant every note in notes { not is_wrapped_date(lines, note.lines[0]) }
+    invariant every note in notes { spares_captions(note, lines) }
+    invariant every note in notes { has_none_inside(note, headings) }
+    invariant if every other in pages { is_unbroken(other) } {
+      every note in notes { is_unbroken(note.lines) }
+    }
+
     dates = Set.of(places.filter(at => is_wrapped_date(lines, at)))
     overleaf = if pages.get(i + 1)?.first() is some(at) { lines[at].text } else { "" }
     page = Page {
@@ -85,11 +97,23 @@ pub fn find_notes(lines: [Line], pages: [List<Size>], marks: [Number], measure: 
   openings = Set.of(notes.map(note => note.lines[0]))
   torn = numbered_lists(lines, pages, measure).filter(list => not list.all(at => openings.has(at)))
   staying = Set.of(torn.flatten())
+  without_lists(notes, staying, headings)
+}
+
+// A heading that was taken for the next note stays too, if the one above it is a list's entry.
+fn without_lists(notes: [Note], staying: Set<Size>, headings: Set<Size>) -> List<Note> {
+  proved require every note in notes { has_none_inside(note, headings) }
+  claim every note in result { notes.has(note) }
+  claim spares_headings(result, headings)
+
   var kept = List<Note>()
   for note in notes {
+    invariant every done in kept { notes.has(done) }
+    invariant spares_headings(kept, headings)
+
     at = note.lines[0]
-    is_below_list = headings.has(at) and kept.last()?.leads_to(at, note.label) != true
-    if not staying.has(at) and not is_below_list { kept.push(note) }
+    is_heading = headings.has(at) and kept.last()?.leads_to(at, note.label) != true
+    if not staying.has(at) and not is_heading { kept.push(note) }
   }
 
   kept
@@ -117,7 +141,14 @@ spec fn Page.may_lift(self, note: Note) -> Bool {
   }
     and (is_unbroken(note.lines) or not is_unbroken(@places))
     and not @dates.has(note.lines[0])
-    and every i in 1..note.lines.size { not @headings.has(note.lines[i]) }
+    and has_none_inside(note, @headings)
+    and every i in 1..note.lines.size {
+      any row in 1..@lines.size {
+        @places.get(row - 1) == note.lines[i - 1]
+          and @places.get(row) == note.lines[i]
+          and not @is_caption(row)
+      }
+    }
 }
 
 fn Page.add_notes(self, edit notes: List<Note>) {
@@ -168,6 +199,14 @@ fn Page.note_at(self, row: Size, body_end: Size, calls: Calls, earlier: [Note]) 
 data Start { label: Text, guess: Guess, run: Run, extent: Extent }
 
 fn Page.start_at(self, row: Size, body_end: Size, calls: Calls, earlier: [Note]) -> Start? {
+  claim if result is some(start) {
+    1 <= start.run.by_shape <= start.run.lines.size
+      and 1 <= start.extent.size <= start.run.lines.size
+      and may_be_in_note(@lines[row].text, true)
+      and not @is_date(row)
+      and every inside in row + 1..row + start.run.lines.size { not @is_barrier(inside) }
+  }
+
   text = @lines[row].text
   label = try note_label(text)
   if @is_date(row) { return none }
