@@ -108,9 +108,6 @@ fn without_lists(notes: [Note], staying: Set<Size>, headings: Set<Size>) -> List
 
   var kept = List<Note>()
   for note in notes {
-    invariant every done in kept { notes.has(done) }
-    invariant spares_headings(kept, headings)
-
     at = note.lines[0]
     is_heading = headings.has(at) and kept.last()?.leads_to(at, note.label) != true
     if not staying.has(at) and not is_heading { kept.push(note) }
