@@ -152,3 +152,36 @@ test "lines that count up say that they may be headings, and can be restored" {
   tab.click("Restore all 3: Day 1 of 3")
   expect copied(tab).count("Day") == 3
 }
+
+const two_columns = """
+  The wall was raised after the flood,1 and the
+  basin was dredged, as Hale has told us [3].
+  1 The flood of 1953.
+  The pilots were not asked, and have since
+  complained to the board.2
+  3 Methods
+  We sounded the channel at every tide for a
+  month.
+  2 By a letter from their clerk.
+  Figure 1: The basin at low water.
+  Page 1
+  """
+
+test "a second column, a heading and a caption stay in the body until they're lifted" {
+  tab = open_step("Footnotes", two_columns)
+  expect tab.texts(css(".finding .title"))
+    == ["1 The flood of 1953.", "2 By a letter from their clerk."]
+  expect tab.texts(css(".why")) == [
+    "Line 1 calls it. But the lines below may belong to it. If so, lift those too.",
+    "Line 5 calls it.",
+  ]
+  expect copied(tab).lines().has("3 Methods")
+  expect copied(tab).lines().has("Figure 1: The basin at low water.")
+
+  for number in [4, 6, 10] {
+    tab.click("Lift out line {number}: {two_columns.lines()[number - 1]}")
+  }
+
+  expect tab.count(css(".finding")) == 5
+  expect copied(tab).ends_with("from their clerk. Figure 1: The basin at low water.")
+}
