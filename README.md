@@ -98,7 +98,7 @@ A *title* is a body line of twelve words at most that stops short, and doesn't e
 - The guesses follow your flips in the other steps, so a break that you make in the Lines step may turn up a heading, and is then locked until you unmake that. Making or unmaking one heading never makes or unmakes another, but the levels under 3 follow what you choose for the numbered ones.
 - In the Outline step you can make any body line a heading or unmake one, set its level from 1 to 6, and add the next body line to it or take an added line off. A line that opens an item or a heading can't be added. A new heading's level goes by its number, or else as in 3. An unmade one is what it would be if there were no headings. If you make it again, the level that you set and the lines that you added come back.
 - In both copies a heading is one line, with a blank line on each side, and it keeps its number. In Markdown it opens with a "#" for each level, and a space. Its broken words and footnote calls are treated as a paragraph's are, but no footnote is written in it.
-- A heading is no item, but every other item still is one. The breaks before and after a heading are locked, and the mark at a break inside it takes the next line off. Headings don't change which lines are removed or lifted, and a removed or lifted line is no heading.
+- A heading is no item, but every other item still is one. The breaks before and after a heading are locked, and the mark at a break inside it takes the next line off. The Outline step doesn't change which lines are removed or lifted, and a removed or lifted line is no heading.
 
 ### Hyphens
 
@@ -183,10 +183,11 @@ No footnote that the page finds runs on into a line that it recognizes as a capt
 "Known faults" lists where the reviews found some of these to fail, and REVIEWS.md has their texts.
 
 - Rule 5, and finding where pages turn. Generated documents have to lose just their margins. Their bodies are full of figures, lines that look like headers, wrapped references to pages, lists of contents, numbered paragraphs, headings that count up, and tables within a page or over a turn. The rule can still fail, as the next section says.
-- Recognizing "o", section numbers, rarer bullets, markers that have lost their space or need company, contents lines, starred prose, wrapped dates, and where lines close up. Some proofs above rest on these. So rule 4 is proved only of the items that are recognized.
+- Recognizing "o", section numbers, rarer bullets, markers that have lost their space or need company, contents lines, starred prose, wrapped dates, captions, the headings that look like footnotes, and where lines close up. Some proofs above rest on these. So rule 4 is proved only of the items that are recognized.
 - Guessing the headings, their levels and their second lines.
 - That a line which you add to a heading is taken in, that a heading's marks open its line in Markdown with a space after them, and that a text with every heading unmade is copied as if it had none.
 - Where a footnote ends, and that it's a close call if that doesn't show. Typeset reports have to keep their whole body, with or without their pages' numbers.
+- That a heading takes no footnote's call, that a line with a later footnote's only call stays in the body, and that a caption opens a paragraph. Typeset papers with headings, columns and captions have to lose just their footnotes.
 - That only footnotes are lifted, and that a list of references stays whole. Rule 1's proofs keep the order of whatever is left in the body, but a body line that's taken for a footnote moves to the end.
 - That a footnote goes into brackets whenever it can, at the call that Markdown links and with the right label, and that the word loses just its mark. Also which paragraphs are one footnote's, that its spaces and hyphens and the figures and stops of its first line are kept, and that the footnotes which stay at the end keep their order.
 - That an address keeps its hyphen, that the space after one is a close call, and whether a hyphen that stays has a space after it.
@@ -203,9 +204,17 @@ A word that only looks like a call, such as "Windows3" or a reference's "[4]", l
 
 It can't see where a page's footnotes start or stop:
 
-- A footnote may still take lines of the body, with no close call, if its last line is full and they make one paragraph with it down to the text's end or the next turn. It may too if the body goes on with a capital, and a later paragraph within fifteen lines opens in lower case.
-- On a numbered page, up to fourteen lines that end in a stop are taken for the rest of the called footnote above them, even if they're a caption or a short column, or the call is a false one.
-- On a page with no number, a footnote that has no stop and doesn't read like a citation may be taken for a heading, and stay in the body. So does one that opens with a list's marker, on any page, if it has a second paragraph and comes after a finished sentence.
+- A footnote may still take lines of the body, with no close call, if its last line is full and they make one paragraph with it down to the text's end, the next turn, a heading or the next column's call. It may too if the body goes on with a capital, and a later paragraph within fifteen lines opens in lower case.
+- On a numbered page, up to fourteen lines that end in a stop are taken for the rest of the called footnote above them, even if the call is a false one. They may be a short column that has no footnote of its own, or whose footnote also seems to be called above, as by a "[2]" or "m²" in the first column.
+- A caption may be taken for the rest of a footnote that has no stop at its end, such as "1 Hale, p 12". So may one that's written another way, such as "Figure 3 The basin" or "Map 3: The basin". A footnote's own sentence that opens like a caption, as "Table 3." may after "cf.", is left in the body with no close call.
+- A footnote may be cut at the first line that ends a sentence, as a close call, if a heading, another column or a caption with no stop comes below it. It's also cut above a line of its own that seems to be the only call to a later footnote, as "m²" may.
+- On a page with no number, a footnote that has no stop and doesn't read like a citation may be taken for a heading, and stay in the body. So does one that opens with a list's marker, on any page, if it has a second paragraph and comes after a finished sentence. One that has a list's marker or no stop may also stay if a heading, a caption or another column comes right below it.
+
+It can't always tell a footnote's label from another number:
+
+- A numbered heading may still be lifted if its number seems to be called, and it ends like a citation, as "2 Results, 1953" does, or is right below the footnote before it in the count. So may one that fills its line, wraps after a word like "and", follows a full line that has no stop, or closes its page.
+- A short footnote with no stop, or with a "?" for one, stays in the body with no close call if it follows a finished sentence and a new one opens right below it. So do several in a row, such as "1 The flood" and "2 By the county". So may the next in the count, below a footnote that has two paragraphs or a sentence that ends one of its earlier lines.
+- A table's rows, or paragraphs that open with a bare number, may be lifted if citations on their page seem to call them.
 
 It can't see type, so it knows a heading only by its shape:
 
@@ -229,6 +238,7 @@ Some texts can't settle the rules for headers, page numbers and items:
 - Paragraphs' numbers may still pass for the pages' if the pages are under fifteen lines, if the paragraphs are nearly as long as the pages, or if there are fewer than ten and they average fifteen lines. They may too where the pages' numbers have no header, never break into a sentence and come at uneven intervals.
 - An entry in a table of contents that has no dots may be lifted as a footnote, and so may a body line like "* Greater care is needed", if a word on its page seems to call it. A real footnote like "* by the night" needs a click.
 - A list of references is lifted, as close calls, if its page cites every entry. It may still be split if an entry is over fifteen lines long, has over five overleaf or has a new paragraph in it, or if its markers aren't a list's, as "[1]Smith" and "1 Smith" aren't. A real footnote stays in the body if its number carries on a list that's right beside it, or if its neighbor's call was lost.
+- An initial or "v." that opens a line, as in "J. Hale" or "v. Orwick", is taken for an item, so its sentence stays broken until you say that it's no item.
 - A list is run together if its markers aren't recognized, as with "1 pay" and "2 keep", which read like figures, or "4.1 pay" with no "4.2" near it.
 - One bare number doesn't show that pages are numbered, so headers are then guessed.
 - A Spanish or Portuguese "o" that opens a line after a colon, or inside an item, is taken for a bullet. A list of lower-case "o" items with no colon or item before it is taken for prose.
@@ -277,6 +287,6 @@ Editing and speed:
 
 ## The code
 
-site/src/rules/ has no vars or views. A `Survey` holds what the text alone says, `Answers` holds the flips, and `repair` turns the two into flowing pieces. The body first flows with no headings, titles.stet guesses them from that draft, and outline.stet sets them apart. loose_markers.stet finds the items whose markers need company, and entries.stet the lists that are lifted whole. note_ends.stet judges where a footnote ends, and page_spans.stet tells it whether a turn may have gone unmarked. own_labels.stet picks the labels that are the pages' own, series.stet sets aside the numbers of paragraphs and long tables, counting_lines.stet tells footers from headings that count up, and numbering.stet settles which of the rest are the pages', and so where pages turn. whole_notes.stet gathers the lifted lines into footnotes, and brackets.stet puts those at the calls that markdown.stet links. site/src/bench.stet is the state, and site/src/views/ draws it.
+site/src/rules/ has no vars or views. A `Survey` holds what the text alone says, `Answers` holds the flips, and `repair` turns the two into flowing pieces. The body first flows with no headings, titles.stet guesses them from that draft, and outline.stet sets them apart. loose_markers.stet finds the items whose markers need company, and entries.stet the lists that are lifted whole. note_lookalikes.stet finds the headings and captions that could pass for footnotes, note_ends.stet judges where a footnote ends, and page_spans.stet tells it whether a turn may have gone unmarked. own_labels.stet picks the labels that are the pages' own, series.stet sets aside the numbers of paragraphs and long tables, counting_lines.stet tells footers from headings that count up, and numbering.stet settles which of the rest are the pages', and so where pages turn. whole_notes.stet gathers the lifted lines into footnotes, and brackets.stet puts those at the calls that markdown.stet links. site/src/bench.stet is the state, and site/src/views/ draws it.
 
 The page uses Stet's look, icons, tabs, toasts, tooltips, shortcuts, uploads, panes, data_table and undo. It leaves diff_view and code_view, since their lines can't hold the buttons that flip a decision. It leaves tree_view for the outline, since a tree's row shows its buttons only when it's pointed at, and a heading's card has to show its reason and its level as the other steps' cards do.
