@@ -151,19 +151,33 @@ spec fn Page.may_lift(self, note: Note) -> Bool {
 fn Page.add_notes(self, edit notes: List<Note>) {
   claim every note in notes { (old notes).has(note) or @may_lift(note) }
 
-  var calls = Calls(), row: Size = 0, body_end: Size = 0
+  var calls = Calls(), row: Size = 0, body_end: Size = 0, caption_end: Size = 0
   while row < @lines.size {
     if @note_at(row, body_end, calls, notes) is some(note) {
       _ = calls.swap_remove(note.label)
       row += note.lines.size
       notes.push(note)
+      caption_end = @end_of_caption(row)
       continue
     }
 
     @add_calls(row, edit calls)
     row += 1
-    body_end = row
+
+    // A caption among the notes says nothing of whether the body's sentence is finished.
+    if row > caption_end { body_end = row }
   }
+}
+
+// The row after the lines that a caption at `row` wraps onto, or else `row` itself.
+fn Page.end_of_caption(self, row: Size) -> Size {
+  if not @is_caption(row) { return row }
+  var end = row + 1
+  while end < @lines.size and @is_full(end - 1) and not is_finished(@lines[end - 1].text) {
+    end += 1
+  }
+
+  end
 }
 
 fn Page.add_calls(self, row: Size, edit calls: Calls) {
@@ -172,7 +186,7 @@ fn Page.add_calls(self, row: Size, edit calls: Calls) {
   }
 }
 
-// Only notes come between `body_end` and `row`.
+// Only notes and captions come between `body_end` and `row`.
 fn Page.note_at(self, row: Size, body_end: Size, calls: Calls, earlier: [Note]) -> Note? {
   claim if result is some(note) { @may_lift(note) }
 

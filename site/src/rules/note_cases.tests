@@ -470,3 +470,12 @@ test "a caption can still be lifted" {
   expect repair(survey_of(over_caption("1 The flood of 1953.")), answers).notes.map(it => it.line)
     == [2, 3, 4]
 }
+
+test "a caption between two footnotes doesn't hide the body's unfinished sentence" {
+  above = "{two_calls} The|pilots were not asked, and say that|1 The flood of 1953."
+  below = "{long_note.lines()[0].replace("1 The", "2 The")}|{too_narrow}"
+  expect lifted("{above}|{caption}|{below}|Page 1") == "3 6?"
+
+  figure = each(caption, "{caption.cut('|').0.replace("wall by", "wall.")}|It was new.")
+  expect lifted("{above}|{figure}|{below}|They wrote again.3|3 In May.|Page 1") == "3 6? 10"
+}

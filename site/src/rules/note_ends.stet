@@ -63,7 +63,9 @@ pub fn Run.extent_above(self, body_at: Size) -> Extent {
   size = min(extent.size, min(@by_shape, body_at))
   for end in 1..size {
     last = @lines[end - 1].text
-    if (is_finished(last) or is_like_citation(last) or not @closes(size)) and @may_end_at(end) {
+    may_be_last = is_finished(last) or is_like_citation(last) or not @closes(size)
+    may_resume = is_finished(last) and @closes(end) and goes_on(@lines[end].text)
+    if may_resume or (may_be_last and @may_end_at(end)) {
       return Extent { size: end, is_sure: false }
     }
   }
