@@ -180,7 +180,7 @@ No footnote that the page finds runs on into a line that it recognizes as a capt
 
 ### Only tested
 
-"Known faults" lists where the reviews found some of these to fail, and REVIEWS.md has their texts.
+"Known faults" lists where some of these fail.
 
 - Rule 5, and finding where pages turn. Generated documents have to lose just their margins. Their bodies are full of figures, lines that look like headers, wrapped references to pages, lists of contents, numbered paragraphs, headings that count up, and tables within a page or over a turn. The rule can still fail, as the next section says.
 - Recognizing "o", section numbers, rarer bullets, markers that have lost their space or need company, contents lines, starred prose, wrapped dates, captions, the headings that look like footnotes, and where lines close up. Some proofs above rest on these. So rule 4 is proved only of the items that are recognized.
@@ -247,7 +247,7 @@ The drawn page tests (any_pages.tests) can draw such texts, so `stet test --for`
 
 ### Known faults
 
-The reviews found these, and they still stand. None is a close call unless it says so.
+None of these is a close call unless it says so.
 
 Headers and page numbers:
 
