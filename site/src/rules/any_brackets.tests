@@ -1,18 +1,12 @@
 // Draws texts that are full of calls and footnotes, and checks the copy that has them in brackets.
 import random
-import unicode
 import ./brackets { bracketed_text }
-import ./decisions { Answers, Decision }
+import ./decisions { Answers }
+import ./helpers { bracketed_copy_of, decisions_of, letters, one_of }
 import ./markdown { markdown_of }
 import ./pieces { blocks_of, write }
 import ./repair { repair }
-import ./rows { rows_of }
 import ./survey { Survey }
-
-fn one_of(choices: Str, edit rng: random.Rng) -> Text {
-  parts = choices.split('|').list()
-  parts[rng.below(parts.size)]
-}
 
 test "paged paragraphs come back with each footnote at its call" (seed: u16) {
   var rng = random.new(seed), lines = List<Text>(), paragraphs = List<Text>()
@@ -35,8 +29,7 @@ test "paged paragraphs come back with each footnote at its call" (seed: u16) {
     lines.extend(foot + ["Page {page + 1}"])
   }
 
-  survey = Survey(lines.join("\n"))
-  expect bracketed_text(repair(survey, Answers {}), survey.layout) == paragraphs.join("\n\n")
+  expect bracketed_copy_of(lines.join("\n")) == paragraphs.join("\n\n")
 }
 
 // Each "@" becomes a word that no other line has.
@@ -64,21 +57,6 @@ fn drawn_text(edit rng: random.Rng) -> Text {
     })
     .join("\n")
 }
-
-fn decisions_of(survey: Survey, answers: Answers) -> List<Decision> {
-  rows_of(survey, answers, repair(survey, answers)).flat_map(row => row.lines).flat_map(marked => {
-    piece = marked.piece
-    [
-      some(marked.removal),
-      some(marked.lift),
-      piece?.role.opening,
-      piece?.item,
-      piece?.join,
-    ].filter_map(it => it) + [piece?.hyphen, piece?.space].filter_map(it => it)
-  })
-}
-
-fn letters(text: Str) -> List<Char> { text.char_list().filter(unicode.is_letter) }
 
 // A footnote that's read back from the copy, and the count of the body's letters before it.
 data Found { letters_before: Int, words: Text }

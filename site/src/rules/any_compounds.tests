@@ -2,6 +2,7 @@
 // proofs' idea of a word.
 import unicode
 import ./decisions { Answers }
+import ./helpers { repair_of }
 import ./markdown { markdown_of }
 import ./repair { repair }
 import ./survey { Survey }
@@ -17,7 +18,7 @@ const settings: List<Text> = ["#", "(#),", "“#”", "#’s", "#/plan", "#.2", 
 // The text spells a compound in its first line, and then breaks it, with `between` its halves.
 fn copies_of(spelled: Str, head: Str, between: Str, tail: Str) -> List<Text> {
   text = "We read {spelled} in the book.\nThen we all read {head}-\n{between}{tail} in the other."
-  mended = repair(Survey(text), Answers {})
+  mended = repair_of(text)
   [mended.plain_text(), markdown_of(mended)]
 }
 

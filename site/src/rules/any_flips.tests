@@ -1,10 +1,10 @@
 // Whatever is pasted and whatever is flipped, all that the page shows still adds up.
-import unicode
-import ./decisions { Answers, Decision }
+import ./decisions { Answers }
 import ./findings
+import ./helpers { decisions_of, letters }
 import ./markdown { markdown_of }
 import ./repair { repair }
-import ./rows { Row, rows_of }
+import ./rows { rows_of }
 import ./survey { Survey }
 import ./tally { tally_of }
 
@@ -27,22 +27,6 @@ const scraps: List<Text> = [
   "†",
 ]
 
-fn decisions_in(rows: [Row]) -> List<Decision> {
-  rows.flat_map(row => row.lines).flat_map(marked => {
-    piece = marked.piece
-    [
-      some(marked.removal),
-      some(marked.lift),
-      piece?.item,
-      piece?.join,
-      piece?.hyphen,
-      piece?.space,
-    ].filter_map(it => it)
-  })
-}
-
-fn letters(text: Str) -> List<Char> { text.char_list().filter(unicode.is_letter) }
-
 test "no flip loses a word, merges two items or hides a removed line" (
   picks: List<u8>,
   clicks: List<u16>,
@@ -50,8 +34,8 @@ test "no flip loses a word, merges two items or hides a removed line" (
   survey = Survey(picks.map(pick => scraps[pick % scraps.size]).join("\n"))
   var answers = Answers {}
   for click in clicks {
-    offered = decisions_in(rows_of(survey, answers, repair(survey, answers)))
-    choices = offered.filter(decision => decision.question is not :open_item(_))
+    choices = decisions_of(survey, answers)
+      .filter(decision => decision.question is not :open_item(_) | :open_heading(_))
     if not choices.is_empty() { answers.flip(choices[click % choices.size]) }
   }
 

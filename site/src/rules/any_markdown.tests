@@ -1,9 +1,7 @@
 // Reads the Markdown copy as CommonMark would, and checks that it shows what the plain copy does.
 import unicode
-import ./decisions { Answers }
+import ./helpers { repair_of }
 import ./markdown { markdown_of }
-import ./repair { repair }
-import ./survey { Survey }
 
 // The number that opens an item of a numbered list, its stop, and the rest of the line.
 fn numbered(line: Str) -> (Int, Text, Text)? {
@@ -68,7 +66,7 @@ test "each block is shown with its own words and number" (blocks: List<(Opening,
   }
 
   pasted.push("It fell.1\n¹ {starts[blocks.size % starts.size]}.")
-  mended = repair(Survey(pasted.join("\n\n")), Answers {})
+  mended = repair_of(pasted.join("\n\n"))
   plain = mended.plain_text().lines().filter(line => not line.is_empty())
   expect shown_lines(markdown_of(mended))
     == plain.map(line => copy line.trim_prefix("• ").trim_prefix("¹ "))

@@ -1,7 +1,6 @@
 // Typesets reports whose footnotes end in every way, on pages that may have no numbers.
 import random
-import ./decisions { Answers }
-import ./repair { repair }
+import ./helpers { repair_of }
 import ./survey { Survey }
 
 const measure = 70
@@ -84,7 +83,7 @@ test "no line of the body is lifted, however footnotes end and whichever pages h
 ) {
   drawn = report(seed, each(1, 2, 5), ending, 2)
   in_notes = Set.of(drawn.notes.flatten())
-  mended = repair(Survey(drawn.lines.join("\n")), Answers {})
+  mended = repair_of(drawn.lines.join("\n"))
   expect mended.notes.filter(piece => not in_notes.has(piece.line)).map(piece => piece.text) == []
 }
 

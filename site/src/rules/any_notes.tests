@@ -1,15 +1,8 @@
 // Draws pages whose bodies are full of false calls and of lines that seem to answer them, and
 // checks that just the footnotes are lifted.
 import random
-import ./decisions { Answers }
+import ./helpers { one_of, repair_of }
 import ./lists { has_marker }
-import ./repair { repair }
-import ./survey { Survey }
-
-fn one_of(choices: Str, edit rng: random.Rng) -> Text {
-  parts = choices.split('|').list()
-  parts[rng.below(parts.size)]
-}
 
 fn contents_line(edit rng: random.Rng) -> Text {
   label = one_of("|1 |2. |2 |3) |[1] |* |† |² |2.1. ", edit rng)
@@ -44,7 +37,7 @@ test "just the footnotes are lifted, whatever seems to call the body's lines" (s
     lines.push(("Page {page + 1}", false))
   }
 
-  places = repair(Survey(lines.map(line => line.0).join("\n")), Answers {}).places
+  places = repair_of(lines.map(line => line.0).join("\n")).places
   for at, (text, is_note) in lines {
     expect (at, text, places[at] == :notes) == (at, text, is_note)
   }
@@ -75,7 +68,7 @@ test "lines that nothing calls stay in the body, if the body goes on below them"
     lines.push(("Page {page + 1}", false))
   }
 
-  mended = repair(Survey(lines.map(line => line.0).join("\n")), Answers {})
+  mended = repair_of(lines.map(line => line.0).join("\n"))
   expect mended.notes.map(piece => piece.text) == lines.filter(line => line.1).map(line => line.0)
 }
 
@@ -112,7 +105,7 @@ test "a numbered list is lifted whole or not at all, and only if every entry is 
   lines.extend(entries[..turn] + ["Page 1"] + entries[turn..])
   lines.extend([one_of("Page 2|", edit rng), "That is all."])
 
-  notes = repair(Survey(lines.join("\n")), Answers {}).notes.map(piece => piece.text)
+  notes = repair_of(lines.join("\n")).notes.map(piece => piece.text)
   openings = entries.filter(line => has_marker(line))
   expect notes.is_empty() or (are_all_called and openings.all(line => notes.has(line)))
 }
@@ -154,7 +147,7 @@ test "a sentence that wraps before a date keeps it, in the body or in a footnote
     label += 2
   }
 
-  mended = repair(Survey(lines.map(line => line.0).join("\n")), Answers {})
+  mended = repair_of(lines.map(line => line.0).join("\n"))
   expect mended.notes.map(piece => piece.text) == lines.filter(line => line.1).map(line => line.0)
   expect not mended.notes.any(piece => piece.opens_item() and not piece.text.ends_with(" on"))
 }

@@ -1,12 +1,12 @@
 // Whatever is pasted and whatever is chosen, each heading has a line of each copy to itself.
-import unicode
-import ./decisions { Answers, Decision, Level }
+import ./decisions { Answers, Level }
 import ./findings
 import ./flow { flow }
+import ./helpers { decisions_of, letters }
 import ./markdown { markdown_of }
 import ./pieces { Piece }
-import ./repair { Repair, repair }
-import ./rows { passages_of, rows_of }
+import ./repair { repair }
+import ./rows { passages_of }
 import ./survey { Survey }
 
 const scraps: List<Text> = [
@@ -33,7 +33,7 @@ const scraps: List<Text> = [
 
 type Click = flip(u16) | flip_heading(u8) | flip_addition(u8) | set_level(u8, Level)
 
-fn survey_of(picks: [u8]) -> Survey {
+fn survey_of_scraps(picks: [u8]) -> Survey {
   Survey(picks.map(pick => scraps[pick % scraps.size]).join("\n"))
 }
 
@@ -42,7 +42,8 @@ fn answers_after(survey: Survey, clicks: [Click]) -> Answers {
   for click in clicks {
     mended = repair(survey, answers)
     (pick, offered) = match click {
-      :flip(n) => (Int(n), other_decisions(survey, answers, mended))
+      :flip(n) =>
+        (Int(n), decisions_of(survey, answers).filter(it => it.question is not :open_heading(_)))
       :flip_heading(n) => (Int(n), mended.body.filter_map(piece => piece.role.opening))
       :flip_addition(n) => (Int(n), mended.body.filter_map(piece => piece.role.addition))
       :set_level(n, level) => {
@@ -58,24 +59,8 @@ fn answers_after(survey: Survey, clicks: [Click]) -> Answers {
   answers
 }
 
-fn other_decisions(survey: Survey, answers: Answers, mended: Repair) -> List<Decision> {
-  rows_of(survey, answers, mended).flat_map(row => row.lines).flat_map(marked => {
-    piece = marked.piece
-    [
-      some(marked.removal),
-      some(marked.lift),
-      piece?.item,
-      piece?.join,
-      piece?.hyphen,
-      piece?.space,
-    ].filter_map(it => it)
-  })
-}
-
 // An "o" may be a bullet, which Markdown leaves out.
-fn letters(text: Str) -> List<Char> {
-  text.char_list().filter(c => unicode.is_letter(c) and c != 'o')
-}
+fn letters_but_o(text: Str) -> List<Char> { letters(text).filter(c => c != 'o') }
 
 fn draft_of(survey: Survey, answers: Answers) -> List<Piece> {
   flow(survey, answers, repair(survey, answers).body.map(piece => piece.line), false)
@@ -85,18 +70,19 @@ test "each heading that's listed is a whole line of both copies, between blank l
   picks: List<u8>,
   clicks: List<Click>,
 ) {
-  survey = survey_of(picks)
+  survey = survey_of_scraps(picks)
   mended = repair(survey, answers_after(survey, clicks))
   listed = findings.outline(mended).filter_map(it => (try it.rank?.level, it.title))
   (plain, markdown) = (mended.plain_text(), markdown_of(mended))
   expect passages_of(plain, mended).filter_map(it => (try it.level, it.text)) == listed
-  expect letters(markdown) == letters(plain)
+  expect letters_but_o(markdown) == letters_but_o(plain)
 
   shown = passages_of(markdown, mended).filter(it => it.level is not none).map(it => it.text)
   expect markdown.lines().filter(line => line.starts_with("#")).map(line => copy line) == shown
   expect shown.size == listed.size
   for i, (level, title) in listed {
-    expect shown[i].starts_with("{"#".repeat(level)} ") and letters(shown[i]) == letters(title)
+    expect shown[i].starts_with("{"#".repeat(level)} ")
+      and letters_but_o(shown[i]) == letters_but_o(title)
     expect not title.has('\n') and not shown[i].has('\n') and not shown[i].ends_with(" #")
   }
 }
@@ -105,7 +91,7 @@ test "with every heading unmade, the text flows as if there were no outline" (
   picks: List<u8>,
   clicks: List<Click>,
 ) {
-  survey = survey_of(picks)
+  survey = survey_of_scraps(picks)
   var answers = answers_after(survey, clicks)
   before = repair(survey, answers)
   for finding in findings.outline(before) {
@@ -122,7 +108,7 @@ test "every item that isn't a heading is still one, on a line of its own" (
   picks: List<u8>,
   clicks: List<Click>,
 ) {
-  survey = survey_of(picks)
+  survey = survey_of_scraps(picks)
   answers = answers_after(survey, clicks)
   body = repair(survey, answers).body
   for i, drafted in draft_of(survey, answers) {

@@ -2,13 +2,14 @@
 // lines that were printed in the margins have to go.
 import ./decisions { Answers }
 import ./drawn_pages { Marking, NumberPlace, Numbering, Printed }
+import ./helpers { repair_of }
 import ./repair { repair }
 import ./survey { Survey }
 
-fn survey_of(lines: [Printed]) -> Survey { Survey(lines.map(line => line.text).join("\n")) }
+fn survey_of_printed(lines: [Printed]) -> Survey { Survey(lines.map(line => line.text).join("\n")) }
 
 fn expect_just_margins_removed(lines: [Printed], may_stay: Int? = none) {
-  places = repair(survey_of(lines), Answers {}).places
+  places = repair(survey_of_printed(lines), Answers {}).places
   for at, line in lines {
     if at == may_stay { continue }
     expect (at, line.text, places[at] == :removed) == (at, line.text, line.is_margin)
@@ -50,7 +51,7 @@ test "a header goes however it starts, on every page or on alternate ones" (
 }
 
 test "where pages aren't marked, every removal is a close call" (seed: u16) {
-  survey = survey_of(drawn_pages.with_unmarked_pages(seed))
+  survey = survey_of_printed(drawn_pages.with_unmarked_pages(seed))
   expect repair(survey, Answers {}).removed.all(at => not survey.layout.removal_of(at).is_sure)
 }
 
@@ -59,7 +60,7 @@ test "headings that count up stay in mid-page, however the pages are numbered" (
   numbering: Numbering,
 ) {
   lines = drawn_pages.with_counting_headings(seed, numbering)
-  places = repair(survey_of(lines), Answers {}).places
+  places = repair(survey_of_printed(lines), Answers {}).places
   for at, line in lines {
     // A heading that tops several pages may be taken for a header.
     is_at_turn = at == 0 or lines[at - 1].is_margin or lines.get(at + 1)?.is_margin == true
@@ -70,7 +71,7 @@ test "headings that count up stay in mid-page, however the pages are numbered" (
 }
 
 test "where only headings count up, every removal is a close call" (seed: u16) {
-  survey = survey_of(drawn_pages.with_only_headings(seed))
+  survey = survey_of_printed(drawn_pages.with_only_headings(seed))
   expect repair(survey, Answers {}).removed.all(at => not survey.layout.removal_of(at).is_sure)
 }
 
@@ -110,7 +111,7 @@ test "just the pages' own labels go, though pages are skipped and the count star
 
 // A page's number may be right beside a twin in the body, and then it's no matter which one goes.
 fn expect_just_body_kept(lines: [Printed]) {
-  mended = repair(survey_of(lines), Answers {})
+  mended = repair(survey_of_printed(lines), Answers {})
   expect mended.body.map(piece => piece.text)
     == lines.filter(line => not line.is_margin).map(line => line.text)
 }
@@ -153,7 +154,7 @@ test "in any jumble, only removed lines come between a removed header and a turn
   for page, turn in turns.sorted() { lines.insert(lines.size * turn / 256, "Page {page + 1}") }
   lines.push("Page {turns.size + 1}")
 
-  places = repair(Survey(lines.join("\n")), Answers {}).places
+  places = repair_of(lines.join("\n")).places
   for run in List.filled_by(lines.size, at => at).chunks_by(at => places[at]) {
     if places[run[0]] != :removed { continue }
     expect run[0] == 0 or run.any(at => lines[at].starts_with("Page") or lines[at].size == 1)

@@ -1,20 +1,14 @@
 import ./bracket_cases { basin, harbour, pilots }
-import ./decisions { Answers, Question }
+import ./helpers { Flips, bracketed_copy_of, copy_of }
 import ./outline_cases { moorings, tides }
-import ./repair { repair }
-import ./survey { Survey }
 
-// The copy with the switch on, and with it off. The lines may have bars between them.
-fn copies(text: Str, flips: List<(Question, Bool)> = []) -> (Text, Text) {
-  survey = Survey(text.replace("|", "\n"))
-  mended = repair(survey, Answers { given: Map.of(flips, flip => flip) })
-  (bracketed_text(mended, survey.layout), mended.plain_text())
+// The copy with the switch on, and with it off.
+fn copies(text: Str, flips: Flips = []) -> (Text, Text) {
+  (bracketed_copy_of(text, flips), copy_of(text, flips))
 }
 
-fn written(text: Str, flips: List<(Question, Bool)> = []) -> Text { copies(text, flips).0 }
-
 test "each footnote goes to its own call, even if each page starts again from 1" {
-  expect written(harbour) == "{pilots}\n\n{basin}"
+  expect bracketed_copy_of(harbour) == "{pilots}\n\n{basin}"
 }
 
 test "a call's mark goes, and its stops and closing bracket stay" {
@@ -27,7 +21,7 @@ test "a call's mark goes, and its stops and closing bracket stay" {
     ⁵ By a deed of gift.
     Page 1
     """
-  expect written(text)
+  expect bracketed_copy_of(text)
     == "The channel runs past the salt marsh, [Note 4: Drained in 1890.] and then along the old wall [Note †: Rebuilt after the flood.] to the ferry steps (which the board owns). [Note 5: By a deed of gift.] The water there holds more CO2 than the sea does."
 }
 
@@ -41,7 +35,7 @@ test "an item takes its footnote, and stays apart from the next" {
     term lease of the slip in return.
     Page 1
     """
-  expect written(text).lines()[2..] == [
+  expect bracketed_copy_of(text).lines()[2..] == [
     "• Dredge the channel [Note 2: The dredger is hired from the county, which asks for a new and long-term lease of the slip in return.]",
     "• Raise the wall",
   ]
@@ -56,7 +50,7 @@ test "a footnote's paragraphs go together, and one that nothing calls stays at t
     † Figures are for the calendar year.
     Page 1
     """
-  expect written(text, each([], [(:join(2, 3), false)]))
+  expect bracketed_copy_of(text, each([], [(:join(2, 3), false)]))
     == "The ferry ran on all but nine days of the year, [Note 1: It was stopped by ice. The pilots kept a count of the days in the log. The log is at the Ship.] and it carried more people than in any year before.\n\n† Figures are for the calendar year."
 }
 
@@ -67,14 +61,14 @@ test "a call whose footnote is put back keeps its mark" {
 }
 
 test "a footnote whose call is removed stays at the end" {
-  expect written(harbour, [(:remove(0), true)])
+  expect bracketed_copy_of(harbour, [(:remove(0), true)])
     == "who send their figures to the board every month.\n\n{basin}\n\n1 They use the gauge on the pier."
 }
 
 test "a footnote that a heading calls stays at the end, until the heading is unmade" {
   (on, off) = copies(moorings)
   expect on == off and on.lines().has("3. Moorings†")
-  expect written(moorings, [(:open_heading(3), false)])
+  expect bracketed_copy_of(moorings, [(:open_heading(3), false)])
     .contains("3. Moorings [Note †: As they stood in May.]")
 }
 
@@ -82,7 +76,7 @@ test "a footnote that has a list stays whole at the end, unless its items are sa
   text = "It fell.1|1 The pilots give two causes for the fall of the wall, namely|(a) the frost of that winter, which was a very hard one, and|(b) the tide.|Page 1"
   (on, off) = copies(text)
   expect on == off and on.ends_with("hard one, and\n(b) the tide.")
-  expect written(text, [(:open_item(2), false), (:open_item(3), false)])
+  expect bracketed_copy_of(text, [(:open_item(2), false), (:open_item(3), false)])
     == "It fell. [Note 1: The pilots give two causes for the fall of the wall, namely (a) the frost of that winter, which was a very hard one, and (b) the tide.]"
 }
 
@@ -96,25 +90,26 @@ test "a mark that stands alone leaves no stray space" {
     ("It fell.|[4] was surveyed.", "It fell.\n\n# was surveyed."),
   )
   at = body.count("|") + 1
-  expect written("{body}|[4] By Hale.", [(:lift(at - 1), false), (:lift(at), true)])
+  expect bracketed_copy_of("{body}|[4] By Hale.", [(:lift(at - 1), false), (:lift(at), true)])
     == copied.replace("#", "[Note 4: By Hale.]")
 }
 
 test "a call may follow a bullet that has lost its space, or end a broken word" {
-  expect written("•Dredge2 it|•Fill it|2 By hand.") == "•Dredge [Note 2: By hand.] it\n•Fill it"
-  expect written("It left some sedi-|ment.2 It rose.|2 Mud.")
+  expect bracketed_copy_of("•Dredge2 it|•Fill it|2 By hand.")
+    == "•Dredge [Note 2: By hand.] it\n•Fill it"
+  expect bracketed_copy_of("It left some sedi-|ment.2 It rose.|2 Mud.")
     == "It left some sediment. [Note 2: Mud.] It rose."
 }
 
 test "of two calls with one label, the one that Markdown links is replaced" {
-  expect written("It fell,1 and the|wall,1 and the tower,1 too.|1 See Hale.")
+  expect bracketed_copy_of("It fell,1 and the|wall,1 and the tower,1 too.|1 See Hale.")
     == "It fell,1 and the wall, [Note 1: See Hale.] and the tower,1 too."
 }
 
 test "what stays at the end keeps its own paragraphs" {
   text = "It fell.1|† Slowly.|1 See Hale.|Page 1|A line of mine.|‡ At last."
-  expect written(text).ends_with("mine.\n\n† Slowly.\n‡ At last.")
-  expect written(text, [(:lift(4), true), (:join(2, 4), false)])
+  expect bracketed_copy_of(text).ends_with("mine.\n\n† Slowly.\n‡ At last.")
+  expect bracketed_copy_of(text, [(:lift(4), true), (:join(2, 4), false)])
     == "It fell. [Note 1: See Hale.]\n\n† Slowly.\n\nA line of mine.\n\n‡ At last."
 }
 

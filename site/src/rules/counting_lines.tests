@@ -1,11 +1,11 @@
 // Whole texts in which headings count up as the pages' numbers do.
-import ./decisions { Answers, Question }
+import ./decisions { Answers }
+import ./helpers { copy_of, repair_of, survey_of }
 import ./repair { repair }
-import ./survey { Survey }
 
 // The numbers of the lines that are removed. A close call is given with a question mark.
 fn removed(text: Str) -> Text {
-  survey = Survey(text.replace("|", "\n"))
+  survey = survey_of(text)
   repair(survey, Answers {}).removed
     .map(at => "{at + 1}{if survey.layout.removal_of(at).is_sure { "" } else { "?" }}")
     .join(" ")
@@ -40,7 +40,7 @@ test "headings that count up stay, where a footer numbers the pages" {
   text = sea_wall(heading: heading, footer: each("Annual Survey #", "Page #", "#"))
   expect removed(text) == "6 12 18"
 
-  copied = repair(Survey(text), Answers {}).plain_text().lines()
+  copied = copy_of(text).lines()
   expect ["1", "2", "3"].all(number => copied.has(heading.replace("#", number)))
 }
 
@@ -86,7 +86,5 @@ test "another footer may carry on the count, though it never breaks into a sente
 }
 
 test "a heading can still be removed, and a footer restored" {
-  flips = [(Question.remove(2), true), (Question.remove(5), false)]
-  answers = Answers { given: Map.of(flips, flip => flip) }
-  expect repair(Survey(sea_wall()), answers).removed == [2, 11, 17]
+  expect repair_of(sea_wall(), [(:remove(2), true), (:remove(5), false)]).removed == [2, 11, 17]
 }

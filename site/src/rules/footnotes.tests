@@ -1,8 +1,8 @@
-import ./lines { read_lines }
+import ./helpers { lines_of }
 
-// The lines of one page are written with bars between them, and a full one has 30 columns.
+// The text is one page, on which a full line has 30 columns.
 fn notes_on(text: Str) -> List<Text> {
-  lines = read_lines(text.replace("|", "\n"))
+  lines = lines_of(text)
   page = List<Size>.filled_by(lines.size, at => at)
   find_notes(lines, [page], [], 30).map(note => {
     words = note.lines.map(at => lines[at].text).join("|")

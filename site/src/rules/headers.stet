@@ -1,6 +1,6 @@
 // Finds the running headers and footers: lines that come back whenever a page turns.
 import ./counting_lines
-import ./decisions { Guess, sure, unsure }
+import ./decisions { Guess, unsure }
 import ./headings { are_bare_headings, is_numbered_heading }
 import ./labels { read_labels }
 import ./lines { Line, has_form_feeds, is_at_edge }

@@ -1,8 +1,8 @@
-import ./lines { read_lines }
+import ./helpers { lines_of }
 
 // The lines are written with bars between them. A doubtful line is given with a question mark.
 fn removed(text: Str) -> List<Text> {
-  lines = read_lines(text.replace("|", "\n"))
+  lines = lines_of(text)
   found =
     find_headers(lines).flat_map(header => header.guesses.map((at, guess) => (at, guess.is_sure)))
   found.sorted().map(((at, is_sure)) => "{at}: {lines[at].text}{if is_sure { "" } else { "?" }}")

@@ -1,8 +1,7 @@
-import ./lines { read_lines }
+import ./helpers { lines_of }
 
-// The lines are written with bars between them.
 fn items_of(text: Str) -> List<Size> {
-  lines = read_lines(text.replace("|", "\n"))
+  lines = lines_of(text)
   items_in_company(lines, List<Size>.filled_by(lines.size, at => at)).keys().sorted()
 }
 

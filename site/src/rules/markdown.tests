@@ -1,12 +1,7 @@
-import ./decisions { Answers }
+import ./helpers { repair_of }
 import ./outline_cases { appendix, costs, moorings, tides, tides_in_markdown }
-import ./repair { repair }
-import ./survey { Survey }
 
-// The lines are written with bars between them.
-fn written(text: Str) -> Text {
-  markdown_of(repair(Survey(text.replace("|", "\n")), Answers {}))
-}
+fn written(text: Str) -> Text { markdown_of(repair_of(text)) }
 
 test "notes are linked to their calls, even if each page starts again from 1" {
   expect written("It fell.1|1 See Hale.|Page 1|It rose†, and held.1|1 Ibid.|† Slowly.")
@@ -49,7 +44,7 @@ const scraps: List<Text> = [
 test "each word is as it is in the plain copy, but for the marks that are linked" (
   picks: List<u8>,
 ) {
-  mended = repair(Survey(picks.map(pick => scraps[pick % scraps.size]).join("\n")), Answers {})
+  mended = repair_of(picks.map(pick => scraps[pick % scraps.size]).join("\n"))
   markdown = markdown_of(mended).replace("\\", "").replace("- [", "[")
   plain = mended.plain_text()
   (words, plain_words) = (markdown.words().list(), plain.words().list())
@@ -66,8 +61,7 @@ test "each word is as it is in the plain copy, but for the marks that are linked
 
 // The Markdown copy, once the space after each of these lines is taken out.
 fn closed_up(text: Str, lines: [Size]) -> Text {
-  answers = Answers { given: Map.of(lines, at => (:space(at, at + 1), false)) }
-  markdown_of(repair(Survey(text.replace("|", "\n")), answers))
+  markdown_of(repair_of(text, lines.map(at => (:space(at, at + 1), false))))
 }
 
 test "an address that's mended has no backslash in it, in the body or in a note" {

@@ -1,16 +1,6 @@
 // Whole texts in which a footnote is hard to tell from the body around it.
-import ./brackets { bracketed_text }
-import ./decisions { Answers, Question }
+import ./helpers { bracketed_copy_of, copy_of, repair_of, survey_of }
 import ./markdown { markdown_of }
-import ./repair { Repair, repair }
-import ./survey { Survey }
-
-// A text's lines may have bars between them.
-fn survey_of(text: Str) -> Survey { Survey(text.replace("|", "\n")) }
-
-fn mended(text: Str) -> Repair { repair(survey_of(text), Answers {}) }
-
-fn in_brackets(text: Str) -> Text { bracketed_text(mended(text), survey_of(text).layout) }
 
 // The numbers of each footnote's first and last lines. A close call has a question mark.
 fn lifted(text: Str) -> Text {
@@ -41,16 +31,14 @@ const new_basin = """
 
 test "a date stays in its sentence, and the real footnotes are lifted" {
   expect lifted(paid_on) == "5? 6?"
-  expect mended(paid_on)
-    .plain_text()
-    .contains("for the works on 2 March 2021, after a long debate.")
-  expect in_brackets(paid_on).contains("dredged. [Note 2: By the county.] The commissioners")
+  expect copy_of(paid_on).contains("for the works on 2 March 2021, after a long debate.")
+  expect bracketed_copy_of(paid_on).contains("dredged. [Note 2: By the county.] The commissioners")
 }
 
 test "a date stays in its sentence, though a unit seems to call it" {
   expect lifted(new_basin) == ""
   written =
-    each(mended(new_basin).plain_text(), in_brackets(new_basin), markdown_of(mended(new_basin)))
+    each(copy_of(new_basin), bracketed_copy_of(new_basin), markdown_of(repair_of(new_basin)))
   expect written.contains("400 m², and the commissioners agreed to it on 2 March 2021")
 }
 
@@ -86,9 +74,7 @@ test "a footnote with no stop is a close call, if a date that may be the next on
 }
 
 test "a line that opens with a date can still be lifted" {
-  survey = survey_of(new_basin)
-  answers = Answers { given: Map.of([Question.lift(1)], question => (question, true)) }
-  expect bracketed_text(repair(survey, answers), survey.layout).contains("[Note 2: March 2021,")
+  expect bracketed_copy_of(new_basin, [(:lift(1), true)]).contains("[Note 2: March 2021,")
 }
 
 const complained = """
@@ -121,7 +107,7 @@ test "a footnote with no stop leaves the next page's body alone" {
   )
   text = on_unnumbered_page(note)
   expect lifted(text) == lines
-  expect mended(text).plain_text().contains("complained to the board that the channel is now")
+  expect copy_of(text).contains("complained to the board that the channel is now")
 }
 
 test "it does so if no page has a number, or if the numbers start on the second" {
@@ -172,13 +158,14 @@ test "a long footnote is lifted whole, and the body's sentence joins up" {
   (note, lines) = each((long_note, "3-9"), (two_paragraphs, "3-4"))
   text = each(on_numbered_page(note), on_numbered_page(note).replace("Page 1|", ""))
   expect lifted(text) == lines
-  expect mended(text).plain_text().lines()[0] == "{complained} {too_narrow}".replace("\n", " ")
+  expect copy_of(text).lines()[0] == "{complained} {too_narrow}".replace("\n", " ")
 }
 
 test "a footnote's second paragraph goes into its brackets, even after a blank line" {
-  expect in_brackets(on_numbered_page(two_paragraphs.replace("\n", each("\n", "\n\n")))).contains(
-    "flood, [Note 1: The works were agreed in May. Hale gives the date as June, but he is wrong.] and"
-  )
+  expect bracketed_copy_of(on_numbered_page(two_paragraphs.replace("\n", each("\n", "\n\n"))))
+    .contains(
+      "flood, [Note 1: The works were agreed in May. Hale gives the date as June, but he is wrong.] and"
+    )
 }
 
 test "a long footnote may have a list's marker, no last stop, or an abbreviation at a line's end" {
@@ -213,15 +200,14 @@ test "a list's last item doesn't take the body with it, though a pointer seems t
 }
 
 test "a line of a long footnote can still be put back" {
-  answers = Answers { given: Map.of([Question.lift(3)], question => (question, false)) }
-  expect repair(survey_of(on_numbered_page(two_paragraphs)), answers).notes.size == 1
+  expect repair_of(on_numbered_page(two_paragraphs), [(:lift(3), false)]).notes.size == 1
 }
 
 test "the items of a list in a footnote stay apart" {
   items = "# raising the wall,\n# facing it with stone.".replace("#", each("•", "−"))
   note = "1 The works had two parts:\n{items}"
   expect lifted(on_numbered_page(note)) == "3-5"
-  expect mended(on_numbered_page(note)).plain_text().ends_with(note)
+  expect copy_of(on_numbered_page(note)).ends_with(note)
 }
 
 const paper = """
@@ -263,8 +249,8 @@ test "a numbered heading stays, though a citation seems to call it" {
   numbered = paper.replace("2 Related Work", heading)
   text = each(numbered, numbered.replace("Page 2\n", "").replace("\nPage 3", ""))
   expect lifted(text) == ""
-  expect markdown_of(mended(text)).lines().has("# {heading}")
-  expect not markdown_of(mended(text)).contains("[^")
+  expect markdown_of(repair_of(text)).lines().has("# {heading}")
+  expect not markdown_of(repair_of(text)).contains("[^")
 }
 
 test "a heading may be below a short line, or above another heading or any new sentence" {
@@ -294,9 +280,9 @@ test "a heading takes no call from a real footnote" {
     Page 3
     """
   expect lifted(text) == "3 4"
-  expect markdown_of(mended(text)).lines().has("# 2 Methods")
-  expect mended(text).plain_text().contains("complained to the board that the channel is now")
-  expect in_brackets(text).contains("dredged. [Note 2: By the county.] The pilots")
+  expect markdown_of(repair_of(text)).lines().has("# 2 Methods")
+  expect copy_of(text).contains("complained to the board that the channel is now")
+  expect bracketed_copy_of(text).contains("dredged. [Note 2: By the county.] The pilots")
 }
 
 const covers = "The wall was raised after the flood,1 and the basin now covers 400 m²."
@@ -311,7 +297,7 @@ test "a heading doesn't show where the footnote above it ends" {
   heading = each("2 Methods", "2. Methods", "5 Methods")
   text = "{covers}|{note}|{not_asked}|{heading}|{sounded}{each("", "|Page 1")}"
   expect lifted(text) == "2?"
-  expect markdown_of(mended(text)).lines().has("# {heading}")
+  expect markdown_of(repair_of(text)).lines().has("# {heading}")
 }
 
 test "a footnote may end right above a heading" {
@@ -350,9 +336,7 @@ test "a footnote with no stop is lifted if it's not in a heading's place" {
 }
 
 test "a heading can still be lifted" {
-  survey = survey_of(paper)
-  answers = Answers { given: Map.of([Question.lift(3)], question => (question, true)) }
-  expect bracketed_text(repair(survey, answers), survey.layout).contains("[Note 2: Related Work]")
+  expect bracketed_copy_of(paper, [(:lift(3), true)]).contains("[Note 2: Related Work]")
 }
 
 const first_column =
@@ -373,8 +357,8 @@ fn in_columns(note: Str, second: Str = second_column, first: Str = first_column)
 test "a footnote leaves the next column alone, and that column's footnote keeps its call" {
   text = in_columns("1 The flood of 1953.")
   expect lifted(text) == "3? 7"
-  expect in_brackets(text).contains("flood, [Note 1: The flood of 1953.] and")
-  expect in_brackets(text).contains("board. [Note 2: By a letter from their clerk.] They")
+  expect bracketed_copy_of(text).contains("flood, [Note 1: The flood of 1953.] and")
+  expect bracketed_copy_of(text).contains("board. [Note 2: By a letter from their clerk.] They")
 }
 
 test "it does so however it ends, and whatever it seems to call itself" {
@@ -411,8 +395,7 @@ test "a footnote keeps a line whose call isn't the only one, or has no footnote 
 }
 
 test "a line of the next column can still be lifted" {
-  answers = Answers { given: Map.of([Question.lift(4)], question => (question, true)) }
-  expect repair(survey_of(in_columns("1 The flood of 1953.")), answers).notes.map(it => it.line)
+  expect repair_of(in_columns("1 The flood of 1953."), [(:lift(4), true)]).notes.map(it => it.line)
     == [2, 4, 6]
 }
 
@@ -435,7 +418,7 @@ test "a footnote ends above a caption, which is a paragraph of the body" {
   above = complained.replace(" that", each(".", " in May.", " that"))
   text = over_caption("1 The flood of 1953.", below: below, above: above)
   expect lifted(text) == "3"
-  expect mended(text).plain_text().lines().has(below.replace("|", " "))
+  expect copy_of(text).lines().has(below.replace("|", " "))
 }
 
 test "it does so however long the footnote is, and however the caption ends" {
@@ -466,8 +449,8 @@ test "a line that only opens like a caption is more of its footnote" {
 }
 
 test "a caption can still be lifted" {
-  answers = Answers { given: Map.of([Question.lift(3), :lift(4)], question => (question, true)) }
-  expect repair(survey_of(over_caption("1 The flood of 1953.")), answers).notes.map(it => it.line)
+  expect repair_of(over_caption("1 The flood of 1953."), [(:lift(3), true), (:lift(4), true)]).notes
+      .map(it => it.line)
     == [2, 3, 4]
 }
 

@@ -1,8 +1,7 @@
-import ./lines { read_lines }
+import ./helpers { lines_of }
 
-// The lines are written with bars between them.
 fn numbers_found(text: Str) -> List<Text> {
-  lines = read_lines(text.replace("|", "\n"))
+  lines = lines_of(text)
   find_page_numbers(lines, []).keys().sorted().map(at => lines[at].text)
 }
 

@@ -1,10 +1,8 @@
 // Whole texts, from the paste to the copy.
-import ./decisions { Answers, Question }
+import ./decisions { Answers }
 import ./findings
-import ./repair { repair }
+import ./helpers { copy_of, repair_of }
 import ./survey { Survey }
-
-fn copy_of(text: Str) -> Text { repair(Survey(text), Answers {}).plain_text() }
 
 // The numbers of the lines that are listed for restoring.
 fn listed(text: Str) -> List<Int> {
@@ -329,7 +327,7 @@ test "where nothing counts the pages, a label is a close call unless it's the fi
 
 // The broken words that are close calls, as they're copied.
 fn doubtful_words(text: Str) -> List<Text> {
-  found = findings.hyphens(repair(Survey(text), Answers {}))
+  found = findings.hyphens(repair_of(text))
   found.filter(finding => finding.lead().is_doubtful()).map(finding => finding.title)
 }
 
@@ -381,7 +379,7 @@ const cites_two = """
 
 test "a list of references stays whole, though its page cites some of them" {
   text = "{cites_two}\n{references}\nPage 1"
-  expect repair(Survey(text), Answers {}).notes.is_empty()
+  expect repair_of(text).notes.is_empty()
   expect copy_of(text).ends_with("References\n\n{references}")
 }
 
@@ -403,18 +401,17 @@ test "a list of references stays whole over a turn, though all on its first page
   cites = cites_two.replace("[3]", "[2]")
   split =
     references.replace("\n[3]", each("\nPage 1\n[3]", "\nPage 1\nVale Press.\n[3]", "\n\u{c}[3]"))
-  expect repair(Survey("{cites}\n{split}"), Answers {}).notes.is_empty()
+  expect repair_of("{cites}\n{split}").notes.is_empty()
 }
 
 test "footnotes that count on from page to page are each lifted, if the body comes between" {
   (opening, lifted) = each(("that the lane [2] was shut.", 2), ("that the lane was shut.", 1))
   text = "It was [1] so worn\n[1] By the surveyor.\nPage 1\n{opening}\n[2] For a month.\nPage 2"
-  expect repair(Survey(text), Answers {}).notes.size == lifted
+  expect repair_of(text).notes.size == lifted
 }
 
 test "an entry in a list of references can still be lifted" {
-  answers = Answers { given: Map.of([Question.lift(5)], question => (question, true)) }
-  mended = repair(Survey("{cites_two}\n{references}\nPage 1"), answers)
+  mended = repair_of("{cites_two}\n{references}\nPage 1", [(:lift(5), true)])
   expect mended.notes.map(piece => piece.text) == [references.lines()[2]]
 }
 
@@ -430,7 +427,7 @@ test "the guess about the space after an address stands, as the one close call" 
     ),
   )
   opening = "The whole of the engineer's report is kept at https://example.org/"
-  mended = repair(Survey("{opening}\n{rest}"), Answers {})
+  mended = repair_of("{opening}\n{rest}")
   expect mended.plain_text() == "{opening}{space}{rest.replace("\n", " ")}"
   expect findings.breaks(mended).map(it => (it.lead().question, it.lead().is_doubtful()))
     == [(:space(0, 1), true)]
@@ -462,7 +459,6 @@ test "a minus sign is prose if it's alone, or has no space after it" {
 test "a line under a minus sign can be made no item" {
   text =
     "It comes to a sum of about four hundred\n− 20 for the lights, and then as much as\n− 5 more."
-  answers = Answers { given: Map.of([Question.open_item(1), :open_item(2)], it => (it, false)) }
   expect copy_of(text).lines().size == 4
-  expect repair(Survey(text), answers).plain_text() == text.replace("\n", " ")
+  expect copy_of(text, [(:open_item(1), false), (:open_item(2), false)]) == text.replace("\n", " ")
 }

@@ -1,14 +1,13 @@
-import ./decisions { Answers, Question }
 import ./flow { flow }
+import ./helpers { Flips, answers_of, survey_of }
 
 const full = "The tide at the harbour mouth is measured twice a day by the pilots"
 const paragraph = "{full}|and sent to the board."
 
-// The lines are written with bars between them, and follow a paragraph that sets the measure. A
-// close call has a "?" after it.
-fn found(text: Str, flips: List<(Question, Bool)> = []) -> List<Text> {
-  survey = Survey("{full}|{paragraph}|{text}".replace("|", "\n"))
-  answers = Answers { given: Map.of(flips, flip => flip) }
+// The text follows a paragraph that sets the measure. A close call has a "?" after it.
+fn found(text: Str, flips: Flips = []) -> List<Text> {
+  survey = survey_of("{full}|{paragraph}|{text}")
+  answers = answers_of(flips)
   draft = flow(survey, answers, survey.layout.streams[0], false)
   var headings = List<Text>()
   for i, guess in guess_headings(survey, draft) {

@@ -1,11 +1,11 @@
-import ./decisions { Answers, Question }
+import ./decisions { Question }
+import ./helpers { Flips, answers_of, survey_of }
 import ./repair { repair }
-import ./survey { Survey }
 
-// Each footnote in brackets, or "?" if it has no label. The lines have bars between them.
-fn bracketed(text: Str, flips: List<(Question, Bool)> = []) -> List<Text> {
-  survey = Survey(text.replace("|", "\n"))
-  notes = repair(survey, Answers { given: Map.of(flips, flip => flip) }).notes
+// Each footnote in brackets, or "?" if it has no label.
+fn bracketed(text: Str, flips: Flips = []) -> List<Text> {
+  survey = survey_of(text)
+  notes = repair(survey, answers_of(flips)).notes
   footnotes_of(notes, survey.layout).map(footnote => footnote.in_brackets() else "?")
 }
 

@@ -1,0 +1,53 @@
+// What the tests of the rules share. In a text that's given here, a bar stands for a line break.
+import random
+import unicode
+import ./brackets { bracketed_text }
+import ./decisions { Answers, Decision, Question }
+import ./lines { Line, read_lines }
+import ./repair { Repair, repair }
+import ./rows { rows_of }
+import ./survey { Survey }
+
+// The user's answer to each of some questions.
+pub type Flips = List<(Question, Bool)>
+
+fn unbarred(text: Str) -> Text { text.replace("|", "\n") }
+
+pub fn lines_of(text: Str) -> List<Line> { read_lines(unbarred(text)) }
+pub fn survey_of(text: Str) -> Survey { Survey(unbarred(text)) }
+pub fn answers_of(flips: Flips) -> Answers { Answers { given: Map.of(flips, flip => flip) } }
+
+pub fn repair_of(text: Str, flips: Flips = []) -> Repair {
+  repair(survey_of(text), answers_of(flips))
+}
+
+pub fn copy_of(text: Str, flips: Flips = []) -> Text { repair_of(text, flips).plain_text() }
+
+pub fn bracketed_copy_of(text: Str, flips: Flips = []) -> Text {
+  survey = survey_of(text)
+  bracketed_text(repair(survey, answers_of(flips)), survey.layout)
+}
+
+// All that the page offers to flip, but for a line's addition to a heading.
+pub fn decisions_of(survey: Survey, answers: Answers) -> List<Decision> {
+  rows_of(survey, answers, repair(survey, answers)).flat_map(row => row.lines).flat_map(marked => {
+    piece = marked.piece
+    [
+      some(marked.removal),
+      some(marked.lift),
+      piece?.role.opening,
+      piece?.item,
+      piece?.join,
+      piece?.hyphen,
+      piece?.space,
+    ].filter_map(it => it)
+  })
+}
+
+pub fn letters(text: Str) -> List<Char> { text.char_list().filter(unicode.is_letter) }
+
+// Here the bars come between the choices.
+pub fn one_of(choices: Str, edit rng: random.Rng) -> Text {
+  parts = choices.split('|').list()
+  parts[rng.below(parts.size)]
+}
