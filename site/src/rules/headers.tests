@@ -1,38 +1,30 @@
-import ./helpers { lines_of }
-
-// The lines are written with bars between them. A doubtful line is given with a question mark.
-fn removed(text: Str) -> List<Text> {
-  lines = lines_of(text)
-  found =
-    find_headers(lines).flat_map(header => header.guesses.map((at, guess) => (at, guess.is_sure)))
-  found.sorted().map(((at, is_sure)) => "{at}: {lines[at].text}{if is_sure { "" } else { "?" }}")
-}
+import ./helpers { removed }
 
 test "a line that repeats beside the page numbers is a header" {
   expect removed("A.|B.|C.|1|Survey|D.|E.|2|Survey|F.|G.|H.")
-    == ["3: 1?", "4: Survey", "7: 2?", "8: Survey"]
+    == ["4: 1?", "5: Survey", "8: 2?", "9: Survey"]
 }
 
 test "form feeds show where pages turn" {
-  expect removed("A.|B.|Draft|\u{c}C.|D.|Draft|\u{c}E.|F.") == ["2: Draft", "5: Draft"]
+  expect removed("A.|B.|Draft|\u{c}C.|D.|Draft|\u{c}E.|F.") == ["3: Draft", "6: Draft"]
 }
 
 test "a header that carries the page number is found by the sentences it interrupts" {
   expect removed("A.|The tide came|Survey 9|in and then it|went out to the|Survey 10|open sea.|B.")
-    == ["2: Survey 9?", "5: Survey 10?"]
+    == ["3: Survey 9?", "6: Survey 10?"]
 }
 
 test "a heading with the header's words stays, and the title on the first line is pointed out" {
   expect removed("Birds|A.|B.|1|Birds|C.|D.|Birds|E.|F.|2|Birds|G.|H.")
-    == ["0: Birds?", "3: 1?", "4: Birds", "10: 2?", "11: Birds"]
+    == ["1: Birds?", "4: 1?", "5: Birds", "11: 2?", "12: Birds"]
 }
 
 test "a heading that every chapter has stays" {
-  expect removed("A.|B.|Findings|C.|1|D.|Findings|E.|2|Findings|F.|G.") == ["4: 1?", "8: 2?"]
+  expect removed("A.|B.|Findings|C.|1|D.|Findings|E.|2|Findings|F.|G.") == ["5: 1?", "9: 2?"]
 }
 
 test "repeated footnotes and list items stay" {
-  expect removed("A.|B.|3 Ibid.|1|• None|C.|4 Ibid.|2|• None|D.") == ["3: 1?", "7: 2?"]
+  expect removed("A.|B.|3 Ibid.|1|• None|C.|4 Ibid.|2|• None|D.") == ["4: 1?", "8: 2?"]
 }
 
 test "a repeated line of a sentence stays" {
@@ -43,44 +35,44 @@ test "a repeated line of a sentence stays" {
 test "with no other sign of pages, a line at even intervals is a doubtful header" {
   page = "it goes on.|".repeat(19)
   expect removed("Draft|{page}Draft|{page}Draft|{page}")
-    == ["0: Draft?", "20: Draft?", "40: Draft?"]
+    == ["1: Draft?", "21: Draft?", "41: Draft?"]
   expect removed("Step 1|{page}Step 2|{page}Step 3|{page}").is_empty()
   expect removed("Draft|{page}Draft|{page}{page}Draft|{page}").is_empty()
 }
 
 test "a footer that counts the pages shows where they turn" {
   expect removed("A.|B.|Annual Survey 2|C.|D.|Annual Survey 3|E.|F.|Annual Survey 4|G.|H.")
-    == ["2: Annual Survey 2?", "5: Annual Survey 3?", "8: Annual Survey 4?"]
+    == ["3: Annual Survey 2?", "6: Annual Survey 3?", "9: Annual Survey 4?"]
   expect removed("A.|B.|Example 2|C.|D.|Example 3|E.|F.|Example 4|G.|H.").is_empty()
 }
 
 test "a number beside a header goes with it, unless the page already has one" {
   expect removed("A.|The tide came|7|Survey|in and then it|went out to the|Survey|open sea.|B.")
-    == ["2: 7?", "3: Survey?", "6: Survey?"]
+    == ["3: 7?", "4: Survey?", "7: Survey?"]
   expect removed("A.|B.|Page 8|Survey|3|Birds|C.|Page 9|Survey|D.|E.")
-    == ["2: Page 8", "3: Survey", "7: Page 9", "8: Survey"]
+    == ["3: Page 8", "4: Survey", "8: Page 9", "9: Survey"]
 }
 
 test "the rows of a table that runs over the pages stay" {
-  expect removed("A.|Pin 4 12 mm|Page 1|B.|C.|Pin 9 30 mm|Page 2|D.") == ["2: Page 1", "6: Page 2"]
+  expect removed("A.|Pin 4 12 mm|Page 1|B.|C.|Pin 9 30 mm|Page 2|D.") == ["3: Page 1", "7: Page 2"]
 }
 
 test "one sure page number or form feed is enough to keep the lines in mid-page" {
   page = "A berth is|Refused|if it is full.|A crane is|Refused|if it is late."
-  expect removed(page) == ["1: Refused?", "4: Refused?"]
-  expect removed("{page}|Page 1") == ["6: Page 1"]
+  expect removed(page) == ["2: Refused?", "5: Refused?"]
+  expect removed("{page}|Page 1") == ["7: Page 1"]
   expect removed("{page}|\u{c}").is_empty()
 }
 
 test "a line isn't at a turn if a line that stays comes between" {
-  expect removed("A.|B.|1|Gulls|Seen|C.|Terns|D.|2|Terns|Seen|E.|Gulls|F.") == ["2: 1?", "8: 2?"]
+  expect removed("A.|B.|1|Gulls|Seen|C.|Terns|D.|2|Terns|Seen|E.|Gulls|F.") == ["3: 1?", "9: 2?"]
   expect removed("A.|Birds|B.|1|Birds|C.|D.|2|Birds|E.|F.|Birds|G.")
-    == ["3: 1?", "4: Birds?", "7: 2?", "8: Birds?"]
+    == ["4: 1?", "5: Birds?", "8: 2?", "9: Birds?"]
 }
 
 test "both sides of one turn aren't two turns" {
   expect removed("Survey|A.|Seen|1|Survey|Seen|B.|C.|2")
-    == ["0: Survey?", "3: 1?", "4: Survey?", "8: 2?"]
+    == ["1: Survey?", "4: 1?", "5: Survey?", "9: 2?"]
 }
 
 test "a header and a footer of several lines go whole" {
@@ -89,12 +81,12 @@ test "a header and a footer of several lines go whole" {
 
 test "a line that's common in mid-page is a close call, and stays unless most turns have it" {
   text = "A.|Seen|B.|1|Seen|C.|D.|Seen|E.|2|Seen|F.|G.|Seen|H."
-  expect removed(text) == ["3: 1?", "4: Seen?", "9: 2?", "10: Seen?"]
-  expect removed("{text}|3|I.|J.|4") == ["3: 1?", "9: 2?", "15: 3?", "18: 4?"]
+  expect removed(text) == ["4: 1?", "5: Seen?", "10: 2?", "11: Seen?"]
+  expect removed("{text}|3|I.|J.|4") == ["4: 1?", "10: 2?", "16: 3?", "19: 4?"]
 }
 
 test "a heading at the foot of a page doesn't hide the header overleaf" {
-  expect removed("\u{c}Birds|A.|B.|Birds|C.|\u{c}Birds|D.") == ["0: Birds", "5: Birds"]
+  expect removed("\u{c}Birds|A.|B.|Birds|C.|\u{c}Birds|D.") == ["2: Birds", "7: Birds"]
 }
 
 test "figures that count up in mid-page don't say where pages turn" {
@@ -162,10 +154,10 @@ test "an odd header needs three pages, running or alternate" {
 test "an odd header goes from the first line too, and is a close call if it reads like the body" {
   pages = "#|A.|B.|1|#|C.|D.|2|#|E.|F.|3|#|G."
   expect removed(pages.replace("#", "conf")).filter(line => line.contains("conf"))
-    == ["0: conf?", "4: conf", "8: conf", "12: conf"]
+    == ["1: conf?", "5: conf", "9: conf", "13: conf"]
   odd = each("• None", "o none", "and so on", "1 Ibid.", "Chapter 2")
   expect removed(pages.replace("#", odd))
-    == ["0: {odd}?", "3: 1?", "4: {odd}?", "7: 2?", "8: {odd}?", "11: 3?", "12: {odd}?"]
+    == ["1: {odd}?", "4: 1?", "5: {odd}?", "8: 2?", "9: {odd}?", "12: 3?", "13: {odd}?"]
 }
 
 test "a number at a header's end marks the turn for other lines" {
@@ -179,6 +171,6 @@ test "a stray form feed doesn't overrule the numbers of full pages" {
 }
 
 expect removed("Lesson 1|A.|B.|\u{c}Lesson 2|C.|D.|\u{c}Lesson 3|E.").is_empty()
-expect removed("A.|B.|=====|Page 1|C.|D.|=====|Page 2|E.") == ["3: Page 1", "7: Page 2"]
-expect removed("Survey|A.|B.|\u{c}Survey|C.|D.") == ["0: Survey?", "3: Survey?"]
+expect removed("A.|B.|=====|Page 1|C.|D.|=====|Page 2|E.") == ["4: Page 1", "8: Page 2"]
+expect removed("Survey|A.|B.|\u{c}Survey|C.|D.") == ["1: Survey?", "4: Survey?"]
 expect removed("").is_empty()

@@ -3,6 +3,7 @@ import random
 import unicode
 import ./brackets { bracketed_text }
 import ./decisions { Answers, Decision, Question }
+import ./findings
 import ./lines { Line, read_lines }
 import ./repair { Repair, repair }
 import ./rows { rows_of }
@@ -26,6 +27,28 @@ pub fn copy_of(text: Str, flips: Flips = []) -> Text { repair_of(text, flips).pl
 pub fn bracketed_copy_of(text: Str, flips: Flips = []) -> Text {
   survey = survey_of(text)
   bracketed_text(repair(survey, answers_of(flips)), survey.layout)
+}
+
+// Each removed line after its number, as in "4: Survey". A close call has a "?" after it.
+pub fn removed(text: Str) -> List<Text> {
+  survey = survey_of(text)
+  listed = findings.removals(survey, Answers {})
+
+  // Each is in one group of headers, is left out of the copy, and is listed for restoring.
+  places = listed.map(finding => finding.line)
+  expect survey.layout.headers.flat_map(header => header.guesses.keys()).sorted() == places
+  expect repair(survey, Answers {}).removed == places
+
+  listed.map(finding => {
+    doubt = if finding.lead().is_doubtful() { "?" } else { "" }
+    "{survey.lines[finding.line].number}: {finding.title}{doubt}"
+  })
+}
+
+// The lines that have these numbers, as `removed` gives them if none is a close call.
+pub fn lines_at(text: Str, numbers: [Int]) -> List<Text> {
+  lines = unbarred(text).lines()
+  numbers.map(number => "{number}: {lines[number - 1].trim()}")
 }
 
 // All that the page offers to flip, but for a line's addition to a heading.

@@ -1,14 +1,6 @@
 // Whole texts, from the paste to the copy.
-import ./decisions { Answers }
 import ./findings
-import ./helpers { copy_of, repair_of }
-import ./survey { Survey }
-
-// The numbers of the lines that are listed for restoring.
-fn listed(text: Str) -> List<Int> {
-  survey = Survey(text)
-  findings.removals(survey, Answers {}).map(finding => survey.lines[finding.line].number)
-}
+import ./helpers { copy_of, lines_at, removed, repair_of }
 
 const licence_guide = """
   Harbour Licence Guide
@@ -30,14 +22,16 @@ const licence_guide = """
   """
 
 test "a line that repeats in mid-page stays" {
-  expect listed(licence_guide) == [1, 9, 10, 16]
+  expect removed(licence_guide)
+    == ["1: Harbour Licence Guide?", "9: 1?", "10: Harbour Licence Guide?", "16: 2?"]
   expect copy_of(licence_guide).count("Refused") == 3
 }
 
 test "a line that repeats in mid-page stays, even where it opens a page" {
   turn = "1\nHarbour Licence Guide\n"
   text = licence_guide.replace(turn, "").replace("quay\n", "quay\n{turn}")
-  expect listed(text) == [1, 11, 12, 16]
+  expect removed(text)
+    == ["1: Harbour Licence Guide?", "11: 1?", "12: Harbour Licence Guide?", "16: 2?"]
   expect copy_of(text).count("Refused") == 3
 }
 
@@ -72,19 +66,20 @@ fn minutes_as_paragraphs() -> Text {
 
 test "a header that ends in the page's number goes, however it starts" {
   text = minutes(each("Chapter 4: Roads and rail #", "4.2. ROADS AND RAIL #"))
-  expect listed(text) == [4, 8, 12]
+  expect removed(text) == lines_at(text, [4, 8, 12])
   expect copy_of(text) == minutes_as_paragraphs()
 }
 
 test "a header beside the page's number goes, however it starts" {
   text = minutes(each("#\nroads-report", "#\n4.2. ROADS #", "#\n4. Roads and Rail"))
-  expect listed(text) == [4, 5, 9, 10, 14, 15]
+  expect removed(text).map(line => line.replace("?", "")) == lines_at(text, [4, 5, 9, 10, 14, 15])
   expect copy_of(text) == minutes_as_paragraphs()
 }
 
 test "a caption that's a word and a number stays, even beside the page's number" {
-  expect listed(minutes(each("#\nTable #", "#\nExercise #", "#\nLesson #"))) == [4, 9, 14]
-  expect listed(minutes("Table #")).is_empty()
+  expect removed(minutes(each("#\nTable #", "#\nExercise #", "#\nLesson #")))
+    == ["4: 9?", "9: 10?", "14: 11?"]
+  expect removed(minutes("Table #")).is_empty()
 }
 
 test "a heading that's a word and a number stands by itself" {
@@ -101,7 +96,7 @@ test "a heading that's a word and a number stands by itself" {
     The railway has offered to hold the morning train for five whole
     minutes.
     """
-  expect listed(text).is_empty()
+  expect removed(text).is_empty()
   expect copy_of(text).split_text("\n\n").list() is ["Chapter 1", _, "Chapter 2", _, "Chapter 3", _]
 }
 
@@ -115,13 +110,6 @@ test "items stay apart under Word's second bullet and the labels of contracts" {
 test "the Spanish word o stays in its sentence" {
   text = "El consejo puede reparar el puente viejo antes del invierno\no construir uno nuevo junto al molino."
   expect copy_of(text) == text.replace("\n", " ")
-}
-
-// The numbers of the lines whose removal is a close call.
-fn close_calls(text: Str) -> List<Int> {
-  survey = Survey(text)
-  doubts = findings.removals(survey, Answers {}).filter(finding => finding.lead().is_doubtful())
-  doubts.map(finding => survey.lines[finding.line].number)
 }
 
 const wards = "1\nNorth Quay\nSea wall\n2\nMill Lane\nBridge\n3\nOld Town\nDrains"
@@ -144,7 +132,7 @@ fn repairs(label: Str, first_page: Int) -> Text {
 
 test "a table in mid-page keeps its rows' numbers, even if the pages have the same ones" {
   text = repairs(each("#", "Page # of 40", "- # -"), each(11, 1, 2, 3, 4))
-  expect listed(text) == [3, 15, 18] and close_calls(text).is_empty()
+  expect removed(text) == lines_at(text, [3, 15, 18])
   expect copy_of(text).words().list().join(" ").contains(wards.replace("\n", " "))
 }
 
@@ -164,12 +152,12 @@ const tide_log = """
   """
 
 test "a figure in mid-page stays in its sentence" {
-  expect listed(tide_log) == [3, 9, 12] and close_calls(tide_log).is_empty()
+  expect removed(tide_log) == ["3: 7", "9: 8", "12: 9"]
   expect copy_of(tide_log).contains(each("written as x in the tables", "falls to 0 for about"))
 }
 
 test "a table's numbers are close calls where nothing else numbers the pages" {
-  expect listed(wards) == [1, 4, 7] and close_calls(wards) == [1, 4, 7]
+  expect removed(wards) == ["1: 1?", "4: 2?", "7: 3?"]
 }
 
 test "a table of contents stays in the body, though a word seems to call one of its entries" {
@@ -293,7 +281,7 @@ test "a sentence that wraps to a page's number keeps it, and the pages lose thei
   label = each("page 12", "Page 12")
   text = cross_reference(each("1|2|3", "Page 1|Page 2|Page 3", "Page 1|Page 2|Page 5"))
     .replace("page 12", label)
-  expect listed(text) == [7, 10, 13] and close_calls(text).is_empty()
+  expect removed(text) == lines_at(text, [7, 10, 13])
   expect copy_of(text).contains("that is on {label} of the engineer's report")
 }
 
@@ -316,13 +304,15 @@ const with_contents = """
   3
   """
 
-test "a list of contents keeps its pages' numbers" { expect listed(with_contents) == [10, 13, 16] }
+test "a list of contents keeps its pages' numbers" {
+  expect removed(with_contents) == ["10: 1", "13: 2", "16: 3"]
+}
 
 test "where nothing counts the pages, a label is a close call unless it's the first or last line" {
   excerpt = with_contents.lines()[..9].join("\n")
-  expect listed(excerpt) == [3, 5, 7] and close_calls(excerpt) == [3, 5, 7]
+  expect removed(excerpt) == ["3: Page 3?", "5: Page 7?", "7: Page 12?"]
   ends = with_contents.lines()[2..7].join("\n")
-  expect listed(ends) == [1, 3, 5] and close_calls(ends) == [3]
+  expect removed(ends) == ["1: Page 3", "3: Page 7?", "5: Page 12"]
 }
 
 // The broken words that are close calls, as they're copied.
