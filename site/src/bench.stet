@@ -2,10 +2,10 @@
 import json { Json }
 import storage
 import extra/undo
-import ./rules/brackets { bracketed_text }
+import ./rules/copies/brackets { bracketed_text }
+import ./rules/copies/markdown { markdown_of }
 import ./rules/decisions { Answers, Decision, Level, Question, Rank }
 import ./rules/edits { Version, carry_over, recover }
-import ./rules/markdown { markdown_of }
 import ./rules/repair
 import ./rules/rows { rows_of }
 import ./rules/survey { Survey }

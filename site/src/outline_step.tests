@@ -1,7 +1,7 @@
 // The Outline step, from a click to the copy.
 import test_tabs { BrowserTab, css }
 import ./page_helpers { copied, go_to, open_step }
-import ./rules/outline_cases { costs, dues, moorings, tides, tides_in_markdown }
+import ./rules/outline/outline_cases { costs, dues, moorings, tides, tides_in_markdown }
 
 with test_tabs
 

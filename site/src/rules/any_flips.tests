@@ -1,8 +1,8 @@
 // Whatever is pasted and whatever is flipped, all that the page shows still adds up.
+import ./copies/markdown { markdown_of }
 import ./decisions { Answers }
 import ./findings
 import ./helpers { decisions_of, letters }
-import ./markdown { markdown_of }
 import ./repair { repair }
 import ./rows { rows_of }
 import ./survey { Survey }

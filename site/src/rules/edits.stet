@@ -1,6 +1,6 @@
 // Carries the user's flips over an edit of the text, so that fixing a typo doesn't lose them.
 import ./decisions { Answers, Question }
-import ./lines { Line }
+import ./reading/lines { Line }
 
 // The lines in `start..end` were replaced, and those after them moved by `shift`.
 type Edit { start: Int, end: Int, shift: Int }

@@ -1,7 +1,7 @@
 // The lists of decisions that each step offers for review.
 import ./decisions { Answers, Decision, Rank }
-import ./pieces { Piece, write }
-import ./prose { first_word, last_word }
+import ./paragraphs/pieces { Piece, write }
+import ./reading/prose { first_word, last_word }
 import ./repair { Repair, lift_of, removal_of }
 import ./survey { Survey }
 

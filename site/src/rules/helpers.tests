@@ -1,10 +1,10 @@
 // What the tests of the rules share. In a text that's given here, a bar stands for a line break.
 import random
 import unicode
-import ./brackets { bracketed_text }
+import ./copies/brackets { bracketed_text }
 import ./decisions { Answers, Decision, Question }
 import ./findings
-import ./lines { Line, read_lines }
+import ./reading/lines { Line, read_lines }
 import ./repair { Repair, repair }
 import ./rows { rows_of }
 import ./survey { Survey }

@@ -1,14 +1,14 @@
 // The page's guess at how the document was laid out: its headers, its notes and its measures.
-import ./contents { is_contents_line }
-import ./dates { is_wrapped_date }
 import ./decisions { Guess, sure }
-import ./footnotes { Note, find_notes, is_unbroken, may_be_in_note, spares_body }
-import ./headers { Header, find_headers }
-import ./lines { Line }
-import ./loose_markers { items_in_company }
-import ./measures { local_measures, overall_measure }
-import ./note_marks { is_starred_prose }
-import ./prose
+import ./notes/dates { is_wrapped_date }
+import ./notes/footnotes { Note, find_notes, is_unbroken, may_be_in_note, spares_body }
+import ./notes/note_marks { is_starred_prose }
+import ./pages/headers { Header, find_headers }
+import ./paragraphs/loose_markers { items_in_company }
+import ./reading/contents { is_contents_line }
+import ./reading/lines { Line }
+import ./reading/measures { local_measures, overall_measure }
+import ./reading/prose
 
 // What a blank line means in this text.
 pub type Spacing = tight | between_paragraphs | between_lines

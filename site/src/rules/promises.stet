@@ -1,11 +1,11 @@
 // What the page promises of any run of flowing text, whatever was pasted and whatever was flipped.
 import unicode
-import ./breaks { closes_up }
 import ./decisions { Answers }
-import ./item_forms { is_written_as_item }
-import ./lists { has_marker, opens_with_o }
-import ./pieces { Piece, Role }
-import ./spelling { broken_word, is_spelled_in }
+import ./paragraphs/breaks { closes_up }
+import ./paragraphs/item_forms { is_written_as_item }
+import ./paragraphs/lists { has_marker, opens_with_o }
+import ./paragraphs/pieces { Piece, Role }
+import ./paragraphs/spelling { broken_word, is_spelled_in }
 import ./survey { Survey }
 
 pub spec fn keeps_promises(pieces: [Piece], survey: Survey, answers: Answers) -> Bool {

@@ -1,12 +1,12 @@
 // The whole repair: every line is sent to the body, to the footnotes or to the list of removals.
-import ./contents { is_contents_line }
 import ./decisions { Answers, Decision }
-import ./flow { flow }
-import ./ink { ink }
-import ./note_marks { is_starred_prose }
-import ./outline { with_headings }
-import ./pieces { Piece, write }
+import ./notes/note_marks { is_starred_prose }
+import ./outline/outline { with_headings }
+import ./paragraphs/flow { flow }
+import ./paragraphs/pieces { Piece, write }
 import ./promises { keeps_headings_apart, keeps_o_items_apart, keeps_promises, obeys_outline }
+import ./reading/contents { is_contents_line }
+import ./reading/ink { ink }
 import ./survey { Survey }
 
 pub type Place = body | notes | removed

@@ -1,8 +1,8 @@
 // Sets the copied lines beside the paragraphs that they become.
 import unicode
 import ./decisions { Answers, Decision, Level }
-import ./lines { Line }
-import ./pieces { Piece, blocks_of }
+import ./paragraphs/pieces { Piece, blocks_of }
+import ./reading/lines { Line }
 import ./repair { Place, Repair, lift_of, removal_of }
 import ./survey { Survey }
 

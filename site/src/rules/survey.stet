@@ -1,10 +1,10 @@
 // All that can be learned from the text alone. It's worked out once, and no flip changes it.
-import ./hyphens { Habit }
-import ./ink { ink }
 import ./layout { Layout }
-import ./lines { Line, read_lines }
-import ./spelling { Dictionary, is_middle_of, is_spelled_in }
-import ./tidying { tidy, words_as_read }
+import ./paragraphs/hyphens { Habit }
+import ./paragraphs/spelling { Dictionary, is_middle_of, is_spelled_in }
+import ./reading/ink { ink }
+import ./reading/lines { Line, read_lines }
+import ./reading/tidying { tidy, words_as_read }
 
 pub type Survey {
   pub readonly lines: List<Line>,

@@ -1,5 +1,5 @@
 // Counts what a repair did.
-import ./pieces { Piece }
+import ./paragraphs/pieces { Piece }
 import ./repair { Repair }
 
 pub data Tally {

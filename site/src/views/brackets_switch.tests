@@ -1,7 +1,7 @@
 import test_tabs { BrowserTab, css }
 import ../page_helpers { copied, go_to, open_step }
-import ../rules/bracket_cases { basin, harbour, pilots }
-import ../rules/outline_cases { moorings }
+import ../rules/copies/bracket_cases { basin, harbour, pilots }
+import ../rules/outline/outline_cases { moorings }
 
 with test_tabs
 

@@ -1,6 +1,6 @@
 import test_tabs { css }
 import ../page_helpers { copied, items, mended, note, open_step, paragraph }
-import ../rules/outline_cases { tides }
+import ../rules/outline/outline_cases { tides }
 
 with test_tabs
 

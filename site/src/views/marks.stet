@@ -2,8 +2,8 @@
 import icons { Icon }
 import ../bench
 import ../rules/decisions { Decision, Level, Rank, deepest_level }
-import ../rules/lines { Line }
-import ../rules/pieces { Piece, Role }
+import ../rules/paragraphs/pieces { Piece, Role }
+import ../rules/reading/lines { Line }
 import ./wording { flip_label, outcome }
 
 pub view WholeLineMark(line: Line, decision: Decision) {

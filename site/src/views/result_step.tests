@@ -1,6 +1,6 @@
 import test_tabs { css }
 import ../page_helpers { copied, mended, open_step }
-import ../rules/outline_cases { tides, tides_in_markdown }
+import ../rules/outline/outline_cases { tides, tides_in_markdown }
 
 with test_tabs
 

@@ -1,0 +1,77 @@
+// Recognizes the numbered headings and the captions that could pass for a footnote, or for its
+// rest.
+import ../outline/heading_numbers { counts_on, opens_like_chapter }
+import ../paragraphs/breaks
+import ../paragraphs/lists
+import ../reading/contents { is_roman_number }
+import ../reading/lines { Line }
+import ../reading/prose
+import ./dates { is_wrapped_date }
+import ./note_ends { is_finished, is_like_citation, is_wide }
+import ./note_marks { opening_of }
+
+const most_words_a_reference = 4
+
+// The lines that have a heading's shape and place. Each page is the positions of its lines, without
+// its headers, and `measure` is a full line's width.
+pub fn numbered_headings(lines: [Line], pages: [List<Size>], measure: Int) -> Set<Size> {
+  var headings = Set<Size>()
+  for places in pages {
+    for row in reverse 1..places.size {
+      (at, below) = (places[row - 1], places[row])
+      if not is_shaped_as_heading(lines[at], lines[below], measure) { continue }
+
+      is_in_sentence = places.get(row - 2) is some(above)
+        and is_wide(lines[above], measure)
+        and not is_finished(lines[above].text)
+      if is_in_sentence or is_wrapped_date(lines, at) { continue }
+      if headings.has(below) or opens_afresh(lines[below], lines[at].text, measure) {
+        headings.add(at)
+      }
+    }
+  }
+
+  headings
+}
+
+// A question may be a title.
+fn is_shaped_as_heading(line: Line, below: Line, measure: Int) -> Bool {
+  text = line.text
+  text[0].is_digit()
+    and opens_like_chapter(text)
+    and not breaks.is_full(line, below, measure)
+    and (text.ends_with("?") or not is_finished(text))
+    and prose.last_char(text) is not some(',' | ';')
+    and not ends_in_reference(text.words().list()[1..])
+}
+
+// As "Hale, p 12" and "Hale (1990)" do, but not "Tides, Silt and the Flood of 1953" or "Mean Sea
+// Level (MSL)".
+fn ends_in_reference(words: [Str]) -> Bool {
+  is_in_parentheses = words.last()?.ends_with(")") == true
+  ending =
+    (if is_in_parentheses { words } else { words.last_items(most_words_a_reference) }).join(" ")
+  is_like_citation(ending) and ending.bytes.any(c => c.is_digit())
+}
+
+// Whether a line opens a sentence or a section, rather than the next footnote or more of the short
+// line `above`. A footnote that's set narrow has no wide lines.
+fn opens_afresh(line: Line, above: Str, measure: Int) -> Bool {
+  (text, has_marker) = (line.text, lists.has_marker(line.text))
+  may_be_next_note = counts_on(above, text) or (opening_of(text) is not none and not has_marker)
+  if may_be_next_note or prose.starts_lower(text) { return false }
+  is_wide(line, measure)
+    or (not prose.is_left_open(above) and (prose.starts_upper(text) or has_marker))
+}
+
+// Whether a line opens like "Figure 3:" or "Table 2.1.", after one that ends its sentence.
+pub fn is_caption_below(above: Str, text: Str) -> Bool {
+  (word, some(rest)) = text.cut(' ') else return false
+  if word is not "Figure" | "Fig." | "Table" | "FIGURE" | "FIG." | "TABLE" { return false }
+
+  label = prose.first_word(rest)
+  number = label.strip_suffix(":") else label.strip_suffix(".") else return false
+  is_number = number.bytes is ['0'..='9', ..]
+    or (prose.starts_upper(number) and is_roman_number(number.lower_ascii()))
+  is_number and is_finished(above) and not above.ends_with(":")
+}

@@ -1,0 +1,344 @@
+// Finds the running headers and footers: lines that come back whenever a page turns.
+import ../decisions { Guess, unsure }
+import ../paragraphs/lists
+import ../reading/lines { Line, has_form_feeds, is_at_edge }
+import ../reading/prose
+import ./counting_lines
+import ./headings { are_bare_headings, is_numbered_heading }
+import ./labels { read_labels }
+import ./numbered_headers { is_common_in_mid_page, maybe_title }
+import ./numbering { Numbering, numbering_of, series_in }
+import ./own_labels { own_labels }
+import ./page_numbers { Number, fewest_lines_a_page, interrupts_sentence, numbers_in, shape_of }
+import ./series { Role }
+
+// A longer run of repeated lines is a repeated passage, and not a footer followed by a header.
+const most_lines_in_margins = 6
+
+// Lines that are judged together, since they're the same apart from their numbers. `marks` are
+// those of their numbers that count the pages.
+pub data Header { is_page_number: Bool, guesses: Map<Size, Guess>, marks: List<Number> }
+
+// The numbers that were `found` on lines of their own, the lines that come back, the numbers of
+// paragraphs and rows, and what all that says of the pages.
+data Paging {
+  found: Map<Size, Guess>,
+  are_numbered: Bool,
+  repeats: List<List<Size>>,
+  series: Map<Size, Role>,
+  pages: Numbering,
+}
+
+fn find_paging(lines: [Line]) -> Paging {
+  labels = read_labels(lines)
+  own = own_labels(lines, labels, () => paging_by(lines, []).pages.marks)
+  var paging = paging_by(lines, if own.lead { own.guesses.keys().sorted() } else { [] })
+  for label in labels {
+    at = label.numeral.line
+    guess = own.guesses.get(at) else continue
+    if not own.lead { paging.pages.marks.push(label.numeral.number()) }
+    paging.found[at] = guess
+    paging.pages.removals[at] = guess
+  }
+
+  paging.pages.marks.sort_by(mark => mark.line)
+  paging
+}
+
+// Only the `labels` on these lines mark turns.
+fn paging_by(lines: [Line], labels: [Size]) -> Paging {
+  var found = page_numbers.find_page_numbers(lines, labels)
+  are_numbered = found.any((_, guess) => guess.is_sure)
+  repeats = find_repeats(lines, found, are_numbered)
+  rising = numbered_headers.ending_numbers(lines, found, are_numbered)
+    + repeats.map(places => rising_numbers(lines, places))
+
+  // A page's number may have been hidden by a paragraph's or a row's beside it.
+  series = series_in(lines, found, rising)
+  if not series.is_empty() {
+    found = page_numbers.find_page_numbers(lines, labels, series)
+  }
+
+  pages = numbering_of(lines, found, series, rising)
+  Paging { found, are_numbered, repeats, series, pages }
+}
+
+pub fn find_headers(lines: [Line]) -> List<Header> {
+  Paging { found, are_numbered, repeats, series, pages } = take find_paging(lines)
+  page_marks = Set.of(pages.marks.map(mark => mark.line))
+  has_page_marks = page_marks.size >= 2 or are_numbered or has_form_feeds(lines)
+
+  // A number that doesn't count up may still be a page's, unless that page already has one.
+  strays = page_numbers.lone_numbers(lines, series).map(number => number.line).filter(at => {
+    found.get(at)?.is_sure != true
+      and not series.has(at)
+      and not any near in max(0, at - 2)..=at + 2 { page_marks.has(near) }
+  })
+
+  var guesses = numbered_headers.judge(lines, pages.marks, found)
+  judged = if has_page_marks {
+    settled = guesses.filter((_, guess) => guess.is_sure).keys()
+    judge_by_turns(lines, repeats, page_marks, strays + settled)
+  } else {
+    guess_without_turns(lines, repeats, page_marks, strays)
+  }
+
+  for repeat in judged {
+    for at, guess in repeat { guesses[at] = guess }
+  }
+
+  doubt_if_headings(edit guesses, lines, found, pages)
+
+  var numbers = pages.removals
+  for at in strays {
+    if (at > 0 and guesses.has(at - 1)) or guesses.has(at + 1) {
+      numbers[at] = unsure(true, "It stands alone beside a running header.")
+    }
+  }
+
+  marks = Map.of(pages.marks, mark => (mark.line, mark))
+  groups = guesses.keys().sorted().group_by(at => shape_of(lines[at].text)).values()
+  var headers = groups.map(places => Header {
+    is_page_number: false,
+    guesses: Map.of(places, at => (at, guesses[at])),
+    marks: places.filter_map(at => marks.get(at)),
+  })
+
+  if not numbers.is_empty() {
+    headers.insert(0, Header {
+      is_page_number: true,
+      guesses: numbers,
+      marks: pages.marks.filter(mark => numbers.has(mark.line)),
+    })
+  }
+
+  headers
+}
+
+// Where the pages' only numbers are in lines that could be headings, all that goes by them is a
+// close call. Form feeds mark the turns anyway, so with those it's just the lines themselves.
+fn doubt_if_headings(
+  edit guesses: Map<Size, Guess>,
+  lines: [Line],
+  found: Map<Size, Guess>,
+  pages: Numbering,
+) {
+  in_headers = pages.marks.filter(mark => not found.has(mark.line))
+  if in_headers.is_empty() or pages.removals.any((_, guess) => guess.is_sure) { return }
+  if not counting_lines.may_be_headings(lines, in_headers) { return }
+
+  if not has_form_feeds(lines) {
+    for at in guesses.filter((_, guess) => guess.is_sure).keys() {
+      guesses[at] = unsure(true, "It comes back beside a line that may be a footer or a heading.")
+    }
+  }
+
+  for mark in in_headers {
+    guesses[mark.line] = unsure(true, "It counts up as page numbers do, but it may be a heading.")
+  }
+}
+
+// Gives the places of each line that comes back, at least a page apart. Of two that are closer, the
+// one at the page's edge is taken, or else the first.
+fn find_repeats(lines: [Line], numbers: Map<Size, Guess>, are_numbered: Bool) -> List<List<Size>> {
+  var by_shape = Map<Text, List<Size>>()
+  for at, line in lines {
+    if numbers.has(at) or not could_be_header(line.text) { continue }
+    edit places = by_shape.get_or_insert(shape_of(line.text), [])
+    if places.last() is some(last) and at - last < fewest_lines_a_page {
+      if not (numbers.has(at - 1) or numbers.has(at + 1) or is_at_edge(lines, at)) { continue }
+      _ = places.pop()
+    }
+
+    places.push(at)
+  }
+
+  by_shape.values().filter(places => {
+    steady = rises(lines, places).count(rise => rise is some(0..=4))
+    is_heading = are_bare_headings(lines, places, at => {
+      not are_numbered and at > 0 and not prose.ends_sentence(lines[at - 1].text)
+    })
+
+    places.size >= 2
+      and steady * 2 >= places.size - 1
+      and not is_heading
+      and first_tellings(lines, places).size >= 2
+  })
+}
+
+// For each sighting after the first, how far its number has gone up since the one before. That's
+// none if several numbers changed, as they do between the rows of a table.
+fn rises(lines: [Line], places: [Size]) -> List<Int?> {
+  numbers = places.map(at => numbers_in(lines[at].text))
+  List.filled_by(places.size - 1, i => rise(numbers[i], numbers[i + 1]))
+}
+
+fn rise(before: [Int], after: [Int]) -> Int? {
+  if before.size != after.size { return none }
+  match List.filled_by(before.size, i => after[i] - before[i]).filter(change => change != 0) {
+    [] => 0
+    [change] => change
+    else => none
+  }
+}
+
+// The numbers in a repeated line that go up as the pages' do, if any. A word and a number, such as
+// "Example 3", is more likely a heading. Two sightings never mark turns, so any two are given.
+fn rising_numbers(lines: [Line], places: [Size]) -> List<Number> {
+  text = lines[places[0]].text
+  if (places.size > 2 and text.count(" ") < 2) or is_numbered_heading(text) { return [] }
+  steps = rises(lines, places).map(rise => rise is some(1 | 2))
+  is_steady = places.size == 2 or steps.count(it => it) * 3 >= places.size * 2
+  if prose.ends_sentence(text) or not is_steady { return [] }
+
+  step = steps.find(true) else return []
+  (before, after) = (numbers_in(lines[places[step]].text), numbers_in(lines[places[step + 1]].text))
+  which = before.common_prefix(after).size
+  places.filter_map(at => Number { line: at, value: try numbers_in(lines[at].text).get(which) })
+}
+
+fn could_be_header(text: Str) -> Bool {
+  is_mid_sentence = prose.starts_lower(text) and not prose.is_address(prose.first_word(text))
+  is_like_note =
+    prose.ends_sentence(text) and not prose.starts_upper(text) and not text.contains("©")
+  is_figure = page_numbers.lone_value(text) is not none or page_numbers.is_labeled(text)
+  not (is_mid_sentence
+    or is_like_note
+    or is_figure
+    or prose.is_ornament(text)
+    or lists.has_marker(text))
+}
+
+// The lines in `start..end`.
+data Run { start: Size, end: Size }
+
+fn Run.lines(self) -> List<Size> { List<Size>.filled_by(@end - @start, i => @start + i) }
+
+// The unbroken runs of these lines that are short enough to be a footer and a header.
+fn runs_of(places: [Size]) -> List<Run> {
+  var runs = List<Run>()
+  for at in places.sorted() {
+    if edit runs.last() is some(run) and at <= run.end {
+      run.end = at + 1
+    } else {
+      runs.push(Run { start: at, end: at + 1 })
+    }
+  }
+
+  runs.filter(run => run.end - run.start <= most_lines_in_margins)
+}
+
+// A turn that has no page number or form feed to mark it is the text's start or its end.
+data Turn { start: Size, is_marked: Bool }
+
+// A line stands at a turn only if all between it and the turn goes too. So once a repeated line
+// is found to stay, the others are judged again without it.
+fn judge_by_turns(
+  lines: [Line],
+  take repeats: List<List<Size>>,
+  page_marks: Set<Size>,
+  also_removed: [Size],
+) -> List<Map<Size, Guess>> {
+  loop {
+    var turns = Map<Size, Turn>()
+    for run in runs_of(page_marks.keys() + also_removed + repeats.flatten()) {
+      is_marked = run.lines().any(at => page_marks.has(at) or lines[at].is_beside_form_feed())
+      if is_marked or run.start == 0 or run.end == lines.size {
+        for at in run.lines() { turns[at] = Turn { start: run.start, is_marked } }
+      }
+    }
+
+    turn_count = Set.of(turns.values()).size
+    judged = repeats.map(places => judge_repeat(lines, places, turns, turn_count))
+    if judged.all(guesses => not guesses.is_empty()) { return judged }
+    repeats.retain(places => not judge_repeat(lines, places, turns, turn_count).is_empty())
+  }
+}
+
+// `turns` has the turn of each line that stands at one.
+fn judge_repeat(
+  lines: [Line],
+  places: [Size],
+  turns: Map<Size, Turn>,
+  turn_count: Int,
+) -> Map<Size, Guess> {
+  at_turns = places.filter(at => turns.has(at))
+  seen = Set.of(at_turns.map(at => turns[at]))
+  marked = seen.count(turn => turn.is_marked)
+  if seen.size < 2 or marked == 0 or first_tellings(lines, at_turns).size < 2 { return Map() }
+
+  // In a long text, a line that's common in mid-page falls at a few turns by chance.
+  in_mid_page = places.size - at_turns.size
+  if in_mid_page > at_turns.size and seen.size * 2 <= turn_count { return Map() }
+
+  Map.of(at_turns, at => {
+    guess = if not turns[at].is_marked {
+      maybe_title()
+    } else if is_common_in_mid_page(at_turns, places) {
+      unsure(true, "It comes back where the page turns, but also in mid-page.")
+    } else {
+      Guess { is_yes: true, is_sure: marked >= 2, why: "It comes back where the page turns." }
+    }
+
+    (at, guess)
+  })
+}
+
+// Leaves out each sighting that has the same lines above it, or below it, as an earlier one. It's
+// part of a passage that has come again, and so is no sign of a header.
+fn first_tellings(lines: [Line], places: [Size]) -> List<Size> {
+  var firsts = List<Size>(), aboves = Set<List<Text>>(), belows = Set<List<Text>>()
+  for at in places {
+    above = lines[..at].last_items(most_lines_in_margins).map(line => line.text)
+    below = lines[at + 1..].first_items(most_lines_in_margins).map(line => line.text)
+    if not (aboves.has(above) or belows.has(below)) { firsts.push(at) }
+
+    // One line over and over, as on a ruled form, isn't a passage.
+    if Set.of(above).size > 1 { aboves.add(above) }
+    if Set.of(below).size > 1 { belows.add(below) }
+  }
+
+  firsts
+}
+
+// With nothing to say where pages turn, they may do so wherever repeated lines land in the middle
+// of a sentence without being part of it.
+fn guess_without_turns(
+  lines: [Line],
+  repeats: [List<Size>],
+  page_marks: Set<Size>,
+  strays: [Size],
+) -> List<Map<Size, Guess>> {
+  runs = runs_of(page_marks.keys() + strays + repeats.flatten()).filter(run => {
+    run.lines().any(at => page_marks.has(at)) or intrudes(lines, run)
+  })
+
+  margins = Set.of(runs.flat_map(run => run.lines()))
+  repeats.map(places => guess_repeat(lines, places, margins))
+}
+
+// A line as wide as the one before it may simply be the sentence's next.
+fn intrudes(lines: [Line], run: Run) -> Bool {
+  interrupts_sentence(lines, run.start, run.end)
+    and lines[run.start].text.size * 10 < lines[run.start - 1].text.size * 9
+}
+
+fn guess_repeat(lines: [Line], places: [Size], margins: Set<Size>) -> Map<Size, Guess> {
+  in_margins = places.count(at => margins.has(at))
+  firsts = first_tellings(lines, places)
+  sightings = firsts.count(at => margins.has(at) or at <= 1 or at + 2 >= lines.size)
+  if in_margins > 0 and sightings >= 2 and sightings * 3 >= firsts.size {
+    guess = unsure(true, "It comes back in mid-sentence, where a page may have turned.")
+    return Map.of(places, at => (at, if margins.has(at) { guess } else { maybe_title() }))
+  }
+
+  if firsts.size < 3 or is_numbered_heading(lines[places[0]].text) { return Map() }
+  if not is_evenly_spaced(places) { return Map() }
+  Map.of(places, at => (at, unsure(true, "It comes back at even intervals.")))
+}
+
+fn is_evenly_spaced(places: [Size]) -> Bool {
+  gaps = List.filled_by(places.size - 1, i => places[i + 1] - places[i])
+  (some(least), some(most)) = (gaps.min(), gaps.max()) else return false
+  least >= page_numbers.fewest_lines_a_full_page and most * 2 <= least * 3
+}
