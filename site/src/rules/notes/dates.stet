@@ -13,7 +13,7 @@ const months: List<Text> = [
 pub fn is_wrapped_date(lines: [Line], at: Size) -> Bool {
   opens_with_date(lines[at].text)
     and at > 0
-    and (lines[at].follows_form_feed or prose.is_unfinished(lines[at - 1].text))
+    and (lines[at].follows_form_feed or prose.leaves_sentence_open(lines[at - 1].text))
 }
 
 // A month that's cut short needs a figure after it, since "Jan" may be a name.

@@ -1,7 +1,8 @@
 // Finds the numbered lists whose entries could each pass for a footnote, as references can.
-import ../paragraphs/breaks { is_full, is_like_title }
+import ../paragraphs/breaks { is_like_title }
 import ../paragraphs/lists
 import ../reading/lines { Line }
+import ../reading/measures { is_full, is_nearly_full }
 import ../reading/prose
 import ./note_marks { call_in }
 
@@ -57,12 +58,12 @@ fn reaches(lines: [Line], places: [Size], next: Int, measure: Int) -> Bool {
     if prose.is_address(prose.first_word(line.text)) { continue }
 
     is_overleaf = places[i] != places[i - 1] + 1 or line.follows_form_feed
-    is_ended = prose.ends_sentence(last.text)
+    is_ended = prose.ends_in_stop(last.text)
     resumes_body = is_overleaf
       and (places.size - i > most_lines_overleaf or (is_ended and prose.starts_lower(line.text)))
     opens_paragraph = (is_ended or is_like_title(last.text))
       and not is_full(last, line, measure)
-      and line.width * 10 >= measure * 8
+      and is_nearly_full(line, measure)
       and not prose.starts_lower(line.text)
     if resumes_body or opens_paragraph { return false }
   }

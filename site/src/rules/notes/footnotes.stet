@@ -4,10 +4,11 @@ import ../pages/page_numbers { Number, most_lines_a_page }
 import ../paragraphs/lists
 import ../reading/contents { is_contents_line }
 import ../reading/lines { Line }
+import ../reading/measures { is_nearly_full }
 import ../reading/prose
 import ./dates { is_wrapped_date }
 import ./entries { numbered_lists }
-import ./note_ends { Extent, Run, Stop, is_finished, is_wide }
+import ./note_ends { Extent, Run, Stop }
 import ./note_lookalikes { is_caption_below, numbered_headings }
 import ./note_marks { call_in, is_starred_prose, opening_of }
 import ./page_spans { Span, spans_of }
@@ -173,7 +174,9 @@ fn Page.add_notes(self, edit notes: List<Note>) {
 fn Page.end_of_caption(self, row: Size) -> Size {
   if not @is_caption(row) { return row }
   var end = row + 1
-  while end < @lines.size and @is_full(end - 1) and not is_finished(@lines[end - 1].text) {
+  while end < @lines.size
+      and @is_nearly_full(end - 1)
+      and not prose.ends_in_stop_or_address(@lines[end - 1].text) {
     end += 1
   }
 
@@ -199,7 +202,9 @@ fn Page.note_at(self, row: Size, body_end: Size, calls: Calls, earlier: [Note]) 
   var guess = start.guess
   if not (extent.is_sure or @is_caption(end)) or @is_date(end) {
     guess = unsure(true, "{guess.why} But the lines below may belong to it. If so, lift those too.")
-  } else if end == @lines.size and @is_full(end - 1) and not is_finished(@lines[end - 1].text) {
+  } else if end == @lines.size
+      and @is_nearly_full(end - 1)
+      and not prose.ends_in_stop_or_address(@lines[end - 1].text) {
     guess = unsure(true, "It stops in mid-sentence. If it goes on overleaf, lift those lines too.")
   }
 
@@ -244,15 +249,15 @@ fn Page.start_at(self, row: Size, body_end: Size, calls: Calls, earlier: [Note])
   // Whether it's a note at all is judged with its doubtful lines, though they're left in the body.
   extent = run.extent()
   end = if extent.is_sure { row + extent.size } else { by_shape }
-  is_finished = is_finished(@lines[@cut_at_caption(row, end) - 1].text)
+  has_stop = prose.ends_in_stop_or_address(@lines[@cut_at_caption(row, end) - 1].text)
   is_at_foot = @is_foot(@row_below(end), label, calls)
 
   // An entry in a table of contents may wrap, and then only its last line has the dots.
-  runs_into_contents = not is_finished and @is_contents(end)
+  runs_into_contents = not has_stop and @is_contents(end)
   if runs_into_contents and (lists.has_marker(text) or @is_contents(row - 1)) { return none }
 
   // A numbered heading or a list item may happen to have the number of a call.
-  if (lists.has_marker(text) or not is_finished) and not (is_at_foot or extent.is_evident) {
+  if (lists.has_marker(text) or not has_stop) and not (is_at_foot or extent.is_evident) {
     return none
   }
 
@@ -268,7 +273,7 @@ fn Page.start_at(self, row: Size, body_end: Size, calls: Calls, earlier: [Note])
       true,
       "It opens with a raised number at the foot of a page, but no call to it was found.",
     )
-  } else if is_finished and is_in_turn and @leads_to_foot(end, label, calls) {
+  } else if has_stop and is_in_turn and @leads_to_foot(end, label, calls) {
     unsure(true, "It’s numbered in turn at the foot of a page, but no call to it was found.")
   } else {
     return none
@@ -352,7 +357,8 @@ fn Page.reach_of(self, row: Size, from: Size, label: Str, calls: Calls) -> Size 
     // A line that isn't taken to open a note may still be one, and mustn't be run into this.
     text = @lines[end].text
     may_open = opening_of(text) is not none or is_awaited(prose.first_word(text), label, calls)
-    is_wrapped = @is_full(end - 1) and not is_finished(@lines[end - 1].text)
+    is_wrapped =
+      @is_nearly_full(end - 1) and not prose.ends_in_stop_or_address(@lines[end - 1].text)
     if @is_foot(end, label, calls) or (may_open and not is_wrapped) { return end }
   }
 
@@ -382,12 +388,13 @@ fn Page.end_of_note(self, row: Size, label: Str, calls: Calls) -> Size {
     if next.follows_blank or @is_barrier(end) { return end }
     if @wraps_to_date(end) { continue }
     if @is_foot(end, label, calls) { return end }
-    if not is_finished(last.text) and (@is_full(end - 1) or prose.starts_lower(next.text)) {
+    if not prose.ends_in_stop_or_address(last.text)
+        and (@is_nearly_full(end - 1) or prose.starts_lower(next.text)) {
       continue
     }
 
     is_near_foot = any ahead in end..=end + most_lines_to_foot { @is_foot(ahead, label, calls) }
-    if not (@is_full(end - 1) and is_near_foot) { return end }
+    if not (@is_nearly_full(end - 1) and is_near_foot) { return end }
   }
 
   limit
@@ -395,7 +402,7 @@ fn Page.end_of_note(self, row: Size, label: Str, calls: Calls) -> Size {
 
 // After a line that stops short, a date may as well open the next note.
 fn Page.wraps_to_date(self, row: Size) -> Bool {
-  @is_date(row) and (@is_full(row - 1) or prose.is_left_open(@lines[row - 1].text))
+  @is_date(row) and (@is_nearly_full(row - 1) or prose.ends_in_mid_clause(@lines[row - 1].text))
 }
 
 // Whether the page ends at this row, or the note after `label` starts there.
@@ -405,7 +412,8 @@ fn Page.is_foot(self, row: Int, label: Str, calls: Calls) -> Bool {
 
   // A line such as "* estimated" stays in the body, but it may still be among the notes at the
   // foot.
-  is_among_notes = is_finished(@lines[row - 1].text) and @lines.size - row <= most_lines_to_foot
+  is_among_notes =
+    prose.ends_in_stop_or_address(@lines[row - 1].text) and @lines.size - row <= most_lines_to_foot
   if is_contents_line(line.text) or (is_starred_prose(line.text) and not is_among_notes) {
     return false
   }
@@ -463,7 +471,7 @@ fn Page.is_contents(self, row: Int) -> Bool {
 // The row after a note that stops at `end`, and after any contents lines that it may run into.
 fn Page.row_below(self, end: Size) -> Size {
   var row = end
-  while @is_full(end - 1) and @is_contents(row) { row += 1 }
+  while @is_nearly_full(end - 1) and @is_contents(row) { row += 1 }
   row
 }
 
@@ -493,7 +501,7 @@ fn Page.has_later_rival(self, row: Size, label: Str, calls: Calls) -> Bool {
   false
 }
 
-fn Page.is_full(self, row: Int) -> Bool { is_wide(@lines[row], @measure) }
+fn Page.is_nearly_full(self, row: Int) -> Bool { is_nearly_full(@lines[row], @measure) }
 
 // The label of a line that may be taken to open a note. The user can lift the others too.
 fn note_label(text: Str) -> Text? {

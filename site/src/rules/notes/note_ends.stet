@@ -4,6 +4,7 @@ import ../pages/page_numbers { fewest_lines_a_full_page }
 import ../paragraphs/breaks
 import ../paragraphs/lists
 import ../reading/lines { Line }
+import ../reading/measures { is_full, is_nearly_full }
 import ../reading/prose
 import ./page_spans { Span }
 
@@ -63,8 +64,8 @@ pub fn Run.extent_above(self, body_at: Size) -> Extent {
   size = min(extent.size, min(@by_shape, body_at))
   for end in 1..size {
     last = @lines[end - 1].text
-    may_be_last = is_finished(last) or is_like_citation(last) or not @closes(size)
-    may_resume = is_finished(last) and @closes(end) and goes_on(@lines[end].text)
+    may_be_last = prose.ends_in_stop_or_address(last) or is_like_citation(last) or not @closes(size)
+    may_resume = prose.ends_in_stop_or_address(last) and @closes(end) and goes_on(@lines[end].text)
     if may_resume or (may_be_last and @may_end_at(end)) {
       return Extent { size: end, is_sure: false }
     }
@@ -106,10 +107,10 @@ fn Run.resumption(self, is_foot_shown: Bool) -> Size? {
     if not (goes_on(@lines[end].text) and @closes(end)) { continue }
     if @stops_short_and_ends(end) { return end }
 
-    is_likely = if is_finished(@lines[end - 1].text) {
+    is_likely = if prose.ends_in_stop_or_address(@lines[end - 1].text) {
       not is_foot_shown
     } else {
-      @is_full(end) or not (is_foot_shown or @span == :one_page)
+      @reaches_margin(end) or not (is_foot_shown or @span == :one_page)
     }
 
     if is_likely and @is_sentence_open() { return end }
@@ -131,7 +132,7 @@ fn Run.fills_foot_of_page(self) -> Bool {
 
 fn Run.first_paragraph(self) -> Size {
   for end in 1..@lines.size {
-    if not @is_full(end - 1) or (@lines[end].follows_blank and @closes(end)) { return end }
+    if not @reaches_margin(end - 1) or (@lines[end].follows_blank and @closes(end)) { return end }
   }
 
   @lines.size
@@ -148,7 +149,7 @@ fn Run.may_go_on_to(self, end: Size, is_firm: Bool) -> Bool {
 // Whether the body could go on at `end`, though nothing says so.
 fn Run.may_end_at(self, end: Size) -> Bool {
   (last, next) = (@lines[end - 1].text, @lines[end].text)
-  not prose.is_left_open(last)
+  not prose.ends_in_mid_clause(last)
     and not prose.is_address(prose.first_word(next))
     and (@is_sentence_open() or not prose.starts_lower(next))
 }
@@ -173,26 +174,28 @@ fn Run.may_hold_body(self, end: Size) -> Bool {
 fn Run.closes(self, end: Size) -> Bool { not (@wraps(end - 1) or (end > 1 and @is_title(end - 1))) }
 
 fn Run.stops_short_and_ends(self, end: Size) -> Bool {
-  is_finished(@lines[end - 1].text) and not @is_full(end - 1)
+  prose.ends_in_stop_or_address(@lines[end - 1].text) and not @reaches_margin(end - 1)
 }
 
 // A heading, or a header that wasn't removed.
 fn Run.is_title(self, row: Size) -> Bool {
   text = @lines[row].text
   breaks.is_like_title(text)
-    and not (@is_full(row) or is_finished(text) or is_like_citation(text))
+    and not (@reaches_margin(row) or prose.ends_in_stop_or_address(text) or is_like_citation(text))
     and (row == 0 or not (@wraps(row - 1) or lists.has_marker(text)))
 }
 
 fn Run.wraps(self, row: Size) -> Bool {
   text = @lines[row].text
-  prose.is_left_open(text) or (@is_full(row) and not is_finished(text))
+  prose.ends_in_mid_clause(text)
+    or (@reaches_margin(row) and not prose.ends_in_stop_or_address(text))
 }
 
-fn Run.is_full(self, row: Size) -> Bool {
+// Either test will do, since the next line may be the note's or the body's.
+fn Run.reaches_margin(self, row: Size) -> Bool {
   line = @lines[row]
-  is_wide(line, @measure)
-    or (@lines.get(row + 1) is some(next) and breaks.is_full(line, next, @measure))
+  is_nearly_full(line, @measure)
+    or (@lines.get(row + 1) is some(next) and is_full(line, next, @measure))
 }
 
 fn Run.has_marker(self) -> Bool { lists.has_marker(@lines[0].text) }
@@ -208,18 +211,14 @@ fn Run.may_be_item(self) -> Bool {
 }
 
 fn Run.is_sentence_open(self) -> Bool {
-  @body.last() is some(line) and prose.is_unfinished(line.text)
+  @body.last() is some(line) and prose.leaves_sentence_open(line.text)
 }
 
 // A heading or an item may have no stop, but it seldom fills its line.
 fn Run.is_in_mid_sentence(self) -> Bool {
-  @body.last() is some(line) and not prose.ends_sentence(line.text) and is_wide(line, @measure)
-}
-
-pub fn is_wide(line: Line, measure: Int) -> Bool { line.width * 10 >= measure * 8 }
-
-pub fn is_finished(text: Str) -> Bool {
-  prose.ends_sentence(text) or prose.is_address(prose.last_word(text))
+  @body.last() is some(line)
+    and not prose.ends_in_stop(line.text)
+    and is_nearly_full(line, @measure)
 }
 
 fn goes_on(text: Str) -> Bool {

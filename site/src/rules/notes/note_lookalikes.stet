@@ -1,13 +1,13 @@
 // Recognizes the numbered headings and the captions that could pass for a footnote, or for its
 // rest.
 import ../outline/heading_numbers { counts_on, opens_like_chapter }
-import ../paragraphs/breaks
 import ../paragraphs/lists
 import ../reading/contents { is_roman_number }
 import ../reading/lines { Line }
+import ../reading/measures { is_full, is_nearly_full }
 import ../reading/prose
 import ./dates { is_wrapped_date }
-import ./note_ends { is_finished, is_like_citation, is_wide }
+import ./note_ends { is_like_citation }
 import ./note_marks { opening_of }
 
 const most_words_a_reference = 4
@@ -22,8 +22,8 @@ pub fn numbered_headings(lines: [Line], pages: [List<Size>], measure: Int) -> Se
       if not is_shaped_as_heading(lines[at], lines[below], measure) { continue }
 
       is_in_sentence = places.get(row - 2) is some(above)
-        and is_wide(lines[above], measure)
-        and not is_finished(lines[above].text)
+        and is_nearly_full(lines[above], measure)
+        and not prose.ends_in_stop_or_address(lines[above].text)
       if is_in_sentence or is_wrapped_date(lines, at) { continue }
       if headings.has(below) or opens_afresh(lines[below], lines[at].text, measure) {
         headings.add(at)
@@ -39,8 +39,8 @@ fn is_shaped_as_heading(line: Line, below: Line, measure: Int) -> Bool {
   text = line.text
   text[0].is_digit()
     and opens_like_chapter(text)
-    and not breaks.is_full(line, below, measure)
-    and (text.ends_with("?") or not is_finished(text))
+    and not is_full(line, below, measure)
+    and (text.ends_with("?") or not prose.ends_in_stop_or_address(text))
     and prose.last_char(text) is not some(',' | ';')
     and not ends_in_reference(text.words().list()[1..])
 }
@@ -60,8 +60,8 @@ fn opens_afresh(line: Line, above: Str, measure: Int) -> Bool {
   (text, has_marker) = (line.text, lists.has_marker(line.text))
   may_be_next_note = counts_on(above, text) or (opening_of(text) is not none and not has_marker)
   if may_be_next_note or prose.starts_lower(text) { return false }
-  is_wide(line, measure)
-    or (not prose.is_left_open(above) and (prose.starts_upper(text) or has_marker))
+  is_nearly_full(line, measure)
+    or (not prose.ends_in_mid_clause(above) and (prose.starts_upper(text) or has_marker))
 }
 
 // Whether a line opens like "Figure 3:" or "Table 2.1.", after one that ends its sentence.
@@ -73,5 +73,5 @@ pub fn is_caption_below(above: Str, text: Str) -> Bool {
   number = label.strip_suffix(":") else label.strip_suffix(".") else return false
   is_number = number.bytes is ['0'..='9', ..]
     or (prose.starts_upper(number) and is_roman_number(number.lower_ascii()))
-  is_number and is_finished(above) and not above.ends_with(":")
+  is_number and prose.ends_in_stop_or_address(above) and not above.ends_with(":")
 }

@@ -2,10 +2,10 @@
 // flow if it had none. So a choice about one heading never makes or unmakes another.
 import unicode
 import ../decisions { Guess }
-import ../paragraphs/breaks
 import ../paragraphs/flow { guess_join }
 import ../paragraphs/pieces { Piece }
 import ../reading/contents { is_contents_line }
+import ../reading/measures { fills, is_full }
 import ../reading/prose
 import ../survey { Survey }
 import ./heading_numbers { counts_on, is_caption, opens_like_chapter, opens_like_section }
@@ -50,7 +50,7 @@ pub fn guess_headings(survey: Survey, draft: [Piece]) -> List<Guess> {
 
 // Whether a heading that `draft[index]` opens takes in the next line too.
 pub fn takes_second_line(survey: Survey, draft: [Piece], index: Size) -> Bool {
-  not draft[index].ending.is_break and is_short_and_open(survey, draft, index + 1)
+  not draft[index].ending.is_break and is_short_with_no_stop(survey, draft, index + 1)
 }
 
 // The caller has to confirm `over_heading`, once it has judged the next line.
@@ -62,7 +62,7 @@ fn judge_title(
   is_in_item: Bool,
 ) -> Verdict {
   text = draft[index].text
-  is_next_full = index + 1 < draft.size and is_full(survey, draft, index + 1)
+  is_next_full = index + 1 < draft.size and not stops_short(survey, draft, index + 1)
   if not opens_like_section(text) and not opens_like_chapter(text) {
     is_over_paragraph =
       is_next_full and draft[index].ending.is_break and not draft[index + 1].opens_item()
@@ -87,7 +87,7 @@ fn is_plain_title(text: Str) -> Bool {
 
 fn is_title(survey: Survey, draft: [Piece], index: Size) -> Bool {
   piece = draft[index]
-  is_short_and_open(survey, draft, index)
+  is_short_with_no_stop(survey, draft, index)
     and piece.text.count(" ") < most_words
     and not (is_contents_line(piece.text) or is_caption(piece.text))
     and not survey.layout.removal_of(piece.line).is_yes
@@ -97,17 +97,18 @@ fn is_title(survey: Survey, draft: [Piece], index: Size) -> Bool {
 // No join is decided before an item, so there it's the one that would have been guessed.
 fn carries_on(survey: Survey, above: Piece, piece: Piece) -> Bool {
   if above.join is some(join) and join.is_flipped() { return join.is_yes }
-  not prose.ends_sentence(above.text) and guess_join(survey, above.line, piece.line, false).is_yes
+  not prose.ends_in_stop(above.text) and guess_join(survey, above.line, piece.line, false).is_yes
 }
 
-fn is_short_and_open(survey: Survey, draft: [Piece], index: Size) -> Bool {
+fn is_short_with_no_stop(survey: Survey, draft: [Piece], index: Size) -> Bool {
   prose.last_char(draft[index].text) is not some('.' | ',' | ';' | ':')
-    and not is_full(survey, draft, index)
+    and stops_short(survey, draft, index)
 }
 
-fn is_full(survey: Survey, draft: [Piece], index: Size) -> Bool {
+// The body's last line has no next word to go by.
+fn stops_short(survey: Survey, draft: [Piece], index: Size) -> Bool {
   at = draft[index].line
   (line, measure) = (survey.lines[at], survey.layout.measure_at(at))
-  next = draft.get(index + 1) else return breaks.fills(line.width, measure)
-  breaks.is_full(line, survey.lines[next.line], measure)
+  next = draft.get(index + 1) else return not fills(line.width, measure)
+  not is_full(line, survey.lines[next.line], measure)
 }

@@ -72,7 +72,7 @@ fn is_in_sentence(lines: [Line], at: Size, repeated: Set<Size>) -> Bool {
   (some(last), some(next)) = (above.last(), lines.get(end)) else return false
   prose.starts_lower(next.text)
     and not lists.has_marker(next.text)
-    and (not prose.ends_sentence(last.text) or above.any(it => opening_of(it.text) is not none))
+    and (not prose.ends_in_stop(last.text) or above.any(it => opening_of(it.text) is not none))
 }
 
 fn Count.new(numbers: [Number], lines: [Line], repeated: Set<Size>) -> Count {

@@ -156,7 +156,7 @@ fn find_repeats(lines: [Line], numbers: Map<Size, Guess>, are_numbered: Bool) ->
   by_shape.values().filter(places => {
     steady = rises(lines, places).count(rise => rise is some(0..=4))
     is_heading = are_bare_headings(lines, places, at => {
-      not are_numbered and at > 0 and not prose.ends_sentence(lines[at - 1].text)
+      not are_numbered and at > 0 and not prose.ends_in_stop(lines[at - 1].text)
     })
 
     places.size >= 2
@@ -189,7 +189,7 @@ fn rising_numbers(lines: [Line], places: [Size]) -> List<Number> {
   if (places.size > 2 and text.count(" ") < 2) or is_numbered_heading(text) { return [] }
   steps = rises(lines, places).map(rise => rise is some(1 | 2))
   is_steady = places.size == 2 or steps.count(it => it) * 3 >= places.size * 2
-  if prose.ends_sentence(text) or not is_steady { return [] }
+  if prose.ends_in_stop(text) or not is_steady { return [] }
 
   step = steps.find(true) else return []
   (before, after) = (numbers_in(lines[places[step]].text), numbers_in(lines[places[step + 1]].text))
@@ -200,7 +200,7 @@ fn rising_numbers(lines: [Line], places: [Size]) -> List<Number> {
 fn could_be_header(text: Str) -> Bool {
   is_mid_sentence = prose.starts_lower(text) and not prose.is_address(prose.first_word(text))
   is_like_note =
-    prose.ends_sentence(text) and not prose.starts_upper(text) and not text.contains("©")
+    prose.ends_in_stop(text) and not prose.starts_upper(text) and not text.contains("©")
   is_figure = page_numbers.lone_value(text) is not none or page_numbers.is_labeled(text)
   not (is_mid_sentence
     or is_like_note

@@ -94,7 +94,7 @@ fn on_three_pages(numbers: [Number]) -> Set<Size> {
 }
 
 fn is_like_body(text: Str) -> Bool {
-  prose.ends_sentence(text)
+  prose.ends_in_stop(text)
     or is_word_and_number(text)
     or (prose.starts_lower(text) and text.has(' '))
     or lists.item_marker_of(text)?.char_count() == 1

@@ -1,6 +1,6 @@
 // Reads what the lines around a bare number say of it: that it's a table's, or is in a margin.
 import ../reading/lines { Line, is_at_edge }
-import ../reading/measures { prose_measure }
+import ../reading/measures { is_narrow, prose_measure }
 import ./page_numbers {
   Number, fewest_lines_a_full_page, fewest_lines_a_sure_page, interrupts_sentence,
 }
@@ -44,8 +44,8 @@ pub fn read_numerals(lines: [Line], marks: Set<Size>, series: Map<Size, Role>) -
       value,
       is_roman: page_numbers.is_roman(line.text),
       is_in_sentence,
-      is_in_prose: is_in_sentence and is_wide(lines[at - 1], measure),
-      is_above_cell: lines.get(at + 1) is some(next) and not is_wide(next, measure),
+      is_in_prose: is_in_sentence and not is_narrow(lines[at - 1], measure),
+      is_above_cell: lines.get(at + 1) is some(next) and is_narrow(next, measure),
     })
   }
 
@@ -131,7 +131,7 @@ fn possible_rows(lines: [Line], numerals: [Numeral], marks: Set<Size>, measure: 
       upper,
       lower,
       cells: cells.size,
-      wide_cells: cells.count(cell => is_wide(cell, measure)),
+      wide_cells: cells.count(cell => not is_narrow(cell, measure)),
     })
   }
 
@@ -144,8 +144,6 @@ fn could_be_page(lines: [Line], upper: Size, lower: Size, marks: Set<Size>) -> B
     or is_at_edge(lines, lower)
     or any at in upper + 1..lower { marks.has(at) or lines[at].follows_form_feed }
 }
-
-fn is_wide(line: Line, measure: Int) -> Bool { line.width * 3 >= measure * 2 }
 
 // The lines of the numerals that have a running header beside them. That's a line which is often
 // beside a number, and mostly a new one that's outside any table. The text's ends count as two

@@ -2,6 +2,7 @@
 import unicode
 import ../decisions { Guess, sure, unsure }
 import ../reading/lines { Line }
+import ../reading/measures { is_full, is_narrow, width_with_next_word }
 import ../reading/prose
 import ./hyphens { may_be_suspended }
 import ./lists
@@ -22,24 +23,6 @@ pub data Setting {
   // Whether the upper line hangs under a list item, or is inside an indented passage.
   is_hanging: Bool = false,
   are_paragraphs_spaced: Bool = false,
-}
-
-// A line is full if the next word wouldn't have fitted on it.
-pub fn is_full(last: Line, next: Line, measure: Int) -> Bool {
-  fills(width_with_next_word(last, next), measure)
-}
-
-// Letters differ in width, so a tenth of the measure is allowed for that.
-pub fn fills(width: Int, measure: Int) -> Bool { width * 10 > measure * 9 }
-
-fn width_with_next_word(last: Line, next: Line) -> Int {
-  next_word = if is_unspaced(prose.first_char(next.text)) {
-    ""
-  } else {
-    prose.first_word(next.text)
-  }
-
-  last.width + 1 + unicode.display_width(next_word)
 }
 
 // Yes means that the two lines are joined.
@@ -72,7 +55,7 @@ fn judge_blank(last: Line, next: Line, setting: Setting) -> Guess {
 fn judge_full_line(last: Line, next: Line, setting: Setting) -> Guess {
   shift = next.indent - last.indent - setting.margin_shift
 
-  if not prose.ends_sentence(last.text) {
+  if not prose.ends_in_stop(last.text) {
     sure(true, "The line is full, and stops in mid-sentence.")
   } else if prose.starts_lower(next.text) {
     sure(true, "The line is full, and the next starts in lower case.")
@@ -82,7 +65,7 @@ fn judge_full_line(last: Line, next: Line, setting: Setting) -> Guess {
     sure(false, "A sentence ends, and the next line is indented.")
   } else if shift < 0 and setting.is_hanging {
     sure(false, "A sentence ends, and so does the indent.")
-  } else if next.width * 3 < setting.measure * 2 and is_like_title(next.text) {
+  } else if is_narrow(next, setting.measure) and is_like_title(next.text) {
     sure(false, "A sentence ends, and the next line looks like a heading.")
   } else if setting.are_paragraphs_spaced and setting.is_one_page {
     sure(true, "The line is full, and paragraphs in this text end with a blank line.")
@@ -94,11 +77,11 @@ fn judge_full_line(last: Line, next: Line, setting: Setting) -> Guess {
 }
 
 fn judge_short_line(last: Str, next: Str) -> Guess {
-  if prose.ends_sentence(last) {
+  if prose.ends_in_stop(last) {
     sure(false, "The line stops short, at the end of a sentence.")
   } else if prose.starts_lower(next) {
     unsure(true, "The line stops short, but the next starts in lower case.")
-  } else if is_left_hanging(last) or (last.ends_with("-") and closes_up(last, next)) {
+  } else if prose.ends_in_linking_word(last) or (last.ends_with("-") and closes_up(last, next)) {
     unsure(true, "The line stops short, but on a word that needs another.")
   } else {
     sure(false, "The line stops short, and the next starts afresh.")
@@ -106,14 +89,9 @@ fn judge_short_line(last: Str, next: Str) -> Guess {
 }
 
 pub fn is_like_title(text: Str) -> Bool {
-  has_stop = prose.ends_sentence(text) or prose.last_char(text) is some(',' | ';' | '-')
+  has_stop = prose.ends_in_stop(text) or prose.last_char(text) is some(',' | ';' | '-')
   text.chars.any(unicode.is_letter)
-    and not (prose.starts_lower(text) or has_stop or is_left_hanging(text))
-}
-
-fn is_left_hanging(text: Str) -> Bool {
-  prose.last_word(text) is "a" | "an" | "the" | "of" | "and" | "or" | "to" | "in" | "for" | "with"
-    | "by"
+    and not (prose.starts_lower(text) or has_stop or prose.ends_in_linking_word(text))
 }
 
 // Yes means that a space comes between two joined lines. The upper one is `text`, and it ends in
@@ -150,7 +128,7 @@ pub fn closes_up(text: Str, next: Str) -> Bool {
     some('-') => is_inside_compound(word.trim_suffix("-"), next)
     some('/') =>
       word.size > 1 and (not prose.is_address(word) or is_like_path(prose.first_word(next)))
-    last => is_unspaced(last) and is_unspaced(prose.first_char(next))
+    last => prose.is_unspaced(last) and prose.is_unspaced(prose.first_char(next))
   }
 }
 
@@ -165,9 +143,4 @@ fn is_inside_compound(head: Str, next: Str) -> Bool {
 
 fn is_like_path(word: Str) -> Bool {
   word.trim_suffix(".").bytes.any(c => c is '/' | '.' | '-' | '_')
-}
-
-// Chinese and Japanese, with their punctuation.
-fn is_unspaced(c: Char?) -> Bool {
-  c is some('\u{3000}'..='\u{30ff}' | '\u{3400}'..='\u{9fff}' | '\u{ff00}'..='\u{ff9f}')
 }

@@ -5,6 +5,7 @@ import ../notes/note_marks { opening_of }
 import ../promises {
   is_part_of_item, is_sound_break, is_sound_seam, keeps_o_items_apart, keeps_promises,
 }
+import ../reading/measures { is_full }
 import ../reading/prose
 import ../survey { Survey }
 import ./breaks { Setting, address_at_end, closes_up, judge_break, judge_space }
@@ -183,7 +184,7 @@ fn guess_item(survey: Survey, at: Size) -> Guess {
     near != at and lists.are_marked_alike(lines[at].text, lines[near].text)
   }
 
-  is_previous_full = breaks.is_full(lines[at - 1], lines[at], survey.layout.measure_at(at - 1))
+  is_previous_full = is_full(lines[at - 1], lines[at], survey.layout.measure_at(at - 1))
   judge_item(lines[at - 1].text, is_previous_full, is_in_list)
 }
 

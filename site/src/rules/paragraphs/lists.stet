@@ -125,7 +125,7 @@ pub fn is_section_number(word: Str) -> Bool {
 pub fn judge_item(previous: Str, is_previous_full: Bool, is_in_list: Bool) -> Guess {
   claim result.is_yes
 
-  if is_previous_full and not is_in_list and not prose.ends_sentence(previous) {
+  if is_previous_full and not is_in_list and not prose.ends_in_stop(previous) {
     unsure(true, "It starts like a list item, but the line before seems to run into it.")
   } else {
     sure(true, "It starts with a bullet or a number.")

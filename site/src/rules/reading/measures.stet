@@ -1,4 +1,7 @@
-// Works out how wide a full line is.
+// Works out a text's *measure*, which is the width of a full line, and compares lines with it.
+import unicode
+import ./lines { Line }
+import ./prose
 
 // With fewer columns than this, a text is a column of short entries, and none of them is full.
 const narrowest_measure = 24
@@ -25,6 +28,26 @@ pub fn local_measures(widths: [Int]) -> List<Int> {
     if nearby * 2 < overall { overall } else { nearby }
   })
 }
+
+// A line is full if the next word wouldn't have fitted on it.
+pub fn is_full(line: Line, next: Line, measure: Int) -> Bool {
+  fills(width_with_next_word(line, next), measure)
+}
+
+// Letters differ in width, so a tenth of the measure is allowed for that.
+pub fn fills(width: Int, measure: Int) -> Bool { width * 10 > measure * 9 }
+
+pub fn width_with_next_word(line: Line, next: Line) -> Int {
+  is_unspaced = prose.is_unspaced(prose.first_char(next.text))
+  next_word = if is_unspaced { "" } else { prose.first_word(next.text) }
+  line.width + 1 + unicode.display_width(next_word)
+}
+
+// This goes by the line's own width, for where it isn't known which line carries it on.
+pub fn is_nearly_full(line: Line, measure: Int) -> Bool { line.width * 10 >= measure * 8 }
+
+// As a table's cell or a heading is. A line may be neither narrow nor nearly full.
+pub fn is_narrow(line: Line, measure: Int) -> Bool { line.width * 3 < measure * 2 }
 
 expect overall_measure([]) == 24 and overall_measure([5, 9, 7]) == 24
 expect local_measures(List.filled(30, 80) + List.filled(30, 50))[55] == 50
