@@ -9,7 +9,7 @@ import ../reading/prose
 import ./dates { is_wrapped_date }
 import ./entries { numbered_lists }
 import ./note_ends { Extent, Run, Stop }
-import ./note_lookalikes { is_caption_below, numbered_headings }
+import ./false_notes { is_caption_below, numbered_headings }
 import ./note_marks { call_in, is_starred_prose, opening_of }
 import ./page_spans { Span, spans_of }
 

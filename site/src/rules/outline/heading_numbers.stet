@@ -29,7 +29,9 @@ pub fn opens_like_chapter(text: Str) -> Bool {
   (is_chapter_number(number) and prose.starts_upper(words else "")) or is_named_chapter(text)
 }
 
-pub fn is_caption(text: Str) -> Bool {
+// As "Table 3" and "Plate IV" have, which are then no headings. It takes much more for a caption to
+// end a footnote, which `false_notes.is_caption_below` judges.
+pub fn has_caption_label(text: Str) -> Bool {
   word_before_label(text)
     is some("table" | "figure" | "fig." | "plate" | "chart" | "map" | "box" | "listing" | "exhibit")
 }

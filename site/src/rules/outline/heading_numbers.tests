@@ -22,8 +22,8 @@ test "other numbers and words give no level" {
   expect not opens_like_chapter(text) and level_by_number(text) is none
 }
 
-expect is_caption(each("Table 3", "TABLE II", "Figure B: Tides", "Fig. 2.1"))
-expect not is_caption(each("Table of Contents", "Map Reading", "Tables"))
+expect has_caption_label(each("Table 3", "TABLE II", "Figure B: Tides", "Fig. 2.1"))
+expect not has_caption_label(each("Table of Contents", "Map Reading", "Tables"))
 
 test "an item counts on from the one before it in its own list" {
   (first, second) = each(

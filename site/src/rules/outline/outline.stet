@@ -9,7 +9,7 @@ import ../promises {
 }
 import ../survey { Survey }
 import ./heading_numbers { level_by_number }
-import ./titles { guess_headings, takes_second_line }
+import ./heading_guesses { guess_headings, takes_second_line }
 
 // `draft` is the body as it would flow if it had no headings. All else is left as it is there, so a
 // heading never changes what another line is.

@@ -4,7 +4,7 @@ import ../paragraphs/lists
 import ../reading/lines { Line, has_form_feeds, is_at_edge }
 import ../reading/prose
 import ./counting_lines
-import ./headings { are_bare_headings, is_numbered_heading }
+import ./false_headers { are_headings_or_captions, opens_like_heading_or_caption }
 import ./labels { read_labels }
 import ./numbered_headers { is_common_in_mid_page, maybe_title }
 import ./numbering { Numbering, numbering_of, series_in }
@@ -155,7 +155,7 @@ fn find_repeats(lines: [Line], numbers: Map<Size, Guess>, are_numbered: Bool) ->
 
   by_shape.values().filter(places => {
     steady = rises(lines, places).count(rise => rise is some(0..=4))
-    is_heading = are_bare_headings(lines, places, at => {
+    is_heading = are_headings_or_captions(lines, places, at => {
       not are_numbered and at > 0 and not prose.ends_in_stop(lines[at - 1].text)
     })
 
@@ -186,7 +186,7 @@ fn rise(before: [Int], after: [Int]) -> Int? {
 // "Example 3", is more likely a heading. Two sightings never mark turns, so any two are given.
 fn rising_numbers(lines: [Line], places: [Size]) -> List<Number> {
   text = lines[places[0]].text
-  if (places.size > 2 and text.count(" ") < 2) or is_numbered_heading(text) { return [] }
+  if (places.size > 2 and text.count(" ") < 2) or opens_like_heading_or_caption(text) { return [] }
   steps = rises(lines, places).map(rise => rise is some(1 | 2))
   is_steady = places.size == 2 or steps.count(it => it) * 3 >= places.size * 2
   if prose.ends_in_stop(text) or not is_steady { return [] }
@@ -332,7 +332,7 @@ fn guess_repeat(lines: [Line], places: [Size], margins: Set<Size>) -> Map<Size, 
     return Map.of(places, at => (at, if margins.has(at) { guess } else { maybe_title() }))
   }
 
-  if firsts.size < 3 or is_numbered_heading(lines[places[0]].text) { return Map() }
+  if firsts.size < 3 or opens_like_heading_or_caption(lines[places[0]].text) { return Map() }
   if not is_evenly_spaced(places) { return Map() }
   Map.of(places, at => (at, unsure(true, "It comes back at even intervals.")))
 }

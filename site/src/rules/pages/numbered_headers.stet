@@ -5,7 +5,7 @@ import ../decisions { Guess, sure, unsure }
 import ../paragraphs/lists
 import ../reading/lines { Line, is_at_edge }
 import ../reading/prose
-import ./headings { are_bare_headings, is_word_and_number }
+import ./false_headers { are_headings_or_captions, is_word_and_number }
 import ./page_numbers { Number, counts_up, interrupts_sentence }
 
 // Other sightings may come between those on one page and the next.
@@ -31,7 +31,7 @@ pub fn ending_numbers(
   by_words.values().filter(numbers => {
     places = numbers.map(number => number.line)
     on_three_pages(numbers).size * 2 > numbers.size
-      and not are_bare_headings(
+      and not are_headings_or_captions(
         lines,
         places,
         at => not are_numbered and interrupts_sentence(lines, at, at + 1),

@@ -1,6 +1,6 @@
 // Turns a stream of lines, either the body or the footnotes, into flowing pieces.
 import ../decisions { Answers, Decision, Guess, sure }
-import ../notes/note_lookalikes { is_caption_below }
+import ../notes/false_notes { is_caption_below }
 import ../notes/note_marks { opening_of }
 import ../promises {
   is_part_of_item, is_sound_break, is_sound_seam, keeps_o_items_apart, keeps_promises,

@@ -12,8 +12,9 @@ import ./note_marks { opening_of }
 
 const most_words_a_reference = 4
 
-// The lines that have a heading's shape and place. Each page is the positions of its lines, without
-// its headers, and `measure` is a full line's width.
+// The lines that open like "2 Methods", and have a heading's shape and place. That only keeps them
+// out of the footnotes, and the outline makes its own guess later. Each page is the positions of
+// its lines, without its headers.
 pub fn numbered_headings(lines: [Line], pages: [List<Size>], measure: Int) -> Set<Size> {
   var headings = Set<Size>()
   for places in pages {
@@ -64,7 +65,8 @@ fn opens_afresh(line: Line, above: Str, measure: Int) -> Bool {
     or (not prose.ends_in_mid_clause(above) and (prose.starts_upper(text) or has_marker))
 }
 
-// Whether a line opens like "Figure 3:" or "Table 2.1.", after one that ends its sentence.
+// Whether a line opens like "Figure 3:" or "Table 2.1.", after one that ends its sentence. This is
+// stricter than the outline's `has_caption_label`, since a footnote may wrap before "Table 3 has".
 pub fn is_caption_below(above: Str, text: Str) -> Bool {
   (word, some(rest)) = text.cut(' ') else return false
   if word is not "Figure" | "Fig." | "Table" | "FIGURE" | "FIG." | "TABLE" { return false }

@@ -8,7 +8,7 @@ import ../reading/contents { is_contents_line }
 import ../reading/measures { fills, is_full }
 import ../reading/prose
 import ../survey { Survey }
-import ./heading_numbers { counts_on, is_caption, opens_like_chapter, opens_like_section }
+import ./heading_numbers { counts_on, has_caption_label, opens_like_chapter, opens_like_section }
 
 const most_words = 12
 
@@ -89,7 +89,7 @@ fn is_title(survey: Survey, draft: [Piece], index: Size) -> Bool {
   piece = draft[index]
   is_short_with_no_stop(survey, draft, index)
     and piece.text.count(" ") < most_words
-    and not (is_contents_line(piece.text) or is_caption(piece.text))
+    and not (is_contents_line(piece.text) or has_caption_label(piece.text))
     and not survey.layout.removal_of(piece.line).is_yes
     and not (index > 0 and carries_on(survey, draft[index - 1], piece))
 }
