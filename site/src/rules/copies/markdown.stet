@@ -3,7 +3,7 @@
 import unicode
 import ../decisions { Level }
 import ../notes/note_marks { call_in, opening_of }
-import ../pages/page_numbers { most_lines_a_page }
+import ../pages/counts { most_lines_a_page }
 import ../paragraphs/item_forms { is_mere_bullet }
 import ../paragraphs/lists { item_marker_of, plain_bullet_of }
 import ../paragraphs/pieces { Piece, write }

@@ -1,6 +1,6 @@
 // Finds the footnotes on each page.
 import ../decisions { Guess, sure, unsure }
-import ../pages/page_numbers { Number, most_lines_a_page }
+import ../pages/counts { Number, most_lines_a_page }
 import ../paragraphs/lists
 import ../reading/contents { is_contents_line }
 import ../reading/lines { Line }
@@ -8,8 +8,8 @@ import ../reading/measures { is_nearly_full }
 import ../reading/prose
 import ./dates { is_wrapped_date }
 import ./entries { numbered_lists }
-import ./note_ends { Extent, Run, Stop }
 import ./false_notes { is_caption_below, numbered_headings }
+import ./note_ends { Extent, Run, Stop }
 import ./note_marks { call_in, is_starred_prose, opening_of }
 import ./page_spans { Span, spans_of }
 

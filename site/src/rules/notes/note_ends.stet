@@ -1,6 +1,6 @@
 // Judges where a footnote ends. The turn below it may be unmarked, and then the next page's body
 // follows as if it were more of the note. The best sign is where the body's sentence goes on.
-import ../pages/page_numbers { fewest_lines_a_full_page }
+import ../pages/counts { fewest_lines_a_full_page }
 import ../paragraphs/breaks
 import ../paragraphs/lists
 import ../reading/lines { Line }

@@ -1,6 +1,6 @@
 // Reads the pages' numbers for whether a turn has gone unmarked, as it does below a first page that
 // has no number.
-import ../pages/page_numbers { Number }
+import ../pages/counts { Number }
 import ../reading/lines { Line }
 
 // How many printed pages lie between two turns that were found.

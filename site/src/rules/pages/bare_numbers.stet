@@ -2,11 +2,11 @@
 import ../decisions { Guess }
 import ../reading/lines { Line, has_form_feeds, is_at_edge }
 import ../reading/prose
-import ./numerals { Numeral, read_numerals }
-import ./page_chains { Chain, find_chains }
-import ./page_counts { are_at_one_turn, count_of }
-import ./page_numbers { Number }
-import ./series { Role }
+import ./body_series { SeriesRole }
+import ./chains { Chain, find_chains }
+import ./counts { Number, are_at_one_turn }
+import ./number_lines
+import ./surroundings { Numeral, read_numerals }
 
 // A header that changes from page to page may come between a page's number and its edge.
 const most_lines_to_edge = 2
@@ -17,7 +17,7 @@ const lines_a_long_page = 60
 pub fn chains_at_turns(
   lines: [Line],
   found: Map<Size, Guess>,
-  series: Map<Size, Role>,
+  series: Map<Size, SeriesRole>,
   marks: [Number],
 ) -> List<Chain> {
   marked = Set.of(marks.map(mark => mark.line))
@@ -49,7 +49,7 @@ pub fn chains_at_turns(
 
 // Leaves out each chain that's shown up by the one that covers the most lines, or by a neighbor.
 fn weightiest(chains: [Chain]) -> List<Chain> {
-  counts = chains.map(count_of)
+  counts = chains.map(chain => chain.count())
   are_pages = chains.map(chain => chain.is_like_pages())
   places = List.filled_by(chains.size, i => i)
   main = places.max_by(i => (are_pages[i], counts[i].last - counts[i].first)) else return []
@@ -128,7 +128,7 @@ fn Pages.chains_between_turns(
   in_headers: [Number],
 ) -> List<Chain> {
   headed = Map.of(in_headers, mark => {
-    is_roman = page_numbers.is_roman(prose.last_word(lines[mark.line].text))
+    is_roman = number_lines.is_roman(prose.last_word(lines[mark.line].text))
     (mark.line, Numeral { line: mark.line, value: mark.value, is_roman, is_in_margin: true })
   })
 
@@ -142,7 +142,7 @@ fn Pages.chains_between_turns(
 fn Pages.leave_room_for(self, chain: Chain) -> Bool {
   outnumbers_turns = chain.numerals.size >= max(3, @stretches.size * 2 - 1)
   chain.is_like_pages()
-    and count_of(chain).has_full_pages()
+    and chain.count().has_full_pages()
     and (outnumbers_turns or chain.numerals.all(numeral => @around(numeral).size() > @longest_page))
 }
 
@@ -160,7 +160,7 @@ fn Pages.chains_in_margins(self, lines: [Line], bare: [Numeral]) -> List<Chain> 
 // Whether a chain is on full pages, and keeps mostly to their heads or to their feet.
 fn Pages.has_in_one_place(self, chain: Chain) -> Bool {
   at_heads = chain.numerals.count(it => it.line - @around(it).start <= most_lines_to_edge)
-  count_of(chain).has_full_pages()
+  chain.count().has_full_pages()
     and min(at_heads, chain.numerals.size - at_heads) * 4 <= chain.numerals.size
 }
 

@@ -3,14 +3,15 @@ import ../decisions { Guess, unsure }
 import ../paragraphs/lists
 import ../reading/lines { Line, has_form_feeds, is_at_edge }
 import ../reading/prose
-import ./counting_lines
+import ./body_series { SeriesRole }
+import ./counts { Number, fewest_lines_a_full_page, fewest_lines_a_page }
 import ./false_headers { are_headings_or_captions, opens_like_heading_or_caption }
+import ./footers_or_headings
 import ./labels { read_labels }
+import ./number_lines { interrupts_sentence, numbers_in, shape_of }
 import ./numbered_headers { is_common_in_mid_page, maybe_title }
 import ./numbering { Numbering, numbering_of, series_in }
 import ./own_labels { own_labels }
-import ./page_numbers { Number, fewest_lines_a_page, interrupts_sentence, numbers_in, shape_of }
-import ./series { Role }
 
 // A longer run of repeated lines is a repeated passage, and not a footer followed by a header.
 const most_lines_in_margins = 6
@@ -25,7 +26,7 @@ data Paging {
   found: Map<Size, Guess>,
   are_numbered: Bool,
   repeats: List<List<Size>>,
-  series: Map<Size, Role>,
+  series: Map<Size, SeriesRole>,
   pages: Numbering,
 }
 
@@ -47,7 +48,7 @@ fn find_paging(lines: [Line]) -> Paging {
 
 // Only the `labels` on these lines mark turns.
 fn paging_by(lines: [Line], labels: [Size]) -> Paging {
-  var found = page_numbers.find_page_numbers(lines, labels)
+  var found = number_lines.find_page_numbers(lines, labels)
   are_numbered = found.any((_, guess) => guess.is_sure)
   repeats = find_repeats(lines, found, are_numbered)
   rising = numbered_headers.ending_numbers(lines, found, are_numbered)
@@ -56,7 +57,7 @@ fn paging_by(lines: [Line], labels: [Size]) -> Paging {
   // A page's number may have been hidden by a paragraph's or a row's beside it.
   series = series_in(lines, found, rising)
   if not series.is_empty() {
-    found = page_numbers.find_page_numbers(lines, labels, series)
+    found = number_lines.find_page_numbers(lines, labels, series)
   }
 
   pages = numbering_of(lines, found, series, rising)
@@ -69,7 +70,7 @@ pub fn find_headers(lines: [Line]) -> List<Header> {
   has_page_marks = page_marks.size >= 2 or are_numbered or has_form_feeds(lines)
 
   // A number that doesn't count up may still be a page's, unless that page already has one.
-  strays = page_numbers.lone_numbers(lines, series).map(number => number.line).filter(at => {
+  strays = number_lines.lone_numbers(lines, series).map(number => number.line).filter(at => {
     found.get(at)?.is_sure != true
       and not series.has(at)
       and not any near in max(0, at - 2)..=at + 2 { page_marks.has(near) }
@@ -125,7 +126,7 @@ fn doubt_if_headings(
 ) {
   in_headers = pages.marks.filter(mark => not found.has(mark.line))
   if in_headers.is_empty() or pages.removals.any((_, guess) => guess.is_sure) { return }
-  if not counting_lines.may_be_headings(lines, in_headers) { return }
+  if not footers_or_headings.may_be_headings(lines, in_headers) { return }
 
   if not has_form_feeds(lines) {
     for at in guesses.filter((_, guess) => guess.is_sure).keys() {
@@ -201,7 +202,7 @@ fn could_be_header(text: Str) -> Bool {
   is_mid_sentence = prose.starts_lower(text) and not prose.is_address(prose.first_word(text))
   is_like_note =
     prose.ends_in_stop(text) and not prose.starts_upper(text) and not text.contains("©")
-  is_figure = page_numbers.lone_value(text) is not none or page_numbers.is_labeled(text)
+  is_figure = number_lines.lone_value(text) is not none or number_lines.is_labeled(text)
   not (is_mid_sentence
     or is_like_note
     or is_figure
@@ -210,18 +211,18 @@ fn could_be_header(text: Str) -> Bool {
 }
 
 // The lines in `start..end`.
-data Run { start: Size, end: Size }
+data LineRun { start: Size, end: Size }
 
-fn Run.lines(self) -> List<Size> { List<Size>.filled_by(@end - @start, i => @start + i) }
+fn LineRun.lines(self) -> List<Size> { List<Size>.filled_by(@end - @start, i => @start + i) }
 
 // The unbroken runs of these lines that are short enough to be a footer and a header.
-fn runs_of(places: [Size]) -> List<Run> {
-  var runs = List<Run>()
+fn runs_of(places: [Size]) -> List<LineRun> {
+  var runs = List<LineRun>()
   for at in places.sorted() {
     if edit runs.last() is some(run) and at <= run.end {
       run.end = at + 1
     } else {
-      runs.push(Run { start: at, end: at + 1 })
+      runs.push(LineRun { start: at, end: at + 1 })
     }
   }
 
@@ -318,7 +319,7 @@ fn guess_without_turns(
 }
 
 // A line as wide as the one before it may simply be the sentence's next.
-fn intrudes(lines: [Line], run: Run) -> Bool {
+fn intrudes(lines: [Line], run: LineRun) -> Bool {
   interrupts_sentence(lines, run.start, run.end)
     and lines[run.start].text.size * 10 < lines[run.start - 1].text.size * 9
 }
@@ -333,12 +334,13 @@ fn guess_repeat(lines: [Line], places: [Size], margins: Set<Size>) -> Map<Size, 
   }
 
   if firsts.size < 3 or opens_like_heading_or_caption(lines[places[0]].text) { return Map() }
-  if not is_evenly_spaced(places) { return Map() }
+  if not is_roughly_periodic(places) { return Map() }
   Map.of(places, at => (at, unsure(true, "It comes back at even intervals.")))
 }
 
-fn is_evenly_spaced(places: [Size]) -> Bool {
+// This is looser than `counts.are_even`, and every removal that rests on it is a close call.
+fn is_roughly_periodic(places: [Size]) -> Bool {
   gaps = List.filled_by(places.size - 1, i => places[i + 1] - places[i])
   (some(least), some(most)) = (gaps.min(), gaps.max()) else return false
-  least >= page_numbers.fewest_lines_a_full_page and most * 2 <= least * 3
+  least >= fewest_lines_a_full_page and most * 2 <= least * 3
 }

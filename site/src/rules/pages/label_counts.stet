@@ -1,13 +1,11 @@
 // Finds the labels that count the pages, and weighs them against whatever else seems to.
 import ../reading/lines { Line, has_form_feeds, is_at_edge }
-import ./counting_lines { may_be_headings }
+import ./chains { Chain, find_chains }
+import ./counts { Number, counts_up, fewest_lines_a_full_page, fewest_lines_a_sure_page }
+import ./footers_or_headings { may_be_headings }
 import ./labels { Label, are_listed }
-import ./numerals { Numeral, gaps_of, read_numerals }
-import ./page_chains { Chain, find_chains }
-import ./page_counts { count_of }
-import ./page_numbers {
-  Number, counts_up, fewest_lines_a_full_page, fewest_lines_a_sure_page, interrupts_sentence,
-}
+import ./number_lines { interrupts_sentence }
+import ./surroundings { Numeral, gaps_of, read_numerals }
 
 // How much there is to say for a count. A `fair` one could be a few figures, a `good` one divides
 // the text as pages would, and a `firm` one has more to show than that.
@@ -73,7 +71,7 @@ pub fn unlabeled_contender(lines: [Line], marks: [Number]) -> Contender? {
   has_margin = chain.numerals.any(it => it.is_in_margin and not (it.line == 0 and may_open_body))
   standing: Standing = if has_margin {
     :firm
-  } else if count_of(chain).lines_a_page() >= fewest_lines_a_sure_page
+  } else if chain.count().lines_a_page() >= fewest_lines_a_sure_page
       or (covers(chain, lines) and chain.numerals.any(it => it.is_in_prose)) {
     :good
   } else {
@@ -104,7 +102,7 @@ pub fn believed(lines: [Line], labeled: [Contender], unlabeled: Contender?) -> L
 
 // Two parts of a text may each be numbered in their own way.
 fn Contender.shows_up(self, other: Contender) -> Bool {
-  (pages, others) = (count_of(@chain), count_of(other.chain))
+  (pages, others) = (@chain.count(), other.chain.count())
   is_own_part = (others.last < pages.first or pages.last < others.first)
     and others.lines_a_page() * 2 > pages.lines_a_page()
     and other.standing != :poor
@@ -125,5 +123,5 @@ fn is_list(chain: Chain, lines: [Line]) -> Bool {
 
 // Whether its pages, with one more at each end, would hold most of the text.
 fn covers(chain: Chain, lines: [Line]) -> Bool {
-  (chain.last() - chain.first() + 2 * count_of(chain).lines_a_page()) * 4 >= lines.size * 3
+  (chain.last() - chain.first() + 2 * chain.count().lines_a_page()) * 4 >= lines.size * 3
 }

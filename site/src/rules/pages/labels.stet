@@ -2,8 +2,8 @@
 import ../paragraphs/breaks { is_like_title }
 import ../reading/lines { Line, is_at_edge }
 import ../reading/prose
-import ./numerals { Numeral, beside_headers, gaps_of }
-import ./page_numbers { is_labeled, numbers_in }
+import ./surroundings { Numeral, beside_headers, gaps_of }
+import ./number_lines { is_labeled, numbers_in }
 
 const most_lines_a_title = 3
 

@@ -1,8 +1,8 @@
 // A first look at where pages turn, which takes only the plainest signs. It comes before the body's
 // own numbers are set aside, so it can't go by which count is the longest.
 import ../reading/lines { Line }
-import ./numerals { Numeral }
-import ./page_numbers { Number, counts_up, fewest_lines_a_full_page }
+import ./counts { Number, counts_up, fewest_lines_a_full_page }
+import ./surroundings { Numeral }
 
 pub const most_lines_a_likely_page = 100
 
@@ -30,7 +30,7 @@ pub fn LikelyTurns.new(numerals: [Numeral], marked: [Size]) -> LikelyTurns {
       if before.is_in_margin or numeral.is_in_margin { all.extend([before.line, at]) }
       higher = by_value.get((numeral.value + 1, numeral.is_roman)) else continue
       for after in on_lines(higher, at + nearest, at + farthest).first_items(most_twins) {
-        if are_alike(at - before.line, after.line - at) {
+        if are_full_and_alike(at - before.line, after.line - at) {
           all.extend([before.line, at, after.line])
         }
 
@@ -66,7 +66,7 @@ pub fn marked_turns(lines: [Line], rising: [List<Number>]) -> List<Size> {
       (before, number, after) = (sightings[i - 2], sightings[i - 1], sightings[i])
       if counts_up(before, number)
           and counts_up(number, after)
-          and are_alike(number.line - before.line, after.line - number.line) {
+          and are_full_and_alike(number.line - before.line, after.line - number.line) {
         turns.extend([before.line, number.line, after.line])
       }
     }
@@ -76,7 +76,7 @@ pub fn marked_turns(lines: [Line], rising: [List<Number>]) -> List<Size> {
 }
 
 // Whether two pages are both full, and neither is over twice as long as the other.
-fn are_alike(page: Int, next: Int) -> Bool {
+fn are_full_and_alike(page: Int, next: Int) -> Bool {
   min(page, next) >= fewest_lines_a_full_page and max(page, next) <= min(page, next) * 2
 }
 

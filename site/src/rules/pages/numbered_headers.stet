@@ -5,8 +5,9 @@ import ../decisions { Guess, sure, unsure }
 import ../paragraphs/lists
 import ../reading/lines { Line, is_at_edge }
 import ../reading/prose
+import ./counts { Number, counts_up }
 import ./false_headers { are_headings_or_captions, is_word_and_number }
-import ./page_numbers { Number, counts_up, interrupts_sentence }
+import ./number_lines { interrupts_sentence }
 
 // Other sightings may come between those on one page and the next.
 const most_sightings_apart = 3
@@ -20,9 +21,9 @@ pub fn ending_numbers(
   var by_words = Map<Text, List<Number>>()
   for at, line in lines {
     (words, some(last)) = line.text.cut_last(' ') else continue
-    value = page_numbers.lone_value(last) else continue
+    value = number_lines.lone_value(last) else continue
     if not found.has(at)
-        and not page_numbers.is_labeled(line.text)
+        and not number_lines.is_labeled(line.text)
         and words.chars.any(unicode.is_letter) {
       by_words.get_or_insert(words, []).push(Number { line: at, value })
     }
@@ -58,7 +59,7 @@ pub fn judge(lines: [Line], marks: [Number], found: Map<Size, Guess>) -> Map<Siz
 
   for text, places in by_text {
     running = on_three_pages(places.filter_map(at => Number { line: at, value: try pages.get(at) }))
-    if running.is_empty() or page_numbers.lone_value(text) is not none { continue }
+    if running.is_empty() or number_lines.lone_value(text) is not none { continue }
 
     // A line that's common in mid-page may fall beside other pages' numbers by chance.
     at_turns = places.filter(at => pages.has(at) or is_at_edge(lines, at))

@@ -2,11 +2,12 @@
 import ../decisions { Guess, unsure }
 import ../reading/lines { Line, has_form_feeds }
 import ./bare_numbers { chains_at_turns }
+import ./body_series { SeriesRole, find_series }
+import ./counts { Number }
+import ./header_counts
 import ./likely_turns { LikelyTurns, marked_turns }
-import ./numerals { read_numerals }
-import ./page_counts
-import ./page_numbers { Number }
-import ./series { Role, find_series }
+import ./number_lines
+import ./surroundings { read_numerals }
 
 // `marks` are the numbers that say where pages turn, in order. `removals` has the numbers to remove
 // that have a line to themselves.
@@ -17,21 +18,21 @@ pub data Numbering { marks: List<Number>, removals: Map<Size, Guess> }
 pub fn numbering_of(
   lines: [Line],
   found: Map<Size, Guess>,
-  series: Map<Size, Role>,
+  series: Map<Size, SeriesRole>,
   rising: [List<Number>],
 ) -> Numbering {
   alone = found.keys().sorted().filter_map(at => {
     text = lines[at].text
-    value = page_numbers.lone_value(text) else try page_numbers.numbers_in(text).first()
+    value = number_lines.lone_value(text) else try number_lines.numbers_in(text).first()
     Number { line: at, value }
   })
 
-  var removals = found.filter((at, _) => page_numbers.is_labeled(lines[at].text))
+  var removals = found.filter((at, _) => number_lines.is_labeled(lines[at].text))
   labeled = alone.filter(number => removals.has(number.line))
 
   // Bare numbers may dispute those in headers. If they don't, they're judged again beside them.
   var chains = chains_at_turns(lines, found, series, labeled)
-  in_headers = page_counts.counted_in_headers(lines, found, labeled, chains, rising)
+  in_headers = header_counts.counted_in_headers(lines, found, labeled, chains, rising)
   others = (labeled + in_headers).sorted_by(number => number.line)
   if not in_headers.is_empty() { chains = chains_at_turns(lines, found, series, others) }
 
@@ -46,7 +47,7 @@ pub fn numbering_of(
     is_like_table = chain.is_like_table() and not has_other_marks
     for numeral in chain.numerals {
       guess = found.get(numeral.line) else continue
-      has_total = page_numbers.numbers_in(lines[numeral.line].text).size > 1  // As "3 of 40" has.
+      has_total = number_lines.numbers_in(lines[numeral.line].text).size > 1  // As "3 of 40" has.
       is_doubtful = (is_like_table and not has_total) or chain.doubtful.has(numeral.line)
       removals[numeral.line] = if is_doubtful { doubted(guess) } else { guess }
     }
@@ -61,8 +62,8 @@ pub fn series_in(
   lines: [Line],
   found: Map<Size, Guess>,
   rising: [List<Number>],
-) -> Map<Size, Role> {
-  labeled = found.keys().filter(at => page_numbers.is_labeled(lines[at].text))
+) -> Map<Size, SeriesRole> {
+  labeled = found.keys().filter(at => number_lines.is_labeled(lines[at].text))
   numerals = read_numerals(lines, Set.of(labeled), Map())
   find_series(numerals, LikelyTurns(numerals, labeled + marked_turns(lines, rising)))
 }

@@ -1,5 +1,5 @@
 import ../helpers { removed }
-import ./page_numbers { is_labeled }
+import ./number_lines { is_labeled }
 
 // The words of the lines that are removed from a sketch, whose lines are too many to count.
 fn margins_in(sketch: Str) -> Text {

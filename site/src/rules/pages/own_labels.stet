@@ -1,15 +1,15 @@
 // Tells the pages' own labels from the lines of the body that only look like them.
 import ../decisions { Guess, unsure }
 import ../reading/lines { Line, has_form_feeds, is_at_edge }
+import ./chains { Chain }
+import ./counts {
+  Number, are_at_one_turn, are_even, fewest_lines_a_full_page, fewest_lines_a_sure_page,
+}
 import ./label_counts { Standing, believed, label_contenders, unlabeled_contender }
 import ./labels { Label }
 import ./likely_turns { marked_turns }
-import ./numerals { Numeral, gaps_of }
-import ./page_chains { Chain }
-import ./page_counts { are_at_one_turn, count_of }
-import ./page_numbers {
-  Number, fewest_lines_a_full_page, fewest_lines_a_sure_page, is_labeled, labeled_guess,
-}
+import ./number_lines { is_labeled, labeled_guess }
+import ./surroundings { Numeral, gaps_of }
 
 // A header may come between a label and its page's edge.
 const most_lines_to_edge = 3
@@ -76,7 +76,7 @@ fn at_turns(chain: Chain, lines: [Line], form_feeds: [Size]) -> List<Numeral> {
   chain.numerals.filter(numeral => {
     next = form_feeds.partition_point(at => at <= numeral.line)
     length = (form_feeds.get(next) else lines.size) - (form_feeds.get(next - 1) else 0)
-    is_near_edge(lines, numeral.line) or length * 2 > count_of(chain).lines_a_page() * 3
+    is_near_edge(lines, numeral.line) or length * 2 > chain.count().lines_a_page() * 3
   })
 }
 
@@ -108,7 +108,7 @@ fn add_uncounted(
   forms = Set.of(labels.filter(label => guesses.has(label.numeral.line)).map(label => label.form))
   plain = labels.filter(label => label.is_plain())
   page = usual_page(turns, plain.filter(label => forms.has(label.form)).map(label => label.numeral))
-  are_pages_even = gaps_of(turns).all(length => (length - page).abs() * 8 <= page)
+  are_pages_even = are_even(gaps_of(turns), page)
   (is_counted, is_fed) = (not turns.is_empty(), has_form_feeds(lines))
   for label in plain + plain.reversed() + labels + labels.reversed() {
     numeral = label.numeral

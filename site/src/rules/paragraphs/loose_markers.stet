@@ -1,7 +1,7 @@
 // Finds the items whose markers could as well be prose, as "4.1" is in "4.1 metres". Such a marker
 // is believed only in company: near the one that comes before it in its list, or the one after.
 import unicode
-import ../pages/page_numbers
+import ../pages/number_lines
 import ../reading/lines { Line }
 import ../reading/prose
 
@@ -68,7 +68,7 @@ fn framed_marker(text: Str) -> Marker? {
   is_number = label.char_count() <= most_digits and label.chars.all(is_numeral)
   is_letter = label.char_count() == 1
   is_label = match frame {
-    ')' | '）' => is_number or is_letter or page_numbers.is_roman(label)
+    ')' | '）' => is_number or is_letter or number_lines.is_roman(label)
     '、' | '．' => is_number
     // A capital would be an initial, and "e.g." has no space.
     '.' => is_number or (is_letter and next == ' ' and not prose.starts_upper(label))

@@ -1,8 +1,8 @@
 // Finds the numbers of paragraphs, and of a table's rows, that count on over a page turn. They may
 // far outnumber the pages' own. But a page has only one number, so the turns among them tell.
+import ./counts { fewest_lines_a_full_page, fewest_lines_a_sure_page }
 import ./likely_turns { LikelyTurns, most_lines_a_likely_page }
-import ./numerals { Numeral }
-import ./page_numbers { fewest_lines_a_full_page, fewest_lines_a_sure_page }
+import ./surroundings { Numeral }
 
 // Fewer figures than this may count up by chance.
 const fewest_steps = 5
@@ -16,11 +16,11 @@ const most_lines_to_turn = 2
 // A `settled` number is the body's. But a page's number may lead into a series or carry it on, and
 // is then `disputed`, or it may be the `twin` of one of its numbers. Those are removed only if the
 // pages' count needs them.
-pub type Role = settled | disputed | twin
+pub type SeriesRole = settled | disputed | twin
 
 // Gives each line that's in a series.
-pub fn find_series(numerals: [Numeral], turns: LikelyTurns) -> Map<Size, Role> {
-  var roles = Map<Size, Role>()
+pub fn find_series(numerals: [Numeral], turns: LikelyTurns) -> Map<Size, SeriesRole> {
+  var roles = Map<Size, SeriesRole>()
   for series in all_series(numerals, turns) {
     if not series.is_like_body(turns) { continue }
     among = series.turns_among(turns)
@@ -134,7 +134,7 @@ fn Series.turns_among(self, turns: LikelyTurns) -> List<Size> {
   others
 }
 
-fn Series.add_roles(self, edit roles: Map<Size, Role>, among: [Size]) {
+fn Series.add_roles(self, edit roles: Map<Size, SeriesRole>, among: [Size]) {
   is_table = @is_table()
   misfit: Below = if is_table { :prose } else { :cell }
   is_from_one = @steps[0] is [first] and first.numeral.value == 1 and first.below != misfit

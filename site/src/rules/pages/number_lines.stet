@@ -1,16 +1,11 @@
-// Finds the lines that hold nothing but a number that may be a page's.
+// Finds the lines that hold nothing but a number, labeled or bare, and makes a first guess at which
+// may be a page's.
 import unicode
 import ../decisions { Guess, sure, unsure }
 import ../reading/lines { Line }
 import ../reading/prose
-import ./series { Role }
-
-pub const fewest_lines_a_page = 3
-
-// Numbers that are fewer lines apart than this may well be a table's.
-pub const fewest_lines_a_sure_page = 10
-pub const fewest_lines_a_full_page = 15
-pub const most_lines_a_page = 200
+import ./body_series { SeriesRole }
+import ./counts { Number, counts_up, most_lines_a_page }
 
 const longest_label = 24
 
@@ -35,10 +30,7 @@ pub fn numbers_in(text: Str) -> List<Int> {
   unicode.split_where(text, c => not c.is_digit()).filter_map(digits => digits.to_int())
 }
 
-// A number that may be a page's, and the position of its line.
-pub data Number { line: Size, value: Int }
-
-pub fn lone_numbers(lines: [Line], series: Map<Size, Role>) -> List<Number> {
+pub fn lone_numbers(lines: [Line], series: Map<Size, SeriesRole>) -> List<Number> {
   var lone = List<Number>()
   for at, line in lines {
     if lone_value(line.text) is some(value)
@@ -55,7 +47,7 @@ pub fn lone_numbers(lines: [Line], series: Map<Size, Role>) -> List<Number> {
 pub fn find_page_numbers(
   lines: [Line],
   labels: [Size],
-  series: Map<Size, Role> = Map(),
+  series: Map<Size, SeriesRole> = Map(),
 ) -> Map<Size, Guess> {
   var found = Map.of(labels, at => (at, labeled_guess()))
 
@@ -99,16 +91,10 @@ pub fn lone_value(text: Str) -> Int? {
 }
 
 // A table is often copied a cell to a line, and its figures aren't page numbers.
-fn is_among_figures(lines: [Line], at: Size, series: Map<Size, Role>) -> Bool {
+fn is_among_figures(lines: [Line], at: Size, series: Map<Size, SeriesRole>) -> Bool {
   [at - 1, at + 1].any(
     beside => lines.get(beside) is some(line)
       and lone_value(line.text) is not none
       and not series.has(beside)
   )
-}
-
-// A page may have no number, as a chapter's first often doesn't.
-pub fn counts_up(first: Number, second: Number) -> Bool {
-  (pages, distance) = (second.value - first.value, second.line - first.line)
-  1 <= pages <= 2 and pages * fewest_lines_a_page <= distance <= pages * most_lines_a_page
 }

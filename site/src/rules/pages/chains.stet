@@ -1,8 +1,10 @@
-// Picks, from among bare numbers, the chains that best divide a text into pages. A page has only
-// one number, so no two chains overlap, and whatever else is on their pages is a figure.
-import ./numerals { Numeral, gaps_of }
-import ./page_counts { leaves_room }
-import ./page_numbers { counts_up, fewest_lines_a_sure_page, most_lines_a_page }
+// Picks the chains of numbers that best divide a text into pages. Labels, bare numbers and those in
+// headers all come here. A page has only one number, so no two chains overlap, and whatever else is
+// on their pages is a figure.
+import ./counts {
+  Count, counts_up, fewest_lines_a_sure_page, is_about, leaves_room, most_lines_a_page,
+}
+import ./surroundings { Numeral, gaps_of }
 
 const most_figures_in_step = 2
 
@@ -11,6 +13,10 @@ pub data Chain { numerals: List<Numeral>, doubtful: Set<Size> = Set() }
 
 pub fn Chain.first(self) -> Size { @numerals[0].line }
 pub fn Chain.last(self) -> Size { @numerals[@numerals.size - 1].line }
+
+pub fn Chain.count(self) -> Count {
+  Count { size: @numerals.size, first: @first(), last: @last() }
+}
 
 pub fn Chain.is_like_table(self) -> Bool {
   gaps_of(@numerals).all(gap => gap < fewest_lines_a_sure_page)
@@ -161,9 +167,9 @@ fn Chain.trim(edit self, turn: Int) {
 fn cuts_even_page(pages: [Numeral], outer: Numeral, turn: Int) -> Bool {
   [_, _, .., inner] = pages else return false
   (whole, gaps) = (inner.distance_to(turn), gaps_of(pages))
-  (usual, leeway) = (median_gap(pages), whole / 8)
+  usual = median_gap(pages)
   whole >= fewest_lines_a_sure_page
-    and gaps.count(gap => (gap - whole).abs() <= leeway) * 4 >= gaps.size * 3
+    and gaps.count(gap => is_about(gap, whole)) * 4 >= gaps.size * 3
     and [inner.line, turn].all(
       line => (outer.distance_to(line) - usual).abs() > (whole - usual).abs()
     )

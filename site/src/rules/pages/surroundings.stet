@@ -1,11 +1,11 @@
 // Reads what the lines around a bare number say of it: that it's a table's, or is in a margin.
 import ../reading/lines { Line, is_at_edge }
 import ../reading/measures { is_narrow, prose_measure }
-import ./page_numbers {
-  Number, fewest_lines_a_full_page, fewest_lines_a_sure_page, interrupts_sentence,
-}
-import ./series { Role }
+import ./body_series { SeriesRole }
+import ./counts { Number, fewest_lines_a_full_page, fewest_lines_a_sure_page }
+import ./number_lines { interrupts_sentence }
 
+// A number that may be a page's, with what the lines around it say.
 pub data Numeral {
   line: Size,
   value: Int,
@@ -33,16 +33,20 @@ pub fn gaps_of(numerals: [Numeral]) -> List<Int> {
 
 // `marks` are the lines of the page numbers that aren't bare. Which of two twins in a `series`
 // numbers a row is left for the pages' count to settle.
-pub fn read_numerals(lines: [Line], marks: Set<Size>, series: Map<Size, Role>) -> List<Numeral> {
+pub fn read_numerals(
+  lines: [Line],
+  marks: Set<Size>,
+  series: Map<Size, SeriesRole>,
+) -> List<Numeral> {
   measure = prose_measure(lines.map(line => line.width))
   var numerals = List<Numeral>()
   for at, line in lines {
-    value = page_numbers.lone_value(line.text) else continue
+    value = number_lines.lone_value(line.text) else continue
     is_in_sentence = interrupts_sentence(lines, at, at + 1)
     numerals.push(Numeral {
       line: at,
       value,
-      is_roman: page_numbers.is_roman(line.text),
+      is_roman: number_lines.is_roman(line.text),
       is_in_sentence,
       is_in_prose: is_in_sentence and not is_narrow(lines[at - 1], measure),
       is_above_cell: lines.get(at + 1) is some(next) and is_narrow(next, measure),
@@ -75,17 +79,17 @@ pub fn read_numerals(lines: [Line], marks: Set<Size>, series: Map<Size, Role>) -
 }
 
 // The lines from one numeral to the next higher one. Both are given by their places in the list.
-data Row { upper: Size, lower: Size, cells: Int, wide_cells: Int }
+data TableRow { upper: Size, lower: Size, cells: Int, wide_cells: Int }
 
 // A row has only narrow lines. In a table that starts from 1, half of them may be wide, or all if
 // the rows are much shorter than the longest run of text.
-fn find_rows(lines: [Line], numerals: [Numeral], marks: Set<Size>, measure: Int) -> List<Row> {
+fn find_rows(lines: [Line], numerals: [Numeral], marks: Set<Size>, measure: Int) -> List<TableRow> {
   candidates = without_prose_at_ends(possible_rows(lines, numerals, marks, measure), numerals)
   uppers = Set.of(candidates.map(row => row.upper))
   [first, .., last] = numerals else return []
   longest_run = (gaps_of(numerals) + [first.line, lines.size - last.line]).max() else return []
 
-  var rows = List<Row>(), counted_from_one = Set<Size>()
+  var rows = List<TableRow>(), counted_from_one = Set<Size>()
   for row in candidates {
     (height, carries_on) = (row.cells + 1, counted_from_one.has(row.upper))
     is_short =
@@ -102,7 +106,7 @@ fn find_rows(lines: [Line], numerals: [Numeral], marks: Set<Size>, measure: Int)
 
 // A page's number may be the one before a table's first, or after its last. It stands over prose,
 // and there's prose between it and the table's narrow rows.
-fn without_prose_at_ends(rows: [Row], numerals: [Numeral]) -> List<Row> {
+fn without_prose_at_ends(rows: [TableRow], numerals: [Numeral]) -> List<TableRow> {
   narrow = Set.of(rows.filter(row => row.wide_cells == 0).flat_map(row => [row.upper, row.lower]))
   (uppers, lowers) = (Set.of(rows.map(row => row.upper)), Set.of(rows.map(row => row.lower)))
   rows.filter(row => {
@@ -114,8 +118,13 @@ fn without_prose_at_ends(rows: [Row], numerals: [Numeral]) -> List<Row> {
   })
 }
 
-fn possible_rows(lines: [Line], numerals: [Numeral], marks: Set<Size>, measure: Int) -> List<Row> {
-  var rows = List<Row>(), latest = Map<(Int, Bool), Size>()
+fn possible_rows(
+  lines: [Line],
+  numerals: [Numeral],
+  marks: Set<Size>,
+  measure: Int,
+) -> List<TableRow> {
+  var rows = List<TableRow>(), latest = Map<(Int, Bool), Size>()
   for lower, numeral in numerals {
     latest[(numeral.value, numeral.is_roman)] = lower
     upper = latest.swap_remove((numeral.value - 1, numeral.is_roman)) else continue
@@ -127,7 +136,7 @@ fn possible_rows(lines: [Line], numerals: [Numeral], marks: Set<Size>, measure: 
     }
 
     cells = lines[numerals[upper].line + 1..numeral.line]
-    rows.push(Row {
+    rows.push(TableRow {
       upper,
       lower,
       cells: cells.size,

@@ -1,43 +1,14 @@
-// Tells the numbers that count the pages from others that happen to go up, as figures in a table
-// and numbered lines of the body do.
+// Finds the repeated lines whose numbers count the pages, as a header's may. A line of the body may
+// count up too, so each is checked against the numbers that have a line to themselves.
 import ../decisions { Guess }
 import ../reading/lines { Line, has_form_feeds, is_at_edge }
-import ./counting_lines
-import ./page_chains { Chain }
-import ./page_numbers {
-  Number, counts_up, fewest_lines_a_full_page, fewest_lines_a_page, fewest_lines_a_sure_page,
-  most_lines_a_page,
+import ./chains { Chain }
+import ./counts {
+  Count, Number, are_at_one_turn, are_even, count_over, counts_up, fewest_lines_a_page,
+  fewest_lines_a_sure_page, gaps_between, leaves_room, most_lines_a_page,
 }
-
-// The longest chain that counts up through a number. `first` and `last` are positions of lines.
-pub data Count { size: Int, first: Size, last: Size }
-
-pub fn count_of(chain: Chain) -> Count {
-  Count { size: chain.numerals.size, first: chain.first(), last: chain.last() }
-}
-
-fn count_over(series: [Number]) -> Count {
-  Count { size: series.size, first: series[0].line, last: series[series.size - 1].line }
-}
-
-pub fn Count.lines_a_page(self) -> Int { (@last - @first) / max(1, @size - 1) }
-
-pub fn Count.has_full_pages(self) -> Bool { @lines_a_page() >= fewest_lines_a_full_page }
-
-// Whether the other count is all on this one's pages, and has fewer numbers or fits on one page.
-pub fn Count.outweighs(self, other: Count) -> Bool {
-  page = @lines_a_page()
-  @first - page < other.first
-    and other.last < @last + page
-    and (other.size < @size or other.last - other.first < page)
-}
-
-// Whether its pages would be short, and none of them would end at one of the text's form feeds.
-fn Count.is_cramped_between(self, form_feeds: [Size]) -> Bool {
-  spanned =
-    form_feeds.partition_point(at => at <= @last) - form_feeds.partition_point(at => at < @first)
-  not form_feeds.is_empty() and spanned == 0 and not @has_full_pages()
-}
+import ./footers_or_headings
+import ./number_lines
 
 // A page's number, and the count that it's in. That may run through the rows of a table, and is
 // adrift if none of its numbers is in a margin.
@@ -60,19 +31,19 @@ pub fn counted_in_headers(
     in_step(sightings).filter(number => not must_be_at_edge or is_at_edge(lines, number.line))
   })
 
-  series = stepping.map(it => undisputed(lines, it, rivals)).filter(it => not it.is_empty())
+  counting = stepping.map(it => undisputed(lines, it, rivals)).filter(it => not it.is_empty())
   pairs = stepping.filter(it => it.size == 2 and rivals.is_empty())
-  in_headers = counting_lines.likeliest(lines, series, pairs)
+  in_headers = footers_or_headings.likeliest(lines, counting, pairs)
   if in_headers.is_empty() { return [] }
   alone = rivals.filter(page => not page.is_adrift).map(page => page.number)
   counted = at_turns(lines, alone + in_headers).filter(page => not found.has(page.number.line))
 
-  // A line may be in several series.
+  // A line may have been found twice, by its words and by its shape.
   Map.of(counted, page => (page.number.line, page.number)).values()
 }
 
 fn pages_of(chain: Chain) -> List<PageNumber> {
-  count = count_of(chain)
+  count = chain.count()
   is_in_table = chain.numerals.all(numeral => numeral.is_row())
   is_adrift = not chain.numerals.any(numeral => numeral.is_in_margin)
   chain.numerals.map(numeral => PageNumber {
@@ -98,7 +69,7 @@ fn at_turns(lines: [Line], take numbers: List<Number>) -> List<PageNumber> {
     }
 
     is_mid_page = is_outweighed or counts[i].is_cramped_between(form_feeds)
-    if not is_mid_page or page_numbers.is_labeled(lines[number.line].text) {
+    if not is_mid_page or number_lines.is_labeled(lines[number.line].text) {
       kept.push(PageNumber { number, count: counts[i] })
     }
   }
@@ -106,6 +77,7 @@ fn at_turns(lines: [Line], take numbers: List<Number>) -> List<PageNumber> {
   kept
 }
 
+// For each number, the longest count that runs through it.
 fn counts_of(numbers: [Number]) -> List<Count> {
   var up_to = numbers.map(number => Count { size: 1, first: number.line, last: number.line })
   var on_from = copy up_to
@@ -147,73 +119,52 @@ fn in_step(sightings: [Number]) -> List<Number> {
 }
 
 // Numbers that stand alone have the last word on where pages turn. If they dispute a quarter of a
-// series, none of it is believed.
-fn undisputed(lines: [Line], series: [Number], rivals: [PageNumber]) -> List<Number> {
-  kept = series.filter(number => {
+// line's sightings, none is believed.
+fn undisputed(lines: [Line], sightings: [Number], rivals: [PageNumber]) -> List<Number> {
+  kept = sightings.filter(number => {
     next = rivals.partition_point(page => page.number.line < number.line)
     nearest = rivals[max(0, next - 1)..min(rivals.size, next + 1)]
     nearest.any(page => are_at_one_turn(page.number, number))
-      or not nearest.any(page => page.disputes(number, series, lines))
+      or not nearest.any(page => page.disputes(number, sightings, lines))
   })
 
-  if kept.size >= 3 and kept.size * 4 > series.size * 3 { kept } else { [] }
+  if kept.size >= 3 and kept.size * 4 > sightings.size * 3 { kept } else { [] }
 }
 
-// A page may have its number both in its header and at its foot.
-pub fn are_at_one_turn(number: Number, other: Number) -> Bool {
-  (number.line - other.line).abs() == 1 and (number.value - other.value).abs() <= 1
-}
-
-// Whether this page number shows that `other`, which is one of `series`, isn't one.
-fn PageNumber.disputes(self, other: Number, series: [Number], lines: [Line]) -> Bool {
+// Whether this page number shows that `other`, which is one of the `sightings`, isn't one.
+fn PageNumber.disputes(self, other: Number, sightings: [Number], lines: [Line]) -> Bool {
   text = lines[@number.line].text
   if (other.line - @number.line).abs() > most_lines_a_page { return false }
-  if page_numbers.is_labeled(text) { return true }
-  if @count.is_on_pages_of(series) or @gives_way_to(series) { return false }
+  if number_lines.is_labeled(text) { return true }
+  if @count.is_on_pages_of(sightings) or @gives_way_to(sightings) { return false }
 
   // A line that counts up every few lines may lead into the pages' count, or carry it on.
   is_quick =
-    count_over(series).lines_a_page() < min(fewest_lines_a_sure_page, @count.lines_a_page())
+    count_over(sightings).lines_a_page() < min(fewest_lines_a_sure_page, @count.lines_a_page())
   if is_quick and not @is_adrift { return true }
 
   half_a_page = @count.lines_a_page() / 2
   if other.line < @number.line { return not leaves_room(other, @number, half_a_page) }
 
   // The count starts again after the front matter.
-  not page_numbers.is_roman(text) and not leaves_room(@number, other, half_a_page)
+  not number_lines.is_roman(text) and not leaves_room(@number, other, half_a_page)
 }
 
-// A table or a few figures may also come before the series' first number, or after its last.
-fn PageNumber.gives_way_to(self, series: [Number]) -> Bool {
-  pages = count_over(series)
+// A table or a few figures may also come before the first sighting, or after the last.
+fn PageNumber.gives_way_to(self, sightings: [Number]) -> Bool {
+  pages = count_over(sightings)
   if pages.lines_a_page() < fewest_lines_a_sure_page {
     return @is_in_table and @count.lines_a_page() < pages.lines_a_page()
   }
 
   // An excerpt may have one page more than it has numbers, and a line that counts up on each. But
   // that line wouldn't come at even intervals.
-  is_outnumbered = @count.size + 1 < pages.size or (@count.size < pages.size and are_even(series))
+  is_outnumbered =
+    @count.size + 1 < pages.size or (@count.size < pages.size and has_three_even_pages(sightings))
   @is_in_table or (@is_adrift and is_outnumbered and pages.outweighs(@count))
 }
 
-// Whether there are three or more pages between these numbers, all of about one length.
-fn are_even(series: [Number]) -> Bool {
-  gaps = List.filled_by(series.size - 1, i => series[i + 1].line - series[i].line)
-  gaps.size >= 3 and gaps.all(gap => (gap - gaps[0]).abs() * 8 <= gaps[0])
-}
-
-// Whether this is a table on one of the series' pages, or a few figures among many full pages.
-fn Count.is_on_pages_of(self, series: [Number]) -> Bool {
-  before = series.get(series.partition_point(page => page.line < @first) - 1) else return false
-  after = series.get(series.partition_point(page => page.line <= @last)) else return false
-  are_pages_full =
-    (after.line - before.line) / fewest_lines_a_full_page >= after.value - before.value
-  (after.value - before.value == 1 and counts_up(before, after))
-    or (are_pages_full and @size * 2 <= series.size)
-}
-
-// Whether two numbers go up, with enough lines for the pages between them.
-pub fn leaves_room(first: Number, second: Number, lines_a_page: Int) -> Bool {
-  pages_between = second.value - first.value - 1
-  0 <= pages_between <= (second.line - first.line) / max(fewest_lines_a_page, lines_a_page)
+fn has_three_even_pages(sightings: [Number]) -> Bool {
+  gaps = gaps_between(sightings)
+  gaps.size >= 3 and are_even(gaps, gaps[0])
 }

@@ -4,41 +4,41 @@ import ../notes/note_marks { opening_of }
 import ../paragraphs/lists
 import ../reading/lines { Line }
 import ../reading/prose
-import ./page_numbers { Number, fewest_lines_a_full_page, most_lines_a_page }
+import ./counts { Number, are_even, fewest_lines_a_full_page, gaps_between, most_lines_a_page }
 
 // So many repeated lines may stand on each side of a page's number, and as many of footnotes above.
 const most_lines_beside = 5
 const turns_to_measure = 4
 
-// `weight` is how much there is to say that these numbers are the pages'. `share` is how many in a
-// hundred break into a sentence.
-data Count { numbers: List<Number>, weight: Int, share: Int }
+// The numbers in one repeated line. `weight` is how much there is to say that they're the pages',
+// and `share` is how many in a hundred break into a sentence.
+data Rival { numbers: List<Number>, weight: Int, share: Int }
 
 // A number that's believed to be a page's, and whether any in its count breaks into a sentence.
-data Turn { number: Number, is_firm: Bool }
+data Believed { number: Number, is_firm: Bool }
 
-// Gives the numbers of each of the `series` that no likelier one shows to be in mid-page. The
-// `pairs` are too short to number the pages, but they may show up a series that has little to say
-// for it.
-pub fn likeliest(lines: [Line], series: [List<Number>], pairs: [List<Number>]) -> List<Number> {
-  if series.is_empty() { return [] }
-  repeated = repeated_lines(lines, (series + pairs).flatten())
-  counts = (series + pairs).map(numbers => Count(numbers, lines, repeated))
-  ranked = counts
+// Each of `rising` is the numbers in one repeated line. This gives those that no likelier line
+// shows to be in mid-page. The `pairs` are too short to number the pages, but they may show up a
+// line that has little to say for it.
+pub fn likeliest(lines: [Line], rising: [List<Number>], pairs: [List<Number>]) -> List<Number> {
+  if rising.is_empty() { return [] }
+  repeated = repeated_lines(lines, (rising + pairs).flatten())
+  rivals = (rising + pairs).map(numbers => Rival(numbers, lines, repeated))
+  ranked = rivals
     .filter(it => it.numbers.size > 2 or it.share > 0)
     .sorted_by(it => (-it.weight, -it.share))
 
-  var turns = List<Turn>()
+  var turns = List<Believed>()
   for peers in ranked.chunks_by(it => (it.weight, it.share)) {
-    for count in peers.filter(it => not it.is_shown_up(turns, repeated)) {
-      turns.append(count.numbers.map(number => Turn { number, is_firm: count.share > 0 }))
+    for rival in peers.filter(it => not it.is_shown_up(turns, repeated)) {
+      turns.append(rival.numbers.map(number => Believed { number, is_firm: rival.share > 0 }))
     }
 
     turns.sort_by(turn => turn.number.line)
   }
 
   believed = Set.of(turns.map(turn => turn.number))
-  series.flatten().filter(number => believed.has(number))
+  rising.flatten().filter(number => believed.has(number))
 }
 
 // Whether all of these could as well be headings. A heading never breaks into a sentence, and never
@@ -75,30 +75,24 @@ fn is_in_sentence(lines: [Line], at: Size, repeated: Set<Size>) -> Bool {
     and (not prose.ends_in_stop(last.text) or above.any(it => opening_of(it.text) is not none))
 }
 
-fn Count.new(numbers: [Number], lines: [Line], repeated: Set<Size>) -> Count {
+fn Rival.new(numbers: [Number], lines: [Line], repeated: Set<Size>) -> Rival {
   in_sentences = numbers.count(it => is_in_sentence(lines, it.line, repeated))
-  var weight = evenness(numbers)
+  var weight = weight_of_even_pages(numbers)
   if in_sentences > 0 and numbers.size > 2 { weight += 2 }
   if numbers.last()?.line == lines.size - 1 { weight += 1 }
-  Count { numbers, weight, share: (in_sentences * 100).ceil_div(numbers.size) }
+  Rival { numbers, weight, share: (in_sentences * 100).ceil_div(numbers.size) }
 }
 
 // Pages of one length weigh 2. If there are only two, that may well be chance.
-fn evenness(numbers: [Number]) -> Int {
-  gaps = List.filled_by(numbers.size - 1, i => numbers[i + 1].line - numbers[i].line)
-  if not gaps.all(gap => (gap - gaps[0]).abs() * 8 <= gaps[0]) { return 0 }
-  if gaps.size > 2 {
-    2
-  } else if gaps.size == 2 and gaps[0] >= fewest_lines_a_full_page {
-    1
-  } else {
-    0
-  }
+fn weight_of_even_pages(numbers: [Number]) -> Int {
+  gaps = gaps_between(numbers)
+  if gaps.size < 2 or not are_even(gaps, gaps[0]) { return 0 }
+  if gaps.size > 2 { 2 } else if gaps[0] >= fewest_lines_a_full_page { 1 } else { 0 }
 }
 
 // Whether these `turns` show that it doesn't count the pages. A heading may fall beside a turn by
 // chance, so it's judged by its other sightings.
-fn Count.is_shown_up(self, turns: [Turn], repeated: Set<Size>) -> Bool {
+fn Rival.is_shown_up(self, turns: [Believed], repeated: Set<Size>) -> Bool {
   // One footer may be found twice, by its words and by its shape.
   if @numbers.any(it => around(turns, it, 1).any(turn => turn.number == it)) { return false }
 
@@ -112,7 +106,7 @@ fn Count.is_shown_up(self, turns: [Turn], repeated: Set<Size>) -> Bool {
   is_disputed and apart.count(number => is_in_mid_page(number, turns)) * 2 >= apart.size
 }
 
-fn is_in_mid_page(number: Number, turns: [Turn]) -> Bool {
+fn is_in_mid_page(number: Number, turns: [Believed]) -> Bool {
   nearest = around(turns, number, 1)
   if is_one_count(nearest) {
     return not (nearest[0].number.value < number.value < nearest[1].number.value)
@@ -123,24 +117,24 @@ fn is_in_mid_page(number: Number, turns: [Turn]) -> Bool {
     and not nearest.any(turn => carries_on(turn.number, number, page))
 }
 
-fn is_one_count(turns: [Turn]) -> Bool {
+fn is_one_count(turns: [Believed]) -> Bool {
   turns is [upper, lower] and pages_between(upper.number, lower.number) is not none
 }
 
 // So many turns on each side of a number.
-fn around(turns: [Turn], number: Number, count: Int) -> [Turn] {
+fn around(turns: [Believed], number: Number, count: Int) -> [Believed] {
   next = turns.partition_point(turn => turn.number.line < number.line)
   turns[max(0, next - count)..min(turns.size, next + count)]
 }
 
-fn is_beside_turn(number: Number, turns: [Turn], repeated: Set<Size>) -> Bool {
+fn is_beside_turn(number: Number, turns: [Believed], repeated: Set<Size>) -> Bool {
   around(turns, number, 1).any(turn => {
     (upper, lower) = (min(number.line, turn.number.line), max(number.line, turn.number.line))
     lower - upper <= most_lines_beside and every at in upper..lower { repeated.has(at) }
   })
 }
 
-fn longest_page(turns: [Turn]) -> Int {
+fn longest_page(turns: [Believed]) -> Int {
   var longest = 0
   for i in 1..turns.size {
     (upper, lower) = (turns[i - 1].number, turns[i].number)
