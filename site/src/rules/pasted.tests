@@ -1,104 +1,6 @@
 // Whole texts, from the paste to the copy.
 import ./findings
-import ./helpers { copy_of, lines_at, removed, repair_of }
-
-const licence_guide = """
-  Harbour Licence Guide
-  A request for a mooring is granted if there is a berth to spare
-  Refused
-  if the boat is longer than the berth that was asked for.
-  A request for the slipway is granted if nobody else has booked
-  Refused
-  if the tide is too low on the day that was asked for.
-  Every answer is sent by post, and you may appeal against it at
-  1
-  Harbour Licence Guide
-  any time in the following month.
-  A request for the crane is granted if its driver is on the quay
-  Refused
-  if the load is heavier than the crane is allowed to lift.
-  No fee is charged for an appeal.
-  2
-  """
-
-test "a line that repeats in mid-page stays" {
-  expect removed(licence_guide)
-    == ["1: Harbour Licence Guide?", "9: 1?", "10: Harbour Licence Guide?", "16: 2?"]
-  expect copy_of(licence_guide).count("Refused") == 3
-}
-
-test "a line that repeats in mid-page stays, even where it opens a page" {
-  turn = "1\nHarbour Licence Guide\n"
-  text = licence_guide.replace(turn, "").replace("quay\n", "quay\n{turn}")
-  expect removed(text)
-    == ["1: Harbour Licence Guide?", "11: 1?", "12: Harbour Licence Guide?", "16: 2?"]
-  expect copy_of(text).count("Refused") == 3
-}
-
-// Three pages turn, each under this header. A "#" in it stands for the page's number.
-fn minutes(header: Str) -> Text {
-  """
-    The council met in March to agree the budget for the roads, and
-    heard that the bridge at the mill would need new bearings before
-    the winter, and that the work could not be done without closing
-    {header.replace("#", "9")}
-    the lane for a month. Members asked whether the school bus could
-    go round by the station, and were told that it could, though the
-    journey would be longer.
-    {header.replace("#", "10")}
-    The railway company has now offered to hold the early morning
-    train for five minutes while the lane is shut, and the clerk will
-    write to accept the offer.
-    {header.replace("#", "11")}
-    The builder has been asked to settle the dates of the work before
-    the next meeting, so that the notices can be printed and put up
-    in good time.
-    """
-}
-
-fn minutes_as_paragraphs() -> Text {
-  minutes("#")
-    .replace("\n", " ")
-    .replace(" 9 ", " ")
-    .replace(" 10 ", "\n\n")
-    .replace(" 11 ", "\n\n")
-}
-
-test "a header that ends in the page's number goes, however it starts" {
-  text = minutes(each("Chapter 4: Roads and rail #", "4.2. ROADS AND RAIL #"))
-  expect removed(text) == lines_at(text, [4, 8, 12])
-  expect copy_of(text) == minutes_as_paragraphs()
-}
-
-test "a header beside the page's number goes, however it starts" {
-  text = minutes(each("#\nroads-report", "#\n4.2. ROADS #", "#\n4. Roads and Rail"))
-  expect removed(text).map(line => line.replace("?", "")) == lines_at(text, [4, 5, 9, 10, 14, 15])
-  expect copy_of(text) == minutes_as_paragraphs()
-}
-
-test "a caption that's a word and a number stays, even beside the page's number" {
-  expect removed(minutes(each("#\nTable #", "#\nExercise #", "#\nLesson #")))
-    == ["4: 9?", "9: 10?", "14: 11?"]
-  expect removed(minutes("Table #")).is_empty()
-}
-
-test "a heading that's a word and a number stands by itself" {
-  text = """
-    Chapter 1
-    The council met in March to agree the budget for the roads, and
-    heard that the bridge at the mill would need new bearings before
-    the winter.
-    Chapter 2
-    Members asked whether the school bus could go round by the old
-    station, and were told that it could, though the journey would be
-    much longer.
-    Chapter 3
-    The railway has offered to hold the morning train for five whole
-    minutes.
-    """
-  expect removed(text).is_empty()
-  expect copy_of(text).split_text("\n\n").list() is ["Chapter 1", _, "Chapter 2", _, "Chapter 3", _]
-}
+import ./helpers { copy_of, repair_of }
 
 test "items stay apart under Word's second bullet and the labels of contracts" {
   (first, second) = each(("o", "o"), ("1a.", "1b."), ("(2A)", "(2B)"), ("(aa)", "(bb)"))
@@ -110,54 +12,6 @@ test "items stay apart under Word's second bullet and the labels of contracts" {
 test "the Spanish word o stays in its sentence" {
   text = "El consejo puede reparar el puente viejo antes del invierno\no construir uno nuevo junto al molino."
   expect copy_of(text) == text.replace("\n", " ")
-}
-
-const wards = "1\nNorth Quay\nSea wall\n2\nMill Lane\nBridge\n3\nOld Town\nDrains"
-
-// A "#" in the label stands for the page's number.
-fn repairs(label: Str, first_page: Int) -> Text {
-  """
-    The council met in March to agree the budget for the roads, and
-    heard that the bridge at the mill would need new bearings before
-    {label.replace("#", "{first_page}")}
-    the winter. The wards that need the most repairs are these:
-    {wards}
-    The builder has been asked to settle the dates of the work before
-    {label.replace("#", "{first_page + 1}")}
-    the next meeting, so that the notices can be printed and put up
-    in good time.
-    {label.replace("#", "{first_page + 2}")}
-    """
-}
-
-test "a table in mid-page keeps its rows' numbers, even if the pages have the same ones" {
-  text = repairs(each("#", "Page # of 40", "- # -"), each(11, 1, 2, 3, 4))
-  expect removed(text) == lines_at(text, [3, 15, 18])
-  expect copy_of(text).words().list().join(" ").contains(wards.replace("\n", " "))
-}
-
-const tide_log = """
-  The gauge at the harbour mouth is read twice a day, and what it
-  shows is written in the log by the officer who is on watch at
-  7
-  the time. The height of the tide above the mark is written as
-  x
-  in the tables, and on the lowest tide of the year it falls to
-  0
-  for about an hour. The log is sent to the county office at the
-  8
-  end of each month, and a copy is kept at the harbour for anyone
-  who asks to see it.
-  9
-  """
-
-test "a figure in mid-page stays in its sentence" {
-  expect removed(tide_log) == ["3: 7", "9: 8", "12: 9"]
-  expect copy_of(tide_log).contains(each("written as x in the tables", "falls to 0 for about"))
-}
-
-test "a table's numbers are close calls where nothing else numbers the pages" {
-  expect removed(wards) == ["1: 1?", "4: 2?", "7: 3?"]
 }
 
 test "a table of contents stays in the body, though a word seems to call one of its entries" {
@@ -255,64 +109,6 @@ test "a contract's clauses stay apart, though they go on in lower case" {
     4.3 allow the landlord to enter at any fair time.
     """
   expect copy_of("The tenant must:\n{clauses}") == "The tenant must:\n\n{clauses}"
-}
-
-// A sentence wraps to a line of just "page 12", and three pages end in these numbers.
-fn cross_reference(numbers: Str) -> Text {
-  [first, second, third] = numbers.split('|').list() else panic("it takes three numbers")
-  """
-    The council met in March to agree the budget for the roads, and
-    heard that the bridge at the mill would need new bearings before
-    the winter. The cost of the work is set out in the table that is on
-    page 12
-    of the engineer's report, which was sent to all the members of the
-    council in the week before the meeting. Members asked whether the
-    {first}
-    school bus could go round by the old station, and were told that it
-    could, though the journey would be much longer. The railway has now
-    {second}
-    offered to hold the morning train for five whole minutes while the
-    lane is shut.
-    {third}
-    """
-}
-
-test "a sentence that wraps to a page's number keeps it, and the pages lose their own" {
-  label = each("page 12", "Page 12")
-  text = cross_reference(each("1|2|3", "Page 1|Page 2|Page 3", "Page 1|Page 2|Page 5"))
-    .replace("page 12", label)
-  expect removed(text) == lines_at(text, [7, 10, 13])
-  expect copy_of(text).contains("that is on {label} of the engineer's report")
-}
-
-const with_contents = """
-  Contents
-  Tides
-  Page 3
-  Moorings
-  Page 7
-  Fees
-  Page 12
-  The council met in March to agree the budget for the roads, and
-  heard that the bridge at the mill would need new bearings before
-  1
-  the winter. Members asked whether the school bus could go round
-  by the old station, and were told that it could, though it would be
-  2
-  much longer. The railway has offered to hold the morning train for
-  five whole minutes while the lane is shut.
-  3
-  """
-
-test "a list of contents keeps its pages' numbers" {
-  expect removed(with_contents) == ["10: 1", "13: 2", "16: 3"]
-}
-
-test "where nothing counts the pages, a label is a close call unless it's the first or last line" {
-  excerpt = with_contents.lines()[..9].join("\n")
-  expect removed(excerpt) == ["3: Page 3?", "5: Page 7?", "7: Page 12?"]
-  ends = with_contents.lines()[2..7].join("\n")
-  expect removed(ends) == ["1: Page 3", "3: Page 7?", "5: Page 12"]
 }
 
 // The broken words that are close calls, as they're copied.

@@ -1,4 +1,3 @@
-// Whole texts in which headings count up as the pages' numbers do.
 import ../helpers { copy_of, lines_at, removed, repair_of }
 
 // A "#" in a heading or a footer stands for its number.

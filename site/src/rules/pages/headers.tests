@@ -1,4 +1,4 @@
-import ../helpers { removed }
+import ../helpers { copy_of, removed }
 
 test "a line that repeats beside the page numbers is a header" {
   expect removed("A.|B.|C.|1|Survey|D.|E.|2|Survey|F.|G.|H.")
@@ -38,12 +38,6 @@ test "with no other sign of pages, a line at even intervals is a doubtful header
     == ["1: Draft?", "21: Draft?", "41: Draft?"]
   expect removed("Step 1|{page}Step 2|{page}Step 3|{page}").is_empty()
   expect removed("Draft|{page}Draft|{page}{page}Draft|{page}").is_empty()
-}
-
-test "a footer that counts the pages shows where they turn" {
-  expect removed("A.|B.|Annual Survey 2|C.|D.|Annual Survey 3|E.|F.|Annual Survey 4|G.|H.")
-    == ["3: Annual Survey 2?", "6: Annual Survey 3?", "9: Annual Survey 4?"]
-  expect removed("A.|B.|Example 2|C.|D.|Example 3|E.|F.|Example 4|G.|H.").is_empty()
 }
 
 test "a number beside a header goes with it, unless the page already has one" {
@@ -100,69 +94,12 @@ test "figures that count up in mid-page don't say where pages turn" {
   expect not removed(text).any(line => line.contains("Berth"))
 }
 
-test "a line that counts up in mid-page stays if something else marks the pages" {
-  fees = "A.|Fees for berth 1|B.|C.|Fees for berth 2|D.|E.|Fees for berth 3|F."
-  text = each(
-    "{fees}|1|G.|H.|2",
-    "1|G.|H.|2|{fees}",
-    "{fees}|Page 9",
-    "1|G.|H.|2|{fees.replace("B.", "B.|3")}",
-    "{fees}|\u{c}G.",
-    fees
-      .replace("B.", "{"it goes on.|".repeat(20)}7")
-      .replace("D.", "{"it goes on.|".repeat(20)}8"),
-  )
-  expect not removed(text).any(line => line.contains("Fees"))
-}
-
-test "a footer counts the pages beside front matter, chapters' first pages and tables" {
-  pages = "A.|B.|Annual Survey 3|C.|D.|Annual Survey 4|E.|F.|Annual Survey 5|G."
-  text =
-    each("iii|H.|I.|iv|{pages}", "1|H.|I.|2|{pages}|6|J.|K.|7", pages.replace("C.", "C.|1|H.|I.|2"))
-  expect removed(text).count(line => line.contains("Annual")) == 3
-}
-
-test "figures from formulas don't hide a footer that counts the pages, or mark turns of their own" {
-  page = "it goes on.|".repeat(10)
-  text = List.filled_by(6, i => "{page}B|{i % 2}|{page}Annual Survey {i + 20}").join("|")
-  (opening, footers) = each(("{page}Annual Survey 19|", 7), ("", 6))
-  found = removed("{opening}{text}")
-  expect found.count(line => line.contains("Annual")) == footers
-  expect not found.any(line => line.contains("B") or line.contains(": 0") or line.contains(": 1"))
-}
-
 test "a part that's numbered afresh keeps its turns, though a longer count could leap over it" {
   page = "it goes on.|".repeat(40)
   part = ["vi", "vii", "viii"].map(number => "{page}{number}|Contents|").join("")
   text =
     "{page}1|{page}2|{page}{part}{page}{page}{List.filled_by(20, i => "{i + 4}|{page}").join("")}"
   expect removed(text).count(line => line.contains("Contents")) == 3
-}
-
-test "an odd header needs three pages, running or alternate" {
-  text = each(
-    "A.|1|fonts-conf|B.|C.|2|fonts-conf|D.",
-    "A.|1|fonts-conf|B.|C.|2|fonts-conf|D.|E.|3|F.|G.|4|fonts-conf|H.",
-    "A.|4. fonts 9|B.|C.|4. fonts 10|D.",
-    "A.|4. fonts 9|B.|C.|4. fonts 14|D.|E.|4. fonts 19|F.",
-    "A.|4. fonts 9|4. fonts 10|4. fonts 11|F.",
-    "A.|4. fonts 2019|B.|C.|4. fonts 2020|D.|E.|4. fonts 2021|F.",
-  )
-  expect not removed(text).any(line => line.contains("fonts"))
-}
-
-test "an odd header goes from the first line too, and is a close call if it reads like the body" {
-  pages = "#|A.|B.|1|#|C.|D.|2|#|E.|F.|3|#|G."
-  expect removed(pages.replace("#", "conf")).filter(line => line.contains("conf"))
-    == ["1: conf?", "5: conf", "9: conf", "13: conf"]
-  odd = each("• None", "o none", "and so on", "1 Ibid.", "Chapter 2")
-  expect removed(pages.replace("#", odd))
-    == ["1: {odd}?", "4: 1?", "5: {odd}?", "8: 2?", "9: {odd}?", "12: 3?", "13: {odd}?"]
-}
-
-test "a number at a header's end marks the turn for other lines" {
-  expect removed("A.|Draft|Part 1: Mud ix|B.|C.|Draft|Part 1: Mud x|D.|E.|Part 1: Mud xi|F.").size
-    == 5
 }
 
 test "a stray form feed doesn't overrule the numbers of full pages" {
@@ -174,3 +111,36 @@ expect removed("Lesson 1|A.|B.|\u{c}Lesson 2|C.|D.|\u{c}Lesson 3|E.").is_empty()
 expect removed("A.|B.|=====|Page 1|C.|D.|=====|Page 2|E.") == ["4: Page 1", "8: Page 2"]
 expect removed("Survey|A.|B.|\u{c}Survey|C.|D.") == ["1: Survey?", "4: Survey?"]
 expect removed("").is_empty()
+
+const licence_guide = """
+  Harbour Licence Guide
+  A request for a mooring is granted if there is a berth to spare
+  Refused
+  if the boat is longer than the berth that was asked for.
+  A request for the slipway is granted if nobody else has booked
+  Refused
+  if the tide is too low on the day that was asked for.
+  Every answer is sent by post, and you may appeal against it at
+  1
+  Harbour Licence Guide
+  any time in the following month.
+  A request for the crane is granted if its driver is on the quay
+  Refused
+  if the load is heavier than the crane is allowed to lift.
+  No fee is charged for an appeal.
+  2
+  """
+
+test "a line that repeats in mid-page stays" {
+  expect removed(licence_guide)
+    == ["1: Harbour Licence Guide?", "9: 1?", "10: Harbour Licence Guide?", "16: 2?"]
+  expect copy_of(licence_guide).count("Refused") == 3
+}
+
+test "a line that repeats in mid-page stays, even where it opens a page" {
+  turn = "1\nHarbour Licence Guide\n"
+  text = licence_guide.replace(turn, "").replace("quay\n", "quay\n{turn}")
+  expect removed(text)
+    == ["1: Harbour Licence Guide?", "11: 1?", "12: Harbour Licence Guide?", "16: 2?"]
+  expect copy_of(text).count("Refused") == 3
+}

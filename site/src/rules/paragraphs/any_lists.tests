@@ -2,6 +2,7 @@
 // The labels are built here, so this doesn't lean on the code that recognizes them, as proofs do.
 import random
 import ../helpers { copy_of }
+import ../pages/sketches { counted }
 
 type Counter = number | letter | roman | number_and_letter
 type Frame = stop | bracket | parentheses
