@@ -51,6 +51,16 @@ pub fn lines_at(text: Str, numbers: [Int]) -> List<Text> {
   numbers.map(number => "{number}: {lines[number - 1].trim()}")
 }
 
+// The numbers of each footnote's first and last lines. A close call has a question mark.
+pub fn lifted(text: Str) -> Text {
+  survey_of(text).layout.notes
+    .map(note => {
+      (first, last) = (note.lines[0] + 1, note.lines[note.lines.size - 1] + 1)
+      "{first}{if last > first { "-{last}" } else { "" }}{if note.guess.is_sure { "" } else { "?" }}"
+    })
+    .join(" ")
+}
+
 // All that the page offers to flip, but for a line's addition to a heading.
 pub fn decisions_of(survey: Survey, answers: Answers) -> List<Decision> {
   rows_of(survey, answers, repair(survey, answers)).flat_map(row => row.lines).flat_map(marked => {

@@ -1,4 +1,4 @@
-import ../helpers { lines_of }
+import ../helpers { copy_of, lines_of }
 
 // The text is one page, on which a full line has 30 columns.
 fn notes_on(text: Str) -> List<Text> {
@@ -92,4 +92,37 @@ test "a line that can't open a note doesn't take the call from one that can" {
 test "a note's sentence may wrap before an asterisk" {
   note = "1 The count is returned in the|*unused argument."
   expect notes_on("It takes int* too.1|{note}") == [note]
+}
+
+test "an asterisk and a capital open a footnote" {
+  text = """
+    The fee for a mooring* is paid in April, and the harbour office
+    sends a reminder in the month before to every owner who has not
+    * Visitors pay by the night.
+    Page 1
+    yet paid it.
+    Page 2
+    """
+  expect copy_of(text).lines() is [_, "", "* Visitors pay by the night."]
+  expect copy_of(text).contains("who has not yet paid it.\n")
+}
+
+test "a numbered list keeps its order, though its numbers have no stops" {
+  text = "We will:\n1 Pay the rent.\n2 Keep the garden.\n3 Let them in.\nThat is all."
+  expect copy_of("{text}\nPage 1").words().list() == text.words().list()
+}
+
+test "a line that opens with an isotope stays in its sentence" {
+  text = "The samples were dated in the usual way, and the\n¹⁴C ages are given in the table below this one."
+  expect copy_of("{text}\n\nThey agree.") == "{text.replace("\n", " ")}\n\nThey agree."
+}
+
+test "a list with TeX's asterisks keeps its order" {
+  text = "We will:\n∗ Pay the rent.\n∗ Keep the garden.\nThat is all."
+  expect copy_of(text).words().list() == text.words().list()
+}
+
+test "a long table with no page numbers doesn't hold the page up" {
+  rows = "12 High Street, Orwick, paid in full\n".repeat(20_000)
+  expect copy_of(rows).words().list() == rows.words().list()
 }

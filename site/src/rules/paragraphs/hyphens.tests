@@ -1,3 +1,5 @@
+import ../findings
+import ../helpers { copy_of, repair_of }
 import ./spelling { middle_of }
 
 const splits_words = Habit { solid: 1 }
@@ -82,3 +84,81 @@ expect broken_word(each("a dash -", "a dash--", "no hyphen", "-"), "then") is no
 expect broken_word("pre-", "(and post)") is none
 expect middle_of("cover the re-", "un-", "mains") == " the "
 expect middle_of("cover the rest", "they", "of it") == "cover the rest"
+
+test "a compound keeps its hyphen until the user takes it out" {
+  text = "A long-term plan needs a long-|term budget."
+  expect copy_of(text) == "A long-term plan needs a long-term budget."
+  expect copy_of(text, [(:keep_hyphen(0, 1), false)]) == "A long-term plan needs a longterm budget."
+}
+
+test "half of a broken word isn't evidence against a compound" {
+  expect copy_of(
+    "We re-cover chairs, and in recover-|ing costs, and in recover-|ing time, we re-|cover sofas."
+  ).ends_with("we re-cover sofas.")
+}
+
+test "a range keeps its hyphen, though its digits make a number that the text has" {
+  expect copy_of("Of the 35 patients, most took the tablets for 3-\n5 days.")
+    == "Of the 35 patients, most took the tablets for 3-5 days."
+}
+
+test "an address keeps its hyphen, though its halves make a word that the text has" {
+  expect copy_of("The saltmarsh report is at https://example.org/salt-\nmarsh today.")
+    == "The saltmarsh report is at https://example.org/salt-marsh today."
+}
+
+test "a compound of three words keeps its hyphens, though two of them make a word" {
+  expect copy_of("Today our day-to-day work is done, and today the day-to-\nday costs are paid.")
+    == "Today our day-to-day work is done, and today the day-to-day costs are paid."
+}
+
+test "a hyphen at the end of a line has a space after it only where the author put one" {
+  (upper, space, lower) = each(
+    ("One U.S.-based firm buys from another U.S.-", "", "based firm."),
+    ("It is a how-to book, and a good how-", "", "to step-by-step guide."),
+    ("We have made a survey of the pre-", " ", "and postwar walls."),
+  )
+  expect copy_of("{upper}\n{lower}") == "{upper}{space}{lower}"
+}
+
+expect copy_of("It is true of both the pre-|and post-war walls.")
+  == "It is true of both the pre- and post-war walls."
+
+// The broken words that are close calls, as they're copied.
+fn doubtful_words(text: Str) -> List<Text> {
+  found = findings.hyphens(repair_of(text))
+  found.filter(finding => finding.lead().is_doubtful()).map(finding => finding.title)
+}
+
+const bearings = """
+  The board wants a long-term plan for the bridge, and asked for long-
+  term costs. The engineer said that new bearings were the most cost-
+  effective way to keep the lane open for the buses and the lorries.
+  """
+
+const grant = """
+  The government has been asked for a grant, but so far no govern-
+  ment has paid for work on a bridge that is as small as this one.
+  """
+
+const letter = """
+  The council will write again in May, and every member of the coun-
+  cil will sign the letter.
+  """
+
+test "a word that's spelled nowhere else keeps its hyphen, if the text breaks compounds" {
+  expect copy_of(bearings).contains(each("long-term costs", "most cost-effective way"))
+  expect doubtful_words(bearings) == ["cost-effective"]
+}
+
+test "it loses its hyphen as a close call, if the text splits as many words at a syllable" {
+  text = "{bearings}\n{grant}"
+  expect copy_of(text).contains(each("long-term costs", "costeffective", "no government"))
+  expect doubtful_words(text) == ["costeffective"]
+}
+
+test "it loses its hyphen with no warning, if the text splits more words at a syllable" {
+  text = "{bearings}\n{grant}\n{letter}"
+  expect copy_of(text).contains(each("costeffective", "of the council"))
+  expect doubtful_words(text).is_empty()
+}

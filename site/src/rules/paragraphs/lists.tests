@@ -1,3 +1,5 @@
+import ../helpers { copy_of }
+
 test "bullets, numbers and letters are markers" {
   marker = each("•", "-", "–", "*", "3.", "12)", "(4)", "b.", "(c)", "iv.", "(XII)", "[7]", "2.1")
   expect marker_of("{marker} Dredge the channel") == marker
@@ -39,4 +41,29 @@ test "a marker in the middle of a sentence is pointed out" {
   expect judge_item("the trust will:", true, false).is_sure
   expect judge_item("the first item, and", true, true).is_sure
   expect judge_item("A heading", false, false).is_sure
+}
+
+test "items stay apart under Word's second bullet and the labels of contracts" {
+  (first, second) = each(("o", "o"), ("1a.", "1b."), ("(2A)", "(2B)"), ("(aa)", "(bb)"))
+  items = "{first} dredge the channel before the winter\n{second} raise the wall"
+  expect copy_of("The board agreed to do these things:\n{items}")
+    == "The board agreed to do these things:\n\n{items}"
+}
+
+test "items stay apart where a typesetter's space follows their numbers" {
+  items = "1. Dredge the main channel before the winter and\n2. Raise the wall"
+  expect copy_of(items.replace(". ", ".\u{2002}")) == items
+}
+
+test "list items stay apart, even if the break between them is flipped" {
+  text = "We will do two things here, to|• dredge the main channel and|its two side creeks, and also|• raise the wall"
+  expect copy_of(text, each([], [(:join(0, 1), true), (:join(2, 3), true)]))
+    == "We will do two things here, to\n\n• dredge the main channel and its two side creeks, and also\n• raise the wall"
+}
+
+test "a number that's no item joins its sentence once the user says so" {
+  text = "The breach is drawn in Figure|3. It has not changed since."
+  expect copy_of(text) == "The breach is drawn in Figure\n\n3. It has not changed since."
+  expect copy_of(text, [(:open_item(1), false)])
+    == "The breach is drawn in Figure 3. It has not changed since."
 }
