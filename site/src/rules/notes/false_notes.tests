@@ -220,6 +220,23 @@ test "it does so however long the footnote is, and however the caption ends" {
   expect lifted(over_caption(note, below: below)) == if is_doubtful { "3?" } else { lines }
 }
 
+test "a footnote that ends in an address and no stop ends above a caption too" {
+  text = """
+    The wall was raised after the flood,1 and the basin was dredged. The
+    pilots were not asked, and have since complained to the board.
+    1 See https://example.org/flood
+    Figure 3: The basin at low water, seen from the top of the old wall by
+    the ferry steps.
+    Page 1
+    The board has not yet answered them.
+    Page 2
+    """
+  expect lifted(text) == "3"
+  markdown = markdown_of(repair_of(text))
+  expect markdown.split_text("\n\n").list().has(caption.replace("|", " "))
+  expect markdown.ends_with("\n[^1]: See https://example.org/flood")
+}
+
 test "a caption shows where a footnote ends, on a page with no number" {
   expect lifted(on_unnumbered_page("1 The flood of 1953.|{caption}")) == "3"
   note = each("1 The flood of 1953.", long_note.lines()[0])

@@ -1,3 +1,4 @@
+import ../copies/markdown { markdown_of }
 import ../decisions { Question }
 import ../helpers { Flips, copy_of, repair_of }
 import ../paragraphs/pieces { blocks_of, write }
@@ -140,4 +141,32 @@ test "a level that's set is followed, and so are the plain headings below a numb
   expect repair(survey, answers).body.filter_map(piece => piece.role.level()) == levels
   answers.set_level(guessed, guessed.level)
   expect answers == Answers {}
+}
+
+test "a heading may end on a word such as from" {
+  text = """
+    The board met in March to agree the cost of dredging the inner basin, and
+    heard a report from the pilots.
+    Where the silt comes from
+    Most of it is carried in by the spring tides, and settles behind the wall
+    at slack water.
+    """
+  expect outline(text) == ["1: Where the silt comes from?"]
+  expect markdown_of(repair_of(text)).lines() is [_, "", "# Where the silt comes from", "", _]
+}
+
+test "a caption's word opens a heading only if no label follows it" {
+  text = """
+    The board met in March to agree the cost of dredging the inner basin, and
+    heard a report from the pilots.
+    Plate IV
+    The basin is shown here at low water, as it was seen from the top of the
+    old wall.
+    Plate Girders
+    The new bridge rests on two of these, which were brought up the river by
+    barge.
+    """
+  expect outline(text) == ["1: Plate Girders?"]
+  expect markdown_of(repair_of(text)).split_text("\n\n").list()
+    is [_, "Plate IV", _, "# Plate Girders", _]
 }

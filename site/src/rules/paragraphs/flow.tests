@@ -1,5 +1,5 @@
 import ../findings
-import ../helpers { copy_of, repair_of }
+import ../helpers { copy_of, decisions_of, removed, repair_of, survey_of }
 
 test "the Spanish word o stays in its sentence" {
   text = "El consejo puede reparar el puente viejo antes del invierno\no construir uno nuevo junto al molino."
@@ -101,4 +101,50 @@ test "the guess about the space after an address stands, as the one close call" 
   expect mended.plain_text() == "{opening}{space}{rest.replace("\n", " ")}"
   expect findings.breaks(mended).map(it => (it.lead().question, it.lead().is_doubtful()))
     == [(:space(0, 1), true)]
+}
+
+fn has_close_call(text: Str) -> Bool {
+  decisions_of(survey_of(text), Answers {}).any(decision => decision.is_doubtful())
+}
+
+test "a blank line after every line parts neither a paragraph nor a list" {
+  text = """
+    The wall was raised after the flood, and the basin was dredged in the
+
+    same year. The pilots were not asked, and have since complained to the
+
+    Page 1
+
+    board, which has agreed to do these things:
+
+    • dredge the channel from the bar up to the old ferry steps, before the
+
+    winter comes
+
+    • mend the lights
+
+    Page 2
+    """
+  expect removed(text) == ["5: Page 1", "15: Page 2"] and not has_close_call(text)
+  expect copy_of(text).lines() == [
+    "The wall was raised after the flood, and the basin was dredged in the same year. The pilots were not asked, and have since complained to the board, which has agreed to do these things:",
+    "",
+    "• dredge the channel from the bar up to the old ferry steps, before the winter comes",
+    "• mend the lights",
+  ]
+}
+
+test "Chinese is joined with no spaces, and its items stay apart" {
+  text = """
+    港湾委员会于三月开会，商定了疏浚内港的费用，并听取了引航
+    员的报告。报告指出，大部分泥沙是由大潮带入港内的，并在平
+    - 1 -
+    潮时沉积在海堤后面。
+    一、疏浚航道
+    二、加高海堤
+    - 2 -
+    """
+  lines = text.lines()
+  expect removed(text) == ["3: - 1 -", "7: - 2 -"] and not has_close_call(text)
+  expect copy_of(text) == "{lines[0]}{lines[1]}{lines[3]}\n\n一、疏浚航道\n二、加高海堤"
 }

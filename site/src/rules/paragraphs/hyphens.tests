@@ -1,5 +1,5 @@
 import ../findings
-import ../helpers { copy_of, repair_of }
+import ../helpers { copy_of, removed, repair_of }
 import ./spelling { middle_of }
 
 const splits_words = Habit { solid: 1 }
@@ -161,4 +161,23 @@ test "it loses its hyphen with no warning, if the text splits more words at a sy
   text = "{bearings}\n{grant}\n{letter}"
   expect copy_of(text).contains(each("costeffective", "of the council"))
   expect doubtful_words(text).is_empty()
+}
+
+test "a header that's removed still shows how a compound is spelled" {
+  text = """
+    The council met in March to agree the budget for the roads, and for
+    Page 1
+    Long-Term Plan
+    the bridge at the mill. The government has offered to meet the long-
+    term cost of the sediment, though no sum was named by the govern-
+    Page 2
+    Long-Term Plan
+    ment when it wrote.
+    Page 3
+    """
+  expect removed(text).map(line => line.cut(':').0.to_int()) == [2, 3, 6, 7, 9]
+  expect copy_of(text)
+    == "The council met in March to agree the budget for the roads, and for the bridge at the mill. The government has offered to meet the long-term cost of the sediment, though no sum was named by the government when it wrote."
+  expect findings.hyphens(repair_of(text))[0].lead().guess
+    == sure(true, "The text has “long-term” twice, and never “longterm”.")
 }
