@@ -1,16 +1,55 @@
-// Recognizes the numbered headings and the captions that could pass for a footnote, or for its
-// rest.
+// Recognizes the lines of the body that could pass for a footnote, or for its rest.
 import ../outline/heading_numbers { counts_on, opens_like_chapter }
 import ../paragraphs/lists
-import ../reading/contents { is_roman_number }
+import ../reading/contents { is_contents_line, is_roman_number }
 import ../reading/lines { Line }
 import ../reading/measures { is_full, is_nearly_full }
 import ../reading/prose
 import ./dates { is_wrapped_date }
 import ./note_ends { is_like_citation }
-import ./note_marks { opening_of }
+import ./note_marks { is_next_label, is_starred_prose, opening_of }
 
 const most_words_a_reference = 4
+
+// What else a line looks like. It may look like several things at once.
+pub data Lookalike {
+  // It never opens a footnote, and a footnote stops above it.
+  is_contents: Bool = false,
+  // A footnote stops above it. It opens one only if it `is_next_note`.
+  is_heading: Bool = false,
+  // A footnote is cut above it, but only after the lines below have been read for the page's foot.
+  is_caption: Bool = false,
+  // Neither of these opens a footnote, but a footnote's sentence may wrap onto them.
+  is_date: Bool = false,
+  is_starred_prose: Bool = false,
+}
+
+// `places` are the positions of a page's lines, and `headings` are the text's `numbered_headings`.
+pub fn lookalike_at(lines: [Line], places: [Size], row: Size, headings: Set<Size>) -> Lookalike {
+  at = places[row]
+  Lookalike {
+    is_contents: is_contents_line(lines[at].text),
+    is_heading: headings.has(at),
+    is_caption: row > 0 and is_caption_below(lines[places[row - 1]].text, lines[at].text),
+    is_date: is_wrapped_date(lines, at),
+    is_starred_prose: is_starred_prose(lines[at].text),
+  }
+}
+
+// Whether the line's own words rule out a footnote, wherever it stands. The user can still lift it.
+pub fn Lookalike.has_false_label(self) -> Bool { @is_contents or @is_starred_prose }
+
+// No footnote is sought past such a line.
+pub fn Lookalike.is_barrier(self) -> Bool { @is_contents or @is_heading }
+
+// A footnote's label, and the position of its last line.
+pub data NoteAbove { label: Str, last: Size }
+
+// A line with a heading's shape may be a footnote after all, if it's right below the one before it
+// in the count. This is the only exception for headings.
+pub fn is_next_note(at: Size, label: Str, above: NoteAbove?) -> Bool {
+  above is some(note) and note.last == at - 1 and is_next_label(note.label, label)
+}
 
 // The lines that open like "2 Methods", and have a heading's shape and place. That only keeps them
 // out of the footnotes, and the outline makes its own guess later. Each page is the positions of

@@ -8,9 +8,11 @@ import ../reading/measures { is_nearly_full }
 import ../reading/prose
 import ./dates { is_wrapped_date }
 import ./entries { numbered_lists }
-import ./false_notes { is_caption_below, numbered_headings }
+import ./false_notes {
+  Lookalike, NoteAbove, is_caption_below, is_next_note, lookalike_at, numbered_headings,
+}
 import ./note_ends { Extent, Run, Stop }
-import ./note_marks { call_in, is_starred_prose, opening_of }
+import ./note_marks { call_in, is_next_label, is_starred_prose, opening_of }
 import ./page_spans { Span, spans_of }
 
 // A new sentence this near the foot of the page, or the next note, still belongs to a note.
@@ -42,8 +44,7 @@ spec fn spares_captions(note: Note, lines: [Line]) -> Bool {
 spec fn spares_headings(notes: [Note], headings: Set<Size>) -> Bool {
   every k, note in notes {
     has_none_inside(note, headings)
-      and (not headings.has(note.lines[0])
-        or (k > 0 and notes[k - 1].leads_to(note.lines[0], note.label)))
+      and (not headings.has(note.lines[0]) or (k > 0 and is_right_below(note, notes[k - 1])))
   }
 }
 
@@ -51,9 +52,8 @@ spec fn has_none_inside(note: Note, places: Set<Size>) -> Bool {
   every i in 1..note.lines.size { not places.has(note.lines[i]) }
 }
 
-// Whether a note that opens on this line would be right below this one, and next in the count.
-fn Note.leads_to(self, at: Size, label: Str) -> Bool {
-  @lines.last() == at - 1 and is_next_label(@label, label)
+spec fn is_right_below(note: Note, above: Note) -> Bool {
+  above.lines.last() == note.lines[0] - 1 and is_next_label(above.label, note.label)
 }
 
 // Each page is the positions of its lines, without its headers. `marks` are the pages' numbers, in
@@ -79,13 +79,11 @@ pub fn find_notes(lines: [Line], pages: [List<Size>], marks: [Number], measure: 
       every note in notes { is_unbroken(note.lines) }
     }
 
-    dates = Set.of(places.filter(at => is_wrapped_date(lines, at)))
     overleaf = if pages.get(i + 1)?.first() is some(at) { lines[at].text } else { "" }
     page = Page {
       lines: places.map(at => lines[at]),
       places,
-      dates,
-      headings: Set.of(places.filter(at => headings.has(at))),
+      lookalikes: List.filled_by(places.size, row => lookalike_at(lines, places, row, headings)),
       measure,
       span: spans[i],
       overleaf,
@@ -110,21 +108,23 @@ fn without_lists(notes: [Note], staying: Set<Size>, headings: Set<Size>) -> List
   var kept = List<Note>()
   for note in notes {
     at = note.lines[0]
-    is_heading = headings.has(at) and kept.last()?.leads_to(at, note.label) != true
+    is_heading = headings.has(at) and not is_next_note(at, note.label, last_of(kept))
     if not staying.has(at) and not is_heading { kept.push(note) }
   }
 
   kept
 }
 
-// `dates` has the places of the lines that open with a date which has wrapped, and `headings` of
-// those with a heading's shape and place. `overleaf` is the next page's first line, if there is
-// one.
+fn last_of(notes: [Note]) -> NoteAbove? {
+  note = try notes.last()
+  NoteAbove { label: note.label, last: note.lines[note.lines.size - 1] }
+}
+
+// `overleaf` is the next page's first line, if there is one.
 type Page {
   lines: List<Line>,
   places: List<Size>,
-  dates: Set<Size>,
-  headings: Set<Size>,
+  lookalikes: List<Lookalike>,
   measure: Int,
   span: Span,
   overleaf: Text,
@@ -134,19 +134,17 @@ type Page {
 type Calls = Map<Text, Size>
 
 spec fn Page.may_lift(self, note: Note) -> Bool {
-  every i, at in note.lines {
-    any row, line in @lines { @places.get(row) == at and may_be_in_note(line.text, i == 0) }
-  }
-    and (is_unbroken(note.lines) or not is_unbroken(@places))
-    and not @dates.has(note.lines[0])
-    and has_none_inside(note, @headings)
-    and every i in 1..note.lines.size {
-      any row in 1..@lines.size {
-        @places.get(row - 1) == note.lines[i - 1]
-          and @places.get(row) == note.lines[i]
-          and not @is_caption(row)
-      }
+  (is_unbroken(note.lines) or not is_unbroken(@places)) and every i, at in note.lines {
+    any row, lookalike in @lookalikes {
+      @places.get(row) == at
+        and if i == 0 {
+          not (lookalike.has_false_label() or lookalike.is_date)
+        } else {
+          @places.get(row - 1) == note.lines[i - 1]
+            and not (lookalike.is_barrier() or lookalike.is_caption)
+        }
     }
+  }
 }
 
 fn Page.add_notes(self, edit notes: List<Note>) {
@@ -154,7 +152,7 @@ fn Page.add_notes(self, edit notes: List<Note>) {
 
   var calls = Calls(), row: Size = 0, body_end: Size = 0, caption_end: Size = 0
   while row < @lines.size {
-    if @note_at(row, body_end, calls, notes) is some(note) {
+    if @note_at(row, body_end, calls, last_of(notes)) is some(note) {
       _ = calls.swap_remove(note.label)
       row += note.lines.size
       notes.push(note)
@@ -172,7 +170,7 @@ fn Page.add_notes(self, edit notes: List<Note>) {
 
 // The row after the lines that a caption at `row` wraps onto, or else `row` itself.
 fn Page.end_of_caption(self, row: Size) -> Size {
-  if not @is_caption(row) { return row }
+  if not @lookalike(row).is_caption { return row }
   var end = row + 1
   while end < @lines.size
       and @is_nearly_full(end - 1)
@@ -190,17 +188,17 @@ fn Page.add_calls(self, row: Size, edit calls: Calls) {
 }
 
 // Only notes and captions come between `body_end` and `row`.
-fn Page.note_at(self, row: Size, body_end: Size, calls: Calls, earlier: [Note]) -> Note? {
+fn Page.note_at(self, row: Size, body_end: Size, calls: Calls, above: NoteAbove?) -> Note? {
   claim if result is some(note) { @may_lift(note) }
 
-  start = try @start_at(row, body_end, calls, earlier)
+  start = try @start_at(row, body_end, calls, above)
   if @has_later_rival(row, start.label, calls) { return none }
 
   extent = @extent_above_body(start.run, row, start.label, calls) else start.extent
   end = @cut_at_caption(row, row + extent.size)
 
   var guess = start.guess
-  if not (extent.is_sure or @is_caption(end)) or @is_date(end) {
+  if not (extent.is_sure or @lookalike(end).is_caption) or @lookalike(end).is_date {
     guess = unsure(true, "{guess.why} But the lines below may belong to it. If so, lift those too.")
   } else if end == @lines.size
       and @is_nearly_full(end - 1)
@@ -214,24 +212,25 @@ fn Page.note_at(self, row: Size, body_end: Size, calls: Calls, earlier: [Note]) 
 // A line that opens a note, before those below it are searched for a rival or for the body.
 data Start { label: Text, guess: Guess, run: Run, extent: Extent }
 
-fn Page.start_at(self, row: Size, body_end: Size, calls: Calls, earlier: [Note]) -> Start? {
+fn Page.start_at(self, row: Size, body_end: Size, calls: Calls, above: NoteAbove?) -> Start? {
   claim if result is some(start) {
     1 <= start.run.by_shape <= start.run.lines.size
       and 1 <= start.extent.size <= start.run.lines.size
-      and may_be_in_note(@lines[row].text, true)
-      and not @is_date(row)
-      and every inside in row + 1..row + start.run.lines.size { not @is_barrier(inside) }
+      and not @lookalike(row).has_false_label()
+      and not @lookalike(row).is_date
+      and every inside in row + 1..row + start.run.lines.size {
+        not @lookalike(inside).is_barrier()
+      }
   }
 
   text = @lines[row].text
-  label = try note_label(text)
-  if @is_date(row) { return none }
-  if @is_heading(row) and earlier.last()?.leads_to(@places[row], label) != true { return none }
+  label = try @note_label(row)
+  if @lookalike(row).is_date or @stays_heading(row, label, above) { return none }
 
   call = caller_of(row, label, calls)
 
   // With no call and no raised mark, it has only its number to go by.
-  is_in_turn = is_next_label(earlier.last()?.label else "0", label)
+  is_in_turn = is_next_label(above?.label else "0", label)
   if call is none and not is_in_turn and text[0].is_digit() { return none }
 
   by_shape = @end_of_note(row, label, calls)
@@ -253,8 +252,10 @@ fn Page.start_at(self, row: Size, body_end: Size, calls: Calls, earlier: [Note])
   is_at_foot = @is_foot(@row_below(end), label, calls)
 
   // An entry in a table of contents may wrap, and then only its last line has the dots.
-  runs_into_contents = not has_stop and @is_contents(end)
-  if runs_into_contents and (lists.has_marker(text) or @is_contents(row - 1)) { return none }
+  runs_into_contents = not has_stop and @lookalike(end).is_contents
+  if runs_into_contents and (lists.has_marker(text) or @lookalike(row - 1).is_contents) {
+    return none
+  }
 
   // A numbered heading or a list item may happen to have the number of a call.
   if (lists.has_marker(text) or not has_stop) and not (is_at_foot or extent.is_evident) {
@@ -300,10 +301,10 @@ fn Page.extent_above_body(self, run: Run, row: Size, label: Str, calls: Calls) -
     return run.extent_above(min(at, reach) - row)
   }
 
-  if not @is_heading(reach) { return none }
+  if not @lookalike(reach).is_heading { return none }
   extent = run.extent_above(run.lines.size)
-  is_next_note = row + extent.size == reach and @is_foot(reach, label, calls)
-  if is_next_note { none } else { extent }
+  is_next = row + extent.size == reach and @is_foot(reach, label, calls)
+  if is_next { none } else { extent }
 }
 
 // The first line between the note at `row` and the next that a later note needs for its call, as a
@@ -313,16 +314,18 @@ fn Page.only_call_below(self, row: Size, label: Str, calls: Calls) -> Size? {
 
   limit = min(@lines.size, row + most_lines_a_page)
   var foot = row + 1
-  while foot < limit and (@is_date(foot) or not @is_foot(foot, label, calls)) { foot += 1 }
+  while foot < limit and (@lookalike(foot).is_date or not @is_foot(foot, label, calls)) {
+    foot += 1
+  }
 
   var first = foot, calls_below = Calls()
   for below in row + 1..limit {
     if first == row + 1 { break }
-    if note_label(@lines[below].text) is some(next)
+    if @note_label(below) is some(next)
         and calls_below.get(next) is some(at)
         and row < at < first
         and caller_of(below, next, calls) is none
-        and @start_at(below, below, calls_below, []) is not none {
+        and @start_at(below, below, calls_below, none) is not none {
       first = at
     }
 
@@ -335,10 +338,10 @@ fn Page.only_call_below(self, row: Size, label: Str, calls: Calls) -> Size? {
 fn Page.cut_at_caption(self, row: Size, end: Size) -> Size {
   proved require row < end
   claim row < result <= end
-  claim every inside in row + 1..result { not @is_caption(inside) }
+  claim every inside in row + 1..result { not @lookalike(inside).is_caption }
 
   for below in row + 1..end {
-    if @is_caption(below) { return below }
+    if @lookalike(below).is_caption { return below }
   }
 
   end
@@ -347,11 +350,11 @@ fn Page.cut_at_caption(self, row: Size, end: Size) -> Size {
 // How far the note at `row` could run, if its shape doesn't end it at `from`.
 fn Page.reach_of(self, row: Size, from: Size, label: Str, calls: Calls) -> Size {
   claim result >= from
-  claim every inside in from..result { not @is_barrier(inside) }
+  claim every inside in from..result { not @lookalike(inside).is_barrier() }
 
   limit = max(from, min(@lines.size, row + most_lines_a_page))
   for end in from..limit {
-    if @is_barrier(end) { return end }
+    if @lookalike(end).is_barrier() { return end }
     if @wraps_to_date(end) { continue }
 
     // A line that isn't taken to open a note may still be one, and mustn't be run into this.
@@ -367,10 +370,10 @@ fn Page.reach_of(self, row: Size, from: Size, label: Str, calls: Calls) -> Size 
 
 // What's at `end`, below the note at `row`.
 fn Page.stop_at(self, end: Size, row: Size, label: Str, calls: Calls) -> Stop {
-  line = @lines.get(end) else return :turn(@overleaf)
-  next = note_label(line.text) else return :other
+  if end == @lines.size { return :turn(@overleaf) }
+  next = @note_label(end) else return :other
   if @lines[row..end].any(above => is_calling(above, next)) { return :called_within }
-  if next != label and calls.has(next) and not @is_date(end) {
+  if next != label and calls.has(next) and not @lookalike(end).is_date {
     :called_above
   } else {
     :uncalled_note
@@ -380,12 +383,12 @@ fn Page.stop_at(self, end: Size, row: Size, label: Str, calls: Calls) -> Stop {
 fn Page.end_of_note(self, row: Size, label: Str, calls: Calls) -> Size {
   // Any line may be tried as a note, so the search mustn't run on through a text that has no turns.
   claim result <= row + most_lines_a_page
-  claim every inside in row + 1..result { not @is_barrier(inside) }
+  claim every inside in row + 1..result { not @lookalike(inside).is_barrier() }
 
   limit = min(@lines.size, row + most_lines_a_page)
   for end in row + 1..limit {
     (last, next) = (@lines[end - 1], @lines[end])
-    if next.follows_blank or @is_barrier(end) { return end }
+    if next.follows_blank or @lookalike(end).is_barrier() { return end }
     if @wraps_to_date(end) { continue }
     if @is_foot(end, label, calls) { return end }
     if not prose.ends_in_stop_or_address(last.text)
@@ -402,7 +405,8 @@ fn Page.end_of_note(self, row: Size, label: Str, calls: Calls) -> Size {
 
 // After a line that stops short, a date may as well open the next note.
 fn Page.wraps_to_date(self, row: Size) -> Bool {
-  @is_date(row) and (@is_nearly_full(row - 1) or prose.ends_in_mid_clause(@lines[row - 1].text))
+  @lookalike(row).is_date
+    and (@is_nearly_full(row - 1) or prose.ends_in_mid_clause(@lines[row - 1].text))
 }
 
 // Whether the page ends at this row, or the note after `label` starts there.
@@ -414,15 +418,11 @@ fn Page.is_foot(self, row: Int, label: Str, calls: Calls) -> Bool {
   // foot.
   is_among_notes =
     prose.ends_in_stop_or_address(@lines[row - 1].text) and @lines.size - row <= most_lines_to_foot
-  if is_contents_line(line.text) or (is_starred_prose(line.text) and not is_among_notes) {
-    return false
-  }
+  lookalike = @lookalike(row)
+  if lookalike.is_contents or (lookalike.is_starred_prose and not is_among_notes) { return false }
 
-  if @is_heading(row) {
-    is_next_label(label, next.label)
-  } else {
-    is_awaited(next.label, label, calls)
-  }
+  is_awaited(next.label, label, calls)
+    and not @stays_heading(row, next.label, NoteAbove { label, last: @places[row - 1] })
 }
 
 // The line that calls a note at `row`, if it's near enough to be on the same page.
@@ -453,25 +453,10 @@ fn Page.leads_to_foot(self, end: Size, label: Str, calls: Calls) -> Bool {
   false
 }
 
-fn Page.is_date(self, row: Int) -> Bool { @places.get(row) is some(at) and @dates.has(at) }
-
-fn Page.is_heading(self, row: Int) -> Bool { @places.get(row) is some(at) and @headings.has(at) }
-
-fn Page.is_caption(self, row: Size) -> Bool {
-  @lines.get(row) is some(line) and is_caption_below(@lines[row - 1].text, line.text)
-}
-
-// No note runs on through such a line.
-fn Page.is_barrier(self, row: Int) -> Bool { @is_contents(row) or @is_heading(row) }
-
-fn Page.is_contents(self, row: Int) -> Bool {
-  @lines.get(row) is some(line) and is_contents_line(line.text)
-}
-
 // The row after a note that stops at `end`, and after any contents lines that it may run into.
 fn Page.row_below(self, end: Size) -> Size {
   var row = end
-  while @is_nearly_full(end - 1) and @is_contents(row) { row += 1 }
+  while @is_nearly_full(end - 1) and @lookalike(row).is_contents { row += 1 }
   row
 }
 
@@ -479,20 +464,23 @@ fn Page.row_below(self, end: Size) -> Size {
 fn Page.has_later_rival(self, row: Size, label: Str, calls: Calls) -> Bool {
   is_item = lists.has_marker(@lines[row].text)
 
-  // Where the note before this label's ends, if that's below too.
-  var next_in_count: Size? = none
+  // The note before this one in the count, if that's below too.
+  var previous: (Text, Size)? = none
   for below in row + 1..min(@lines.size, row + most_lines_a_page) {
     line = @lines[below]
     other = opening_of(line.text)?.label
     if other == label
-        and (is_item or note_label(line.text) == label)
-        and not @is_date(below)
-        and (not @is_heading(below) or next_in_count == below) {
+        and (is_item or @note_label(below) == label)
+        and not @lookalike(below).is_date
+        and not @stays_heading(below, label, previous.map(it => NoteAbove {
+          label: it.0,
+          last: it.1,
+        })) {
       return is_item or not lists.has_marker(line.text)
     }
 
     if other is some(before) and is_next_label(before, label) and calls.has(before) {
-      next_in_count = @end_of_note(below, before, calls)
+      previous = (before, @places[@end_of_note(below, before, calls) - 1])
     }
 
     if is_calling(line, label) { return false }
@@ -503,17 +491,18 @@ fn Page.has_later_rival(self, row: Size, label: Str, calls: Calls) -> Bool {
 
 fn Page.is_nearly_full(self, row: Int) -> Bool { is_nearly_full(@lines[row], @measure) }
 
-// The label of a line that may be taken to open a note. The user can lift the others too.
-fn note_label(text: Str) -> Text? {
-  opening = try opening_of(text)
-  if is_contents_line(text) or is_starred_prose(text) { none } else { opening.label }
-}
-
 // An asterisk may be a bullet, and a raised number that's part of a word may be an isotope's.
 fn is_only_for_notes(word: Str) -> Bool {
   prose.first_char(word) is some('†' | '‡') or word.chars.all(prose.is_raised_digit)
 }
 
-fn is_next_label(label: Str, next: Str) -> Bool {
-  label.to_int() is some(number) and next.to_int() == number + 1
+fn Page.lookalike(self, row: Int) -> Lookalike { @lookalikes.get(row) else Lookalike {} }
+
+fn Page.stays_heading(self, row: Int, label: Str, above: NoteAbove?) -> Bool {
+  @lookalike(row).is_heading and not is_next_note(@places[row], label, above)
+}
+
+fn Page.note_label(self, row: Size) -> Text? {
+  opening = try opening_of(@lines[row].text)
+  if @lookalike(row).has_false_label() { none } else { opening.label }
 }

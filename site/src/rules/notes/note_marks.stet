@@ -172,3 +172,7 @@ fn plain_label(mark: Str) -> Text {
   for digit, raised in "⁰¹²³⁴⁵⁶⁷⁸⁹".char_list() { label = label.replace("{raised}", "{digit}") }
   label
 }
+
+pub fn is_next_label(label: Str, next: Str) -> Bool {
+  label.to_int() is some(number) and next.to_int() == number + 1
+}
