@@ -6,7 +6,6 @@ import ../reading/lines { Line }
 import ../reading/measures { is_full, is_nearly_full }
 import ../reading/prose
 import ./dates { is_wrapped_date }
-import ./note_ends { is_like_citation }
 import ./note_marks { is_next_label, is_starred_prose, opening_of }
 
 const most_words_a_reference = 4
@@ -115,4 +114,12 @@ pub fn is_caption_below(above: Str, text: Str) -> Bool {
   is_number = number.bytes is ['0'..='9', ..]
     or (prose.starts_upper(number) and is_roman_number(number.lower_ascii()))
   is_number and prose.ends_in_stop_or_address(above) and not above.ends_with(":")
+}
+
+// As "Hale, History, p 12" and "see Hale (1990)" are, which often have no stop.
+pub fn is_like_citation(text: Str) -> Bool {
+  prose.last_char(text) is some('0'..='9' | ')')
+    and (text.has(',')
+      or text.has('(')
+      or text.words().any(word => word.trim_suffix(".") is "p" | "pp"))
 }
