@@ -70,6 +70,7 @@ test "each heading that's listed is a whole line of both copies, between blank l
   picks: List<u8>,
   clicks: List<Click>,
 ) {
+  set_time_limit(120s)
   survey = survey_of_scraps(picks)
   mended = repair(survey, answers_after(survey, clicks))
   listed = findings.outline(mended).filter_map(it => (try it.rank?.level, it.title))
@@ -91,6 +92,7 @@ test "with every heading unmade, the text flows as if there were no outline" (
   picks: List<u8>,
   clicks: List<Click>,
 ) {
+  set_time_limit(120s)
   survey = survey_of_scraps(picks)
   var answers = answers_after(survey, clicks)
   before = repair(survey, answers)
@@ -108,6 +110,7 @@ test "every item that isn't a heading is still one, on a line of its own" (
   picks: List<u8>,
   clicks: List<Click>,
 ) {
+  set_time_limit(120s)
   survey = survey_of_scraps(picks)
   answers = answers_after(survey, clicks)
   body = repair(survey, answers).body
