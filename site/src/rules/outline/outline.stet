@@ -1,6 +1,6 @@
 // Sets the headings apart from the rest of the body, as the page guesses and the user chooses.
 import ../decisions { Answers, Decision, Level, deepest_level, sure, unsure }
-import ../paragraphs/breaks { address_at_end }
+import ../paragraphs/breaks { open_address_after }
 import ../paragraphs/flow { is_drafted, joined_piece }
 import ../paragraphs/pieces { Piece, Role }
 import ../promises {
@@ -8,8 +8,8 @@ import ../promises {
   keeps_promises, obeys_outline,
 }
 import ../survey { Survey }
-import ./heading_numbers { level_by_number }
 import ./heading_guesses { guess_headings, takes_second_line }
+import ./heading_numbers { level_by_number }
 
 // `draft` is the body as it would flow if it had no headings. All else is left as it is there, so a
 // heading never changes what another line is.
@@ -28,7 +28,7 @@ pub fn with_headings(survey: Survey, answers: Answers, draft: [Piece]) -> List<P
     or every i, piece in result { piece.ending == draft[i].ending }
 
   roles = roles_in(survey, answers, draft)
-  var pieces = List<Piece>(), open_address = "", is_below_heading = false
+  var pieces = List<Piece>(), is_below_heading = false
   for i, role in roles {
     invariant pieces.size == i
     invariant every k, done in pieces { done.role == roles[k] and is_same_line(done, draft[k]) }
@@ -38,7 +38,7 @@ pub fn with_headings(survey: Survey, answers: Answers, draft: [Piece]) -> List<P
       or every k, done in pieces { done.ending == draft[k].ending }
 
     is_below_heading = role.is_in_heading() or (is_below_heading and not draft[i].opens_item())
-    piece = piece_at(survey, answers, draft, roles, i, is_below_heading, edit open_address)
+    piece = piece_at(survey, answers, draft, roles, i, is_below_heading, open_address_after(pieces))
     pieces.push(piece)
   }
 
@@ -82,7 +82,7 @@ fn piece_at(
   roles: [Role],
   index: Size,
   is_below_heading: Bool,
-  edit open_address: Text,
+  address: Str,
 ) -> Piece {
   proved require are_roles_of(roles, draft, answers) and index < draft.size
   proved require every piece in draft { is_drafted(piece, survey, answers) }
@@ -95,7 +95,6 @@ fn piece_at(
     or result.ending == draft[index].ending
 
   (drafted, role, next) = (draft[index], roles[index], roles.get(index + 1))
-  address = address_at_end(drafted.text, open_address)
   var piece = if next?.addition is some(addition) and addition.is_yes {
     added_to(survey, answers, drafted, draft[index + 1], addition, address)
   } else if role.is_in_heading() or next?.opens_heading() == true {
@@ -111,8 +110,7 @@ fn piece_at(
   if is_below_heading and piece.ending == :new_line { piece.ending = :new_paragraph }
   piece.role = role
   piece.item = if role.opens_heading() { none } else { drafted.item }
-  piece.address =
-    replace(edit open_address, if piece.ending.glue.is_empty() { address } else { "" })
+  piece.address = address
 
   // The fields that were just set play no part in the promises about a break.
   prove index + 1 >= draft.size

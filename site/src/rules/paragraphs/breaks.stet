@@ -6,6 +6,7 @@ import ../reading/measures { is_full, is_narrow, width_with_next_word }
 import ../reading/prose
 import ./hyphens { may_be_suspended }
 import ./lists
+import ./pieces { Piece }
 
 // No printed line is this wide, so a wider one is already a whole paragraph.
 const widest_printed_line = 180
@@ -94,12 +95,12 @@ pub fn is_like_title(text: Str) -> Bool {
     and not (prose.starts_lower(text) or has_stop or prose.ends_in_linking_word(text))
 }
 
-// Yes means that a space comes between two joined lines. The upper one is `text`, and it ends in
-// `address`, unless that's empty.
-pub fn judge_space(is_spaced: Bool, text: Str, address: Str) -> Guess {
+// Yes means that a space comes between two joined lines. The upper one is `text`, which carries on
+// `open_address`, unless that's empty.
+pub fn judge_space(is_spaced: Bool, text: Str, open_address: Str) -> Guess {
   claim result.is_yes == is_spaced
 
-  if text.ends_with("/") and not address.is_empty() {
+  if text.ends_with("/") and not address_at_end(text, open_address).is_empty() {
     unsure(is_spaced, "A web address ends the line, and it may or may not go on in the next.")
   } else if is_spaced {
     sure(true, "The line ends between two words.")
@@ -108,10 +109,17 @@ pub fn judge_space(is_spaced: Bool, text: Str, address: Str) -> Guess {
   }
 }
 
+// How the web address began that runs on from the last of these pieces into the next line, or else
+// nothing. It runs on only where the two lines close up.
+pub fn open_address_after(pieces: [Piece]) -> Text {
+  last = pieces.last() else return ""
+  if last.ending.glue.is_empty() { address_at_end(last.text, last.address) } else { "" }
+}
+
 // How the web address at the end of a line begins, or else nothing. The line may all be the rest of
 // one that's still `open`. An address may have a bracket before it, or no scheme, as "doi.org/"
 // has.
-pub fn address_at_end(text: Str, open: Str) -> Text {
+fn address_at_end(text: Str, open: Str) -> Text {
   if not open.is_empty() and not text.has(' ') { return open }
   word = prose.last_word(text)
   domain = word.cut('/').0.cut_last('.').1 else ""

@@ -8,7 +8,7 @@ import ../promises {
 import ../reading/measures { is_full }
 import ../reading/prose
 import ../survey { Survey }
-import ./breaks { Setting, address_at_end, closes_up, judge_break, judge_space }
+import ./breaks { Setting, closes_up, judge_break, judge_space, open_address_after }
 import ./hyphens { is_suspended, judge_hyphen }
 import ./item_forms { is_written_as_item }
 import ./lists { has_marker, judge_item, opens_with_o }
@@ -30,7 +30,7 @@ pub fn flow(survey: Survey, answers: Answers, stream: [Size], is_notes: Bool) ->
   claim is_notes or keeps_o_items_apart(result, answers)
   claim if result.size > 0 { result[result.size - 1].ending == :new_paragraph }
 
-  var pieces = List<Piece>(), is_in_item = false, is_o_a_bullet = false, open_address = ""
+  var pieces = List<Piece>(), is_in_item = false, is_o_a_bullet = false
   for i, at in stream {
     invariant pieces.size == i
     invariant every k, done in pieces {
@@ -68,7 +68,7 @@ pub fn flow(survey: Survey, answers: Answers, stream: [Size], is_notes: Bool) ->
     is_o_a_bullet =
       not is_notes and (is_in_item or survey.lines[at].text.ends_with(":") or is_restored)
 
-    address = address_at_end(survey.lines[at].text, open_address)
+    address = open_address_after(pieces)
     var piece = if i + 1 < stream.size {
       piece_before(survey, answers, at, stream[i + 1], is_notes, is_in_item, is_o_a_bullet, address)
     } else {
@@ -76,8 +76,7 @@ pub fn flow(survey: Survey, answers: Answers, stream: [Size], is_notes: Bool) ->
     }
 
     piece.item = item
-    piece.address =
-      replace(edit open_address, if piece.ending.glue.is_empty() { address } else { "" })
+    piece.address = address
     if piece.ending.is_break { is_in_item = false }
     pieces.push(piece)
   }
@@ -96,7 +95,7 @@ pub spec fn is_drafted(piece: Piece, survey: Survey, answers: Answers) -> Bool {
     and (piece.opens_item() or not is_item or answers.given.get(:open_item(piece.line)) == false)
 }
 
-// The piece for the line `at`, when the line `next` follows it. It may end in an `address`.
+// The piece for the line `at`, when the line `next` follows it. It may carry on an `address`.
 fn piece_before(
   survey: Survey,
   answers: Answers,
