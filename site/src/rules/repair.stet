@@ -50,8 +50,8 @@ pub fn repair(survey: Survey, answers: Answers) -> Repair {
   claim every piece in result.notes { not piece.role.is_in_heading() }
 
   places = List.filled_by(survey.lines.size, at => place_of(survey, answers, at))
-  body = with_headings(survey, answers, flow(survey, answers, positions_of(places, :body), false))
-  notes = flow(survey, answers, positions_of(places, :notes), true)
+  body = with_headings(survey, answers, flow(survey, answers, positions_of(places, :body), :body))
+  notes = flow(survey, answers, positions_of(places, :notes), :notes)
   removed = positions_of(places, :removed)
   Repair { places, body, notes, removed }
 }

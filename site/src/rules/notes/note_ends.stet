@@ -174,13 +174,13 @@ fn Run.extent(self) -> Extent {
   whole = @lines.size
   is_foot_shown = @stop == :called_above or @is_joined_overleaf()
   if @resumption(is_foot_shown) is some(size) {
-    if size <= @by_shape or (@is_sentence_open() and @may_go_on_to(size, false)) {
+    if size <= @by_shape or (@is_sentence_open() and @may_go_on_to(size)) {
       is_rivaled = is_foot_shown or (@span == :one_page and size < @by_shape)
       is_evident = @is_sentence_open() and not @may_be_item()
       return Extent { size, is_sure: not is_rivaled or @stops_short_and_ends(size), is_evident }
     }
   } else if is_foot_shown or @fills_foot_of_page() {
-    if whole == @by_shape or @may_go_on_to(whole, is_foot_shown and @span == :one_page) {
+    if whole == @by_shape or @may_go_on_to(whole, is_firm: is_foot_shown and @span == :one_page) {
       return Extent { size: whole, is_sure: true }
     }
   }
@@ -254,7 +254,7 @@ fn Run.first_paragraph(self) -> Size {
 
 // Whether a note may run past where its shape would end it. Further paragraphs that could fill a
 // page or a column need the page's numbers and its sentences to agree, which they do if `is_firm`.
-fn Run.may_go_on_to(self, end: Size, is_firm: Bool) -> Bool {
+fn Run.may_go_on_to(self, end: Size, is_firm: Bool = false) -> Bool {
   if not @is_called or @is_in_list() or any row in 0..end { @is_title(row) } { return false }
   further = end - @first_paragraph()
   further <= 0 or ((is_firm or further < fewest_lines_a_full_page) and not @may_be_item())

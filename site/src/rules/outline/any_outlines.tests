@@ -63,7 +63,7 @@ fn answers_after(survey: Survey, clicks: [Click]) -> Answers {
 fn letters_but_o(text: Str) -> List<Char> { letters(text).filter(c => c != 'o') }
 
 fn draft_of(survey: Survey, answers: Answers) -> List<Piece> {
-  flow(survey, answers, repair(survey, answers).body.map(piece => piece.line), false)
+  flow(survey, answers, repair(survey, answers).body.map(piece => piece.line), :body)
 }
 
 test "each heading that's listed is a whole line of both copies, between blank lines" (

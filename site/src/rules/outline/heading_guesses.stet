@@ -97,7 +97,8 @@ fn is_title(survey: Survey, draft: [Piece], index: Size) -> Bool {
 // No join is decided before an item, so there it's the one that would have been guessed.
 fn carries_on(survey: Survey, above: Piece, piece: Piece) -> Bool {
   if above.join is some(join) and join.is_flipped() { return join.is_yes }
-  not prose.ends_in_stop(above.text) and guess_join(survey, above.line, piece.line, false).is_yes
+  not prose.ends_in_stop(above.text)
+    and guess_join(survey, above.line, piece.line, :paragraph).is_yes
 }
 
 fn is_short_with_no_stop(survey: Survey, draft: [Piece], index: Size) -> Bool {

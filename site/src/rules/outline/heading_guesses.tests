@@ -8,7 +8,7 @@ const paragraph = "{full}|and sent to the board."
 fn found(text: Str, flips: Flips = []) -> List<Text> {
   survey = survey_of("{full}|{paragraph}|{text}")
   answers = answers_of(flips)
-  draft = flow(survey, answers, survey.layout.streams[0], false)
+  draft = flow(survey, answers, survey.layout.streams[0], :body)
   var headings = List<Text>()
   for i, guess in guess_headings(survey, draft) {
     if guess.is_yes {

@@ -120,12 +120,16 @@ pub fn is_section_number(word: Str) -> Bool {
   parts.size >= 2 and parts.all(is_small_number)
 }
 
+// What surrounds a line that has a marker. Nothing is `above` it if it follows a blank line, and it
+// `is_in_list` if a line near it is marked alike.
+pub data ItemSetting { above: Str = "", is_above_full: Bool = false, is_in_list: Bool = false }
+
 // Whether a line that has a marker opens an item. Two items must never merge, so the answer is yes
 // even when the marker may be a stray number in a sentence. Such a line is pointed out instead.
-pub fn judge_item(previous: Str, is_previous_full: Bool, is_in_list: Bool) -> Guess {
+pub fn judge_item(setting: ItemSetting) -> Guess {
   claim result.is_yes
 
-  if is_previous_full and not is_in_list and not prose.ends_in_stop(previous) {
+  if setting.is_above_full and not setting.is_in_list and not prose.ends_in_stop(setting.above) {
     unsure(true, "It starts like a list item, but the line before seems to run into it.")
   } else {
     sure(true, "It starts with a bullet or a number.")

@@ -37,10 +37,15 @@ test "ordinary prose has no marker" {
 }
 
 test "a marker in the middle of a sentence is pointed out" {
-  expect not judge_item("as is shown in Figure", true, false).is_sure
-  expect judge_item("the trust will:", true, false).is_sure
-  expect judge_item("the first item, and", true, true).is_sure
-  expect judge_item("A heading", false, false).is_sure
+  expect not judge_item(ItemSetting { above: "as is shown in Figure", is_above_full: true }).is_sure
+  expect judge_item(ItemSetting { above: "the trust will:", is_above_full: true }).is_sure
+  expect judge_item(ItemSetting {
+    above: "the first item, and",
+    is_above_full: true,
+    is_in_list: true,
+  }).is_sure
+
+  expect judge_item(ItemSetting { above: "A heading" }).is_sure
 }
 
 test "items stay apart under Word's second bullet and the labels of contracts" {
