@@ -87,7 +87,7 @@ pub fn Estimate.end(self) -> End {
 
 // Step 1 gives the row below the lines that wrap from a note's first.
 pub fn end_by_shape(note: Candidate) -> Size {
-  claim result <= note.row + most_lines_a_page
+  claim note.row < result <= note.row + most_lines_a_page
   claim every row in note.row + 1..result { not note.page.lookalike(row).is_barrier() }
 
   page = note.page

@@ -22,7 +22,7 @@ pub data Page {
   span: Span,
   // The next page's first line, if there is one.
   overleaf: Text,
-}
+} where lines.size == places.size == labels.size == lookalikes.size
 
 // For each label that's waiting for its note, the row that last called it.
 pub type Calls = Map<Text, Size>
@@ -54,6 +54,7 @@ pub fn Page.limit_below(self, row: Size) -> Size { min(@lines.size, row + most_l
 
 // A line that opens with a label, and the calls that are waiting above it.
 pub data Candidate { page: read Page, calls: read Calls, row: Size, label: Str }
+  where row < page.lines.size
 
 pub fn Page.candidate_at(self, row: Size, calls: Calls) -> Candidate? {
   some(some(label)) = @labels.get(row) else return none
