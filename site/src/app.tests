@@ -56,3 +56,29 @@ test "clicking at random never breaks the page" {
   tab.click(role(:tab, each("Headers", "Outline", "Lines")))
   tab.run_random_steps(40)
 }
+
+test "the example in README.md is copied as it shows" {
+  tab = open_tab("/")
+  pasted = """
+    The wall was raised after the flood,1 and the basin was dredged. The
+    long-term plan is to clear the sediment from the channel, as the sedi-
+    1 See Hale, History of the Harbour.
+    Page 1
+    ment has made it too narrow for the larger boats. That is a long-
+    term task, and the board will:
+    • hire a dredger
+    • mend the lights
+    Page 2
+    """
+  tab.paste("Copied text", pasted)
+  tab.click("Copy text")
+  expect tab.is_visible("Start the repair")
+  expect tab.copied() == """
+    The wall was raised after the flood,1 and the basin was dredged. The long-term plan is to clear the sediment from the channel, as the sediment has made it too narrow for the larger boats. That is a long-term task, and the board will:
+
+    • hire a dredger
+    • mend the lights
+
+    1 See Hale, History of the Harbour.
+    """
+}
