@@ -55,9 +55,9 @@ pub fn Estimate.rough_end(self) -> Size {
   @candidate.row + if @extent.is_sure { @extent.size } else { @run.by_shape }
 }
 
-// Whether the last of those lines has a stop, leaving out any caption.
-pub fn Estimate.has_stop(self) -> Bool {
-  @candidate.page.has_stop(cut_at_caption(@candidate, @rough_end()) - 1)
+// Whether the last of those lines is closed, leaving out any caption.
+pub fn Estimate.is_closed(self) -> Bool {
+  @candidate.page.is_closed(cut_at_caption(@candidate, @rough_end()) - 1)
 }
 
 // The row below a note, and any cause to think that it goes on.
@@ -97,7 +97,7 @@ pub fn end_by_shape(note: Candidate) -> Size {
     if next.follows_blank or page.lookalike(end).is_barrier() { return end }
     if wraps_to_date(page, end) { continue }
     if note.is_foot(end) { return end }
-    if page.wraps(end - 1) or (not page.has_stop(end - 1) and prose.starts_lower(next.text)) {
+    if page.wraps(end - 1) or (not page.is_closed(end - 1) and prose.starts_lower(next.text)) {
       continue
     }
 
@@ -255,7 +255,7 @@ fn Run.first_paragraph(self) -> Size {
 // Whether a note may run past where its shape would end it. Further paragraphs that could fill a
 // page or a column need the page's numbers and its sentences to agree, which they do if `is_firm`.
 fn Run.may_go_on_to(self, end: Size, is_firm: Bool = false) -> Bool {
-  if not @is_called or @is_in_list() or any row in 0..end { @is_title(row) } { return false }
+  if not @is_called or @is_in_list() or any row in 0..end { @is_like_heading(row) } { return false }
   further = end - @first_paragraph()
   further <= 0 or ((is_firm or further < fewest_lines_a_full_page) and not @may_be_item())
 }
@@ -285,21 +285,24 @@ fn Run.may_hold_body(self, end: Size) -> Bool {
 }
 
 // Whether the line before `end` could be a note's last.
-fn Run.closes(self, end: Size) -> Bool { not (@wraps(end - 1) or (end > 1 and @is_title(end - 1))) }
+fn Run.closes(self, end: Size) -> Bool {
+  not (@breaks_off(end - 1) or (end > 1 and @is_like_heading(end - 1)))
+}
 
 fn Run.stops_short_and_ends(self, end: Size) -> Bool {
   prose.ends_in_stop_or_address(@lines[end - 1].text) and not @reaches_margin(end - 1)
 }
 
 // A heading, or a header that wasn't removed.
-fn Run.is_title(self, row: Size) -> Bool {
+fn Run.is_like_heading(self, row: Size) -> Bool {
   text = @lines[row].text
   breaks.is_like_title(text)
     and not (@reaches_margin(row) or prose.ends_in_stop_or_address(text) or is_like_citation(text))
-    and (row == 0 or not (@wraps(row - 1) or lists.has_marker(text)))
+    and (row == 0 or not (@breaks_off(row - 1) or lists.has_marker(text)))
 }
 
-fn Run.wraps(self, row: Size) -> Bool {
+// This is wider than `Page.wraps`, since a short line breaks off too if it ends in mid-clause.
+fn Run.breaks_off(self, row: Size) -> Bool {
   text = @lines[row].text
   prose.ends_in_mid_clause(text)
     or (@reaches_margin(row) and not prose.ends_in_stop_or_address(text))

@@ -45,9 +45,10 @@ pub fn Page.stays_heading(self, row: Size, label: Str, above: NoteAbove?) -> Boo
 
 pub fn Page.is_nearly_full(self, row: Size) -> Bool { is_nearly_full(@lines[row], @measure) }
 
-pub fn Page.has_stop(self, row: Size) -> Bool { prose.ends_in_stop_or_address(@lines[row].text) }
+// Whether a line ends as a footnote's last usually does.
+pub fn Page.is_closed(self, row: Size) -> Bool { prose.ends_in_stop_or_address(@lines[row].text) }
 
-pub fn Page.wraps(self, row: Size) -> Bool { @is_nearly_full(row) and not @has_stop(row) }
+pub fn Page.wraps(self, row: Size) -> Bool { @is_nearly_full(row) and not @is_closed(row) }
 
 // Any note is sought only this far, so that the search doesn't run on through a text with no turns.
 pub fn Page.limit_below(self, row: Size) -> Size { min(@lines.size, row + most_lines_a_page) }
@@ -93,7 +94,7 @@ pub fn Candidate.is_foot(self, row: Size) -> Bool {
   // A line such as "* estimated" stays in the body, but it may still be among the notes at the
   // foot.
   is_out_of_place = next.lookalike().is_starred_prose
-    and not (@page.has_stop(row - 1) and @page.lines.size - row <= most_lines_to_foot)
+    and not (@page.is_closed(row - 1) and @page.lines.size - row <= most_lines_to_foot)
   not is_out_of_place
     and @may_precede(next.label)
     and not @page.stays_heading(row, next.label, @above(row))

@@ -30,7 +30,7 @@ pub fn start_of(candidate: Candidate, body_end: Size, above: NoteAbove?) -> Star
   trial = Trial {
     candidate,
     end: estimate.rough_end(),
-    has_stop: estimate.has_stop(),
+    is_closed: estimate.is_closed(),
     has_marker: lists.has_marker(candidate.text()),
     is_evident: estimate.is_evident(),
     is_in_turn,
@@ -51,7 +51,7 @@ fn is_false_note(candidate: Candidate, above: NoteAbove?) -> Bool {
 data Trial {
   candidate: Candidate,
   end: Size,
-  has_stop: Bool,
+  is_closed: Bool,
   has_marker: Bool,
   is_evident: Bool,
   is_in_turn: Bool,
@@ -59,7 +59,7 @@ data Trial {
 
 // An entry in a table of contents may wrap, and then only its last line has the dots.
 fn Trial.runs_into_contents(self) -> Bool {
-  not @has_stop and @candidate.page.lookalike(@end).is_contents
+  not @is_closed and @candidate.page.lookalike(@end).is_contents
 }
 
 fn Trial.is_contents_entry(self) -> Bool {
@@ -69,7 +69,7 @@ fn Trial.is_contents_entry(self) -> Bool {
 
 // A numbered heading or a list item may happen to have the number of a call.
 fn Trial.is_heading_or_item(self) -> Bool {
-  (@has_marker or not @has_stop)
+  (@has_marker or not @is_closed)
     and not (@is_evident or @candidate.is_foot(row_below(@candidate.page, @end)))
 }
 
@@ -84,7 +84,7 @@ fn Trial.evidence(self) -> Guess? {
     sure(true, "It opens with a footnote’s mark.")
   } else if prose.first_char(text) is some(c) and prose.is_raised_digit(c) {
     @if_at_foot("It opens with a raised number")
-  } else if @has_stop and @is_in_turn {
+  } else if @is_closed and @is_in_turn {
     @if_at_foot("It’s numbered in turn")
   } else {
     none

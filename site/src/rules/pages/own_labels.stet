@@ -30,7 +30,7 @@ pub fn own_labels(
 
   var guesses = Map<Size, Guess>(), turns = List<Numeral>()
   for count in believed(lines, labeled, unlabeled) {
-    for numeral in at_turns(count.chain, lines, form_feeds) {
+    for numeral in borne_out_by_form_feeds(count.chain, lines, form_feeds) {
       turns.push(numeral)
       guesses[numeral.line] = if count.chain.doubtful.has(numeral.line) {
         unsure(true, "It’s written as a page number, but so is a line near it.")
@@ -68,7 +68,7 @@ fn standing_alone(labels: [Label]) -> Standing {
 }
 
 // Leaves out those that the form feeds show to be in mid-page. A few stray ones show nothing.
-fn at_turns(chain: Chain, lines: [Line], form_feeds: [Size]) -> List<Numeral> {
+fn borne_out_by_form_feeds(chain: Chain, lines: [Line], form_feeds: [Size]) -> List<Numeral> {
   if not has_form_feeds(lines) or chain.numerals.size >= (form_feeds.size + 1) * 2 {
     return chain.numerals
   }
@@ -107,7 +107,8 @@ fn add_uncounted(
 ) {
   forms = Set.of(labels.filter(label => guesses.has(label.numeral.line)).map(label => label.form))
   plain = labels.filter(label => label.is_plain())
-  page = usual_page(turns, plain.filter(label => forms.has(label.form)).map(label => label.numeral))
+  page =
+    labeled_page(turns, plain.filter(label => forms.has(label.form)).map(label => label.numeral))
   are_pages_even = are_even(gaps_of(turns), page)
   (is_counted, is_fed) = (not turns.is_empty(), has_form_feeds(lines))
   for label in plain + plain.reversed() + labels + labels.reversed() {
@@ -138,9 +139,9 @@ fn add_uncounted(
   }
 }
 
-// A count may have leapt over some `labels`, so those that count on from the one before are
-// measured too.
-fn usual_page(turns: [Numeral], labels: [Numeral]) -> Int {
+// How long a page usually is. A count may have leapt over some `labels`, so those that count on
+// from the one before are measured too.
+fn labeled_page(turns: [Numeral], labels: [Numeral]) -> Int {
   lengths = gaps_of(turns).sorted()
   counted = lengths.get((lengths.size - 1) / 2) else return 0
   var steps = List<Int>()
