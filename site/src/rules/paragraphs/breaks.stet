@@ -121,6 +121,9 @@ pub fn open_address_after(pieces: [Piece]) -> Text {
 // has.
 fn address_at_end(text: Str, open: Str) -> Text {
   if not open.is_empty() and not text.has(' ') { return open }
+
+  // Every line of a script with no spaces comes here, and few have a dot or a slash.
+  if not (text.has('.') or text.has('/')) { return "" }
   word = prose.last_word(text)
   domain = word.cut('/').0.cut_last('.').1 else ""
   has_domain = domain.size >= 2 and domain.bytes.all(c => c is 'a'..='z')

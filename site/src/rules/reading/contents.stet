@@ -5,7 +5,7 @@ const fewest_dots = 4
 
 // Whether a line ends in a row of dots, spaced or not, and then a page's number.
 pub fn is_contents_line(text: Str) -> Bool {
-  (entry, page) = unicode.split_suffix_where(text, c => not is_in_leader(c))
+  (entry, page) = unicode.split_suffix_where(text, c => c is '0'..='9' | 'a'..='z' | 'A'..='Z')
   leader = unicode.split_suffix_where(entry, is_in_leader).1
   leader.count(".") + 3 * leader.count("…") >= fewest_dots
     and not page.is_empty()
